@@ -1,0 +1,3 @@
+# charola
+
+Prices a tray of bread by a bakery's deals.
