@@ -1,0 +1,41 @@
+// What a menu file and a tray have in common: lines, comments, names and mistakes.
+import unicode
+
+// What's wrong with one line.
+pub data Problem { message: Text }
+
+pub data Mistake { line: Int, message: Text }
+
+pub fn problem(take message: Text) -> Problem { Problem { message } }
+
+// Passes on each line that says something, without its comment and with single spaces.
+pub fn each_line(text: Str, read_line: fn(Str, Int) fails Problem) {
+  for index, line in text.lines() {
+    (code, _) = line.cut('#')
+    words = unicode.words(code)
+    if words.is_empty() { continue }
+    read_line(words.join(" "), index + 1) catch e {
+      fail Mistake { line: index + 1, message: e.message }
+    }
+  }
+}
+
+// Names are the same if they differ only in case, or in how an accent was typed.
+pub fn name_key(name: Str) -> Text { unicode.name_key(name) }
+
+// A name begins with a letter, so that it can't be mistaken for a count.
+pub fn check_name(name: Str) {
+  if not begins_with_letter(name) { fail problem("a name has to begin with a letter") }
+  if name.has(',') or name.has(':') { fail problem("a name can't have a comma or a colon") }
+  check_printable(name)
+}
+
+fn check_printable(name: Str) {
+  if name.chars.any(char => char.is_unsafe_to_print()) {
+    fail problem("a name can't have a control character")
+  }
+}
+
+fn begins_with_letter(text: Str) -> Bool {
+  text.chars.first() is some(char) and unicode.is_letter(char)
+}
