@@ -1,5 +1,6 @@
-// What a menu file and a tray have in common: lines, comments, names and mistakes.
+// What a menu file and a tray have in common: lines, comments, names, counts and mistakes.
 import unicode
+import ./menu { Count, max_count }
 
 // What's wrong with one line.
 pub data Problem { message: Text }
@@ -18,6 +19,20 @@ pub fn each_line(text: Str, read_line: fn(Str, Int) fails Problem) {
       fail Mistake { line: index + 1, message: e.message }
     }
   }
+}
+
+// Reads "3 concha", or "concha" for just one.
+pub fn read_counted(text: Str) -> (Count, Str) {
+  if begins_with_letter(text) { return (1, text) }
+  (first, rest) = text.cut(' ')
+  count = read_count(first)
+  name = rest else fail problem("expected a name after '{first}'")
+  (count, name)
+}
+
+pub fn read_count(text: Str) -> Count {
+  if text.parse_digits(10) is some(number) and Count.of(number) is some(count) { return count }
+  fail problem("expected a count from 1 to {max_count.with_commas()}, but found '{text}'")
 }
 
 // Names are the same if they differ only in case, or in how an accent was typed.
