@@ -1,21 +1,39 @@
 // Reads the owner's menu file. README.md describes the language.
-import ./menu { Kind, Menu, Piece }
+import ./menu { Deal, Kind, Menu, Percent, Piece, Slot }
 import ./money { Price }
-import ./syntax { problem }
+import ./syntax { Mistake, Problem, problem }
 
-type Reader { menu: Menu = Menu {}, names: Map<Text, Kind> = Map() }
+// A deal whose lines are still being read.
+type Draft { line: Int, name: Text, slots: List<Slot> = [], price: Price? = none }
+
+type Reader {
+  pieces: List<Piece> = [],
+  names: Map<Text, List<Kind>> = Map(),
+  drafts: List<Draft> = [],
+  is_in_deal: Bool = false,
+}
 
 pub fn read_menu(text: Str) -> Menu {
   var reader = Reader {}
-  syntax.each_line(text, (line, _) => reader.read_line(line))
-  reader.menu
+  syntax.each_line(text, (line, number) => reader.read_line(line, number))
+
+  var deals = List<Deal>()
+  for draft in reader.drafts {
+    deals.push(draft.finish() catch e { fail Mistake { line: draft.line, message: e.message } })
+  }
+
+  Menu { pieces: reader.pieces, deals }
 }
 
-fn Reader.read_line(edit self, line: Str) {
+fn Reader.read_line(edit self, line: Str, number: Int) {
   (keyword, after) = line.cut(' ')
   rest = after else ""
   match keyword {
     "piece" => @add_piece(rest)
+    "group" => @add_group(rest)
+    "deal" => @begin_deal(rest, number)
+    "take" => @add_slot(rest)
+    "price" => @set_price(rest)
     else => fail problem("a line can't begin with '{keyword}'")
   }
 }
@@ -23,18 +41,87 @@ fn Reader.read_line(edit self, line: Str) {
 fn Reader.add_piece(edit self, text: Str) {
   (before, some(after)) = text.cut(':') else fail problem("expected 'piece NAME: PRICE'")
   name = before.trim()
-  @define(name, @menu.pieces.size)
-  @menu.pieces.push(Piece { name, price: read_price(after.trim()) })
+  @define(name, [@pieces.size])
+  @pieces.push(Piece { name, price: read_price(after.trim()) })
 }
 
-fn Reader.define(edit self, name: Str, kind: Kind) {
+fn Reader.add_group(edit self, text: Str) {
+  (name, some(members)) = text.cut(':') else fail problem("expected 'group NAME: PIECE, PIECE'")
+  var kinds = List<Kind>()
+  for member in members.split(',') { kinds.append(@kinds_named(member.trim())) }
+  kinds.sort()
+  kinds.dedup()
+  @define(name.trim(), kinds)
+}
+
+// A definition also ends the deal above it.
+fn Reader.define(edit self, name: Str, take kinds: List<Kind>) {
   syntax.check_name(name)
   key = syntax.name_key(name)
   if @names.has(key) { fail problem("'{name}' is already defined") }
-  @names[key] = kind
+  @names[key] = kinds
+  @is_in_deal = false
+}
+
+fn Reader.kinds_named(self, name: Str) -> List<Kind> {
+  if name.is_empty() { fail problem("expected the name of a piece or a group") }
+  @names.get(syntax.name_key(name)) else fail problem("'{name}' isn't a piece or a group above")
+}
+
+fn Reader.begin_deal(edit self, name: Str, line: Int) {
+  if name.is_empty() { fail problem("expected 'deal NAME'") }
+  syntax.check_printable(name)
+  @drafts.push(Draft { line, name })
+  @is_in_deal = true
+}
+
+fn Reader.draft_for(self, keyword: Str) -> edit Draft fails Problem {
+  if not @is_in_deal { fail problem("'{keyword}' only belongs in a deal") }
+  @drafts[@drafts.size - 1]
+}
+
+fn Reader.add_slot(edit self, text: Str) {
+  (pieces, discount) = text.cut(':')
+  if pieces.is_empty() { fail problem("expected 'take COUNT NAME'") }
+  (count, name) = syntax.read_counted(pieces.trim())
+  kinds = @kinds_named(name)
+  percent_off = if discount is some(words) { read_discount(words.trim()) } else { 0 }
+  @draft_for("take").slots.push(Slot { count, kinds, percent_off })
+}
+
+fn Reader.set_price(edit self, text: Str) {
+  edit draft = @draft_for("price")
+  if draft.price is not none { fail problem("this deal already has a price") }
+  draft.price = read_price(text)
+}
+
+fn Draft.finish(self) -> Deal {
+  // This is why a deal can't be used forever.
+  if @slots.is_empty() { fail problem("a deal has to take at least one piece") }
+
+  has_discount = @slots.any(slot => slot.percent_off > 0)
+  if @price is some(price) {
+    if has_discount {
+      fail problem("a deal can't have both a set price and a discount")
+    }
+
+    return Deal { name: @name, slots: @slots.map(slot => Slot { ..slot, percent_off: 100 }), price }
+  }
+
+  if not has_discount { fail problem("this deal offers nothing") }
+  Deal { name: @name, slots: @slots, price: 0 }
 }
 
 fn read_price(text: Str) -> Price {
   money.read_price(text)
     else fail problem("expected a price such as 14.50, from 0 to 999999999.99, but found '{text}'")
+}
+
+fn read_discount(text: Str) -> Percent {
+  if text == "free" { return 100 }
+  if text.strip_suffix("% off")?.parse_digits(10) is some(percent) and 1 <= percent <= 100 {
+    return Percent(percent)
+  }
+
+  fail problem("expected 'free', or from '1% off' to '100% off', but found '{text}'")
 }

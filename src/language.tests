@@ -26,3 +26,63 @@ test "mistakes in pieces" {
   expect mistake_in("piece concha: 1.005")
     == "1: expected a price such as 14.50, from 0 to 999999999.99, but found '1.005'"
 }
+
+const bread = "piece concha: 14\npiece oreja: 16\npiece bolillo: 3.50\n"
+
+fn deals_in(text: Str) -> List<Deal> { read_menu(bread + text).deals }
+
+test "a set price covers all of a deal's pieces" {
+  text = """
+    group sweet: oreja, concha
+    deal Combo #1: half a dozen  # and one more
+      take 6 sweet
+      price 70
+      take Bolillo
+    """
+
+  slots: List<Slot> = [
+    Slot { count: 6, kinds: [0, 1], percent_off: 100 },
+    Slot { count: 1, kinds: [2], percent_off: 100 },
+  ]
+
+  expect deals_in(text) == [Deal { name: "Combo #1: half a dozen", slots, price: 7000 }]
+}
+
+test "without a set price, each take line has its own discount" {
+  [deal] = deals_in("deal 3x2\ntake 2 concha\ntake 1 concha: free\ntake 4 oreja: 15% off")
+    else panic("expected one deal")
+  expect deal.price == 0
+  expect deal.slots.map(slot => slot.percent_off) == [0, 100, 15]
+}
+
+test "a group may hold groups, and holds each piece once" {
+  text = "group sweet: concha, oreja\ngroup all: bolillo, sweet, concha\ndeal d\ntake all: free"
+  expect deals_in(text)[0].slots[0].kinds == [0, 1, 2]
+}
+
+test "mistakes in groups" {
+  expect mistake_in(bread + "group sweet") == "4: expected 'group NAME: PIECE, PIECE'"
+  expect mistake_in(bread + "group sweet:") == "4: expected the name of a piece or a group"
+  expect mistake_in(bread + "group sweet: sweet") == "4: 'sweet' isn't a piece or a group above"
+  expect mistake_in(bread + "group concha: oreja") == "4: 'concha' is already defined"
+}
+
+test "mistakes in deals" {
+  deal = bread + "deal d\n"
+  expect mistake_in(bread + "deal") == "4: expected 'deal NAME'"
+  expect mistake_in(bread + "take concha") == "4: 'take' only belongs in a deal"
+  expect mistake_in(deal + "piece dona: 9\nprice 1") == "6: 'price' only belongs in a deal"
+  expect mistake_in(deal + "take 2 dona") == "5: 'dona' isn't a piece or a group above"
+  expect mistake_in(deal + "take") == "5: expected 'take COUNT NAME'"
+  expect mistake_in(deal + "price 1\nprice 2") == "6: this deal already has a price"
+  expect mistake_in(deal + "price 1") == "4: a deal has to take at least one piece"
+  expect mistake_in(deal + "take concha") == "4: this deal offers nothing"
+  expect mistake_in(deal + "take concha: free\nprice 1")
+    == "4: a deal can't have both a set price and a discount"
+}
+
+test "a discount is free or a whole percentage" {
+  discount = each("", "half", "0% off", "101% off", "12.5% off", "-5% off", "10%")
+  expect mistake_in(bread + "deal d\ntake concha: {discount}")
+    == "5: expected 'free', or from '1% off' to '100% off', but found '{discount}'"
+}

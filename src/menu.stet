@@ -11,4 +11,20 @@ pub type Kind = Size
 
 pub data Piece { name: Text, price: Price }
 
-pub data Menu { pieces: List<Piece> = [] }
+pub type Percent = Int where 0 <= it <= 100
+
+// Room in a deal for exactly `count` pieces, in any mix of these kinds.
+pub data Slot { count: Count, kinds: List<Kind>, percent_off: Percent }
+
+// One use of a deal costs `price`, plus what its slots charge for their pieces. So the slots of a
+// deal with a set price take 100% off, and any other deal has a price of 0.
+pub data Deal { name: Text, slots: List<Slot>, price: Price }
+
+pub data Menu { pieces: List<Piece> = [], deals: List<Deal> = [] }
+
+// What a piece costs in this slot. A fraction of a centavo goes to the customer.
+pub fn Slot.charge_for(self, piece: Piece) -> Price {
+  claim 0 <= piece.price * (100 - @percent_off) - result * 100 < 100
+
+  piece.price * (100 - @percent_off) / 100
+}

@@ -12,13 +12,20 @@ pub fn problem(take message: Text) -> Problem { Problem { message } }
 // Passes on each line that says something, without its comment and with single spaces.
 pub fn each_line(text: Str, read_line: fn(Str, Int) fails Problem) {
   for index, line in text.lines() {
-    (code, _) = line.cut('#')
-    words = unicode.words(code)
+    words = words_before_comment(line)
     if words.is_empty() { continue }
     read_line(words.join(" "), index + 1) catch e {
       fail Mistake { line: index + 1, message: e.message }
     }
   }
+}
+
+// After a line's first word, # only begins a comment if it stands alone, so "Combo #1" is a name.
+fn words_before_comment(line: Str) -> List<Str> {
+  var words = unicode.words(line)
+  if words.first() is some(first) and first.starts_with("#") { return [] }
+  if words.find("#") is some(at) { words.truncate(at) }
+  words
 }
 
 // Reads "3 concha", or "concha" for just one.
@@ -45,7 +52,7 @@ pub fn check_name(name: Str) {
   check_printable(name)
 }
 
-fn check_printable(name: Str) {
+pub fn check_printable(name: Str) {
   if name.chars.any(char => char.is_unsafe_to_print()) {
     fail problem("a name can't have a control character")
   }
