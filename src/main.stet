@@ -40,7 +40,8 @@ fn run(options: Options) {
   tray_text = read_text(tray_file?.path(), tray_source)
   tray = read_tray(menu, tray_text) catch e { fail mistake_in(tray_source, e) }
 
-  text = printing.receipt_text(menu, till.ring_up(menu, tray))
+  receipt = till.ring_up(menu, tray, []) catch _ { panic("ordinary prices are never refused") }
+  text = printing.receipt_text(menu, receipt)
   io.with_stdout(add => add(text)) catch e {
     fail Failure.write_failed("the receipt is incomplete: {e.text()}")
   }

@@ -9,6 +9,9 @@ pub type Count = Int where 1 <= it <= max_count
 // A kind of piece, such as the concha, by its position in the menu's pieces.
 pub type Kind = Size
 
+// A position in the menu's deals.
+pub type DealId = Size
+
 pub data Piece { name: Text, price: Price }
 
 pub type Percent = Int where 0 <= it <= 100

@@ -1,19 +1,148 @@
-// The till works out every charge. A Receipt can only come from here.
-import ./menu { Menu }
+// The till works out every charge, and a Receipt can only come from here. Other code proposes which
+// pieces go in which deals, and the till refuses a proposal that breaks a rule.
+import ./menu { Deal, DealId, Kind, Menu }
 import ./tray { Tray }
+
+// One piece, in one of a deal's slots.
+pub data Pick { slot: Size, kind: Kind }
+
+// One use of a deal.
+pub data Bundle { deal: DealId, picks: List<Pick> }
+
+pub data Line { bundle: Bundle, charge: Int }
 
 // The pieces of one kind that are charged at their ordinary price.
 pub data Alone { count: Size, charge: Int }
 
 // `alone` has an item for each piece on the menu. Amounts are in centavos.
-pub type Receipt { pub readonly alone: List<Alone>, pub readonly total: Int }
+pub type Receipt {
+  pub readonly lines: List<Line>,
+  pub readonly alone: List<Alone>,
+  pub readonly total: Int,
+  pub readonly ordinary_total: Int,
+}
+  // The lines add up to the total, and the bakery never pays anyone to take its bread.
+  claim @total == @lines.sum(line => line.charge) + @alone.sum(each => each.charge)
+  claim 0 <= @total <= @ordinary_total
 
-pub fn ring_up(menu: Menu, tray: Tray) -> Receipt {
+pub type Refusal = no_such_deal | wrong_pieces | not_on_tray | dearer_than_ordinary
+
+// Every piece on the tray is charged exactly once, and nothing else is charged.
+pub spec fn charges_each_piece_once(tray: Tray, receipt: Receipt) -> Bool {
+  receipt.alone.size == tray.counts.size
+    and every kind, count in tray.counts {
+      receipt.alone[kind].count + pieces_in_deals(receipt.lines, kind) == count
+    }
+    and every line in receipt.lines {
+      every pick in line.bundle.picks { pick.kind < tray.counts.size }
+    }
+}
+
+spec fn pieces_in_deals(lines: [Line], kind: Int) -> Int {
+  lines.sum(line => line.bundle.picks.count(pick => pick.kind == kind))
+}
+
+pub spec fn ordinary_price(menu: Menu, tray: Tray) -> Int {
+  range_list(0, tray.counts.size).sum(kind => (tray.counts.get(kind) else 0) * price_of(menu, kind))
+}
+
+spec fn price_of(menu: Menu, kind: Int) -> Int { menu.pieces.get(kind)?.price else 0 }
+
+// Each deal has just the pieces that it asks for, and each charge is the menu's.
+pub spec fn follows_menu(menu: Menu, receipt: Receipt) -> Bool {
+  every line in receipt.lines { is_on_terms(menu, line) }
+    and every kind, alone in receipt.alone { alone.charge == alone.count * price_of(menu, kind) }
+}
+
+spec fn is_on_terms(menu: Menu, line: Line) -> Bool {
+  deal = menu.deals.get(line.bundle.deal) else return false
+  picks = line.bundle.picks
+  fills(deal, picks) and line.charge == deal.price + picks.sum(pick => share(menu, deal, pick))
+}
+
+spec fn fills(deal: Deal, picks: [Pick]) -> Bool {
+  every pick in picks {
+    pick.slot < deal.slots.size and deal.slots[pick.slot].kinds.has(pick.kind)
+  } and every at, slot in deal.slots { picks.count(pick => pick.slot == at) == slot.count }
+}
+
+spec fn share(menu: Menu, deal: Deal, pick: Pick) -> Int {
+  slot = deal.slots.get(pick.slot) else return 0
+  price_of(menu, pick.kind) * (100 - slot.percent_off) / 100
+}
+
+// Charges for these bundles, in order, and then for whatever is left on the tray.
+pub fn ring_up(menu: Menu, tray: Tray, bundles: [Bundle]) -> Receipt {
   require tray.counts.size == menu.pieces.size
 
-  alone = List.filled_by(tray.counts.size, kind => {
-    Alone { count: tray.counts[kind], charge: tray.counts[kind] * menu.pieces[kind].price }
-  })
+  claim if succeeds {
+    charges_each_piece_once(tray, result) and follows_menu(menu, result)
+  }
 
-  Receipt { alone, total: alone.sum(each => each.charge) }
+  claim if succeeds { result.ordinary_total == ordinary_price(menu, tray) }
+  claim if succeeds { result.lines.map(line => line.bundle) == bundles }
+  claim if bundles.is_empty() { succeeds }
+
+  var left = copy tray.counts, lines = List<Line>()
+  for bundle in bundles {
+    take_pieces(edit left, bundle.picks)
+    lines.push(line_for(menu, bundle))
+  }
+
+  alone = charge_alone(menu, left)
+  total = lines.sum(line => line.charge) + alone.sum(each => each.charge)
+  ordinary_total = charge_alone(menu, tray.counts).sum(each => each.charge)
+  if total > ordinary_total { fail Refusal.dearer_than_ordinary }
+  Receipt { lines, alone, total, ordinary_total }
+}
+
+fn take_pieces(edit left: List<Size>, picks: [Pick]) {
+  claim left.size == old left.size
+  claim if succeeds {
+    every pick in picks { pick.kind < left.size } and every kind, count in left {
+      count + picks.count(pick => pick.kind == kind) == (old left)[kind]
+    }
+  }
+
+  for pick in picks {
+    if pick.kind >= left.size or left[pick.kind] == 0 { fail Refusal.not_on_tray }
+    left[pick.kind] -= 1
+  }
+}
+
+fn line_for(menu: Menu, bundle: Bundle) -> Line {
+  claim if succeeds {
+    result.bundle == bundle and is_on_terms(menu, result) and result.charge >= 0
+  }
+
+  deal = menu.deals.get(bundle.deal) else fail Refusal.no_such_deal
+  for pick in bundle.picks {
+    slot = deal.slots.get(pick.slot) else fail Refusal.wrong_pieces
+    if not slot.kinds.has(pick.kind) { fail Refusal.wrong_pieces }
+  }
+
+  for at, slot in deal.slots {
+    if bundle.picks.count(pick => pick.slot == at) != slot.count { fail Refusal.wrong_pieces }
+  }
+
+  var charge: Int = deal.price
+  for pick in bundle.picks {
+    charge += deal.slots[pick.slot].charge_for(menu.pieces[pick.kind])
+  }
+
+  Line { bundle, charge }
+}
+
+fn charge_alone(menu: Menu, counts: [Size]) -> List<Alone> {
+  claim result.size == counts.size
+  claim every kind, alone in result {
+    alone.count == counts[kind] and alone.charge == counts[kind] * price_of(menu, kind)
+  }
+
+  var alone = List<Alone>()
+  for kind, count in counts {
+    alone.push(Alone { count, charge: count * menu.pieces[kind].price })
+  }
+
+  alone
 }

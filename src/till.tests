@@ -1,0 +1,59 @@
+import ./language
+import ./tray { read_tray }
+
+const menu_text = """
+  piece concha: 14
+  piece oreja: 16.55
+  piece café: 30
+  group sweet: concha, oreja
+  deal Coffee and two
+    take café
+    take 2 sweet
+    price 50
+  deal Second at half price
+    take sweet
+    take sweet: 50% off
+  deal Overpriced
+    take concha
+    price 14.01
+  """
+
+// `picks` are pairs of a slot and a kind.
+fn bundle_of(deal: DealId, picks: [(Size, Kind)]) -> Bundle {
+  Bundle { deal, picks: picks.map(((slot, kind)) => Pick { slot, kind }) }
+}
+
+fn ring(tray_text: Str, bundles: [Bundle]) -> Receipt {
+  menu = language.read_menu(menu_text)
+  ring_up(menu, read_tray(menu, tray_text), bundles)
+}
+
+test "what's in no deal is charged alone" {
+  receipt = ring("3 concha, oreja, café", [bundle_of(0, [(0, 2), (1, 0), (1, 1)])])
+  expect receipt.lines.map(line => line.charge) == [5000]
+  expect receipt.alone.map(alone => (alone.count, alone.charge)) == [(2, 2800), (0, 0), (0, 0)]
+  expect receipt.total == 7800 and receipt.ordinary_total == 8855
+}
+
+test "half a centavo goes to the customer" {
+  expect ring("concha, oreja", [bundle_of(1, [(0, 0), (1, 1)])]).total == 1400 + 827
+}
+
+test "a piece can't be in two deals, or come from nowhere" {
+  pair = bundle_of(1, [(0, 0), (1, 0)])
+  expect ring("3 concha", [pair, pair]) fails :not_on_tray
+  expect ring("3 concha", [bundle_of(1, [(0, 0), (1, 9)])]) fails :not_on_tray
+}
+
+test "a deal needs exactly its pieces" {
+  tray = "3 concha, 2 café"
+  expect ring(tray, [bundle_of(0, [(0, 2), (1, 0)])]) fails :wrong_pieces
+  expect ring(tray, [bundle_of(0, [(0, 2), (1, 0), (1, 0), (1, 0)])]) fails :wrong_pieces
+  expect ring(tray, [bundle_of(0, [(0, 2), (1, 0), (1, 2)])]) fails :wrong_pieces
+  expect ring(tray, [bundle_of(0, [(0, 2), (1, 0), (1, 0), (2, 0)])]) fails :wrong_pieces
+  expect ring(tray, [bundle_of(9, [])]) fails :no_such_deal
+}
+
+test "a receipt can't be even a centavo above the ordinary prices" {
+  expect ring("concha", [bundle_of(2, [(0, 0)])]) fails :dearer_than_ordinary
+}
