@@ -1,22 +1,25 @@
-// charola MENU [TRAY]
+// charola MENU [TRAY] [--steps N]
 //
 // This is the only module that reads or prints anything.
 import cli
 import io
 import system
 import ./language
+import ./pricing
 import ./printing
 import ./syntax { Mistake }
-import ./till
 import ./tray { read_tray }
 
 // Prices a tray of bread by a bakery's deals, and prints the cheapest receipt that it finds.
 data Options {
-  menu: cli.File,         // the bakery's pieces and deals
+  menu: cli.File,  // the bakery's pieces and deals
   tray: cli.FileOrDash?,  // pieces, as in "3 concha, bolillo" (standard input if it's left out)
+  steps: StepLimit = 1_000_000,  // stop searching after N steps
 }
 
-Options is cli.Cli { menu as "MENU", tray as "TRAY" }
+type StepLimit = Int where it >= 0, "can't be negative"
+
+Options is cli.Cli { menu as "MENU", tray as "TRAY", steps as "--steps N" }
 
 // The ways that a run can fail. Each one holds the message for the user.
 type Failure = mistake(Text) | read_failed(Text) | write_failed(Text)
@@ -40,8 +43,7 @@ fn run(options: Options) {
   tray_text = read_text(tray_file?.path(), tray_source)
   tray = read_tray(menu, tray_text) catch e { fail mistake_in(tray_source, e) }
 
-  receipt = till.ring_up(menu, tray, []) catch _ { panic("ordinary prices are never refused") }
-  text = printing.receipt_text(menu, receipt)
+  text = printing.receipt_text(menu, pricing.quote(menu, tray, options.steps))
   io.with_stdout(add => add(text)) catch e {
     fail Failure.write_failed("the receipt is incomplete: {e.text()}")
   }

@@ -5,6 +5,15 @@ const menu_text = """
   piece concha: 14.00
   piece bolillo: 3.50
   piece café: 30.00
+  group bread: concha, bolillo
+  deal Coffee with any two
+    take café
+    take 2 bread
+    price 45.00
+  deal Five bolillos
+    take 3 bolillo
+    take 1 bolillo: 25% off
+    take 1 bolillo: free
   """
 
 fn with_tool(scene: fn()) {
@@ -17,16 +26,26 @@ fn refused(exit_code: u8, message: Str) -> CommandResult {
 
 test "a tray is priced from standard input or a file" with scenarios {
   receipt = """
-    1 concha   $14.00
-    3 bolillo  $10.50
-    1 café     $30.00
+    Coffee with any two   $45.00
+      1 café
+      2 concha
+    Five bolillos         $13.12
+      3 bolillo
+      1 bolillo, 25% off
+      1 bolillo, free
+    1 concha              $14.00
+    2 bolillo              $7.00
 
-    TOTAL      $54.50
+    At ordinary prices    $96.50
+    You save              $17.38
+    TOTAL                 $79.12
+
+    Search finished in 6 steps: no receipt is cheaper.
 
     """
 
   with_tool(() => {
-    tray = "café, 3 bolillo, concha"
+    tray = "café, 7 bolillo, 3 concha"
     write_file("tray", tray)
     expect run_command("menu", input: tray) == CommandResult { stdout: receipt }
     expect run_command("menu -", input: tray) == CommandResult { stdout: receipt }
@@ -36,7 +55,24 @@ test "a tray is priced from standard input or a file" with scenarios {
 
 test "an empty tray costs nothing" with scenarios {
   with_tool(() => {
-    expect run_command("menu", input: "") == CommandResult { stdout: "TOTAL  $0.00\n" }
+    expect run_command("menu", input: "") == CommandResult {
+      stdout: "TOTAL  $0.00\n\nSearch finished in 2 steps: no receipt is cheaper.\n",
+    }
+  })
+}
+
+test "a search that's cut short says so, and still prints a receipt" with scenarios {
+  receipt = """
+    5 bolillo  $17.50
+
+    TOTAL      $17.50
+
+    Search not finished after 0 steps: a cheaper receipt may exist.
+
+    """
+
+  with_tool(() => {
+    expect run_command("menu --steps 0", input: "5 bolillo") == CommandResult { stdout: receipt }
   })
 }
 
@@ -56,5 +92,6 @@ test "a missing file or a wrong command line exits with 2" with scenarios {
     expect run_command("gone") == refused(2, "\"gone\": no such file or folder")
     expect run_command("menu gone") == refused(2, "\"gone\": no such file or folder")
     expect run_command("").exit_code == 2
+    expect run_command("menu --steps -1").exit_code == 2
   })
 }

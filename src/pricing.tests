@@ -1,0 +1,54 @@
+import ./language
+import ./tray { read_tray }
+
+fn quote_of(menu_text: Str, tray_text: Str, step_limit: Int = 100_000) -> Quote {
+  menu = language.read_menu(menu_text)
+  quote(menu, read_tray(menu, tray_text), step_limit)
+}
+
+fn cheapest(menu_text: Str, tray_text: Str) -> Int {
+  found = quote_of(menu_text, tray_text)
+  expect found.is_finished
+  found.receipt.total
+}
+
+const bolillos = """
+  piece bolillo: 4
+  deal Five
+    take 5 bolillo
+    price 14
+  deal Three
+    take 3 bolillo
+    price 9
+  """
+
+test "the best-looking deal isn't always in the cheapest receipt" {
+  expect cheapest(bolillos, "5 bolillo") == 1400
+  expect cheapest(bolillos, "6 bolillo") == 1800
+  expect cheapest(bolillos, "9 bolillo") == 2700
+  expect cheapest(bolillos, "2 bolillo") == 800
+}
+
+test "a deal that saves nothing isn't used" {
+  price = each("8", "8.01")
+  found = quote_of("piece bolillo: 4\ndeal Two\ntake 2 bolillo\nprice {price}", "2 bolillo")
+  expect found.receipt.lines.is_empty() and found.receipt.total == 800
+}
+
+test "with no steps, the tray is charged at ordinary prices" {
+  found = quote_of(bolillos, "9 bolillo", 0)
+  expect found.receipt.total == 3600 and not found.is_finished
+}
+
+test "more steps never cost the customer more, and exactly enough of them finish" {
+  needed = quote_of(bolillos, "19 bolillo").steps
+  var last_total = 7600
+  for step_limit in 0..=needed {
+    found = quote_of(bolillos, "19 bolillo", step_limit)
+    expect found.receipt.total <= last_total
+    expect found.is_finished == (step_limit == needed)
+    last_total = found.receipt.total
+  }
+
+  expect last_total == 5500
+}
