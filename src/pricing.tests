@@ -1,4 +1,6 @@
+import random
 import ./language
+import ./model
 import ./tray { read_tray }
 
 fn quote_of(menu_text: Str, tray_text: Str, step_limit: Int = 100_000) -> Quote {
@@ -51,4 +53,25 @@ test "more steps never cost the customer more, and exactly enough of them finish
   }
 
   expect last_total == 5500
+}
+
+test "a finished search finds the model's cheapest total" (seed: u64) {
+  var rng = random.new(seed)
+  for _ in 0..10 {
+    bakery = model.random_bakery(edit rng)
+    expect cheapest(bakery.menu_text(), bakery.tray_text()) == bakery.cheapest_total()
+  }
+}
+
+test "a search that may be cut short is honest, in any order of entry" (seed: u64) {
+  var rng = random.new(seed)
+  var bakery = model.random_bakery(edit rng)
+  step_limit = rng.below(30)
+  found = quote_of(bakery.menu_text(), bakery.tray_text(), step_limit)
+  expect found.receipt.ordinary_total == bakery.ordinary_total()
+  expect bakery.cheapest_total() <= found.receipt.total <= bakery.ordinary_total()
+  if found.is_finished { expect found.receipt.total == bakery.cheapest_total() }
+
+  rng.shuffle(edit bakery.tray)
+  expect quote_of(bakery.menu_text(), bakery.tray_text(), step_limit) == found
 }

@@ -1,0 +1,116 @@
+// A slow, plain account of the deal language, and small random bakeries to try it on. It uses none
+// of the program's code, and reaches the program only through the text of a menu and a tray.
+import random
+
+type Take { count: Int, kinds: List<Int>, percent_off: Int }
+type Rule { takes: List<Take>, set_price: Int? }
+
+// `tray` has the kind of each piece, in the order of entry.
+pub type Bakery { prices: List<Int>, rules: List<Rule>, pub tray: List<Int> }
+
+// What's still on the tray, partway through ringing it up.
+type Counter { left: List<Int> }
+
+pub fn Bakery.ordinary_total(self) -> Int { @tray.sum(kind => @prices[kind]) }
+
+// Tries every deal, with every choice of pieces, in every order.
+pub fn Bakery.cheapest_total(self) -> Int {
+  left = List.filled_by(@prices.size, kind => Int(@tray.count(piece => piece == kind)))
+  var known = Map<Counter, Int>()
+  @cheapest_from(Counter { left }, edit known)
+}
+
+fn Bakery.cheapest_from(self, counter: Counter, edit known: Map<Counter, Int>) -> Int {
+  if known.get(counter) is some(total) { return total }
+
+  var best = 0
+  for kind, count in counter.left { best += count * @prices[kind] }
+
+  for rule in @rules {
+    for (left, itemized) in @fillings(rule, counter.left) {
+      rest = @cheapest_from(Counter { left }, edit known)
+      best = min(best, (rule.set_price else itemized) + rest)
+    }
+  }
+
+  known[counter] = best
+  best
+}
+
+// Each way to take a rule's pieces: what it leaves, and what they cost with their discounts.
+fn Bakery.fillings(self, rule: Rule, start: [Int]) -> Set<(List<Int>, Int)> {
+  var ways = Set<(List<Int>, Int)>()
+  ways.add((copy start, 0))
+  for line in rule.takes {
+    for _ in 0..line.count {
+      var longer = Set<(List<Int>, Int)>()
+      for (left, cost) in ways {
+        for kind in line.kinds {
+          if left[kind] == 0 { continue }
+          var after = copy left
+          after[kind] -= 1
+          discount = (@prices[kind] * line.percent_off).ceil_div(100)
+          longer.add((after, cost + @prices[kind] - discount))
+        }
+      }
+
+      ways = longer
+    }
+  }
+
+  ways
+}
+
+pub fn Bakery.tray_text(self) -> Text { @tray.map(kind => "p{kind}").join("\n") }
+
+pub fn Bakery.menu_text(self) -> Text {
+  var text = ""
+  for kind, price in @prices { text.add("piece p{kind}: {pesos(price)}\n") }
+  for number, rule in @rules {
+    for at, line in rule.takes {
+      members = line.kinds.map(kind => "p{kind}").join(", ")
+      text.add("group g{number}-{at}: {members}\n")
+    }
+
+    text.add("deal d{number}\n")
+    for at, line in rule.takes {
+      discount = if line.percent_off > 0 { ": {line.percent_off}% off" } else { "" }
+      text.add("take {line.count} g{number}-{at}{discount}\n")
+    }
+
+    if rule.set_price is some(price) { text.add("price {pesos(price)}\n") }
+  }
+
+  text
+}
+
+fn pesos(centavos: Int) -> Text { "{centavos / 100}.{(centavos % 100).zero_pad(2)}" }
+
+pub fn random_bakery(edit rng: random.Rng) -> Bakery {
+  // Prices of a few centavos make ties, and savings of just one.
+  top_price = if rng.below(2) == 0 { 6 } else { 3000 }
+  kind_count = 1 + rng.below(5)
+  var bakery = Bakery { prices: [], rules: [], tray: [] }
+  for _ in 0..kind_count { bakery.prices.push(rng.below(top_price)) }
+  for _ in 0..rng.below(13) { bakery.tray.push(rng.below(kind_count)) }
+  for _ in 0..1 + rng.below(6) { bakery.rules.push(random_rule(edit rng, bakery.prices)) }
+  bakery
+}
+
+fn random_rule(edit rng: random.Rng, prices: [Int]) -> Rule {
+  has_set_price = rng.below(2) == 0
+  var takes = List<Take>(), usual_cost = 0
+  for at in 0..1 + rng.below(2) {
+    var kinds = List<Int>()
+    for _ in 0..1 + rng.below(3) { kinds.push(rng.below(prices.size)) }
+    count = 1 + rng.below(3)
+    usual_cost += count * prices[kinds[0]]
+    is_discounted = not has_set_price and (at == 0 or rng.below(2) == 0)
+    percent_off = if is_discounted { [10, 33, 50, 100][rng.below(4)] } else { 0 }
+    takes.push(Take { count, kinds, percent_off })
+  }
+
+  // Some set prices are above the ordinary ones.
+  set_price: Int? = if has_set_price { usual_cost * (40 + rng.below(80)) / 100 } else { none }
+  Rule { takes, set_price }
+}
