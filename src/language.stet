@@ -4,7 +4,7 @@ import ./money { Price }
 import ./syntax { Mistake, Problem, problem }
 
 // A deal whose lines are still being read.
-type Draft { line: Int, name: Text, slots: List<Slot> = [], price: Price? = none }
+type Draft { line: Int, deal: Deal, has_set_price: Bool = false }
 
 type Reader {
   pieces: List<Piece> = [],
@@ -34,6 +34,7 @@ fn Reader.read_line(edit self, line: Str, number: Int) {
     "deal" => @begin_deal(rest, number)
     "take" => @add_slot(rest)
     "price" => @set_price(rest)
+    "limit" => @set_limit(rest)
     else => fail problem("a line can't begin with '{keyword}'")
   }
 }
@@ -71,7 +72,7 @@ fn Reader.kinds_named(self, name: Str) -> List<Kind> {
 fn Reader.begin_deal(edit self, name: Str, line: Int) {
   if name.is_empty() { fail problem("expected 'deal NAME'") }
   syntax.check_printable(name)
-  @drafts.push(Draft { line, name })
+  @drafts.push(Draft { line, deal: Deal { name, slots: [], price: 0 } })
   @is_in_deal = true
 }
 
@@ -86,30 +87,37 @@ fn Reader.add_slot(edit self, text: Str) {
   (count, name) = syntax.read_counted(pieces.trim())
   kinds = @kinds_named(name)
   percent_off = if discount is some(words) { read_discount(words.trim()) } else { 0 }
-  @draft_for("take").slots.push(Slot { count, kinds, percent_off })
+  @draft_for("take").deal.slots.push(Slot { count, kinds, percent_off })
 }
 
 fn Reader.set_price(edit self, text: Str) {
   edit draft = @draft_for("price")
-  if draft.price is not none { fail problem("this deal already has a price") }
-  draft.price = read_price(text)
+  if draft.has_set_price { fail problem("this deal already has a price") }
+  draft.deal.price = read_price(text)
+  draft.has_set_price = true
+}
+
+fn Reader.set_limit(edit self, text: Str) {
+  edit draft = @draft_for("limit")
+  if draft.deal.limit is not none { fail problem("this deal already has a limit") }
+  draft.deal.limit = syntax.read_count(text)
 }
 
 fn Draft.finish(self) -> Deal {
   // This is why a deal can't be used forever.
-  if @slots.is_empty() { fail problem("a deal has to take at least one piece") }
+  if @deal.slots.is_empty() { fail problem("a deal has to take at least one piece") }
 
-  has_discount = @slots.any(slot => slot.percent_off > 0)
-  if @price is some(price) {
+  has_discount = @deal.slots.any(slot => slot.percent_off > 0)
+  if @has_set_price {
     if has_discount {
       fail problem("a deal can't have both a set price and a discount")
     }
 
-    return Deal { name: @name, slots: @slots.map(slot => Slot { ..slot, percent_off: 100 }), price }
+    return Deal { ..@deal, slots: @deal.slots.map(slot => Slot { ..slot, percent_off: 100 }) }
   }
 
   if not has_discount { fail problem("this deal offers nothing") }
-  Deal { name: @name, slots: @slots, price: 0 }
+  @deal
 }
 
 fn read_price(text: Str) -> Price {

@@ -86,3 +86,12 @@ test "a discount is free or a whole percentage" {
   expect mistake_in(bread + "deal d\ntake concha: {discount}")
     == "5: expected 'free', or from '1% off' to '100% off', but found '{discount}'"
 }
+
+test "a deal may have one limit" {
+  deal = "deal d\ntake concha: free\n"
+  expect deals_in(deal)[0].limit is none
+  expect deals_in(deal + "limit 2")[0].limit == 2
+  expect mistake_in(bread + deal + "limit 2\nlimit 2") == "7: this deal already has a limit"
+  expect mistake_in(bread + deal + "limit 0")
+    == "6: expected a count from 1 to 1,000,000, but found '0'"
+}

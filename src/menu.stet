@@ -20,8 +20,9 @@ pub type Percent = Int where 0 <= it <= 100
 pub data Slot { count: Count, kinds: List<Kind>, percent_off: Percent }
 
 // One use of a deal costs `price`, plus what its slots charge for their pieces. So the slots of a
-// deal with a set price take 100% off, and any other deal has a price of 0.
-pub data Deal { name: Text, slots: List<Slot>, price: Price }
+// deal with a set price take 100% off, and any other deal has a price of 0. `limit` is the most
+// uses that one tray may get.
+pub data Deal { name: Text, slots: List<Slot>, price: Price, limit: Count? = none }
 
 pub data Menu { pieces: List<Piece> = [], deals: List<Deal> = [] }
 

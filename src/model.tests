@@ -3,13 +3,13 @@
 import random
 
 type Take { count: Int, kinds: List<Int>, percent_off: Int }
-type Rule { takes: List<Take>, set_price: Int? }
+type Rule { takes: List<Take>, set_price: Int?, limit: Int? }
 
 // `tray` has the kind of each piece, in the order of entry.
 pub type Bakery { prices: List<Int>, rules: List<Rule>, pub tray: List<Int> }
 
-// What's still on the tray, partway through ringing it up.
-type Counter { left: List<Int> }
+// How things stand partway through ringing up a tray.
+type Counter { left: List<Int>, uses: List<Int> }
 
 pub fn Bakery.ordinary_total(self) -> Int { @tray.sum(kind => @prices[kind]) }
 
@@ -17,7 +17,7 @@ pub fn Bakery.ordinary_total(self) -> Int { @tray.sum(kind => @prices[kind]) }
 pub fn Bakery.cheapest_total(self) -> Int {
   left = List.filled_by(@prices.size, kind => Int(@tray.count(piece => piece == kind)))
   var known = Map<Counter, Int>()
-  @cheapest_from(Counter { left }, edit known)
+  @cheapest_from(Counter { left, uses: List.filled(@rules.size, 0) }, edit known)
 }
 
 fn Bakery.cheapest_from(self, counter: Counter, edit known: Map<Counter, Int>) -> Int {
@@ -26,9 +26,15 @@ fn Bakery.cheapest_from(self, counter: Counter, edit known: Map<Counter, Int>) -
   var best = 0
   for kind, count in counter.left { best += count * @prices[kind] }
 
-  for rule in @rules {
+  for number, rule in @rules {
+    var uses = copy counter.uses
+    if rule.limit is some(limit) {
+      uses[number] += 1
+      if uses[number] > limit { continue }
+    }
+
     for (left, itemized) in @fillings(rule, counter.left) {
-      rest = @cheapest_from(Counter { left }, edit known)
+      rest = @cheapest_from(Counter { left, uses }, edit known)
       best = min(best, (rule.set_price else itemized) + rest)
     }
   }
@@ -79,6 +85,7 @@ pub fn Bakery.menu_text(self) -> Text {
     }
 
     if rule.set_price is some(price) { text.add("price {pesos(price)}\n") }
+    if rule.limit is some(limit) { text.add("limit {limit}\n") }
   }
 
   text
@@ -112,5 +119,6 @@ fn random_rule(edit rng: random.Rng, prices: [Int]) -> Rule {
 
   // Some set prices are above the ordinary ones.
   set_price: Int? = if has_set_price { usual_cost * (40 + rng.below(80)) / 100 } else { none }
-  Rule { takes, set_price }
+  limit: Int? = if rng.below(4) == 0 { 1 + rng.below(2) } else { none }
+  Rule { takes, set_price, limit }
 }

@@ -3,7 +3,7 @@
 // What it skips rests on one fact about assignments: as other deals are added, a deal's gain never
 // grows, and a deal that didn't fit never comes to fit.
 import ./assignment { Assignment, Board }
-import ./menu { DealId, Menu }
+import ./menu { Deal, DealId, Menu }
 import ./till { Bundle }
 import ./tray { Tray }
 
@@ -16,13 +16,13 @@ type Move { deal: Size, gain: Int }
 // A node's deals are all tried, a step each, before any of the moves that they give is explored.
 type Frame { node: Node, untried: List<Size>, moves: List<Move> = [] }
 
-pub type Search { board: Board, stack: List<Frame>, best: Node }
+pub type Search { deals: List<Deal>, board: Board, stack: List<Frame>, best: Node }
 
 pub fn Search.new(menu: Menu, tray: Tray, deals: [DealId]) -> Search {
   board = Board.new(menu, tray, deals)
   root = Node { uses: List.filled(deals.size, 0), assignment: Assignment.new(board) }
   frame = Frame { node: root, untried: List.filled_by(deals.size, deal => deal) }
-  var search = Search { board, stack: [frame], best: root }
+  var search = Search { deals: deals.map(id => menu.deals[id]), board, stack: [frame], best: root }
   search.find_next_step()
   search
 }
@@ -44,6 +44,7 @@ pub fn Search.step(edit self) {
 }
 
 fn Search.after(self, node: Node, deal: Size) -> Node? {
+  if @deals[deal].limit is some(limit) and node.uses[deal] == limit { return none }
   assignment = try node.assignment.with_use(@board, deal)
   var uses = copy node.uses
   uses[deal] += 1

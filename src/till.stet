@@ -25,7 +25,7 @@ pub type Receipt {
   claim @total == @lines.sum(line => line.charge) + @alone.sum(each => each.charge)
   claim 0 <= @total <= @ordinary_total
 
-pub type Refusal = no_such_deal | wrong_pieces | not_on_tray | dearer_than_ordinary
+pub type Refusal = no_such_deal | wrong_pieces | not_on_tray | over_limit | dearer_than_ordinary
 
 // Every piece on the tray is charged exactly once, and nothing else is charged.
 pub spec fn charges_each_piece_once(tray: Tray, receipt: Receipt) -> Bool {
@@ -71,6 +71,12 @@ spec fn share(menu: Menu, deal: Deal, pick: Pick) -> Int {
   price_of(menu, pick.kind) * (100 - slot.percent_off) / 100
 }
 
+pub spec fn keeps_limits(menu: Menu, lines: [Line]) -> Bool {
+  every id, deal in menu.deals {
+    if deal.limit is some(limit) { lines.count(line => line.bundle.deal == id) <= limit }
+  }
+}
+
 // Charges for these bundles, in order, and then for whatever is left on the tray.
 pub fn ring_up(menu: Menu, tray: Tray, bundles: [Bundle]) -> Receipt {
   require tray.counts.size == menu.pieces.size
@@ -79,6 +85,7 @@ pub fn ring_up(menu: Menu, tray: Tray, bundles: [Bundle]) -> Receipt {
     charges_each_piece_once(tray, result) and follows_menu(menu, result)
   }
 
+  claim if succeeds { keeps_limits(menu, result.lines) }
   claim if succeeds { result.ordinary_total == ordinary_price(menu, tray) }
   claim if succeeds { result.lines.map(line => line.bundle) == bundles }
   claim if bundles.is_empty() { succeeds }
@@ -88,6 +95,8 @@ pub fn ring_up(menu: Menu, tray: Tray, bundles: [Bundle]) -> Receipt {
     take_pieces(edit left, bundle.picks)
     lines.push(line_for(menu, bundle))
   }
+
+  check_limits(menu, lines)
 
   alone = charge_alone(menu, left)
   total = lines.sum(line => line.charge) + alone.sum(each => each.charge)
@@ -131,6 +140,15 @@ fn line_for(menu: Menu, bundle: Bundle) -> Line {
   }
 
   Line { bundle, charge }
+}
+
+fn check_limits(menu: Menu, lines: [Line]) {
+  claim succeeds == keeps_limits(menu, lines)
+
+  for id, deal in menu.deals {
+    limit = deal.limit else continue
+    if lines.count(line => line.bundle.deal == id) > limit { fail Refusal.over_limit }
+  }
 }
 
 fn charge_alone(menu: Menu, counts: [Size]) -> List<Alone> {

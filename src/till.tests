@@ -13,6 +13,7 @@ const menu_text = """
   deal Second at half price
     take sweet
     take sweet: 50% off
+    limit 2
   deal Overpriced
     take concha
     price 14.01
@@ -56,4 +57,10 @@ test "a deal needs exactly its pieces" {
 
 test "a receipt can't be even a centavo above the ordinary prices" {
   expect ring("concha", [bundle_of(2, [(0, 0)])]) fails :dearer_than_ordinary
+}
+
+test "a deal can be used up to its limit" {
+  pair = bundle_of(1, [(0, 0), (1, 0)])
+  expect ring("6 concha", [pair, pair]).total == 7000
+  expect ring("6 concha", [pair, pair, pair]) fails :over_limit
 }
