@@ -1,14 +1,18 @@
 // Reads the owner's menu file. README.md describes the language.
-import ./menu { Deal, Kind, Menu, Percent, Piece, Slot }
+import ./menu { Count, Deal, Kind, Menu, Percent, Piece, Slot, Token }
 import ./money { Price }
 import ./syntax { Mistake, Problem, problem }
 
 // A deal whose lines are still being read.
 type Draft { line: Int, deal: Deal, has_set_price: Bool = false }
 
+// A piece's name stands for a group of one.
+type Meaning = kinds(List<Kind>) | token(Token)
+
 type Reader {
   pieces: List<Piece> = [],
-  names: Map<Text, List<Kind>> = Map(),
+  tokens: List<Text> = [],
+  names: Map<Text, Meaning> = Map(),
   drafts: List<Draft> = [],
   is_in_deal: Bool = false,
 }
@@ -22,7 +26,7 @@ pub fn read_menu(text: Str) -> Menu {
     deals.push(draft.finish() catch e { fail Mistake { line: draft.line, message: e.message } })
   }
 
-  Menu { pieces: reader.pieces, deals }
+  Menu { pieces: reader.pieces, tokens: reader.tokens, deals }
 }
 
 fn Reader.read_line(edit self, line: Str, number: Int) {
@@ -31,10 +35,13 @@ fn Reader.read_line(edit self, line: Str, number: Int) {
   match keyword {
     "piece" => @add_piece(rest)
     "group" => @add_group(rest)
+    "token" => @add_token(rest)
     "deal" => @begin_deal(rest, number)
     "take" => @add_slot(rest)
     "price" => @set_price(rest)
     "limit" => @set_limit(rest)
+    "spend" => @add_spending(rest)
+    "earn" => @add_earning(rest)
     else => fail problem("a line can't begin with '{keyword}'")
   }
 }
@@ -42,7 +49,7 @@ fn Reader.read_line(edit self, line: Str, number: Int) {
 fn Reader.add_piece(edit self, text: Str) {
   (before, some(after)) = text.cut(':') else fail problem("expected 'piece NAME: PRICE'")
   name = before.trim()
-  @define(name, [@pieces.size])
+  @define(name, :kinds([@pieces.size]))
   @pieces.push(Piece { name, price: read_price(after.trim()) })
 }
 
@@ -52,21 +59,27 @@ fn Reader.add_group(edit self, text: Str) {
   for member in members.split(',') { kinds.append(@kinds_named(member.trim())) }
   kinds.sort()
   kinds.dedup()
-  @define(name.trim(), kinds)
+  @define(name.trim(), :kinds(kinds))
+}
+
+fn Reader.add_token(edit self, name: Str) {
+  @define(name, :token(@tokens.size))
+  @tokens.push(name)
 }
 
 // A definition also ends the deal above it.
-fn Reader.define(edit self, name: Str, take kinds: List<Kind>) {
+fn Reader.define(edit self, name: Str, take meaning: Meaning) {
   syntax.check_name(name)
   key = syntax.name_key(name)
   if @names.has(key) { fail problem("'{name}' is already defined") }
-  @names[key] = kinds
+  @names[key] = meaning
   @is_in_deal = false
 }
 
 fn Reader.kinds_named(self, name: Str) -> List<Kind> {
   if name.is_empty() { fail problem("expected the name of a piece or a group") }
-  @names.get(syntax.name_key(name)) else fail problem("'{name}' isn't a piece or a group above")
+  if @names.get(syntax.name_key(name)) is some(:kinds(kinds)) { return kinds }
+  fail problem("'{name}' isn't a piece or a group above")
 }
 
 fn Reader.begin_deal(edit self, name: Str, line: Int) {
@@ -103,6 +116,27 @@ fn Reader.set_limit(edit self, text: Str) {
   draft.deal.limit = syntax.read_count(text)
 }
 
+fn Reader.add_spending(edit self, text: Str) {
+  (token, count) = @read_tokens(text)
+  edit spends = @draft_for("spend").deal.spends
+  if spends.has(token) { fail problem("this deal already spends that token") }
+  spends[token] = count
+}
+
+fn Reader.add_earning(edit self, text: Str) {
+  (token, count) = @read_tokens(text)
+  edit earns = @draft_for("earn").deal.earns
+  if earns.has(token) { fail problem("this deal already earns that token") }
+  earns[token] = count
+}
+
+fn Reader.read_tokens(self, text: Str) -> (Token, Count) {
+  if text.is_empty() { fail problem("expected the name of a token") }
+  (count, name) = syntax.read_counted(text)
+  if @names.get(syntax.name_key(name)) is some(:token(token)) { return (token, count) }
+  fail problem("'{name}' isn't a token above")
+}
+
 fn Draft.finish(self) -> Deal {
   // This is why a deal can't be used forever.
   if @deal.slots.is_empty() { fail problem("a deal has to take at least one piece") }
@@ -116,7 +150,7 @@ fn Draft.finish(self) -> Deal {
     return Deal { ..@deal, slots: @deal.slots.map(slot => Slot { ..slot, percent_off: 100 }) }
   }
 
-  if not has_discount { fail problem("this deal offers nothing") }
+  if not has_discount and @deal.earns.is_empty() { fail problem("this deal offers nothing") }
   @deal
 }
 

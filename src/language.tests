@@ -95,3 +95,20 @@ test "a deal may have one limit" {
   expect mistake_in(bread + deal + "limit 0")
     == "6: expected a count from 1 to 1,000,000, but found '0'"
 }
+
+test "a deal may spend and earn tokens, and earning one is enough of an offer" {
+  deal = deals_in("token stamp\ntoken star\ndeal d\ntake concha\nspend 3 stamp\nearn Star")[0]
+  expect deal.spends.size == 1 and deal.spends.get(0) == 3
+  expect deal.earns.size == 1 and deal.earns.get(1) == 1
+}
+
+test "mistakes in tokens" {
+  deal = bread + "token stamp\ndeal d\n"
+  expect mistake_in(bread + "token concha") == "4: 'concha' is already defined"
+  expect mistake_in(deal + "take stamp") == "6: 'stamp' isn't a piece or a group above"
+  expect mistake_in(deal + "spend concha") == "6: 'concha' isn't a token above"
+  expect mistake_in(deal + "earn") == "6: expected the name of a token"
+  expect mistake_in(deal + "earn stamp") == "5: a deal has to take at least one piece"
+  expect mistake_in(deal + "earn stamp\nearn stamp") == "7: this deal already earns that token"
+  expect mistake_in(deal + "spend stamp\nspend stamp") == "7: this deal already spends that token"
+}

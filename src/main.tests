@@ -6,11 +6,14 @@ const menu_text = """
   piece bolillo: 3.50
   piece café: 30.00
   group bread: concha, bolillo
+  token stamp
   deal Coffee with any two
     take café
     take 2 bread
     price 45.00
+    earn stamp
   deal Five bolillos
+    spend stamp
     take 3 bolillo
     take 1 bolillo: 25% off
     take 1 bolillo: free
@@ -29,10 +32,12 @@ test "a tray is priced from standard input or a file" with scenarios {
     Coffee with any two   $45.00
       1 café
       2 concha
+      (earns 1 stamp)
     Five bolillos         $13.12
       3 bolillo
       1 bolillo, 25% off
       1 bolillo, free
+      (spends 1 stamp)
     1 concha              $14.00
     2 bolillo              $7.00
 
@@ -40,7 +45,7 @@ test "a tray is priced from standard input or a file" with scenarios {
     You save              $17.38
     TOTAL                 $79.12
 
-    Search finished in 6 steps: no receipt is cheaper.
+    Search finished in 5 steps: no receipt is cheaper.
 
     """
 

@@ -12,6 +12,9 @@ pub type Kind = Size
 // A position in the menu's deals.
 pub type DealId = Size
 
+// A position in the menu's tokens.
+pub type Token = Size
+
 pub data Piece { name: Text, price: Price }
 
 pub type Percent = Int where 0 <= it <= 100
@@ -21,10 +24,17 @@ pub data Slot { count: Count, kinds: List<Kind>, percent_off: Percent }
 
 // One use of a deal costs `price`, plus what its slots charge for their pieces. So the slots of a
 // deal with a set price take 100% off, and any other deal has a price of 0. `limit` is the most
-// uses that one tray may get.
-pub data Deal { name: Text, slots: List<Slot>, price: Price, limit: Count? = none }
+// uses that one tray may get. A use has to hold what it spends before it gets what it earns.
+pub data Deal {
+  name: Text,
+  slots: List<Slot>,
+  price: Price,
+  limit: Count? = none,
+  spends: Map<Token, Count> = Map(),
+  earns: Map<Token, Count> = Map(),
+}
 
-pub data Menu { pieces: List<Piece> = [], deals: List<Deal> = [] }
+pub data Menu { pieces: List<Piece> = [], tokens: List<Text> = [], deals: List<Deal> = [] }
 
 // What a piece costs in this slot. A fraction of a centavo goes to the customer.
 pub fn Slot.charge_for(self, piece: Piece) -> Price {

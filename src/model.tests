@@ -3,21 +3,26 @@
 import random
 
 type Take { count: Int, kinds: List<Int>, percent_off: Int }
-type Rule { takes: List<Take>, set_price: Int?, limit: Int? }
+
+// `spends` and `earns` have a number for each token.
+type Rule { takes: List<Take>, set_price: Int?, limit: Int?, spends: List<Int>, earns: List<Int> }
+
+const token_count = 3
 
 // `tray` has the kind of each piece, in the order of entry.
 pub type Bakery { prices: List<Int>, rules: List<Rule>, pub tray: List<Int> }
 
 // How things stand partway through ringing up a tray.
-type Counter { left: List<Int>, uses: List<Int> }
+type Counter { left: List<Int>, uses: List<Int>, tokens: List<Int> }
 
 pub fn Bakery.ordinary_total(self) -> Int { @tray.sum(kind => @prices[kind]) }
 
 // Tries every deal, with every choice of pieces, in every order.
 pub fn Bakery.cheapest_total(self) -> Int {
   left = List.filled_by(@prices.size, kind => Int(@tray.count(piece => piece == kind)))
+  uses = List.filled(@rules.size, 0)
   var known = Map<Counter, Int>()
-  @cheapest_from(Counter { left, uses: List.filled(@rules.size, 0) }, edit known)
+  @cheapest_from(Counter { left, uses, tokens: List.filled(token_count, 0) }, edit known)
 }
 
 fn Bakery.cheapest_from(self, counter: Counter, edit known: Map<Counter, Int>) -> Int {
@@ -33,8 +38,13 @@ fn Bakery.cheapest_from(self, counter: Counter, edit known: Map<Counter, Int>) -
       if uses[number] > limit { continue }
     }
 
+    var tokens = copy counter.tokens
+    for token in 0..token_count { tokens[token] -= rule.spends[token] }
+    if tokens.any(held => held < 0) { continue }
+    for token in 0..token_count { tokens[token] += rule.earns[token] }
+
     for (left, itemized) in @fillings(rule, counter.left) {
-      rest = @cheapest_from(Counter { left, uses }, edit known)
+      rest = @cheapest_from(Counter { left, uses, tokens }, edit known)
       best = min(best, (rule.set_price else itemized) + rest)
     }
   }
@@ -71,6 +81,7 @@ pub fn Bakery.tray_text(self) -> Text { @tray.map(kind => "p{kind}").join("\n") 
 
 pub fn Bakery.menu_text(self) -> Text {
   var text = ""
+  for token in 0..token_count { text.add("token t{token}\n") }
   for kind, price in @prices { text.add("piece p{kind}: {pesos(price)}\n") }
   for number, rule in @rules {
     for at, line in rule.takes {
@@ -86,6 +97,10 @@ pub fn Bakery.menu_text(self) -> Text {
 
     if rule.set_price is some(price) { text.add("price {pesos(price)}\n") }
     if rule.limit is some(limit) { text.add("limit {limit}\n") }
+    for token in 0..token_count {
+      if rule.spends[token] > 0 { text.add("spend {rule.spends[token]} t{token}\n") }
+      if rule.earns[token] > 0 { text.add("earn {rule.earns[token]} t{token}\n") }
+    }
   }
 
   text
@@ -100,19 +115,37 @@ pub fn random_bakery(edit rng: random.Rng) -> Bakery {
   var bakery = Bakery { prices: [], rules: [], tray: [] }
   for _ in 0..kind_count { bakery.prices.push(rng.below(top_price)) }
   for _ in 0..rng.below(13) { bakery.tray.push(rng.below(kind_count)) }
-  for _ in 0..1 + rng.below(6) { bakery.rules.push(random_rule(edit rng, bakery.prices)) }
+
+  // Some bakeries have no tokens, and some have so many that they go around in circles.
+  token_odds = rng.below(5)
+  for _ in 0..1 + rng.below(7) {
+    bakery.rules.push(random_rule(edit rng, bakery.prices, token_odds))
+  }
+
   bakery
 }
 
-fn random_rule(edit rng: random.Rng, prices: [Int]) -> Rule {
+fn random_tokens(edit rng: random.Rng, odds: Int) -> List<Int> {
+  var tokens = List.filled(token_count, 0)
+  for _ in 0..2 {
+    if rng.below(8) < odds { tokens[rng.below(token_count)] += 1 }
+  }
+
+  tokens
+}
+
+fn random_rule(edit rng: random.Rng, prices: [Int], token_odds: Int) -> Rule {
+  spends = random_tokens(edit rng, token_odds)
+  earns = random_tokens(edit rng, token_odds * 2)
+  needs_discount = earns.sum() == 0
   has_set_price = rng.below(2) == 0
   var takes = List<Take>(), usual_cost = 0
   for at in 0..1 + rng.below(2) {
     var kinds = List<Int>()
     for _ in 0..1 + rng.below(3) { kinds.push(rng.below(prices.size)) }
-    count = 1 + rng.below(3)
+    count = [1, 1, 1, 2, 3][rng.below(5)]
     usual_cost += count * prices[kinds[0]]
-    is_discounted = not has_set_price and (at == 0 or rng.below(2) == 0)
+    is_discounted = not has_set_price and ((at == 0 and needs_discount) or rng.below(2) == 0)
     percent_off = if is_discounted { [10, 33, 50, 100][rng.below(4)] } else { 0 }
     takes.push(Take { count, kinds, percent_off })
   }
@@ -120,5 +153,5 @@ fn random_rule(edit rng: random.Rng, prices: [Int]) -> Rule {
   // Some set prices are above the ordinary ones.
   set_price: Int? = if has_set_price { usual_cost * (40 + rng.below(80)) / 100 } else { none }
   limit: Int? = if rng.below(4) == 0 { 1 + rng.below(2) } else { none }
-  Rule { takes, set_price, limit }
+  Rule { takes, set_price, limit, spends, earns }
 }

@@ -1,7 +1,10 @@
 // Prices a tray: the search proposes a plan, and the till charges for it.
 import ./menu { Menu }
 import ./search { Search }
-import ./till { Receipt, charges_each_piece_once, follows_menu, ordinary_price }
+import ./till {
+  Receipt, charges_each_piece_once, earns_before_spending, follows_menu, keeps_limits,
+  ordinary_price,
+}
 import ./tray { Tray }
 
 pub data Quote { receipt: Receipt, steps: Int, is_finished: Bool }
@@ -10,6 +13,8 @@ pub fn quote(menu: Menu, tray: Tray, step_limit: Int) -> Quote {
   require tray.counts.size == menu.pieces.size, step_limit >= 0
 
   claim charges_each_piece_once(tray, result.receipt) and follows_menu(menu, result.receipt)
+  claim keeps_limits(menu, result.receipt.lines)
+  claim earns_before_spending(menu, result.receipt.lines)
   claim result.receipt.total <= ordinary_price(menu, tray)
 
   // The search keeps to its limit, and only gives up once it has reached it.

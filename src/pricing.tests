@@ -75,3 +75,57 @@ test "a search that may be cut short is honest, in any order of entry" (seed: u6
   rng.shuffle(edit bakery.tray)
   expect quote_of(bakery.menu_text(), bakery.tray_text(), step_limit) == found
 }
+
+const rolls = "piece roll: 10\npiece cake: 100\ntoken red\ntoken blue\n"
+
+test "a deal that loses money is used for its token, if that pays" {
+  menu = rolls + """
+    deal Reward
+      spend red
+      take cake: 50% off
+    deal Ticket
+      take roll
+      price 15
+      earn red
+    """
+
+  expect cheapest(menu, "2 roll, cake") == 1500 + 1000 + 5000
+  expect cheapest(menu, "2 roll") == 2000
+  expect cheapest(menu, "cake") == 10_000
+}
+
+test "deals can't unlock each other from nothing" {
+  menu = rolls + """
+    deal One
+      spend red
+      take roll: free
+      earn blue
+    deal Other
+      spend blue
+      take cake: free
+      earn red
+    """
+
+  expect cheapest(menu, "roll, cake") == 11_000
+  expect cheapest(menu + "\ndeal Start\ntake roll\nearn red", "3 roll, 2 cake") == 1000
+}
+
+test "the best deal waits, if it would use up the token that another one only borrows" {
+  menu = rolls + """
+    deal Join
+      take roll
+      earn red
+      limit 1
+    deal Cash in
+      spend red
+      take cake: free
+    deal Member
+      spend red
+      take roll: 50% off
+      earn red
+    """
+
+  found = quote_of(menu, "cake, 3 roll")
+  expect found.receipt.lines.map(line => line.bundle.deal) == [0, 2, 2, 1]
+  expect found.receipt.total == 2000
+}

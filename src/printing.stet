@@ -34,6 +34,8 @@ fn deal_rows(menu: Menu, line: Line) -> List<Row> {
     rows.push([pieces + discount_note(deal, deal.slots[picks[0].slot])])
   }
 
+  for token, count in deal.spends { rows.push(["  (spends {count} {menu.tokens[token]})"]) }
+  for token, count in deal.earns { rows.push(["  (earns {count} {menu.tokens[token]})"]) }
   rows
 }
 

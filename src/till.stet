@@ -1,6 +1,6 @@
 // The till works out every charge, and a Receipt can only come from here. Other code proposes which
 // pieces go in which deals, and the till refuses a proposal that breaks a rule.
-import ./menu { Deal, DealId, Kind, Menu }
+import ./menu { Deal, DealId, Kind, Menu, Token }
 import ./tray { Tray }
 
 // One piece, in one of a deal's slots.
@@ -25,7 +25,13 @@ pub type Receipt {
   claim @total == @lines.sum(line => line.charge) + @alone.sum(each => each.charge)
   claim 0 <= @total <= @ordinary_total
 
-pub type Refusal = no_such_deal | wrong_pieces | not_on_tray | over_limit | dearer_than_ordinary
+pub type Refusal =
+  | no_such_deal
+  | wrong_pieces
+  | not_on_tray
+  | over_limit
+  | token_not_earned
+  | dearer_than_ordinary
 
 // Every piece on the tray is charged exactly once, and nothing else is charged.
 pub spec fn charges_each_piece_once(tray: Tray, receipt: Receipt) -> Bool {
@@ -77,6 +83,27 @@ pub spec fn keeps_limits(menu: Menu, lines: [Line]) -> Bool {
   }
 }
 
+// What a line and those above it spend was all earned by the lines above it.
+pub spec fn earns_before_spending(menu: Menu, lines: [Line]) -> Bool {
+  every token in 0..menu.tokens.size {
+    every at in 0..lines.size { is_paid_for(menu, lines, token, at) }
+  }
+}
+
+spec fn is_paid_for(menu: Menu, lines: [Line], token: Token, at: Int) -> Bool {
+  0 <= at < lines.size
+    and lines[..at + 1].sum(line => spent(menu, line, token))
+      <= lines[..at].sum(line => earned(menu, line, token))
+}
+
+spec fn spent(menu: Menu, line: Line, token: Token) -> Int {
+  menu.deals.get(line.bundle.deal)?.spends.get(token) else 0
+}
+
+spec fn earned(menu: Menu, line: Line, token: Token) -> Int {
+  menu.deals.get(line.bundle.deal)?.earns.get(token) else 0
+}
+
 // Charges for these bundles, in order, and then for whatever is left on the tray.
 pub fn ring_up(menu: Menu, tray: Tray, bundles: [Bundle]) -> Receipt {
   require tray.counts.size == menu.pieces.size
@@ -85,7 +112,10 @@ pub fn ring_up(menu: Menu, tray: Tray, bundles: [Bundle]) -> Receipt {
     charges_each_piece_once(tray, result) and follows_menu(menu, result)
   }
 
-  claim if succeeds { keeps_limits(menu, result.lines) }
+  claim if succeeds {
+    keeps_limits(menu, result.lines) and earns_before_spending(menu, result.lines)
+  }
+
   claim if succeeds { result.ordinary_total == ordinary_price(menu, tray) }
   claim if succeeds { result.lines.map(line => line.bundle) == bundles }
   claim if bundles.is_empty() { succeeds }
@@ -97,6 +127,7 @@ pub fn ring_up(menu: Menu, tray: Tray, bundles: [Bundle]) -> Receipt {
   }
 
   check_limits(menu, lines)
+  check_tokens(menu, lines)
 
   alone = charge_alone(menu, left)
   total = lines.sum(line => line.charge) + alone.sum(each => each.charge)
@@ -148,6 +179,31 @@ fn check_limits(menu: Menu, lines: [Line]) {
   for id, deal in menu.deals {
     limit = deal.limit else continue
     if lines.count(line => line.bundle.deal == id) > limit { fail Refusal.over_limit }
+  }
+}
+
+fn check_tokens(menu: Menu, lines: [Line]) {
+  claim if succeeds { earns_before_spending(menu, lines) }
+
+  for token in 0..menu.tokens.size { check_token(menu, lines, token) }
+}
+
+fn check_token(menu: Menu, lines: [Line], token: Token) {
+  claim if succeeds {
+    every at in 0..lines.size { is_paid_for(menu, lines, token, at) }
+  }
+
+  var held = 0
+  for at, line in lines {
+    invariant held
+      == lines[..at].sum(line => earned(menu, line, token))
+        - lines[..at].sum(line => spent(menu, line, token))
+    invariant every before in 0..at { is_paid_for(menu, lines, token, before) }
+
+    deal = menu.deals[line.bundle.deal]
+    held -= deal.spends.get(token) else 0
+    if held < 0 { fail Refusal.token_not_earned }
+    held += deal.earns.get(token) else 0
   }
 }
 

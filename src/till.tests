@@ -6,10 +6,12 @@ const menu_text = """
   piece oreja: 16.55
   piece café: 30
   group sweet: concha, oreja
+  token stamp
   deal Coffee and two
     take café
     take 2 sweet
     price 50
+    earn 3 stamp
   deal Second at half price
     take sweet
     take sweet: 50% off
@@ -17,6 +19,10 @@ const menu_text = """
   deal Overpriced
     take concha
     price 14.01
+  deal Reward
+    spend 2 stamp
+    take concha: free
+    earn stamp
   """
 
 // `picks` are pairs of a slot and a kind.
@@ -63,4 +69,13 @@ test "a deal can be used up to its limit" {
   pair = bundle_of(1, [(0, 0), (1, 0)])
   expect ring("6 concha", [pair, pair]).total == 7000
   expect ring("6 concha", [pair, pair, pair]) fails :over_limit
+}
+
+test "a token is spent once, and only after it's earned" {
+  tray = "café, 9 concha"
+  coffee = bundle_of(0, [(0, 2), (1, 0), (1, 0)])
+  reward = bundle_of(3, [(0, 0)])
+  expect ring(tray, [coffee, reward, reward]).total == 5000 + 5 * 1400
+  expect ring(tray, [reward, coffee]) fails :token_not_earned
+  expect ring(tray, [coffee, reward, reward, reward]) fails :token_not_earned
 }
