@@ -73,6 +73,28 @@ pub fn Assignment.with_use(self, board: Board, deal: Size) -> Assignment? {
   next
 }
 
+pub fn Assignment.loose_pieces(self) -> Int { @loose.sum() }
+
+// No more than this many further uses of the deal can fit. It may be fewer.
+pub fn Assignment.room_for(self, board: Board, deal: Size) -> Int {
+  offer = board.offers[deal]
+  var room = Int.max_value()
+  for opening in offer.first_opening..offer.first_opening + offer.slot_count {
+    // Another slot may give up its pieces, unless it has no other pile to draw from.
+    var available = copy @loose
+    for placement in @placements {
+      if placement.opening != opening and board.openings[placement.opening].sources.size > 1 {
+        available[placement.source.pile] += placement.count
+      }
+    }
+
+    pieces = board.openings[opening].sources.sum(source => available[source.pile])
+    room = min(room, pieces / board.openings[opening].count)
+  }
+
+  room
+}
+
 // One link of a chain: `opening` draws from `source`, in place of a piece that it gives up from the
 // placement `gives_up`. The first link gives up nothing. `gain` is the chain's discount this far.
 type Link { opening: Size, source: Source, gives_up: Size?, gain: Int }

@@ -45,7 +45,7 @@ test "a tray is priced from standard input or a file" with scenarios {
     You save              $17.38
     TOTAL                 $79.12
 
-    Search finished in 5 steps: no receipt is cheaper.
+    Search finished in 4 steps: no receipt is cheaper.
 
     """
 

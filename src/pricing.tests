@@ -129,3 +129,8 @@ test "the best deal waits, if it would use up the token that another one only bo
   expect found.receipt.lines.map(line => line.bundle.deal) == [0, 2, 2, 1]
   expect found.receipt.total == 2000
 }
+
+test "a party order finishes quickly, since hopeless branches are skipped" {
+  found = quote_of(bolillos, "3000 bolillo", 2000)
+  expect found.is_finished and found.receipt.total == 600 * 1400
+}

@@ -4,17 +4,15 @@
 // grows, and a deal that didn't fit never comes to fit.
 import ./assignment { Assignment, Board }
 import ./menu { Deal, DealId, Menu, Token }
+import ./moves { Move, most_to_gain, pays_better }
 import ./till { Bundle }
 import ./tray { Tray }
 
 // Here a deal is a position in the list that the search was made from.
 type Node { uses: List<Size>, last_deal: Size?, tokens: List<Int>, assignment: Assignment }
 
-// One more use of a deal, and the centavos that it would save. A move that isn't open can't be made
-// from this node, or has been explored, but its deal may still be used further down.
-type Move { deal: Size, gain: Int, is_open: Bool }
-
 // A node's deals are all tried, a step each, before any of the moves that they give is explored.
+// The moves are kept with the best paying first.
 type Frame { node: Node, untried: List<Size>, moves: List<Move> = [] }
 
 pub type Search {
@@ -62,13 +60,13 @@ pub fn Search.step(edit self) {
   top = @stack.size - 1
   deal = @stack[top].untried.pop() else panic("the top frame has a deal to try")
   if @after(@stack[top].node, deal) is some(child) {
-    gain = child.assignment.saving - @stack[top].node.assignment.saving
-    is_open = @deals[deal].spends.all((token, count) => @stack[top].node.tokens[token] >= count)
-    if gain > 0 or not @deals[deal].earns.is_empty() {
-      @stack[top].moves.push(Move { deal, gain, is_open })
+    move = @move_to(child, @stack[top].node, deal)
+    if move.gain > 0 or not @deals[deal].earns.is_empty() {
+      edit moves = @stack[top].moves
+      moves.insert(moves.partition_point(other => pays_better(other, move)), move)
     }
 
-    if is_open and child.assignment.saving > @best.assignment.saving { @best = child }
+    if move.is_open and child.assignment.saving > @best.assignment.saving { @best = child }
   }
 
   @find_next_step()
@@ -85,16 +83,35 @@ fn Search.after(self, node: Node, deal: Size) -> Node? {
   Node { uses, last_deal: deal, tokens, assignment }
 }
 
+fn Search.move_to(self, child: Node, parent: Node, deal: Size) -> Move {
+  var most_uses = parent.assignment.room_for(@board, deal)
+  if @deals[deal].limit is some(limit) { most_uses = min(most_uses, limit - parent.uses[deal]) }
+
+  Move {
+    deal,
+    gain: child.assignment.saving - parent.assignment.saving,
+    pieces: @deals[deal].slots.sum(slot => slot.count),
+    most_uses,
+    is_open: @deals[deal].spends.all((token, count) => parent.tokens[token] >= count),
+  }
+}
+
 // Goes down and up the tree until the top frame has a deal to try, or the search is finished.
 fn Search.find_next_step(edit self) {
   while not @stack.is_empty() {
     top = @stack.size - 1
     if not @stack[top].untried.is_empty() { return }
     match @stack[top].moves.find_where(move => move.is_open) {
-      some(at) => @explore(top, at)
-      none => _ = @stack.pop()
+      some(at) if @may_beat_best(@stack[top]) => @explore(top, at)
+      else => _ = @stack.pop()
     }
   }
+}
+
+fn Search.may_beat_best(self, frame: Frame) -> Bool {
+  node = frame.node
+  gain = most_to_gain(frame.moves, @deals, node.assignment.loose_pieces(), node.tokens)
+  node.assignment.saving + gain > @best.assignment.saving
 }
 
 fn Search.explore(edit self, top: Size, at: Size) {
