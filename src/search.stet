@@ -7,9 +7,9 @@ import ./menu { Deal, DealId, Menu, Token }
 import ./moves { Move, most_to_gain, pays_better }
 import ./till { Bundle }
 import ./tray { Tray }
+import ./uses { Uses }
 
-// Here a deal is a position in the list that the search was made from.
-type Node { uses: List<Size>, last_deal: Size?, tokens: List<Int>, assignment: Assignment }
+type Node { uses: Uses, last_deal: Size?, tokens: List<Int>, assignment: Assignment }
 
 // A node's deals are all tried, a step each, before any of the moves that they give is explored.
 // The moves are kept with the best paying first.
@@ -20,7 +20,7 @@ pub type Search {
   can_go_first: List<Bool>,
   board: Board,
   stack: List<Frame> = [],
-  last_deals: Map<List<Size>, Size?> = Map(),  // for the uses of each node that has been entered
+  last_deals: Map<Uses, Size?> = Map(),  // for the uses of each node that has been entered
   best: Node,
 }
 
@@ -28,7 +28,7 @@ pub fn Search.new(menu: Menu, tray: Tray, ids: [DealId]) -> Search {
   deals = ids.map(id => menu.deals[id])
   board = Board.new(menu, tray, ids)
   root = Node {
-    uses: List.filled(deals.size, 0),
+    uses: Uses(),
     last_deal: none,
     tokens: List.filled(menu.tokens.size, 0),
     assignment: Assignment.new(board),
@@ -74,10 +74,10 @@ pub fn Search.step(edit self) {
 
 // This doesn't ask whether the deal is affordable, since its gain is wanted either way.
 fn Search.after(self, node: Node, deal: Size) -> Node? {
-  if @deals[deal].limit is some(limit) and node.uses[deal] == limit { return none }
+  if @deals[deal].limit is some(limit) and node.uses.times(deal) == limit { return none }
   assignment = try node.assignment.with_use(@board, deal)
   var uses = copy node.uses, tokens = copy node.tokens
-  uses[deal] += 1
+  uses.add(deal)
   for token, count in @deals[deal].spends { tokens[token] -= count }
   for token, count in @deals[deal].earns { tokens[token] += count }
   Node { uses, last_deal: deal, tokens, assignment }
@@ -85,7 +85,9 @@ fn Search.after(self, node: Node, deal: Size) -> Node? {
 
 fn Search.move_to(self, child: Node, parent: Node, deal: Size) -> Move {
   var most_uses = parent.assignment.room_for(@board, deal)
-  if @deals[deal].limit is some(limit) { most_uses = min(most_uses, limit - parent.uses[deal]) }
+  if @deals[deal].limit is some(limit) {
+    most_uses = min(most_uses, limit - parent.uses.times(deal))
+  }
 
   Move {
     deal,
@@ -136,7 +138,7 @@ pub fn Search.best_bundles(self) -> List<Bundle> {
   var deals_used = List<Size>(), uses = copy @best.uses, last_deal = @best.last_deal
   while last_deal is some(deal) {
     deals_used.push(deal)
-    uses[deal] -= 1
+    uses.remove(deal)
     last_deal = @last_deals.get(uses) else panic("a node's parent has been entered")
   }
 
