@@ -16,18 +16,16 @@ type Source { pile: Size, discount: Int }
 type Opening { count: Count, sources: List<Source> }
 
 // A deal whose slots are the openings from `first_opening` on.
-type Offer { id: DealId, price: Int, first_opening: Size, slot_count: Size }
+type Offer { price: Int, first_opening: Size, slot_count: Size }
 
-// Some of a menu's deals, and just the part of the tray that they can take. In this module, a deal
-// is a position in the list that the board was made from.
+// The menu's deals, and just the part of the tray that they can take.
 pub type Board { piles: List<Pile> = [], openings: List<Opening> = [], offers: List<Offer> = [] }
 
-pub fn Board.new(menu: Menu, tray: Tray, deals: [DealId]) -> Board {
+pub fn Board.new(menu: Menu, tray: Tray) -> Board {
   var board = Board {}, pile_of = Map<Kind, Size>()
-  for id in deals {
-    deal = menu.deals[id]
+  for deal in menu.deals {
     first_opening = board.openings.size
-    board.offers.push(Offer { id, price: deal.price, first_opening, slot_count: deal.slots.size })
+    board.offers.push(Offer { price: deal.price, first_opening, slot_count: deal.slots.size })
     for slot in deal.slots {
       var sources = List<Source>()
       for kind in slot.kinds {
@@ -59,7 +57,7 @@ pub fn Assignment.new(board: Board) -> Assignment {
 }
 
 // Returns none if the tray hasn't the pieces for one more use, however they're arranged.
-pub fn Assignment.with_use(self, board: Board, deal: Size) -> Assignment? {
+pub fn Assignment.with_use(self, board: Board, deal: DealId) -> Assignment? {
   offer = board.offers[deal]
   var next = copy self
   next.saving -= offer.price
@@ -76,7 +74,7 @@ pub fn Assignment.with_use(self, board: Board, deal: Size) -> Assignment? {
 pub fn Assignment.loose_pieces(self) -> Int { @loose.sum() }
 
 // No more than this many further uses of the deal can fit. It may be fewer.
-pub fn Assignment.room_for(self, board: Board, deal: Size) -> Int {
+pub fn Assignment.room_for(self, board: Board, deal: DealId) -> Int {
   offer = board.offers[deal]
   var room = Int.max_value()
   for opening in offer.first_opening..offer.first_opening + offer.slot_count {
@@ -176,7 +174,7 @@ fn Assignment.place(edit self, opening: Size, source: Source, count: Size) {
 }
 
 // Shares out each slot's pieces among the uses of its deal. `deals_used` lists those uses.
-pub fn Assignment.bundles(self, board: Board, deals_used: [Size]) -> List<Bundle> {
+pub fn Assignment.bundles(self, board: Board, deals_used: [DealId]) -> List<Bundle> {
   var pieces = List.filled(board.openings.size, List<Kind>())
   for placement in @placements {
     pieces[placement.opening].grow_by(placement.count, board.piles[placement.source.pile].kind)
@@ -197,7 +195,7 @@ pub fn Assignment.bundles(self, board: Board, deals_used: [Size]) -> List<Bundle
       }
     }
 
-    bundles.push(Bundle { deal: offer.id, picks })
+    bundles.push(Bundle { deal, picks })
   }
 
   bundles

@@ -23,10 +23,10 @@ const menu_text = """
   """
 
 // Returns what these uses save, or none if they don't fit. The till has to agree.
-fn saving(tray_text: Str, deals_used: [Size]) -> Int? {
+fn saving(tray_text: Str, deals_used: [DealId]) -> Int? {
   menu = language.read_menu(menu_text)
   tray = read_tray(menu, tray_text)
-  board = Board.new(menu, tray, [0, 1, 2, 3])
+  board = Board.new(menu, tray)
   var assignment = Assignment.new(board)
   for deal in deals_used { assignment = try assignment.with_use(board, deal) }
 

@@ -1,10 +1,10 @@
 // What the search could do next, and a ceiling on what that could save.
-import ./menu { Deal }
+import ./menu { Deal, DealId }
 
 // One more use of a deal. A move that isn't open can't be made from this node, or has been
 // explored, but its deal may still be used further down.
 pub data Move {
-  deal: Size,
+  deal: DealId,
   gain: Int,  // centavos saved, which no later use of the deal can exceed
   pieces: Int,
   most_uses: Int,

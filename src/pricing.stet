@@ -21,7 +21,7 @@ pub fn quote(menu: Menu, tray: Tray, step_limit: Int) -> Quote {
   claim Search.step.calls.size == result.steps <= step_limit
   claim result.is_finished or result.steps == step_limit
 
-  var search = Search.new(menu, tray, List.filled_by(menu.deals.size, id => id)), steps = 0
+  var search = Search.new(menu, tray), steps = 0
   while not search.is_finished() and steps < step_limit {
     search.step()
     steps += 1

@@ -9,24 +9,24 @@ import ./till { Bundle }
 import ./tray { Tray }
 import ./uses { Uses }
 
-type Node { uses: Uses, last_deal: Size?, tokens: List<Int>, assignment: Assignment }
+type Node { uses: Uses, last_deal: DealId?, tokens: List<Int>, assignment: Assignment }
 
 // A node's deals are all tried, a step each, before any of the moves that they give is explored.
 // The moves are kept with the best paying first.
-type Frame { node: Node, untried: List<Size>, moves: List<Move> = [] }
+type Frame { node: Node, untried: List<DealId>, moves: List<Move> = [] }
 
 pub type Search {
   deals: List<Deal>,
   can_go_first: List<Bool>,
   board: Board,
   stack: List<Frame> = [],
-  last_deals: Map<Uses, Size?> = Map(),  // for the uses of each node that has been entered
+  last_deals: Map<Uses, DealId?> = Map(),  // for the uses of each node that has been entered
   best: Node,
 }
 
-pub fn Search.new(menu: Menu, tray: Tray, ids: [DealId]) -> Search {
-  deals = ids.map(id => menu.deals[id])
-  board = Board.new(menu, tray, ids)
+pub fn Search.new(menu: Menu, tray: Tray) -> Search {
+  deals = menu.deals
+  board = Board.new(menu, tray)
   root = Node {
     uses: Uses(),
     last_deal: none,
@@ -35,7 +35,7 @@ pub fn Search.new(menu: Menu, tray: Tray, ids: [DealId]) -> Search {
   }
 
   var search = Search { deals, can_go_first: which_can_go_first(deals), board, best: root }
-  search.enter(root, List.filled_by(ids.size, deal => deal))
+  search.enter(root, List.filled_by(deals.size, deal => deal))
   search.find_next_step()
   search
 }
@@ -73,7 +73,7 @@ pub fn Search.step(edit self) {
 }
 
 // This doesn't ask whether the deal is affordable, since its gain is wanted either way.
-fn Search.after(self, node: Node, deal: Size) -> Node? {
+fn Search.after(self, node: Node, deal: DealId) -> Node? {
   if @deals[deal].limit is some(limit) and node.uses.times(deal) == limit { return none }
   assignment = try node.assignment.with_use(@board, deal)
   var uses = copy node.uses, tokens = copy node.tokens
@@ -83,7 +83,7 @@ fn Search.after(self, node: Node, deal: Size) -> Node? {
   Node { uses, last_deal: deal, tokens, assignment }
 }
 
-fn Search.move_to(self, child: Node, parent: Node, deal: Size) -> Move {
+fn Search.move_to(self, child: Node, parent: Node, deal: DealId) -> Move {
   var most_uses = parent.assignment.room_for(@board, deal)
   if @deals[deal].limit is some(limit) {
     most_uses = min(most_uses, limit - parent.uses.times(deal))
@@ -128,14 +128,14 @@ fn Search.explore(edit self, top: Size, at: Size) {
   if not @last_deals.has(child.uses) { @enter(child, untried) }
 }
 
-fn Search.enter(edit self, take node: Node, take untried: List<Size>) {
+fn Search.enter(edit self, take node: Node, take untried: List<DealId>) {
   @last_deals[node.uses] = node.last_deal
   @stack.push(Frame { node, untried })
 }
 
 // The cheapest plan so far, in an order in which its tokens can be paid.
 pub fn Search.best_bundles(self) -> List<Bundle> {
-  var deals_used = List<Size>(), uses = copy @best.uses, last_deal = @best.last_deal
+  var deals_used = List<DealId>(), uses = copy @best.uses, last_deal = @best.last_deal
   while last_deal is some(deal) {
     deals_used.push(deal)
     uses.remove(deal)

@@ -1,18 +1,19 @@
 // How often each deal is used. The search remembers one of these for every node that it enters, so
 // it only lists the deals that are used, however long the menu is.
+import ./menu { DealId }
 
-type Tally { deal: Size, times: Size }
+type Tally { deal: DealId, times: Size }
 
 // The tallies are sorted by deal and never 0, so the same uses in any order are equal.
 pub type Uses { tallies: List<Tally> = [] }
 
 pub fn Uses.new() -> Uses { Uses {} }
 
-pub fn Uses.times(self, deal: Size) -> Size {
+pub fn Uses.times(self, deal: DealId) -> Size {
   @tallies.first_where(tally => tally.deal == deal)?.times else 0
 }
 
-pub fn Uses.add(edit self, deal: Size) {
+pub fn Uses.add(edit self, deal: DealId) {
   at = @tallies.partition_point(tally => tally.deal < deal)
   if @tallies.get(at)?.deal == deal {
     @tallies[at].times += 1
@@ -21,7 +22,7 @@ pub fn Uses.add(edit self, deal: Size) {
   }
 }
 
-pub fn Uses.remove(edit self, deal: Size) {
+pub fn Uses.remove(edit self, deal: DealId) {
   at = @tallies.find_where(tally => tally.deal == deal) else panic("only a used deal is removed")
   @tallies[at].times -= 1
   if @tallies[at].times == 0 { _ = @tallies.remove(at) }
