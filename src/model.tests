@@ -108,13 +108,13 @@ pub fn Bakery.menu_text(self) -> Text {
 
 fn pesos(centavos: Int) -> Text { "{centavos / 100}.{(centavos % 100).zero_pad(2)}" }
 
-pub fn random_bakery(edit rng: random.Rng) -> Bakery {
+pub fn random_bakery(edit rng: random.Rng, most_kinds: Int = 5, most_pieces: Int = 12) -> Bakery {
   // Prices of a few centavos make ties, and savings of just one.
   top_price = if rng.below(2) == 0 { 6 } else { 3000 }
-  kind_count = 1 + rng.below(5)
+  kind_count = 1 + rng.below(most_kinds)
   var bakery = Bakery { prices: [], rules: [], tray: [] }
   for _ in 0..kind_count { bakery.prices.push(rng.below(top_price)) }
-  for _ in 0..rng.below(13) { bakery.tray.push(rng.below(kind_count)) }
+  for _ in 0..rng.below(most_pieces + 1) { bakery.tray.push(rng.below(kind_count)) }
 
   // Some bakeries have no tokens, and some have so many that they go around in circles.
   token_odds = rng.below(5)

@@ -1,6 +1,7 @@
 import random
 import ./language
 import ./model
+import ./syntax { Mistake }
 import ./tray { read_tray }
 
 fn quote_of(menu_text: Str, tray_text: Str, step_limit: Int = 100_000) -> Quote {
@@ -61,6 +62,14 @@ test "a finished search finds the model's cheapest total" (seed: u64) {
     bakery = model.random_bakery(edit rng)
     expect cheapest(bakery.menu_text(), bakery.tray_text()) == bakery.cheapest_total()
   }
+}
+
+test "it also agrees with the model on fuller trays of fewer kinds" (seed: u64) {
+  set_time_limit(120s)
+  var rng = random.new(seed)
+  bakery = model.random_bakery(edit rng, most_kinds: 3, most_pieces: 24)
+  found = quote_of(bakery.menu_text(), bakery.tray_text(), step_limit: Int.max_value())
+  expect found.is_finished and found.receipt.total == bakery.cheapest_total()
 }
 
 test "a search that may be cut short is honest, in any order of entry" (seed: u64) {
@@ -133,4 +142,14 @@ test "the best deal waits, if it would use up the token that another one only bo
 test "a party order finishes quickly, since hopeless branches are skipped" {
   found = quote_of(bolillos, "3000 bolillo", 2000)
   expect found.is_finished and found.receipt.total == 600 * 1400
+}
+
+test "a damaged menu is priced or refused, and never crashes" (seed: u64, byte: u8?) {
+  var rng = random.new(seed)
+  bakery = model.random_bakery(edit rng)
+  var bytes = bakery.menu_text().into_bytes()
+  at = rng.below(bytes.size)
+  if byte is some(other) { bytes[at] = other } else { _ = bytes.remove(at) }
+  found = quote_of(bytes.utf8_lossy(), bakery.tray_text()) catch Mistake { .. } { return }
+  expect 0 <= found.receipt.total <= found.receipt.ordinary_total
 }
