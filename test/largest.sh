@@ -1,0 +1,48 @@
+#!/bin/sh
+# Runs the built program on large trays, and checks the receipts as they're printed.
+set -eu
+menu="$(dirname "$0")/../examples/esperanza.menu"
+
+# Prints a tray of this many pieces, one on each line, going around the menu.
+tray_of() {
+  sed -n 's/^piece \(.*\):.*/\1/p' "$menu" |
+    awk -v size="$1" '{ names[NR - 1] = $0 } END { for (i = 0; i < size; i++) print names[i % NR] }'
+}
+
+# The receipt in `out` has to list just the pieces in `tray`, and its lines have to add up.
+check_receipt() {
+  awk '
+    function centavos(amount) { gsub(/[$,.]/, "", amount); return amount + 0 }
+    FILENAME == "tray" { pieces[$0]++; next }
+    /^$/ { is_summary = 1 }
+    !is_summary && /\$/ { sum += centavos($NF) }
+    !is_summary && /^ *[0-9]/ {
+      name = $0
+      sub(/^ *[0-9]+ /, "", name)
+      sub(/(,| +\$).*/, "", name)
+      pieces[name] -= $1
+    }
+    /^At ordinary prices/ { ordinary = centavos($NF) }
+    /^TOTAL/ { total = centavos($NF) }
+    END {
+      for (name in pieces) if (pieces[name] != 0) { print name " is miscounted"; exit 1 }
+      if (sum != total || total >= ordinary) { print "the total is wrong"; exit 1 }
+    }
+  ' tray out
+}
+
+tray_of 200 > tray
+"$PROGRAM" "$menu" tray > out
+check_receipt
+grep -q '^Search finished' out
+
+tray_of 1000000 > tray
+"$PROGRAM" "$menu" tray > out
+check_receipt
+grep -q '^Search not finished after 1,000,000 steps' out
+
+# The highest price on the fullest tray, with the deepest search that there can be.
+printf 'piece gold: 999999999.99\ndeal Each\ntake gold: 1%% off\n' > dear.menu
+echo '1000000 gold' | "$PROGRAM" dear.menu > out
+grep -q '^TOTAL  *\$989,999,999,990,000.00$' out
+grep -q '^Search finished in 1,000,000 steps' out
