@@ -5,6 +5,8 @@
   tray starts with no tokens, and those left over are worth nothing.
 - **May a deal take no bread, and only trade tokens?** The spec's rules "consume pieces", so here
   every deal takes at least one.
+- **Which piece is the free one in "three for two" on a group?** The spec asks for the customer's
+  cheapest total, so here it's the dearest of the three, where many shops would give the cheapest.
 
 ## What must always hold
 1. Every piece on my tray is charged exactly once, alone or within one deal.
@@ -15,3 +17,18 @@
    spent before it's earned.
 6. If the receipt says that the search finished, there's no cheaper way to ring up my tray.
 7. The search never takes more steps than its limit.
+
+## Other rules
+- A percentage is whole, from 1 to 100. It comes off each piece separately, and a fraction of a
+  centavo goes to the customer.
+- A price may begin with `$`. One with a comma, or more than two decimal places, is refused.
+- A deal that costs more than its pieces is still used if its token saves more than the difference.
+- If no deal saves anything, none is used. Between equally cheap receipts the choice is arbitrary,
+  but it's the same for the same menu, tray and step limit.
+- A higher step limit never gives a dearer receipt, and `--steps 0` gives the ordinary prices.
+- A deal with no set price, no discount and no token to earn is refused, as a likely mistake.
+- Pieces, groups and tokens can't share a name. A name begins with a letter and has no comma or
+  colon. Accents count, so `cafe` isn't `café`. A deal's title is free text, and may be repeated.
+- A comment is a line that begins with `#`, or the rest of a line after a `#` that stands alone. So
+  `Combo #1` is a title. Trays may have comments too.
+- An empty tray costs $0.00. A tray with anything that isn't a piece on the menu is refused whole.

@@ -1,3 +1,91 @@
 # charola
 
-Prices a tray of bread by a bakery's deals.
+Prices a tray of bread (a *charola*) by a bakery's deals. It searches the ways that the deals can
+consume the tray, prints the cheapest receipt that it found, and says whether the search finished.
+
+Build it with `stet build`, which writes `tmp/main`. Then:
+
+    $ echo "café, 4 concha, oreja, 2 dona, 3 bolillo" | tmp/main examples/esperanza.menu
+    Half a dozen sweet rolls   $72.00
+      4 concha
+      1 oreja
+      1 dona
+      (earns 1 stamp)
+    Drink at half price        $15.00
+      1 café, 50% off
+      (spends 1 stamp)
+    1 dona                     $13.50
+    3 bolillo                  $10.50
+
+    At ordinary prices        $139.50
+    You save                   $28.50
+    TOTAL                     $111.00
+
+    Search finished in 20 steps: no receipt is cheaper.
+
+The command line is `MENU [TRAY] [--steps N]`. The tray is a file, or else standard input, with
+commas or line breaks between its entries. The exit code is 0 for a receipt, whether or not the
+search finished, 1 for a mistake in the menu or the tray, 2 for a wrong command line or a file that
+can't be read, and 3 if the receipt couldn't be written.
+
+A step tries one more use of one deal, and the limit is 1,000,000 unless `--steps` says otherwise.
+With the example menu, that many take about a second, and are enough for a mixed tray of 200 pieces.
+Menus with many overlapping deals need more steps, and each takes longer. Memory grows with the steps.
+
+## The menu language
+
+    # Prices are in pesos.
+    piece concha: 14.00
+    piece oreja: 16.00
+    piece café: 30.00
+    group sweet roll: concha, oreja
+    token stamp
+
+    deal Half a dozen
+      take 6 sweet roll
+      price 72.00
+      earn stamp
+
+    deal Coffee at half price, with any two rolls
+      spend stamp
+      take 2 sweet roll
+      take café: 50% off
+      limit 1
+
+| Line | Meaning |
+|-|-|
+| `piece NAME: PRICE` | Something for sale, at its ordinary price. |
+| `group NAME: NAME, NAME` | A name for any of these pieces or groups. |
+| `token NAME` | Something that one deal earns and another spends, within one tray. |
+| `deal TITLE` | Begins a deal, which has the lines below, in any order. |
+| `take COUNT NAME` | The deal consumes exactly this many of a piece, or of a group in any mix. Every deal needs a `take`. |
+| `take COUNT NAME: free` or `: 25% off` | The same, with a discount on each of these pieces. |
+| `price PRICE` | A set price for all that the deal takes, in place of discounts. |
+| `earn COUNT TOKEN` | The deal yields tokens. |
+| `spend COUNT TOKEN` | The deal uses up tokens that earlier deals earned. To only ask for a token, spend it and earn it again. |
+| `limit COUNT` | The most uses for one tray. Without it, a deal may be used again and again. |
+
+A count of 1 can be left out before a name. Names are defined before they're used, may have spaces,
+and ignore case. Indenting is optional. Prices go up to 999999999.99, and counts and whole trays up
+to 1,000,000, so that no total can overflow. NOTES.md has the finer points.
+
+## What's proved, and what isn't
+
+**Proved** for every menu and tray, once they've been read:
+- The tray holds just the pieces that were entered, and the same entries in any order make the same
+  tray. Pricing sees nothing else of them, so their order can't change even an unfinished search.
+- The till, which makes every receipt, only issues one in which:
+  - each piece is charged exactly once, alone or within one deal;
+  - the lines are whole centavos and add up to the total, which is never negative or above the sum
+    of the ordinary prices;
+  - each deal has exactly its pieces and its price, keeps to its limit, and only spends tokens that
+    were earned above it.
+- The search takes no more steps than its limit, and is only called unfinished if it reached it.
+
+**Checked on every run:** the till checks the search's plan against those rules. If a bug made the
+search propose a bad plan, the program would stop with an error and print no receipt.
+
+**Only tested:**
+- That a finished search has found the cheapest receipt, and that the till accepts its plans. Both
+  are tried on thousands of random bakeries, against a model that tries every deal in every order.
+- Reading the text of menus and trays, and printing the receipt.
