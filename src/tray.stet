@@ -16,12 +16,7 @@ pub fn Tray.of(menu: Menu, entries: [Entry]) -> Tray {
   claim every kind, count in result.counts { count == entered(entries, kind) }
 
   var counts: List<Size> = List.filled(menu.pieces.size, 0)
-  for at, entry in entries {
-    invariant counts.size == menu.pieces.size
-    invariant every kind, count in counts { count == entered(entries[..at], kind) }
-
-    counts[entry.kind] += entry.count
-  }
+  for entry in entries { counts[entry.kind] += entry.count }
 
   Tray { counts }
 }
