@@ -2,15 +2,19 @@
 // of the program's code, and reaches the program only through the text of a menu and a tray.
 import random
 
-type Take { count: Int, kinds: List<Int>, percent_off: Int }
+pub data Take { count: Int, kinds: List<Int>, percent_off: Int }
 
 // `spends` and `earns` have a number for each token.
-type Rule { takes: List<Take>, set_price: Int?, limit: Int?, spends: List<Int>, earns: List<Int> }
-
-const token_count = 3
+pub data Rule {
+  takes: List<Take>,
+  set_price: Int?,
+  limit: Int?,
+  spends: List<Int>,
+  earns: List<Int>,
+}
 
 // `tray` has the kind of each piece, in the order of entry.
-pub type Bakery { prices: List<Int>, rules: List<Rule>, pub tray: List<Int> }
+pub data Bakery { prices: List<Int>, token_count: Int, rules: List<Rule>, tray: List<Int> }
 
 // How things stand partway through ringing up a tray.
 type Counter { left: List<Int>, uses: List<Int>, tokens: List<Int> }
@@ -22,7 +26,7 @@ pub fn Bakery.cheapest_total(self) -> Int {
   left = List.filled_by(@prices.size, kind => Int(@tray.count(piece => piece == kind)))
   uses = List.filled(@rules.size, 0)
   var known = Map<Counter, Int>()
-  @cheapest_from(Counter { left, uses, tokens: List.filled(token_count, 0) }, edit known)
+  @cheapest_from(Counter { left, uses, tokens: List.filled(@token_count, 0) }, edit known)
 }
 
 fn Bakery.cheapest_from(self, counter: Counter, edit known: Map<Counter, Int>) -> Int {
@@ -39,9 +43,9 @@ fn Bakery.cheapest_from(self, counter: Counter, edit known: Map<Counter, Int>) -
     }
 
     var tokens = copy counter.tokens
-    for token in 0..token_count { tokens[token] -= rule.spends[token] }
+    for token in 0..@token_count { tokens[token] -= rule.spends[token] }
     if tokens.any(held => held < 0) { continue }
-    for token in 0..token_count { tokens[token] += rule.earns[token] }
+    for token in 0..@token_count { tokens[token] += rule.earns[token] }
 
     for (left, itemized) in @fillings(rule, counter.left) {
       rest = @cheapest_from(Counter { left, uses, tokens }, edit known)
@@ -77,11 +81,36 @@ fn Bakery.fillings(self, rule: Rule, start: [Int]) -> Set<(List<Int>, Int)> {
   ways
 }
 
+// Two bakeries under one roof, which share no piece and no token. So the cheapest total is the sum
+// of theirs, even where the whole is too large for `cheapest_total`.
+pub fn Bakery.beside(self, other: Bakery) -> Bakery {
+  first_kind = @prices.size
+  before = List.filled(@token_count, 0)
+  after = List.filled(other.token_count, 0)
+  ours = @rules.map(rule => Rule { ..rule, spends: rule.spends + after, earns: rule.earns + after })
+  theirs = other.rules.map(rule => Rule {
+    ..rule,
+    takes: rule.takes.map(line => Take {
+      ..line,
+      kinds: line.kinds.map(kind => first_kind + kind),
+    }),
+    spends: before + rule.spends,
+    earns: before + rule.earns,
+  })
+
+  Bakery {
+    prices: @prices + other.prices,
+    token_count: @token_count + other.token_count,
+    rules: ours + theirs,
+    tray: @tray + other.tray.map(kind => first_kind + kind),
+  }
+}
+
 pub fn Bakery.tray_text(self) -> Text { @tray.map(kind => "p{kind}").join("\n") }
 
 pub fn Bakery.menu_text(self) -> Text {
   var text = ""
-  for token in 0..token_count { text.add("token t{token}\n") }
+  for token in 0..@token_count { text.add("token t{token}\n") }
   for kind, price in @prices { text.add("piece p{kind}: {pesos(price)}\n") }
   for number, rule in @rules {
     for at, line in rule.takes {
@@ -97,7 +126,7 @@ pub fn Bakery.menu_text(self) -> Text {
 
     if rule.set_price is some(price) { text.add("price {pesos(price)}\n") }
     if rule.limit is some(limit) { text.add("limit {limit}\n") }
-    for token in 0..token_count {
+    for token in 0..@token_count {
       if rule.spends[token] > 0 { text.add("spend {rule.spends[token]} t{token}\n") }
       if rule.earns[token] > 0 { text.add("earn {rule.earns[token]} t{token}\n") }
     }
@@ -108,41 +137,64 @@ pub fn Bakery.menu_text(self) -> Text {
 
 fn pesos(centavos: Int) -> Text { "{centavos / 100}.{(centavos % 100).zero_pad(2)}" }
 
-pub fn random_bakery(edit rng: random.Rng, most_kinds: Int = 5, most_pieces: Int = 12) -> Bakery {
+// How large a random bakery may be. It has exactly this many tokens, and at most this many of the
+// rest.
+pub data Limits {
+  kinds: Int = 5,
+  pieces: Int = 12,
+  rules: Int = 7,
+  takes: Int = 2,  // in one deal
+  group: Int = 3,  // kinds in one take
+  tokens: Int = 3,
+  token_lot: Int = 1,  // tokens that are earned or spent together
+}
+
+pub const long_menus = Limits {
+  kinds: 10,
+  pieces: 12,
+  rules: 20,
+  takes: 4,
+  group: 7,
+  tokens: 4,
+  token_lot: 3,
+}
+
+pub fn random_bakery(edit rng: random.Rng, limits: Limits = Limits {}) -> Bakery {
   // Prices of a few centavos make ties, and savings of just one.
   top_price = if rng.below(2) == 0 { 6 } else { 3000 }
-  kind_count = 1 + rng.below(most_kinds)
-  var bakery = Bakery { prices: [], rules: [], tray: [] }
+  kind_count = 1 + rng.below(limits.kinds)
+  var bakery = Bakery { prices: [], token_count: limits.tokens, rules: [], tray: [] }
   for _ in 0..kind_count { bakery.prices.push(rng.below(top_price)) }
-  for _ in 0..rng.below(most_pieces + 1) { bakery.tray.push(rng.below(kind_count)) }
+  for _ in 0..rng.below(limits.pieces + 1) { bakery.tray.push(rng.below(kind_count)) }
 
   // Some bakeries have no tokens, and some have so many that they go around in circles.
   token_odds = rng.below(5)
-  for _ in 0..1 + rng.below(7) {
-    bakery.rules.push(random_rule(edit rng, bakery.prices, token_odds))
+  for _ in 0..1 + rng.below(limits.rules) {
+    bakery.rules.push(random_rule(edit rng, limits, bakery.prices, token_odds))
   }
 
   bakery
 }
 
-fn random_tokens(edit rng: random.Rng, odds: Int) -> List<Int> {
-  var tokens = List.filled(token_count, 0)
+fn random_tokens(edit rng: random.Rng, limits: Limits, odds: Int) -> List<Int> {
+  var tokens = List.filled(limits.tokens, 0)
   for _ in 0..2 {
-    if rng.below(8) < odds { tokens[rng.below(token_count)] += 1 }
+    lot = 1 + rng.below(limits.token_lot)
+    if rng.below(8) < odds { tokens[rng.below(limits.tokens)] += lot }
   }
 
   tokens
 }
 
-fn random_rule(edit rng: random.Rng, prices: [Int], token_odds: Int) -> Rule {
-  spends = random_tokens(edit rng, token_odds)
-  earns = random_tokens(edit rng, token_odds * 2)
+fn random_rule(edit rng: random.Rng, limits: Limits, prices: [Int], token_odds: Int) -> Rule {
+  spends = random_tokens(edit rng, limits, token_odds)
+  earns = random_tokens(edit rng, limits, token_odds * 2)
   needs_discount = earns.sum() == 0
   has_set_price = rng.below(2) == 0
   var takes = List<Take>(), usual_cost = 0
-  for at in 0..1 + rng.below(2) {
+  for at in 0..1 + rng.below(limits.takes) {
     var kinds = List<Int>()
-    for _ in 0..1 + rng.below(3) { kinds.push(rng.below(prices.size)) }
+    for _ in 0..1 + rng.below(limits.group) { kinds.push(rng.below(prices.size)) }
     count = [1, 1, 1, 2, 3][rng.below(5)]
     usual_cost += count * prices[kinds[0]]
     is_discounted = not has_set_price and ((at == 0 and needs_discount) or rng.below(2) == 0)

@@ -67,9 +67,36 @@ test "a finished search finds the model's cheapest total" (seed: u64) {
 test "it also agrees with the model on fuller trays of fewer kinds" (seed: u64) {
   set_time_limit(120s)
   var rng = random.new(seed)
-  bakery = model.random_bakery(edit rng, most_kinds: 3, most_pieces: 24)
+  bakery = model.random_bakery(edit rng, model.Limits { kinds: 3, pieces: 24 })
   found = quote_of(bakery.menu_text(), bakery.tray_text(), step_limit: Int.max_value())
   expect found.is_finished and found.receipt.total == bakery.cheapest_total()
+}
+
+test "it agrees on longer menus, whose deals have more lines and trade tokens in lots" (seed: u64) {
+  set_time_limit(120s)
+  var rng = random.new(seed)
+  for _ in 0..3 {
+    bakery = model.random_bakery(edit rng, model.long_menus)
+    expect cheapest(bakery.menu_text(), bakery.tray_text()) == bakery.cheapest_total()
+  }
+}
+
+test "bakeries that share nothing cost the same on one menu, with their deals in any order" (
+  seed: u64,
+) {
+  set_time_limit(120s)
+  var rng = random.new(seed)
+  var whole = model.Bakery { prices: [], token_count: 0, rules: [], tray: [] }, total = 0
+  for _ in 0..5 {
+    part = model.random_bakery(edit rng, model.Limits { kinds: 6, pieces: 7, rules: 10, takes: 3 })
+    whole = whole.beside(part)
+    total += part.cheapest_total()
+  }
+
+  rng.shuffle(edit whole.rules)
+  found = quote_of(whole.menu_text(), whole.tray_text(), step_limit: 20_000)
+  expect found.receipt.total >= total
+  if found.is_finished { expect found.receipt.total == total }
 }
 
 test "a search that may be cut short is honest, in any order of entry" (seed: u64) {
