@@ -1,5 +1,8 @@
 // These tests run the real main on a simulated machine.
+import random
 import server/scenarios { CommandResult, run_command, write_file }
+import ./audit { audit }
+import ./model
 
 const menu_text = """
   piece concha: 14.00
@@ -78,6 +81,31 @@ test "a search that's cut short says so, and still prints a receipt" with scenar
 
   with_tool(() => {
     expect run_command("menu --steps 0", input: "5 bolillo") == CommandResult { stdout: receipt }
+  })
+}
+
+test "a drawn bakery's receipt is right as printed, in any order of entry" (seed: u64)
+    with scenarios {
+  var rng = random.new(seed)
+  bakery = model.random_bakery(edit rng, model.long_menus)
+  step_limit = rng.below(60)
+  var shuffled = copy bakery
+  rng.shuffle(edit shuffled.tray)
+
+  with_tool(() => {
+    write_file("drawn", bakery.menu_text())
+    run = run_command("drawn --steps {step_limit}", input: bakery.tray_text())
+    expect run.exit_code == 0 and run.stderr == ""
+    expect run_command("drawn --steps {step_limit}", input: shuffled.tray_text()) == run
+
+    receipt = audit(bakery, run.stdout)
+    if receipt.verdict.starts_with("Search finished in ") {
+      expect receipt.verdict.ends_with(": no receipt is cheaper.\n")
+      expect receipt.total == bakery.cheapest_total()
+    } else {
+      steps = if step_limit == 1 { "1 step" } else { "{step_limit} steps" }
+      expect receipt.verdict == "Search not finished after {steps}: a cheaper receipt may exist.\n"
+    }
   })
 }
 
