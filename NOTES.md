@@ -30,5 +30,5 @@
 - Pieces, groups and tokens can't share a name. A name begins with a letter and has no comma or
   colon. Accents count, so `cafe` isn't `café`. A deal's title is free text, and may be repeated.
 - A comment is a line that begins with `#`, or the rest of a line after a `#` that stands alone. So
-  `Combo #1` is a title. Trays may have comments too.
+  `Combo #1` is a title, and a name such as `pan #` is refused. Trays may have comments too.
 - An empty tray costs $0.00. A tray with anything that isn't a piece on the menu is refused whole.

@@ -16,6 +16,13 @@ test "a name is defined once, however it's typed" {
   expect mistake_in("piece café: 1\npiece CAFE\u{301}: 2") == "2: 'CAFE\u{301}' is already defined"
 }
 
+// With this menu, "pan #, café" once cost $51, and "café, pan #" cost $11.
+test "a name can't end in what a tray would take for a comment" {
+  expect mistake_in("piece pan: 10\npiece pan #: 50\npiece café: 1")
+    == "2: a name can't end with a # that stands alone"
+  expect mistake_in("piece pan#: 10\npiece pan #2: 50") == "no mistake"
+}
+
 test "mistakes in pieces" {
   expect mistake_in("\npeice concha: 1") == "2: a line can't begin with 'peice'"
   expect mistake_in("piece concha 14") == "1: expected 'piece NAME: PRICE'"

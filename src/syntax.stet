@@ -49,6 +49,9 @@ pub fn name_key(name: Str) -> Text { unicode.name_key(name) }
 pub fn check_name(name: Str) {
   if not begins_with_letter(name) { fail problem("a name has to begin with a letter") }
   if name.has(',') or name.has(':') { fail problem("a name can't have a comma or a colon") }
+
+  // The # would be part of the name before a comma, but begin a comment at the end of a line.
+  if name.ends_with(" #") { fail problem("a name can't end with a # that stands alone") }
   check_printable(name)
 }
 

@@ -37,3 +37,22 @@ test "the whole tray has a limit" {
   expect counts_in("999999 concha\nbolillo") == [999_999, 0, 1]
   expect mistake_in("999999 concha\n2 bolillo") == "2: a tray holds at most 1,000,000 pieces"
 }
+
+table Fragment    | text: Str {
+  letter          | "a"
+  accent          | "\u{301}"
+  digit           | "2"
+  space           | " "
+  no_break_space  | "\u{a0}"
+  hash            | "#"
+  byte_order_mark | "\u{feff}"
+  dollar          | "$"
+}
+
+test "any name that a menu accepts means that piece, wherever it's entered" {
+  name = "a{each(Fragment.all).text}{each(Fragment.all).text}{each(Fragment.all).text}"
+  menu = language.read_menu("piece {name}: 1\npiece z: 2") catch Mistake { .. } { return }
+  between = each(", ", " ,", "\n")
+  expect read_tray(menu, "{name}{between}z").counts == [1, 1]
+  expect read_tray(menu, "z{between}{name}").counts == [1, 1]
+}
