@@ -9,23 +9,22 @@ pub data Mistake { line: Int, message: Text }
 
 pub fn problem(take message: Text) -> Problem { Problem { message } }
 
-// Passes on each line that says something, without its comment and with single spaces.
+// Passes on the content of each line that says something.
 pub fn each_line(text: Str, read_line: fn(Str, Int) fails Problem) {
   for index, line in text.lines() {
-    words = words_before_comment(line)
-    if words.is_empty() { continue }
-    read_line(words.join(" "), index + 1) catch e {
-      fail Mistake { line: index + 1, message: e.message }
-    }
+    content = content_of(line)
+    if content.is_empty() { continue }
+    read_line(content, index + 1) catch e { fail Mistake { line: index + 1, message: e.message } }
   }
 }
 
-// After a line's first word, # only begins a comment if it stands alone, so "Combo #1" is a name.
-fn words_before_comment(line: Str) -> List<Str> {
+// A line without its comment, and with single spaces. After its first word, # only begins a comment
+// if it stands alone, so "Combo #1" is a name.
+pub fn content_of(line: Str) -> Text {
   var words = unicode.words(line)
-  if words.first() is some(first) and first.starts_with("#") { return [] }
+  if words.first() is some(first) and first.starts_with("#") { return "" }
   if words.find("#") is some(at) { words.truncate(at) }
-  words
+  words.join(" ")
 }
 
 // Reads "3 concha", or "concha" for just one.

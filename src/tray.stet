@@ -1,7 +1,7 @@
 // The customer's tray. It only keeps a count of each kind of piece, so nothing that prices it can
 // depend on the order in which the pieces were entered.
 import ./menu { Count, Kind, Menu, max_count }
-import ./syntax { problem }
+import ./syntax { Mistake, problem }
 
 pub data Entry { kind: Kind, count: Count }
 
@@ -34,26 +34,106 @@ pub proof fn order_of_entry_is_ignored(menu: Menu, a: [Entry], b: [Entry]) {
   }
 }
 
-// Reads entries such as "concha" or "3 bolillo", between commas or line breaks.
+// One entry as it was typed, such as "concha" or "3 bolillo".
+type Item { text: Text, line: Int }
+
+// Reads entries between commas or line breaks.
 pub fn read_tray(menu: Menu, text: Str) -> Tray {
-  var kinds = Map<Text, Kind>(), entries = List<Entry>(), size = 0
-  for kind, piece in menu.pieces { kinds[syntax.name_key(piece.name)] = kind }
-
-  syntax.each_line(text, (line, _) => {
-    for item in line.split(',') {
-      if item.is_blank() { continue }
-      (count, name) = syntax.read_counted(item.trim())
-      kind =
-        kinds.get(syntax.name_key(name)) else fail problem("'{name}' isn't a piece on the menu")
-
-      size += count
-      if size > max_count {
-        fail problem("a tray holds at most {max_count.with_commas()} pieces")
-      }
-
-      entries.push(Entry { kind, count })
+  // Each entry is read by itself, and the tray holds just the pieces that they name.
+  claim if succeeds {
+    result.counts.size == menu.pieces.size and every kind, count in result.counts {
+      count == typed_in(text).sum(typed => pieces_of_kind(menu, typed, kind))
     }
-  })
+  }
+
+  claim succeeds == is_acceptable(menu, typed_in(text))
+
+  kinds = kinds_by_name(menu)
+  items = items_in(text)
+  var entries = List<Entry>(), size = 0
+  for at, item in items {
+    invariant size == items[..at].sum(item => pieces_named(menu, item.text)) <= max_count
+    invariant every before in items[..at] { meaning(menu, before.text) is not none }
+    invariant every kind in 0..menu.pieces.size {
+      entered(entries, kind) == items[..at].sum(item => pieces_of_kind(menu, item.text, kind))
+    }
+
+    entry = read_entry(kinds, item.text) catch e {
+      fail Mistake { line: item.line, message: e.message }
+    }
+
+    size += entry.count
+    if size > max_count {
+      fail Mistake {
+        line: item.line,
+        message: "a tray holds at most {max_count.with_commas()} pieces",
+      }
+    }
+
+    entries.push(entry)
+  }
 
   Tray.of(menu, entries)
+}
+
+fn items_in(text: Str) -> List<Item> {
+  var items = List<Item>()
+  for index, line in text.lines() {
+    words = syntax.content_of(line)
+    for item in words.split(',') {
+      if not item.is_blank() { items.push(Item { text: item.trim(), line: index + 1 }) }
+    }
+  }
+
+  items
+}
+
+fn kinds_by_name(menu: Menu) -> Map<Text, Kind> {
+  var kinds = Map<Text, Kind>()
+  for kind, piece in menu.pieces { kinds[syntax.name_key(piece.name)] = kind }
+  kinds
+}
+
+fn read_entry(kinds: Map<Text, Kind>, text: Str) -> Entry {
+  (count, name) = syntax.read_counted(text)
+  kind = kinds.get(syntax.name_key(name)) else fail problem("'{name}' isn't a piece on the menu")
+  Entry { kind, count }
+}
+
+fn entry_or_none(menu: Menu, typed: Str) -> Entry? {
+  read_entry(kinds_by_name(menu), typed) catch _ { return none }
+}
+
+// What an entry means on its own, or none if it's a mistake. Only a proof's text can be too long.
+spec fn meaning(menu: Menu, typed: Str) -> Entry? {
+  if typed.size <= Size.max_items() { entry_or_none(menu, typed) } else { none }
+}
+
+spec fn typed_in(text: Str) -> [Text] { items_in(text).map(item => item.text) }
+
+spec fn pieces_named(menu: Menu, typed: Str) -> Int { meaning(menu, typed)?.count else 0 }
+
+spec fn pieces_of_kind(menu: Menu, typed: Str, kind: Int) -> Int {
+  if meaning(menu, typed) is some(entry) and entry.kind == kind { entry.count } else { 0 }
+}
+
+spec fn is_acceptable(menu: Menu, entries: [Text]) -> Bool {
+  every typed in entries { meaning(menu, typed) is not none }
+    and entries.sum(typed => pieces_named(menu, typed)) <= max_count
+}
+
+// Two texts with the same entries are both refused, or else make the same tray.
+pub proof fn order_of_typing_is_ignored(menu: Menu, a: Str, b: Str) {
+  require is_permutation(typed_in(a), typed_in(b))
+
+  claim is_acceptable(menu, typed_in(a)) == is_acceptable(menu, typed_in(b))
+  claim if read_tray(menu, a) returns first {
+    if read_tray(menu, b) returns second { first == second }
+  }
+
+  permutation_sum(typed_in(a), typed_in(b), typed => pieces_named(menu, typed))
+  prove every kind in 0..menu.pieces.size {
+    typed_in(a).sum(typed => pieces_of_kind(menu, typed, kind))
+      == typed_in(b).sum(typed => pieces_of_kind(menu, typed, kind))
+  }
 }
