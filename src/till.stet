@@ -1,6 +1,10 @@
 // The till works out every charge, and a Receipt can only come from here. Other code proposes which
 // pieces go in which deals, and the till refuses a proposal that breaks a rule.
+part proofs/till
+
 import ./menu { Deal, DealId, Kind, Menu, Token }
+import ./sequence { can_afford, held_after, is_payable, is_within_limits }
+import ./sums { sum_by_keys }
 import ./tray { Tray }
 
 // One piece, in one of a deal's slots.
@@ -52,7 +56,7 @@ pub spec fn ordinary_price(menu: Menu, tray: Tray) -> Int {
   range_list(0, tray.counts.size).sum(kind => (tray.counts.get(kind) else 0) * price_of(menu, kind))
 }
 
-spec fn price_of(menu: Menu, kind: Int) -> Int { menu.pieces.get(kind)?.price else 0 }
+pub spec fn price_of(menu: Menu, kind: Int) -> Int { menu.pieces.get(kind)?.price else 0 }
 
 // Each deal has just the pieces that it asks for, and each charge is the menu's.
 pub spec fn follows_menu(menu: Menu, receipt: Receipt) -> Bool {
@@ -66,7 +70,7 @@ spec fn is_on_terms(menu: Menu, line: Line) -> Bool {
   fills(deal, picks) and line.charge == deal.price + picks.sum(pick => share(menu, deal, pick))
 }
 
-spec fn fills(deal: Deal, picks: [Pick]) -> Bool {
+pub spec fn fills(deal: Deal, picks: [Pick]) -> Bool {
   every pick in picks {
     pick.slot < deal.slots.size and deal.slots[pick.slot].kinds.has(pick.kind)
   } and every at, slot in deal.slots { picks.count(pick => pick.slot == at) == slot.count }
@@ -104,6 +108,49 @@ spec fn earned(menu: Menu, line: Line, token: Token) -> Int {
   menu.deals.get(line.bundle.deal)?.earns.get(token) else 0
 }
 
+// A way to ring up the tray, whatever it costs.
+pub spec fn is_allowed(menu: Menu, tray: Tray, bundles: [Bundle]) -> Bool {
+  are_filled(menu, bundles)
+    and are_on_tray(tray, bundles)
+    and is_within_limits(menu, deals_of(bundles))
+    and is_payable(menu, deals_of(bundles))
+}
+
+pub spec fn deals_of(bundles: [Bundle]) -> [DealId] { bundles.map(bundle => bundle.deal) }
+
+pub spec fn are_filled(menu: Menu, bundles: [Bundle]) -> Bool {
+  every bundle in bundles { is_filled(menu, bundle) }
+}
+
+pub spec fn is_filled(menu: Menu, bundle: Bundle) -> Bool {
+  bundle.deal < menu.deals.size and fills(menu.deals[bundle.deal], bundle.picks)
+}
+
+pub spec fn are_on_tray(tray: Tray, bundles: [Bundle]) -> Bool {
+  every bundle in bundles {
+    every pick in bundle.picks { pick.kind < tray.counts.size }
+  } and every kind, count in tray.counts { pieces_taken(bundles, kind) <= count }
+}
+
+pub spec fn pieces_taken(bundles: [Bundle], kind: Int) -> Int {
+  bundles.sum(bundle => bundle.picks.count(pick => pick.kind == kind))
+}
+
+// Centavos below the ordinary prices, which may be negative.
+pub spec fn saving_of(menu: Menu, bundles: [Bundle]) -> Int {
+  bundles.sum(bundle => bundle_saving(menu, bundle))
+}
+
+pub spec fn bundle_saving(menu: Menu, bundle: Bundle) -> Int {
+  deal = menu.deals.get(bundle.deal) else return 0
+  bundle.picks.sum(pick => discount_on(menu, deal, pick.slot, pick.kind)) - deal.price
+}
+
+pub spec fn discount_on(menu: Menu, deal: Deal, slot: Int, kind: Int) -> Int {
+  percent_off = deal.slots.get(slot)?.percent_off else 0
+  price_of(menu, kind) - price_of(menu, kind) * (100 - percent_off) / 100
+}
+
 // Charges for these bundles, in order, and then for whatever is left on the tray.
 pub fn ring_up(menu: Menu, tray: Tray, bundles: [Bundle]) -> Receipt {
   require tray.counts.size == menu.pieces.size
@@ -120,12 +167,39 @@ pub fn ring_up(menu: Menu, tray: Tray, bundles: [Bundle]) -> Receipt {
   claim if succeeds { result.lines.map(line => line.bundle) == bundles }
   claim if bundles.is_empty() { succeeds }
 
+  // It refuses nothing else.
+  claim succeeds == (is_allowed(menu, tray, bundles) and saving_of(menu, bundles) >= 0)
+  claim if succeeds {
+    result.total == ordinary_price(menu, tray) - saving_of(menu, bundles)
+  }
+
   var left = copy tray.counts, lines = List<Line>()
-  for bundle in bundles {
+  for at, bundle in bundles {
+    invariant left.size == tray.counts.size and lines.map(line => line.bundle) == bundles[..at]
+    invariant every line in lines { is_on_terms(menu, line) and line.charge >= 0 }
+    invariant every kind, count in tray.counts {
+      left[kind] + pieces_taken(bundles[..at], kind) == count
+    }
+
+    invariant every line in lines {
+      every pick in line.bundle.picks { pick.kind < tray.counts.size }
+    }
+
+    invariant lines.sum(line => line.charge) + worth(menu, left)
+      == ordinary_price(menu, tray) - saving_of(menu, bundles[..at])
+
+    prove every kind in 0..left.size {
+      pieces_taken(bundles[..at], kind) + bundle.picks.count(pick => pick.kind == kind)
+        <= pieces_taken(bundles, kind)
+    }
+
+    spec before = left
     take_pieces(edit left, bundle.picks)
+    proof taking_pieces(menu, before, left, bundle.picks)
     lines.push(line_for(menu, bundle))
   }
 
+  proof lines_and_bundles(menu, lines, bundles)
   check_limits(menu, lines)
   check_tokens(menu, lines)
 
@@ -144,6 +218,11 @@ fn take_pieces(edit left: List<Size>, picks: [Pick]) {
     }
   }
 
+  claim if fails {
+    picks.any(pick => pick.kind >= left.size)
+      or any kind, count in old left { picks.count(pick => pick.kind == kind) > count }
+  }
+
   for pick in picks {
     if pick.kind >= left.size or left[pick.kind] == 0 { fail Refusal.not_on_tray }
     left[pick.kind] -= 1
@@ -153,6 +232,12 @@ fn take_pieces(edit left: List<Size>, picks: [Pick]) {
 fn line_for(menu: Menu, bundle: Bundle) -> Line {
   claim if succeeds {
     result.bundle == bundle and is_on_terms(menu, result) and result.charge >= 0
+  }
+
+  claim succeeds == is_filled(menu, bundle)
+  claim if succeeds {
+    result.charge
+      == bundle.picks.sum(pick => price_of(menu, pick.kind)) - bundle_saving(menu, bundle)
   }
 
   deal = menu.deals.get(bundle.deal) else fail Refusal.no_such_deal
@@ -183,15 +268,13 @@ fn check_limits(menu: Menu, lines: [Line]) {
 }
 
 fn check_tokens(menu: Menu, lines: [Line]) {
-  claim if succeeds { earns_before_spending(menu, lines) }
+  claim succeeds == earns_before_spending(menu, lines)
 
   for token in 0..menu.tokens.size { check_token(menu, lines, token) }
 }
 
 fn check_token(menu: Menu, lines: [Line], token: Token) {
-  claim if succeeds {
-    every at in 0..lines.size { is_paid_for(menu, lines, token, at) }
-  }
+  claim succeeds == every at in 0..lines.size { is_paid_for(menu, lines, token, at) }
 
   var held = 0
   for at, line in lines {
@@ -202,6 +285,7 @@ fn check_token(menu: Menu, lines: [Line], token: Token) {
 
     deal = menu.deals[line.bundle.deal]
     held -= deal.spends.get(token) else 0
+    prove (held >= 0) == is_paid_for(menu, lines, token, at)
     if held < 0 { fail Refusal.token_not_earned }
     held += deal.earns.get(token) else 0
   }

@@ -1,0 +1,63 @@
+// Lemmas for the till's claims.
+part of till
+
+// What these pieces cost at ordinary prices.
+spec fn worth(menu: Menu, counts: [Size]) -> Int {
+  range_list(0, counts.size).sum(kind => (counts.get(kind) else 0) * price_of(menu, kind))
+}
+
+proof fn taking_pieces(menu: Menu, before: [Size], after: [Size], picks: [Pick]) {
+  require before.size == after.size, every pick in picks { pick.kind < before.size }
+  require every kind, count in after {
+    count + picks.count(pick => pick.kind == kind) == before[kind]
+  }
+
+  claim worth(menu, before) == worth(menu, after) + picks.sum(pick => price_of(menu, pick.kind))
+
+  sum_by_keys(
+    picks,
+    before.size,
+    pick => pick.kind,
+    _ => 1,
+    kind => price_of(menu, kind),
+    kind => (before.get(kind) else 0) - (after.get(kind) else 0),
+  )
+}
+
+// The rules for a receipt's lines are those for the bundles that they came from.
+proof fn lines_and_bundles(menu: Menu, lines: [Line], bundles: [Bundle]) {
+  require lines.map(line => line.bundle) == bundles
+
+  claim every kind in 0..menu.pieces.size {
+    pieces_in_deals(lines, kind) == pieces_taken(bundles, kind)
+  }
+
+  claim keeps_limits(menu, lines) == is_within_limits(menu, deals_of(bundles))
+  claim earns_before_spending(menu, lines) == is_payable(menu, deals_of(bundles))
+
+  used = deals_of(bundles)
+  prove every id in 0..menu.deals.size {
+    lines.count(line => line.bundle.deal == id) == used.count_of(id)
+  }
+
+  prove every token in 0..menu.tokens.size {
+    every at in 0..lines.size {
+      is_paid_for(menu, lines, token, at)
+        == (sequence.spends(menu, used[at], token) <= held_after(menu, used[..at], token))
+    }
+  } by {
+    tokens_held(menu, lines, used, token, at)
+    prove spent(menu, lines[at], token) == sequence.spends(menu, used[at], token)
+  }
+}
+
+proof fn tokens_held(menu: Menu, lines: [Line], used: [DealId], token: Token, at: Int) {
+  require token < menu.tokens.size, 0 <= at <= lines.size, used.size == lines.size
+  require every i, line in lines { used[i] == line.bundle.deal }
+
+  claim held_after(menu, used[..at], token)
+    == lines[..at].sum(line => earned(menu, line, token))
+      - lines[..at].sum(line => spent(menu, line, token))
+
+  if at > 0 { tokens_held(menu, lines, used, token, at - 1) }
+}
