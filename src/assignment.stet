@@ -3,45 +3,9 @@
 // That's a transportation problem, so it needs no search. Each use is added along the best chain of
 // moves, such as "take a concha from that deal, which takes a loose oreja in its place". If the
 // assignment was the cheapest for the old uses, it's then the cheapest for the new ones.
-import ./menu { Count, DealId, Kind, Menu }
+import ./board { Board, Source }
+import ./menu { DealId, Kind }
 import ./till { Bundle, Pick }
-import ./tray { Tray }
-
-// The pieces of one kind on the tray.
-type Pile { kind: Kind, size: Size }
-
-// A pile that a slot may draw from, and the centavos that it takes off each piece.
-type Source { pile: Size, discount: Int }
-
-type Opening { count: Count, sources: List<Source> }
-
-// A deal whose slots are the openings from `first_opening` on.
-type Offer { price: Int, first_opening: Size, slot_count: Size }
-
-// The menu's deals, and just the part of the tray that they can take.
-pub type Board { piles: List<Pile> = [], openings: List<Opening> = [], offers: List<Offer> = [] }
-
-pub fn Board.new(menu: Menu, tray: Tray) -> Board {
-  var board = Board {}, pile_of = Map<Kind, Size>()
-  for deal in menu.deals {
-    first_opening = board.openings.size
-    board.offers.push(Offer { price: deal.price, first_opening, slot_count: deal.slots.size })
-    for slot in deal.slots {
-      var sources = List<Source>()
-      for kind in slot.kinds {
-        if tray.counts[kind] == 0 { continue }
-        pile = pile_of.get_or_insert(kind, board.piles.size)
-        if pile == board.piles.size { board.piles.push(Pile { kind, size: tray.counts[kind] }) }
-        piece = menu.pieces[kind]
-        sources.push(Source { pile, discount: piece.price - slot.charge_for(piece) })
-      }
-
-      board.openings.push(Opening { count: slot.count, sources })
-    }
-  }
-
-  board
-}
 
 // Pieces that are in a slot, over all the uses of its deal.
 type Placement { opening: Size, source: Source, count: Size }

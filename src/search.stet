@@ -2,7 +2,8 @@
 //
 // What it skips rests on one fact about assignments: as other deals are added, a deal's gain never
 // grows, and a deal that didn't fit never comes to fit.
-import ./assignment { Assignment, Board }
+import ./assignment { Assignment }
+import ./board { Board }
 import ./menu { Deal, DealId, Menu, Token }
 import ./moves { Move, most_to_gain, pays_better }
 import ./till { Bundle }

@@ -1,0 +1,242 @@
+// The menu's deals, and just the part of the tray that they can take.
+import ./menu { Count, DealId, Kind, Menu, Slot }
+import ./money { Price }
+import ./till { price_of }
+import ./tray { Tray }
+
+// The pieces of one kind on the tray.
+pub data Pile { kind: Kind, size: Size }
+
+// A pile that a slot may draw from, and the centavos that it takes off each piece.
+pub data Source { pile: Size, discount: Price }
+
+pub data Opening { deal: DealId, count: Count, sources: List<Source> }
+
+// A deal whose slots are the openings from `first_opening` on.
+pub data Offer { price: Price, first_opening: Size, slot_count: Size }
+
+pub type Board {
+  pub readonly piles: List<Pile>,
+  pub readonly openings: List<Opening>,
+  pub readonly offers: List<Offer>,
+  pub readonly menu: ProofOnly<Menu>,
+  pub readonly tray: ProofOnly<Tray>,
+}
+  claim @offers.size == @menu.deals.size and are_laid_out(@offers, @openings)
+  claim every opening in @openings {
+    every source in opening.sources { source.pile < @piles.size }
+  }
+
+  claim are_piles_of(@tray, @piles) and follow_menu(@menu, @tray, @piles, @offers, @openings)
+
+// Each deal has a run of openings to itself.
+pub spec fn are_laid_out(offers: [Offer], openings: [Opening]) -> Bool {
+  every deal, offer in offers {
+    offer.first_opening + offer.slot_count <= openings.size
+      and every at in offer.first_opening..offer.first_opening + offer.slot_count {
+        openings[at].deal == deal
+      }
+  }
+    and every at, opening in openings {
+      opening.deal < offers.size
+        and 0 <= at - offers[opening.deal].first_opening < offers[opening.deal].slot_count
+    }
+}
+
+pub spec fn are_piles_of(tray: Tray, piles: [Pile]) -> Bool {
+  opaque
+  every pile in piles { tray.counts.get(pile.kind) == pile.size } and every a, pile in piles {
+    every b in 0..a { piles[b].kind != pile.kind }
+  }
+}
+
+pub spec fn follow_menu(
+  menu: Menu,
+  tray: Tray,
+  piles: [Pile],
+  offers: [Offer],
+  openings: [Opening],
+) -> Bool {
+  opaque
+  every id, offer in offers {
+    menu.deals.get(id) is some(deal)
+      and offer.price == deal.price
+      and offer.slot_count == deal.slots.size
+      and every at, slot in deal.slots {
+        openings.get(offer.first_opening + at) is some(opening)
+          and opening.count == slot.count
+          and are_sources_of(menu, tray, piles, slot, opening.sources)
+      }
+  }
+}
+
+// The sources are just those of the slot's kinds that are on the tray, each with its discount.
+pub spec fn are_sources_of(
+  menu: Menu,
+  tray: Tray,
+  piles: [Pile],
+  slot: Slot,
+  sources: [Source],
+) -> Bool {
+  opaque
+  every source in sources {
+    piles.get(source.pile) is some(pile)
+      and slot.kinds.has(pile.kind)
+      and source.discount == discount_in(menu, slot, pile.kind)
+  }
+    and every kind in slot.kinds {
+      tray.counts.get(kind) == 0 or any source in sources { piles.get(source.pile)?.kind == kind }
+    }
+}
+
+pub spec fn discount_in(menu: Menu, slot: Slot, kind: Int) -> Int {
+  price_of(menu, kind) - price_of(menu, kind) * (100 - slot.percent_off) / 100
+}
+
+pub fn Board.new(menu: Menu, tray: Tray) -> Board {
+  claim identical(result.menu, menu) and identical(result.tray, tray)
+
+  var piles = Piles { tray: proof_only(tray) }, openings = List<Opening>(), offers = List<Offer>()
+  for id, deal in menu.deals {
+    invariant offers.size == id and are_laid_out(offers, openings)
+    invariant identical(piles.tray, tray)
+    invariant every opening in openings {
+      every source in opening.sources { source.pile < piles.list.size }
+    }
+
+    invariant follow_menu(menu, tray, piles.list, offers, openings)
+
+    offer = Offer { price: deal.price, first_opening: openings.size, slot_count: deal.slots.size }
+    spec earlier = openings
+    spec earlier_piles = piles.list
+    for at, slot in deal.slots {
+      invariant openings.size == earlier.size + at and earlier.is_prefix_of(openings)
+      invariant identical(piles.tray, tray) and earlier_piles.is_prefix_of(piles.list)
+      invariant every opening in openings {
+        every source in opening.sources { source.pile < piles.list.size }
+      }
+
+      invariant every done in 0..at {
+        openings[earlier.size + done].deal == id
+          and openings[earlier.size + done].count == deal.slots[done].count
+          and are_sources_of(
+            menu,
+            tray,
+            piles.list,
+            deal.slots[done],
+            openings[earlier.size + done].sources,
+          )
+      }
+
+      spec before = piles.list
+      sources = piles.sources_for(menu, tray, slot)
+      prove every done in 0..at {
+        are_sources_of(
+          menu,
+          tray,
+          piles.list,
+          deal.slots[done],
+          openings[earlier.size + done].sources,
+        )
+      } by {
+        sources_stay(
+          menu,
+          tray,
+          before,
+          piles.list,
+          deal.slots[done],
+          openings[earlier.size + done].sources,
+        )
+      }
+
+      openings.push(Opening { deal: id, count: slot.count, sources })
+    }
+
+    proof offers_stay(menu, tray, earlier_piles, piles.list, offers, earlier, openings)
+    offers.push(offer)
+  }
+
+  Board { piles: piles.list, openings, offers, menu: proof_only(menu), tray: proof_only(tray) }
+}
+
+// The piles that the slots so far can draw from.
+type Piles { list: List<Pile> = [], by_kind: Map<Kind, Size> = Map(), tray: ProofOnly<Tray> }
+  claim are_piles_of(@tray, @list)
+  claim every at, pile in @list { @by_kind.get(pile.kind) == at }
+  claim every kind, at in @by_kind { @list.get(at)?.kind == kind }
+
+fn Piles.sources_for(edit self, menu: Menu, tray: Tray, slot: Slot) -> List<Source> {
+  proved require identical(@tray, tray)
+  claim identical(@tray, tray) and (old @list).is_prefix_of(@list)
+  claim every source in result { source.pile < @list.size }
+  claim are_sources_of(menu, tray, @list, slot, result)
+
+  var sources = List<Source>()
+  for at, kind in slot.kinds {
+    invariant identical(@tray, tray) and (old @list).is_prefix_of(@list)
+    invariant every source in sources {
+      source.pile < @list.size
+        and slot.kinds.has(@list[source.pile].kind)
+        and source.discount == discount_in(menu, slot, @list[source.pile].kind)
+    }
+
+    invariant every done in slot.kinds[..at] {
+      tray.counts.get(done) == 0 or any source in sources { @list[source.pile].kind == done }
+    }
+
+    if tray.counts[kind] == 0 { continue }
+    piece = menu.pieces[kind]
+    sources.push(Source {
+      pile: @pile_of(tray, kind),
+      discount: piece.price - slot.charge_for(piece),
+    })
+  }
+
+  sources
+}
+
+fn Piles.pile_of(edit self, tray: Tray, kind: Kind) -> Size {
+  proved require identical(@tray, tray)
+  claim identical(@tray, tray) and (old @list).is_prefix_of(@list)
+  claim result < @list.size and @list[result].kind == kind
+
+  pile = @by_kind.get_or_insert(kind, @list.size)
+  if pile == @list.size { @list.push(Pile { kind, size: tray.counts[kind] }) }
+  pile
+}
+
+proof fn sources_stay(
+  menu: Menu,
+  tray: Tray,
+  before: [Pile],
+  after: [Pile],
+  slot: Slot,
+  sources: [Source],
+) {
+  require before.is_prefix_of(after), are_sources_of(menu, tray, before, slot, sources)
+
+  claim are_sources_of(menu, tray, after, slot, sources)
+}
+
+proof fn offers_stay(
+  menu: Menu,
+  tray: Tray,
+  before: [Pile],
+  after: [Pile],
+  offers: [Offer],
+  earlier: [Opening],
+  openings: [Opening],
+) {
+  require before.is_prefix_of(after), earlier.is_prefix_of(openings)
+  require follow_menu(menu, tray, before, offers, earlier)
+
+  claim follow_menu(menu, tray, after, offers, openings)
+
+  prove every id, offer in offers {
+    every at, slot in menu.deals[id].slots {
+      are_sources_of(menu, tray, after, slot, earlier[offer.first_opening + at].sources)
+    }
+  } by {
+    sources_stay(menu, tray, before, after, slot, earlier[offer.first_opening + at].sources)
+  }
+}
