@@ -3,6 +3,8 @@
 // That's a transportation problem, so it needs no search. Each use is added along the best chain of
 // moves, such as "take a concha from that deal, which takes a loose oreja in its place". If the
 // assignment was the cheapest for the old uses, it's then the cheapest for the new ones.
+part proofs/assignment
+
 import ./board { Board, Source }
 import ./menu { DealId, Kind }
 import ./till { Bundle, Pick }
@@ -14,25 +16,89 @@ pub type Assignment {
   loose: List<Size>,  // for each pile, the pieces that are in no deal
   placements: List<Placement> = [],
   pub readonly saving: Int = 0,  // centavos below the ordinary prices, which may be negative
+  pub readonly deals_used: ProofOnly<List<DealId>> = proof_only([]),
+}
+
+// No piece is lost or doubled, each slot holds just what its deal's uses need, and `saving` is
+// right.
+pub spec fn Assignment.is_sound(self, board: Board) -> Bool {
+  opaque
+  @holds_tray(board)
+    and every deal in @deals_used { deal < board.offers.size }
+    and every at, opening in board.openings {
+      placed_in(@placements, at) == @deals_used.count_of(opening.deal) * opening.count
+    }
+    and @saving == total_discount(@placements) - board.set_prices(@deals_used)
 }
 
 pub fn Assignment.new(board: Board) -> Assignment {
+  claim result.is_sound(board) and result.deals_used.is_empty() and result.saving == 0
+
   Assignment { loose: board.piles.map(pile => pile.size) }
 }
 
 // Returns none if the tray hasn't the pieces for one more use, however they're arranged.
 pub fn Assignment.with_use(self, board: Board, deal: DealId) -> Assignment? {
+  proved require @is_sound(board)
+
+  claim if result is some(next) {
+    next.is_sound(board) and next.deals_used == @deals_used + [deal]
+  }
+
   offer = board.offers[deal]
   var next = copy self
   next.saving -= offer.price
   for opening in offer.first_opening..offer.first_opening + offer.slot_count {
-    var missing: Int = board.openings[opening].count
-    while missing > 0 {
-      missing -= next.move_along(try next.best_chain(board, opening), missing)
+    invariant next.holds_tray(board)
+    invariant next.saving
+      == total_discount(next.placements) - board.set_prices(@deals_used) - offer.price
+    invariant every at, each in board.openings {
+      placed_in(next.placements, at)
+        == placed_in(@placements, at)
+          + if offer.first_opening <= at < opening { each.count } else { 0 }
     }
+
+    if not next.fill(board, opening) { return none }
+  }
+
+  next.deals_used = proof_only(@deals_used + [deal])
+  prove every at, opening in board.openings {
+    placed_in(next.placements, at) == next.deals_used.count_of(opening.deal) * opening.count
+  } by {
+    cases opening.deal == deal
   }
 
   next
+}
+
+// Puts one use's pieces in an opening. Returns false if there aren't enough.
+fn Assignment.fill(edit self, board: Board, opening: Size) -> Bool {
+  proved require @holds_tray(board)
+
+  claim @holds_tray(board)
+  claim @saving - total_discount(@placements) == old @saving - total_discount(old @placements)
+  claim if result {
+    is_fuller(board, old @placements, @placements, opening, board.openings[opening].count)
+  }
+
+  var missing: Int = board.openings[opening].count
+  while missing > 0 {
+    invariant @holds_tray(board) and missing >= 0
+    invariant @saving - total_discount(@placements) == old @saving - total_discount(old @placements)
+    invariant is_fuller(
+      board,
+      old @placements,
+      @placements,
+      opening,
+      board.openings[opening].count - missing,
+    )
+
+    reach = @reach_from(board, opening)
+    chain = @best_chain(proof_only(board), reach) else return false
+    missing -= @move_along(proof_only(board), proof_only(opening), chain, missing)
+  }
+
+  true
 }
 
 pub fn Assignment.loose_pieces(self) -> Int { @loose.sum() }
@@ -61,58 +127,132 @@ pub fn Assignment.room_for(self, board: Board, deal: DealId) -> Int {
 // placement `gives_up`. The first link gives up nothing. `gain` is the chain's discount this far.
 type Link { opening: Size, source: Source, gives_up: Size?, gain: Int }
 
-// Finds the way to put one more piece in `start` that gains the most. It's listed from its end,
+// The best chains from `start`: for each pile the last link of the best one that draws from it, and
+// for each opening the most that's gained on the way to it.
+type Reach { start: Size, links: List<Link?>, gains: List<Int?> }
+
+// Finds the way to put one more piece in the start that gains the most. It's listed from its end,
 // where a loose piece is drawn.
-fn Assignment.best_chain(self, board: Board, start: Size) -> List<Link>? {
-  links = @best_links(board, start)
+fn Assignment.best_chain(self, board: ProofOnly<Board>, reach: Reach) -> List<Link>? {
+  proved require @holds_tray(board) and reach.is_settled(board, @placements)
+
+  claim if result is some(chain) { is_chain(board, @placements, reach.start, chain) }
+
   var end: Link? = none
-  for pile, found in links {
+  for pile, found in reach.links {
+    invariant if end is some(link) { reach.has(link) }
+
     link = found else continue
     if @loose[pile] > 0 and not (end is some(best) and best.gain >= link.gain) { end = link }
   }
 
   var chain: List<Link> = [try end]
   while chain[chain.size - 1].gives_up is some(at) {
-    chain.push(links[@placements[at].source.pile] else panic("a chain leads back to its start"))
+    invariant chain.size > 0 and every link in chain { reach.has(link) }
+    invariant every i in 1..chain.size { follows(@placements, chain[i - 1], chain[i]) }
+
+    proof link_is_exact(board, @placements, reach, chain[chain.size - 1])
+    chain.push(
+      reach.links[@placements[at].source.pile] else panic("a chain leads back to its start")
+    )
   }
 
+  prove every link in chain { board.may_draw(link.opening, link.source) } by {
+    link_is_exact(board, @placements, reach, link)
+  }
+
+  proof link_is_exact(board, @placements, reach, chain[chain.size - 1])
   chain
 }
 
-// For each pile, finds the last link of the best chain that draws from it, by Bellman-Ford. This
-// ends because the assignment is the cheapest, so no circle of moves gains anything.
-fn Assignment.best_links(self, board: Board, start: Size) -> List<Link?> {
-  var links = List<Link?>.filled(board.piles.size, none)
-  var gains = List<Int?>.filled(board.openings.size, none)
-  gains[start] = 0
-  extend_chains(edit links, board, start, none, 0)
+// This is Bellman-Ford. It ends because the assignment is the cheapest, so no circle of moves gains
+// anything.
+fn Assignment.reach_from(self, board: Board, start: Size) -> Reach {
+  proved require @holds_tray(board)
+
+  claim result.start == start and result.is_settled(board, @placements)
+
+  var reach = Reach {
+    start,
+    links: List.filled(board.piles.size, none),
+    gains: List.filled(board.openings.size, none),
+  }
+
+  reach.extend(board, proof_only(@placements), start, none, 0)
 
   var has_improved = true
   while has_improved {
+    invariant reach.start == start
+      and reach.is_consistent(board, @placements)
+      and is_at_least(reach.gains[start], 0)
+    invariant has_improved or every placement in @placements { reach.has_tried(placement) }
+
     has_improved = false
     for at, placement in @placements {
-      link = links[placement.source.pile] else continue
+      invariant reach.start == start
+        and reach.is_consistent(board, @placements)
+        and is_at_least(reach.gains[start], 0)
+      invariant has_improved or every earlier in @placements[..at] { reach.has_tried(earlier) }
+
+      link = reach.links[placement.source.pile] else continue
       gain = link.gain - placement.source.discount
-      if gains[placement.opening] is some(best) and best >= gain { continue }
-      gains[placement.opening] = gain
-      extend_chains(edit links, board, placement.opening, at, gain)
+      if reach.gains[placement.opening] is some(best) and best >= gain { continue }
+      reach.extend(board, proof_only(@placements), placement.opening, at, gain)
       has_improved = true
     }
   }
 
-  links
+  reach
 }
 
-fn extend_chains(edit links: [Link?], board: Board, opening: Size, gives_up: Size?, so_far: Int) {
-  for source in board.openings[opening].sources {
+// Records a better way to an opening, and extends it to the piles that the opening draws from.
+fn Reach.extend(
+  edit self,
+  board: Board,
+  placements: ProofOnly<List<Placement>>,
+  opening: Size,
+  gives_up: Size?,
+  so_far: Int,
+) {
+  proved require @is_consistent(board, placements)
+    and @leads_to(placements, opening, gives_up, so_far)
+
+  claim @start == old @start and @is_consistent(board, placements)
+  claim @gains == (old @gains).with_item_at(opening, so_far)
+
+  for at, source in board.openings[opening].sources {
+    invariant @start == old @start and @gains == old @gains and @is_consistent(board, placements)
+    invariant @leads_to(placements, opening, gives_up, so_far)
+    invariant every done in board.openings[opening].sources[..at] {
+      is_at_least(@gain_at(done.pile), so_far + done.discount)
+    }
+
     gain = so_far + source.discount
-    if links[source.pile] is some(best) and best.gain >= gain { continue }
-    links[source.pile] = Link { opening, source, gives_up, gain }
+    if @links[source.pile] is some(best) and best.gain >= gain { continue }
+    spec before = self
+    @links[source.pile] = Link { opening, source, gives_up, gain }
+    prove every pile in 0..@links.size {
+      if before.gain_at(pile) is some(was) { is_at_least(@gain_at(pile), was) }
+    }
   }
+
+  @gains[opening] = so_far
 }
 
 // Moves as many of the wanted pieces as the chain can carry, and returns how many that was.
-fn Assignment.move_along(edit self, chain: [Link], wanted: Int) -> Int {
+fn Assignment.move_along(
+  edit self,
+  board: ProofOnly<Board>,
+  start: ProofOnly<Size>,
+  chain: [Link],
+  wanted: Int,
+) -> Int {
+  proved require @holds_tray(board) and is_chain(board, @placements, start, chain) and wanted > 0
+
+  claim @holds_tray(board) and 0 <= result <= wanted
+  claim @saving - total_discount(@placements) == old @saving - total_discount(old @placements)
+  claim is_fuller(board, old @placements, @placements, start, result)
+
   end = chain[0]
   var count = min(wanted, @loose[end.source.pile])
   for link in chain {
@@ -121,19 +261,62 @@ fn Assignment.move_along(edit self, chain: [Link], wanted: Int) -> Int {
 
   @loose[end.source.pile] -= count
   @saving += count * end.gain
-  for link in chain {
-    if link.gives_up is some(at) { @placements[at].count -= count }
-    @place(link.opening, link.source, count)
+  for i, link in chain {
+    invariant are_allowed(board, @placements) and extends(old @placements, @placements)
+    invariant every pile in 0..board.piles.size {
+      drawn_from(@placements, pile)
+        == drawn_from(old @placements, pile)
+          + (if pile == end.source.pile { count } else { 0 })
+          - (if i < chain.size and pile == chain[i].source.pile { count } else { 0 })
+    }
+
+    invariant is_fuller(
+      board,
+      old @placements,
+      @placements,
+      start,
+      if i == chain.size { count } else { 0 },
+    )
+    invariant total_discount(@placements)
+      == total_discount(old @placements)
+        + count * end.gain
+        - (if i < chain.size { count * chain[i].gain } else { 0 })
+
+    prove if i + 1 < chain.size { follows(old @placements, link, chain[i + 1]) }
+    if link.gives_up is some(at) { give_up(edit @placements, at, count) }
+    place(edit @placements, link.opening, link.source, count)
   }
 
+  spec before = @placements
   @placements.retain(placement => placement.count > 0)
+  proof empty_placements_add_nothing(board, before, @placements)
   count
 }
 
-fn Assignment.place(edit self, opening: Size, source: Source, count: Size) {
-  match @placements.find_where(each => each.opening == opening and each.source == source) {
-    some(at) => @placements[at].count += count
-    none => @placements.push(Placement { opening, source, count })
+fn give_up(edit placements: List<Placement>, at: Size, count: Size) {
+  claim placements.size == old placements.size and extends(old placements, placements)
+  claim is_changed_by(
+    old placements,
+    placements,
+    placements[at].opening,
+    placements[at].source,
+    -count,
+  )
+
+  placements[at].count -= count
+}
+
+fn place(edit placements: List<Placement>, opening: Size, source: Source, count: Size) {
+  claim extends(old placements, placements)
+  claim every added in placements[old placements.size..] {
+    added.opening == opening and added.source == source
+  }
+
+  claim is_changed_by(old placements, placements, opening, source, count)
+
+  match placements.find_where(each => each.opening == opening and each.source == source) {
+    some(at) => placements[at].count += count
+    none => placements.push(Placement { opening, source, count })
   }
 }
 

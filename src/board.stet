@@ -29,6 +29,16 @@ pub type Board {
 
   claim are_piles_of(@tray, @piles) and follow_menu(@menu, @tray, @piles, @offers, @openings)
 
+pub spec fn Board.may_draw(self, opening: Int, source: Source) -> Bool {
+  0 <= opening < @openings.size
+    and source.pile < @piles.size
+    and @openings[opening].sources.has(source)
+}
+
+pub spec fn Board.set_prices(self, used: [DealId]) -> Int {
+  used.sum(deal => @offers.get(deal)?.price else 0)
+}
+
 // Each deal has a run of openings to itself.
 pub spec fn are_laid_out(offers: [Offer], openings: [Opening]) -> Bool {
   every deal, offer in offers {

@@ -24,6 +24,7 @@ pub type Search {
   last_deals: Map<Uses, DealId?> = Map(),  // for the uses of each node that has been entered
   best: Node,
 }
+  claim every frame in @stack { frame.node.assignment.is_sound(@board) }
 
 pub fn Search.new(menu: Menu, tray: Tray) -> Search {
   deals = menu.deals
@@ -75,6 +76,8 @@ pub fn Search.step(edit self) {
 
 // This doesn't ask whether the deal is affordable, since its gain is wanted either way.
 fn Search.after(self, node: Node, deal: DealId) -> Node? {
+  proved require node.assignment.is_sound(@board)
+
   if @deals[deal].limit is some(limit) and node.uses.times(deal) == limit { return none }
   assignment = try node.assignment.with_use(@board, deal)
   var uses = copy node.uses, tokens = copy node.tokens
@@ -130,6 +133,8 @@ fn Search.explore(edit self, top: Size, at: Size) {
 }
 
 fn Search.enter(edit self, take node: Node, take untried: List<DealId>) {
+  proved require node.assignment.is_sound(@board)
+
   @last_deals[node.uses] = node.last_deal
   @stack.push(Frame { node, untried })
 }
