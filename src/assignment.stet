@@ -3,11 +3,14 @@
 // That's a transportation problem, so it needs no search. Each use is added along the best chain of
 // moves, such as "take a concha from that deal, which takes a loose oreja in its place". If the
 // assignment was the cheapest for the old uses, it's then the cheapest for the new ones.
-part proofs/assignment
+part proofs/assignment, proofs/bundles
 
-import ./board { Board, Source }
+import ./board { Board, Source, offer_is_deal, source_is_accepted }
 import ./menu { DealId, Kind }
-import ./till { Bundle, Pick }
+import ./till {
+  Bundle, Pick, are_filled, are_on_tray, bundle_saving, deals_of, discount_on, is_filled,
+  pieces_taken, saving_of,
+}
 
 // Pieces that are in a slot, over all the uses of its deal.
 type Placement { opening: Size, source: Source, count: Size }
@@ -320,30 +323,155 @@ fn place(edit placements: List<Placement>, opening: Size, source: Source, count:
   }
 }
 
+// For each opening, the kind of each piece that's in it.
+type Stock = List<List<Kind>>
+
 // Shares out each slot's pieces among the uses of its deal. `deals_used` lists those uses.
 pub fn Assignment.bundles(self, board: Board, deals_used: [DealId]) -> List<Bundle> {
-  var pieces = List.filled(board.openings.size, List<Kind>())
-  for placement in @placements {
-    pieces[placement.opening].grow_by(placement.count, board.piles[placement.source.pile].kind)
+  proved require @is_sound(board) and is_permutation(deals_used, @deals_used)
+
+  claim deals_of(result) == deals_used and are_filled(board.menu, result)
+  claim are_on_tray(board.tray, result) and saving_of(board.menu, result) == @saving
+
+  var stock = @pieces_by_opening(board), bundles = List<Bundle>()
+  for at, deal in deals_used {
+    invariant is_accepted(board, stock)
+      and deals_of(bundles) == deals_used[..at]
+      and are_filled(board.menu, bundles)
+    invariant every bundle in bundles {
+      every pick in bundle.picks { pick.kind < board.tray.counts.size }
+    }
+
+    invariant every kind, count in board.tray.counts {
+      pieces_taken(bundles, kind) + in_stock(stock, kind) <= count
+    }
+
+    invariant every i, opening in board.openings {
+      stock[i].size == deals_used[at..].count_of(opening.deal) * opening.count
+    }
+
+    invariant saving_of(board.menu, bundles) + stock_discount(board, stock)
+      == total_discount(@placements) - board.set_prices(deals_used[..at])
+
+    bundles.push(take_bundle(edit stock, board, deal))
+    prove every i, opening in board.openings {
+      stock[i].size == deals_used[at + 1..].count_of(opening.deal) * opening.count
+    } by {
+      prove deals_used[at..].count_of(opening.deal)
+        == deals_used[at + 1..].count_of(opening.deal) + if opening.deal == deal { 1 } else { 0 }
+      cases opening.deal == deal
+    }
+  }
+
+  proof empty_stock(board, stock)
+  bundles
+}
+
+fn Assignment.pieces_by_opening(self, board: Board) -> Stock {
+  proved require @holds_tray(board)
+
+  claim is_accepted(board, result) and stock_discount(board, result) == total_discount(@placements)
+  claim every opening, kinds in result { kinds.size == placed_in(@placements, opening) }
+  claim every kind, count in board.tray.counts { in_stock(result, kind) <= count }
+
+  var stock: Stock = List.filled(board.openings.size, List<Kind>())
+  proof empty_stock(board, stock)
+  for at, placement in @placements {
+    invariant is_accepted(board, stock)
+      and stock_discount(board, stock) == total_discount(@placements[..at])
+    invariant every opening, kinds in stock { kinds.size == placed_in(@placements[..at], opening) }
+    invariant every kind in 0..board.tray.counts.size {
+      in_stock(stock, kind) == placed_of_kind(board, @placements[..at], kind)
+    }
+
+    spec before = stock
+    proof source_is_accepted(board, placement.opening, placement.source)
+    stock[placement.opening].grow_by(placement.count, board.piles[placement.source.pile].kind)
+    proof stock_changed(board, before, stock, placement.opening)
+    proof kinds_added(
+      board,
+      placement.opening,
+      before[placement.opening],
+      stock[placement.opening],
+      board.piles[placement.source.pile].kind,
+      placement.count,
+    )
+  }
+
+  prove every kind, count in board.tray.counts { in_stock(stock, kind) <= count } by {
+    placed_pieces_are_on_tray(board, self, kind)
   }
 
   // Sorted, so that like pieces share a line of the receipt, and the menu's first come off first.
-  for edit kinds in pieces { kinds.sort_by_int(kind => -kind) }
+  for opening in 0..stock.size {
+    invariant is_accepted(board, stock)
+      and stock_discount(board, stock) == total_discount(@placements)
+    invariant every i, kinds in stock { kinds.size == placed_in(@placements, i) }
+    invariant every kind, count in board.tray.counts { in_stock(stock, kind) <= count }
 
-  var bundles = List<Bundle>()
-  for deal in deals_used {
-    offer = board.offers[deal]
-    var picks = List<Pick>()
-    for slot in 0..offer.slot_count {
-      opening = offer.first_opening + slot
-      for _ in 0..board.openings[opening].count {
-        kind = pieces[opening].pop() else panic("each use has filled its slots")
-        picks.push(Pick { slot, kind })
-      }
-    }
-
-    bundles.push(Bundle { deal, picks })
+    spec before = stock
+    stock[opening].sort_by_int(kind => -kind)
+    proof stock_changed(board, before, stock, opening)
   }
 
-  bundles
+  stock
+}
+
+// Takes the pieces for one use of a deal.
+fn take_bundle(edit stock: Stock, board: Board, deal: DealId) -> Bundle {
+  proved require is_accepted(board, stock)
+
+  claim is_accepted(board, stock) and result.deal == deal and is_filled(board.menu, result)
+  claim every pick in result.picks { pick.kind < board.tray.counts.size }
+  claim every kind in 0..board.tray.counts.size {
+    in_stock(stock, kind) + result.picks.count(pick => pick.kind == kind)
+      == in_stock(old stock, kind)
+  }
+
+  claim every at, opening in board.openings {
+    stock[at].size == (old stock)[at].size - if opening.deal == deal { opening.count } else { 0 }
+  }
+
+  claim bundle_saving(board.menu, result) + stock_discount(board, stock)
+    == stock_discount(board, old stock) - board.offers[deal].price
+
+  offer = board.offers[deal]
+  proof offer_is_deal(board, deal)
+  var picks = List<Pick>()
+  for slot in 0..offer.slot_count {
+    invariant are_taken(board, deal, old stock, stock, picks)
+    invariant every at in 0..offer.slot_count {
+      picks.count(pick => pick.slot == at)
+        == if at < slot { board.openings[offer.first_opening + at].count } else { 0 }
+    }
+
+    invariant every at, each in board.openings {
+      stock[at].size
+        == (old stock)[at].size
+          - if offer.first_opening <= at < offer.first_opening + slot { each.count } else { 0 }
+    }
+
+    opening = offer.first_opening + slot
+    spec earlier_stock = stock
+    spec earlier_picks = picks
+    for taken in 0..board.openings[opening].count {
+      invariant are_taken(board, deal, old stock, stock, picks)
+      invariant every at in 0..offer.slot_count {
+        picks.count(pick => pick.slot == at)
+          == earlier_picks.count(pick => pick.slot == at) + if at == slot { taken } else { 0 }
+      }
+
+      invariant every at, kinds in stock {
+        kinds.size == earlier_stock[at].size - if at == opening { taken } else { 0 }
+      }
+
+      spec before = stock
+      kind = stock[opening].pop() else panic("each use has filled its slots")
+      proof one_more_taken(board, deal, old stock, before, stock, picks, Pick { slot, kind })
+      picks.push(Pick { slot, kind })
+    }
+  }
+
+  proof picks_fill_deal(board, Bundle { deal, picks })
+  Bundle { deal, picks }
 }

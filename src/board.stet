@@ -1,7 +1,7 @@
 // The menu's deals, and just the part of the tray that they can take.
 import ./menu { Count, DealId, Kind, Menu, Slot }
 import ./money { Price }
-import ./till { price_of }
+import ./till { discount_in }
 import ./tray { Tray }
 
 // The pieces of one kind on the tray.
@@ -33,6 +33,51 @@ pub spec fn Board.may_draw(self, opening: Int, source: Source) -> Bool {
   0 <= opening < @openings.size
     and source.pile < @piles.size
     and @openings[opening].sources.has(source)
+}
+
+pub spec fn Board.slot_of(self, opening: Int) -> Slot? {
+  deal = (try @openings.get(opening)).deal
+  (try @menu.deals.get(deal)).slots.get(opening - (try @offers.get(deal)).first_opening)
+}
+
+pub spec fn Board.accepts(self, opening: Int, kind: Int) -> Bool {
+  0 <= kind < @tray.counts.size
+    and @slot_of(opening) is some(slot)
+    and slot.kinds.any(each => each == kind)
+}
+
+pub spec fn Board.discount_at(self, opening: Int, kind: Int) -> Int {
+  if @slot_of(opening) is some(slot) { discount_in(@menu, slot, kind) } else { 0 }
+}
+
+pub spec fn Board.kind_of(self, source: Source) -> Int { @piles.get(source.pile)?.kind else 0 }
+
+pub proof fn offer_is_deal(board: Board, deal: DealId) {
+  require deal < board.offers.size
+
+  spec offer = board.offers[deal]
+  spec slots = board.menu.deals[deal].slots
+  claim offer.price == board.menu.deals[deal].price and offer.slot_count == slots.size
+  claim every at, slot in slots {
+    board.slot_of(offer.first_opening + at) == slot
+      and board.openings[offer.first_opening + at].count == slot.count
+  }
+}
+
+pub proof fn opening_is_slot(board: Board, opening: Int) {
+  require 0 <= opening < board.openings.size
+
+  claim board.slot_of(opening) is some(slot)
+    and are_sources_of(board.menu, board.tray, board.piles, slot, board.openings[opening].sources)
+}
+
+pub proof fn source_is_accepted(board: Board, opening: Int, source: Source) {
+  require board.may_draw(opening, source)
+
+  claim board.accepts(opening, board.kind_of(source))
+  claim board.discount_at(opening, board.kind_of(source)) == source.discount
+
+  opening_is_slot(board, opening)
 }
 
 pub spec fn Board.set_prices(self, used: [DealId]) -> Int {
@@ -97,10 +142,6 @@ pub spec fn are_sources_of(
     and every kind in slot.kinds {
       tray.counts.get(kind) == 0 or any source in sources { piles.get(source.pile)?.kind == kind }
     }
-}
-
-pub spec fn discount_in(menu: Menu, slot: Slot, kind: Int) -> Int {
-  price_of(menu, kind) - price_of(menu, kind) * (100 - slot.percent_off) / 100
 }
 
 pub fn Board.new(menu: Menu, tray: Tray) -> Board {

@@ -2,13 +2,19 @@
 //
 // What it skips rests on one fact about assignments: as other deals are added, a deal's gain never
 // grows, and a deal that didn't fit never comes to fit.
+part proofs/search
+
 import ./assignment { Assignment }
 import ./board { Board }
 import ./menu { Deal, DealId, Menu, Token }
 import ./moves { Move, most_to_gain, pays_better }
-import ./till { Bundle }
+import ./sequence {
+  can_afford, held_after, is_payable, is_within_limits, payable_after_reordering,
+  payable_with_one_more, never_in_debt, tokens_of_deal,
+}
+import ./till { Bundle, is_allowed, saving_of }
 import ./tray { Tray }
-import ./uses { Uses }
+import ./uses { Uses, same_uses }
 
 type Node { uses: Uses, last_deal: DealId?, tokens: List<Int>, assignment: Assignment }
 
@@ -16,17 +22,33 @@ type Node { uses: Uses, last_deal: DealId?, tokens: List<Int>, assignment: Assig
 // The moves are kept with the best paying first.
 type Frame { node: Node, untried: List<DealId>, moves: List<Move> = [] }
 
+// How the search first came to some uses.
+type Arrival { last_deal: DealId?, path: ProofOnly<List<DealId>> }
+
 pub type Search {
   deals: List<Deal>,
   can_go_first: List<Bool>,
   board: Board,
   stack: List<Frame> = [],
-  last_deals: Map<Uses, DealId?> = Map(),  // for the uses of each node that has been entered
+  arrivals: Map<Uses, Arrival> = Map(),  // for the uses of each node that has been entered
   best: Node,
 }
-  claim every frame in @stack { frame.node.assignment.is_sound(@board) }
+  claim identical(@deals, @board.menu.deals)
+  claim every frame in @stack { frame.is_sound(@board) }
+  claim every uses, arrival in @arrivals { arrival.is_sound(@board.menu, uses) }
+  claim @best.is_sound(@board) and is_payable(@board.menu, @best.path())
+  claim @best.assignment.saving > 0 or (@best.assignment.saving == 0 and @best.path().is_empty())
+
+pub spec fn Search.is_for(self, menu: Menu, tray: Tray) -> Bool {
+  identical(@board.menu, menu) and identical(@board.tray, tray)
+}
+
+// What the cheapest plan so far saves.
+pub spec fn Search.best_saving(self) -> Int { @best.assignment.saving }
 
 pub fn Search.new(menu: Menu, tray: Tray) -> Search {
+  claim result.is_for(menu, tray) and result.best_saving() == 0
+
   deals = menu.deals
   board = Board.new(menu, tray)
   root = Node {
@@ -59,10 +81,13 @@ pub fn Search.is_finished(self) -> Bool { @stack.is_empty() }
 pub fn Search.step(edit self) {
   require not @is_finished()
 
+  claim identical(@board, old @board) and @best_saving() >= (old self).best_saving()
+
   top = @stack.size - 1
   deal = @stack[top].untried.pop() else panic("the top frame has a deal to try")
   if @after(@stack[top].node, deal) is some(child) {
     move = @move_to(child, @stack[top].node, deal)
+    proof payable_with_one_more(@board.menu, @stack[top].node.path(), deal)
     if move.gain > 0 or not @deals[deal].earns.is_empty() {
       edit moves = @stack[top].moves
       moves.insert(moves.partition_point(other => pays_better(other, move)), move)
@@ -76,34 +101,77 @@ pub fn Search.step(edit self) {
 
 // This doesn't ask whether the deal is affordable, since its gain is wanted either way.
 fn Search.after(self, node: Node, deal: DealId) -> Node? {
-  proved require node.assignment.is_sound(@board)
+  proved require node.is_sound(@board)
+
+  claim if result is some(child) {
+    child.is_sound(@board) and child.path() == node.path() + [deal]
+  }
 
   if @deals[deal].limit is some(limit) and node.uses.times(deal) == limit { return none }
   assignment = try node.assignment.with_use(@board, deal)
   var uses = copy node.uses, tokens = copy node.tokens
   uses.add(deal)
-  for token, count in @deals[deal].spends { tokens[token] -= count }
-  for token, count in @deals[deal].earns { tokens[token] += count }
+  trade_tokens(edit tokens, @deals[deal])
+  proof tokens_of_deal(@board.menu, deal, @deals[deal])
   Node { uses, last_deal: deal, tokens, assignment }
 }
 
+fn trade_tokens(edit tokens: List<Int>, deal: Deal) {
+  claim tokens.size == old tokens.size and every token, held in tokens {
+    held == (old tokens)[token] - (deal.spends.get(token) else 0) + (deal.earns.get(token) else 0)
+  }
+
+  for token, count in deal.spends {
+    invariant tokens.size == old tokens.size and every each, held in tokens {
+      held == (old tokens)[each] - if _rest.has(each) { 0 } else { deal.spends.get(each) else 0 }
+    }
+
+    tokens[token] -= count
+  }
+
+  spec paid = tokens
+  for token, count in deal.earns {
+    invariant tokens.size == paid.size and every each, held in tokens {
+      held == paid[each] + if _rest.has(each) { 0 } else { deal.earns.get(each) else 0 }
+    }
+
+    tokens[token] += count
+  }
+}
+
+fn can_pay(tokens: [Int], deal: Deal) -> Bool {
+  proved require every held in tokens { held >= 0 }
+
+  claim result == every token, held in tokens { (deal.spends.get(token) else 0) <= held }
+
+  deal.spends.all((token, count) => tokens[token] >= count)
+}
+
 fn Search.move_to(self, child: Node, parent: Node, deal: DealId) -> Move {
+  proved require parent.is_sound(@board) and is_payable(@board.menu, parent.path())
+
+  claim result.deal == deal and result.is_open == can_afford(@board.menu, parent.path(), deal)
+
   var most_uses = parent.assignment.room_for(@board, deal)
   if @deals[deal].limit is some(limit) {
     most_uses = min(most_uses, limit - parent.uses.times(deal))
   }
 
+  proof tokens_of_deal(@board.menu, deal, @deals[deal])
+  proof never_in_debt(@board.menu, parent.path())
   Move {
     deal,
     gain: child.assignment.saving - parent.assignment.saving,
     pieces: @deals[deal].slots.sum(slot => slot.count),
     most_uses,
-    is_open: @deals[deal].spends.all((token, count) => parent.tokens[token] >= count),
+    is_open: can_pay(parent.tokens, @deals[deal]),
   }
 }
 
 // Goes down and up the tree until the top frame has a deal to try, or the search is finished.
 fn Search.find_next_step(edit self) {
+  claim identical(@board, old @board) and identical(@best, old @best)
+
   while not @stack.is_empty() {
     top = @stack.size - 1
     if not @stack[top].untried.is_empty() { return }
@@ -121,6 +189,10 @@ fn Search.may_beat_best(self, frame: Frame) -> Bool {
 }
 
 fn Search.explore(edit self, top: Size, at: Size) {
+  proved require top < @stack.size and at < @stack[top].moves.size and @stack[top].moves[at].is_open
+
+  claim identical(@board, old @board) and identical(@best, old @best)
+
   deal = @stack[top].moves[at].deal
   untried = @stack[top].moves.map(move => move.deal)
 
@@ -129,25 +201,48 @@ fn Search.explore(edit self, top: Size, at: Size) {
   if @can_go_first[deal] { _ = moves.remove(at) } else { moves[at].is_open = false }
 
   child = @after(@stack[top].node, deal) else panic("this move fit when it was tried")
-  if not @last_deals.has(child.uses) { @enter(child, untried) }
+  proof payable_with_one_more(@board.menu, @stack[top].node.path(), deal)
+  if not @arrivals.has(child.uses) { @enter(child, untried) }
 }
 
 fn Search.enter(edit self, take node: Node, take untried: List<DealId>) {
-  proved require node.assignment.is_sound(@board)
+  proved require node.is_sound(@board) and is_payable(@board.menu, node.path())
 
-  @last_deals[node.uses] = node.last_deal
+  @arrivals[node.uses] = Arrival { last_deal: node.last_deal, path: proof_only(node.path()) }
   @stack.push(Frame { node, untried })
 }
 
 // The cheapest plan so far, in an order in which its tokens can be paid.
 pub fn Search.best_bundles(self) -> List<Bundle> {
+  claim is_allowed(@board.menu, @board.tray, result)
+    and saving_of(@board.menu, result) == @best_saving()
+  claim @best_saving() > 0 or (@best_saving() == 0 and result.is_empty())
+
+  @best.assignment.bundles(@board, @best_order())
+}
+
+fn Search.best_order(self) -> List<DealId> {
+  claim is_permutation(result, @best.path()) and is_payable(@board.menu, result)
+
   var deals_used = List<DealId>(), uses = copy @best.uses, last_deal = @best.last_deal
+  spec var path = @best.path()
   while last_deal is some(deal) {
+    invariant uses.are_those_of(path) and last_deal == path.last()
+    invariant is_permutation(path + deals_used.reversed(), @best.path())
+    invariant is_payable(@board.menu, path + deals_used.reversed())
+
+    spec earlier = path[..path.size - 1]
+    prove path == earlier + [deal]
+    prove path + deals_used.reversed() == earlier + (deals_used + [deal]).reversed()
     deals_used.push(deal)
     uses.remove(deal)
-    last_deal = @last_deals.get(uses) else panic("a node's parent has been entered")
+    prove uses.are_those_of(earlier)
+    arrival = @arrivals.get(uses) else panic("a node's parent has been entered")
+    last_deal = arrival.last_deal
+    spec path = arrival.path
+    proof same_uses(uses, earlier, path)
+    proof payable_after_reordering(@board.menu, earlier, path, deals_used.reversed())
   }
 
-  deals_used.reverse()
-  @best.assignment.bundles(@board, deals_used)
+  deals_used.reversed()
 }

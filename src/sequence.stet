@@ -1,5 +1,5 @@
 // What tokens and limits allow of a sequence of deals. Only claims use these terms.
-import ./menu { DealId, Menu }
+import ./menu { Deal, DealId, Menu }
 
 pub spec fn spends(menu: Menu, deal: Int, token: Int) -> Int {
   claim result >= 0
@@ -22,11 +22,63 @@ pub spec fn can_afford(menu: Menu, used: [DealId], deal: Int) -> Bool {
 }
 
 pub spec fn is_payable(menu: Menu, used: [DealId]) -> Bool {
+  opaque
   every at in 0..used.size { can_afford(menu, used[..at], used[at]) }
 }
 
 pub spec fn is_within_limits(menu: Menu, used: [DealId]) -> Bool {
   every id, deal in menu.deals {
     if deal.limit is some(limit) { used.count_of(id) <= limit }
+  }
+}
+
+pub proof fn payable_with_one_more(menu: Menu, used: [DealId], deal: DealId) {
+  claim is_payable(menu, used + [deal]) == (is_payable(menu, used) and can_afford(menu, used, deal))
+
+  prove every at in 0..used.size {
+    (used + [deal])[..at] == used[..at] and (used + [deal])[at] == used[at]
+  }
+
+  prove (used + [deal])[..used.size] == used and (used + [deal])[used.size] == deal
+}
+
+// What's affordable next doesn't depend on the order of the deals so far.
+pub proof fn payable_after_reordering(menu: Menu, a: [DealId], b: [DealId], rest: [DealId]) {
+  require is_permutation(a, b), is_payable(menu, a + rest), is_payable(menu, b)
+
+  claim is_payable(menu, b + rest)
+
+  decreases rest.size
+
+  if rest.last() is some(deal) {
+    most = rest[..rest.size - 1]
+    prove a + rest == (a + most) + [deal] and b + rest == (b + most) + [deal]
+    payable_with_one_more(menu, a + most, deal)
+    payable_after_reordering(menu, a, b, most)
+    prove every token in 0..menu.tokens.size {
+      held_after(menu, a + most, token) == held_after(menu, b + most, token)
+    }
+
+    payable_with_one_more(menu, b + most, deal)
+  }
+}
+
+pub proof fn tokens_of_deal(menu: Menu, id: DealId, deal: Deal) {
+  require id < menu.deals.size, identical(menu.deals[id], deal)
+
+  claim every token in 0..menu.tokens.size {
+    spends(menu, id, token) == (deal.spends.get(token) else 0)
+      and earns(menu, id, token) == (deal.earns.get(token) else 0)
+  }
+}
+
+pub proof fn never_in_debt(menu: Menu, used: [DealId]) {
+  require is_payable(menu, used)
+
+  claim every token in 0..menu.tokens.size { held_after(menu, used, token) >= 0 }
+
+  if used.last() is some(deal) {
+    prove used == used[..used.size - 1] + [deal]
+    payable_with_one_more(menu, used[..used.size - 1], deal)
   }
 }

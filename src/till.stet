@@ -2,7 +2,7 @@
 // pieces go in which deals, and the till refuses a proposal that breaks a rule.
 part proofs/till
 
-import ./menu { Deal, DealId, Kind, Menu, Token }
+import ./menu { Deal, DealId, Kind, Menu, Slot, Token }
 import ./sequence { can_afford, held_after, is_payable, is_within_limits }
 import ./sums { sum_by_keys }
 import ./tray { Tray }
@@ -143,12 +143,15 @@ pub spec fn saving_of(menu: Menu, bundles: [Bundle]) -> Int {
 
 pub spec fn bundle_saving(menu: Menu, bundle: Bundle) -> Int {
   deal = menu.deals.get(bundle.deal) else return 0
-  bundle.picks.sum(pick => discount_on(menu, deal, pick.slot, pick.kind)) - deal.price
+  bundle.picks.sum(pick => discount_on(menu, deal, pick)) - deal.price
 }
 
-pub spec fn discount_on(menu: Menu, deal: Deal, slot: Int, kind: Int) -> Int {
-  percent_off = deal.slots.get(slot)?.percent_off else 0
-  price_of(menu, kind) - price_of(menu, kind) * (100 - percent_off) / 100
+pub spec fn discount_on(menu: Menu, deal: Deal, pick: Pick) -> Int {
+  if deal.slots.get(pick.slot) is some(slot) { discount_in(menu, slot, pick.kind) } else { 0 }
+}
+
+pub spec fn discount_in(menu: Menu, slot: Slot, kind: Int) -> Int {
+  price_of(menu, kind) - price_of(menu, kind) * (100 - slot.percent_off) / 100
 }
 
 // Charges for these bundles, in order, and then for whatever is left on the tray.

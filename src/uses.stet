@@ -6,14 +6,30 @@ type Tally { deal: DealId, times: Size }
 
 // The tallies are sorted by deal and never 0, so the same uses in any order are equal.
 pub type Uses { tallies: List<Tally> = [] }
+  claim every at, tally in @tallies {
+    tally.times > 0 and every earlier in 0..at { @tallies[earlier].deal < tally.deal }
+  }
 
-pub fn Uses.new() -> Uses { Uses {} }
+pub spec fn Uses.are_those_of(self, used: [DealId]) -> Bool {
+  opaque
+  every deal: DealId { @times(deal) == used.count_of(deal) }
+}
+
+pub fn Uses.new() -> Uses {
+  claim result.are_those_of([])
+
+  Uses {}
+}
 
 pub fn Uses.times(self, deal: DealId) -> Size {
   @tallies.first_where(tally => tally.deal == deal)?.times else 0
 }
 
 pub fn Uses.add(edit self, deal: DealId) {
+  claim every each: DealId {
+    @times(each) == (old self).times(each) + if each == deal { 1 } else { 0 }
+  }
+
   at = @tallies.partition_point(tally => tally.deal < deal)
   if @tallies.get(at)?.deal == deal {
     @tallies[at].times += 1
@@ -23,7 +39,17 @@ pub fn Uses.add(edit self, deal: DealId) {
 }
 
 pub fn Uses.remove(edit self, deal: DealId) {
+  claim every each: DealId {
+    @times(each) == (old self).times(each) - if each == deal { 1 } else { 0 }
+  }
+
   at = @tallies.find_where(tally => tally.deal == deal) else panic("only a used deal is removed")
   @tallies[at].times -= 1
   if @tallies[at].times == 0 { _ = @tallies.remove(at) }
+}
+
+pub proof fn same_uses(uses: Uses, a: [DealId], b: [DealId]) {
+  require uses.are_those_of(a), uses.are_those_of(b)
+
+  claim is_permutation(a, b)
 }
