@@ -25,12 +25,21 @@ pub fn quote(menu: Menu, tray: Tray, step_limit: Int) -> Quote {
   claim if step_limit == 0 { result.receipt.lines.is_empty() }
 
   // The search keeps to its limit, and only gives up once it has reached it.
-  claim Search.step.calls.size == result.steps <= step_limit
+  claim Search.step.calls.size == result.steps
+  claim 0 <= result.steps <= step_limit
   claim result.is_finished or result.steps == step_limit
+
+  // The price is that of the best plan after just so many steps, as `more_steps_never_cost_more`
+  // needs.
+  claim search_after(menu, tray, result.steps) is some(state)
+    and result.is_finished == state.is_finished()
+    and result.receipt.total == ordinary_price(menu, tray) - state.best_saving()
 
   var search = Search.new(menu, tray), steps = 0
   while not search.is_finished() and steps < step_limit {
     invariant search.is_for(menu, tray) and (steps > 0 or search.best_saving() == 0)
+
+    invariant search_after(menu, tray, steps) is some(state) and identical(state, search)
 
     search.step()
     steps += 1
@@ -41,4 +50,46 @@ pub fn quote(menu: Menu, tray: Tray, step_limit: Int) -> Quote {
   }
 
   Quote { receipt, steps, is_finished: search.is_finished() }
+}
+
+pub proof fn more_steps_never_cost_more(menu: Menu, tray: Tray, fewer: Int, more: Int) {
+  require tray.counts.size == menu.pieces.size, 0 <= fewer <= more
+
+  claim if quote(menu, tray, fewer) returns first {
+    if quote(menu, tray, more) returns second { second.receipt.total <= first.receipt.total }
+  } by {
+    if quote(menu, tray, fewer) returns first {
+      if quote(menu, tray, more) returns second {
+        search_improves(menu, tray, min(first.steps, second.steps), max(first.steps, second.steps))
+      }
+    }
+  }
+}
+
+// This is none if the search finished earlier.
+spec fn search_after(menu: Menu, tray: Tray, steps: Int) -> Search? {
+  if steps <= 0 { started(menu, tray) } else { stepped(try search_after(menu, tray, steps - 1)) }
+}
+
+fn started(menu: Menu, tray: Tray) -> Search? { Search.new(menu, tray) }
+
+fn stepped(search: Search) -> Search? {
+  if search.is_finished() { return none }
+  var next = copy search
+  next.step()
+  next
+}
+
+proof fn search_improves(menu: Menu, tray: Tray, fewer: Int, more: Int) {
+  require 0 <= fewer <= more
+
+  claim if fewer < more and search_after(menu, tray, more) is some(later) {
+    search_after(menu, tray, fewer) is some(earlier)
+      and not earlier.is_finished()
+      and earlier.best_saving() <= later.best_saving()
+  }
+
+  decreases more - fewer
+
+  if fewer < more { search_improves(menu, tray, fewer, more - 1) }
 }

@@ -112,6 +112,22 @@ test "a search that may be cut short is honest, in any order of entry" (seed: u6
   expect quote_of(bakery.menu_text(), bakery.tray_text(), step_limit) == found
 }
 
+test "on drawn menus too, a step more never costs more, and no deal is used for nothing" (
+  seed: u64,
+) {
+  var rng = random.new(seed)
+  bakery = model.random_bakery(edit rng, model.long_menus)
+  menu = language.read_menu(bakery.menu_text())
+  tray = read_tray(menu, bakery.tray_text())
+  var last_total = bakery.ordinary_total()
+  for step_limit in 0..40 {
+    receipt = quote(menu, tray, step_limit).receipt
+    expect receipt.total <= last_total
+    expect receipt.lines.is_empty() == (receipt.total == bakery.ordinary_total())
+    last_total = receipt.total
+  }
+}
+
 const rolls = "piece roll: 10\npiece cake: 100\ntoken red\ntoken blue\n"
 
 test "a deal that loses money is used for its token, if that pays" {
@@ -128,6 +144,24 @@ test "a deal that loses money is used for its token, if that pays" {
   expect cheapest(menu, "2 roll, cake") == 1500 + 1000 + 5000
   expect cheapest(menu, "2 roll") == 2000
   expect cheapest(menu, "cake") == 10_000
+}
+
+test "deals that only break even together aren't used" {
+  menu = rolls + """
+    deal Ticket
+      take roll
+      price 60
+      earn red
+    deal Reward
+      spend red
+      take cake: 50% off
+    deal Stamp
+      take roll
+      earn blue
+    """
+
+  found = quote_of(menu, "3 roll, 2 cake")
+  expect found.is_finished and found.receipt.lines.is_empty()
 }
 
 test "deals can't unlock each other from nothing" {
