@@ -3,14 +3,16 @@
 // That's a transportation problem, so it needs no search. Each use is added along the best chain of
 // moves, such as "take a concha from that deal, which takes a loose oreja in its place". If the
 // assignment was the cheapest for the old uses, it's then the cheapest for the new ones.
-part proofs/assignment, proofs/bundles
+part proofs/assignment, proofs/bundles, proofs/cheapest
 
 import ./board { Board, Source, offer_is_deal, source_is_accepted }
 import ./menu { DealId, Kind }
+import ./sums { sum_by_keys }
 import ./till {
   Bundle, Pick, are_filled, are_on_tray, bundle_saving, deals_of, discount_on, is_filled,
   pieces_taken, saving_of,
 }
+import ./valuation { Valuation, may_fit, more_places, places_for, saves_at_most }
 
 // Pieces that are in a slot, over all the uses of its deal.
 type Placement { opening: Size, source: Source, count: Size }
@@ -20,6 +22,7 @@ pub type Assignment {
   placements: List<Placement> = [],
   pub readonly saving: Int = 0,  // centavos below the ordinary prices, which may be negative
   pub readonly deals_used: ProofOnly<List<DealId>> = proof_only([]),
+  values: ProofOnly<Valuation>,  // which show that no other assignment for these uses is cheaper
 }
 
 // No piece is lost or doubled, each slot holds just what its deal's uses need, and `saving` is
@@ -27,6 +30,7 @@ pub type Assignment {
 pub spec fn Assignment.is_sound(self, board: Board) -> Bool {
   opaque
   @holds_tray(board)
+    and @is_tight(board)
     and every deal in @deals_used { deal < board.offers.size }
     and every at, opening in board.openings {
       placed_in(@placements, at) == @deals_used.count_of(opening.deal) * opening.count
@@ -37,7 +41,7 @@ pub spec fn Assignment.is_sound(self, board: Board) -> Bool {
 pub fn Assignment.new(board: Board) -> Assignment {
   claim result.is_sound(board) and result.deals_used.is_empty() and result.saving == 0
 
-  Assignment { loose: board.piles.map(pile => pile.size) }
+  Assignment { loose: board.piles.map(pile => pile.size), values: proof_only(first_values(board)) }
 }
 
 // Returns none if the tray hasn't the pieces for one more use, however they're arranged.
@@ -48,11 +52,14 @@ pub fn Assignment.with_use(self, board: Board, deal: DealId) -> Assignment? {
     next.is_sound(board) and next.deals_used == @deals_used + [deal]
   }
 
+  claim if result is none { not may_fit(board, @deals_used + [deal]) }
+
   offer = board.offers[deal]
+  spec places = places_for(board, @deals_used + [deal])
   var next = copy self
   next.saving -= offer.price
   for opening in offer.first_opening..offer.first_opening + offer.slot_count {
-    invariant next.holds_tray(board)
+    invariant next.holds_tray(board) and next.is_tight(board)
     invariant next.saving
       == total_discount(next.placements) - board.set_prices(@deals_used) - offer.price
     invariant every at, each in board.openings {
@@ -61,7 +68,13 @@ pub fn Assignment.with_use(self, board: Board, deal: DealId) -> Assignment? {
           + if offer.first_opening <= at < opening { each.count } else { 0 }
     }
 
-    if not next.fill(board, opening) { return none }
+    prove every at, each in board.openings {
+      places[at] == placed_in(@placements, at) + if each.deal == deal { each.count } else { 0 }
+    } by {
+      cases each.deal == deal
+    }
+
+    if not next.fill(board, opening, proof_only(@deals_used + [deal])) { return none }
   }
 
   next.deals_used = proof_only(@deals_used + [deal])
@@ -75,10 +88,15 @@ pub fn Assignment.with_use(self, board: Board, deal: DealId) -> Assignment? {
 }
 
 // Puts one use's pieces in an opening. Returns false if there aren't enough.
-fn Assignment.fill(edit self, board: Board, opening: Size) -> Bool {
-  proved require @holds_tray(board)
+fn Assignment.fill(edit self, board: Board, opening: Size, used: ProofOnly<List<DealId>>) -> Bool {
+  proved require @holds_tray(board) and @is_tight(board)
+  proved require every at, each in board.openings {
+    places_for(board, used)[at]
+      >= placed_in(@placements, at) + if at == opening { each.count } else { 0 }
+  }
 
-  claim @holds_tray(board)
+  claim @holds_tray(board) and @is_tight(board)
+  claim result or not may_fit(board, used)
   claim @saving - total_discount(@placements) == old @saving - total_discount(old @placements)
   claim if result {
     is_fuller(board, old @placements, @placements, opening, board.openings[opening].count)
@@ -86,7 +104,7 @@ fn Assignment.fill(edit self, board: Board, opening: Size) -> Bool {
 
   var missing: Int = board.openings[opening].count
   while missing > 0 {
-    invariant @holds_tray(board) and missing >= 0
+    invariant @holds_tray(board) and @is_tight(board) and missing >= 0
     invariant @saving - total_discount(@placements) == old @saving - total_discount(old @placements)
     invariant is_fuller(
       board,
@@ -97,7 +115,13 @@ fn Assignment.fill(edit self, board: Board, opening: Size) -> Bool {
     )
 
     reach = @reach_from(board, opening)
-    chain = @best_chain(proof_only(board), reach) else return false
+    chain = @best_chain(proof_only(board), reach) else {
+      proof no_chain_no_room(board, self, reach, used)
+      return false
+    }
+
+    proof values_stay_tight(board, self, reach, chain)
+    @values = proof_only(values_after(board, @values, reach, chain[0].gain))
     missing -= @move_along(proof_only(board), proof_only(opening), chain, missing)
   }
 
@@ -139,11 +163,20 @@ type Reach { start: Size, links: List<Link?>, gains: List<Int?> }
 fn Assignment.best_chain(self, board: ProofOnly<Board>, reach: Reach) -> List<Link>? {
   proved require @holds_tray(board) and reach.is_settled(board, @placements)
 
-  claim if result is some(chain) { is_chain(board, @placements, reach.start, chain) }
+  claim if result is some(chain) {
+    is_chain(board, @placements, reach.start, chain) and @is_best_chain(reach, chain)
+  } else {
+    every pile, count in @loose { count == 0 or reach.gain_at(pile) is none }
+  }
 
   var end: Link? = none
   for pile, found in reach.links {
-    invariant if end is some(link) { reach.has(link) }
+    invariant if end is some(link) { reach.has(link) and @loose[link.source.pile] > 0 }
+    invariant every earlier in 0..pile {
+      if @loose[earlier] > 0 and reach.gain_at(earlier) is some(gain) {
+        end is some(best) and best.gain >= gain
+      }
+    }
 
     link = found else continue
     if @loose[pile] > 0 and not (end is some(best) and best.gain >= link.gain) { end = link }
@@ -151,7 +184,7 @@ fn Assignment.best_chain(self, board: ProofOnly<Board>, reach: Reach) -> List<Li
 
   var chain: List<Link> = [try end]
   while chain[chain.size - 1].gives_up is some(at) {
-    invariant chain.size > 0 and every link in chain { reach.has(link) }
+    invariant chain.first() == end and chain.size > 0 and every link in chain { reach.has(link) }
     invariant every i in 1..chain.size { follows(@placements, chain[i - 1], chain[i]) }
 
     proof link_is_exact(board, @placements, reach, chain[chain.size - 1])
@@ -251,8 +284,10 @@ fn Assignment.move_along(
   wanted: Int,
 ) -> Int {
   proved require @holds_tray(board) and is_chain(board, @placements, start, chain) and wanted > 0
+  proved require @is_tight(board)
+    and every link in chain { @values.is_exact_for(link.opening, link.source) }
 
-  claim @holds_tray(board) and 0 <= result <= wanted
+  claim @holds_tray(board) and @is_tight(board) and 0 <= result <= wanted
   claim @saving - total_discount(@placements) == old @saving - total_discount(old @placements)
   claim is_fuller(board, old @placements, @placements, start, result)
 
@@ -265,6 +300,7 @@ fn Assignment.move_along(
   @loose[end.source.pile] -= count
   @saving += count * end.gain
   for i, link in chain {
+    invariant every each in @placements { @values.is_exact_for(each.opening, each.source) }
     invariant are_allowed(board, @placements) and extends(old @placements, @placements)
     invariant every pile in 0..board.piles.size {
       drawn_from(@placements, pile)
