@@ -3,16 +3,19 @@
 // That's a transportation problem, so it needs no search. Each use is added along the best chain of
 // moves, such as "take a concha from that deal, which takes a loose oreja in its place". If the
 // assignment was the cheapest for the old uses, it's then the cheapest for the new ones.
-part proofs/assignment, proofs/bundles, proofs/cheapest
+part proofs/assignment, proofs/bundles, proofs/cheapest, proofs/room
 
 import ./board { Board, Source, offer_is_deal, source_is_accepted }
-import ./menu { DealId, Kind }
+import ./menu { DealId, Kind, pieces_in }
 import ./sums { sum_by_keys }
 import ./till {
   Bundle, Pick, are_filled, are_on_tray, bundle_saving, deals_of, discount_on, is_filled,
   pieces_taken, saving_of,
 }
-import ./valuation { Valuation, may_fit, more_places, places_for, saves_at_most }
+import ./valuation {
+  Plan, Valuation, has_room_for_at_most, includes, may_fit, more_uses_more_places, more_places,
+  places_by_deal, places_for, saves_at_most,
+}
 
 // Pieces that are in a slot, over all the uses of its deal.
 type Placement { opening: Size, source: Source, count: Size }
@@ -128,26 +131,59 @@ fn Assignment.fill(edit self, board: Board, opening: Size, used: ProofOnly<List<
   true
 }
 
-pub fn Assignment.loose_pieces(self) -> Int { @loose.sum() }
+pub fn Assignment.loose_pieces(self) -> Int {
+  claim result == @loose_count() >= 0
+
+  @loose.sum()
+}
+
+pub spec fn Assignment.loose_count(self) -> Int { @loose.sum() }
 
 // No more than this many further uses of the deal can fit. It may be fewer.
 pub fn Assignment.room_for(self, board: Board, deal: DealId) -> Int {
+  proved require @is_sound(board)
+
+  claim result >= 0 and has_room_for_at_most(board, @deals_used, deal, result)
+
   offer = board.offers[deal]
+  proof offer_is_deal(board, deal)
   var room = Int.max_value()
   for opening in offer.first_opening..offer.first_opening + offer.slot_count {
-    // Another slot may give up its pieces, unless it has no other pile to draw from.
-    var available = copy @loose
-    for placement in @placements {
-      if placement.opening != opening and board.openings[placement.opening].sources.size > 1 {
-        available[placement.source.pile] += placement.count
-      }
+    invariant room >= 0
+    invariant if opening == offer.first_opening {
+      room == Int.max_value()
+    } else {
+      has_room_for_at_most(board, @deals_used, deal, room)
     }
 
-    pieces = board.openings[opening].sources.sum(source => available[source.pile])
+    pieces = @pieces_within_reach(board, opening)
+    proof room_in_opening(board, self, opening, pieces)
     room = min(room, pieces / board.openings[opening].count)
   }
 
   room
+}
+
+// Another slot may give up its pieces, unless it has no other pile to draw from.
+fn Assignment.pieces_within_reach(self, board: Board, opening: Size) -> Int {
+  proved require @holds_tray(board)
+
+  claim result
+    == board.openings[opening].sources.sum(source => @available(board, opening, source.pile))
+    >= 0
+
+  var available = copy @loose
+  for at, placement in @placements {
+    invariant available.size == @loose.size and every pile, count in available {
+      count == @loose[pile] + movable_from(board, @placements[..at], opening, pile)
+    }
+
+    if placement.opening != opening and board.openings[placement.opening].sources.size > 1 {
+      available[placement.source.pile] += placement.count
+    }
+  }
+
+  board.openings[opening].sources.sum(source => available[source.pile])
 }
 
 // One link of a chain: `opening` draws from `source`, in place of a piece that it gives up from the

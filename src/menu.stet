@@ -35,10 +35,16 @@ pub data Deal {
 }
 
 pub data Menu { pieces: List<Piece> = [], tokens: List<Text> = [], deals: List<Deal> = [] }
+  where deals.all(deal => not deal.slots.is_empty())
 
 // What a piece costs in this slot. A fraction of a centavo goes to the customer.
 pub fn Slot.charge_for(self, piece: Piece) -> Price {
   claim 0 <= piece.price * (100 - @percent_off) - result * 100 < 100
 
   piece.price * (100 - @percent_off) / 100
+}
+
+// How many pieces one use of a deal takes.
+pub spec fn pieces_in(menu: Menu, deal: Int) -> Int {
+  if menu.deals.get(deal) is some(found) { found.slots.sum(slot => slot.count) } else { 0 }
 }

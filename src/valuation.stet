@@ -45,6 +45,16 @@ pub spec fn Valuation.worth(self, board: Board, used: [DealId]) -> Int {
   @of_tray(board) + @of_places(places_for(board, used))
 }
 
+pub spec fn Valuation.of_slot(self, board: Board, opening: Int) -> Int {
+  (board.openings.get(opening)?.count else 0) * @of_opening(opening)
+}
+
+// The places in one use of a deal.
+pub spec fn Valuation.of_deal(self, board: Board, deal: Int) -> Int {
+  offer = board.offers.get(deal) else return 0
+  range_list(0, offer.slot_count).sum(slot => @of_slot(board, offer.first_opening + slot))
+}
+
 // No assignment for these uses saves more than the amount.
 pub spec fn saves_at_most(board: Board, used: [DealId], amount: Int) -> Bool {
   opaque
@@ -70,6 +80,19 @@ pub spec fn may_fit(board: Board, used: [DealId]) -> Bool {
 // `more` uses each deal at least as often.
 pub spec fn includes(more: [DealId], used: [DealId]) -> Bool {
   every deal in used { used.count_of(deal) <= more.count_of(deal) }
+}
+
+// Some uses of deals, however many, for a claim to range over.
+pub spec data Plan { deals: List<DealId> }
+
+// No more than `room` further uses of the deal can fit, whatever else is added.
+pub spec fn has_room_for_at_most(board: Board, used: [DealId], deal: DealId, room: Int) -> Bool {
+  opaque
+  every plan: Plan {
+    if includes(plan.deals, used) and may_fit(board, plan.deals) {
+      plan.deals.count_of(deal) - used.count_of(deal) <= room
+    }
+  }
 }
 
 pub proof fn more_places(board: Board, values: Valuation, fewer: [Int], more: [Int], at: Int) {
@@ -127,5 +150,45 @@ pub proof fn fewer_uses_fit(board: Board, used: [DealId], more: [DealId]) {
   } by {
     more_places(board, values, places_for(board, used), places_for(board, more), 0)
     prove values.worth(board, more) >= 0
+  }
+}
+
+pub proof fn places_by_deal(board: Board, values: Valuation, used: [DealId]) {
+  claim values.of_places(places_for(board, used)) == used.sum(deal => values.of_deal(board, deal))
+
+  if used.last() is some(deal) {
+    most = used[..used.size - 1]
+    prove used == most + [deal]
+    places_by_deal(board, values, most)
+    openings_of_deal(board, values, deal, board.openings.size)
+    prove every at in 0..board.openings.size {
+      (places_for(board, used).get(at) else 0) * values.of_opening(at)
+        == (places_for(board, most).get(at) else 0) * values.of_opening(at)
+          + share_of_deal(board, values, deal, at)
+    } by {
+      cases board.openings[at].deal == deal
+    }
+
+    prove values.of_places(places_for(board, used))
+      == values.of_places(places_for(board, most))
+        + range_list(0, board.openings.size).sum(at => share_of_deal(board, values, deal, at))
+  }
+}
+
+spec fn share_of_deal(board: Board, values: Valuation, deal: DealId, opening: Int) -> Int {
+  if board.openings.get(opening)?.deal == deal { values.of_slot(board, opening) } else { 0 }
+}
+
+proof fn openings_of_deal(board: Board, values: Valuation, deal: DealId, end: Int) {
+  require 0 <= end <= board.openings.size
+
+  spec first = board.offers.get(deal)?.first_opening else 0
+  spec slot_count = board.offers.get(deal)?.slot_count else 0
+  claim range_list(0, end).sum(at => share_of_deal(board, values, deal, at))
+    == range_list(0, min(end - first, slot_count)).sum(slot => values.of_slot(board, first + slot))
+
+  if end > 0 {
+    openings_of_deal(board, values, deal, end - 1)
+    prove (board.openings[end - 1].deal == deal) == (first <= end - 1 < first + slot_count)
   }
 }
