@@ -1,5 +1,8 @@
 // What the search could do next, and a ceiling on what that could save.
-import ./menu { Deal, DealId }
+part proofs/moves
+
+import ./menu { Count, Deal, DealId, Token }
+import ./valuation { Plan }
 
 // One more use of a deal. A move that isn't open can't be made from this node, or has been
 // explored, but its deal may still be used further down.
@@ -12,26 +15,178 @@ pub data Move {
 }
 
 // Compares what two moves gain for each piece that they take.
-pub fn pays_better(a: Move, b: Move) -> Bool { i128(a.gain) * b.pieces > i128(b.gain) * a.pieces }
+fn pays_better(a: Move, b: Move) -> Bool { i128(a.gain) * b.pieces > i128(b.gain) * a.pieces }
 
-// No plan that's made of these moves gains more than this. It fills the loose pieces with the best
-// paying moves, which have to come first, as if any piece suited any deal and the last use could be
-// a part of one.
-pub fn most_to_gain(moves: [Move], deals: [Deal], loose_pieces: Int, held: [Int]) -> Int {
-  var supply = copy held
-  for move in moves {
-    for token, count in deals[move.deal].earns { supply[token] += move.most_uses * count }
+// The best paying come first.
+pub spec fn are_ranked(moves: [Move]) -> Bool {
+  every at, move in moves {
+    move.pieces > 0
+      and move.most_uses >= 0
+      and every earlier in 0..at { pays_at_least(moves[earlier], move) }
+  }
+}
+
+spec fn pays_at_least(a: Move, b: Move) -> Bool { a.gain * b.pieces >= b.gain * a.pieces }
+
+pub fn insert_by_pay(edit moves: List<Move>, move: Move) {
+  proved require are_ranked(moves) and move.pieces > 0 and move.most_uses >= 0
+
+  claim are_ranked(moves) and is_permutation(moves, old moves + [move])
+
+  at = moves.partition_point(other => pays_better(other, move))
+  prove every earlier in 0..at { pays_at_least(moves[earlier], move) } by {
+    pay_is_transitive(moves[earlier], moves[at - 1], move)
   }
 
+  prove every later in at..moves.size { pays_at_least(move, moves[later]) } by {
+    pay_is_transitive(move, moves[at], moves[later])
+  }
+
+  moves.insert(at, move)
+}
+
+// The plan keeps to each move's most uses, to the loose pieces, and to the tokens that it could
+// have.
+pub spec fn is_possible(
+  plan: [DealId],
+  moves: [Move],
+  deals: [Deal],
+  loose_pieces: Int,
+  held: [Int],
+) -> Bool {
+  pieces_of(plan, moves) <= loose_pieces and every move in moves {
+    plan.count_of(move.deal) <= move.most_uses and every token, count in held {
+      plan.count_of(move.deal) * spent(deals, move, token)
+        <= count + moves.sum(other => plan.count_of(other.deal) * earned(deals, other, token))
+    }
+  }
+}
+
+pub spec fn pieces_of(plan: [DealId], moves: [Move]) -> Int {
+  moves.sum(move => plan.count_of(move.deal) * move.pieces)
+}
+
+pub spec fn gain_of(plan: [DealId], moves: [Move]) -> Int {
+  moves.sum(move => plan.count_of(move.deal) * move.gain)
+}
+
+pub spec fn spent(deals: [Deal], move: Move, token: Int) -> Int {
+  deals.get(move.deal)?.spends.get(token) else 0
+}
+
+pub spec fn earned(deals: [Deal], move: Move, token: Int) -> Int {
+  deals.get(move.deal)?.earns.get(token) else 0
+}
+
+// No plan that's made of these moves gains more than this. It fills the loose pieces with the best
+// paying moves, as if any piece suited any deal and the last use could be a part of one.
+pub fn most_to_gain(moves: [Move], deals: [Deal], loose_pieces: Int, held: [Int]) -> Int {
+  proved require are_ranked(moves) and loose_pieces >= 0 and every count in held { count >= 0 }
+
+  claim every plan: Plan {
+    if is_possible(plan.deals, moves, deals, loose_pieces, held) {
+      gain_of(plan.deals, moves) <= result
+    }
+  }
+
+  supply = most_tokens(moves, deals, held)
   var gain = 0, pieces_left = loose_pieces
-  for move in moves {
-    if move.gain <= 0 { break }
-    var uses = move.most_uses
-    for token, count in deals[move.deal].spends { uses = min(uses, supply[token] / count) }
+  for at, move in moves {
+    invariant pieces_left >= 0
+    invariant every plan: Plan {
+      if is_possible(plan.deals, moves, deals, loose_pieces, held) {
+        is_outdone(plan.deals, moves, at, gain, loose_pieces - pieces_left)
+      }
+    }
+
+    if move.gain <= 0 {
+      prove every plan: Plan {
+        if is_possible(plan.deals, moves, deals, loose_pieces, held) {
+          gain_of(plan.deals, moves) <= gain
+        }
+      } by {
+        rest_gains_nothing(plan.deals, moves, at, gain, loose_pieces - pieces_left)
+      }
+
+      break
+    }
+
+    uses = most_affordable(move, deals[move.deal], supply)
     pieces = min(uses * move.pieces, pieces_left)
-    gain += move.gain.mul_div(pieces, move.pieces, :down) else panic("a tray's price fits an Int")
+    more = move.gain.mul_div(pieces, move.pieces, :down) else panic("a tray's price fits an Int")
+    prove more >= 0 and more * move.pieces <= move.gain * pieces < (more + 1) * move.pieces
+    prove every plan: Plan {
+      if is_possible(plan.deals, moves, deals, loose_pieces, held) {
+        is_outdone(plan.deals, moves, at + 1, gain + more, loose_pieces - pieces_left + pieces)
+      }
+    } by {
+      tokens_suffice(plan.deals, moves, deals, loose_pieces, held, move)
+      prove plan.deals.count_of(move.deal) <= uses
+      if pieces == uses * move.pieces {
+        prove more == uses * move.gain
+        whole_uses(plan.deals, moves, at, gain, loose_pieces - pieces_left, uses)
+      } else {
+        last_pieces(plan.deals, moves, at, gain, loose_pieces - pieces_left, pieces_left, more)
+      }
+    }
+
+    gain += more
     pieces_left -= pieces
   }
 
   gain
+}
+
+// The tokens that there would be if every move were made as often as it can be, and spent none.
+fn most_tokens(moves: [Move], deals: [Deal], held: [Int]) -> List<Int> {
+  proved require are_ranked(moves)
+
+  claim result.size == held.size and every token, count in result {
+    count == held[token] + most_earned(moves, deals, token) >= held[token]
+  }
+
+  var supply = copy held
+  for at, move in moves {
+    invariant supply.size == held.size and every token, count in supply {
+      count == held[token] + most_earned(moves[..at], deals, token) >= held[token]
+    }
+
+    add_tokens(edit supply, deals[move.deal].earns, move.most_uses)
+  }
+
+  supply
+}
+
+pub fn add_tokens(edit tokens: List<Int>, counts: Map<Token, Count>, times: Int) {
+  claim tokens.size == old tokens.size and every token, held in tokens {
+    held == (old tokens)[token] + times * (counts.get(token) else 0)
+  }
+
+  for token, count in counts {
+    invariant tokens.size == old tokens.size and every each, held in tokens {
+      held
+        == (old tokens)[each] + if _rest.has(each) { 0 } else { times * (counts.get(each) else 0) }
+    }
+
+    tokens[token] += times * count
+  }
+}
+
+fn most_affordable(move: Move, deal: Deal, supply: [Int]) -> Int {
+  proved require move.most_uses >= 0 and every count in supply { count >= 0 }
+
+  claim result >= 0
+  claim result == move.most_uses
+    or any token, count in supply { (result + 1) * (deal.spends.get(token) else 0) > count }
+
+  var uses = move.most_uses
+  for token, count in deal.spends {
+    invariant uses >= 0
+    invariant uses == move.most_uses
+      or any each, total in supply { (uses + 1) * (deal.spends.get(each) else 0) > total }
+
+    uses = min(uses, supply[token] / count)
+  }
+
+  uses
 }

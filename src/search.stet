@@ -7,7 +7,7 @@ part proofs/search
 import ./assignment { Assignment }
 import ./board { Board }
 import ./menu { Deal, DealId, Menu, Token }
-import ./moves { Move, most_to_gain, pays_better }
+import ./moves { Move, add_tokens, are_ranked, insert_by_pay, most_to_gain }
 import ./sequence {
   can_afford, held_after, is_payable, is_within_limits, payable_after_reordering,
   payable_with_one_more, never_in_debt, tokens_of_deal,
@@ -89,8 +89,7 @@ pub fn Search.step(edit self) {
     move = @move_to(child, @stack[top].node, deal)
     proof payable_with_one_more(@board.menu, @stack[top].node.path(), deal)
     if move.gain > 0 or not @deals[deal].earns.is_empty() {
-      edit moves = @stack[top].moves
-      moves.insert(moves.partition_point(other => pays_better(other, move)), move)
+      insert_by_pay(edit @stack[top].moves, move)
     }
 
     if move.is_open and child.assignment.saving > @best.assignment.saving { @best = child }
@@ -111,32 +110,10 @@ fn Search.after(self, node: Node, deal: DealId) -> Node? {
   assignment = try node.assignment.with_use(@board, deal)
   var uses = copy node.uses, tokens = copy node.tokens
   uses.add(deal)
-  trade_tokens(edit tokens, @deals[deal])
+  add_tokens(edit tokens, @deals[deal].spends, -1)
+  add_tokens(edit tokens, @deals[deal].earns, 1)
   proof tokens_of_deal(@board.menu, deal, @deals[deal])
   Node { uses, last_deal: deal, tokens, assignment }
-}
-
-fn trade_tokens(edit tokens: List<Int>, deal: Deal) {
-  claim tokens.size == old tokens.size and every token, held in tokens {
-    held == (old tokens)[token] - (deal.spends.get(token) else 0) + (deal.earns.get(token) else 0)
-  }
-
-  for token, count in deal.spends {
-    invariant tokens.size == old tokens.size and every each, held in tokens {
-      held == (old tokens)[each] - if _rest.has(each) { 0 } else { deal.spends.get(each) else 0 }
-    }
-
-    tokens[token] -= count
-  }
-
-  spec paid = tokens
-  for token, count in deal.earns {
-    invariant tokens.size == paid.size and every each, held in tokens {
-      held == paid[each] + if _rest.has(each) { 0 } else { deal.earns.get(each) else 0 }
-    }
-
-    tokens[token] += count
-  }
 }
 
 fn can_pay(tokens: [Int], deal: Deal) -> Bool {
@@ -150,6 +127,7 @@ fn can_pay(tokens: [Int], deal: Deal) -> Bool {
 fn Search.move_to(self, child: Node, parent: Node, deal: DealId) -> Move {
   proved require parent.is_sound(@board) and is_payable(@board.menu, parent.path())
 
+  claim result.pieces > 0 and result.most_uses >= 0
   claim result.deal == deal and result.is_open == can_afford(@board.menu, parent.path(), deal)
 
   var most_uses = parent.assignment.room_for(@board, deal)
@@ -183,7 +161,10 @@ fn Search.find_next_step(edit self) {
 }
 
 fn Search.may_beat_best(self, frame: Frame) -> Bool {
+  proved require frame.is_sound(@board)
+
   node = frame.node
+  proof never_in_debt(@board.menu, node.path())
   gain = most_to_gain(frame.moves, @deals, node.assignment.loose_pieces(), node.tokens)
   node.assignment.saving + gain > @best.assignment.saving
 }

@@ -16,9 +16,12 @@ spec fn Node.is_sound(self, board: Board) -> Bool {
 }
 
 spec fn Frame.is_sound(self, board: Board) -> Bool {
-  @node.is_sound(board) and is_payable(board.menu, @node.path()) and every move in @moves {
-    if move.is_open { can_afford(board.menu, @node.path(), move.deal) }
-  }
+  @node.is_sound(board)
+    and is_payable(board.menu, @node.path())
+    and are_ranked(@moves)
+    and every move in @moves {
+      if move.is_open { can_afford(board.menu, @node.path(), move.deal) }
+    }
 }
 
 spec fn Arrival.is_sound(self, menu: Menu, uses: Uses) -> Bool {

@@ -1,0 +1,125 @@
+// Terms and lemmas for the proof of the ceiling on a branch's gain.
+part of moves
+
+proof fn pay_is_transitive(a: Move, b: Move, c: Move) {
+  require a.pieces > 0, b.pieces > 0, c.pieces > 0, pays_at_least(a, b), pays_at_least(b, c)
+
+  claim pays_at_least(a, c)
+
+  prove a.gain * b.pieces * c.pieces >= b.gain * a.pieces * c.pieces
+  prove b.gain * c.pieces * a.pieces >= c.gain * b.pieces * a.pieces
+  prove (a.gain * c.pieces) * b.pieces >= (c.gain * a.pieces) * b.pieces
+}
+
+spec fn most_earned(moves: [Move], deals: [Deal], token: Int) -> Int {
+  moves.sum(move => move.most_uses * earned(deals, move, token))
+}
+
+proof fn tokens_suffice(
+  plan: [DealId],
+  moves: [Move],
+  deals: [Deal],
+  loose_pieces: Int,
+  held: [Int],
+  move: Move,
+) {
+  require is_possible(plan, moves, deals, loose_pieces, held), moves.has(move)
+
+  claim every token, count in held {
+    plan.count_of(move.deal) * spent(deals, move, token) <= count + most_earned(moves, deals, token)
+  } by {
+    sum_le(
+      moves,
+      other => plan.count_of(other.deal) * earned(deals, other, token),
+      other => other.most_uses * earned(deals, other, token),
+    )
+  }
+}
+
+// The ceiling has gained `gain` from `pieces` with the first `done` moves. Either that's above all
+// of the plan's gain, or the plan is behind so far, and no later move pays well enough to catch up.
+spec fn is_outdone(plan: [DealId], moves: [Move], done: Int, gain: Int, pieces: Int) -> Bool {
+  if not (0 <= done <= moves.size) { return false }
+  lead = gain - gain_of(plan, moves[..done])
+  extra = pieces - pieces_of(plan, moves[..done])
+  gain_of(plan, moves) <= gain
+    or (lead >= 0 and every later in done..moves.size {
+      lead * moves[later].pieces >= extra * moves[later].gain
+    })
+}
+
+proof fn whole_uses(plan: [DealId], moves: [Move], at: Int, gain: Int, pieces: Int, uses: Int) {
+  require are_ranked(moves), 0 <= at < moves.size, is_outdone(plan, moves, at, gain, pieces)
+
+  spec move = moves[at]
+
+  require move.gain > 0, plan.count_of(move.deal) <= uses
+
+  claim is_outdone(plan, moves, at + 1, gain + uses * move.gain, pieces + uses * move.pieces)
+
+  spare = uses - plan.count_of(move.deal)
+  lead = gain - gain_of(plan, moves[..at])
+  extra = pieces - pieces_of(plan, moves[..at])
+  prove gain + uses * move.gain - gain_of(plan, moves[..at + 1]) == lead + spare * move.gain
+  prove pieces + uses * move.pieces - pieces_of(plan, moves[..at + 1])
+    == extra + spare * move.pieces
+  prove every later in at + 1..moves.size {
+    spare * move.gain * moves[later].pieces >= spare * move.pieces * moves[later].gain
+  } by {
+    prove pays_at_least(move, moves[later])
+  }
+}
+
+proof fn last_pieces(
+  plan: [DealId],
+  moves: [Move],
+  at: Int,
+  gain: Int,
+  pieces: Int,
+  left: Int,
+  more: Int,
+) {
+  require are_ranked(moves), 0 <= at < moves.size, is_outdone(plan, moves, at, gain, pieces)
+
+  spec move = moves[at]
+
+  require move.gain > 0, pieces_of(plan, moves) <= pieces + left
+  require more >= 0, move.gain * left < (more + 1) * move.pieces
+
+  claim gain_of(plan, moves) <= gain + more
+
+  if gain_of(plan, moves) > gain {
+    lead = gain - gain_of(plan, moves[..at])
+    extra = pieces - pieces_of(plan, moves[..at])
+    rest = moves[at..]
+    prove every later in rest { pays_at_least(move, later) }
+    rest_pays_less(plan, rest, move)
+    prove gain_of(plan, moves) == gain_of(plan, moves[..at]) + gain_of(plan, rest)
+    prove pieces_of(plan, rest) <= extra + left
+    prove move.gain * pieces_of(plan, rest) <= move.gain * (extra + left)
+    prove lead * move.pieces >= extra * move.gain
+    prove gain_of(plan, rest) * move.pieces < (lead + more + 1) * move.pieces
+  }
+}
+
+proof fn rest_pays_less(plan: [DealId], rest: [Move], move: Move) {
+  require every later in rest { pays_at_least(move, later) }
+
+  claim gain_of(plan, rest) * move.pieces <= move.gain * pieces_of(plan, rest)
+
+  if rest.last() is some(last) {
+    rest_pays_less(plan, rest[..rest.size - 1], move)
+    times = plan.count_of(last.deal)
+    prove times * (last.gain * move.pieces) <= times * (move.gain * last.pieces)
+  }
+}
+
+proof fn rest_gains_nothing(plan: [DealId], moves: [Move], at: Int, gain: Int, pieces: Int) {
+  require are_ranked(moves), 0 <= at < moves.size, is_outdone(plan, moves, at, gain, pieces)
+  require moves[at].gain <= 0
+
+  claim gain_of(plan, moves) <= gain
+
+  prove every later in moves[at..] { later.gain <= 0 } by { prove pays_at_least(moves[at], later) }
+  prove gain_of(plan, moves[at..]) <= 0
+}
