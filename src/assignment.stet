@@ -14,7 +14,7 @@ import ./till {
 }
 import ./valuation {
   Plan, Valuation, has_room_for_at_most, includes, may_fit, more_uses_more_places, more_places,
-  places_by_deal, places_for, saves_at_most,
+  places_by_deal, places_for, saves_at_least, saves_at_most,
 }
 
 // Pieces that are in a slot, over all the uses of its deal.

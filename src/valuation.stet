@@ -4,8 +4,15 @@
 // worth at least the discount for putting that piece there. Then no assignment's discounts add up
 // to more than all the pieces and places are worth. These values are the transportation problem's
 // dual.
-import ./board { Board, Source }
+part proofs/rivals, proofs/gains
+
+import ./board { Board, Source, offer_is_deal, opening_is_slot }
 import ./menu { DealId }
+import ./sums { sum_by_keys }
+import ./till {
+  Bundle, Pick, are_filled, are_on_tray, bundle_saving, deals_of, discount_on, is_filled,
+  pieces_taken, saving_of,
+}
 
 // A value for one piece of each pile, and for one place in each opening.
 pub spec data Valuation { piles: List<Int>, openings: List<Int> }
@@ -60,6 +67,14 @@ pub spec fn saves_at_most(board: Board, used: [DealId], amount: Int) -> Bool {
   opaque
   any values: Valuation {
     values.covers(board, 1) and values.worth(board, used) - board.set_prices(used) <= amount
+  }
+}
+
+// No valuation shows a lower saving, as is so if some assignment saves this much.
+pub spec fn saves_at_least(board: Board, used: [DealId], amount: Int) -> Bool {
+  opaque
+  every values: Valuation {
+    if values.covers(board, 1) { values.worth(board, used) - board.set_prices(used) >= amount }
   }
 }
 

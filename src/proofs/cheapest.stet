@@ -193,6 +193,33 @@ pub proof fn is_cheapest(board: Board, assignment: Assignment) {
     == total_discount(assignment.placements)
 }
 
+pub proof fn saving_is_reached(board: Board, assignment: Assignment) {
+  require assignment.is_sound(board)
+
+  claim saves_at_least(board, assignment.deals_used, assignment.saving)
+
+  placements = assignment.placements
+  prove assignment.holds_tray(board)
+  prove every values: Valuation {
+    if values.covers(board, 1) {
+      values.worth(board, assignment.deals_used) >= total_discount(placements)
+    }
+  } by {
+    worth_of_uses(board, assignment, values)
+    prove every pile, count in assignment.loose { count * values.of_pile(pile) >= 0 }
+    prove loose_worth(values, assignment.loose) >= 0
+    prove every each in placements {
+      each.source.discount <= values.of_pile(each.source.pile) + values.of_opening(each.opening)
+    }
+
+    sum_le(
+      placements,
+      each => each.count * each.source.discount,
+      each => each.count * (values.of_pile(each.source.pile) + values.of_opening(each.opening)),
+    )
+  }
+}
+
 // If no chain gets to a loose piece, then what's reached is a bottleneck, and it's already full.
 spec fn reached(board: Board, reach: Reach) -> Valuation {
   opaque
