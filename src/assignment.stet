@@ -7,13 +7,14 @@ part proofs/assignment, proofs/bundles, proofs/cheapest, proofs/room
 
 import ./board { Board, Source, offer_is_deal, source_is_accepted }
 import ./menu { DealId, Kind, pieces_in }
+import ./sequence { Plan }
 import ./sums { sum_by_keys }
 import ./till {
   Bundle, Pick, are_filled, are_on_tray, bundle_saving, deals_of, discount_on, is_filled,
   pieces_taken, saving_of,
 }
 import ./valuation {
-  Plan, Valuation, has_room_for_at_most, includes, may_fit, more_uses_more_places, more_places,
+  Valuation, has_room_for_at_most, includes, may_fit, more_uses_more_places, more_places,
   places_by_deal, places_for, saves_at_least, saves_at_most,
 }
 

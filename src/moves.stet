@@ -2,7 +2,7 @@
 part proofs/moves
 
 import ./menu { Count, Deal, DealId, Token }
-import ./valuation { Plan }
+import ./sequence { Plan }
 
 // One more use of a deal. A move that isn't open can't be made from this node, or has been
 // explored, but its deal may still be used further down.

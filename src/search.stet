@@ -9,8 +9,8 @@ import ./board { Board }
 import ./menu { Deal, DealId, Menu, Token }
 import ./moves { Move, add_tokens, are_ranked, insert_by_pay, most_to_gain }
 import ./sequence {
-  can_afford, held_after, is_payable, is_within_limits, payable_after_reordering,
-  payable_with_one_more, never_in_debt, tokens_of_deal,
+  can_afford, earns, may_go_first, spends_nothing, held_after, is_payable, is_within_limits,
+  payable_after_reordering, payable_with_one_more, never_in_debt, tokens_of_deal,
 }
 import ./till { Bundle, is_allowed, saving_of }
 import ./tray { Tray }
@@ -58,7 +58,7 @@ pub fn Search.new(menu: Menu, tray: Tray) -> Search {
     assignment: Assignment.new(board),
   }
 
-  var search = Search { deals, can_go_first: which_can_go_first(deals), board, best: root }
+  var search = Search { deals, can_go_first: which_can_go_first(menu), board, best: root }
   search.enter(root, List.filled_by(deals.size, deal => deal))
   search.find_next_step()
   search
@@ -67,13 +67,24 @@ pub fn Search.new(menu: Menu, tray: Tray) -> Search {
 // A deal can go first if using it as soon as it's affordable never leaves another deal short of a
 // token. That's so if its tokens only come from deals that spend none, since those can all be used
 // ahead of the rest.
-fn which_can_go_first(deals: [Deal]) -> List<Bool> {
+fn which_can_go_first(menu: Menu) -> List<Bool> {
+  claim result.size == menu.deals.size
+  claim every deal, can in result {
+    if can { may_go_first(menu, deal) }
+  }
+
   var traded = Set<Token>()
-  for deal in deals {
+  for at, deal in menu.deals {
+    invariant every earlier in 0..at {
+      spends_nothing(menu, earlier) or every token in 0..menu.tokens.size {
+        earns(menu, earlier, token) == 0 or traded.has(token)
+      }
+    }
+
     if not deal.spends.is_empty() { traded.extend(deal.earns.keys()) }
   }
 
-  deals.map(deal => not deal.spends.any((token, _) => traded.has(token)))
+  menu.deals.map(deal => not deal.spends.any((token, _) => traded.has(token)))
 }
 
 pub fn Search.is_finished(self) -> Bool { @stack.is_empty() }

@@ -1,4 +1,6 @@
 // What tokens and limits allow of a sequence of deals. Only claims use these terms.
+part proofs/reordering
+
 import ./menu { Deal, DealId, Menu }
 
 pub spec fn spends(menu: Menu, deal: Int, token: Int) -> Int {
@@ -29,6 +31,35 @@ pub spec fn is_payable(menu: Menu, used: [DealId]) -> Bool {
 pub spec fn is_within_limits(menu: Menu, used: [DealId]) -> Bool {
   every id, deal in menu.deals {
     if deal.limit is some(limit) { used.count_of(id) <= limit }
+  }
+}
+
+// Some uses of deals, however many, for a claim to range over.
+pub spec data Plan { deals: List<DealId> }
+
+// After `used`, the rest of the goal's deals can be paid for in some order.
+pub spec fn leads_to(menu: Menu, used: [DealId], goal: [DealId]) -> Bool {
+  opaque
+  any rest: Plan {
+    is_permutation(used + rest.deals, goal) and is_payable(menu, used + rest.deals)
+  }
+}
+
+pub spec fn spends_nothing(menu: Menu, deal: Int) -> Bool {
+  every token in 0..menu.tokens.size { spends(menu, deal, token) == 0 }
+}
+
+pub spec fn earns_nothing(menu: Menu, deal: Int) -> Bool {
+  every token in 0..menu.tokens.size { earns(menu, deal, token) == 0 }
+}
+
+// The tokens that this deal spends only come from deals that spend none.
+pub spec fn may_go_first(menu: Menu, deal: Int) -> Bool {
+  opaque
+  every token in 0..menu.tokens.size {
+    spends(menu, deal, token) == 0 or every other in 0..menu.deals.size {
+      earns(menu, other, token) == 0 or spends_nothing(menu, other)
+    }
   }
 }
 

@@ -8,6 +8,7 @@ part proofs/rivals, proofs/gains
 
 import ./board { Board, Source, offer_is_deal, opening_is_slot }
 import ./menu { DealId }
+import ./sequence { Plan }
 import ./sums { sum_by_keys }
 import ./till {
   Bundle, Pick, are_filled, are_on_tray, bundle_saving, deals_of, discount_on, is_filled,
@@ -96,9 +97,6 @@ pub spec fn may_fit(board: Board, used: [DealId]) -> Bool {
 pub spec fn includes(more: [DealId], used: [DealId]) -> Bool {
   every deal in used { used.count_of(deal) <= more.count_of(deal) }
 }
-
-// Some uses of deals, however many, for a claim to range over.
-pub spec data Plan { deals: List<DealId> }
 
 // No more than `room` further uses of the deal can fit, whatever else is added.
 pub spec fn has_room_for_at_most(board: Board, used: [DealId], deal: DealId, room: Int) -> Bool {

@@ -1,0 +1,285 @@
+// Lemmas on which changes to a sequence of deals keep it payable.
+part of sequence
+
+pub proof fn first_step(menu: Menu, goal: [DealId]) {
+  require is_payable(menu, goal)
+
+  claim leads_to(menu, [], goal)
+
+  leads_by(menu, [], Plan { deals: goal }, goal)
+}
+
+proof fn leads_by(menu: Menu, used: [DealId], rest: Plan, goal: [DealId]) {
+  require is_permutation(used + rest.deals, goal), is_payable(menu, used + rest.deals)
+
+  claim leads_to(menu, used, goal)
+}
+
+// Short of the goal, some deal that it still needs can come next.
+pub proof fn next_step(menu: Menu, used: [DealId], goal: [DealId]) {
+  require leads_to(menu, used, goal)
+
+  claim is_permutation(used, goal) or any deal in goal { leads_to(menu, used + [deal], goal) }
+
+  prove every rest: Plan {
+    if is_permutation(used + rest.deals, goal) and is_payable(menu, used + rest.deals) {
+      is_permutation(used, goal) or any deal in goal { leads_to(menu, used + [deal], goal) }
+    }
+  } by {
+    if rest.deals.first() is some(next) {
+      prove used + rest.deals == (used + [next]) + rest.deals[1..]
+      leads_by(menu, used + [next], Plan { deals: rest.deals[1..] }, goal)
+      prove goal.has(next)
+    }
+  }
+}
+
+pub proof fn step_back(menu: Menu, used: [DealId], deal: DealId, goal: [DealId]) {
+  require leads_to(menu, used + [deal], goal)
+
+  claim leads_to(menu, used, goal)
+    and can_afford(menu, used, deal)
+    and used.count_of(deal) < goal.count_of(deal)
+
+  prove every rest: Plan {
+    if is_permutation(used + [deal] + rest.deals, goal)
+        and is_payable(menu, used + [deal] + rest.deals) {
+      leads_to(menu, used, goal)
+        and can_afford(menu, used, deal)
+        and used.count_of(deal) < goal.count_of(deal)
+    }
+  } by {
+    prove used + [deal] + rest.deals == used + ([deal] + rest.deals)
+    leads_by(menu, used, Plan { deals: [deal] + rest.deals }, goal)
+    payable_by_token(menu, used + [deal], rest.deals)
+    payable_with_one_more(menu, used, deal)
+    permutation_count_of(used + [deal] + rest.deals, goal, deal)
+  }
+}
+
+pub proof fn same_lead(menu: Menu, a: [DealId], b: [DealId], goal: [DealId]) {
+  require leads_to(menu, a, goal), is_permutation(a, b), is_payable(menu, b)
+
+  claim leads_to(menu, b, goal)
+
+  prove every rest: Plan {
+    if is_permutation(a + rest.deals, goal) and is_payable(menu, a + rest.deals) {
+      leads_to(menu, b, goal)
+    }
+  } by {
+    payable_after_reordering(menu, a, b, rest.deals)
+    leads_by(menu, b, rest, goal)
+  }
+}
+
+// Starting with `held` of one token, these deals are never short of it.
+spec fn pays(menu: Menu, token: Int, held: Int, deals: [DealId]) -> Bool {
+  deal = deals.last() else return true
+  most = deals[..deals.size - 1]
+  pays(menu, token, held, most)
+    and spends(menu, deal, token) <= held + held_after(menu, most, token)
+}
+
+proof fn payable_by_token(menu: Menu, used: [DealId], rest: [DealId]) {
+  claim is_payable(menu, used + rest)
+    == (is_payable(menu, used) and every token in 0..menu.tokens.size {
+      pays(menu, token, held_after(menu, used, token), rest)
+    })
+
+  decreases rest.size
+
+  if rest.last() is some(deal) {
+    most = rest[..rest.size - 1]
+    prove used + rest == (used + most) + [deal]
+    payable_with_one_more(menu, used + most, deal)
+    payable_by_token(menu, used, most)
+    prove every token in 0..menu.tokens.size {
+      pays(menu, token, held_after(menu, used, token), rest)
+        == (pays(menu, token, held_after(menu, used, token), most)
+          and spends(menu, deal, token) <= held_after(menu, used + most, token))
+    }
+  }
+}
+
+// A deal can be left out, if what it earns is there from the start.
+proof fn pays_without(menu: Menu, token: Int, held: Int, more: Int, deals: [DealId], at: Int) {
+  require pays(menu, token, held, deals),
+    0 <= at < deals.size,
+    more >= held + earns(menu, deals[at], token)
+
+  claim pays(menu, token, more, deals.without(at))
+
+  decreases deals.size
+
+  most = deals[..deals.size - 1]
+  if at == most.size {
+    prove deals.without(at) == most
+    pays_with_more(menu, token, held, more, most)
+  } else {
+    pays_without(menu, token, held, more, most, at)
+    prove deals.without(at) == most.without(at) + [deals[most.size]]
+    prove deals.without(at)[..most.size - 1] == most.without(at)
+    prove held_after(menu, most.without(at), token)
+      >= held_after(menu, most, token) - earns(menu, deals[at], token)
+  }
+}
+
+proof fn pays_with_more(menu: Menu, token: Int, held: Int, more: Int, deals: [DealId]) {
+  require pays(menu, token, held, deals), more >= held
+
+  claim pays(menu, token, more, deals)
+}
+
+pub proof fn payable_without(menu: Menu, goal: [DealId], at: Int) {
+  require is_payable(menu, goal), 0 <= at < goal.size, earns_nothing(menu, goal[at])
+
+  claim is_payable(menu, goal.without(at))
+
+  payable_by_token(menu, [], goal)
+  prove every token in 0..menu.tokens.size { pays(menu, token, 0, goal.without(at)) } by {
+    pays_without(menu, token, 0, 0, goal, at)
+  }
+
+  payable_by_token(menu, [], goal.without(at))
+}
+
+spec fn free_of(menu: Menu, deals: [DealId]) -> [DealId] {
+  deals.filter(deal => spends_nothing(menu, deal))
+}
+
+spec fn spenders_of(menu: Menu, deals: [DealId]) -> [DealId] {
+  deals.filter(deal => not spends_nothing(menu, deal))
+}
+
+// The deals that spend nothing can all be used ahead of the others.
+proof fn pays_with_free_first(menu: Menu, token: Int, held: Int, more: Int, deals: [DealId]) {
+  require 0 <= token < menu.tokens.size, pays(menu, token, held, deals)
+  require more >= held + held_after(menu, free_of(menu, deals), token)
+
+  claim pays(menu, token, more, spenders_of(menu, deals))
+
+  decreases deals.size
+
+  if deals.last() is some(deal) {
+    most = deals[..deals.size - 1]
+    prove deals == most + [deal]
+    prove held_after(menu, free_of(menu, deals), token)
+      >= held_after(menu, free_of(menu, most), token)
+    pays_with_free_first(menu, token, held, more, most)
+    if spends_nothing(menu, deal) {
+      prove spenders_of(menu, deals) == spenders_of(menu, most)
+    } else {
+      prove spenders_of(menu, deals) == spenders_of(menu, most) + [deal]
+      prove spenders_of(menu, deals)[..spenders_of(menu, most).size] == spenders_of(menu, most)
+      prove held_after(menu, most, token)
+        == held_after(menu, free_of(menu, most), token)
+          + held_after(menu, spenders_of(menu, most), token)
+    }
+  }
+}
+
+proof fn pays_if_none_is_spent(menu: Menu, token: Int, held: Int, deals: [DealId]) {
+  require held >= 0, every deal in deals { spends(menu, deal, token) == 0 }
+
+  claim pays(menu, token, held, deals)
+
+  if not deals.is_empty() {
+    pays_if_none_is_spent(menu, token, held, deals[..deals.size - 1])
+    prove held_after(menu, deals[..deals.size - 1], token) >= 0
+  }
+}
+
+proof fn pays_if_none_is_earned(menu: Menu, token: Int, held: Int, deals: [DealId]) {
+  require held + held_after(menu, deals, token) >= 0,
+    every deal in deals { earns(menu, deal, token) == 0 }
+
+  claim pays(menu, token, held, deals)
+
+  if not deals.is_empty() {
+    pays_if_none_is_earned(menu, token, held, deals[..deals.size - 1])
+  }
+}
+
+// If the goal needs a deal that may go first, it can come next as soon as it's affordable.
+pub proof fn going_first(menu: Menu, used: [DealId], deal: DealId, goal: [DealId]) {
+  require leads_to(menu, used, goal), can_afford(menu, used, deal), may_go_first(menu, deal)
+  require used.count_of(deal) < goal.count_of(deal)
+
+  claim leads_to(menu, used + [deal], goal)
+
+  prove every rest: Plan {
+    if is_permutation(used + rest.deals, goal) and is_payable(menu, used + rest.deals) {
+      leads_to(menu, used + [deal], goal)
+    }
+  } by {
+    permutation_count_of(used + rest.deals, goal, deal)
+    prove rest.deals.has(deal)
+    if rest.deals.find(deal) is some(at) {
+      others = rest.deals.without(at)
+      moved_to_front(menu, used, rest.deals, at)
+      leads_by(
+        menu,
+        used + [deal],
+        Plan { deals: free_of(menu, others) + spenders_of(menu, others) },
+        goal,
+      )
+    }
+  }
+}
+
+// The new order is that deal, then those that spend nothing, and then the others as they were.
+proof fn moved_to_front(menu: Menu, used: [DealId], rest: [DealId], at: Int) {
+  require is_payable(menu, used + rest), 0 <= at < rest.size
+  require can_afford(menu, used, rest[at]), may_go_first(menu, rest[at])
+
+  spec deal = rest[at]
+  spec free = free_of(menu, rest.without(at))
+  spec spenders = spenders_of(menu, rest.without(at))
+  claim is_permutation(used + [deal] + (free + spenders), used + rest)
+  claim is_payable(menu, used + [deal] + (free + spenders))
+
+  others = rest.without(at)
+  permutation_partition(
+    others,
+    each => spends_nothing(menu, each),
+    each => not spends_nothing(menu, each),
+  )
+  prove is_permutation([deal] + others, rest)
+  prove is_permutation(used + [deal] + free + spenders, used + rest)
+
+  payable_by_token(menu, used, rest)
+  payable_with_one_more(menu, used, deal)
+  never_in_debt(menu, used + [deal])
+  never_in_debt(menu, used + rest)
+  prove every token in 0..menu.tokens.size {
+    pays(menu, token, held_after(menu, used + [deal], token), free)
+  } by {
+    pays_if_none_is_spent(menu, token, held_after(menu, used + [deal], token), free)
+  }
+
+  payable_by_token(menu, used + [deal], free)
+  prove every token in 0..menu.tokens.size {
+    pays(menu, token, held_after(menu, used + [deal] + free, token), spenders)
+  } by {
+    held = held_after(menu, used + [deal] + free, token)
+    if spends(menu, deal, token) == 0 {
+      pays_without(
+        menu,
+        token,
+        held_after(menu, used, token),
+        held_after(menu, used + [deal], token),
+        rest,
+        at,
+      )
+      pays_with_free_first(menu, token, held_after(menu, used + [deal], token), held, others)
+    } else {
+      prove held_after(menu, used + [deal] + free + spenders, token)
+        == held_after(menu, used + rest, token)
+      prove every other in spenders { earns(menu, other, token) == 0 }
+      pays_if_none_is_earned(menu, token, held, spenders)
+    }
+  }
+
+  payable_by_token(menu, used + [deal] + free, spenders)
+  prove used + [deal] + (free + spenders) == used + [deal] + free + spenders
+}
