@@ -2,19 +2,26 @@
 //
 // What it skips rests on one fact about assignments: as other deals are added, a deal's gain never
 // grows, and a deal that didn't fit never comes to fit.
-part proofs/search
+part proofs/search, proofs/branches
 
-import ./assignment { Assignment }
+import ./assignment { Assignment, is_cheapest, rest_takes_loose_pieces, saving_is_reached }
 import ./board { Board }
-import ./menu { Deal, DealId, Menu, Token }
-import ./moves { Move, add_tokens, are_ranked, insert_by_pay, most_to_gain }
+import ./menu { Deal, DealId, Menu, Token, pieces_in }
+import ./moves {
+  Move, add_tokens, are_ranked, earned, gain_of, insert_by_pay, is_possible, pieces_of, spent,
+  most_to_gain,
+}
 import ./sequence {
-  can_afford, earns, may_go_first, spends_nothing, held_after, is_payable, is_within_limits,
-  payable_after_reordering, payable_with_one_more, never_in_debt, tokens_of_deal,
+  Plan, can_afford, spends, earns, may_go_first, spends_nothing, held_after, is_payable,
+  is_within_limits, payable_after_reordering, payable_with_one_more, never_in_debt, tokens_of_deal,
 }
 import ./till { Bundle, is_allowed, saving_of }
 import ./tray { Tray }
 import ./uses { Uses, same_uses }
+import ./valuation {
+  ceiling_carries_over, gains_add_up, has_room_for_at_most, includes, may_fit, saves_at_least,
+  saves_at_most,
+}
 
 type Node { uses: Uses, last_deal: DealId?, tokens: List<Int>, assignment: Assignment }
 
@@ -137,7 +144,10 @@ fn can_pay(tokens: [Int], deal: Deal) -> Bool {
 
 fn Search.move_to(self, child: Node, parent: Node, deal: DealId) -> Move {
   proved require parent.is_sound(@board) and is_payable(@board.menu, parent.path())
+  proved require child.is_sound(@board) and child.path() == parent.path() + [deal]
 
+  claim parent.has_measured(@board, result)
+    and result.gain == child.assignment.saving - parent.assignment.saving
   claim result.pieces > 0 and result.most_uses >= 0
   claim result.deal == deal and result.is_open == can_afford(@board.menu, parent.path(), deal)
 
@@ -148,6 +158,7 @@ fn Search.move_to(self, child: Node, parent: Node, deal: DealId) -> Move {
 
   proof tokens_of_deal(@board.menu, deal, @deals[deal])
   proof never_in_debt(@board.menu, parent.path())
+  proof is_cheapest(@board, child.assignment)
   Move {
     deal,
     gain: child.assignment.saving - parent.assignment.saving,
@@ -174,9 +185,12 @@ fn Search.find_next_step(edit self) {
 fn Search.may_beat_best(self, frame: Frame) -> Bool {
   proved require frame.is_sound(@board)
 
+  claim result or frame.saves_at_most(@board, @best_saving())
+
   node = frame.node
   proof never_in_debt(@board.menu, node.path())
   gain = most_to_gain(frame.moves, @deals, node.assignment.loose_pieces(), node.tokens)
+  proof ceiling_holds(@board, frame, gain, @best_saving())
   node.assignment.saving + gain > @best.assignment.saving
 }
 

@@ -19,6 +19,7 @@ spec fn Frame.is_sound(self, board: Board) -> Bool {
   @node.is_sound(board)
     and is_payable(board.menu, @node.path())
     and are_ranked(@moves)
+    and every move in @moves { @node.has_measured(board, move) }
     and every move in @moves {
       if move.is_open { can_afford(board.menu, @node.path(), move.deal) }
     }

@@ -1,0 +1,203 @@
+// Terms and lemmas for the proof that no plan below a node saves more than the node's ceiling.
+part of search
+
+// These uses keep the limits, and may fit the tray.
+spec fn is_feasible(board: Board, used: [DealId]) -> Bool {
+  may_fit(board, used) and is_within_limits(board.menu, used)
+}
+
+spec fn Node.has_measured(self, board: Board, move: Move) -> Bool {
+  opaque
+  saves_at_most(board, @path() + [move.deal], @assignment.saving + move.gain)
+    and move.pieces == pieces_in(board.menu, move.deal)
+    and every plan: Plan {
+      if includes(plan.deals, @path()) and is_feasible(board, plan.deals) {
+        plan.deals.count_of(move.deal) - @path().count_of(move.deal) <= move.most_uses
+      }
+    }
+}
+
+spec fn moves_for(moves: [Move], deal: DealId) -> Int { moves.count(move => move.deal == deal) }
+
+// The node's path can go on with `rest`, which is made of the frame's moves.
+spec fn Frame.may_go_on(self, board: Board, rest: [DealId]) -> Bool {
+  opaque
+  is_feasible(board, @node.path() + rest)
+    and is_payable(board.menu, @node.path() + rest)
+    and every deal in rest { moves_for(@moves, deal) == 1 }
+}
+
+spec fn Frame.saves_at_most(self, board: Board, amount: Int) -> Bool {
+  opaque
+  every rest: Plan {
+    if @may_go_on(board, rest.deals) { saves_at_most(board, @node.path() + rest.deals, amount) }
+  }
+}
+
+proof fn sum_by_moves(
+  moves: [Move],
+  rest: [DealId],
+  amount: fn(Move) -> Int,
+  of_deal: fn(DealId) -> Int,
+) {
+  require every deal in rest { moves_for(moves, deal) == 1 }
+  require every move in moves {
+    if rest.has(move.deal) { amount(move) == of_deal(move.deal) }
+  }
+
+  claim moves.sum(move => rest.count_of(move.deal) * amount(move)) == rest.sum(of_deal)
+
+  decreases rest.size
+
+  if rest.last() is some(deal) {
+    most = rest[..rest.size - 1]
+    prove rest == most + [deal]
+    sum_by_moves(moves, most, amount, of_deal)
+    prove every move in moves {
+      rest.count_of(move.deal) * amount(move)
+        == most.count_of(move.deal) * amount(move)
+          + if move.deal == deal { of_deal(deal) } else { 0 }
+    } by {
+      cases move.deal == deal
+    }
+
+    sum_scaled(
+      moves,
+      of_deal(deal),
+      move => if move.deal == deal { 1 } else { 0 },
+      move => if move.deal == deal { of_deal(deal) } else { 0 },
+    )
+    prove moves.sum(move => if move.deal == deal { 1 } else { 0 }) == 1
+  }
+}
+
+proof fn rest_is_possible(board: Board, frame: Frame, rest: [DealId]) {
+  require frame.is_sound(board), frame.may_go_on(board, rest)
+
+  spec node = frame.node
+  claim is_possible(rest, frame.moves, board.menu.deals, node.assignment.loose_count(), node.tokens)
+
+  menu = board.menu
+  moves = frame.moves
+  whole = Plan { deals: node.path() + rest }
+  prove includes(whole.deals, node.path()) and is_feasible(board, whole.deals)
+  prove every move in moves { rest.count_of(move.deal) <= move.most_uses } by {
+    prove node.has_measured(board, move)
+  }
+
+  rest_takes_loose_pieces(board, node.assignment, rest)
+  sum_by_moves(moves, rest, move => move.pieces, deal => pieces_in(menu, deal))
+  prove pieces_of(rest, moves) <= node.assignment.loose_count()
+
+  never_in_debt(menu, whole.deals)
+  prove every move in moves {
+    every token, count in node.tokens {
+      rest.count_of(move.deal) * spent(menu.deals, move, token)
+        <= count + moves.sum(other => rest.count_of(other.deal) * earned(menu.deals, other, token))
+    }
+  } by {
+    sum_by_moves(
+      moves,
+      rest,
+      other => earned(menu.deals, other, token),
+      deal => earns(menu, deal, token),
+    )
+    spending_of_one(menu, rest, move.deal, token)
+    prove count + held_after(menu, rest, token) >= 0
+  }
+}
+
+proof fn spending_of_one(menu: Menu, rest: [DealId], deal: DealId, token: Int) {
+  claim rest.count_of(deal) * spends(menu, deal, token)
+    <= rest.sum(each => earns(menu, each, token)) - held_after(menu, rest, token)
+
+  if rest.last() is some(last) {
+    prove rest == rest[..rest.size - 1] + [last]
+    spending_of_one(menu, rest[..rest.size - 1], deal, token)
+  }
+}
+
+spec fn gain_for(moves: [Move], deal: Int) -> Int {
+  if moves.find_where(move => move.deal == deal) is some(at) { moves[at].gain } else { 0 }
+}
+
+proof fn only_move(moves: [Move], at: Int) {
+  require 0 <= at < moves.size, moves_for(moves, moves[at].deal) == 1
+
+  claim gain_for(moves, moves[at].deal) == moves[at].gain
+
+  deal = moves[at].deal
+  prove moves_for(moves[..at], deal) + moves_for(moves[at..], deal) == 1
+  prove moves_for(moves[at..], deal) >= 1
+  prove every earlier in moves[..at] { earlier.deal != deal }
+}
+
+proof fn rest_gains_at_most(board: Board, frame: Frame, rest: [DealId]) {
+  require frame.is_sound(board), frame.may_go_on(board, rest)
+
+  spec node = frame.node
+  claim saves_at_most(
+    board,
+    node.path() + rest,
+    node.assignment.saving + gain_of(rest, frame.moves),
+  )
+
+  moves = frame.moves
+  used = node.path()
+  saving = node.assignment.saving
+  is_cheapest(board, node.assignment)
+  saving_is_reached(board, node.assignment)
+  prove every deal in rest {
+    saves_at_most(board, used + [deal], saving + gain_for(moves, deal))
+  } by {
+    prove moves.any(move => move.deal == deal)
+    if moves.first_where(move => move.deal == deal) is some(found) {
+      prove node.has_measured(board, found)
+    }
+  }
+
+  gains_add_up(board, used, saving, rest, deal => gain_for(moves, deal))
+  prove every at, move in moves {
+    if rest.has(move.deal) { move.gain == gain_for(moves, move.deal) }
+  } by {
+    only_move(moves, at)
+  }
+
+  sum_by_moves(moves, rest, move => move.gain, deal => gain_for(moves, deal))
+}
+
+proof fn ceiling_holds(board: Board, frame: Frame, gain: Int, best: Int) {
+  spec node = frame.node
+
+  require frame.is_sound(board)
+  require every plan: Plan {
+    if is_possible(
+      plan.deals,
+      frame.moves,
+      board.menu.deals,
+      node.assignment.loose_count(),
+      node.tokens,
+    ) {
+      gain_of(plan.deals, frame.moves) <= gain
+    }
+  }
+
+  claim if node.assignment.saving + gain <= best { frame.saves_at_most(board, best) }
+
+  if node.assignment.saving + gain <= best {
+    prove every rest: Plan {
+      if frame.may_go_on(board, rest.deals) { saves_at_most(board, node.path() + rest.deals, best) }
+    } by {
+      rest_gains_at_most(board, frame, rest.deals)
+      rest_is_possible(board, frame, rest.deals)
+      whole = node.path() + rest.deals
+      ceiling_carries_over(
+        board,
+        whole,
+        whole,
+        node.assignment.saving + gain_of(rest.deals, frame.moves),
+        best,
+      )
+    }
+  }
+}
