@@ -1,9 +1,9 @@
 // Prices a tray: the search proposes a plan, and the till charges for it.
 import ./menu { Menu }
-import ./search { Search }
+import ./search { Search, nothing_saves_more }
 import ./till {
-  Receipt, charges_each_piece_once, earns_before_spending, follows_menu, keeps_limits,
-  ordinary_price,
+  Bundle, Receipt, is_allowed, saving_of, charges_each_piece_once, earns_before_spending,
+  follows_menu, keeps_limits, ordinary_price,
 }
 import ./tray { Tray }
 
@@ -23,6 +23,13 @@ pub fn quote(menu: Menu, tray: Tray, step_limit: Int) -> Quote {
   claim till.ring_up never failed
   claim result.receipt.total < result.receipt.ordinary_total or result.receipt.lines.is_empty()
   claim if step_limit == 0 { result.receipt.lines.is_empty() }
+
+  // If the search finished, the till would give no cheaper receipt for any other plan.
+  claim if result.is_finished {
+    every plan: List<Bundle> {
+      if till.ring_up(menu, tray, plan) returns other { result.receipt.total <= other.total }
+    }
+  }
 
   // The search keeps to its limit, and only gives up once it has reached it.
   claim Search.step.calls.size == result.steps
@@ -47,6 +54,14 @@ pub fn quote(menu: Menu, tray: Tray, step_limit: Int) -> Quote {
 
   receipt = till.ring_up(menu, tray, search.best_bundles()) catch refusal {
     panic("the till refused the search's plan: {refusal.name}")
+  }
+
+  prove every plan: List<Bundle> {
+    if search.is_finished() and is_allowed(menu, tray, plan) {
+      saving_of(menu, plan) <= search.best_saving()
+    }
+  } by {
+    nothing_saves_more(search, menu, tray, plan)
   }
 
   Quote { receipt, steps, is_finished: search.is_finished() }

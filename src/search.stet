@@ -2,7 +2,7 @@
 //
 // What it skips rests on one fact about assignments: as other deals are added, a deal's gain never
 // grows, and a deal that didn't fit never comes to fit.
-part proofs/search, proofs/branches
+part proofs/search, proofs/branches, proofs/thorough
 
 import ./assignment { Assignment, is_cheapest, rest_takes_loose_pieces, saving_is_reached }
 import ./board { Board }
@@ -12,15 +12,16 @@ import ./moves {
   most_to_gain,
 }
 import ./sequence {
-  Plan, can_afford, spends, earns, may_go_first, spends_nothing, held_after, is_payable,
+  Plan, can_afford, earns_nothing, first_step, going_first, leads_to, next_step, payable_without,
+  same_lead, step_back, spends, earns, may_go_first, spends_nothing, held_after, is_payable,
   is_within_limits, payable_after_reordering, payable_with_one_more, never_in_debt, tokens_of_deal,
 }
-import ./till { Bundle, is_allowed, saving_of }
+import ./till { Bundle, deals_of, is_allowed, saving_of }
 import ./tray { Tray }
 import ./uses { Uses, same_uses }
 import ./valuation {
-  ceiling_carries_over, gains_add_up, has_room_for_at_most, includes, may_fit, saves_at_least,
-  saves_at_most,
+  bundles_fit, bundles_keep_to_ceiling, ceiling_carries_over, fewer_uses_fit, gain_never_grows,
+  gains_add_up, has_room_for_at_most, includes, may_fit, saves_at_least, saves_at_most,
 }
 
 type Node { uses: Uses, last_deal: DealId?, tokens: List<Int>, assignment: Assignment }
@@ -32,12 +33,14 @@ type Frame { node: Node, untried: List<DealId>, moves: List<Move> = [] }
 // How the search first came to some uses.
 type Arrival { last_deal: DealId?, path: ProofOnly<List<DealId>> }
 
+fn Node.arrival(self) -> Arrival { Arrival { last_deal: @last_deal, path: proof_only(@path()) } }
+
 pub type Search {
   deals: List<Deal>,
   can_go_first: List<Bool>,
   board: Board,
-  stack: List<Frame> = [],
-  arrivals: Map<Uses, Arrival> = Map(),  // for the uses of each node that has been entered
+  stack: List<Frame>,
+  arrivals: Map<Uses, Arrival>,  // for the uses of each node that has been entered
   best: Node,
 }
   claim identical(@deals, @board.menu.deals)
@@ -45,6 +48,13 @@ pub type Search {
   claim every uses, arrival in @arrivals { arrival.is_sound(@board.menu, uses) }
   claim @best.is_sound(@board) and is_payable(@board.menu, @best.path())
   claim @best.assignment.saving > 0 or (@best.assignment.saving == 0 and @best.path().is_empty())
+
+  // Nothing that could beat the best plan has been skipped.
+  claim @can_go_first.size == @deals.size and every deal, can in @can_go_first {
+    if can { may_go_first(@board.menu, deal) }
+  }
+  claim every frame in @stack { frame.is_counted_in(@best.assignment.saving) }
+  claim is_thorough(@board, @stack, @arrivals, @best.assignment.saving)
 
 pub spec fn Search.is_for(self, menu: Menu, tray: Tray) -> Bool {
   identical(@board.menu, menu) and identical(@board.tray, tray)
@@ -65,8 +75,20 @@ pub fn Search.new(menu: Menu, tray: Tray) -> Search {
     assignment: Assignment.new(board),
   }
 
-  var search = Search { deals, can_go_first: which_can_go_first(menu), board, best: root }
-  search.enter(root, List.filled_by(deals.size, deal => deal))
+  var arrivals = Map<Uses, Arrival>()
+  arrivals[root.uses] = root.arrival()
+  stack: List<Frame> = [Frame { node: root, untried: List.filled_by(deals.size, deal => deal) }]
+  proof root_is_thorough(board, stack, arrivals)
+
+  var search = Search {
+    deals,
+    can_go_first: which_can_go_first(menu),
+    board,
+    stack,
+    arrivals,
+    best: root,
+  }
+
   search.find_next_step()
   search
 }
@@ -96,23 +118,52 @@ fn which_can_go_first(menu: Menu) -> List<Bool> {
 
 pub fn Search.is_finished(self) -> Bool { @stack.is_empty() }
 
+// A finished search has found the greatest saving that the till would allow.
+pub proof fn nothing_saves_more(search: Search, menu: Menu, tray: Tray, bundles: [Bundle]) {
+  require search.is_finished(), search.is_for(menu, tray), is_allowed(menu, tray, bundles)
+
+  claim saving_of(menu, bundles) <= search.best_saving()
+
+  bundles_fit(search.board, bundles)
+  prove every deal in deals_of(bundles) { deal < menu.deals.size }
+  all_are_beaten(search.board, search.arrivals, search.best_saving(), deals_of(bundles))
+  bundles_keep_to_ceiling(search.board, bundles, search.best_saving())
+}
+
 pub fn Search.step(edit self) {
   require not @is_finished()
 
   claim identical(@board, old @board) and @best_saving() >= (old self).best_saving()
 
   top = @stack.size - 1
-  deal = @stack[top].untried.pop() else panic("the top frame has a deal to try")
+  spec before = self
+  spec node = @stack[top].node
+  deal = @stack[top].untried.last() else panic("the top frame has a deal to try")
   if @after(@stack[top].node, deal) is some(child) {
     move = @move_to(child, @stack[top].node, deal)
-    proof payable_with_one_more(@board.menu, @stack[top].node.path(), deal)
+    proof payable_with_one_more(@board.menu, node.path(), deal)
     if move.gain > 0 or not @deals[deal].earns.is_empty() {
       insert_by_pay(edit @stack[top].moves, move)
+      prove are_added(@board, before.stack[top], @stack[top].moves, deal) by {
+        move_is_added(@board, before.stack[top], @stack[top].moves, move)
+      }
+    } else {
+      proof no_gain_no_need(@board, node, move)
     }
 
     if move.is_open and child.assignment.saving > @best.assignment.saving { @best = child }
   }
 
+  _ = @stack[top].untried.pop()
+  proof trying_is_thorough(
+    @board,
+    before.stack,
+    @stack,
+    @arrivals,
+    deal,
+    before.best_saving(),
+    @best.assignment.saving,
+  )
   @find_next_step()
 }
 
@@ -124,6 +175,9 @@ fn Search.after(self, node: Node, deal: DealId) -> Node? {
     child.is_sound(@board) and child.path() == node.path() + [deal]
   }
 
+  claim if result is none { is_needless(@board, node.path(), deal) }
+
+  proof no_room_no_need(@board, node.path(), deal)
   if @deals[deal].limit is some(limit) and node.uses.times(deal) == limit { return none }
   assignment = try node.assignment.with_use(@board, deal)
   var uses = copy node.uses, tokens = copy node.tokens
@@ -177,7 +231,10 @@ fn Search.find_next_step(edit self) {
     if not @stack[top].untried.is_empty() { return }
     match @stack[top].moves.find_where(move => move.is_open) {
       some(at) if @may_beat_best(@stack[top]) => @explore(top, at)
-      else => _ = @stack.pop()
+      else => {
+        proof leaving_is_thorough(@board, @stack, @arrivals, @best_saving())
+        _ = @stack.pop()
+      }
     }
   }
 }
@@ -195,27 +252,41 @@ fn Search.may_beat_best(self, frame: Frame) -> Bool {
 }
 
 fn Search.explore(edit self, top: Size, at: Size) {
-  proved require top < @stack.size and at < @stack[top].moves.size and @stack[top].moves[at].is_open
+  proved require top == @stack.size - 1 and @stack[top].untried.is_empty()
+  proved require at < @stack[top].moves.size and @stack[top].moves[at].is_open
 
   claim identical(@board, old @board) and identical(@best, old @best)
 
   deal = @stack[top].moves[at].deal
   untried = @stack[top].moves.map(move => move.deal)
+  child = @after(@stack[top].node, deal) else panic("this move fit when it was tried")
+  spec before = self
+  proof child_is_as_measured(@board, @stack[top], at, child)
 
   // If the deal can go first, the child covers every plan that uses it again.
   edit moves = @stack[top].moves
   if @can_go_first[deal] { _ = moves.remove(at) } else { moves[at].is_open = false }
 
-  child = @after(@stack[top].node, deal) else panic("this move fit when it was tried")
-  proof payable_with_one_more(@board.menu, @stack[top].node.path(), deal)
-  if not @arrivals.has(child.uses) { @enter(child, untried) }
-}
-
-fn Search.enter(edit self, take node: Node, take untried: List<DealId>) {
-  proved require node.is_sound(@board) and is_payable(@board.menu, node.path())
-
-  @arrivals[node.uses] = Arrival { last_deal: node.last_deal, path: proof_only(node.path()) }
-  @stack.push(Frame { node, untried })
+  proof move_is_closed(@board, before.stack[top], @stack[top], at)
+  spec closed = @stack
+  if @arrivals.has(child.uses) {
+    proof revisiting_is_thorough(
+      @board, before.stack, closed, @arrivals, deal, child.uses, @best.assignment.saving,
+    )
+  } else {
+    @arrivals[child.uses] = child.arrival()
+    @stack.push(Frame { node: child, untried })
+    proof entering_is_thorough(
+      @board,
+      before.stack,
+      closed,
+      @stack[top + 1],
+      before.arrivals,
+      @arrivals,
+      deal,
+      @best.assignment.saving,
+    )
+  }
 }
 
 // The cheapest plan so far, in an order in which its tokens can be paid.

@@ -1,0 +1,500 @@
+// The proof that the search skips nothing that could be cheaper.
+//
+// Take a smallest plan that might save more than some ceiling, and call it a goal. While the best
+// saving is within that ceiling, some frame on the stack still leads to the goal, and has kept
+// every deal that the goal needs. So the stack can't be empty, and a finished search leaves no such
+// goal.
+part of search
+
+spec data Goal { deals: List<DealId>, ceiling: Int }
+
+spec fn is_plan(board: Board, deals: [DealId]) -> Bool {
+  is_feasible(board, deals)
+    and is_payable(board.menu, deals)
+    and every deal in deals { deal < board.menu.deals.size }
+}
+
+// It may save more than its ceiling, but not if it drops a use that earns no token.
+spec fn Goal.is_unbeaten(self, board: Board) -> Bool {
+  opaque
+  is_plan(board, @deals)
+    and not saves_at_most(board, @deals, @ceiling)
+    and every at, deal in @deals {
+      if earns_nothing(board.menu, deal) { saves_at_most(board, @deals.without(at), @ceiling) }
+    }
+}
+
+spec fn Goal.needs(self, used: [DealId], deal: DealId) -> Bool {
+  used.count_of(deal) < @deals.count_of(deal)
+}
+
+spec fn Frame.leads_to(self, menu: Menu, goal: Goal) -> Bool {
+  leads_to(menu, @node.path(), goal.deals)
+}
+
+// Each deal that the goal needs is untried or a move, and any move that leads to it is open.
+spec fn Frame.keeps(self, menu: Menu, goal: Goal) -> Bool {
+  opaque
+  every deal in goal.deals {
+    if goal.needs(@node.path(), deal) { @untried.count_of(deal) + moves_for(@moves, deal) == 1 }
+  }
+    and every move in @moves {
+      move.is_open or not leads_to(menu, @node.path() + [move.deal], goal.deals)
+    }
+}
+
+// The frame at `lead` is the deepest node that has been entered on the way to the goal.
+spec fn is_lead(
+  menu: Menu,
+  stack: [Frame],
+  arrivals: Map<Uses, Arrival>,
+  goal: Goal,
+  lead: Int,
+) -> Bool {
+  0 <= lead < stack.size
+    and stack[lead].leads_to(menu, goal)
+    and stack[lead].keeps(menu, goal)
+    and every at in lead + 1..stack.size { not stack[at].leads_to(menu, goal) }
+    and every _, arrival in arrivals {
+      arrival.path.size <= stack[lead].node.path().size
+        or not leads_to(menu, arrival.path, goal.deals)
+    }
+}
+
+spec fn pursues(menu: Menu, stack: [Frame], arrivals: Map<Uses, Arrival>, goal: Goal) -> Bool {
+  any lead in 0..stack.size { is_lead(menu, stack, arrivals, goal, lead) }
+}
+
+spec fn is_thorough(board: Board, stack: [Frame], arrivals: Map<Uses, Arrival>, best: Int) -> Bool {
+  opaque
+  every goal: Goal {
+    if goal.is_unbeaten(board) and best <= goal.ceiling {
+      pursues(board.menu, stack, arrivals, goal)
+    }
+  }
+}
+
+// The best saving is at least the node's, and that of each of its open moves.
+spec fn Frame.is_counted_in(self, best: Int) -> Bool {
+  @node.assignment.saving <= best and every move in @moves {
+    if move.is_open { @node.assignment.saving + move.gain <= best }
+  }
+}
+
+// Starting.
+
+proof fn root_is_thorough(board: Board, stack: [Frame], arrivals: Map<Uses, Arrival>) {
+  require stack.size == 1, stack[0].node.path().is_empty(), stack[0].moves.is_empty()
+  require stack[0].untried.size == board.menu.deals.size,
+    every at, deal in stack[0].untried { deal == at }
+  require every _, arrival in arrivals { arrival.path.is_empty() }
+
+  claim is_thorough(board, stack, arrivals, 0)
+
+  prove every goal: Goal {
+    if goal.is_unbeaten(board) { pursues(board.menu, stack, arrivals, goal) }
+  } by {
+    first_step(board.menu, goal.deals)
+    prove every deal in goal.deals { stack[0].untried.count_of(deal) == 1 } by {
+      listed_once(stack[0].untried, deal)
+    }
+
+    prove is_lead(board.menu, stack, arrivals, goal, 0)
+  }
+}
+
+proof fn listed_once(deals: [DealId], deal: DealId) {
+  require every at, each in deals { each == at }
+
+  claim deals.count_of(deal) == if deal < deals.size { 1 } else { 0 }
+
+  if not deals.is_empty() { listed_once(deals[..deals.size - 1], deal) }
+}
+
+// Trying a deal.
+
+// No goal that has these uses has another of the deal.
+spec fn is_needless(board: Board, used: [DealId], deal: DealId) -> Bool {
+  opaque
+  every goal: Goal {
+    if goal.is_unbeaten(board) and includes(goal.deals, used) { not goal.needs(used, deal) }
+  }
+}
+
+proof fn no_room_no_need(board: Board, used: [DealId], deal: DealId) {
+  claim is_feasible(board, used + [deal]) or is_needless(board, used, deal)
+
+  prove every goal: Goal {
+    if goal.is_unbeaten(board) and includes(goal.deals, used) and goal.needs(used, deal) {
+      is_feasible(board, used + [deal])
+    }
+  } by {
+    fewer_are_feasible(board, used + [deal], goal.deals)
+  }
+}
+
+proof fn fewer_are_feasible(board: Board, used: [DealId], more: [DealId]) {
+  require includes(more, used), is_feasible(board, more)
+
+  claim is_feasible(board, used)
+
+  fewer_uses_fit(board, used, more)
+  prove every deal in 0..board.menu.deals.size { used.count_of(deal) <= more.count_of(deal) } by {
+    cases used.has(deal)
+  }
+}
+
+proof fn no_gain_no_need(board: Board, node: Node, move: Move) {
+  require node.is_sound(board), node.has_measured(board, move)
+  require move.gain <= 0, earns_nothing(board.menu, move.deal)
+
+  claim is_needless(board, node.path(), move.deal)
+
+  used = node.path()
+  saving_is_reached(board, node.assignment)
+  prove every goal: Goal {
+    if goal.is_unbeaten(board) and includes(goal.deals, used) { not goal.needs(used, move.deal) }
+  } by {
+    if goal.needs(used, move.deal) and goal.deals.find(move.deal) is some(at) {
+      fewer = goal.deals.without(at)
+      prove is_permutation(fewer + [move.deal], goal.deals)
+      prove includes(fewer, used)
+      gain_never_grows(
+        board, used, node.assignment.saving, move.deal, move.gain, fewer, goal.ceiling,
+      )
+      ceiling_carries_over(
+        board,
+        fewer + [move.deal],
+        goal.deals,
+        goal.ceiling + move.gain,
+        goal.ceiling,
+      )
+    }
+  }
+}
+
+// `moves` are the frame's, and one more for the deal, which is open if it's affordable.
+spec fn are_added(board: Board, frame: Frame, moves: [Move], deal: DealId) -> Bool {
+  opaque
+  every each: DealId {
+    moves_for(moves, each) == moves_for(frame.moves, each) + if each == deal { 1 } else { 0 }
+  }
+    and every move in moves {
+      frame.moves.has(move)
+        or move.is_open
+        or not can_afford(board.menu, frame.node.path(), move.deal)
+    }
+}
+
+proof fn move_is_added(board: Board, frame: Frame, moves: [Move], move: Move) {
+  require is_permutation(moves, frame.moves + [move]),
+    move.is_open == can_afford(board.menu, frame.node.path(), move.deal)
+
+  claim are_added(board, frame, moves, move.deal)
+}
+
+// The two stacks only differ in what the top frame has left to do.
+spec fn has_same_nodes(before: [Frame], after: [Frame]) -> Bool {
+  before.size == after.size > 0
+    and every at in 0..before.size - 1 { identical(before[at], after[at]) }
+    and identical(before[before.size - 1].node, after[before.size - 1].node)
+}
+
+proof fn lead_includes(menu: Menu, frame: Frame, goal: Goal) {
+  require frame.leads_to(menu, goal)
+
+  claim includes(goal.deals, frame.node.path())
+
+  prove every rest: Plan {
+    if is_permutation(frame.node.path() + rest.deals, goal.deals) {
+      includes(goal.deals, frame.node.path())
+    }
+  }
+}
+
+proof fn trying_is_thorough(
+  board: Board,
+  before: [Frame],
+  after: [Frame],
+  arrivals: Map<Uses, Arrival>,
+  deal: DealId,
+  old_best: Int,
+  best: Int,
+) {
+  require is_thorough(board, before, arrivals, old_best),
+    old_best <= best,
+    has_same_nodes(before, after)
+
+  spec was = before[before.size - 1]
+  spec now = after[before.size - 1]
+
+  require was.untried == now.untried + [deal]
+  require are_added(board, was, now.moves, deal)
+    or (now.moves == was.moves and is_needless(board, was.node.path(), deal))
+
+  claim is_thorough(board, after, arrivals, best)
+
+  menu = board.menu
+  prove every goal: Goal {
+    every lead in 0..before.size {
+      if goal.is_unbeaten(board) and is_lead(menu, before, arrivals, goal, lead) {
+        is_lead(menu, after, arrivals, goal, lead)
+      }
+    }
+  } by {
+    if lead == before.size - 1 {
+      lead_includes(menu, was, goal)
+      prove every move in now.moves {
+        move.is_open or not leads_to(menu, now.node.path() + [move.deal], goal.deals)
+      } by {
+        if leads_to(menu, now.node.path() + [move.deal], goal.deals) {
+          step_back(menu, now.node.path(), move.deal, goal.deals)
+        }
+      }
+
+      prove now.keeps(menu, goal)
+    }
+  }
+}
+
+// Leaving a node.
+
+proof fn leaving_is_thorough(
+  board: Board,
+  stack: [Frame],
+  arrivals: Map<Uses, Arrival>,
+  best: Int,
+) {
+  require is_thorough(board, stack, arrivals, best), stack.size > 0
+
+  spec top = stack[stack.size - 1]
+
+  require top.is_sound(board), top.is_counted_in(best), top.untried.is_empty()
+  require top.moves.all(move => not move.is_open) or top.saves_at_most(board, best)
+
+  claim is_thorough(board, stack[..stack.size - 1], arrivals, best)
+
+  menu = board.menu
+  prove every goal: Goal {
+    every lead in 0..stack.size {
+      if goal.is_unbeaten(board)
+          and best <= goal.ceiling
+          and is_lead(menu, stack, arrivals, goal, lead) {
+        is_lead(menu, stack[..stack.size - 1], arrivals, goal, lead)
+      }
+    }
+  } by {
+    if lead == stack.size - 1 {
+      lead_has_open_move(board, top, goal, best)
+      lead_is_hopeful(board, top, goal, best)
+    }
+  }
+}
+
+proof fn lead_has_open_move(board: Board, frame: Frame, goal: Goal, best: Int) {
+  require frame.is_sound(board), frame.is_counted_in(best), frame.untried.is_empty()
+  require goal.is_unbeaten(board),
+    best <= goal.ceiling,
+    frame.leads_to(board.menu, goal),
+    frame.keeps(board.menu, goal)
+
+  claim frame.moves.any(move => move.is_open)
+
+  used = frame.node.path()
+  next_step(board.menu, used, goal.deals)
+  if is_permutation(used, goal.deals) {
+    is_cheapest(board, frame.node.assignment)
+    ceiling_carries_over(board, used, goal.deals, frame.node.assignment.saving, goal.ceiling)
+  }
+
+  prove every deal in goal.deals {
+    if leads_to(board.menu, used + [deal], goal.deals) { frame.moves.any(move => move.is_open) }
+  } by {
+    step_back(board.menu, used, deal, goal.deals)
+    prove moves_for(frame.moves, deal) == 1
+    prove frame.moves.any(move => move.deal == deal)
+  }
+}
+
+proof fn lead_is_hopeful(board: Board, frame: Frame, goal: Goal, best: Int) {
+  require frame.untried.is_empty(), goal.is_unbeaten(board), best <= goal.ceiling
+  require frame.leads_to(board.menu, goal), frame.keeps(board.menu, goal)
+
+  claim not frame.saves_at_most(board, best)
+
+  used = frame.node.path()
+  prove every rest: Plan {
+    if is_permutation(used + rest.deals, goal.deals) and is_payable(board.menu, used + rest.deals) {
+      not frame.saves_at_most(board, best)
+    }
+  } by {
+    fewer_are_feasible(board, used + rest.deals, goal.deals)
+    prove every deal in rest.deals { moves_for(frame.moves, deal) == 1 } by {
+      permutation_count_of(used + rest.deals, goal.deals, deal)
+      prove goal.needs(used, deal) and goal.deals.has(deal)
+    }
+
+    prove frame.may_go_on(board, rest.deals)
+    if saves_at_most(board, used + rest.deals, best) {
+      ceiling_carries_over(board, used + rest.deals, goal.deals, best, goal.ceiling)
+    }
+  }
+}
+
+// Exploring a move.
+
+proof fn child_is_as_measured(board: Board, frame: Frame, at: Int, child: Node) {
+  require frame.is_sound(board), 0 <= at < frame.moves.size, frame.moves[at].is_open
+
+  spec move = frame.moves[at]
+
+  require child.is_sound(board), child.path() == frame.node.path() + [move.deal]
+
+  claim is_payable(board.menu, child.path())
+  claim child.assignment.saving <= frame.node.assignment.saving + move.gain
+
+  payable_with_one_more(board.menu, frame.node.path(), move.deal)
+  saving_is_reached(board, child.assignment)
+  prove frame.node.has_measured(board, move)
+}
+
+// The frame still keeps each goal that one more use of the deal doesn't lead to.
+spec fn keeps_others(menu: Menu, was: Frame, now: Frame, deal: DealId) -> Bool {
+  opaque
+  every goal: Goal {
+    if was.leads_to(menu, goal)
+        and was.keeps(menu, goal)
+        and not leads_to(menu, was.node.path() + [deal], goal.deals) {
+      now.keeps(menu, goal)
+    }
+  }
+}
+
+proof fn move_is_closed(board: Board, was: Frame, now: Frame, at: Int) {
+  require was.is_sound(board), 0 <= at < was.moves.size, was.moves[at].is_open
+  require identical(now.node, was.node), now.untried == was.untried
+
+  spec move = was.moves[at]
+
+  require now.moves == was.moves.with_item_at(at, Move { ..move, is_open: false })
+    or (now.moves == was.moves.without(at) and may_go_first(board.menu, move.deal))
+
+  claim keeps_others(board.menu, was, now, move.deal) and now.is_sound(board)
+
+  menu = board.menu
+  used = was.node.path()
+  prove was.node.has_measured(board, move)
+  prove was.node.has_measured(board, Move { ..move, is_open: false })
+  prove every goal: Goal {
+    if was.leads_to(menu, goal)
+        and was.keeps(menu, goal)
+        and not leads_to(menu, used + [move.deal], goal.deals) {
+      now.keeps(menu, goal)
+    }
+  } by {
+    if may_go_first(menu, move.deal) and goal.needs(used, move.deal) {
+      going_first(menu, used, move.deal, goal.deals)
+    }
+
+    prove every deal in goal.deals {
+      if goal.needs(used, deal) { moves_for(now.moves, deal) == moves_for(was.moves, deal) }
+    }
+  }
+}
+
+proof fn revisiting_is_thorough(
+  board: Board,
+  before: [Frame],
+  after: [Frame],
+  arrivals: Map<Uses, Arrival>,
+  deal: DealId,
+  uses: Uses,
+  best: Int,
+) {
+  require is_thorough(board, before, arrivals, best), has_same_nodes(before, after)
+
+  spec was = before[before.size - 1]
+  spec path = was.node.path() + [deal]
+
+  require keeps_others(board.menu, was, after[before.size - 1], deal)
+  require uses.are_those_of(path), arrivals.has(uses), arrivals[uses].is_sound(board.menu, uses)
+
+  claim is_thorough(board, after, arrivals, best)
+
+  menu = board.menu
+  earlier = arrivals[uses].path
+  same_uses(uses, path, earlier)
+  permutation_size(path, earlier)
+  prove every goal: Goal {
+    every lead in 0..before.size {
+      if is_lead(menu, before, arrivals, goal, lead) { is_lead(menu, after, arrivals, goal, lead) }
+    }
+  } by {
+    if lead == before.size - 1 and leads_to(menu, path, goal.deals) {
+      same_lead(menu, path, earlier, goal.deals)
+    }
+  }
+}
+
+proof fn entering_is_thorough(
+  board: Board,
+  before: [Frame],
+  closed: [Frame],
+  child: Frame,
+  earlier: Map<Uses, Arrival>,
+  arrivals: Map<Uses, Arrival>,
+  deal: DealId,
+  best: Int,
+) {
+  require is_thorough(board, before, earlier, best), has_same_nodes(before, closed)
+
+  spec was = before[before.size - 1]
+  spec path = was.node.path() + [deal]
+
+  require keeps_others(board.menu, was, closed[before.size - 1], deal), was.untried.is_empty()
+  require child.node.path() == path,
+    child.moves.is_empty(),
+    child.untried == was.moves.map(move => move.deal)
+  require every uses, arrival in arrivals {
+    arrival.path == path or (earlier.get(uses) is some(known) and known.path == arrival.path)
+  }
+
+  claim is_thorough(board, closed + [child], arrivals, best)
+
+  menu = board.menu
+  after = closed + [child]
+  prove every goal: Goal {
+    every lead in 0..before.size {
+      if is_lead(menu, before, earlier, goal, lead) { pursues(menu, after, arrivals, goal) }
+    }
+  } by {
+    if leads_to(menu, path, goal.deals) {
+      step_back(menu, was.node.path(), deal, goal.deals)
+      prove lead == before.size - 1
+      prove every each in goal.deals { child.untried.count_of(each) == moves_for(was.moves, each) }
+      prove child.keeps(menu, goal)
+      prove is_lead(menu, after, arrivals, goal, before.size)
+    } else {
+      prove is_lead(menu, after, arrivals, goal, lead)
+    }
+  }
+}
+
+// Finishing.
+
+proof fn all_are_beaten(board: Board, arrivals: Map<Uses, Arrival>, best: Int, deals: [DealId]) {
+  require is_thorough(board, [], arrivals, best), is_plan(board, deals)
+
+  claim saves_at_most(board, deals, best)
+
+  decreases deals.size
+  prove every at, deal in deals {
+    if earns_nothing(board.menu, deal) { saves_at_most(board, deals.without(at), best) }
+  } by {
+    payable_without(board.menu, deals, at)
+    fewer_are_feasible(board, deals.without(at), deals)
+    all_are_beaten(board, arrivals, best, deals.without(at))
+  }
+
+  prove not Goal { deals, ceiling: best }.is_unbeaten(board)
+}
