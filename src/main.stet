@@ -34,6 +34,15 @@ fn read_text(path: Path?, source: Str) -> Text {
 }
 
 fn run(options: Options) {
+  // What's printed is the quote for the menu and the tray that were read, and nothing else.
+  claim if succeeds {
+    last language.read_menu returned menu
+      and last read_tray(used_menu, _) returned tray
+      and identical(used_menu, menu)
+      and io.printed()
+        == printing.receipt_text(menu, pricing.quote(menu, tray, options.steps)).bytes
+  }
+
   menu_source = options.menu.text()
   menu_text = read_text(options.menu.path(), menu_source)
   menu = language.read_menu(menu_text) catch e { fail mistake_in(menu_source, e) }

@@ -1,42 +1,151 @@
 // Lays out a receipt for the customer.
 import unicode
-import ./menu { Deal, Menu, Slot }
+import ./menu { Count, Deal, DealId, Kind, Menu, Slot, Token }
 import ./money
 import ./pricing { Quote }
-import ./till { Line }
+import ./till { Alone, Line, Pick, Receipt, pieces_in_deals }
 
-type Row = List<Text>
+// What one printed line says. Amounts are in centavos.
+type Row =
+  | deal(id: DealId, charge: Int)
+  | in_deal(id: DealId, pick: Pick, count: Size)
+  | spends(Token, Count)
+  | earns(Token, Count)
+  | alone(Kind, Alone)
+  | blank
+  | ordinary_total(Int)
+  | saving(Int)
+  | total(Int)
 
 pub fn receipt_text(menu: Menu, quote: Quote) -> Text {
-  receipt = quote.receipt
+  cells = rows_of(menu, quote.receipt).map(row => cells_of(menu, row))
+  "{unicode.format_table(cells, [:left, :right])}\n{verdict(quote)}\n"
+}
+
+fn rows_of(menu: Menu, receipt: Receipt) -> List<Row> {
+  // The charges that are listed add up to the last row, which is the receipt's total.
+  claim result.last() == :total(receipt.total) and charged(result) == receipt.total
+
+  // Each piece that was charged for is listed once.
+  claim every kind, alone in receipt.alone {
+    listed(result, kind) == alone.count + pieces_in_deals(receipt.lines, kind)
+  }
+
+  claim result.filter(is_summary)
+    == if receipt.total < receipt.ordinary_total {
+      [
+        :ordinary_total(receipt.ordinary_total),
+        :saving(receipt.ordinary_total - receipt.total),
+        :total(receipt.total),
+      ]
+    } else {
+      [:total(receipt.total)]
+    }
+
   var rows = List<Row>()
-  for line in receipt.lines { rows.append(deal_rows(menu, line)) }
+  for at, line in receipt.lines {
+    invariant charged(rows) == receipt.lines[..at].sum(each => each.charge)
+      and not rows.any(is_summary)
+    invariant every kind in 0..receipt.alone.size {
+      listed(rows, kind) == pieces_in_deals(receipt.lines[..at], kind)
+    }
+
+    rows.append(deal_rows(menu, line))
+  }
+
   for kind, alone in receipt.alone {
-    if alone.count == 0 { continue }
-    rows.push(["{alone.count} {menu.pieces[kind].name}", money.show(alone.charge)])
+    invariant charged(rows)
+      == receipt.lines.sum(line => line.charge) + receipt.alone[..kind].sum(each => each.charge)
+    invariant not rows.any(is_summary)
+    invariant every other, each in receipt.alone {
+      listed(rows, other)
+        == pieces_in_deals(receipt.lines, other) + if other < kind { each.count } else { 0 }
+    }
+
+    if alone.count > 0 { rows.push(:alone(kind, alone)) }
   }
 
-  if not rows.is_empty() { rows.push([]) }
+  if not rows.is_empty() { rows.push(:blank) }
+  prove rows.filter(is_summary).is_empty()
   if receipt.total < receipt.ordinary_total {
-    rows.push(["At ordinary prices", money.show(receipt.ordinary_total)])
-    rows.push(["You save", money.show(receipt.ordinary_total - receipt.total)])
+    rows.push(:ordinary_total(receipt.ordinary_total))
+    rows.push(:saving(receipt.ordinary_total - receipt.total))
   }
 
-  rows.push(["TOTAL", money.show(receipt.total)])
-  "{unicode.format_table(rows, [:left, :right])}\n{verdict(quote)}\n"
+  rows.push(:total(receipt.total))
+  rows
+}
+
+spec fn is_summary(row: Row) -> Bool { row is :ordinary_total(_) | :saving(_) | :total(_) }
+
+spec fn charged(rows: [Row]) -> Int {
+  rows.sum(row => match row {
+    :deal(_, charge) => charge
+    :alone(_, alone) => alone.charge
+    else => 0
+  })
+}
+
+spec fn listed(rows: [Row], kind: Int) -> Int {
+  rows.sum(row => match row {
+    :in_deal(_, pick, count) if pick.kind == kind => count
+    :alone(each, alone) if each == kind => alone.count
+    else => 0
+  })
 }
 
 fn deal_rows(menu: Menu, line: Line) -> List<Row> {
-  deal = menu.deals[line.bundle.deal]
-  var rows: List<Row> = [[deal.name, money.show(line.charge)]]
-  for picks in line.bundle.picks.chunks_by(pick => pick) {
-    pieces = "  {picks.size} {menu.pieces[picks[0].kind].name}"
-    rows.push([pieces + discount_note(deal, deal.slots[picks[0].slot])])
+  claim charged(result) == line.charge and not result.any(is_summary)
+  claim every kind: Kind {
+    listed(result, kind) == line.bundle.picks.count(pick => pick.kind == kind)
   }
 
-  for token, count in deal.spends { rows.push(["  (spends {count} {menu.tokens[token]})"]) }
-  for token, count in deal.earns { rows.push(["  (earns {count} {menu.tokens[token]})"]) }
+  id = line.bundle.deal
+  var rows: List<Row> = [:deal(id, line.charge)]
+  runs = line.bundle.picks.chunks_by(pick => pick)
+  for at, run in runs {
+    invariant charged(rows) == line.charge and not rows.any(is_summary)
+    invariant every kind: Kind {
+      listed(rows, kind) == runs[..at].sum(each => each.count(pick => pick.kind == kind))
+    }
+
+    prove every pick in run { pick == run[0] }
+    rows.push(:in_deal(id, run[0], run.size))
+  }
+
+  prove every kind: Kind {
+    listed(rows, kind) == line.bundle.picks.count(pick => pick.kind == kind)
+  } by {
+    sum_by_pieces(line.bundle.picks, runs, pick => if pick.kind == kind { 1 } else { 0 })
+  }
+
+  rows + token_rows(menu.deals[id])
+}
+
+fn token_rows(deal: Deal) -> List<Row> {
+  claim every row in result { row is :spends(_, _) | :earns(_, _) }
+
+  var rows = List<Row>()
+  for token, count in deal.spends { rows.push(:spends(token, count)) }
+  for token, count in deal.earns { rows.push(:earns(token, count)) }
   rows
+}
+
+fn cells_of(menu: Menu, row: Row) -> List<Text> {
+  match row {
+    :deal(id, charge) => [menu.deals[id].name, money.show(charge)]
+    :in_deal(id, pick, count) => {
+      note = discount_note(menu.deals[id], menu.deals[id].slots[pick.slot])
+      ["  {count} {menu.pieces[pick.kind].name}{note}"]
+    }
+    :spends(token, count) => ["  (spends {count} {menu.tokens[token]})"]
+    :earns(token, count) => ["  (earns {count} {menu.tokens[token]})"]
+    :alone(kind, alone) => ["{alone.count} {menu.pieces[kind].name}", money.show(alone.charge)]
+    :blank => []
+    :ordinary_total(centavos) => ["At ordinary prices", money.show(centavos)]
+    :saving(centavos) => ["You save", money.show(centavos)]
+    :total(centavos) => ["TOTAL", money.show(centavos)]
+  }
 }
 
 // A deal with a set price has no discounts to explain.
@@ -46,6 +155,8 @@ fn discount_note(deal: Deal, slot: Slot) -> Text {
 }
 
 fn verdict(quote: Quote) -> Text {
+  claim result.starts_with("Search finished") == quote.is_finished
+
   steps = quote.steps.with_noun("step", "steps")
   if quote.is_finished {
     "Search finished in {steps}: no receipt is cheaper."

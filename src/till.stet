@@ -29,6 +29,9 @@ pub type Receipt {
   claim @total == @lines.sum(line => line.charge) + @alone.sum(each => each.charge)
   claim 0 <= @total <= @ordinary_total
 
+  // Nothing is charged for a kind of piece that the receipt doesn't list.
+  claim every each in @alone { each.count > 0 or each.charge == 0 }
+
 pub type Refusal =
   | no_such_deal
   | wrong_pieces
@@ -48,7 +51,7 @@ pub spec fn charges_each_piece_once(tray: Tray, receipt: Receipt) -> Bool {
     }
 }
 
-spec fn pieces_in_deals(lines: [Line], kind: Int) -> Int {
+pub spec fn pieces_in_deals(lines: [Line], kind: Int) -> Int {
   lines.sum(line => line.bundle.picks.count(pick => pick.kind == kind))
 }
 
