@@ -79,6 +79,9 @@ test "mistakes in deals" {
   expect mistake_in(bread + "deal") == "4: expected 'deal NAME'"
   expect mistake_in(bread + "take concha") == "4: 'take' only belongs in a deal"
   expect mistake_in(deal + "piece dona: 9\nprice 1") == "6: 'price' only belongs in a deal"
+  expect mistake_in(bread + "limit 1") == "4: 'limit' only belongs in a deal"
+  expect mistake_in(bread + "token t\nspend t") == "5: 'spend' only belongs in a deal"
+  expect mistake_in(bread + "token t\nearn t") == "5: 'earn' only belongs in a deal"
   expect mistake_in(deal + "take 2 dona") == "5: 'dona' isn't a piece or a group above"
   expect mistake_in(deal + "take") == "5: expected 'take COUNT NAME'"
   expect mistake_in(deal + "price 1\nprice 2") == "6: this deal already has a price"

@@ -35,7 +35,14 @@ pub data Deal {
 }
 
 pub data Menu { pieces: List<Piece> = [], tokens: List<Text> = [], deals: List<Deal> = [] }
-  where deals.all(deal => not deal.slots.is_empty())
+  where deals.all(deal => not deal.slots.is_empty()),
+    deals.all(deal => deal.only_names(pieces.size, tokens.size))
+
+fn Deal.only_names(self, kind_count: Size, token_count: Size) -> Bool {
+  @slots.all(slot => slot.kinds.all(kind => kind < kind_count))
+    and @spends.all((token, _) => token < token_count)
+    and @earns.all((token, _) => token < token_count)
+}
 
 // What a piece costs in this slot. A fraction of a centavo goes to the customer.
 pub fn Slot.charge_for(self, piece: Piece) -> Price {

@@ -96,7 +96,7 @@ fn stepped(search: Search) -> Search? {
 }
 
 proof fn search_improves(menu: Menu, tray: Tray, fewer: Int, more: Int) {
-  require 0 <= fewer <= more
+  require tray.counts.size == menu.pieces.size, 0 <= fewer <= more
 
   claim if fewer < more and search_after(menu, tray, more) is some(later) {
     search_after(menu, tray, fewer) is some(earlier)
