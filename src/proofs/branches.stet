@@ -47,28 +47,44 @@ proof fn sum_by_moves(
 
   claim moves.sum(move => rest.count_of(move.deal) * amount(move)) == rest.sum(of_deal)
 
-  decreases rest.size
+  prove every move in moves {
+    rest.count_of(move.deal) * amount(move)
+      == rest.sum(deal => if move.deal == deal { amount(move) } else { 0 })
+  } by {
+    for_each_use(rest, move.deal, amount(move))
+  }
 
-  if rest.last() is some(deal) {
-    most = rest[..rest.size - 1]
-    prove rest == most + [deal]
-    sum_by_moves(moves, most, amount, of_deal)
-    prove every move in moves {
-      rest.count_of(move.deal) * amount(move)
-        == most.count_of(move.deal) * amount(move)
-          + if move.deal == deal { of_deal(deal) } else { 0 }
-    } by {
-      cases move.deal == deal
-    }
-
-    sum_scaled(
+  prove every deal in rest {
+    of_deal(deal) == moves.sum(move => if move.deal == deal { amount(move) } else { 0 })
+  } by {
+    for_each_move(moves, deal, of_deal(deal))
+    sum_same(
       moves,
-      of_deal(deal),
-      move => if move.deal == deal { 1 } else { 0 },
+      move => if move.deal == deal { amount(move) } else { 0 },
       move => if move.deal == deal { of_deal(deal) } else { 0 },
     )
-    prove moves.sum(move => if move.deal == deal { 1 } else { 0 }) == 1
   }
+
+  sum_by_rows_or_columns(
+    moves,
+    rest,
+    (move, deal) => if move.deal == deal { amount(move) } else { 0 },
+    move => rest.count_of(move.deal) * amount(move),
+    of_deal,
+  )
+}
+
+proof fn for_each_use(rest: [DealId], deal: DealId, amount: Int) {
+  claim rest.sum(each => if deal == each { amount } else { 0 }) == rest.count_of(deal) * amount
+
+  if not rest.is_empty() { for_each_use(rest[..rest.size - 1], deal, amount) }
+}
+
+proof fn for_each_move(moves: [Move], deal: DealId, amount: Int) {
+  claim moves.sum(move => if move.deal == deal { amount } else { 0 })
+    == moves_for(moves, deal) * amount
+
+  if not moves.is_empty() { for_each_move(moves[..moves.size - 1], deal, amount) }
 }
 
 proof fn rest_is_possible(board: Board, frame: Frame, rest: [DealId]) {
