@@ -10,12 +10,12 @@ import ./menu { DealId, Kind, pieces_in }
 import ./sequence { Plan }
 import ./sums { sum_by_keys }
 import ./till {
-  Bundle, Pick, are_filled, are_on_tray, bundle_saving, deals_of, discount_on, is_filled,
-  pieces_taken, saving_of,
+  Bundle, Pick, are_filled, are_on_tray, bundle_saving, deals_of, is_filled, pieces_taken,
+  saving_of,
 }
 import ./valuation {
-  Valuation, has_room_for_at_most, includes, may_fit, more_uses_more_places, more_places,
-  places_by_deal, places_for, saves_at_least, saves_at_most,
+  Valuation, has_room_for_at_most, includes, may_fit, more_places, places_by_deal, places_for,
+  saves_at_least, saves_at_most,
 }
 
 // Pieces that are in a slot, over all the uses of its deal.
@@ -30,7 +30,7 @@ pub type Assignment {
 }
 
 // No piece is lost or doubled, each slot holds just what its deal's uses need, and `saving` is
-// right.
+// right, and can't be bettered.
 pub spec fn Assignment.is_sound(self, board: Board) -> Bool {
   opaque
   @holds_tray(board)
@@ -63,9 +63,6 @@ pub fn Assignment.with_use(self, board: Board, deal: DealId) -> Assignment? {
   var next = copy self
   next.saving -= offer.price
   for opening in offer.first_opening..offer.first_opening + offer.slot_count {
-    invariant next.holds_tray(board) and next.is_tight(board)
-    invariant next.saving
-      == total_discount(next.placements) - board.set_prices(@deals_used) - offer.price
     invariant every at, each in board.openings {
       placed_in(next.placements, at)
         == placed_in(@placements, at)
@@ -74,20 +71,12 @@ pub fn Assignment.with_use(self, board: Board, deal: DealId) -> Assignment? {
 
     prove every at, each in board.openings {
       places[at] == placed_in(@placements, at) + if each.deal == deal { each.count } else { 0 }
-    } by {
-      cases each.deal == deal
     }
 
     if not next.fill(board, opening, proof_only(@deals_used + [deal])) { return none }
   }
 
   next.deals_used = proof_only(@deals_used + [deal])
-  prove every at, opening in board.openings {
-    placed_in(next.placements, at) == next.deals_used.count_of(opening.deal) * opening.count
-  } by {
-    cases opening.deal == deal
-  }
-
   next
 }
 
@@ -108,8 +97,6 @@ fn Assignment.fill(edit self, board: Board, opening: Size, used: ProofOnly<List<
 
   var missing: Int = board.openings[opening].count
   while missing > 0 {
-    invariant @holds_tray(board) and @is_tight(board) and missing >= 0
-    invariant @saving - total_discount(@placements) == old @saving - total_discount(old @placements)
     invariant is_fuller(
       board,
       old @placements,
@@ -147,10 +134,8 @@ pub fn Assignment.room_for(self, board: Board, deal: DealId) -> Int {
   claim result >= 0 and has_room_for_at_most(board, @deals_used, deal, result)
 
   offer = board.offers[deal]
-  proof offer_is_deal(board, deal)
   var room = Int.max_value()
   for opening in offer.first_opening..offer.first_opening + offer.slot_count {
-    invariant room >= 0
     invariant if opening == offer.first_opening {
       room == Int.max_value()
     } else {
@@ -222,7 +207,6 @@ fn Assignment.best_chain(self, board: ProofOnly<Board>, reach: Reach) -> List<Li
   var chain: List<Link> = [try end]
   while chain[chain.size - 1].gives_up is some(at) {
     invariant chain.first() == end and chain.size > 0 and every link in chain { reach.has(link) }
-    invariant every i in 1..chain.size { follows(@placements, chain[i - 1], chain[i]) }
 
     proof link_is_exact(board, @placements, reach, chain[chain.size - 1])
     chain.push(
@@ -230,11 +214,6 @@ fn Assignment.best_chain(self, board: ProofOnly<Board>, reach: Reach) -> List<Li
     )
   }
 
-  prove every link in chain { board.may_draw(link.opening, link.source) } by {
-    link_is_exact(board, @placements, reach, link)
-  }
-
-  proof link_is_exact(board, @placements, reach, chain[chain.size - 1])
   chain
 }
 
@@ -258,7 +237,6 @@ fn Assignment.reach_from(self, board: Board, start: Size) -> Reach {
     invariant reach.start == start
       and reach.is_consistent(board, @placements)
       and is_at_least(reach.gains[start], 0)
-    invariant has_improved or every placement in @placements { reach.has_tried(placement) }
 
     has_improved = false
     for at, placement in @placements {
@@ -302,11 +280,7 @@ fn Reach.extend(
 
     gain = so_far + source.discount
     if @links[source.pile] is some(best) and best.gain >= gain { continue }
-    spec before = self
     @links[source.pile] = Link { opening, source, gives_up, gain }
-    prove every pile in 0..@links.size {
-      if before.gain_at(pile) is some(was) { is_at_least(@gain_at(pile), was) }
-    }
   }
 
   @gains[opening] = so_far
@@ -358,7 +332,6 @@ fn Assignment.move_along(
         + count * end.gain
         - (if i < chain.size { count * chain[i].gain } else { 0 })
 
-    prove if i + 1 < chain.size { follows(old @placements, link, chain[i + 1]) }
     if link.gives_up is some(at) { give_up(edit @placements, at, count) }
     place(edit @placements, link.opening, link.source, count)
   }
@@ -411,9 +384,6 @@ pub fn Assignment.bundles(self, board: Board, deals_used: [DealId]) -> List<Bund
     invariant is_accepted(board, stock)
       and deals_of(bundles) == deals_used[..at]
       and are_filled(board.menu, bundles)
-    invariant every bundle in bundles {
-      every pick in bundle.picks { pick.kind < board.tray.counts.size }
-    }
 
     invariant every kind, count in board.tray.counts {
       pieces_taken(bundles, kind) + in_stock(stock, kind) <= count
@@ -427,13 +397,6 @@ pub fn Assignment.bundles(self, board: Board, deals_used: [DealId]) -> List<Bund
       == total_discount(@placements) - board.set_prices(deals_used[..at])
 
     bundles.push(take_bundle(edit stock, board, deal))
-    prove every i, opening in board.openings {
-      stock[i].size == deals_used[at + 1..].count_of(opening.deal) * opening.count
-    } by {
-      prove deals_used[at..].count_of(opening.deal)
-        == deals_used[at + 1..].count_of(opening.deal) + if opening.deal == deal { 1 } else { 0 }
-      cases opening.deal == deal
-    }
   }
 
   proof empty_stock(board, stock)
@@ -477,11 +440,6 @@ fn Assignment.pieces_by_opening(self, board: Board) -> Stock {
 
   // Sorted, so that like pieces share a line of the receipt, and the menu's first come off first.
   for opening in 0..stock.size {
-    invariant is_accepted(board, stock)
-      and stock_discount(board, stock) == total_discount(@placements)
-    invariant every i, kinds in stock { kinds.size == placed_in(@placements, i) }
-    invariant every kind, count in board.tray.counts { in_stock(stock, kind) <= count }
-
     spec before = stock
     stock[opening].sort_by_int(kind => -kind)
     proof stock_changed(board, before, stock, opening)
@@ -512,7 +470,6 @@ fn take_bundle(edit stock: Stock, board: Board, deal: DealId) -> Bundle {
   proof offer_is_deal(board, deal)
   var picks = List<Pick>()
   for slot in 0..offer.slot_count {
-    invariant are_taken(board, deal, old stock, stock, picks)
     invariant every at in 0..offer.slot_count {
       picks.count(pick => pick.slot == at)
         == if at < slot { board.openings[offer.first_opening + at].count } else { 0 }
@@ -528,7 +485,6 @@ fn take_bundle(edit stock: Stock, board: Board, deal: DealId) -> Bundle {
     spec earlier_stock = stock
     spec earlier_picks = picks
     for taken in 0..board.openings[opening].count {
-      invariant are_taken(board, deal, old stock, stock, picks)
       invariant every at in 0..offer.slot_count {
         picks.count(pick => pick.slot == at)
           == earlier_picks.count(pick => pick.slot == at) + if at == slot { taken } else { 0 }

@@ -64,20 +64,11 @@ pub proof fn offer_is_deal(board: Board, deal: DealId) {
   }
 }
 
-pub proof fn opening_is_slot(board: Board, opening: Int) {
-  require 0 <= opening < board.openings.size
-
-  claim board.slot_of(opening) is some(slot)
-    and are_sources_of(board.menu, board.tray, board.piles, slot, board.openings[opening].sources)
-}
-
 pub proof fn source_is_accepted(board: Board, opening: Int, source: Source) {
   require board.may_draw(opening, source)
 
   claim board.accepts(opening, board.kind_of(source))
   claim board.discount_at(opening, board.kind_of(source)) == source.discount
-
-  opening_is_slot(board, opening)
 }
 
 pub spec fn Board.set_prices(self, used: [DealId]) -> Int {
@@ -150,22 +141,12 @@ pub fn Board.new(menu: Menu, tray: Tray) -> Board {
   var piles = Piles { tray: proof_only(tray) }, openings = List<Opening>(), offers = List<Offer>()
   for id, deal in menu.deals {
     invariant offers.size == id and are_laid_out(offers, openings)
-    invariant identical(piles.tray, tray)
-    invariant every opening in openings {
-      every source in opening.sources { source.pile < piles.list.size }
-    }
-
-    invariant follow_menu(menu, tray, piles.list, offers, openings)
 
     offer = Offer { price: deal.price, first_opening: openings.size, slot_count: deal.slots.size }
     spec earlier = openings
     spec earlier_piles = piles.list
     for at, slot in deal.slots {
       invariant openings.size == earlier.size + at and earlier.is_prefix_of(openings)
-      invariant identical(piles.tray, tray) and earlier_piles.is_prefix_of(piles.list)
-      invariant every opening in openings {
-        every source in opening.sources { source.pile < piles.list.size }
-      }
 
       invariant every done in 0..at {
         openings[earlier.size + done].deal == id
@@ -179,21 +160,11 @@ pub fn Board.new(menu: Menu, tray: Tray) -> Board {
           )
       }
 
-      spec before = piles.list
       sources = piles.sources_for(menu, tray, slot)
       prove every done in 0..at {
         are_sources_of(
           menu,
           tray,
-          piles.list,
-          deal.slots[done],
-          openings[earlier.size + done].sources,
-        )
-      } by {
-        sources_stay(
-          menu,
-          tray,
-          before,
           piles.list,
           deal.slots[done],
           openings[earlier.size + done].sources,
@@ -223,18 +194,7 @@ fn Piles.sources_for(edit self, menu: Menu, tray: Tray, slot: Slot) -> List<Sour
   claim are_sources_of(menu, tray, @list, slot, result)
 
   var sources = List<Source>()
-  for at, kind in slot.kinds {
-    invariant identical(@tray, tray) and (old @list).is_prefix_of(@list)
-    invariant every source in sources {
-      source.pile < @list.size
-        and slot.kinds.has(@list[source.pile].kind)
-        and source.discount == discount_in(menu, slot, @list[source.pile].kind)
-    }
-
-    invariant every done in slot.kinds[..at] {
-      tray.counts.get(done) == 0 or any source in sources { @list[source.pile].kind == done }
-    }
-
+  for kind in slot.kinds {
     if tray.counts[kind] == 0 { continue }
     piece = menu.pieces[kind]
     sources.push(Source {
@@ -256,19 +216,6 @@ fn Piles.pile_of(edit self, tray: Tray, kind: Kind) -> Size {
   pile
 }
 
-proof fn sources_stay(
-  menu: Menu,
-  tray: Tray,
-  before: [Pile],
-  after: [Pile],
-  slot: Slot,
-  sources: [Source],
-) {
-  require before.is_prefix_of(after), are_sources_of(menu, tray, before, slot, sources)
-
-  claim are_sources_of(menu, tray, after, slot, sources)
-}
-
 proof fn offers_stay(
   menu: Menu,
   tray: Tray,
@@ -282,12 +229,4 @@ proof fn offers_stay(
   require follow_menu(menu, tray, before, offers, earlier)
 
   claim follow_menu(menu, tray, after, offers, openings)
-
-  prove every id, offer in offers {
-    every at, slot in menu.deals[id].slots {
-      are_sources_of(menu, tray, after, slot, earlier[offer.first_opening + at].sources)
-    }
-  } by {
-    sources_stay(menu, tray, before, after, slot, earlier[offer.first_opening + at].sources)
-  }
 }

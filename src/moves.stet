@@ -34,13 +34,6 @@ pub fn insert_by_pay(edit moves: List<Move>, move: Move) {
   claim are_ranked(moves) and is_permutation(moves, old moves + [move])
 
   at = moves.partition_point(other => pays_better(other, move))
-  prove every earlier in 0..at { pays_at_least(moves[earlier], move) } by {
-    pay_is_transitive(moves[earlier], moves[at - 1], move)
-  }
-
-  prove every later in at..moves.size { pays_at_least(move, moves[later]) } by {
-    pay_is_transitive(move, moves[at], moves[later])
-  }
 
   moves.insert(at, move)
 }
@@ -121,7 +114,6 @@ pub fn most_to_gain(moves: [Move], deals: [Deal], loose_pieces: Int, held: [Int]
       }
     } by {
       tokens_suffice(plan.deals, moves, deals, loose_pieces, held, move)
-      prove plan.deals.count_of(move.deal) <= uses
       if pieces == uses * move.pieces {
         prove more == uses * move.gain
         whole_uses(plan.deals, moves, at, gain, loose_pieces - pieces_left, uses)
@@ -146,11 +138,7 @@ fn most_tokens(moves: [Move], deals: [Deal], held: [Int]) -> List<Int> {
   }
 
   var supply = copy held
-  for at, move in moves {
-    invariant supply.size == held.size and every token, count in supply {
-      count == held[token] + most_earned(moves[..at], deals, token) >= held[token]
-    }
-
+  for move in moves {
     add_tokens(edit supply, deals[move.deal].earns, move.most_uses)
   }
 
@@ -180,13 +168,7 @@ fn most_affordable(move: Move, deal: Deal, supply: [Int]) -> Int {
     or any token, count in supply { (result + 1) * (deal.spends.get(token) else 0) > count }
 
   var uses = move.most_uses
-  for token, count in deal.spends {
-    invariant uses >= 0
-    invariant uses == move.most_uses
-      or any each, total in supply { (uses + 1) * (deal.spends.get(each) else 0) > total }
-
-    uses = min(uses, supply[token] / count)
-  }
+  for token, count in deal.spends { uses = min(uses, supply[token] / count) }
 
   uses
 }

@@ -2,8 +2,8 @@
 import ./menu { Menu }
 import ./search { Search, nothing_saves_more }
 import ./till {
-  Bundle, Receipt, is_allowed, saving_of, charges_each_piece_once, earns_before_spending,
-  follows_menu, keeps_limits, ordinary_price,
+  Bundle, Receipt, charges_each_piece_once, earns_before_spending, follows_menu, is_allowed,
+  keeps_limits, ordinary_price, saving_of,
 }
 import ./tray { Tray }
 
@@ -16,7 +16,6 @@ pub fn quote(menu: Menu, tray: Tray, step_limit: Int) -> Quote {
   claim keeps_limits(menu, result.receipt.lines)
   claim earns_before_spending(menu, result.receipt.lines)
   claim result.receipt.total <= ordinary_price(menu, tray)
-
   claim result.receipt.ordinary_total == ordinary_price(menu, tray)
 
   // The till accepts the search's plan, and no deal is used unless the customer saves by it.
@@ -45,7 +44,6 @@ pub fn quote(menu: Menu, tray: Tray, step_limit: Int) -> Quote {
   var search = Search.new(menu, tray), steps = 0
   while not search.is_finished() and steps < step_limit {
     invariant search.is_for(menu, tray) and (steps > 0 or search.best_saving() == 0)
-
     invariant search_after(menu, tray, steps) is some(state) and identical(state, search)
 
     search.step()

@@ -1,27 +1,28 @@
 // A depth-first search over how often each deal is used. One step tries one more use of one deal.
 //
 // What it skips rests on one fact about assignments: as other deals are added, a deal's gain never
-// grows, and a deal that didn't fit never comes to fit.
+// grows, and a deal that didn't fit never comes to fit. proofs/thorough.stet has the whole
+// argument.
 part proofs/search, proofs/branches, proofs/thorough
 
 import ./assignment { Assignment, is_cheapest, rest_takes_loose_pieces, saving_is_reached }
 import ./board { Board }
 import ./menu { Deal, DealId, Menu, Token, pieces_in }
 import ./moves {
-  Move, add_tokens, are_ranked, earned, gain_of, insert_by_pay, is_possible, pieces_of, spent,
-  most_to_gain,
+  Move, add_tokens, are_ranked, earned, gain_of, insert_by_pay, is_possible, most_to_gain,
+  pieces_of, spent,
 }
 import ./sequence {
-  Plan, can_afford, earns_nothing, first_step, going_first, leads_to, next_step, payable_without,
-  same_lead, step_back, spends, earns, may_go_first, spends_nothing, held_after, is_payable,
-  is_within_limits, payable_after_reordering, payable_with_one_more, never_in_debt, tokens_of_deal,
+  Plan, can_afford, earns, earns_nothing, first_step, going_first, held_after, is_payable,
+  is_within_limits, leads_to, may_go_first, never_in_debt, next_step, payable_after_reordering,
+  payable_without, same_lead, spends, spends_nothing, step_back, tokens_of_deal,
 }
 import ./till { Bundle, deals_of, is_allowed, saving_of }
 import ./tray { Tray }
 import ./uses { Uses, same_uses }
 import ./valuation {
   bundles_fit, bundles_keep_to_ceiling, ceiling_carries_over, fewer_uses_fit, gain_never_grows,
-  gains_add_up, has_room_for_at_most, includes, may_fit, saves_at_least, saves_at_most,
+  gains_add_up, includes, may_fit, saves_at_most,
 }
 
 type Node { uses: Uses, last_deal: DealId?, tokens: List<Int>, assignment: Assignment }
@@ -125,8 +126,9 @@ pub proof fn nothing_saves_more(search: Search, menu: Menu, tray: Tray, bundles:
   claim saving_of(menu, bundles) <= search.best_saving()
 
   bundles_fit(search.board, bundles)
-  prove every deal in deals_of(bundles) { deal < menu.deals.size }
   all_are_beaten(search.board, search.arrivals, search.best_saving(), deals_of(bundles))
+
+  // That ceiling on the bundles' deals holds whichever pieces they take.
   bundles_keep_to_ceiling(search.board, bundles, search.best_saving())
 }
 
@@ -141,7 +143,6 @@ pub fn Search.step(edit self) {
   deal = @stack[top].untried.last() else panic("the top frame has a deal to try")
   if @after(@stack[top].node, deal) is some(child) {
     move = @move_to(child, @stack[top].node, deal)
-    proof payable_with_one_more(@board.menu, node.path(), deal)
     if move.gain > 0 or not @deals[deal].earns.is_empty() {
       insert_by_pay(edit @stack[top].moves, move)
       prove are_added(@board, before.stack[top], @stack[top].moves, deal) by {
@@ -245,7 +246,6 @@ fn Search.may_beat_best(self, frame: Frame) -> Bool {
   claim result or frame.saves_at_most(@board, @best_saving())
 
   node = frame.node
-  proof never_in_debt(@board.menu, node.path())
   gain = most_to_gain(frame.moves, @deals, node.assignment.loose_pieces(), node.tokens)
   proof ceiling_holds(@board, frame, gain, @best_saving())
   node.assignment.saving + gain > @best.assignment.saving
@@ -309,11 +309,9 @@ fn Search.best_order(self) -> List<DealId> {
     invariant is_payable(@board.menu, path + deals_used.reversed())
 
     spec earlier = path[..path.size - 1]
-    prove path == earlier + [deal]
     prove path + deals_used.reversed() == earlier + (deals_used + [deal]).reversed()
     deals_used.push(deal)
     uses.remove(deal)
-    prove uses.are_those_of(earlier)
     arrival = @arrivals.get(uses) else panic("a node's parent has been entered")
     last_deal = arrival.last_deal
     spec path = arrival.path

@@ -65,12 +65,6 @@ pub spec fn may_go_first(menu: Menu, deal: Int) -> Bool {
 
 pub proof fn payable_with_one_more(menu: Menu, used: [DealId], deal: DealId) {
   claim is_payable(menu, used + [deal]) == (is_payable(menu, used) and can_afford(menu, used, deal))
-
-  prove every at in 0..used.size {
-    (used + [deal])[..at] == used[..at] and (used + [deal])[at] == used[at]
-  }
-
-  prove (used + [deal])[..used.size] == used and (used + [deal])[used.size] == deal
 }
 
 // What's affordable next doesn't depend on the order of the deals so far.
@@ -84,7 +78,6 @@ pub proof fn payable_after_reordering(menu: Menu, a: [DealId], b: [DealId], rest
   if rest.last() is some(deal) {
     most = rest[..rest.size - 1]
     prove a + rest == (a + most) + [deal] and b + rest == (b + most) + [deal]
-    payable_with_one_more(menu, a + most, deal)
     payable_after_reordering(menu, a, b, most)
     prove every token in 0..menu.tokens.size {
       held_after(menu, a + most, token) == held_after(menu, b + most, token)
@@ -107,9 +100,4 @@ pub proof fn never_in_debt(menu: Menu, used: [DealId]) {
   require is_payable(menu, used)
 
   claim every token in 0..menu.tokens.size { held_after(menu, used, token) >= 0 }
-
-  if used.last() is some(deal) {
-    prove used == used[..used.size - 1] + [deal]
-    payable_with_one_more(menu, used[..used.size - 1], deal)
-  }
 }

@@ -4,8 +4,6 @@ pub proof fn one_term(size: Int, at: Int, term: fn(Int) -> Int) {
   require 0 <= at < size, every k in 0..size { k == at or term(k) == 0 }
 
   claim range_list(0, size).sum(term) == term(at)
-
-  sum_differs_at(range_list(0, size), at, term, _ => 0)
 }
 
 // Adds up amounts times their rates, one key at a time. `total` is the amount that has each key.

@@ -3,7 +3,7 @@
 part proofs/till
 
 import ./menu { Deal, DealId, Kind, Menu, Slot, Token }
-import ./sequence { can_afford, held_after, is_payable, is_within_limits }
+import ./sequence { held_after, is_payable, is_within_limits }
 import ./sums { sum_by_keys }
 import ./tray { Tray }
 
@@ -287,7 +287,6 @@ fn check_token(menu: Menu, lines: [Line], token: Token) {
     invariant held
       == lines[..at].sum(line => earned(menu, line, token))
         - lines[..at].sum(line => spent(menu, line, token))
-    invariant every before in 0..at { is_paid_for(menu, lines, token, before) }
 
     deal = menu.deals[line.bundle.deal]
     held -= deal.spends.get(token) else 0

@@ -130,10 +130,4 @@ pub proof fn order_of_typing_is_ignored(menu: Menu, a: Str, b: Str) {
   claim if read_tray(menu, a) returns first {
     if read_tray(menu, b) returns second { first == second }
   }
-
-  permutation_sum(typed_in(a), typed_in(b), typed => pieces_named(menu, typed))
-  prove every kind in 0..menu.pieces.size {
-    typed_in(a).sum(typed => pieces_of_kind(menu, typed, kind))
-      == typed_in(b).sum(typed => pieces_of_kind(menu, typed, kind))
-  }
 }

@@ -6,7 +6,7 @@
 // dual.
 part proofs/rivals, proofs/gains
 
-import ./board { Board, Source, offer_is_deal, opening_is_slot }
+import ./board { Board, Source, offer_is_deal }
 import ./menu { DealId }
 import ./sequence { Plan }
 import ./sums { sum_by_keys }
@@ -126,11 +126,6 @@ pub proof fn more_places(board: Board, values: Valuation, fewer: [Int], more: [I
   )
   if 0 <= at < fewer.size {
     between = fewer.with_item_at(at, more[at])
-    sum_le(
-      openings,
-      i => (more.get(i) else 0) * values.of_opening(i),
-      i => (between.get(i) else 0) * values.of_opening(i),
-    )
     sum_differs_at(
       openings,
       at,
@@ -144,12 +139,6 @@ pub proof fn more_uses_more_places(board: Board, used: [DealId], more: [DealId])
   require includes(more, used)
 
   claim every at, count in places_for(board, used) { 0 <= count <= places_for(board, more)[at] }
-
-  prove every opening in board.openings {
-    used.count_of(opening.deal) <= more.count_of(opening.deal)
-  } by {
-    cases used.has(opening.deal)
-  }
 }
 
 pub proof fn fewer_uses_fit(board: Board, used: [DealId], more: [DealId]) {
@@ -160,9 +149,6 @@ pub proof fn fewer_uses_fit(board: Board, used: [DealId], more: [DealId]) {
   more_uses_more_places(board, used, more)
   prove every values: Valuation {
     if values.is_bottleneck(board) { values.worth(board, used) >= 0 }
-  } by {
-    more_places(board, values, places_for(board, used), places_for(board, more), 0)
-    prove values.worth(board, more) >= 0
   }
 }
 
@@ -178,8 +164,6 @@ pub proof fn places_by_deal(board: Board, values: Valuation, used: [DealId]) {
       (places_for(board, used).get(at) else 0) * values.of_opening(at)
         == (places_for(board, most).get(at) else 0) * values.of_opening(at)
           + share_of_deal(board, values, deal, at)
-    } by {
-      cases board.openings[at].deal == deal
     }
 
     prove values.of_places(places_for(board, used))
@@ -200,8 +184,5 @@ proof fn openings_of_deal(board: Board, values: Valuation, deal: DealId, end: In
   claim range_list(0, end).sum(at => share_of_deal(board, values, deal, at))
     == range_list(0, min(end - first, slot_count)).sum(slot => values.of_slot(board, first + slot))
 
-  if end > 0 {
-    openings_of_deal(board, values, deal, end - 1)
-    prove (board.openings[end - 1].deal == deal) == (first <= end - 1 < first + slot_count)
-  }
+  if end > 0 { openings_of_deal(board, values, deal, end - 1) }
 }

@@ -160,6 +160,4 @@ proof fn link_is_exact(board: Board, placements: [Placement], reach: Reach, link
   } else {
     link.opening == reach.start and link.gain == link.source.discount
   }
-
-  if link.gives_up is some(at) { prove reach.has_tried(placements[at]) }
 }

@@ -58,11 +58,6 @@ proof fn sum_by_moves(
     of_deal(deal) == moves.sum(move => if move.deal == deal { amount(move) } else { 0 })
   } by {
     for_each_move(moves, deal, of_deal(deal))
-    sum_same(
-      moves,
-      move => if move.deal == deal { amount(move) } else { 0 },
-      move => if move.deal == deal { of_deal(deal) } else { 0 },
-    )
   }
 
   sum_by_rows_or_columns(
@@ -96,10 +91,7 @@ proof fn rest_is_possible(board: Board, frame: Frame, rest: [DealId]) {
   menu = board.menu
   moves = frame.moves
   whole = Plan { deals: node.path() + rest }
-  prove includes(whole.deals, node.path()) and is_feasible(board, whole.deals)
-  prove every move in moves { rest.count_of(move.deal) <= move.most_uses } by {
-    prove node.has_measured(board, move)
-  }
+  prove every move in moves { rest.count_of(move.deal) <= move.most_uses }
 
   rest_takes_loose_pieces(board, node.assignment, rest)
   sum_by_moves(moves, rest, move => move.pieces, deal => pieces_in(menu, deal))
@@ -119,7 +111,6 @@ proof fn rest_is_possible(board: Board, frame: Frame, rest: [DealId]) {
       deal => earns(menu, deal, token),
     )
     spending_of_one(menu, rest, move.deal, token)
-    prove count + held_after(menu, rest, token) >= 0
   }
 }
 
@@ -127,25 +118,11 @@ proof fn spending_of_one(menu: Menu, rest: [DealId], deal: DealId, token: Int) {
   claim rest.count_of(deal) * spends(menu, deal, token)
     <= rest.sum(each => earns(menu, each, token)) - held_after(menu, rest, token)
 
-  if rest.last() is some(last) {
-    prove rest == rest[..rest.size - 1] + [last]
-    spending_of_one(menu, rest[..rest.size - 1], deal, token)
-  }
+  if rest.last() is some(last) { spending_of_one(menu, rest[..rest.size - 1], deal, token) }
 }
 
 spec fn gain_for(moves: [Move], deal: Int) -> Int {
   if moves.find_where(move => move.deal == deal) is some(at) { moves[at].gain } else { 0 }
-}
-
-proof fn only_move(moves: [Move], at: Int) {
-  require 0 <= at < moves.size, moves_for(moves, moves[at].deal) == 1
-
-  claim gain_for(moves, moves[at].deal) == moves[at].gain
-
-  deal = moves[at].deal
-  prove moves_for(moves[..at], deal) + moves_for(moves[at..], deal) == 1
-  prove moves_for(moves[at..], deal) >= 1
-  prove every earlier in moves[..at] { earlier.deal != deal }
 }
 
 proof fn rest_gains_at_most(board: Board, frame: Frame, rest: [DealId]) {
@@ -163,21 +140,8 @@ proof fn rest_gains_at_most(board: Board, frame: Frame, rest: [DealId]) {
   saving = node.assignment.saving
   is_cheapest(board, node.assignment)
   saving_is_reached(board, node.assignment)
-  prove every deal in rest {
-    saves_at_most(board, used + [deal], saving + gain_for(moves, deal))
-  } by {
-    prove moves.any(move => move.deal == deal)
-    if moves.first_where(move => move.deal == deal) is some(found) {
-      prove node.has_measured(board, found)
-    }
-  }
 
   gains_add_up(board, used, saving, rest, deal => gain_for(moves, deal))
-  prove every at, move in moves {
-    if rest.has(move.deal) { move.gain == gain_for(moves, move.deal) }
-  } by {
-    only_move(moves, at)
-  }
 
   sum_by_moves(moves, rest, move => move.gain, deal => gain_for(moves, deal))
 }
@@ -206,14 +170,6 @@ proof fn ceiling_holds(board: Board, frame: Frame, gain: Int, best: Int) {
     } by {
       rest_gains_at_most(board, frame, rest.deals)
       rest_is_possible(board, frame, rest.deals)
-      whole = node.path() + rest.deals
-      ceiling_carries_over(
-        board,
-        whole,
-        whole,
-        node.assignment.saving + gain_of(rest.deals, frame.moves),
-        best,
-      )
     }
   }
 }

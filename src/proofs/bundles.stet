@@ -43,8 +43,6 @@ proof fn stock_changed(board: Board, before: [List<Kind>], after: [List<Kind>], 
       == in_stock(before, kind) - before[opening].count(each => each == kind)
   }
 
-  prove after == before.with_item_at(opening, after[opening])
-
   sum_differs_at(
     range_list(0, before.size),
     opening,
@@ -82,17 +80,6 @@ proof fn placed_pieces_are_on_tray(board: Board, assignment: Assignment, kind: I
   require assignment.holds_tray(board), 0 <= kind < board.tray.counts.size
 
   claim placed_of_kind(board, assignment.placements, kind) <= board.tray.counts[kind]
-
-  if board.piles.find_where(pile => pile.kind == kind) is some(at) {
-    prove every each in assignment.placements {
-      (board.kind_of(each.source) == kind) == (each.source.pile == at)
-    }
-
-    prove placed_of_kind(board, assignment.placements, kind)
-      == drawn_from(assignment.placements, at)
-  } else {
-    prove every each in assignment.placements { board.kind_of(each.source) != kind }
-  }
 }
 
 // The picks are what has been taken from the stock, for one use of the deal.
@@ -154,10 +141,4 @@ proof fn picks_fill_deal(board: Board, bundle: Bundle) {
   claim bundle_saving(board.menu, bundle)
     == bundle.picks.sum(pick => board.discount_at(offer.first_opening + pick.slot, pick.kind))
       - offer.price
-
-  offer_is_deal(board, bundle.deal)
-  prove every pick in bundle.picks {
-    board.discount_at(offer.first_opening + pick.slot, pick.kind)
-      == discount_on(board.menu, board.menu.deals[bundle.deal], pick)
-  }
 }

@@ -76,34 +76,10 @@ proof fn values_stay_tight(board: Board, before: Assignment, reach: Reach, chain
   claim every each in before.placements { values.is_exact_for(each.opening, each.source) }
   claim every link in chain { values.is_exact_for(link.opening, link.source) }
 
-  prove every each in before.placements { values.is_exact_for(each.opening, each.source) } by {
-    placement_is_reached(board, before.placements, reach, each)
-  }
-
   prove every i, link in chain { values.is_exact_for(link.opening, link.source) } by {
     chain_gains_enough(board, before, reach, chain, i)
     link_is_exact(board, before.placements, reach, link)
   }
-}
-
-// A placement's pile and opening are reached together, or not at all.
-proof fn placement_is_reached(
-  board: Board,
-  placements: [Placement],
-  reach: Reach,
-  placement: Placement,
-) {
-  require reach.is_settled(board, placements),
-    placements.has(placement),
-    are_allowed(board, placements)
-
-  claim if reach.gain_to(placement.opening) is some(gain) {
-    reach.gain_at(placement.source.pile) == gain + placement.source.discount
-  } else {
-    reach.gain_at(placement.source.pile) is none
-  }
-
-  prove reach.has_tried(placement) and board.may_draw(placement.opening, placement.source)
 }
 
 proof fn chain_gains_enough(board: Board, before: Assignment, reach: Reach, chain: [Link], i: Int) {
@@ -112,13 +88,7 @@ proof fn chain_gains_enough(board: Board, before: Assignment, reach: Reach, chai
 
   claim chain[i].gain - chain[0].gain >= before.values.of_pile(chain[i].source.pile)
 
-  if i > 0 {
-    chain_gains_enough(board, before, reach, chain, i - 1)
-    link = chain[i - 1]
-    prove follows(before.placements, link, chain[i])
-    prove before.values.of_pile(link.source.pile) + before.values.of_opening(link.opening)
-      >= link.source.discount
-  }
+  if i > 0 { chain_gains_enough(board, before, reach, chain, i - 1) }
 }
 
 spec fn places_filled(board: Board, placements: [Placement]) -> [Int] {
@@ -164,8 +134,6 @@ proof fn worth_by_pieces(board: Board, assignment: Assignment, values: Valuation
   prove values.of_tray(board)
     == loose_worth(values, assignment.loose)
       + placements.sum(each => each.count * values.of_pile(each.source.pile))
-  prove values.of_places(places_filled(board, placements))
-    == placements.sum(each => each.count * values.of_opening(each.opening))
 }
 
 proof fn worth_of_uses(board: Board, assignment: Assignment, values: Valuation) {
@@ -184,10 +152,7 @@ pub proof fn is_cheapest(board: Board, assignment: Assignment) {
 
   claim saves_at_most(board, assignment.deals_used, assignment.saving)
 
-  prove assignment.is_tight(board)
-
   worth_of_uses(board, assignment, assignment.values)
-  prove every pile, count in assignment.loose { count * assignment.values.of_pile(pile) == 0 }
   prove loose_worth(assignment.values, assignment.loose) == 0
   prove placed_worth(assignment.values, assignment.placements)
     == total_discount(assignment.placements)
@@ -206,17 +171,9 @@ pub proof fn saving_is_reached(board: Board, assignment: Assignment) {
     }
   } by {
     worth_of_uses(board, assignment, values)
-    prove every pile, count in assignment.loose { count * values.of_pile(pile) >= 0 }
-    prove loose_worth(values, assignment.loose) >= 0
     prove every each in placements {
       each.source.discount <= values.of_pile(each.source.pile) + values.of_opening(each.opening)
     }
-
-    sum_le(
-      placements,
-      each => each.count * each.source.discount,
-      each => each.count * (values.of_pile(each.source.pile) + values.of_opening(each.opening)),
-    )
   }
 }
 
@@ -257,12 +214,7 @@ proof fn no_chain_no_room(board: Board, assignment: Assignment, reach: Reach, us
   prove loose_worth(values, assignment.loose) == 0
   prove every each in assignment.placements {
     values.of_pile(each.source.pile) + values.of_opening(each.opening) == 0
-  } by {
-    placement_is_reached(board, assignment.placements, reach, each)
   }
 
-  prove placed_worth(values, assignment.placements) == 0
   more_places(board, values, places_filled(board, assignment.placements), places, reach.start)
-  prove values.of_opening(reach.start) == -1
-  prove values.worth(board, used) < 0
 }

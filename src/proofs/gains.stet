@@ -26,6 +26,8 @@ pub proof fn gain_never_grows(
     }
   } by {
     worth_of_blends(board, a, b, used, more, deal)
+
+    // The lower blend is worth at least the first saving, which leaves this much for the higher.
     prove lower(board, a, b).worth(board, used) - board.set_prices(used) >= saving
     prove higher(board, a, b).worth(board, more + [deal]) - board.set_prices(more + [deal])
       <= more_saving + gain
@@ -125,7 +127,6 @@ pub proof fn ceiling_carries_over(
   claim saves_at_most(board, b, higher_amount)
 
   prove places_for(board, a) == places_for(board, b)
-  prove board.set_prices(a) == board.set_prices(b)
 }
 
 // So further uses gain no more together than each would by itself.
@@ -145,6 +146,5 @@ pub proof fn gains_add_up(
     most = rest[..rest.size - 1]
     gains_add_up(board, used, saving, most, gain)
     gain_never_grows(board, used, saving, deal, gain(deal), used + most, saving + most.sum(gain))
-    prove used + rest == (used + most) + [deal]
   }
 }

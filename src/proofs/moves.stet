@@ -1,16 +1,6 @@
 // Terms and lemmas for the proof of the ceiling on a branch's gain.
 part of moves
 
-proof fn pay_is_transitive(a: Move, b: Move, c: Move) {
-  require a.pieces > 0, b.pieces > 0, c.pieces > 0, pays_at_least(a, b), pays_at_least(b, c)
-
-  claim pays_at_least(a, c)
-
-  prove a.gain * b.pieces * c.pieces >= b.gain * a.pieces * c.pieces
-  prove b.gain * c.pieces * a.pieces >= c.gain * b.pieces * a.pieces
-  prove (a.gain * c.pieces) * b.pieces >= (c.gain * a.pieces) * b.pieces
-}
-
 spec fn most_earned(moves: [Move], deals: [Deal], token: Int) -> Int {
   moves.sum(move => move.most_uses * earned(deals, move, token))
 }
@@ -58,15 +48,8 @@ proof fn whole_uses(plan: [DealId], moves: [Move], at: Int, gain: Int, pieces: I
   claim is_outdone(plan, moves, at + 1, gain + uses * move.gain, pieces + uses * move.pieces)
 
   spare = uses - plan.count_of(move.deal)
-  lead = gain - gain_of(plan, moves[..at])
-  extra = pieces - pieces_of(plan, moves[..at])
-  prove gain + uses * move.gain - gain_of(plan, moves[..at + 1]) == lead + spare * move.gain
-  prove pieces + uses * move.pieces - pieces_of(plan, moves[..at + 1])
-    == extra + spare * move.pieces
   prove every later in at + 1..moves.size {
     spare * move.gain * moves[later].pieces >= spare * move.pieces * moves[later].gain
-  } by {
-    prove pays_at_least(move, moves[later])
   }
 }
 
@@ -89,16 +72,11 @@ proof fn last_pieces(
   claim gain_of(plan, moves) <= gain + more
 
   if gain_of(plan, moves) > gain {
-    lead = gain - gain_of(plan, moves[..at])
     extra = pieces - pieces_of(plan, moves[..at])
     rest = moves[at..]
-    prove every later in rest { pays_at_least(move, later) }
     rest_pays_less(plan, rest, move)
     prove gain_of(plan, moves) == gain_of(plan, moves[..at]) + gain_of(plan, rest)
     prove pieces_of(plan, rest) <= extra + left
-    prove move.gain * pieces_of(plan, rest) <= move.gain * (extra + left)
-    prove lead * move.pieces >= extra * move.gain
-    prove gain_of(plan, rest) * move.pieces < (lead + more + 1) * move.pieces
   }
 }
 
@@ -107,11 +85,7 @@ proof fn rest_pays_less(plan: [DealId], rest: [Move], move: Move) {
 
   claim gain_of(plan, rest) * move.pieces <= move.gain * pieces_of(plan, rest)
 
-  if rest.last() is some(last) {
-    rest_pays_less(plan, rest[..rest.size - 1], move)
-    times = plan.count_of(last.deal)
-    prove times * (last.gain * move.pieces) <= times * (move.gain * last.pieces)
-  }
+  if rest.last() is some(last) { rest_pays_less(plan, rest[..rest.size - 1], move) }
 }
 
 proof fn rest_gains_nothing(plan: [DealId], moves: [Move], at: Int, gain: Int, pieces: Int) {
@@ -121,5 +95,4 @@ proof fn rest_gains_nothing(plan: [DealId], moves: [Move], at: Int, gain: Int, p
   claim gain_of(plan, moves) <= gain
 
   prove every later in moves[at..] { later.gain <= 0 } by { prove pays_at_least(moves[at], later) }
-  prove gain_of(plan, moves[at..]) <= 0
 }

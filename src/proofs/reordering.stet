@@ -68,7 +68,6 @@ pub proof fn same_lead(menu: Menu, a: [DealId], b: [DealId], goal: [DealId]) {
     }
   } by {
     payable_after_reordering(menu, a, b, rest.deals)
-    leads_by(menu, b, rest, goal)
   }
 }
 
@@ -90,14 +89,7 @@ proof fn payable_by_token(menu: Menu, used: [DealId], rest: [DealId]) {
 
   if rest.last() is some(deal) {
     most = rest[..rest.size - 1]
-    prove used + rest == (used + most) + [deal]
-    payable_with_one_more(menu, used + most, deal)
     payable_by_token(menu, used, most)
-    prove every token in 0..menu.tokens.size {
-      pays(menu, token, held_after(menu, used, token), rest)
-        == (pays(menu, token, held_after(menu, used, token), most)
-          and spends(menu, deal, token) <= held_after(menu, used + most, token))
-    }
   }
 }
 
@@ -113,14 +105,9 @@ proof fn pays_without(menu: Menu, token: Int, held: Int, more: Int, deals: [Deal
 
   most = deals[..deals.size - 1]
   if at == most.size {
-    prove deals.without(at) == most
     pays_with_more(menu, token, held, more, most)
   } else {
     pays_without(menu, token, held, more, most, at)
-    prove deals.without(at) == most.without(at) + [deals[most.size]]
-    prove deals.without(at)[..most.size - 1] == most.without(at)
-    prove held_after(menu, most.without(at), token)
-      >= held_after(menu, most, token) - earns(menu, deals[at], token)
   }
 }
 
@@ -135,7 +122,6 @@ pub proof fn payable_without(menu: Menu, goal: [DealId], at: Int) {
 
   claim is_payable(menu, goal.without(at))
 
-  payable_by_token(menu, [], goal)
   prove every token in 0..menu.tokens.size { pays(menu, token, 0, goal.without(at)) } by {
     pays_without(menu, token, 0, 0, goal, at)
   }
@@ -162,15 +148,8 @@ proof fn pays_with_free_first(menu: Menu, token: Int, held: Int, more: Int, deal
 
   if deals.last() is some(deal) {
     most = deals[..deals.size - 1]
-    prove deals == most + [deal]
-    prove held_after(menu, free_of(menu, deals), token)
-      >= held_after(menu, free_of(menu, most), token)
     pays_with_free_first(menu, token, held, more, most)
-    if spends_nothing(menu, deal) {
-      prove spenders_of(menu, deals) == spenders_of(menu, most)
-    } else {
-      prove spenders_of(menu, deals) == spenders_of(menu, most) + [deal]
-      prove spenders_of(menu, deals)[..spenders_of(menu, most).size] == spenders_of(menu, most)
+    if not spends_nothing(menu, deal) {
       prove held_after(menu, most, token)
         == held_after(menu, free_of(menu, most), token)
           + held_after(menu, spenders_of(menu, most), token)
@@ -185,7 +164,6 @@ proof fn pays_if_none_is_spent(menu: Menu, token: Int, held: Int, deals: [DealId
 
   if not deals.is_empty() {
     pays_if_none_is_spent(menu, token, held, deals[..deals.size - 1])
-    prove held_after(menu, deals[..deals.size - 1], token) >= 0
   }
 }
 
@@ -212,8 +190,6 @@ pub proof fn going_first(menu: Menu, used: [DealId], deal: DealId, goal: [DealId
       leads_to(menu, used + [deal], goal)
     }
   } by {
-    permutation_count_of(used + rest.deals, goal, deal)
-    prove rest.deals.has(deal)
     if rest.deals.find(deal) is some(at) {
       others = rest.deals.without(at)
       moved_to_front(menu, used, rest.deals, at)

@@ -38,18 +38,8 @@ proof fn worth_covers_bundles(board: Board, values: Valuation, weight: Int, bund
   claim weight * (saving_of(board.menu, bundles) + board.set_prices(used))
     <= values.worth(board, used)
 
-  prove every bundle in bundles {
-    every pick in bundle.picks {
-      board.tray.counts.get(pick.kind) is some(count) and count > 0
-    }
-  } by {
-    prove bundle.picks.count(each => each.kind == pick.kind) >= 1
-    prove pieces_taken(bundles, pick.kind) >= 1
-  }
-
   taken_covers_bundles(board, values, weight, bundles)
   places_by_deal(board, values, used)
-  prove every pile in board.piles { pieces_taken(bundles, pile.kind) <= pile.size }
   sum_le(
     range_list(0, board.piles.size),
     at => pieces_taken(bundles, pile_kind(board, at)) * values.of_pile(at),
@@ -174,13 +164,4 @@ proof fn pick_has_source(board: Board, values: Valuation, weight: Int, id: DealI
   claim 0 <= pile_for(board, pick) < board.piles.size
   claim weight * discount_on(board.menu, deal, pick)
     <= values.of_pile(pile_for(board, pick)) + values.of_opening(opening)
-
-  offer_is_deal(board, id)
-  opening_is_slot(board, opening)
-  prove any source in board.openings[opening].sources { board.piles[source.pile].kind == pick.kind }
-  if board.openings[opening].sources.first_where(source => board.kind_of(source) == pick.kind)
-      is some(source) {
-    prove source.pile == pile_for(board, pick)
-    prove source.discount == discount_on(board.menu, deal, pick)
-  }
 }

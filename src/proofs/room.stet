@@ -119,7 +119,6 @@ proof fn room_in_opening(board: Board, assignment: Assignment, at: Int, pieces: 
       plan.deals.count_of(opening.deal) - used.count_of(opening.deal) <= pieces / opening.count
     }
   } by {
-    more_uses_more_places(board, used, plan.deals)
     more_places(
       board,
       around(board, at),
@@ -127,9 +126,6 @@ proof fn room_in_opening(board: Board, assignment: Assignment, at: Int, pieces: 
       places_for(board, plan.deals),
       at,
     )
-    prove around(board, at).worth(board, plan.deals) >= 0
-    prove (plan.deals.count_of(opening.deal) - used.count_of(opening.deal)) * opening.count
-      <= pieces
   }
 }
 
@@ -142,12 +138,7 @@ pub proof fn rest_takes_loose_pieces(board: Board, assignment: Assignment, rest:
   used = assignment.deals_used
   values = Valuation { piles: board.piles.map(_ => 1), openings: board.openings.map(_ => -1) }
   prove values.is_bottleneck(board)
-  prove values.worth(board, used + rest) >= 0
-  prove assignment.holds_tray(board)
   worth_of_uses(board, assignment, values)
-  prove every each in assignment.placements {
-    values.of_pile(each.source.pile) + values.of_opening(each.opening) == 0
-  }
 
   prove placed_worth(values, assignment.placements) == 0
   prove loose_worth(values, assignment.loose) == assignment.loose_count()
@@ -162,13 +153,4 @@ proof fn places_in_deal(board: Board, values: Valuation, deal: DealId) {
   require every at in 0..board.openings.size { values.of_opening(at) == -1 }
 
   claim values.of_deal(board, deal) == -pieces_in(board.menu, deal)
-
-  if deal < board.offers.size {
-    offer_is_deal(board, deal)
-    first = board.offers[deal].first_opening
-    slots = board.menu.deals[deal].slots
-    prove every at, slot in slots { values.of_slot(board, first + at) == -slot.count }
-    prove range_list(0, slots.size).map(at => values.of_slot(board, first + at))
-      == slots.map(slot => -slot.count)
-  }
 }

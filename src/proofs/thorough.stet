@@ -98,8 +98,6 @@ proof fn root_is_thorough(board: Board, stack: [Frame], arrivals: Map<Uses, Arri
     prove every deal in goal.deals { stack[0].untried.count_of(deal) == 1 } by {
       listed_once(stack[0].untried, deal)
     }
-
-    prove is_lead(board.menu, stack, arrivals, goal, 0)
   }
 }
 
@@ -139,9 +137,6 @@ proof fn fewer_are_feasible(board: Board, used: [DealId], more: [DealId]) {
   claim is_feasible(board, used)
 
   fewer_uses_fit(board, used, more)
-  prove every deal in 0..board.menu.deals.size { used.count_of(deal) <= more.count_of(deal) } by {
-    cases used.has(deal)
-  }
 }
 
 proof fn no_gain_no_need(board: Board, node: Node, move: Move) {
@@ -157,8 +152,6 @@ proof fn no_gain_no_need(board: Board, node: Node, move: Move) {
   } by {
     if goal.needs(used, move.deal) and goal.deals.find(move.deal) is some(at) {
       fewer = goal.deals.without(at)
-      prove is_permutation(fewer + [move.deal], goal.deals)
-      prove includes(fewer, used)
       gain_never_grows(
         board, used, node.assignment.saving, move.deal, move.gain, fewer, goal.ceiling,
       )
@@ -200,18 +193,6 @@ spec fn has_same_nodes(before: [Frame], after: [Frame]) -> Bool {
     and identical(before[before.size - 1].node, after[before.size - 1].node)
 }
 
-proof fn lead_includes(menu: Menu, frame: Frame, goal: Goal) {
-  require frame.leads_to(menu, goal)
-
-  claim includes(goal.deals, frame.node.path())
-
-  prove every rest: Plan {
-    if is_permutation(frame.node.path() + rest.deals, goal.deals) {
-      includes(goal.deals, frame.node.path())
-    }
-  }
-}
-
 proof fn trying_is_thorough(
   board: Board,
   before: [Frame],
@@ -243,7 +224,6 @@ proof fn trying_is_thorough(
     }
   } by {
     if lead == before.size - 1 {
-      lead_includes(menu, was, goal)
       prove every move in now.moves {
         move.is_open or not leads_to(menu, now.node.path() + [move.deal], goal.deals)
       } by {
@@ -251,8 +231,6 @@ proof fn trying_is_thorough(
           step_back(menu, now.node.path(), move.deal, goal.deals)
         }
       }
-
-      prove now.keeps(menu, goal)
     }
   }
 }
@@ -331,10 +309,8 @@ proof fn lead_is_hopeful(board: Board, frame: Frame, goal: Goal, best: Int) {
     fewer_are_feasible(board, used + rest.deals, goal.deals)
     prove every deal in rest.deals { moves_for(frame.moves, deal) == 1 } by {
       permutation_count_of(used + rest.deals, goal.deals, deal)
-      prove goal.needs(used, deal) and goal.deals.has(deal)
     }
 
-    prove frame.may_go_on(board, rest.deals)
     if saves_at_most(board, used + rest.deals, best) {
       ceiling_carries_over(board, used + rest.deals, goal.deals, best, goal.ceiling)
     }
@@ -353,9 +329,7 @@ proof fn child_is_as_measured(board: Board, frame: Frame, at: Int, child: Node) 
   claim is_payable(board.menu, child.path())
   claim child.assignment.saving <= frame.node.assignment.saving + move.gain
 
-  payable_with_one_more(board.menu, frame.node.path(), move.deal)
   saving_is_reached(board, child.assignment)
-  prove frame.node.has_measured(board, move)
 }
 
 // The frame still keeps each goal that one more use of the deal doesn't lead to.
@@ -383,8 +357,6 @@ proof fn move_is_closed(board: Board, was: Frame, now: Frame, at: Int) {
 
   menu = board.menu
   used = was.node.path()
-  prove was.node.has_measured(board, move)
-  prove was.node.has_measured(board, Move { ..move, is_open: false })
   prove every goal: Goal {
     if was.leads_to(menu, goal)
         and was.keeps(menu, goal)
@@ -394,10 +366,6 @@ proof fn move_is_closed(board: Board, was: Frame, now: Frame, at: Int) {
   } by {
     if may_go_first(menu, move.deal) and goal.needs(used, move.deal) {
       going_first(menu, used, move.deal, goal.deals)
-    }
-
-    prove every deal in goal.deals {
-      if goal.needs(used, deal) { moves_for(now.moves, deal) == moves_for(was.moves, deal) }
     }
   }
 }
@@ -423,8 +391,6 @@ proof fn revisiting_is_thorough(
 
   menu = board.menu
   earlier = arrivals[uses].path
-  same_uses(uses, path, earlier)
-  permutation_size(path, earlier)
   prove every goal: Goal {
     every lead in 0..before.size {
       if is_lead(menu, before, arrivals, goal, lead) { is_lead(menu, after, arrivals, goal, lead) }
@@ -473,9 +439,6 @@ proof fn entering_is_thorough(
       prove lead == before.size - 1
       prove every each in goal.deals { child.untried.count_of(each) == moves_for(was.moves, each) }
       prove child.keeps(menu, goal)
-      prove is_lead(menu, after, arrivals, goal, before.size)
-    } else {
-      prove is_lead(menu, after, arrivals, goal, lead)
     }
   }
 }
@@ -496,5 +459,6 @@ proof fn all_are_beaten(board: Board, arrivals: Map<Uses, Arrival>, best: Int, d
     all_are_beaten(board, arrivals, best, deals.without(at))
   }
 
+  // If it weren't beaten, it would be a goal, and the empty stack would have a frame for it.
   prove not Goal { deals, ceiling: best }.is_unbeaten(board)
 }

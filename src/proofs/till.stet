@@ -36,9 +36,6 @@ proof fn lines_and_bundles(menu: Menu, lines: [Line], bundles: [Bundle]) {
   claim earns_before_spending(menu, lines) == is_payable(menu, deals_of(bundles))
 
   used = deals_of(bundles)
-  prove every id in 0..menu.deals.size {
-    lines.count(line => line.bundle.deal == id) == used.count_of(id)
-  }
 
   prove every token in 0..menu.tokens.size {
     every at in 0..lines.size {
@@ -47,7 +44,6 @@ proof fn lines_and_bundles(menu: Menu, lines: [Line], bundles: [Bundle]) {
     }
   } by {
     tokens_held(menu, lines, used, token, at)
-    prove spent(menu, lines[at], token) == sequence.spends(menu, used[at], token)
   }
 }
 
