@@ -205,6 +205,29 @@ test "a party order finishes quickly, since hopeless branches are skipped" {
   expect found.is_finished and found.receipt.total == 600 * 1400
 }
 
+// The proofs say nothing of a run that overflows.
+test "the highest prices and counts don't overflow" {
+  menu = """
+    piece gold: 999999999.99
+    piece dust: 0
+    token red
+    group all: gold, dust
+    deal Mint
+      take dust
+      price 999999999.99
+      earn 1000000 red
+    deal Hoard
+      spend 1000000 red
+      take 999998 all: free
+      earn 1000000 red
+    deal Too many
+      take 1000000 all
+      take 1000000 gold: free
+    """
+
+  expect cheapest(menu, "999998 gold, 2 dust") == 99_999_999_999
+}
+
 test "a damaged menu is priced or refused, and never crashes" (seed: u64, byte: u8?) {
   var rng = random.new(seed)
   bakery = model.random_bakery(edit rng)
