@@ -23,8 +23,8 @@
   centavo goes to the customer.
 - A price may begin with `$`. One with a comma, or more than two decimal places, is refused.
 - A deal that costs more than its pieces is still used if its token saves more than the difference.
-- If no deal saves anything, none is used. Between equally cheap receipts the choice is arbitrary,
-  but it's the same for the same menu, tray and step limit.
+- If no deal saves anything, alone or with others, none is used. Between equally cheap receipts the
+  choice is arbitrary, but it's the same for the same menu, tray and step limit.
 - A higher step limit never gives a dearer receipt, and `--steps 0` gives the ordinary prices.
 - A deal with no set price, no discount and no token to earn is refused, as a likely mistake.
 - Pieces, groups and tokens can't share a name. A name begins with a letter and has no comma or

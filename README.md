@@ -71,21 +71,42 @@ to 1,000,000, so that no total can overflow. NOTES.md has the finer points.
 
 ## What's proved, and what isn't
 
-**Proved** for every menu and tray, once they've been read:
-- The tray holds just the pieces that were entered, and the same entries in any order make the same
-  tray. Pricing sees nothing else of them, so their order can't change even an unfinished search.
-- The till, which makes every receipt, only issues one in which:
-  - each piece is charged exactly once, alone or within one deal;
-  - the lines are whole centavos and add up to the total, which is never negative or above the sum
-    of the ordinary prices;
-  - each deal has exactly its pieces and its price, keeps to its limit, and only spends tokens that
-    were earned above it.
-- The search takes no more steps than its limit, and is only called unfinished if it reached it.
+The proofs are about any menu once it's been read, and about runs that print a receipt.
 
-**Checked on every run:** the till checks the search's plan against those rules. If a bug made the
-search propose a bad plan, the program would stop with an error and print no receipt.
+**Proved:**
+- **The tray.** It holds just the pieces that its entries name, each read by itself. Two texts with
+  the same entries in any order are both refused, or else make the same tray. Pricing sees nothing
+  else of them, so their order can't change even an unfinished search.
+- **Every receipt:**
+  - charges each piece exactly once, alone or within one deal;
+  - has lines in whole centavos that add up to the total, which is never negative or above the sum
+    of the ordinary prices;
+  - gives each deal exactly its pieces and its price, keeps to its limit, and only spends tokens
+    that were earned above it;
+  - has no deal at all, unless its total is below the ordinary prices.
+- **A finished search has found the cheapest receipt.** No other choice of deals, pieces or order
+  that keeps those rules costs less. That covers each of the search's shortcuts.
+- **The till never refuses the search's plan,** whether or not the search finished. It accepts just
+  the plans that keep the rules.
+- **The step limit.** The search takes no more steps than that, and is only called unfinished if it
+  reached it. A higher limit never gives a dearer receipt, and a limit of 0 uses no deal.
+- **What's printed** is the text for that receipt, and nothing else. Its rows list each piece once,
+  their charges add up to the total, and the ordinary total and the saving are right. The last line
+  begins "Search finished" just if the search did.
+
+**Checked on every run:** that each deal takes a piece, and only names the menu's own pieces and
+tokens. The till also still checks the search's plan.
 
 **Only tested:**
-- That a finished search has found the cheapest receipt, and that the till accepts its plans. Both
-  are tried on thousands of random bakeries, against a model that tries every deal in every order.
-- Reading the text of menus and trays, and printing the receipt.
+- **Reading text:** what a menu's lines mean, where a tray's entries begin and end, and which piece
+  and count each one names. Drawn menus are written as text, and their prices are compared with a
+  model that tries every deal in every order. Those have up to 20 deals of four `take` lines, or up
+  to 50 deals where five bakeries share a menu.
+- **The rest of the printed receipt:** which deal each row is under, the notes on discounts and
+  tokens, and writing names and numbers in columns. On drawn menus, a separate reader checks every
+  printed line against the model.
+- **That a run gets as far as a receipt.** It isn't proved that each step ends, or that no overflow
+  or other internal check stops the program. The drawn menus try that, and so do the largest tray,
+  prices and counts.
+- That the search finishes when it's given enough steps, and how many that takes.
+- The command line, its messages and its exit codes.
