@@ -106,6 +106,10 @@ test "a deal may have one limit" {
     == "6: expected a count from 1 to 1,000,000, but found '0'"
 }
 
+test "a comment doesn't hide a limit that follows a line separator" {
+  expect deals_in("deal d\ntake concha: free # per tray\u{2028}limit 1")[0].limit == 1
+}
+
 test "a deal may spend and earn tokens, and earning one is enough of an offer" {
   deal = deals_in("token stamp\ntoken star\ndeal d\ntake concha\nspend 3 stamp\nearn Star")[0]
   expect deal.spends.size == 1 and deal.spends.get(0) == 3

@@ -69,6 +69,23 @@ test "an empty tray costs nothing" with scenarios {
   })
 }
 
+test "a comment doesn't hide the rest of a tray whose lines end in CR" with scenarios {
+  receipt = """
+    2 concha   $28.00
+    1 bolillo   $3.50
+
+    TOTAL      $31.50
+
+    Search finished in 2 steps: no receipt is cheaper.
+
+    """
+
+  with_tool(() => {
+    expect run_command("menu", input: "# order 12\r2 concha\rbolillo\r")
+      == CommandResult { stdout: receipt }
+  })
+}
+
 test "a search that's cut short says so, and still prints a receipt" with scenarios {
   receipt = """
     5 bolillo  $17.50
