@@ -31,4 +31,6 @@
   colon. Accents count, so `cafe` isn't `café`. A deal's title is free text, and may be repeated.
 - A comment is a line that begins with `#`, or the rest of a line after a `#` that stands alone. So
   `Combo #1` is a title, and a name such as `pan #` is refused. Trays may have comments too.
+- A line ends at LF, CR LF or CR, or at any of Unicode's other line breaks: a vertical tab, a form
+  feed, U+0085, U+2028 or U+2029.
 - An empty tray costs $0.00. A tray with anything that isn't a piece on the menu is refused whole.

@@ -19,7 +19,11 @@ type Reader {
 
 pub fn read_menu(text: Str) -> Menu {
   var reader = Reader {}
-  syntax.each_line(text, (line, number) => reader.read_line(line, number))
+  for line in syntax.lines_in(text) {
+    reader.read_line(line.content, line.number) catch e {
+      fail Mistake { line: line.number, message: e.message }
+    }
+  }
 
   var deals = List<Deal>()
   for draft in reader.drafts {

@@ -9,18 +9,37 @@ pub data Mistake { line: Int, message: Text }
 
 pub fn problem(take message: Text) -> Problem { Problem { message } }
 
-// Passes on the content of each line that says something.
-pub fn each_line(text: Str, read_line: fn(Str, Int) fails Problem) {
-  for index, line in text.lines() {
+// A line that says something. The first line of a text is number 1.
+pub data Line { number: Int, content: Text }
+
+// What ends a line besides LF. CR LF comes before CR, so that it counts as one break.
+const other_line_breaks: List<Text> = [
+  "\r\n",
+  "\r",
+  "\u{b}",
+  "\u{c}",
+  "\u{85}",
+  "\u{2028}",
+  "\u{2029}",
+]
+
+// `Str.lines` only knows LF and CR LF, so by itself it would let a comment run past the others.
+pub fn lines_in(text: Str) -> List<Line> {
+  var plain: Text = text
+  for line_break in other_line_breaks { plain = plain.replace(line_break, "\n") }
+
+  var lines = List<Line>()
+  for index, line in plain.lines() {
     content = content_of(line)
-    if content.is_empty() { continue }
-    read_line(content, index + 1) catch e { fail Mistake { line: index + 1, message: e.message } }
+    if not content.is_empty() { lines.push(Line { number: index + 1, content }) }
   }
+
+  lines
 }
 
 // A line without its comment, and with single spaces. After its first word, # only begins a comment
 // if it stands alone, so "Combo #1" is a name.
-pub fn content_of(line: Str) -> Text {
+fn content_of(line: Str) -> Text {
   var words = unicode.words(line)
   if words.first() is some(first) and first.starts_with("#") { return "" }
   if words.find("#") is some(at) { words.truncate(at) }

@@ -78,10 +78,9 @@ pub fn read_tray(menu: Menu, text: Str) -> Tray {
 
 fn items_in(text: Str) -> List<Item> {
   var items = List<Item>()
-  for index, line in text.lines() {
-    words = syntax.content_of(line)
-    for item in words.split(',') {
-      if not item.is_blank() { items.push(Item { text: item.trim(), line: index + 1 }) }
+  for line in syntax.lines_in(text) {
+    for item in line.content.split(',') {
+      if not item.is_blank() { items.push(Item { text: item.trim(), line: line.number }) }
     }
   }
 
