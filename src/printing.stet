@@ -18,6 +18,13 @@ type Row =
   | total(Int)
 
 pub fn receipt_text(menu: Menu, quote: Quote) -> Text {
+  // The customer is only promised the cheapest receipt if the search finished.
+  claim if quote.is_finished {
+    result.ends_with(": no receipt is cheaper.\n")
+  } else {
+    result.ends_with(": a cheaper receipt may exist.\n")
+  }
+
   cells = rows_of(menu, quote.receipt).map(row => cells_of(menu, row))
   "{unicode.format_table(cells, [:left, :right])}\n{verdict(quote)}\n"
 }
