@@ -26,11 +26,12 @@ Build it with `stet build`, which writes `tmp/main`. Then:
 The command line is `MENU [TRAY] [--steps N]`. The tray is a file, or else standard input, with
 commas or line breaks between its entries. The exit code is 0 for a receipt, whether or not the
 search finished, 1 for a mistake in the menu or the tray, 2 for a wrong command line or a file that
-can't be read, and 3 if the receipt couldn't be written.
+can't be read, and 3 if the receipt couldn't be written. A closed pipe ends it quietly, with 141.
 
 A step tries one more use of one deal, and the limit is 1,000,000 unless `--steps` says otherwise.
 With the example menu, that many take about a second, and are enough for a mixed tray of 200 pieces.
-Menus with many overlapping deals need more steps, and each takes longer. Memory grows with the steps.
+Menus with many overlapping deals need more steps, and each takes longer. Memory grows with the steps
+and with the kinds of piece: a million pieces of 100 kinds, each at 10% off, take about 3 GB.
 
 ## The menu language
 
@@ -90,21 +91,25 @@ The proofs are about any menu once it's been read, and about runs that print a r
   the plans that keep the rules.
 - **The step limit.** The search takes no more steps than that, and is only called unfinished if it
   reached it. A higher limit never gives a dearer receipt, and a limit of 0 uses no deal.
-- **What's printed** is the text for that receipt, and nothing else. Its rows list each piece once,
-  their charges add up to the total, and the ordinary total and the saving are right. The last line
-  begins "Search finished" just if the search did.
+- **The figures for the printed receipt.** They list each piece once, their charges add up to the
+  total, and the ordinary total and the saving are right. Writing them out is only tested.
+- **The last line** says that no receipt is cheaper if the search finished, and otherwise that a
+  cheaper one may exist. Nothing is printed but the receipt and that line.
+
+Nothing says how close an unfinished search comes to the cheapest receipt.
 
 **Checked on every run:** that each deal takes a piece, and only names the menu's own pieces and
 tokens. The till also still checks the search's plan.
 
 **Only tested:**
-- **Reading text:** what a menu's lines mean, where a tray's entries begin and end, and which piece
-  and count each one names. Drawn menus are written as text, and their prices are compared with a
-  model that tries every deal in every order. Those have up to 20 deals of four `take` lines, or up
-  to 50 deals where five bakeries share a menu.
-- **The rest of the printed receipt:** which deal each row is under, the notes on discounts and
-  tokens, and writing names and numbers in columns. On drawn menus, a separate reader checks every
-  printed line against the model.
+- **Reading text:** that the whole of each file is read, where lines, comments and a tray's entries
+  begin and end, what a menu's lines mean, and which piece and count an entry names. Drawn menus are
+  written as text, and their prices are compared with a model that tries every deal in every order.
+  Those have up to 20 deals of four `take` lines, or up to 50 deals where five bakeries share a
+  menu. Drawn menus and trays also have to read the same with comments and any kind of line break.
+- **Writing the receipt out:** that each amount, count and name appears as it should, the total
+  included, which deal each row is under, and the notes on discounts and tokens. On drawn menus, a
+  separate reader checks every printed line against the model.
 - **That a run gets as far as a receipt.** It isn't proved that each step ends, or that no overflow
   or other internal check stops the program. The drawn menus try that, and so do the largest tray,
   prices and counts.
