@@ -7,6 +7,16 @@
   every deal takes at least one.
 - **Which piece is the free one in "three for two" on a group?** The spec asks for the customer's
   cheapest total, so here it's the dearest of the three, where many shops would give the cheapest.
+  So if a group has both, two $3.50 bolillos get a $400 cake for nothing.
+- **Should a comment on a tray end at a comma?** Here it runs to the end of the line, so
+  `2 concha # vanilla, 3 dona` doesn't charge for the donas. If the menu has `pan` and `pan #2`, the
+  slip `pan # 2, café` charges for one `pan`. The alternative is to refuse a comment that has a
+  comma after an entry, or to allow only whole lines as comments on a tray.
+- **How good must an unfinished search be?** The spec only asks for the cheapest receipt found. Here
+  all deals are searched together, so even unrelated ones multiply the steps: 14 kinds with two bulk
+  deals each, and seven pieces of each kind, use up the default limit. Such a receipt may miss a
+  saving on other pieces that they'd get on a tray of their own, or include a deal that costs extra
+  for a token that's never spent. The alternative is to search unrelated deals separately.
 
 ## What must always hold
 1. Every piece on my tray is charged exactly once, alone or within one deal.
