@@ -86,6 +86,25 @@ test "a comment doesn't hide the rest of a tray whose lines end in CR" with scen
   })
 }
 
+const commented_menu = """
+  piece concha: 14.00 # vanilla, or chocolate
+  piece dona: 13.50
+  piece pan: 5.00
+  piece pan #2: 8.00
+  piece café: 30.00
+  """
+
+test "a comment after an entry is refused if it has a comma" with scenarios {
+  message = "a comment with a comma needs a line to itself, since it could hide an entry"
+  with_tool(() => {
+    write_file("menu", commented_menu)
+    expect run_command("menu", input: "2 concha # vanilla, 3 dona\n")
+      == refused(1, "standard input, line 1: {message}")
+    expect run_command("menu", input: "dona\npan # 2, café\n")
+      == refused(1, "standard input, line 2: {message}")
+  })
+}
+
 test "a search that's cut short says so, and still prints a receipt" with scenarios {
   receipt = """
     5 bolillo  $17.50
