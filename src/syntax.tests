@@ -1,4 +1,5 @@
-// Comments, blank lines and the kind of line break never change what a menu or a tray says.
+// Comments, blank lines and the kind of line break never change what a menu or a tray says. A tray
+// is refused if a comment could be hiding an entry.
 import random
 import ./language
 import ./model
@@ -12,8 +13,9 @@ const comments: List<Text> = ["#", "# note", "# p0, p0", "#\tlimit 1", "# a # b"
 
 fn one_of(edit rng: random.Rng, choices: [Text]) -> Text { choices[rng.below(choices.size)] }
 
-// The same lines, with drawn endings, and with comments and blank lines among them.
-fn laid_out(edit rng: random.Rng, plain: Str) -> Text {
+// The same lines, with drawn endings, and with comments and blank lines among them. `remarks` are
+// the comments that may share a line.
+fn laid_out(edit rng: random.Rng, plain: Str, remarks: [Text]) -> Text {
   var text = ""
   for line in plain.split('\n') {
     if rng.below(4) == 0 {
@@ -22,7 +24,7 @@ fn laid_out(edit rng: random.Rng, plain: Str) -> Text {
 
     if rng.below(4) == 0 { text.add(one_of(edit rng, endings)) }
     text.add(line)
-    if rng.below(3) == 0 { text.add(" {one_of(edit rng, comments)}") }
+    if rng.below(3) == 0 { text.add(" {one_of(edit rng, remarks)}") }
     text.add(one_of(edit rng, endings))
   }
 
@@ -32,14 +34,44 @@ fn laid_out(edit rng: random.Rng, plain: Str) -> Text {
 test "a tray holds just the pieces that were entered, however it's laid out" (seed: u64) {
   var rng = random.new(seed)
   bakery = model.random_bakery(edit rng)
-  tray = read_tray(language.read_menu(bakery.menu_text()), laid_out(edit rng, bakery.tray_text()))
+  text = laid_out(edit rng, bakery.tray_text(), comments.filter(comment => not comment.has(',')))
+  tray = read_tray(language.read_menu(bakery.menu_text()), text)
   for kind, count in tray.counts { expect count == bakery.tray.count(piece => piece == kind) }
+}
+
+test "an entry after a comma is charged or refused, unless its whole line is a comment" (
+  seed: u64,
+) {
+  var rng = random.new(seed)
+  menu = language.read_menu("piece pan: 5\npiece pan #2: 8\npiece dona: 13")
+  fragments: List<Text> = ["pan", "pan", " #2", "#", " # ", " # ", ",", " ", "\t", "\u{a0}", "x"]
+  for _ in 0..50 {
+    var start = ""
+    for _ in 0..rng.below(6) { start.add(one_of(edit rng, fragments)) }
+    text = "pan{one_of(edit rng, endings)}{start}, dona"
+    is_comment = start.chars.first_where(char => not char.is_space()) == '#'
+    tray = read_tray(menu, text) catch mistake {
+      expect mistake.line == 2 and not is_comment
+      continue
+    }
+
+    expect tray.counts[2] == if is_comment { 0 } else { 1 }
+  }
+}
+
+test "a comment with a comma is refused after anything but white space" {
+  menu = language.read_menu("piece concha: 14")
+  start = each("concha", "concha,", ",", "2", "dona")
+  comment = each("# ,", "# a,b", "# a # b,", "#\tconcha, concha")
+  expect read_tray(menu, "concha\n{start} {comment}\ndona") fails Mistake { line: 2, message }
+    and message.contains("comment")
+  expect read_tray(menu, "concha\n \t\u{a0}{comment}").counts == [1]
 }
 
 test "a menu has the same pieces and terms, however it's laid out" (seed: u64) {
   var rng = random.new(seed)
   plain = model.random_bakery(edit rng).menu_text()
-  expect language.read_menu(laid_out(edit rng, plain)) == language.read_menu(plain)
+  expect language.read_menu(laid_out(edit rng, plain, comments)) == language.read_menu(plain)
 }
 
 test "a comment ends at a line break, and at no other space or control character" {
