@@ -8,10 +8,6 @@
 - **Which piece is the free one in "three for two" on a group?** The spec asks for the customer's
   cheapest total, so here it's the dearest of the three, where many shops would give the cheapest.
   So if a group has both, two $3.50 bolillos get a $400 cake for nothing.
-- **Should a comment on a tray end at a comma?** Here it runs to the end of the line, so
-  `2 concha # vanilla, 3 dona` doesn't charge for the donas. If the menu has `pan` and `pan #2`, the
-  slip `pan # 2, café` charges for one `pan`. The alternative is to refuse a comment that has a
-  comma after an entry, or to allow only whole lines as comments on a tray.
 - **How good must an unfinished search be?** The spec only asks for the cheapest receipt found. Here
   all deals are searched together, so even unrelated ones multiply the steps: 14 kinds with two bulk
   deals each, and seven pieces of each kind, use up the default limit. Such a receipt may miss a
@@ -27,6 +23,7 @@
    spent before it's earned.
 6. If the receipt says that the search finished, there's no cheaper way to ring up my tray.
 7. The search never takes more steps than its limit.
+8. A comment after an entry on my tray never hides another entry behind a comma.
 
 ## Other rules
 - A percentage is whole, from 1 to 100. It comes off each piece separately, and a fraction of a
@@ -40,7 +37,7 @@
 - Pieces, groups and tokens can't share a name. A name begins with a letter and has no comma or
   colon. Accents count, so `cafe` isn't `café`. A deal's title is free text, and may be repeated.
 - A comment is a line that begins with `#`, or the rest of a line after a `#` that stands alone. So
-  `Combo #1` is a title, and a name such as `pan #` is refused. Trays may have comments too.
+  `Combo #1` is a title, and a name such as `pan #` is refused.
 - A line ends at LF, CR LF or CR, or at any of Unicode's other line breaks: a vertical tab, a form
   feed, U+0085, U+2028 or U+2029.
 - An empty tray costs $0.00. A tray with anything that isn't a piece on the menu is refused whole.

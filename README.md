@@ -28,6 +28,10 @@ commas or line breaks between its entries. The exit code is 0 for a receipt, whe
 search finished, 1 for a mistake in the menu or the tray, 2 for a wrong command line or a file that
 can't be read, and 3 if the receipt couldn't be written. A closed pipe ends it quietly, with 141.
 
+A tray may have comments, as in `2 concha # vanilla`. One that has a comma needs a line to itself:
+`2 concha # vanilla, 3 dona` is a mistake, since the donas may or may not have been meant. In a
+menu, any comment may have commas.
+
 A step tries one more use of one deal, and the limit is 1,000,000 unless `--steps` says otherwise.
 With the example menu, that many take about a second, and are enough for a mixed tray of 200 pieces.
 Menus with many overlapping deals need more steps, and each takes longer. Memory grows with the steps
@@ -106,7 +110,8 @@ tokens. The till also still checks the search's plan.
   begin and end, what a menu's lines mean, and which piece and count an entry names. Drawn menus are
   written as text, and their prices are compared with a model that tries every deal in every order.
   Those have up to 20 deals of four `take` lines, or up to 50 deals where five bakeries share a
-  menu. Drawn menus and trays also have to read the same with comments and any kind of line break.
+  menu. Drawn menus and trays also have to read the same with comments and any kind of line break,
+  and on drawn lines of a tray, no comment after an entry may hide another behind a comma.
 - **Writing the receipt out:** that each amount, count and name appears as it should, the total
   included, which deal each row is under, and the notes on discounts and tokens. On drawn menus, a
   separate reader checks every printed line against the model.

@@ -105,6 +105,26 @@ test "a comment after an entry is refused if it has a comma" with scenarios {
   })
 }
 
+test "other comments are ignored, with commas in a menu or on a line of their own" with scenarios {
+  tray = "  # order 12, for Friday\n2 concha, 3 dona # no sugar\npan #2, café\n"
+  receipt = """
+    2 concha   $28.00
+    3 dona     $40.50
+    1 pan #2    $8.00
+    1 café     $30.00
+
+    TOTAL     $106.50
+
+    Search finished in 0 steps: no receipt is cheaper.
+
+    """
+
+  with_tool(() => {
+    write_file("menu", commented_menu)
+    expect run_command("menu", input: tray) == CommandResult { stdout: receipt }
+  })
+}
+
 test "a search that's cut short says so, and still prints a receipt" with scenarios {
   receipt = """
     5 bolillo  $17.50

@@ -9,8 +9,8 @@ pub data Mistake { line: Int, message: Text }
 
 pub fn problem(take message: Text) -> Problem { Problem { message } }
 
-// A line that says something. The first line of a text is number 1.
-pub data Line { number: Int, content: Text }
+// A line that says something, and the comment after that, if any. The first line is number 1.
+pub data Line { number: Int, content: Text, comment: Text }
 
 // What ends a line besides LF. CR LF comes before CR, so that it counts as one break.
 const other_line_breaks: List<Text> = [
@@ -30,20 +30,20 @@ pub fn lines_in(text: Str) -> List<Line> {
 
   var lines = List<Line>()
   for index, line in plain.lines() {
-    content = content_of(line)
-    if not content.is_empty() { lines.push(Line { number: index + 1, content }) }
+    (content, comment) = cut_at_comment(line)
+    if not content.is_empty() { lines.push(Line { number: index + 1, content, comment }) }
   }
 
   lines
 }
 
-// A line without its comment, and with single spaces. After its first word, # only begins a comment
-// if it stands alone, so "Combo #1" is a name.
-fn content_of(line: Str) -> Text {
-  var words = unicode.words(line)
-  if words.first() is some(first) and first.starts_with("#") { return "" }
-  if words.find("#") is some(at) { words.truncate(at) }
-  words.join(" ")
+// A line's content and its comment, with single spaces. After its first word, # only begins a
+// comment if it stands alone, so "Combo #1" is a name.
+fn cut_at_comment(line: Str) -> (Text, Text) {
+  words = unicode.words(line)
+  is_all_comment = words.first() is some(first) and first.starts_with("#")
+  at = if is_all_comment { 0 } else { words.find("#") else words.size }
+  (words[..at].join(" "), words[at..].join(" "))
 }
 
 // Reads "3 concha", or "concha" for just one.

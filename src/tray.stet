@@ -34,7 +34,8 @@ pub proof fn order_of_entry_is_ignored(menu: Menu, a: [Entry], b: [Entry]) {
   }
 }
 
-// One entry as it was typed, such as "concha" or "3 bolillo".
+// One entry as it was typed, such as "concha" or "3 bolillo". A comment that may hide entries is an
+// item too, so that it's refused in its turn. No other item has a comma.
 type Item { text: Text, line: Int }
 
 // Reads entries between commas or line breaks.
@@ -79,6 +80,7 @@ pub fn read_tray(menu: Menu, text: Str) -> Tray {
 fn items_in(text: Str) -> List<Item> {
   var items = List<Item>()
   for line in syntax.lines_in(text) {
+    if line.comment.has(',') { items.push(Item { text: line.comment, line: line.number }) }
     for item in line.content.split(',') {
       if not item.is_blank() { items.push(Item { text: item.trim(), line: line.number }) }
     }
@@ -94,6 +96,10 @@ fn kinds_by_name(menu: Menu) -> Map<Text, Kind> {
 }
 
 fn read_entry(kinds: Map<Text, Kind>, text: Str) -> Entry {
+  if text.has(',') {
+    fail problem("a comment with a comma needs a line to itself, since it could hide an entry")
+  }
+
   (count, name) = syntax.read_counted(text)
   kind = kinds.get(syntax.name_key(name)) else fail problem("'{name}' isn't a piece on the menu")
   Entry { kind, count }

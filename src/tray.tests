@@ -25,6 +25,10 @@ test "an unknown piece is a mistake" {
   expect mistake_in("concha\n2 dona") == "2: 'dona' isn't a piece on the menu"
 }
 
+test "the first mistake is the one that's reported" {
+  expect mistake_in("dona\nconcha # a, b") == "1: 'dona' isn't a piece on the menu"
+}
+
 test "a count is a whole number in range" {
   count = each("0", "-1", "+1", "1.5", "2x", "1000001", "99999999999999999999")
   expect mistake_in("{count} concha")
