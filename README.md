@@ -21,7 +21,7 @@ Build it with `stet build`, which writes `tmp/main`. Then:
     You save                   $28.50
     TOTAL                     $111.00
 
-    Search finished in 20 steps: no receipt is cheaper.
+    Search finished: no receipt is cheaper.
 
 The command line is `MENU [TRAY] [--steps N]`. The tray is a file, or else standard input, with
 commas or line breaks between its entries. The exit code is 0 for a receipt, whether or not the

@@ -48,7 +48,7 @@ test "a tray is priced from standard input or a file" with scenarios {
     You save              $17.38
     TOTAL                 $79.12
 
-    Search finished in 4 steps: no receipt is cheaper.
+    Search finished: no receipt is cheaper.
 
     """
 
@@ -63,9 +63,8 @@ test "a tray is priced from standard input or a file" with scenarios {
 
 test "an empty tray costs nothing" with scenarios {
   with_tool(() => {
-    expect run_command("menu", input: "") == CommandResult {
-      stdout: "TOTAL  $0.00\n\nSearch finished in 2 steps: no receipt is cheaper.\n",
-    }
+    expect run_command("menu", input: "")
+      == CommandResult { stdout: "TOTAL  $0.00\n\nSearch finished: no receipt is cheaper.\n" }
   })
 }
 
@@ -76,7 +75,7 @@ test "a comment doesn't hide the rest of a tray whose lines end in CR" with scen
 
     TOTAL      $31.50
 
-    Search finished in 2 steps: no receipt is cheaper.
+    Search finished: no receipt is cheaper.
 
     """
 
@@ -115,7 +114,7 @@ test "other comments are ignored, with commas in a menu or on a line of their ow
 
     TOTAL     $106.50
 
-    Search finished in 0 steps: no receipt is cheaper.
+    Search finished: no receipt is cheaper.
 
     """
 
@@ -155,8 +154,8 @@ test "a drawn bakery's receipt is right as printed, in any order of entry" (seed
     expect run_command("drawn --steps {step_limit}", input: shuffled.tray_text()) == run
 
     receipt = audit(bakery, run.stdout)
-    if receipt.verdict.starts_with("Search finished in ") {
-      expect receipt.verdict.ends_with(": no receipt is cheaper.\n")
+    if receipt.verdict.starts_with("Search finished") {
+      expect receipt.verdict == "Search finished: no receipt is cheaper.\n"
       expect receipt.total == bakery.cheapest_total()
     } else {
       steps = if step_limit == 1 { "1 step" } else { "{step_limit} steps" }

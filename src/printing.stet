@@ -164,10 +164,7 @@ fn discount_note(deal: Deal, slot: Slot) -> Text {
 fn verdict(quote: Quote) -> Text {
   claim result.starts_with("Search finished") == quote.is_finished
 
+  if quote.is_finished { return "Search finished: no receipt is cheaper." }
   steps = quote.steps.with_noun("step", "steps")
-  if quote.is_finished {
-    "Search finished in {steps}: no receipt is cheaper."
-  } else {
-    "Search not finished after {steps}: a cheaper receipt may exist."
-  }
+  "Search not finished after {steps}: a cheaper receipt may exist."
 }

@@ -19,7 +19,7 @@ At ordinary prices        $139.50
 You save                   $28.50
 TOTAL                     $111.00
 
-Search finished in 20 steps: no receipt is cheaper.
+Search finished: no receipt is cheaper.
 END
 
 echo "café, 4 concha, oreja, 2 dona, 3 bolillo" | "$PROGRAM" "$menu" > out

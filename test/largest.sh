@@ -45,4 +45,6 @@ grep -q '^Search not finished after 1,000,000 steps' out
 printf 'piece gold: 999999999.99\ndeal Each\ntake gold: 1%% off\n' > dear.menu
 echo '1000000 gold' | "$PROGRAM" dear.menu > out
 grep -q '^TOTAL  *\$989,999,999,990,000.00$' out
-grep -q '^Search finished in 1,000,000 steps' out
+grep -q '^Search finished' out
+echo '1000000 gold' | "$PROGRAM" dear.menu --steps 999999 > out
+grep -q '^Search not finished after 999,999 steps' out
