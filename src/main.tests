@@ -139,6 +139,55 @@ test "a search that's cut short says so, and still prints a receipt" with scenar
   })
 }
 
+const breads: List<Text> = [
+  "concha", "oreja", "dona", "cuernito", "garibaldi", "mantecada", "bolillo", "telera", "churro",
+  "bisquet", "banderilla", "beso", "cocol", "chilindrina", "rebanada", "piedra", "bigote", "novia",
+]
+
+fn party_menu() -> Text {
+  var menu = breads.map(bread => "piece {bread}: 10.00\n").join("")
+  menu.add("piece cake: 300.00\npiece jug: 120.00\npiece café: 30.00\n")
+  menu.add("group bread: {breads.join(", ")}\n")
+  for bread in breads {
+    menu.add("deal Three for 25\ntake 3 {bread}\nprice 25.00\n")
+    menu.add("deal Four for 34\ntake 4 {bread}\nprice 34.00\n")
+  }
+
+  menu + """
+    deal Cake of the week
+      take cake: 10% off
+    deal Party pack
+      take cake
+      take jug
+      price 370.00
+    deal Coffee with any two pieces
+      take café
+      take 2 bread
+      price 45.00
+    """
+}
+
+test "a party order gets the deals that its pieces would get on separate trays" with scenarios {
+  tray = breads.map(bread => "4 {bread}, ").join("") + "cake, jug\n"
+  receipt = breads.map(bread => "Four for 34            $34.00\n  4 {bread}\n").join("") + """
+    Party pack            $370.00
+      1 cake
+      1 jug
+
+    At ordinary prices  $1,140.00
+    You save              $158.00
+    TOTAL                 $982.00
+
+    Search finished: no receipt is cheaper.
+
+    """
+
+  with_tool(() => {
+    write_file("menu", party_menu())
+    expect run_command("menu", input: tray) == CommandResult { stdout: receipt }
+  })
+}
+
 test "a drawn bakery's receipt is right as printed, in any order of entry" (seed: u64)
     with scenarios {
   var rng = random.new(seed)
