@@ -106,6 +106,41 @@ pub fn Bakery.beside(self, other: Bakery) -> Bakery {
   }
 }
 
+// The numbers of the rules in each part, with the parts in the receipt's order.
+pub fn Bakery.parts(self) -> List<List<Int>> {
+  var parts = List<List<Int>>()
+  for number, rule in @rules {
+    if rule.takes.any(line => line.count > @tray.count(kind => line.kinds.has(kind))) { continue }
+    var joined: List<Int> = [number], others = List<List<Int>>()
+    for part in parts {
+      is_linked = part.any(other => @are_linked(rule, @rules[other]))
+      if is_linked { joined.extend(part) } else { others.push(part) }
+    }
+
+    parts = others + [joined.sorted()]
+  }
+
+  parts.sorted_by(part => @with_only(part).tray.sorted())
+}
+
+fn Bakery.are_linked(self, a: Rule, b: Rule) -> Bool {
+  for token in 0..@token_count {
+    if a.names(token) and b.names(token) { return true }
+  }
+
+  @tray.any(kind => a.can_take(kind) and b.can_take(kind))
+}
+
+fn Rule.names(self, token: Int) -> Bool { @spends[token] > 0 or @earns[token] > 0 }
+
+fn Rule.can_take(self, kind: Int) -> Bool { @takes.any(line => line.kinds.has(kind)) }
+
+// Just these rules, and a tray of the pieces that they can take.
+pub fn Bakery.with_only(self, numbers: [Int]) -> Bakery {
+  rules = numbers.map(number => @rules[number])
+  Bakery { ..self, rules, tray: @tray.filter(kind => rules.any(rule => rule.can_take(kind))) }
+}
+
 pub fn Bakery.tray_text(self) -> Text { @tray.map(kind => "p{kind}").join("\n") }
 
 pub fn Bakery.menu_text(self) -> Text {
@@ -174,6 +209,19 @@ pub fn random_bakery(edit rng: random.Rng, limits: Limits = Limits {}) -> Bakery
   }
 
   bakery
+}
+
+// Several bakeries on one menu, and a few deals that may link them or be out of reach.
+pub fn random_market(edit rng: random.Rng) -> Bakery {
+  var market = random_bakery(edit rng)
+  for _ in 0..rng.below(5) { market = market.beside(random_bakery(edit rng)) }
+  for _ in 0..rng.below(4) {
+    limits = Limits { takes: 3, tokens: market.token_count }
+    market.rules.push(random_rule(edit rng, limits, market.prices, rng.below(3)))
+  }
+
+  rng.shuffle(edit market.rules)
+  market
 }
 
 fn random_tokens(edit rng: random.Rng, limits: Limits, odds: Int) -> List<Int> {

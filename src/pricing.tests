@@ -99,6 +99,54 @@ test "bakeries that share nothing cost the same on one menu, with their deals in
   if found.is_finished { expect found.receipt.total == total }
 }
 
+// What the lines for these deals save.
+fn saved_by(bakery: model.Bakery, receipt: Receipt, deals: [Int]) -> Int {
+  lines = receipt.lines.filter(line => deals.has(line.bundle.deal))
+  lines.sum(line => line.bundle.picks.sum(pick => bakery.prices[pick.kind]) - line.charge)
+}
+
+test "parts add up their steps, and each is sure of an equal share" (seed: u64) {
+  set_time_limit(120s)
+  var rng = random.new(seed)
+  bakery = model.random_market(edit rng)
+  menu = language.read_menu(bakery.menu_text())
+  tray = read_tray(menu, bakery.tray_text())
+  parts = bakery.parts()
+
+  // A part that isn't finished by itself needs more than any limit that's tried below.
+  most = 3000
+  alone = parts.map(part => {
+    own = bakery.with_only(part)
+    quote_of(own.menu_text(), own.tray_text(), most + 1)
+  })
+
+  needed = alone.sum(each => each.steps)
+  shares = alone.map(each => each.steps * parts.size)
+  for limit in shares + [needed - 1, needed, needed + 1, rng.below(100)] {
+    if not (0 <= limit <= most) { continue }
+    found = quote(menu, tray, limit)
+    expect found.steps == min(needed, limit) and found.is_finished == (needed <= limit)
+    for at, part in parts {
+      if shares[at] <= limit or found.is_finished {
+        best = alone[at].receipt
+        expect saved_by(bakery, found.receipt, part) == best.ordinary_total - best.total
+      }
+    }
+  }
+}
+
+test "a receipt lists each part's deals together, in the menu's order of pieces" (seed: u64) {
+  var rng = random.new(seed)
+  bakery = model.random_market(edit rng)
+  parts = bakery.parts()
+  found = quote_of(bakery.menu_text(), bakery.tray_text(), rng.below(500))
+  places = found.receipt.lines.map(line => {
+    parts.find_where(part => part.has(line.bundle.deal)) else panic("a used deal is in a part")
+  })
+
+  expect places.is_sorted()
+}
+
 test "a search that may be cut short is honest, in any order of entry" (seed: u64) {
   var rng = random.new(seed)
   var bakery = model.random_bakery(edit rng)
