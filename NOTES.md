@@ -1,18 +1,7 @@
 # Notes
 
 ## Open questions
-- **Does a token outlive the tray that earned it?** The spec doesn't say. Here it doesn't: every
-  tray starts with no tokens, and those left over are worth nothing.
-- **May a deal take no bread, and only trade tokens?** The spec's rules "consume pieces", so here
-  every deal takes at least one.
-- **Which piece is the free one in "three for two" on a group?** The spec asks for the customer's
-  cheapest total, so here it's the dearest of the three, where many shops would give the cheapest.
-  So if a group has both, two $3.50 bolillos get a $400 cake for nothing.
-- **How good must an unfinished search be?** The spec only asks for the cheapest receipt found. Here
-  all deals are searched together, so even unrelated ones multiply the steps: 14 kinds with two bulk
-  deals each, and seven pieces of each kind, use up the default limit. Such a receipt may miss a
-  saving on other pieces that they'd get on a tray of their own, or include a deal that costs extra
-  for a token that's never spent. The alternative is to search unrelated deals separately.
+None.
 
 ## What must always hold
 1. Every piece on my tray is charged exactly once, alone or within one deal.
@@ -21,18 +10,26 @@
 4. The order in which my pieces are entered never changes my price.
 5. A deal is only given on the owner's terms: the right pieces, the right price, and no token
    spent before it's earned.
-6. If the receipt says that the search finished, there's no cheaper way to ring up my tray.
-7. The search never takes more steps than its limit.
+6. If the receipt says that the search finished, there's no cheaper way to ring up my whole tray.
+7. The whole tray never takes more steps than its limit, and a higher limit never gives me a dearer
+   receipt.
 8. A comment after an entry on my tray never hides another entry behind a comma.
 
 ## Other rules
+- A token lasts for one tray: every tray starts with none, and those left over are worth nothing.
+- A discount falls on whichever pieces make the tray cheapest. So in "three for two" on a group, the
+  free one is the dearest of the three.
+- Every deal takes at least one piece, so none only trades tokens.
+- A million pieces may take gigabytes of memory, which the owner accepts.
 - A percentage is whole, from 1 to 100. It comes off each piece separately, and a fraction of a
   centavo goes to the customer.
 - A price may begin with `$`. One with a comma, or more than two decimal places, is refused.
 - A deal that costs more than its pieces is still used if its token saves more than the difference.
 - If no deal saves anything, alone or with others, none is used. Between equally cheap receipts the
   choice is arbitrary, but it's the same for the same menu, tray and step limit.
-- A higher step limit never gives a dearer receipt, and `--steps 0` gives the ordinary prices.
+- `--steps 0` gives the ordinary prices. If no deal is within reach, that search has finished.
+- An equal share of the step limit is rounded down, and steps that one part doesn't need go to the
+  others. A part that's cut short may include a deal that costs extra for a token that's never spent.
 - A deal with no set price, no discount and no token to earn is refused, as a likely mistake.
 - Pieces, groups and tokens can't share a name. A name begins with a letter and has no comma or
   colon. Accents count, so `cafe` isn't `café`. A deal's title is free text, and may be repeated.

@@ -37,6 +37,17 @@ With the example menu, that many take about a second, and are enough for a mixed
 Menus with many overlapping deals need more steps, and each takes longer. Memory grows with the steps
 and with the kinds of piece: a million pieces of 100 kinds, each at 10% off, take about 3 GB.
 
+Deals that have nothing to do with each other are searched separately:
+- A deal is *out of reach* if one of its `take` lines asks for more than the tray has of that piece
+  or group. It takes no steps, and links nothing.
+- Two other deals are in the same *part* if both can take some kind of piece that's on the tray, or
+  both name the same token, or a chain of such links joins them.
+- The parts take turns, a step each, so their steps add up. One limit covers them all, and the search
+  has finished once every part has. If the limit runs out, a part that needs no more than an equal
+  share of it still gets its best price.
+- The receipt lists each part's deals together, and then the pieces that are charged alone. The parts
+  are in the menu's order of pieces, each by the first kind on the tray that its deals can take.
+
 ## The menu language
 
     # Prices are in pesos.

@@ -188,6 +188,110 @@ test "a party order gets the deals that its pieces would get on separate trays" 
   })
 }
 
+const club_menu = """
+  piece bolillo: 3.50
+  piece cake: 100.00
+  piece concha: 14.00
+  piece café: 30.00
+  token stamp
+  deal Three conchas
+    take 3 concha
+    price 36.00
+  deal Club cake
+    spend stamp
+    take cake: 90% off
+  deal Coffee club
+    take café
+    price 35.00
+    earn stamp
+  deal Ten bolillos
+    take 10 bolillo
+    price 30.00
+  """
+
+test "parts are listed by their first kinds, and share one step limit" with scenarios {
+  tray = "café, 4 concha, cake, 11 bolillo\n"
+  finished = """
+    Ten bolillos         $30.00
+      10 bolillo
+    Coffee club          $35.00
+      1 café
+      (earns 1 stamp)
+    Club cake            $10.00
+      1 cake, 90% off
+      (spends 1 stamp)
+    Three conchas        $36.00
+      3 concha
+    1 bolillo             $3.50
+    1 concha             $14.00
+
+    At ordinary prices  $224.50
+    You save             $96.00
+    TOTAL               $128.50
+
+    Search finished: no receipt is cheaper.
+
+    """
+
+  not_begun = """
+    11 bolillo   $38.50
+    1 cake      $100.00
+    4 concha     $56.00
+    1 café       $30.00
+
+    TOTAL       $224.50
+
+    Search not finished after 0 steps: a cheaper receipt may exist.
+
+    """
+
+  with_tool(() => {
+    write_file("menu", club_menu)
+    expect run_command("menu", input: tray) == CommandResult { stdout: finished }
+    expect run_command("menu --steps 0", input: tray) == CommandResult { stdout: not_begun }
+  })
+}
+
+test "a deal that's in reach links the deals whose pieces it could take" with scenarios {
+  menu = """
+    piece concha: 14.00
+    piece dona: 13.00
+    piece café: 30.00
+    group bread: concha, dona
+    deal Two conchas
+      take 2 concha
+      price 25.00
+    deal Two donas
+      take 2 dona
+      price 22.00
+    deal Coffee with any three pieces
+      take café
+      take 3 bread
+      price 60.00
+    """
+
+  receipt = """
+    Coffee with any three pieces  $60.00
+      1 café
+      2 concha
+      1 dona
+    1 dona                        $13.00
+
+    At ordinary prices            $84.00
+    You save                      $11.00
+    TOTAL                         $73.00
+
+    Search finished: no receipt is cheaper.
+
+    """
+
+  with_tool(() => {
+    write_file("menu", menu)
+    expect run_command("menu", input: "2 dona, café, 2 concha\n")
+      == CommandResult { stdout: receipt }
+  })
+}
+
 test "a drawn bakery's receipt is right as printed, in any order of entry" (seed: u64)
     with scenarios {
   var rng = random.new(seed)

@@ -1,6 +1,7 @@
 // Prices a tray: the search proposes a plan, and the till charges for it.
 import ./menu { Menu }
-import ./search { Search, nothing_saves_more }
+import ./rota { Rota, nothing_saves_more }
+import ./search { Search }
 import ./till {
   Bundle, Receipt, charges_each_piece_once, earns_before_spending, follows_menu, is_allowed,
   keeps_limits, ordinary_price, saving_of,
@@ -41,7 +42,7 @@ pub fn quote(menu: Menu, tray: Tray, step_limit: Int) -> Quote {
     and result.is_finished == state.is_finished()
     and result.receipt.total == ordinary_price(menu, tray) - state.best_saving()
 
-  var search = Search.new(menu, tray), steps = 0
+  var search = Rota.new(menu, tray), steps = 0
   while not search.is_finished() and steps < step_limit {
     invariant search.is_for(menu, tray) and (steps > 0 or search.best_saving() == 0)
     invariant search_after(menu, tray, steps) is some(state) and identical(state, search)
@@ -80,13 +81,13 @@ pub proof fn more_steps_never_cost_more(menu: Menu, tray: Tray, fewer: Int, more
 }
 
 // This is none if the search finished earlier.
-spec fn search_after(menu: Menu, tray: Tray, steps: Int) -> Search? {
+spec fn search_after(menu: Menu, tray: Tray, steps: Int) -> Rota? {
   if steps <= 0 { started(menu, tray) } else { stepped(try search_after(menu, tray, steps - 1)) }
 }
 
-fn started(menu: Menu, tray: Tray) -> Search? { Search.new(menu, tray) }
+fn started(menu: Menu, tray: Tray) -> Rota? { Rota.new(menu, tray) }
 
-fn stepped(search: Search) -> Search? {
+fn stepped(search: Rota) -> Rota? {
   if search.is_finished() { return none }
   var next = copy search
   next.step()
