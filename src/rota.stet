@@ -1,12 +1,13 @@
 // Searches each part of a tray by itself. The parts take turns, a step each, so a long one can't
 // starve a short one. The turns don't depend on the step limit, so more steps only add to them.
+import ./excerpt { excerpt_of, in_whole_menu }
 import ./menu { DealId, Menu }
 import ./parts { parts_of }
 import ./search { Search }
 import ./till { Bundle, is_allowed, saving_of }
 import ./tray { Tray }
 
-// The search has a menu of just these deals, and knows each by its position here.
+// The search is of the menu's excerpt for these deals.
 type Part { deals: List<DealId>, search: Search }
 
 pub type Rota {
@@ -29,10 +30,8 @@ pub fn Rota.new(menu: Menu, tray: Tray) -> Rota {
   claim result.is_for(menu, tray) and result.best_saving() == 0
 
   var parts = List<Part>(), waiting = Deque<Size>()
-  var own_menu = copy menu  // One copy serves every part, since there may be as many as pieces.
   for deals in parts_of(menu, tray) {
-    own_menu.deals = deals.map(id => menu.deals[id])
-    search = Search.new(own_menu, tray)
+    search = Search.new(excerpt_of(menu, deals), tray)
     if not search.is_finished() { waiting.push_back(parts.size) }
     parts.push(Part { deals, search })
   }
@@ -66,9 +65,7 @@ pub fn Rota.best_bundles(self) -> List<Bundle> {
 
   var bundles = List<Bundle>()
   for part in @parts {
-    var own = part.search.best_bundles()
-    for edit bundle in own { bundle.deal = part.deals[bundle.deal] }
-    bundles.append(own)
+    bundles.append(in_whole_menu(part.search.best_bundles(), part.deals))
   }
 
   bundles

@@ -48,3 +48,14 @@ grep -q '^TOTAL  *\$989,999,999,990,000.00$' out
 grep -q '^Search finished' out
 echo '1000000 gold' | "$PROGRAM" dear.menu --steps 999999 > out
 grep -q '^Search not finished after 999,999 steps' out
+
+# The fullest tray in a thousand parts, each with a token of its own.
+awk 'BEGIN {
+  for (i = 0; i < 1000; i++) {
+    printf "piece p%d: 10\ntoken t%d\ndeal Each\ntake p%d: 10%% off\nearn t%d\n", i, i, i, i
+    print "1000 p" i > "tray"
+  }
+}' > parts.menu
+"$PROGRAM" parts.menu tray > out
+grep -q '^TOTAL  *\$9,000,000.00$' out
+grep -q '^Search finished' out
