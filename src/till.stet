@@ -3,6 +3,7 @@
 part proofs/till
 
 import ./menu { Deal, DealId, Kind, Menu, Slot, Token }
+import ./moves { add_tokens }
 import ./sequence { held_after, is_payable, is_within_limits }
 import ./sums { sum_by_keys }
 import ./tray { Tray }
@@ -267,32 +268,44 @@ fn line_for(menu: Menu, bundle: Bundle) -> Line {
 fn check_limits(menu: Menu, lines: [Line]) {
   claim succeeds == keeps_limits(menu, lines)
 
+  var uses = List.filled(menu.deals.size, 0)
+  for at, line in lines {
+    invariant uses.size == menu.deals.size
+    invariant every id, times in uses { times == lines[..at].count(each => each.bundle.deal == id) }
+
+    uses[line.bundle.deal] += 1
+  }
+
   for id, deal in menu.deals {
-    limit = deal.limit else continue
-    if lines.count(line => line.bundle.deal == id) > limit { fail Refusal.over_limit }
+    if deal.limit is some(limit) and uses[id] > limit { fail Refusal.over_limit }
   }
 }
 
 fn check_tokens(menu: Menu, lines: [Line]) {
   claim succeeds == earns_before_spending(menu, lines)
 
-  for token in 0..menu.tokens.size { check_token(menu, lines, token) }
-}
-
-fn check_token(menu: Menu, lines: [Line], token: Token) {
-  claim succeeds == every at in 0..lines.size { is_paid_for(menu, lines, token, at) }
-
-  var held = 0
+  var held = List.filled(menu.tokens.size, 0)
   for at, line in lines {
-    invariant held
-      == lines[..at].sum(line => earned(menu, line, token))
-        - lines[..at].sum(line => spent(menu, line, token))
+    invariant held.size == menu.tokens.size
+    invariant every token, count in held {
+      count
+        == lines[..at].sum(line => earned(menu, line, token))
+          - lines[..at].sum(line => spent(menu, line, token))
+        >= 0
+    }
+
+    invariant every token in 0..menu.tokens.size {
+      every before in 0..at { is_paid_for(menu, lines, token, before) }
+    }
 
     deal = menu.deals[line.bundle.deal]
-    held -= deal.spends.get(token) else 0
-    prove (held >= 0) == is_paid_for(menu, lines, token, at)
-    if held < 0 { fail Refusal.token_not_earned }
-    held += deal.earns.get(token) else 0
+    prove every token, count in held {
+      is_paid_for(menu, lines, token, at) == ((deal.spends.get(token) else 0) <= count)
+    }
+
+    if deal.spends.any((token, count) => count > held[token]) { fail Refusal.token_not_earned }
+    add_tokens(edit held, deal.spends, -1)
+    add_tokens(edit held, deal.earns, 1)
   }
 }
 
