@@ -1,11 +1,45 @@
 // A menu of just some deals and the tokens that they name, each numbered afresh. A search keeps a
 // count of every token at every node, so this keeps one part's memory from growing with the others.
+part proofs/excerpt
+
 import ./menu { Count, Deal, DealId, Menu, Token }
-import ./till { Bundle }
+import ./sequence {
+  Plan, can_afford, earns, held_after, is_payable, is_within_limits, never_in_debt,
+  payable_with_one_more, spends,
+}
+import ./till {
+  Bundle, are_filled, are_on_tray, bundle_saving, deals_of, discount_on, is_allowed, is_filled,
+  pieces_taken, saving_of,
+}
+import ./tray { Tray }
+
+// `own` has these deals of the menu, on the same terms.
+pub spec fn is_excerpt(own: Menu, menu: Menu, ids: [DealId]) -> Bool {
+  opaque
+  identical(own.pieces, menu.pieces)
+    and own.deals.size == ids.size
+    and every at, id in ids {
+      id < menu.deals.size
+        and own.deals[at].slots == menu.deals[id].slots
+        and own.deals[at].price == menu.deals[id].price
+        and own.deals[at].limit == menu.deals[id].limit
+    }
+    and every plan: Plan {
+      if every deal in plan.deals { deal < ids.size } {
+        is_payable(own, plan.deals) == is_payable(menu, whole_ids(plan.deals, ids))
+      }
+    }
+}
+
+pub spec fn whole_ids(used: [DealId], ids: [DealId]) -> [DealId] {
+  used.map(deal => ids.get(deal) else 0)
+}
 
 pub fn excerpt_of(menu: Menu, ids: [DealId]) -> Menu {
+  claim is_excerpt(result, menu, ids)
+
   tokens = tokens_named(menu, ids)
-  Menu {
+  own = Menu {
     pieces: menu.pieces,
     tokens: tokens.map(token => menu.tokens[token]),
     deals: ids.map(id => Deal {
@@ -14,11 +48,34 @@ pub fn excerpt_of(menu: Menu, ids: [DealId]) -> Menu {
       earns: renumbered(menu.deals[id].earns, tokens),
     }),
   }
+
+  prove has_same_tokens(own, menu, ids, tokens)
+  prove every plan: Plan {
+    if every deal in plan.deals { deal < ids.size } {
+      is_payable(own, plan.deals) == is_payable(menu, whole_ids(plan.deals, ids))
+    }
+  } by {
+    payable_alike(own, menu, ids, tokens, plan.deals)
+  }
+
+  own
 }
 
 fn tokens_named(menu: Menu, ids: [DealId]) -> List<Token> {
+  claim every id in ids {
+    id < menu.deals.size and every token in 0..menu.tokens.size {
+      result.has(token) or (spends(menu, id, token) == 0 and earns(menu, id, token) == 0)
+    }
+  }
+
   var tokens = Set<Token>()
-  for id in ids {
+  for at, id in ids {
+    invariant every done in ids[..at] {
+      done < menu.deals.size and every token in 0..menu.tokens.size {
+        tokens.has(token) or (spends(menu, done, token) == 0 and earns(menu, done, token) == 0)
+      }
+    }
+
     tokens.extend(menu.deals[id].spends.keys())
     tokens.extend(menu.deals[id].earns.keys())
   }
@@ -27,8 +84,13 @@ fn tokens_named(menu: Menu, ids: [DealId]) -> List<Token> {
 }
 
 fn renumbered(counts: Map<Token, Count>, tokens: [Token]) -> Map<Token, Count> {
+  claim every at, token in tokens { result.get(at) == counts.get(token) }
+
   var own = Map<Token, Count>()
   for at, token in tokens {
+    invariant every done in 0..at { own.get(done) == counts.get(tokens[done]) }
+    invariant every key, _ in own { key < at }
+
     if counts.get(token) is some(count) { own[at] = count }
   }
 
@@ -37,6 +99,51 @@ fn renumbered(counts: Map<Token, Count>, tokens: [Token]) -> Map<Token, Count> {
 
 // Gives an excerpt's bundles the numbers that their deals have in the whole menu.
 pub fn in_whole_menu(take bundles: List<Bundle>, ids: [DealId]) -> List<Bundle> {
+  claim are_renumbered(old bundles, result, ids)
+
   for edit bundle in bundles { bundle.deal = ids[bundle.deal] }
   bundles
+}
+
+pub spec fn are_renumbered(own: [Bundle], whole: [Bundle], ids: [DealId]) -> Bool {
+  own.size == whole.size and every at, bundle in own {
+    bundle.deal < ids.size
+      and whole[at].deal == ids[bundle.deal]
+      and whole[at].picks == bundle.picks
+  }
+}
+
+pub spec fn are_ascending(ids: [DealId]) -> Bool {
+  every at, id in ids {
+    every earlier in 0..at { ids[earlier] < id }
+  }
+}
+
+// The till would treat a plan alike under the excerpt and under the whole menu.
+pub proof fn rung_up_alike(
+  own: Menu,
+  menu: Menu,
+  ids: [DealId],
+  tray: Tray,
+  bundles: [Bundle],
+  whole: [Bundle],
+) {
+  require is_excerpt(own, menu, ids), are_ascending(ids), are_renumbered(bundles, whole, ids)
+
+  claim is_allowed(own, tray, bundles) == is_allowed(menu, tray, whole)
+  claim saving_of(own, bundles) == saving_of(menu, whole)
+
+  bundles_alike(own, menu, ids, bundles, whole)
+  prove every kind in 0..tray.counts.size {
+    pieces_taken(bundles, kind) == pieces_taken(whole, kind)
+  } by {
+    same_pieces(bundles, whole, ids, kind)
+  }
+
+  prove are_on_tray(tray, bundles) == are_on_tray(tray, whole)
+  plan = Plan { deals: deals_of(bundles) }
+  prove deals_of(whole) == whole_ids(plan.deals, ids)
+  prove every deal in plan.deals { deal < ids.size }
+  prove is_payable(own, plan.deals) == is_payable(menu, deals_of(whole))
+  limits_alike(own, menu, ids, plan.deals)
 }
