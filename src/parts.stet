@@ -1,10 +1,17 @@
 // Splits a tray's deals into parts that have nothing to do with each other.
-part proofs/parts
+part proofs/parts, proofs/shares
 
 import graph
 import ./excerpt { are_ascending }
 import ./menu { DealId, Menu, Slot }
-import ./sequence { earns, spends }
+import ./sequence {
+  can_afford, earns, held_after, is_payable, is_within_limits, never_in_debt, payable_with_one_more,
+  spends,
+}
+import ./till {
+  Bundle, Pick, are_filled, are_on_tray, bundle_saving, deals_of, is_allowed, is_filled,
+  pieces_taken, saving_of,
+}
 import ./tray { Tray }
 
 pub spec fn is_in_reach(menu: Menu, tray: Tray, id: Int) -> Bool {

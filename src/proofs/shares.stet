@@ -1,0 +1,199 @@
+// The proof that a tray can be priced a part at a time. Any plan splits into a share for each part,
+// and plans for different parts can be rung up one after another.
+part of parts
+
+pub spec fn share_of(bundles: [Bundle], part: [DealId]) -> [Bundle] {
+  bundles.filter(bundle => part.has(bundle.deal))
+}
+
+// Splitting a plan.
+
+pub proof fn shares_add_up(menu: Menu, tray: Tray, parts: [List<DealId>], bundles: [Bundle]) {
+  require are_parts(menu, tray, parts), is_allowed(menu, tray, bundles)
+
+  claim saving_of(menu, bundles) == parts.sum(part => saving_of(menu, share_of(bundles, part)))
+
+  used_deals_are_in_reach(menu, tray, bundles)
+  prove every bundle in bundles {
+    bundle_saving(menu, bundle) == parts.sum(part => saving_in(menu, bundle, part))
+  } by {
+    saved_in_each_part(menu, bundle, parts)
+  }
+
+  prove every part in parts {
+    saving_of(menu, share_of(bundles, part)) == bundles.sum(bundle => saving_in(menu, bundle, part))
+  } by {
+    filter_sum(bundles, bundle => part.has(bundle.deal), bundle => bundle_saving(menu, bundle))
+  }
+
+  sum_by_rows_or_columns(
+    bundles,
+    parts,
+    (bundle, part) => saving_in(menu, bundle, part),
+    bundle => bundle_saving(menu, bundle),
+    part => saving_of(menu, share_of(bundles, part)),
+  )
+}
+
+spec fn saving_in(menu: Menu, bundle: Bundle, part: [DealId]) -> Int {
+  if part.has(bundle.deal) { bundle_saving(menu, bundle) } else { 0 }
+}
+
+proof fn saved_in_each_part(menu: Menu, bundle: Bundle, parts: [List<DealId>]) {
+  claim parts.sum(part => saving_in(menu, bundle, part))
+    == parts.count(part => part.has(bundle.deal)) * bundle_saving(menu, bundle)
+
+  if not parts.is_empty() { saved_in_each_part(menu, bundle, parts[..parts.size - 1]) }
+}
+
+pub proof fn share_is_allowed(menu: Menu, tray: Tray, part: [DealId], bundles: [Bundle]) {
+  require stands_apart(menu, tray, part), is_allowed(menu, tray, bundles)
+
+  claim is_allowed(menu, tray, share_of(bundles, part))
+
+  share = share_of(bundles, part)
+  used_deals_are_in_reach(menu, tray, bundles)
+  prove every kind in 0..tray.counts.size {
+    pieces_taken(share, kind) <= pieces_taken(bundles, kind)
+  }
+
+  prove deals_of(share) == deals_of(bundles).filter(deal => part.has(deal))
+  prove is_within_limits(menu, deals_of(share))
+  share_is_payable(menu, tray, part, deals_of(bundles))
+}
+
+proof fn share_is_payable(menu: Menu, tray: Tray, part: [DealId], used: [DealId]) {
+  require stands_apart(menu, tray, part), is_payable(menu, used)
+  require every deal in used { is_in_reach(menu, tray, deal) }
+
+  spec share = used.filter(deal => part.has(deal))
+  claim is_payable(menu, share)
+  claim every id in part {
+    every token in 0..menu.tokens.size {
+      if names(menu, id, token) {
+        held_after(menu, share, token) == held_after(menu, used, token)
+      }
+    }
+  }
+
+  decreases used.size
+
+  if used.last() is some(deal) {
+    most = used[..used.size - 1]
+    earlier = most.filter(each => part.has(each))
+    prove used == most + [deal]
+    payable_with_one_more(menu, most, deal)
+    share_is_payable(menu, tray, part, most)
+    if part.has(deal) {
+      prove share == earlier + [deal]
+      never_in_debt(menu, earlier)
+      prove can_afford(menu, earlier, deal)
+      payable_with_one_more(menu, earlier, deal)
+    } else {
+      prove share == earlier
+      prove every id in part { are_unrelated(menu, tray, id, deal) }
+    }
+  }
+}
+
+// So leaving out the deals that are out of reach loses nothing.
+proof fn used_deals_are_in_reach(menu: Menu, tray: Tray, bundles: [Bundle]) {
+  require are_filled(menu, bundles), are_on_tray(tray, bundles)
+
+  claim every bundle in bundles { is_in_reach(menu, tray, bundle.deal) } by {
+    prove fits(tray, bundle.picks)
+    deal_is_in_reach(menu, tray, bundle)
+  }
+}
+
+spec fn fits(tray: Tray, picks: [Pick]) -> Bool {
+  every pick in picks { pick.kind < tray.counts.size }
+    and every kind, count in tray.counts { picks.count(pick => pick.kind == kind) <= count }
+}
+
+proof fn deal_is_in_reach(menu: Menu, tray: Tray, bundle: Bundle) {
+  require is_filled(menu, bundle), fits(tray, bundle.picks)
+
+  claim is_in_reach(menu, tray, bundle.deal)
+
+  prove every at, slot in menu.deals[bundle.deal].slots {
+    slot.count <= slot.kinds.sum(kind => tray.counts.get(kind) else 0)
+  } by {
+    picks_of_kinds(tray, bundle.picks, slot.kinds)
+    prove bundle.picks.count(pick => pick.slot == at)
+      <= bundle.picks.count(pick => slot.kinds.has(pick.kind))
+  }
+}
+
+proof fn picks_of_kinds(tray: Tray, picks: [Pick], kinds: [Size]) {
+  require fits(tray, picks)
+
+  claim picks.count(pick => kinds.has(pick.kind)) <= kinds.sum(kind => tray.counts.get(kind) else 0)
+
+  decreases kinds.size
+
+  if kinds.last() is some(kind) {
+    most = kinds[..kinds.size - 1]
+    picks_of_kinds(tray, picks, most)
+    prove picks.count(pick => kinds.has(pick.kind))
+      <= picks.count(pick => most.has(pick.kind)) + picks.count(pick => pick.kind == kind)
+    prove picks.count(pick => pick.kind == kind) <= (tray.counts.get(kind) else 0)
+  }
+}
+
+// Joining plans.
+
+pub proof fn allowed_together(
+  menu: Menu,
+  tray: Tray,
+  part: [DealId],
+  others: [Bundle],
+  own: [Bundle],
+) {
+  require stands_apart(menu, tray, part),
+    is_allowed(menu, tray, others),
+    is_allowed(menu, tray, own)
+  require every bundle in others { not part.has(bundle.deal) }
+  require every bundle in own { part.has(bundle.deal) }
+
+  claim is_allowed(menu, tray, others + own)
+
+  used_deals_are_in_reach(menu, tray, others)
+  prove every kind, count in tray.counts { pieces_taken(others + own, kind) <= count } by {
+    taker_of(menu, tray, others, kind)
+    taker_of(menu, tray, own, kind)
+    prove pieces_taken(others, kind) == 0 or pieces_taken(own, kind) == 0
+  }
+
+  prove deals_of(others + own) == deals_of(others) + deals_of(own)
+  prove every id in 0..menu.deals.size {
+    deals_of(others).count_of(id) == 0 or deals_of(own).count_of(id) == 0
+  }
+
+  prove is_within_limits(menu, deals_of(others + own))
+  payable_in_turn(menu, deals_of(others), deals_of(own))
+}
+
+proof fn taker_of(menu: Menu, tray: Tray, bundles: [Bundle], kind: Int) {
+  require are_filled(menu, bundles), are_on_tray(tray, bundles), 0 <= kind < tray.counts.size
+
+  claim pieces_taken(bundles, kind) == 0
+    or any bundle in bundles { can_take(menu, tray, bundle.deal, kind) }
+}
+
+proof fn payable_in_turn(menu: Menu, first: [DealId], second: [DealId]) {
+  require is_payable(menu, first), is_payable(menu, second)
+
+  claim is_payable(menu, first + second)
+
+  decreases second.size
+
+  if second.last() is some(deal) {
+    most = second[..second.size - 1]
+    prove second == most + [deal] and first + second == (first + most) + [deal]
+    payable_with_one_more(menu, most, deal)
+    payable_in_turn(menu, first, most)
+    never_in_debt(menu, first)
+    payable_with_one_more(menu, first + most, deal)
+  }
+}
