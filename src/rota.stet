@@ -1,14 +1,18 @@
 // Searches each part of a tray by itself. The parts take turns, a step each, so a long one can't
 // starve a short one. The turns don't depend on the step limit, so more steps only add to them.
-import ./excerpt { excerpt_of, in_whole_menu }
+part proofs/rota
+
+import ./excerpt { are_ascending, excerpt_of, in_whole_menu, is_excerpt, rung_up_alike }
 import ./menu { DealId, Menu }
-import ./parts { parts_of }
+import ./parts {
+  allowed_together, are_parts, parts_of, share_is_allowed, share_of, shares_add_up, stands_apart,
+}
 import ./search { Search }
 import ./till { Bundle, is_allowed, saving_of }
 import ./tray { Tray }
 
-// The search is of the menu's excerpt for these deals.
-type Part { deals: List<DealId>, search: Search }
+// The search is of `excerpt`, which has just these deals.
+type Part { deals: List<DealId>, search: Search, excerpt: ProofOnly<Menu> }
 
 pub type Rota {
   parts: List<Part>,
@@ -16,6 +20,9 @@ pub type Rota {
   menu: ProofOnly<Menu>,
   tray: ProofOnly<Tray>,
 }
+  claim are_parts(@menu, @tray, @parts.map(part => part.deals))
+  claim every part in @parts { part.is_for(@menu, @tray) }
+  claim are_waiting(@parts, @waiting.items())
 
 pub spec fn Rota.is_for(self, menu: Menu, tray: Tray) -> Bool {
   identical(@menu, menu) and identical(@tray, tray)
@@ -30,10 +37,15 @@ pub fn Rota.new(menu: Menu, tray: Tray) -> Rota {
   claim result.is_for(menu, tray) and result.best_saving() == 0
 
   var parts = List<Part>(), waiting = Deque<Size>()
-  for deals in parts_of(menu, tray) {
-    search = Search.new(excerpt_of(menu, deals), tray)
+  split = parts_of(menu, tray)
+  for at, deals in split {
+    invariant parts.map(part => part.deals) == split[..at] and are_waiting(parts, waiting.items())
+    invariant every part in parts { part.is_for(menu, tray) and part.search.best_saving() == 0 }
+
+    own = excerpt_of(menu, deals)
+    search = Search.new(own, tray)
     if not search.is_finished() { waiting.push_back(parts.size) }
-    parts.push(Part { deals, search })
+    parts.push(Part { deals, search, excerpt: proof_only(own) })
   }
 
   Rota { parts, waiting, menu: proof_only(menu), tray: proof_only(tray) }
@@ -46,6 +58,21 @@ pub proof fn nothing_saves_more(rota: Rota, menu: Menu, tray: Tray, bundles: [Bu
   require rota.is_finished(), rota.is_for(menu, tray), is_allowed(menu, tray, bundles)
 
   claim saving_of(menu, bundles) <= rota.best_saving()
+
+  shares_add_up(menu, tray, rota.parts.map(part => part.deals), bundles)
+  prove every at, part in rota.parts {
+    saving_of(menu, share_of(bundles, part.deals)) <= part.search.best_saving()
+  } by {
+    prove rota.waiting.items().count_of(at) == 0
+    prove rota.parts.map(each => each.deals)[at] == part.deals
+    no_share_saves_more(part, menu, tray, bundles)
+  }
+
+  sum_le(
+    rota.parts,
+    part => saving_of(menu, share_of(bundles, part.deals)),
+    part => part.search.best_saving(),
+  )
 }
 
 pub fn Rota.step(edit self) {
@@ -53,9 +80,11 @@ pub fn Rota.step(edit self) {
 
   claim @is_for(old @menu, old @tray) and @best_saving() >= (old self).best_saving()
 
+  spec before = self
   at = @waiting.pop_front() else panic("an unfinished search has a part waiting")
   @parts[at].search.step()
   if not @parts[at].search.is_finished() { @waiting.push_back(at) }
+  prove @parts.map(part => part.deals) == before.parts.map(part => part.deals)
 }
 
 // Each part's cheapest plan so far, one after another.
@@ -64,9 +93,31 @@ pub fn Rota.best_bundles(self) -> List<Bundle> {
   claim @best_saving() > 0 or (@best_saving() == 0 and result.is_empty())
 
   var bundles = List<Bundle>()
-  for part in @parts {
-    bundles.append(in_whole_menu(part.search.best_bundles(), part.deals))
+  for at, part in @parts {
+    invariant is_allowed(@menu, @tray, bundles) and are_from(@parts[..at], bundles)
+    invariant saving_of(@menu, bundles) == @parts[..at].sum(each => each.search.best_saving())
+    invariant saving_of(@menu, bundles) > 0
+      or (saving_of(@menu, bundles) == 0 and bundles.is_empty())
+
+    prove @parts.map(each => each.deals)[at] == part.deals
+    own = part.best_bundles(proof_only(@menu), proof_only(@tray))
+    proof part_is_added(@menu, @tray, @parts, at, bundles, own)
+    bundles.append(own)
   }
 
+  bundles
+}
+
+fn Part.best_bundles(self, menu: ProofOnly<Menu>, tray: ProofOnly<Tray>) -> List<Bundle> {
+  proved require @is_for(menu, tray) and are_ascending(@deals)
+
+  claim is_allowed(menu, tray, result) and saving_of(menu, result) == @search.best_saving()
+  claim @search.best_saving() > 0 or (@search.best_saving() == 0 and result.is_empty())
+  claim every bundle in result { @deals.has(bundle.deal) }
+
+  own = @search.best_bundles()
+  spec before = own
+  bundles = in_whole_menu(own, @deals)
+  proof rung_up_alike(@excerpt, menu, @deals, tray, before, bundles)
   bundles
 }
