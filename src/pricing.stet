@@ -1,6 +1,6 @@
 // Prices a tray: the search proposes a plan, and the till charges for it.
 import ./menu { Menu }
-import ./rota { Rota, nothing_saves_more }
+import ./rota { Rota, no_part_starves, nothing_saves_more }
 import ./search { Search }
 import ./till {
   Bundle, Receipt, charges_each_piece_once, earns_before_spending, follows_menu, is_allowed,
@@ -42,10 +42,14 @@ pub fn quote(menu: Menu, tray: Tray, step_limit: Int) -> Quote {
     and result.is_finished == state.is_finished()
     and result.receipt.total == ordinary_price(menu, tray) - state.best_saving()
 
+  // No part is left unfinished with less than an equal share of the limit.
+  claim search_after(menu, tray, result.steps) is some(state) and state.has_shared(step_limit)
+
   var search = Rota.new(menu, tray), steps = 0
   while not search.is_finished() and steps < step_limit {
     invariant search.is_for(menu, tray) and (steps > 0 or search.best_saving() == 0)
     invariant search_after(menu, tray, steps) is some(state) and identical(state, search)
+    invariant search.steps_taken() == steps
 
     search.step()
     steps += 1
@@ -63,6 +67,7 @@ pub fn quote(menu: Menu, tray: Tray, step_limit: Int) -> Quote {
     nothing_saves_more(search, menu, tray, plan)
   }
 
+  proof no_part_starves(search)
   Quote { receipt, steps, is_finished: search.is_finished() }
 }
 

@@ -12,7 +12,14 @@ import ./till { Bundle, is_allowed, saving_of }
 import ./tray { Tray }
 
 // The search is of `excerpt`, which has just these deals.
-type Part { deals: List<DealId>, search: Search, excerpt: ProofOnly<Menu> }
+type Part {
+  deals: List<DealId>,
+  search: Search,
+  excerpt: ProofOnly<Menu>,
+  steps: ProofOnly<Steps> = proof_only(Steps { count: 0 }),
+}
+
+spec data Steps { count: Int }
 
 pub type Rota {
   parts: List<Part>,
@@ -22,7 +29,7 @@ pub type Rota {
 }
   claim are_parts(@menu, @tray, @parts.map(part => part.deals))
   claim every part in @parts { part.is_for(@menu, @tray) }
-  claim are_waiting(@parts, @waiting.items())
+  claim are_waiting(@parts, @waiting.items()) and are_in_turn(@parts, @waiting.items())
 
 pub spec fn Rota.is_for(self, menu: Menu, tray: Tray) -> Bool {
   identical(@menu, menu) and identical(@tray, tray)
@@ -31,16 +38,38 @@ pub spec fn Rota.is_for(self, menu: Menu, tray: Tray) -> Bool {
 // What the cheapest plan so far saves.
 pub spec fn Rota.best_saving(self) -> Int { @parts.sum(part => part.search.best_saving()) }
 
+pub spec fn Rota.steps_taken(self) -> Int { @parts.sum(part => part.steps.count) }
+
+// Each part has finished, or else has had an equal share of so many steps.
+pub spec fn Rota.has_shared(self, steps: Int) -> Bool {
+  every part in @parts {
+    part.search.is_finished() or part.steps.count >= steps / @parts.size
+  }
+}
+
+pub proof fn no_part_starves(rota: Rota) {
+  claim rota.has_shared(rota.steps_taken())
+
+  prove every at, part in rota.parts {
+    if not part.search.is_finished() { part.steps.count >= rota.steps_taken() / rota.parts.size }
+  } by {
+    prove rota.waiting.items().has(at)
+    at_most_a_step_behind(rota.parts, at)
+  }
+}
+
 pub fn Rota.new(menu: Menu, tray: Tray) -> Rota {
   require tray.counts.size == menu.pieces.size
 
-  claim result.is_for(menu, tray) and result.best_saving() == 0
+  claim result.is_for(menu, tray) and result.best_saving() == 0 and result.steps_taken() == 0
 
   var parts = List<Part>(), waiting = Deque<Size>()
   split = parts_of(menu, tray)
   for at, deals in split {
     invariant parts.map(part => part.deals) == split[..at] and are_waiting(parts, waiting.items())
-    invariant every part in parts { part.is_for(menu, tray) and part.search.best_saving() == 0 }
+    invariant every part in parts {
+      part.is_for(menu, tray) and part.search.best_saving() == 0 and part.steps.count == 0
+    }
 
     own = excerpt_of(menu, deals)
     search = Search.new(own, tray)
@@ -79,12 +108,14 @@ pub fn Rota.step(edit self) {
   require not @is_finished()
 
   claim @is_for(old @menu, old @tray) and @best_saving() >= (old self).best_saving()
+  claim @steps_taken() == (old self).steps_taken() + 1
 
   spec before = self
   at = @waiting.pop_front() else panic("an unfinished search has a part waiting")
   @parts[at].search.step()
+  @parts[at].steps = proof_only(Steps { count: @parts[at].steps.count + 1 })
   if not @parts[at].search.is_finished() { @waiting.push_back(at) }
-  prove @parts.map(part => part.deals) == before.parts.map(part => part.deals)
+  proof turn_is_taken(before.parts, before.waiting.items(), @parts, @waiting.items())
 }
 
 // Each part's cheapest plan so far, one after another.

@@ -12,6 +12,45 @@ spec fn are_waiting(parts: [Part], waiting: [Size]) -> Bool {
   }
 }
 
+// Those with the fewest steps are first, and none is more than a step behind any other part.
+spec fn are_in_turn(parts: [Part], waiting: [Size]) -> Bool {
+  opaque
+  every part in parts { part.steps.count >= 0 } and every place, at in waiting {
+    every earlier in 0..place { steps_of(parts, waiting[earlier]) <= steps_of(parts, at) }
+      and every part in parts { part.steps.count <= steps_of(parts, at) + 1 }
+  }
+}
+
+spec fn steps_of(parts: [Part], at: Int) -> Int { parts.get(at)?.steps.count else 0 }
+
+proof fn turn_is_taken(before: [Part], waited: [Size], after: [Part], waiting: [Size]) {
+  require are_waiting(before, waited), are_in_turn(before, waited), not waited.is_empty()
+
+  spec at = waited[0]
+
+  require after.size == before.size,
+    every i, part in after { i == at or identical(part, before[i]) }
+  require after[at].deals == before[at].deals, after[at].steps.count == before[at].steps.count + 1
+  require waiting == if after[at].search.is_finished() { waited[1..] } else { waited[1..] + [at] }
+
+  claim are_waiting(after, waiting) and are_in_turn(after, waiting)
+  claim after.map(part => part.deals) == before.map(part => part.deals)
+
+  prove waited == [at] + waited[1..]
+  prove not waited[1..].has(at)
+}
+
+proof fn at_most_a_step_behind(parts: [Part], at: Int) {
+  require 0 <= at < parts.size,
+    every part in parts { 0 <= part.steps.count <= parts[at].steps.count + 1 }
+
+  claim parts.sum(part => part.steps.count) / parts.size <= parts[at].steps.count
+
+  most = parts[at].steps.count + 1
+  prove parts.without(at).sum(part => part.steps.count) <= (parts.size - 1) * most
+  prove 0 <= parts.sum(part => part.steps.count) < parts.size * most
+}
+
 proof fn no_share_saves_more(part: Part, menu: Menu, tray: Tray, bundles: [Bundle]) {
   require part.is_for(menu, tray), part.search.is_finished(), is_allowed(menu, tray, bundles)
   require are_ascending(part.deals), stands_apart(menu, tray, part.deals)
