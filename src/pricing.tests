@@ -94,9 +94,7 @@ test "bakeries that share nothing cost the same on one menu, with their deals in
   }
 
   rng.shuffle(edit whole.rules)
-  found = quote_of(whole.menu_text(), whole.tray_text(), step_limit: 20_000)
-  expect found.receipt.total >= total
-  if found.is_finished { expect found.receipt.total == total }
+  expect cheapest(whole.menu_text(), whole.tray_text()) == total
 }
 
 // What the lines for these deals save.
