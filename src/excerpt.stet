@@ -4,13 +4,9 @@ part proofs/excerpt
 
 import ./menu { Count, Deal, DealId, Menu, Token }
 import ./sequence {
-  Plan, can_afford, earns, held_after, is_payable, is_within_limits, never_in_debt,
-  payable_with_one_more, spends,
+  Plan, can_afford, earns, held_after, is_payable, is_within_limits, never_in_debt, spends,
 }
-import ./till {
-  Bundle, are_filled, are_on_tray, bundle_saving, deals_of, discount_on, is_allowed, is_filled,
-  pieces_taken, saving_of,
-}
+import ./till { Bundle, deals_of, is_allowed, saving_of }
 import ./tray { Tray }
 
 // `own` has these deals of the menu, on the same terms.
@@ -49,7 +45,6 @@ pub fn excerpt_of(menu: Menu, ids: [DealId]) -> Menu {
     }),
   }
 
-  prove has_same_tokens(own, menu, ids, tokens)
   prove every plan: Plan {
     if every deal in plan.deals { deal < ids.size } {
       is_payable(own, plan.deals) == is_payable(menu, whole_ids(plan.deals, ids))
@@ -88,7 +83,6 @@ fn renumbered(counts: Map<Token, Count>, tokens: [Token]) -> Map<Token, Count> {
 
   var own = Map<Token, Count>()
   for at, token in tokens {
-    invariant every done in 0..at { own.get(done) == counts.get(tokens[done]) }
     invariant every key, _ in own { key < at }
 
     if counts.get(token) is some(count) { own[at] = count }
@@ -133,17 +127,7 @@ pub proof fn rung_up_alike(
   claim is_allowed(own, tray, bundles) == is_allowed(menu, tray, whole)
   claim saving_of(own, bundles) == saving_of(menu, whole)
 
-  bundles_alike(own, menu, ids, bundles, whole)
-  prove every kind in 0..tray.counts.size {
-    pieces_taken(bundles, kind) == pieces_taken(whole, kind)
-  } by {
-    same_pieces(bundles, whole, ids, kind)
-  }
-
-  prove are_on_tray(tray, bundles) == are_on_tray(tray, whole)
   plan = Plan { deals: deals_of(bundles) }
   prove deals_of(whole) == whole_ids(plan.deals, ids)
-  prove every deal in plan.deals { deal < ids.size }
-  prove is_payable(own, plan.deals) == is_payable(menu, deals_of(whole))
   limits_alike(own, menu, ids, plan.deals)
 }

@@ -4,10 +4,7 @@ part proofs/parts, proofs/shares
 import graph
 import ./excerpt { are_ascending }
 import ./menu { DealId, Menu, Slot }
-import ./sequence {
-  can_afford, earns, held_after, is_payable, is_within_limits, never_in_debt, payable_with_one_more,
-  spends,
-}
+import ./sequence { can_afford, earns, held_after, is_payable, never_in_debt, spends }
 import ./till {
   Bundle, Pick, are_filled, are_on_tray, bundle_saving, deals_of, is_allowed, is_filled,
   pieces_taken, saving_of,
@@ -69,7 +66,6 @@ pub fn parts_of(menu: Menu, tray: Tray) -> List<List<DealId>> {
   labels = labels_for(links, menu.pieces.size + menu.tokens.size)
   var parts = List.filled(labels.size, List<DealId>())
   for id, own in links {
-    invariant parts.size == labels.size
     invariant every label, part in parts {
       are_ascending(part)
         and every each in part { each < id and label_of(links, labels, each) == label }

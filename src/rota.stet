@@ -93,15 +93,8 @@ pub proof fn nothing_saves_more(rota: Rota, menu: Menu, tray: Tray, bundles: [Bu
     saving_of(menu, share_of(bundles, part.deals)) <= part.search.best_saving()
   } by {
     prove rota.waiting.items().count_of(at) == 0
-    prove rota.parts.map(each => each.deals)[at] == part.deals
     no_share_saves_more(part, menu, tray, bundles)
   }
-
-  sum_le(
-    rota.parts,
-    part => saving_of(menu, share_of(bundles, part.deals)),
-    part => part.search.best_saving(),
-  )
 }
 
 pub fn Rota.step(edit self) {
@@ -125,12 +118,12 @@ pub fn Rota.best_bundles(self) -> List<Bundle> {
 
   var bundles = List<Bundle>()
   for at, part in @parts {
+    // The plans so far keep the rules together, and their savings add up.
     invariant is_allowed(@menu, @tray, bundles) and are_from(@parts[..at], bundles)
     invariant saving_of(@menu, bundles) == @parts[..at].sum(each => each.search.best_saving())
     invariant saving_of(@menu, bundles) > 0
       or (saving_of(@menu, bundles) == 0 and bundles.is_empty())
 
-    prove @parts.map(each => each.deals)[at] == part.deals
     own = part.best_bundles(proof_only(@menu), proof_only(@tray))
     proof part_is_added(@menu, @tray, @parts, at, bundles, own)
     bundles.append(own)

@@ -270,7 +270,6 @@ fn check_limits(menu: Menu, lines: [Line]) {
 
   var uses = List.filled(menu.deals.size, 0)
   for at, line in lines {
-    invariant uses.size == menu.deals.size
     invariant every id, times in uses { times == lines[..at].count(each => each.bundle.deal == id) }
 
     uses[line.bundle.deal] += 1
@@ -286,7 +285,6 @@ fn check_tokens(menu: Menu, lines: [Line]) {
 
   var held = List.filled(menu.tokens.size, 0)
   for at, line in lines {
-    invariant held.size == menu.tokens.size
     invariant every token, count in held {
       count
         == lines[..at].sum(line => earned(menu, line, token))

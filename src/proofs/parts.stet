@@ -51,10 +51,6 @@ proof fn labels_make_parts(
 
   claim are_parts(menu, tray, parts)
 
-  prove every id in 0..links.size {
-    is_in_reach(menu, tray, id) == (label_of(links, labels, id) is not none)
-  }
-
   prove every part in parts {
     every id in part {
       every other in 0..menu.deals.size {
@@ -65,12 +61,6 @@ proof fn labels_make_parts(
     }
   } by {
     labels_keep_apart(menu, tray, links, labels, id, other)
-  }
-
-  prove every id in 0..menu.deals.size {
-    parts.count(part => part.has(id)) == if is_in_reach(menu, tray, id) { 1 } else { 0 }
-  } by {
-    in_one_part(parts, id, label_of(links, labels, id) else -1)
   }
 }
 
@@ -88,25 +78,10 @@ proof fn labels_keep_apart(
   require label_of(links, labels, a) != label_of(links, labels, b)
 
   claim are_unrelated(menu, tray, a, b)
-
-  prove every link in links[a] { not links[b].has(link) }
-}
-
-proof fn in_one_part(parts: [List<DealId>], id: DealId, place: Int) {
-  require every at, part in parts { part.has(id) == (at == place) }
-
-  claim parts.count(part => part.has(id)) == if 0 <= place < parts.size { 1 } else { 0 }
-
-  if not parts.is_empty() { in_one_part(parts[..parts.size - 1], id, place) }
 }
 
 proof fn without_empty_parts(menu: Menu, tray: Tray, parts: [List<DealId>]) {
   require are_parts(menu, tray, parts)
 
   claim are_parts(menu, tray, parts.filter(part => not part.is_empty()))
-
-  prove every id in 0..menu.deals.size {
-    parts.filter(part => not part.is_empty()).count(part => part.has(id))
-      == parts.count(part => part.has(id))
-  }
 }

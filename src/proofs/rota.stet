@@ -36,7 +36,6 @@ proof fn turn_is_taken(before: [Part], waited: [Size], after: [Part], waiting: [
   claim are_waiting(after, waiting) and are_in_turn(after, waiting)
   claim after.map(part => part.deals) == before.map(part => part.deals)
 
-  prove waited == [at] + waited[1..]
   prove not waited[1..].has(at)
 }
 
@@ -47,7 +46,6 @@ proof fn at_most_a_step_behind(parts: [Part], at: Int) {
   claim parts.sum(part => part.steps.count) / parts.size <= parts[at].steps.count
 
   most = parts[at].steps.count + 1
-  prove parts.without(at).sum(part => part.steps.count) <= (parts.size - 1) * most
   prove 0 <= parts.sum(part => part.steps.count) < parts.size * most
 }
 
@@ -85,13 +83,6 @@ proof fn part_is_added(
   require is_allowed(menu, tray, own), every bundle in own { parts[at].deals.has(bundle.deal) }
 
   claim is_allowed(menu, tray, others + own) and are_from(parts[..at + 1], others + own)
-
-  prove parts.map(part => part.deals)[at] == parts[at].deals
-  prove every bundle in others { not parts[at].deals.has(bundle.deal) } by {
-    prove parts.map(part => part.deals).count(deals => deals.has(bundle.deal))
-      == parts.count(part => part.deals.has(bundle.deal))
-    prove parts[..at + 1].count(part => part.deals.has(bundle.deal)) <= 1
-  }
 
   allowed_together(menu, tray, parts[at].deals, others, own)
 }

@@ -20,12 +20,6 @@ pub proof fn shares_add_up(menu: Menu, tray: Tray, parts: [List<DealId>], bundle
     saved_in_each_part(menu, bundle, parts)
   }
 
-  prove every part in parts {
-    saving_of(menu, share_of(bundles, part)) == bundles.sum(bundle => saving_in(menu, bundle, part))
-  } by {
-    filter_sum(bundles, bundle => part.has(bundle.deal), bundle => bundle_saving(menu, bundle))
-  }
-
   sum_by_rows_or_columns(
     bundles,
     parts,
@@ -53,12 +47,8 @@ pub proof fn share_is_allowed(menu: Menu, tray: Tray, part: [DealId], bundles: [
 
   share = share_of(bundles, part)
   used_deals_are_in_reach(menu, tray, bundles)
-  prove every kind in 0..tray.counts.size {
-    pieces_taken(share, kind) <= pieces_taken(bundles, kind)
-  }
 
   prove deals_of(share) == deals_of(bundles).filter(deal => part.has(deal))
-  prove is_within_limits(menu, deals_of(share))
   share_is_payable(menu, tray, part, deals_of(bundles))
 }
 
@@ -81,16 +71,11 @@ proof fn share_is_payable(menu: Menu, tray: Tray, part: [DealId], used: [DealId]
   if used.last() is some(deal) {
     most = used[..used.size - 1]
     earlier = most.filter(each => part.has(each))
-    prove used == most + [deal]
-    payable_with_one_more(menu, most, deal)
     share_is_payable(menu, tray, part, most)
     if part.has(deal) {
-      prove share == earlier + [deal]
       never_in_debt(menu, earlier)
       prove can_afford(menu, earlier, deal)
-      payable_with_one_more(menu, earlier, deal)
     } else {
-      prove share == earlier
       prove every id in part { are_unrelated(menu, tray, id, deal) }
     }
   }
@@ -101,7 +86,6 @@ proof fn used_deals_are_in_reach(menu: Menu, tray: Tray, bundles: [Bundle]) {
   require are_filled(menu, bundles), are_on_tray(tray, bundles)
 
   claim every bundle in bundles { is_in_reach(menu, tray, bundle.deal) } by {
-    prove fits(tray, bundle.picks)
     deal_is_in_reach(menu, tray, bundle)
   }
 }
@@ -135,9 +119,6 @@ proof fn picks_of_kinds(tray: Tray, picks: [Pick], kinds: [Size]) {
   if kinds.last() is some(kind) {
     most = kinds[..kinds.size - 1]
     picks_of_kinds(tray, picks, most)
-    prove picks.count(pick => kinds.has(pick.kind))
-      <= picks.count(pick => most.has(pick.kind)) + picks.count(pick => pick.kind == kind)
-    prove picks.count(pick => pick.kind == kind) <= (tray.counts.get(kind) else 0)
   }
 }
 
@@ -162,15 +143,10 @@ pub proof fn allowed_together(
   prove every kind, count in tray.counts { pieces_taken(others + own, kind) <= count } by {
     taker_of(menu, tray, others, kind)
     taker_of(menu, tray, own, kind)
-    prove pieces_taken(others, kind) == 0 or pieces_taken(own, kind) == 0
   }
 
   prove deals_of(others + own) == deals_of(others) + deals_of(own)
-  prove every id in 0..menu.deals.size {
-    deals_of(others).count_of(id) == 0 or deals_of(own).count_of(id) == 0
-  }
 
-  prove is_within_limits(menu, deals_of(others + own))
   payable_in_turn(menu, deals_of(others), deals_of(own))
 }
 
@@ -190,10 +166,7 @@ proof fn payable_in_turn(menu: Menu, first: [DealId], second: [DealId]) {
 
   if second.last() is some(deal) {
     most = second[..second.size - 1]
-    prove second == most + [deal] and first + second == (first + most) + [deal]
-    payable_with_one_more(menu, most, deal)
     payable_in_turn(menu, first, most)
     never_in_debt(menu, first)
-    payable_with_one_more(menu, first + most, deal)
   }
 }
