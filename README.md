@@ -91,8 +91,9 @@ The proofs are about any menu once it's been read, and about runs that print a r
 
 **Proved:**
 - **The tray.** It holds just the pieces that its entries name, each read by itself. Two texts with
-  the same entries in any order are both refused, or else make the same tray. Pricing sees nothing
-  else of them, so their order can't change even an unfinished search.
+  the same entries in any order, and no comment that's a mistake, are both refused, or else make the
+  same tray. Pricing sees nothing else of them, so their order can't change even an unfinished
+  search.
 - **Every receipt:**
   - charges each piece exactly once, alone or within one deal;
   - has lines in whole centavos that add up to the total, which is never negative or above the sum
@@ -101,11 +102,15 @@ The proofs are about any menu once it's been read, and about runs that print a r
     that were earned above it;
   - has no deal at all, unless its total is below the ordinary prices.
 - **A finished search has found the cheapest receipt.** No other choice of deals, pieces or order
-  that keeps those rules costs less. That covers each of the search's shortcuts.
+  that keeps those rules costs less. That's for the whole tray, and covers each of the search's
+  shortcuts, such as searching parts separately and leaving out deals that are out of reach.
 - **The till never refuses the search's plan,** whether or not the search finished. It accepts just
   the plans that keep the rules.
-- **The step limit.** The search takes no more steps than that, and is only called unfinished if it
-  reached it. A higher limit never gives a dearer receipt, and a limit of 0 uses no deal.
+- **The step limit.** All the parts together take no more steps than that, and the search is only
+  called unfinished if they reached it. A higher limit never gives a dearer receipt, and a limit of
+  0 uses no deal.
+- **The parts.** Each deal that's in reach is in just one part, and no two parts share a kind on the
+  tray or a token. A part is only left unfinished if it has had an equal share of the limit.
 - **The figures for the printed receipt.** They list each piece once, their charges add up to the
   total, and the ordinary total and the saving are right. Writing them out is only tested.
 - **The last line** says that no receipt is cheaper if the search finished, and otherwise that a
@@ -123,6 +128,9 @@ tokens. The till also still checks the search's plan.
   Those have up to 20 deals of four `take` lines, or up to 50 deals where five bakeries share a
   menu. Drawn menus and trays also have to read the same with comments and any kind of line break,
   and on drawn lines of a tray, no comment after an entry may hide another behind a comma.
+- **The rest of the rules for parts:** that only linked deals share a part, that a part takes the
+  same steps and gets the same price as on a tray of its own, and their order on the receipt. Drawn
+  menus of up to five bakeries are compared with the model's parts, each priced by itself.
 - **Writing the receipt out:** that each amount, count and name appears as it should, the total
   included, which deal each row is under, and the notes on discounts and tokens. On drawn menus, a
   separate reader checks every printed line against the model.
