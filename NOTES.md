@@ -29,7 +29,8 @@ None.
   choice is arbitrary, but it's the same for the same menu, tray and step limit.
 - `--steps 0` gives the ordinary prices. If no deal is within reach, that search has finished.
 - An equal share of the step limit is rounded down, and steps that one part doesn't need go to the
-  others. A part that's cut short may include a deal that costs extra for a token that's never spent.
+  others. A part that's cut short may include a deal that costs extra for a token that's never
+  spent.
 - A deal with no set price, no discount and no token to earn is refused, as a likely mistake.
 - Pieces, groups and tokens can't share a name. A name begins with a letter and has no comma or
   colon. Accents count, so `cafe` isn't `café`. A deal's title is free text, and may be repeated.

@@ -42,11 +42,12 @@ Deals that have nothing to do with each other are searched separately:
   or group. It takes no steps, and links nothing.
 - Two other deals are in the same *part* if both can take some kind of piece that's on the tray, or
   both name the same token, or a chain of such links joins them.
-- The parts take turns, a step each, so their steps add up. One limit covers them all, and the search
-  has finished once every part has. If the limit runs out, a part that needs no more than an equal
-  share of it still gets its best price.
-- The receipt lists each part's deals together, and then the pieces that are charged alone. The parts
-  are in the menu's order of pieces, each by the first kind on the tray that its deals can take.
+- The parts take turns, a step each, so their steps add up. One limit covers them all, and the
+  search has finished once every part has. If the limit runs out, a part that needs no more than an
+  equal share of it still gets its best price.
+- The receipt lists each part's deals together, and then the pieces that are charged alone. The
+  parts are in the menu's order of pieces, each by the first kind on the tray that its deals can
+  take.
 
 ## The menu language
 
