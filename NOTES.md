@@ -1,22 +1,33 @@
 # Notes
 
 ## Open questions
-None.
+- Should `--card nothing` be an empty card? A receipt's list is meant to be given to `--card` next
+  time, and an empty one is printed as `nothing`. But the ticket makes it a mistake to name anything
+  but a kept token, so for now it's refused, and an empty card is `--card ""`.
+- A card can end with more than 1,000,000 of a token. It's printed in full, and is then refused on
+  the next visit, as the ticket says. Is that what should happen to such a customer?
 
 ## What must always hold
 1. Every piece on my tray is charged exactly once, alone or within one deal.
 2. My total is a whole number of centavos, and it's the sum of the lines on my receipt.
-3. I never pay more than the ordinary prices add up to, even if the search was cut short.
+3. I never pay more than the ordinary prices add up to, even if the search was cut short, and with a
+   card too.
 4. The order in which my pieces are entered never changes my price.
 5. A deal is only given on the owner's terms: the right pieces, the right price, and no token
-   spent before it's earned.
-6. If the receipt says that the search finished, there's no cheaper way to ring up my whole tray.
+   spent that I don't hold at that line, from my card or from a deal above it.
+6. If the receipt says that the search finished, there's no cheaper way to ring up my whole tray
+   with my card, and none as cheap leaves more tokens on the card.
 7. The whole tray never takes more steps than its limit, and a higher limit never gives me a dearer
-   receipt.
+   receipt, with a card or without.
 8. A comment after an entry on my tray never hides another entry behind a comma.
+9. My card afterwards has exactly what I brought, plus what the receipt earns, less what it spends.
 
 ## Other rules
-- A token lasts for one tray: every tray starts with none, and those left over are worth nothing.
+- A tray starts with just the card's tokens. A token that isn't kept is worth nothing once the tray
+  is rung up, and nor is a kept one if there's no card.
+- A card may have a spare comma, as a tray may. A line break in it is only a space, and a `#` is
+  part of a name.
+- `kept` is written in lower case, like the menu's other words.
 - A discount falls on whichever pieces make the tray cheapest. So in "three for two" on a group, the
   free one is the dearest of the three.
 - Every deal takes at least one piece, so none only trades tokens.
@@ -25,8 +36,11 @@ None.
   centavo goes to the customer.
 - A price may begin with `$`. One with a comma, or more than two decimal places, is refused.
 - A deal that costs more than its pieces is still used if its token saves more than the difference.
-- If no deal saves anything, alone or with others, none is used. Between equally cheap receipts the
-  choice is arbitrary, but it's the same for the same menu, tray and step limit.
+- A receipt at the ordinary prices has a deal only if the card ends with more tokens than it began
+  with. Between equally cheap receipts that leave as many, the choice is arbitrary, but it's the
+  same for the same menu, tray, card and step limit.
+- With a card, a search that's sure of the total but not yet of the count of tokens is unfinished,
+  and its last line is the usual one. A higher limit may leave fewer tokens, if it saves money.
 - `--steps 0` gives the ordinary prices. If no deal is within reach, that search has finished.
 - An equal share of the step limit is rounded down, and steps that one part doesn't need go to the
   others. A part that's cut short may include a deal that costs extra for a token that's never
