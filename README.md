@@ -74,6 +74,7 @@ Deals that have nothing to do with each other are searched separately:
 | `piece NAME: PRICE` | Something for sale, at its ordinary price. |
 | `group NAME: NAME, NAME` | A name for any of these pieces or groups. |
 | `token NAME` | Something that one deal earns and another spends, within one tray. |
+| `token NAME: kept` | The same, but it can also live on a customer's card. |
 | `deal TITLE` | Begins a deal, which has the lines below, in any order. |
 | `take COUNT NAME` | The deal consumes exactly this many of a piece, or of a group in any mix. Every deal needs a `take`. |
 | `take COUNT NAME: free` or `: 25% off` | The same, with a discount on each of these pieces. |

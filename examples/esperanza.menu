@@ -17,8 +17,8 @@ group plain roll: bolillo, telera
 group bread: sweet roll, plain roll, pan de muerto
 group drink: café, atole
 
-token stamp
-token gold star
+token stamp: kept
+token gold star: kept
 
 deal Half a dozen sweet rolls
   take 6 sweet roll

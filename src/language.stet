@@ -1,5 +1,5 @@
 // Reads the owner's menu file. README.md describes the language.
-import ./menu { Count, Deal, Kind, Menu, Percent, Piece, Slot, Token }
+import ./menu { Count, Deal, Kind, Menu, Percent, Piece, Slot, Token, TokenType }
 import ./money { Price }
 import ./syntax { Mistake, Problem, problem }
 
@@ -11,7 +11,7 @@ type Meaning = kinds(List<Kind>) | token(Token)
 
 type Reader {
   pieces: List<Piece> = [],
-  tokens: List<Text> = [],
+  tokens: List<TokenType> = [],
   names: Map<Text, Meaning> = Map(),
   drafts: List<Draft> = [],
   is_in_deal: Bool = false,
@@ -66,9 +66,15 @@ fn Reader.add_group(edit self, text: Str) {
   @define(name.trim(), :kinds(kinds))
 }
 
-fn Reader.add_token(edit self, name: Str) {
+fn Reader.add_token(edit self, text: Str) {
+  (before, after) = text.cut(':')
+  name = before.trim()
   @define(name, :token(@tokens.size))
-  @tokens.push(name)
+  if after is some(word) and word.trim() != "kept" {
+    fail problem("expected 'kept' after the colon, but found '{word.trim()}'")
+  }
+
+  @tokens.push(TokenType { name, is_kept: after is not none })
 }
 
 // A definition also ends the deal above it.

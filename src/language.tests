@@ -116,6 +116,18 @@ test "a deal may spend and earn tokens, and earning one is enough of an offer" {
   expect deal.earns.size == 1 and deal.earns.get(1) == 1
 }
 
+test "a token may be kept" {
+  menu = read_menu("token Gold star: kept\ntoken combo\ntoken stamp :kept # for regulars")
+  expect menu.tokens.map(token => (token.name, token.is_kept))
+    == [("Gold star", true), ("combo", false), ("stamp", true)]
+}
+
+test "anything else after a token's colon is a mistake" {
+  word = each("", "keep", "Kept", "kept forever", "kept: kept", "kept, kept")
+  expect mistake_in("token stamp: {word}")
+    == "1: expected 'kept' after the colon, but found '{word}'"
+}
+
 test "mistakes in tokens" {
   deal = bread + "token stamp\ndeal d\n"
   expect mistake_in(bread + "token concha") == "4: 'concha' is already defined"

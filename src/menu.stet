@@ -17,6 +17,9 @@ pub type Token = Size
 
 pub data Piece { name: Text, price: Price }
 
+// A kept token can live on a customer's card. Any other lasts for one tray.
+pub data TokenType { name: Text, is_kept: Bool }
+
 pub type Percent = Int where 0 <= it <= 100
 
 // Room in a deal for exactly `count` pieces, in any mix of these kinds.
@@ -34,7 +37,7 @@ pub data Deal {
   earns: Map<Token, Count> = Map(),
 }
 
-pub data Menu { pieces: List<Piece> = [], tokens: List<Text> = [], deals: List<Deal> = [] }
+pub data Menu { pieces: List<Piece> = [], tokens: List<TokenType> = [], deals: List<Deal> = [] }
   where deals.all(deal => not deal.slots.is_empty()),
     deals.all(deal => deal.only_names(pieces.size, tokens.size))
 

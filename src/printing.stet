@@ -145,8 +145,8 @@ fn cells_of(menu: Menu, row: Row) -> List<Text> {
       note = discount_note(menu.deals[id], menu.deals[id].slots[pick.slot])
       ["  {count} {menu.pieces[pick.kind].name}{note}"]
     }
-    :spends(token, count) => ["  (spends {count} {menu.tokens[token]})"]
-    :earns(token, count) => ["  (earns {count} {menu.tokens[token]})"]
+    :spends(token, count) => ["  (spends {count} {menu.tokens[token].name})"]
+    :earns(token, count) => ["  (earns {count} {menu.tokens[token].name})"]
     :alone(kind, alone) => ["{alone.count} {menu.pieces[kind].name}", money.show(alone.charge)]
     :blank => []
     :ordinary_total(centavos) => ["At ordinary prices", money.show(centavos)]
