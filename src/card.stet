@@ -1,0 +1,42 @@
+// The tokens that a customer brings in and carries away.
+import unicode
+import ./menu { Menu, Token, max_count }
+import ./syntax { problem }
+
+// A count for each kept token, which may be 0. A customer with no card has no counts at all, so
+// every token then lasts for one tray.
+pub data Card { counts: Map<Token, Size> = Map() }
+
+pub const no_card = Card {}
+
+pub fn Card.keeps(self, token: Token) -> Bool { @counts.has(token) }
+
+pub fn Card.count(self, token: Token) -> Size { @counts.get(token) else 0 }
+
+// Reads entries between commas, as in "3 stamp, member".
+pub fn read_card(menu: Menu, text: Str) -> Card {
+  // The card has room for just the tokens that the menu calls kept.
+  claim if succeeds {
+    every token, each in menu.tokens { result.keeps(token) == each.is_kept }
+  }
+
+  var counts = Map<Token, Size>(), tokens_by_name = Map<Text, Token>()
+  for token, each in menu.tokens {
+    tokens_by_name[syntax.name_key(each.name)] = token
+    if each.is_kept { counts[token] = 0 }
+  }
+
+  for entry in unicode.words(text).join(" ").split(',') {
+    if entry.is_blank() { continue }
+    (count, name) = syntax.read_counted(entry.trim())
+    token = tokens_by_name.get(syntax.name_key(name))
+      else fail problem("'{name}' isn't a token on the menu")
+    edit held = counts.get(token) else fail problem("'{name}' isn't a kept token")
+    held += count
+    if held > max_count {
+      fail problem("at most {max_count.with_commas()} of '{name}' can be brought")
+    }
+  }
+
+  Card { counts }
+}
