@@ -9,9 +9,34 @@ pub data Card { counts: Map<Token, Size> = Map() }
 
 pub const no_card = Card {}
 
-pub fn Card.keeps(self, token: Token) -> Bool { @counts.has(token) }
+pub spec fn Card.keeps(self, token: Int) -> Bool { @counts.get(token) is not none }
 
-pub fn Card.count(self, token: Token) -> Size { @counts.get(token) else 0 }
+pub spec fn Card.count(self, token: Int) -> Int {
+  claim result >= 0
+
+  @counts.get(token) else 0
+}
+
+// How many of each of the menu's tokens a tray starts with.
+pub fn Card.first_tokens(self, menu: Menu) -> List<Int> {
+  claim result.size == menu.tokens.size and every token, held in result { held == @count(token) }
+
+  List.filled_by(menu.tokens.size, token => Int(@counts.get(token) else 0))
+}
+
+// This card, once a tray has ended with these tokens.
+pub fn Card.ending_with(self, held: [Int]) -> Card {
+  claim every token, count in held {
+    result.keeps(token) == @keeps(token) and (not @keeps(token) or result.count(token) == count)
+  }
+
+  var counts = Map<Token, Size>()
+  for token, count in held {
+    if @counts.has(token) { counts[token] = Size(count) }
+  }
+
+  Card { counts }
+}
 
 // Reads entries between commas, as in "3 stamp, member".
 pub fn read_card(menu: Menu, text: Str) -> Card {

@@ -2,27 +2,33 @@
 // count of every token at every node, so this keeps one part's memory from growing with the others.
 part proofs/excerpt
 
-import ./menu { Count, Deal, DealId, Menu, Token }
+import ./card { Card }
+import ./menu { Deal, DealId, Menu, Token }
 import ./sequence {
   Plan, can_afford, earns, held_after, is_payable, is_within_limits, never_in_debt, spends,
 }
 import ./till { Bundle, deals_of, is_allowed, saving_of }
 import ./tray { Tray }
 
+// The tray has all the same pieces, and its card has just the menu's tokens.
+pub data Excerpt { menu: Menu, tray: Tray }
+
 // `own` has these deals of the menu, on the same terms.
-pub spec fn is_excerpt(own: Menu, menu: Menu, ids: [DealId]) -> Bool {
+pub spec fn is_excerpt(own: Excerpt, menu: Menu, tray: Tray, ids: [DealId]) -> Bool {
   opaque
-  identical(own.pieces, menu.pieces)
-    and own.deals.size == ids.size
+  identical(own.menu.pieces, menu.pieces)
+    and own.tray.counts == tray.counts
+    and own.menu.deals.size == ids.size
     and every at, id in ids {
       id < menu.deals.size
-        and own.deals[at].slots == menu.deals[id].slots
-        and own.deals[at].price == menu.deals[id].price
-        and own.deals[at].limit == menu.deals[id].limit
+        and own.menu.deals[at].slots == menu.deals[id].slots
+        and own.menu.deals[at].price == menu.deals[id].price
+        and own.menu.deals[at].limit == menu.deals[id].limit
     }
     and every plan: Plan {
       if every deal in plan.deals { deal < ids.size } {
-        is_payable(own, plan.deals) == is_payable(menu, whole_ids(plan.deals, ids))
+        is_payable(own.menu, own.tray.card, plan.deals)
+          == is_payable(menu, tray.card, whole_ids(plan.deals, ids))
       }
     }
 }
@@ -31,11 +37,11 @@ pub spec fn whole_ids(used: [DealId], ids: [DealId]) -> [DealId] {
   used.map(deal => ids.get(deal) else 0)
 }
 
-pub fn excerpt_of(menu: Menu, ids: [DealId]) -> Menu {
-  claim is_excerpt(result, menu, ids)
+pub fn excerpt_of(menu: Menu, tray: Tray, ids: [DealId]) -> Excerpt {
+  claim is_excerpt(result, menu, tray, ids)
 
   tokens = tokens_named(menu, ids)
-  own = Menu {
+  own_menu = Menu {
     pieces: menu.pieces,
     tokens: tokens.map(token => menu.tokens[token]),
     deals: ids.map(id => Deal {
@@ -45,12 +51,15 @@ pub fn excerpt_of(menu: Menu, ids: [DealId]) -> Menu {
     }),
   }
 
+  card = Card { counts: renumbered(tray.card.counts, tokens) }
+  own = Excerpt { menu: own_menu, tray: tray.with_card(card) }
   prove every plan: Plan {
     if every deal in plan.deals { deal < ids.size } {
-      is_payable(own, plan.deals) == is_payable(menu, whole_ids(plan.deals, ids))
+      is_payable(own.menu, own.tray.card, plan.deals)
+        == is_payable(menu, tray.card, whole_ids(plan.deals, ids))
     }
   } by {
-    payable_alike(own, menu, ids, tokens, plan.deals)
+    payable_alike(own, menu, tray, ids, tokens, plan.deals)
   }
 
   own
@@ -78,10 +87,10 @@ fn tokens_named(menu: Menu, ids: [DealId]) -> List<Token> {
   tokens.keys()
 }
 
-fn renumbered(counts: Map<Token, Count>, tokens: [Token]) -> Map<Token, Count> {
+fn renumbered<N: Plain + Equal>(counts: Map<Token, N>, tokens: [Token]) -> Map<Token, N> {
   claim every at, token in tokens { result.get(at) == counts.get(token) }
 
-  var own = Map<Token, Count>()
+  var own = Map<Token, N>()
   for at, token in tokens {
     invariant every key, _ in own { key < at }
 
@@ -115,19 +124,19 @@ pub spec fn are_ascending(ids: [DealId]) -> Bool {
 
 // The till would treat a plan alike under the excerpt and under the whole menu.
 pub proof fn rung_up_alike(
-  own: Menu,
+  own: Excerpt,
   menu: Menu,
   ids: [DealId],
   tray: Tray,
   bundles: [Bundle],
   whole: [Bundle],
 ) {
-  require is_excerpt(own, menu, ids), are_ascending(ids), are_renumbered(bundles, whole, ids)
+  require is_excerpt(own, menu, tray, ids), are_ascending(ids), are_renumbered(bundles, whole, ids)
 
-  claim is_allowed(own, tray, bundles) == is_allowed(menu, tray, whole)
-  claim saving_of(own, bundles) == saving_of(menu, whole)
+  claim is_allowed(own.menu, own.tray, bundles) == is_allowed(menu, tray, whole)
+  claim saving_of(own.menu, bundles) == saving_of(menu, whole)
 
   plan = Plan { deals: deals_of(bundles) }
   prove deals_of(whole) == whole_ids(plan.deals, ids)
-  limits_alike(own, menu, ids, plan.deals)
+  limits_alike(own, menu, tray, ids, plan.deals)
 }

@@ -13,8 +13,14 @@ pub data Rule {
   earns: List<Int>,
 }
 
-// `tray` has the kind of each piece, in the order of entry.
-pub data Bakery { prices: List<Int>, token_count: Int, rules: List<Rule>, tray: List<Int> }
+// `tray` has the kind of each piece, in the order of entry. `card` has a count for each kept token.
+pub data Bakery {
+  prices: List<Int>,
+  token_count: Int,
+  rules: List<Rule>,
+  tray: List<Int>,
+  card: Map<Int, Int> = Map(),
+}
 
 // How things stand partway through ringing up a tray.
 type Counter { left: List<Int>, uses: List<Int>, tokens: List<Int> }
@@ -26,7 +32,11 @@ pub fn Bakery.cheapest_total(self) -> Int {
   left = List.filled_by(@prices.size, kind => Int(@tray.count(piece => piece == kind)))
   uses = List.filled(@rules.size, 0)
   var known = Map<Counter, Int>()
-  @cheapest_from(Counter { left, uses, tokens: List.filled(@token_count, 0) }, edit known)
+  @cheapest_from(Counter { left, uses, tokens: @first_tokens() }, edit known)
+}
+
+pub fn Bakery.first_tokens(self) -> List<Int> {
+  List.filled_by(@token_count, token => @card.get(token) else 0)
 }
 
 fn Bakery.cheapest_from(self, counter: Counter, edit known: Map<Counter, Int>) -> Int {
@@ -143,9 +153,16 @@ pub fn Bakery.with_only(self, numbers: [Int]) -> Bakery {
 
 pub fn Bakery.tray_text(self) -> Text { @tray.map(kind => "p{kind}").join("\n") }
 
+pub fn Bakery.card_text(self) -> Text {
+  @card.filter_map((token, count) => if count > 0 { "{count} t{token}" } else { none }).join(", ")
+}
+
 pub fn Bakery.menu_text(self) -> Text {
   var text = ""
-  for token in 0..@token_count { text.add("token t{token}\n") }
+  for token in 0..@token_count {
+    text.add(if @card.has(token) { "token t{token}: kept\n" } else { "token t{token}\n" })
+  }
+
   for kind, price in @prices { text.add("piece p{kind}: {pesos(price)}\n") }
   for number, rule in @rules {
     for at, line in rule.takes {
@@ -206,6 +223,17 @@ pub fn random_bakery(edit rng: random.Rng, limits: Limits = Limits {}) -> Bakery
   token_odds = rng.below(5)
   for _ in 0..1 + rng.below(limits.rules) {
     bakery.rules.push(random_rule(edit rng, limits, bakery.prices, token_odds))
+  }
+
+  bakery
+}
+
+// Makes most tokens kept, and puts some on the card.
+pub fn with_random_card(edit rng: random.Rng, take bakery: Bakery) -> Bakery {
+  for token in 0..bakery.token_count {
+    if rng.below(4) > 0 {
+      bakery.card[token] = [0, 0, 1, 2, 5, 1_000_000][rng.below(6)]
+    }
   }
 
   bakery

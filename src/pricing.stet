@@ -3,8 +3,8 @@ import ./menu { Menu }
 import ./rota { Rota, no_part_starves, nothing_saves_more }
 import ./search { Search }
 import ./till {
-  Bundle, Receipt, charges_each_piece_once, earns_before_spending, follows_menu, is_allowed,
-  keeps_limits, ordinary_price, saving_of,
+  Bundle, Receipt, carries_over, charges_each_piece_once, follows_menu, holds_before_spending,
+  is_allowed, keeps_limits, ordinary_price, saving_of,
 }
 import ./tray { Tray }
 
@@ -15,7 +15,8 @@ pub fn quote(menu: Menu, tray: Tray, step_limit: Int) -> Quote {
 
   claim charges_each_piece_once(tray, result.receipt) and follows_menu(menu, result.receipt)
   claim keeps_limits(menu, result.receipt.lines)
-  claim earns_before_spending(menu, result.receipt.lines)
+  claim holds_before_spending(menu, tray.card, result.receipt.lines)
+  claim carries_over(menu, tray.card, result.receipt)
   claim result.receipt.total <= ordinary_price(menu, tray)
   claim result.receipt.ordinary_total == ordinary_price(menu, tray)
 

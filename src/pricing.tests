@@ -1,4 +1,5 @@
 import random
+import ./card { read_card }
 import ./language
 import ./model
 import ./syntax { Mistake }
@@ -7,6 +8,20 @@ import ./tray { read_tray }
 fn quote_of(menu_text: Str, tray_text: Str, step_limit: Int = 100_000) -> Quote {
   menu = language.read_menu(menu_text)
   quote(menu, read_tray(menu, tray_text), step_limit)
+}
+
+fn quote_with_card(
+  menu_text: Str,
+  tray_text: Str,
+  card_text: Str,
+  step_limit: Int = 100_000,
+) -> Quote {
+  menu = language.read_menu(menu_text)
+  quote(menu, read_tray(menu, tray_text).with_card(read_card(menu, card_text)), step_limit)
+}
+
+fn quote_for(bakery: model.Bakery, step_limit: Int = 100_000) -> Quote {
+  quote_with_card(bakery.menu_text(), bakery.tray_text(), bakery.card_text(), step_limit)
 }
 
 fn cheapest(menu_text: Str, tray_text: Str) -> Int {
@@ -282,4 +297,23 @@ test "a damaged menu is priced or refused, and never crashes" (seed: u64, byte: 
   if byte is some(other) { bytes[at] = other } else { _ = bytes.remove(at) }
   found = quote_of(bytes.utf8_lossy(), bakery.tray_text()) catch Mistake { .. } { return }
   expect 0 <= found.receipt.total <= found.receipt.ordinary_total
+}
+
+test "with a card, a finished search finds the model's best receipt" (seed: u64) {
+  set_time_limit(120s)
+  var rng = random.new(seed)
+  for limits in [model.Limits {}, model.Limits { kinds: 2, tokens: 2 }, model.long_menus] {
+    bakery = model.with_random_card(edit rng, model.random_bakery(edit rng, limits))
+    found = quote_for(bakery, step_limit: Int.max_value())
+    expect found.is_finished and found.receipt.total == bakery.cheapest_total()
+  }
+}
+
+test "without a card, it makes no difference which tokens are kept" (seed: u64) {
+  var rng = random.new(seed)
+  plain = model.random_market(edit rng)
+  kept = model.with_random_card(edit rng, plain)
+  step_limit = rng.below(500)
+  expect quote_of(kept.menu_text(), kept.tray_text(), step_limit)
+    == quote_of(plain.menu_text(), plain.tray_text(), step_limit)
 }

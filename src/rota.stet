@@ -2,7 +2,7 @@
 // starve a short one. The turns don't depend on the step limit, so more steps only add to them.
 part proofs/rota
 
-import ./excerpt { are_ascending, excerpt_of, in_whole_menu, is_excerpt, rung_up_alike }
+import ./excerpt { Excerpt, are_ascending, excerpt_of, in_whole_menu, is_excerpt, rung_up_alike }
 import ./menu { DealId, Menu }
 import ./parts {
   allowed_together, are_parts, parts_of, share_is_allowed, share_of, shares_add_up, stands_apart,
@@ -15,7 +15,7 @@ import ./tray { Tray }
 type Part {
   deals: List<DealId>,
   search: Search,
-  excerpt: ProofOnly<Menu>,
+  excerpt: ProofOnly<Excerpt>,
   steps: ProofOnly<Steps> = proof_only(Steps { count: 0 }),
 }
 
@@ -71,8 +71,8 @@ pub fn Rota.new(menu: Menu, tray: Tray) -> Rota {
       part.is_for(menu, tray) and part.search.best_saving() == 0 and part.steps.count == 0
     }
 
-    own = excerpt_of(menu, deals)
-    search = Search.new(own, tray)
+    own = excerpt_of(menu, tray, deals)
+    search = Search.new(own.menu, own.tray)
     if not search.is_finished() { waiting.push_back(parts.size) }
     parts.push(Part { deals, search, excerpt: proof_only(own) })
   }

@@ -14,8 +14,9 @@ import ./moves {
 }
 import ./sequence {
   Plan, can_afford, earns, earns_nothing, first_step, going_first, held_after, is_payable,
-  is_within_limits, leads_to, may_go_first, never_in_debt, next_step, payable_after_reordering,
-  payable_without, same_lead, spends, spends_nothing, step_back, tokens_of_deal,
+  is_within_limits, leads_to, may_go_first, net_earned, never_in_debt, next_step,
+  payable_after_reordering, payable_without, same_lead, spends, spends_nothing, step_back,
+  tokens_of_deal,
 }
 import ./till { Bundle, deals_of, is_allowed, saving_of }
 import ./tray { Tray }
@@ -46,8 +47,8 @@ pub type Search {
 }
   claim identical(@deals, @board.menu.deals)
   claim every frame in @stack { frame.is_sound(@board) }
-  claim every uses, arrival in @arrivals { arrival.is_sound(@board.menu, uses) }
-  claim @best.is_sound(@board) and is_payable(@board.menu, @best.path())
+  claim every uses, arrival in @arrivals { arrival.is_sound(@board, uses) }
+  claim @best.is_sound(@board) and is_payable(@board.menu, @board.tray.card, @best.path())
   claim @best.assignment.saving > 0 or (@best.assignment.saving == 0 and @best.path().is_empty())
 
   // Nothing that could beat the best plan has been skipped.
@@ -72,7 +73,7 @@ pub fn Search.new(menu: Menu, tray: Tray) -> Search {
   root = Node {
     uses: Uses(),
     last_deal: none,
-    tokens: List.filled(menu.tokens.size, 0),
+    tokens: tray.card.first_tokens(menu),
     assignment: Assignment.new(board),
   }
 
@@ -198,13 +199,15 @@ fn can_pay(tokens: [Int], deal: Deal) -> Bool {
 }
 
 fn Search.move_to(self, child: Node, parent: Node, deal: DealId) -> Move {
-  proved require parent.is_sound(@board) and is_payable(@board.menu, parent.path())
+  proved require parent.is_sound(@board)
+    and is_payable(@board.menu, @board.tray.card, parent.path())
   proved require child.is_sound(@board) and child.path() == parent.path() + [deal]
 
   claim parent.has_measured(@board, result)
     and result.gain == child.assignment.saving - parent.assignment.saving
   claim result.pieces > 0 and result.most_uses >= 0
-  claim result.deal == deal and result.is_open == can_afford(@board.menu, parent.path(), deal)
+  claim result.deal == deal
+    and result.is_open == can_afford(@board.menu, @board.tray.card, parent.path(), deal)
 
   var most_uses = parent.assignment.room_for(@board, deal)
   if @deals[deal].limit is some(limit) {
@@ -212,7 +215,7 @@ fn Search.move_to(self, child: Node, parent: Node, deal: DealId) -> Move {
   }
 
   proof tokens_of_deal(@board.menu, deal, @deals[deal])
-  proof never_in_debt(@board.menu, parent.path())
+  proof never_in_debt(@board.menu, @board.tray.card, parent.path())
   proof is_cheapest(@board, child.assignment)
   Move {
     deal,
@@ -299,14 +302,14 @@ pub fn Search.best_bundles(self) -> List<Bundle> {
 }
 
 fn Search.best_order(self) -> List<DealId> {
-  claim is_permutation(result, @best.path()) and is_payable(@board.menu, result)
+  claim is_permutation(result, @best.path()) and is_payable(@board.menu, @board.tray.card, result)
 
   var deals_used = List<DealId>(), uses = copy @best.uses, last_deal = @best.last_deal
   spec var path = @best.path()
   while last_deal is some(deal) {
     invariant uses.are_those_of(path) and last_deal == path.last()
     invariant is_permutation(path + deals_used.reversed(), @best.path())
-    invariant is_payable(@board.menu, path + deals_used.reversed())
+    invariant is_payable(@board.menu, @board.tray.card, path + deals_used.reversed())
 
     spec earlier = path[..path.size - 1]
     prove path + deals_used.reversed() == earlier + (deals_used + [deal]).reversed()
@@ -316,7 +319,13 @@ fn Search.best_order(self) -> List<DealId> {
     last_deal = arrival.last_deal
     spec path = arrival.path
     proof same_uses(uses, earlier, path)
-    proof payable_after_reordering(@board.menu, earlier, path, deals_used.reversed())
+    proof payable_after_reordering(
+      @board.menu,
+      @board.tray.card,
+      earlier,
+      path,
+      deals_used.reversed(),
+    )
   }
 
   deals_used.reversed()

@@ -1,6 +1,7 @@
 // What tokens and limits allow of a sequence of deals. Only claims use these terms.
 part proofs/reordering
 
+import ./card { Card }
 import ./menu { Deal, DealId, Menu }
 
 pub spec fn spends(menu: Menu, deal: Int, token: Int) -> Int {
@@ -15,17 +16,23 @@ pub spec fn earns(menu: Menu, deal: Int, token: Int) -> Int {
   if 0 <= token < menu.tokens.size { menu.deals.get(deal)?.earns.get(token) else 0 } else { 0 }
 }
 
-pub spec fn held_after(menu: Menu, used: [DealId], token: Int) -> Int {
+pub spec fn net_earned(menu: Menu, used: [DealId], token: Int) -> Int {
   used.sum(deal => earns(menu, deal, token) - spends(menu, deal, token))
 }
 
-pub spec fn can_afford(menu: Menu, used: [DealId], deal: Int) -> Bool {
-  every token in 0..menu.tokens.size { spends(menu, deal, token) <= held_after(menu, used, token) }
+pub spec fn held_after(menu: Menu, card: Card, used: [DealId], token: Int) -> Int {
+  card.count(token) + net_earned(menu, used, token)
 }
 
-pub spec fn is_payable(menu: Menu, used: [DealId]) -> Bool {
+pub spec fn can_afford(menu: Menu, card: Card, used: [DealId], deal: Int) -> Bool {
+  every token in 0..menu.tokens.size {
+    spends(menu, deal, token) <= held_after(menu, card, used, token)
+  }
+}
+
+pub spec fn is_payable(menu: Menu, card: Card, used: [DealId]) -> Bool {
   opaque
-  every at in 0..used.size { can_afford(menu, used[..at], used[at]) }
+  every at in 0..used.size { can_afford(menu, card, used[..at], used[at]) }
 }
 
 pub spec fn is_within_limits(menu: Menu, used: [DealId]) -> Bool {
@@ -38,10 +45,10 @@ pub spec fn is_within_limits(menu: Menu, used: [DealId]) -> Bool {
 pub spec data Plan { deals: List<DealId> }
 
 // After `used`, the rest of the goal's deals can be paid for in some order.
-pub spec fn leads_to(menu: Menu, used: [DealId], goal: [DealId]) -> Bool {
+pub spec fn leads_to(menu: Menu, card: Card, used: [DealId], goal: [DealId]) -> Bool {
   opaque
   any rest: Plan {
-    is_permutation(used + rest.deals, goal) and is_payable(menu, used + rest.deals)
+    is_permutation(used + rest.deals, goal) and is_payable(menu, card, used + rest.deals)
   }
 }
 
@@ -63,27 +70,34 @@ pub spec fn may_go_first(menu: Menu, deal: Int) -> Bool {
   }
 }
 
-pub proof fn payable_with_one_more(menu: Menu, used: [DealId], deal: DealId) {
-  claim is_payable(menu, used + [deal]) == (is_payable(menu, used) and can_afford(menu, used, deal))
+pub proof fn payable_with_one_more(menu: Menu, card: Card, used: [DealId], deal: DealId) {
+  claim is_payable(menu, card, used + [deal])
+    == (is_payable(menu, card, used) and can_afford(menu, card, used, deal))
 }
 
 // What's affordable next doesn't depend on the order of the deals so far.
-pub proof fn payable_after_reordering(menu: Menu, a: [DealId], b: [DealId], rest: [DealId]) {
-  require is_permutation(a, b), is_payable(menu, a + rest), is_payable(menu, b)
+pub proof fn payable_after_reordering(
+  menu: Menu,
+  card: Card,
+  a: [DealId],
+  b: [DealId],
+  rest: [DealId],
+) {
+  require is_permutation(a, b), is_payable(menu, card, a + rest), is_payable(menu, card, b)
 
-  claim is_payable(menu, b + rest)
+  claim is_payable(menu, card, b + rest)
 
   decreases rest.size
 
   if rest.last() is some(deal) {
     most = rest[..rest.size - 1]
     prove a + rest == (a + most) + [deal] and b + rest == (b + most) + [deal]
-    payable_after_reordering(menu, a, b, most)
+    payable_after_reordering(menu, card, a, b, most)
     prove every token in 0..menu.tokens.size {
-      held_after(menu, a + most, token) == held_after(menu, b + most, token)
+      held_after(menu, card, a + most, token) == held_after(menu, card, b + most, token)
     }
 
-    payable_with_one_more(menu, b + most, deal)
+    payable_with_one_more(menu, card, b + most, deal)
   }
 }
 
@@ -96,8 +110,8 @@ pub proof fn tokens_of_deal(menu: Menu, id: DealId, deal: Deal) {
   }
 }
 
-pub proof fn never_in_debt(menu: Menu, used: [DealId]) {
-  require is_payable(menu, used)
+pub proof fn never_in_debt(menu: Menu, card: Card, used: [DealId]) {
+  require is_payable(menu, card, used)
 
-  claim every token in 0..menu.tokens.size { held_after(menu, used, token) >= 0 }
+  claim every token in 0..menu.tokens.size { held_after(menu, card, used, token) >= 0 }
 }

@@ -2,9 +2,10 @@
 // pieces go in which deals, and the till refuses a proposal that breaks a rule.
 part proofs/till
 
+import ./card { Card }
 import ./menu { Deal, DealId, Kind, Menu, Slot, Token }
 import ./moves { add_tokens }
-import ./sequence { held_after, is_payable, is_within_limits }
+import ./sequence { held_after, is_payable, is_within_limits, net_earned }
 import ./sums { sum_by_keys }
 import ./tray { Tray }
 
@@ -19,12 +20,14 @@ pub data Line { bundle: Bundle, charge: Int }
 // The pieces of one kind that are charged at their ordinary price.
 pub data Alone { count: Size, charge: Int }
 
-// `alone` has an item for each piece on the menu. Amounts are in centavos.
+// `alone` has an item for each piece on the menu. Amounts are in centavos. `card` is what the
+// customer carries away.
 pub type Receipt {
   pub readonly lines: List<Line>,
   pub readonly alone: List<Alone>,
   pub readonly total: Int,
   pub readonly ordinary_total: Int,
+  pub readonly card: Card,
 }
   // The lines add up to the total, and the bakery never pays anyone to take its bread.
   claim @total == @lines.sum(line => line.charge) + @alone.sum(each => each.charge)
@@ -91,17 +94,33 @@ pub spec fn keeps_limits(menu: Menu, lines: [Line]) -> Bool {
   }
 }
 
-// What a line and those above it spend was all earned by the lines above it.
-pub spec fn earns_before_spending(menu: Menu, lines: [Line]) -> Bool {
+// What a line and those above it spend was all on the card, or earned by the lines above it.
+pub spec fn holds_before_spending(menu: Menu, card: Card, lines: [Line]) -> Bool {
   every token in 0..menu.tokens.size {
-    every at in 0..lines.size { is_paid_for(menu, lines, token, at) }
+    every at in 0..lines.size { is_paid_for(menu, card, lines, token, at) }
   }
 }
 
-spec fn is_paid_for(menu: Menu, lines: [Line], token: Token, at: Int) -> Bool {
+spec fn is_paid_for(menu: Menu, card: Card, lines: [Line], token: Token, at: Int) -> Bool {
   0 <= at < lines.size
     and lines[..at + 1].sum(line => spent(menu, line, token))
-      <= lines[..at].sum(line => earned(menu, line, token))
+      <= card.count(token) + lines[..at].sum(line => earned(menu, line, token))
+}
+
+// Of each token that it keeps, the card has what was brought, plus what the lines earn, less what
+// they spend. It has no other token.
+pub spec fn carries_over(menu: Menu, brought: Card, receipt: Receipt) -> Bool {
+  every token in 0..menu.tokens.size {
+    receipt.card.keeps(token) == brought.keeps(token)
+      and (not brought.keeps(token)
+        or receipt.card.count(token) == left_after(menu, brought, receipt.lines, token))
+  }
+}
+
+spec fn left_after(menu: Menu, card: Card, lines: [Line], token: Token) -> Int {
+  card.count(token)
+    + lines.sum(line => earned(menu, line, token))
+    - lines.sum(line => spent(menu, line, token))
 }
 
 spec fn spent(menu: Menu, line: Line, token: Token) -> Int {
@@ -117,7 +136,7 @@ pub spec fn is_allowed(menu: Menu, tray: Tray, bundles: [Bundle]) -> Bool {
   are_filled(menu, bundles)
     and are_on_tray(tray, bundles)
     and is_within_limits(menu, deals_of(bundles))
-    and is_payable(menu, deals_of(bundles))
+    and is_payable(menu, tray.card, deals_of(bundles))
 }
 
 pub spec fn deals_of(bundles: [Bundle]) -> [DealId] { bundles.map(bundle => bundle.deal) }
@@ -167,9 +186,10 @@ pub fn ring_up(menu: Menu, tray: Tray, bundles: [Bundle]) -> Receipt {
   }
 
   claim if succeeds {
-    keeps_limits(menu, result.lines) and earns_before_spending(menu, result.lines)
+    keeps_limits(menu, result.lines) and holds_before_spending(menu, tray.card, result.lines)
   }
 
+  claim if succeeds { carries_over(menu, tray.card, result) }
   claim if succeeds { result.ordinary_total == ordinary_price(menu, tray) }
   claim if succeeds { result.lines.map(line => line.bundle) == bundles }
   claim if bundles.is_empty() { succeeds }
@@ -206,15 +226,15 @@ pub fn ring_up(menu: Menu, tray: Tray, bundles: [Bundle]) -> Receipt {
     lines.push(line_for(menu, bundle))
   }
 
-  proof lines_and_bundles(menu, lines, bundles)
+  proof lines_and_bundles(menu, tray.card, lines, bundles)
   check_limits(menu, lines)
-  check_tokens(menu, lines)
+  held = check_tokens(menu, tray.card, lines)
 
   alone = charge_alone(menu, left)
   total = lines.sum(line => line.charge) + alone.sum(each => each.charge)
   ordinary_total = charge_alone(menu, tray.counts).sum(each => each.charge)
   if total > ordinary_total { fail Refusal.dearer_than_ordinary }
-  Receipt { lines, alone, total, ordinary_total }
+  Receipt { lines, alone, total, ordinary_total, card: tray.card.ending_with(held) }
 }
 
 fn take_pieces(edit left: List<Size>, picks: [Pick]) {
@@ -280,31 +300,35 @@ fn check_limits(menu: Menu, lines: [Line]) {
   }
 }
 
-fn check_tokens(menu: Menu, lines: [Line]) {
-  claim succeeds == earns_before_spending(menu, lines)
+// Returns how many of each token are left.
+fn check_tokens(menu: Menu, card: Card, lines: [Line]) -> List<Int> {
+  claim succeeds == holds_before_spending(menu, card, lines)
+  claim if succeeds {
+    result.size == menu.tokens.size
+      and every token, count in result { count == left_after(menu, card, lines, token) }
+  }
 
-  var held = List.filled(menu.tokens.size, 0)
+  var held = card.first_tokens(menu)
   for at, line in lines {
     invariant every token, count in held {
-      count
-        == lines[..at].sum(line => earned(menu, line, token))
-          - lines[..at].sum(line => spent(menu, line, token))
-        >= 0
+      count == left_after(menu, card, lines[..at], token) >= 0
     }
 
     invariant every token in 0..menu.tokens.size {
-      every before in 0..at { is_paid_for(menu, lines, token, before) }
+      every before in 0..at { is_paid_for(menu, card, lines, token, before) }
     }
 
     deal = menu.deals[line.bundle.deal]
     prove every token, count in held {
-      is_paid_for(menu, lines, token, at) == ((deal.spends.get(token) else 0) <= count)
+      is_paid_for(menu, card, lines, token, at) == ((deal.spends.get(token) else 0) <= count)
     }
 
     if deal.spends.any((token, count) => count > held[token]) { fail Refusal.token_not_earned }
     add_tokens(edit held, deal.spends, -1)
     add_tokens(edit held, deal.earns, 1)
   }
+
+  held
 }
 
 fn charge_alone(menu: Menu, counts: [Size]) -> List<Alone> {

@@ -1,3 +1,4 @@
+import ./card { no_card, read_card }
 import ./language
 import ./tray { read_tray }
 
@@ -6,7 +7,7 @@ const menu_text = """
   piece oreja: 16.55
   piece café: 30
   group sweet: concha, oreja
-  token stamp
+  token stamp: kept
   deal Coffee and two
     take café
     take 2 sweet
@@ -30,9 +31,10 @@ fn bundle_of(deal: DealId, picks: [(Size, Kind)]) -> Bundle {
   Bundle { deal, picks: picks.map(((slot, kind)) => Pick { slot, kind }) }
 }
 
-fn ring(tray_text: Str, bundles: [Bundle]) -> Receipt {
+fn ring(tray_text: Str, bundles: [Bundle], card_text: Str? = none) -> Receipt {
   menu = language.read_menu(menu_text)
-  ring_up(menu, read_tray(menu, tray_text), bundles)
+  card = if card_text is some(text) { read_card(menu, text) } else { no_card }
+  ring_up(menu, read_tray(menu, tray_text).with_card(card), bundles)
 }
 
 test "what's in no deal is charged alone" {
@@ -78,4 +80,15 @@ test "a token is spent once, and only after it's earned" {
   expect ring(tray, [coffee, reward, reward]).total == 5000 + 5 * 1400
   expect ring(tray, [reward, coffee]) fails :token_not_earned
   expect ring(tray, [coffee, reward, reward, reward]) fails :token_not_earned
+}
+
+test "a card's tokens are spent like earned ones, and it carries away what's left" {
+  tray = "café, 9 concha"
+  coffee = bundle_of(0, [(0, 2), (1, 0), (1, 0)])
+  reward = bundle_of(3, [(0, 0)])
+  expect ring(tray, [reward, coffee], "2 stamp").card.counts.get(0) == 4
+  expect ring(tray, [coffee, reward, reward, reward], "stamp").card.counts.get(0) == 1
+  expect ring(tray, [reward, coffee], "stamp") fails :token_not_earned
+  expect ring(tray, [reward, reward], "2 stamp") fails :token_not_earned
+  expect ring(tray, [coffee]).card == no_card
 }

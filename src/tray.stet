@@ -1,18 +1,21 @@
 // The customer's tray. It only keeps a count of each kind of piece, so nothing that prices it can
 // depend on the order in which the pieces were entered.
+import ./card { Card, no_card }
 import ./menu { Count, Kind, Menu, max_count }
 import ./syntax { Mistake, problem }
 
 pub data Entry { kind: Kind, count: Count }
 
-// `counts` has an item for each piece on the menu.
-pub type Tray { pub readonly counts: List<Size> }
+// `counts` has an item for each piece on the menu. The tray starts with the card's tokens.
+pub type Tray { pub readonly counts: List<Size>, pub readonly card: Card = no_card }
+
+pub fn Tray.with_card(self, take card: Card) -> Tray { Tray { counts: @counts, card } }
 
 pub fn Tray.of(menu: Menu, entries: [Entry]) -> Tray {
   require entries.all(entry => entry.kind < menu.pieces.size)
 
   // Every piece that was entered is on the tray, and nothing else is.
-  claim result.counts.size == menu.pieces.size
+  claim result.counts.size == menu.pieces.size and result.card == no_card
   claim every kind, count in result.counts { count == entered(entries, kind) }
 
   var counts: List<Size> = List.filled(menu.pieces.size, 0)
@@ -47,6 +50,7 @@ pub fn read_tray(menu: Menu, text: Str) -> Tray {
     }
   }
 
+  claim if succeeds { result.card == no_card }
   claim succeeds == is_acceptable(menu, typed_in(text))
 
   kinds = kinds_by_name(menu)

@@ -23,7 +23,7 @@ spec fn moves_for(moves: [Move], deal: DealId) -> Int { moves.count(move => move
 spec fn Frame.may_go_on(self, board: Board, rest: [DealId]) -> Bool {
   opaque
   is_feasible(board, @node.path() + rest)
-    and is_payable(board.menu, @node.path() + rest)
+    and is_payable(board.menu, board.tray.card, @node.path() + rest)
     and every deal in rest { moves_for(@moves, deal) == 1 }
 }
 
@@ -97,7 +97,7 @@ proof fn rest_is_possible(board: Board, frame: Frame, rest: [DealId]) {
   sum_by_moves(moves, rest, move => move.pieces, deal => pieces_in(menu, deal))
   prove pieces_of(rest, moves) <= node.assignment.loose_count()
 
-  never_in_debt(menu, whole.deals)
+  never_in_debt(menu, board.tray.card, whole.deals)
   prove every move in moves {
     every token, count in node.tokens {
       rest.count_of(move.deal) * spent(menu.deals, move, token)
@@ -116,7 +116,7 @@ proof fn rest_is_possible(board: Board, frame: Frame, rest: [DealId]) {
 
 proof fn spending_of_one(menu: Menu, rest: [DealId], deal: DealId, token: Int) {
   claim rest.count_of(deal) * spends(menu, deal, token)
-    <= rest.sum(each => earns(menu, each, token)) - held_after(menu, rest, token)
+    <= rest.sum(each => earns(menu, each, token)) - net_earned(menu, rest, token)
 
   if rest.last() is some(last) { spending_of_one(menu, rest[..rest.size - 1], deal, token) }
 }

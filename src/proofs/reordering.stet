@@ -1,73 +1,73 @@
 // Lemmas on which changes to a sequence of deals keep it payable.
 part of sequence
 
-pub proof fn first_step(menu: Menu, goal: [DealId]) {
-  require is_payable(menu, goal)
+pub proof fn first_step(menu: Menu, card: Card, goal: [DealId]) {
+  require is_payable(menu, card, goal)
 
-  claim leads_to(menu, [], goal)
+  claim leads_to(menu, card, [], goal)
 
-  leads_by(menu, [], Plan { deals: goal }, goal)
+  leads_by(menu, card, [], Plan { deals: goal }, goal)
 }
 
-proof fn leads_by(menu: Menu, used: [DealId], rest: Plan, goal: [DealId]) {
-  require is_permutation(used + rest.deals, goal), is_payable(menu, used + rest.deals)
+proof fn leads_by(menu: Menu, card: Card, used: [DealId], rest: Plan, goal: [DealId]) {
+  require is_permutation(used + rest.deals, goal), is_payable(menu, card, used + rest.deals)
 
-  claim leads_to(menu, used, goal)
+  claim leads_to(menu, card, used, goal)
 }
 
 // Short of the goal, some deal that it still needs can come next.
-pub proof fn next_step(menu: Menu, used: [DealId], goal: [DealId]) {
-  require leads_to(menu, used, goal)
+pub proof fn next_step(menu: Menu, card: Card, used: [DealId], goal: [DealId]) {
+  require leads_to(menu, card, used, goal)
 
-  claim is_permutation(used, goal) or any deal in goal { leads_to(menu, used + [deal], goal) }
+  claim is_permutation(used, goal) or any deal in goal { leads_to(menu, card, used + [deal], goal) }
 
   prove every rest: Plan {
-    if is_permutation(used + rest.deals, goal) and is_payable(menu, used + rest.deals) {
-      is_permutation(used, goal) or any deal in goal { leads_to(menu, used + [deal], goal) }
+    if is_permutation(used + rest.deals, goal) and is_payable(menu, card, used + rest.deals) {
+      is_permutation(used, goal) or any deal in goal { leads_to(menu, card, used + [deal], goal) }
     }
   } by {
     if rest.deals.first() is some(next) {
       prove used + rest.deals == (used + [next]) + rest.deals[1..]
-      leads_by(menu, used + [next], Plan { deals: rest.deals[1..] }, goal)
+      leads_by(menu, card, used + [next], Plan { deals: rest.deals[1..] }, goal)
       prove goal.has(next)
     }
   }
 }
 
-pub proof fn step_back(menu: Menu, used: [DealId], deal: DealId, goal: [DealId]) {
-  require leads_to(menu, used + [deal], goal)
+pub proof fn step_back(menu: Menu, card: Card, used: [DealId], deal: DealId, goal: [DealId]) {
+  require leads_to(menu, card, used + [deal], goal)
 
-  claim leads_to(menu, used, goal)
-    and can_afford(menu, used, deal)
+  claim leads_to(menu, card, used, goal)
+    and can_afford(menu, card, used, deal)
     and used.count_of(deal) < goal.count_of(deal)
 
   prove every rest: Plan {
     if is_permutation(used + [deal] + rest.deals, goal)
-        and is_payable(menu, used + [deal] + rest.deals) {
-      leads_to(menu, used, goal)
-        and can_afford(menu, used, deal)
+        and is_payable(menu, card, used + [deal] + rest.deals) {
+      leads_to(menu, card, used, goal)
+        and can_afford(menu, card, used, deal)
         and used.count_of(deal) < goal.count_of(deal)
     }
   } by {
     prove used + [deal] + rest.deals == used + ([deal] + rest.deals)
-    leads_by(menu, used, Plan { deals: [deal] + rest.deals }, goal)
-    payable_by_token(menu, used + [deal], rest.deals)
-    payable_with_one_more(menu, used, deal)
+    leads_by(menu, card, used, Plan { deals: [deal] + rest.deals }, goal)
+    payable_by_token(menu, card, used + [deal], rest.deals)
+    payable_with_one_more(menu, card, used, deal)
     permutation_count_of(used + [deal] + rest.deals, goal, deal)
   }
 }
 
-pub proof fn same_lead(menu: Menu, a: [DealId], b: [DealId], goal: [DealId]) {
-  require leads_to(menu, a, goal), is_permutation(a, b), is_payable(menu, b)
+pub proof fn same_lead(menu: Menu, card: Card, a: [DealId], b: [DealId], goal: [DealId]) {
+  require leads_to(menu, card, a, goal), is_permutation(a, b), is_payable(menu, card, b)
 
-  claim leads_to(menu, b, goal)
+  claim leads_to(menu, card, b, goal)
 
   prove every rest: Plan {
-    if is_permutation(a + rest.deals, goal) and is_payable(menu, a + rest.deals) {
-      leads_to(menu, b, goal)
+    if is_permutation(a + rest.deals, goal) and is_payable(menu, card, a + rest.deals) {
+      leads_to(menu, card, b, goal)
     }
   } by {
-    payable_after_reordering(menu, a, b, rest.deals)
+    payable_after_reordering(menu, card, a, b, rest.deals)
   }
 }
 
@@ -76,20 +76,20 @@ spec fn pays(menu: Menu, token: Int, held: Int, deals: [DealId]) -> Bool {
   deal = deals.last() else return true
   most = deals[..deals.size - 1]
   pays(menu, token, held, most)
-    and spends(menu, deal, token) <= held + held_after(menu, most, token)
+    and spends(menu, deal, token) <= held + net_earned(menu, most, token)
 }
 
-proof fn payable_by_token(menu: Menu, used: [DealId], rest: [DealId]) {
-  claim is_payable(menu, used + rest)
-    == (is_payable(menu, used) and every token in 0..menu.tokens.size {
-      pays(menu, token, held_after(menu, used, token), rest)
+proof fn payable_by_token(menu: Menu, card: Card, used: [DealId], rest: [DealId]) {
+  claim is_payable(menu, card, used + rest)
+    == (is_payable(menu, card, used) and every token in 0..menu.tokens.size {
+      pays(menu, token, held_after(menu, card, used, token), rest)
     })
 
   decreases rest.size
 
   if rest.last() is some(deal) {
     most = rest[..rest.size - 1]
-    payable_by_token(menu, used, most)
+    payable_by_token(menu, card, used, most)
   }
 }
 
@@ -117,16 +117,18 @@ proof fn pays_with_more(menu: Menu, token: Int, held: Int, more: Int, deals: [De
   claim pays(menu, token, more, deals)
 }
 
-pub proof fn payable_without(menu: Menu, goal: [DealId], at: Int) {
-  require is_payable(menu, goal), 0 <= at < goal.size, earns_nothing(menu, goal[at])
+pub proof fn payable_without(menu: Menu, card: Card, goal: [DealId], at: Int) {
+  require is_payable(menu, card, goal), 0 <= at < goal.size, earns_nothing(menu, goal[at])
 
-  claim is_payable(menu, goal.without(at))
+  claim is_payable(menu, card, goal.without(at))
 
-  prove every token in 0..menu.tokens.size { pays(menu, token, 0, goal.without(at)) } by {
-    pays_without(menu, token, 0, 0, goal, at)
+  prove every token in 0..menu.tokens.size {
+    pays(menu, token, card.count(token), goal.without(at))
+  } by {
+    pays_without(menu, token, card.count(token), card.count(token), goal, at)
   }
 
-  payable_by_token(menu, [], goal.without(at))
+  payable_by_token(menu, card, [], goal.without(at))
 }
 
 spec fn free_of(menu: Menu, deals: [DealId]) -> [DealId] {
@@ -140,7 +142,7 @@ spec fn spenders_of(menu: Menu, deals: [DealId]) -> [DealId] {
 // The deals that spend nothing can all be used ahead of the others.
 proof fn pays_with_free_first(menu: Menu, token: Int, held: Int, more: Int, deals: [DealId]) {
   require 0 <= token < menu.tokens.size, pays(menu, token, held, deals)
-  require more >= held + held_after(menu, free_of(menu, deals), token)
+  require more >= held + net_earned(menu, free_of(menu, deals), token)
 
   claim pays(menu, token, more, spenders_of(menu, deals))
 
@@ -150,9 +152,9 @@ proof fn pays_with_free_first(menu: Menu, token: Int, held: Int, more: Int, deal
     most = deals[..deals.size - 1]
     pays_with_free_first(menu, token, held, more, most)
     if not spends_nothing(menu, deal) {
-      prove held_after(menu, most, token)
-        == held_after(menu, free_of(menu, most), token)
-          + held_after(menu, spenders_of(menu, most), token)
+      prove net_earned(menu, most, token)
+        == net_earned(menu, free_of(menu, most), token)
+          + net_earned(menu, spenders_of(menu, most), token)
     }
   }
 }
@@ -168,7 +170,7 @@ proof fn pays_if_none_is_spent(menu: Menu, token: Int, held: Int, deals: [DealId
 }
 
 proof fn pays_if_none_is_earned(menu: Menu, token: Int, held: Int, deals: [DealId]) {
-  require held + held_after(menu, deals, token) >= 0,
+  require held + net_earned(menu, deals, token) >= 0,
     every deal in deals { earns(menu, deal, token) == 0 }
 
   claim pays(menu, token, held, deals)
@@ -179,22 +181,25 @@ proof fn pays_if_none_is_earned(menu: Menu, token: Int, held: Int, deals: [DealI
 }
 
 // If the goal needs a deal that may go first, it can come next as soon as it's affordable.
-pub proof fn going_first(menu: Menu, used: [DealId], deal: DealId, goal: [DealId]) {
-  require leads_to(menu, used, goal), can_afford(menu, used, deal), may_go_first(menu, deal)
+pub proof fn going_first(menu: Menu, card: Card, used: [DealId], deal: DealId, goal: [DealId]) {
+  require leads_to(menu, card, used, goal),
+    can_afford(menu, card, used, deal),
+    may_go_first(menu, deal)
   require used.count_of(deal) < goal.count_of(deal)
 
-  claim leads_to(menu, used + [deal], goal)
+  claim leads_to(menu, card, used + [deal], goal)
 
   prove every rest: Plan {
-    if is_permutation(used + rest.deals, goal) and is_payable(menu, used + rest.deals) {
-      leads_to(menu, used + [deal], goal)
+    if is_permutation(used + rest.deals, goal) and is_payable(menu, card, used + rest.deals) {
+      leads_to(menu, card, used + [deal], goal)
     }
   } by {
     if rest.deals.find(deal) is some(at) {
       others = rest.deals.without(at)
-      moved_to_front(menu, used, rest.deals, at)
+      moved_to_front(menu, card, used, rest.deals, at)
       leads_by(
         menu,
+        card,
         used + [deal],
         Plan { deals: free_of(menu, others) + spenders_of(menu, others) },
         goal,
@@ -204,15 +209,15 @@ pub proof fn going_first(menu: Menu, used: [DealId], deal: DealId, goal: [DealId
 }
 
 // The new order is that deal, then those that spend nothing, and then the others as they were.
-proof fn moved_to_front(menu: Menu, used: [DealId], rest: [DealId], at: Int) {
-  require is_payable(menu, used + rest), 0 <= at < rest.size
-  require can_afford(menu, used, rest[at]), may_go_first(menu, rest[at])
+proof fn moved_to_front(menu: Menu, card: Card, used: [DealId], rest: [DealId], at: Int) {
+  require is_payable(menu, card, used + rest), 0 <= at < rest.size
+  require can_afford(menu, card, used, rest[at]), may_go_first(menu, rest[at])
 
   spec deal = rest[at]
   spec free = free_of(menu, rest.without(at))
   spec spenders = spenders_of(menu, rest.without(at))
   claim is_permutation(used + [deal] + (free + spenders), used + rest)
-  claim is_payable(menu, used + [deal] + (free + spenders))
+  claim is_payable(menu, card, used + [deal] + (free + spenders))
 
   others = rest.without(at)
   permutation_partition(
@@ -223,39 +228,39 @@ proof fn moved_to_front(menu: Menu, used: [DealId], rest: [DealId], at: Int) {
   prove is_permutation([deal] + others, rest)
   prove is_permutation(used + [deal] + free + spenders, used + rest)
 
-  payable_by_token(menu, used, rest)
-  payable_with_one_more(menu, used, deal)
-  never_in_debt(menu, used + [deal])
-  never_in_debt(menu, used + rest)
+  payable_by_token(menu, card, used, rest)
+  payable_with_one_more(menu, card, used, deal)
+  never_in_debt(menu, card, used + [deal])
+  never_in_debt(menu, card, used + rest)
   prove every token in 0..menu.tokens.size {
-    pays(menu, token, held_after(menu, used + [deal], token), free)
+    pays(menu, token, held_after(menu, card, used + [deal], token), free)
   } by {
-    pays_if_none_is_spent(menu, token, held_after(menu, used + [deal], token), free)
+    pays_if_none_is_spent(menu, token, held_after(menu, card, used + [deal], token), free)
   }
 
-  payable_by_token(menu, used + [deal], free)
+  payable_by_token(menu, card, used + [deal], free)
   prove every token in 0..menu.tokens.size {
-    pays(menu, token, held_after(menu, used + [deal] + free, token), spenders)
+    pays(menu, token, held_after(menu, card, used + [deal] + free, token), spenders)
   } by {
-    held = held_after(menu, used + [deal] + free, token)
+    held = held_after(menu, card, used + [deal] + free, token)
     if spends(menu, deal, token) == 0 {
       pays_without(
         menu,
         token,
-        held_after(menu, used, token),
-        held_after(menu, used + [deal], token),
+        held_after(menu, card, used, token),
+        held_after(menu, card, used + [deal], token),
         rest,
         at,
       )
-      pays_with_free_first(menu, token, held_after(menu, used + [deal], token), held, others)
+      pays_with_free_first(menu, token, held_after(menu, card, used + [deal], token), held, others)
     } else {
-      prove held_after(menu, used + [deal] + free + spenders, token)
-        == held_after(menu, used + rest, token)
+      prove held_after(menu, card, used + [deal] + free + spenders, token)
+        == held_after(menu, card, used + rest, token)
       prove every other in spenders { earns(menu, other, token) == 0 }
       pays_if_none_is_earned(menu, token, held, spenders)
     }
   }
 
-  payable_by_token(menu, used + [deal] + free, spenders)
+  payable_by_token(menu, card, used + [deal] + free, spenders)
   prove used + [deal] + (free + spenders) == used + [deal] + free + spenders
 }

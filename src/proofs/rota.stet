@@ -2,7 +2,7 @@
 part of rota
 
 spec fn Part.is_for(self, menu: Menu, tray: Tray) -> Bool {
-  is_excerpt(@excerpt, menu, @deals) and @search.is_for(@excerpt, tray)
+  is_excerpt(@excerpt, menu, tray, @deals) and @search.is_for(@excerpt.menu, @excerpt.tray)
 }
 
 // Each unfinished part is waiting once, and nothing else is.
@@ -59,7 +59,7 @@ proof fn no_share_saves_more(part: Part, menu: Menu, tray: Tray, bundles: [Bundl
   share_is_allowed(menu, tray, part.deals, bundles)
   own = share.map(bundle => in_excerpt(bundle, part.deals))
   rung_up_alike(part.excerpt, menu, part.deals, tray, own, share)
-  search.nothing_saves_more(part.search, part.excerpt, tray, own)
+  search.nothing_saves_more(part.search, part.excerpt.menu, part.excerpt.tray, own)
 }
 
 spec fn in_excerpt(bundle: Bundle, ids: [DealId]) -> Bundle {

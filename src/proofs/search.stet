@@ -11,20 +11,26 @@ spec fn Node.is_sound(self, board: Board) -> Bool {
     and @uses.are_those_of(@path())
     and @last_deal == @path().last()
     and @tokens.size == board.menu.tokens.size
-    and every token, held in @tokens { held == held_after(board.menu, @path(), token) }
+    and every token, held in @tokens {
+      held == held_after(board.menu, board.tray.card, @path(), token)
+    }
     and is_within_limits(board.menu, @path())
 }
 
 spec fn Frame.is_sound(self, board: Board) -> Bool {
   @node.is_sound(board)
-    and is_payable(board.menu, @node.path())
+    and is_payable(board.menu, board.tray.card, @node.path())
     and are_ranked(@moves)
     and every move in @moves { @node.has_measured(board, move) }
     and every move in @moves {
-      if move.is_open { can_afford(board.menu, @node.path(), move.deal) }
+      if move.is_open {
+        can_afford(board.menu, board.tray.card, @node.path(), move.deal)
+      }
     }
 }
 
-spec fn Arrival.is_sound(self, menu: Menu, uses: Uses) -> Bool {
-  uses.are_those_of(@path) and @last_deal == @path.last() and is_payable(menu, @path)
+spec fn Arrival.is_sound(self, board: Board, uses: Uses) -> Bool {
+  uses.are_those_of(@path)
+    and @last_deal == @path.last()
+    and is_payable(board.menu, board.tray.card, @path)
 }

@@ -53,15 +53,15 @@ pub proof fn share_is_allowed(menu: Menu, tray: Tray, part: [DealId], bundles: [
 }
 
 proof fn share_is_payable(menu: Menu, tray: Tray, part: [DealId], used: [DealId]) {
-  require stands_apart(menu, tray, part), is_payable(menu, used)
+  require stands_apart(menu, tray, part), is_payable(menu, tray.card, used)
   require every deal in used { is_in_reach(menu, tray, deal) }
 
   spec share = used.filter(deal => part.has(deal))
-  claim is_payable(menu, share)
+  claim is_payable(menu, tray.card, share)
   claim every id in part {
     every token in 0..menu.tokens.size {
       if names(menu, id, token) {
-        held_after(menu, share, token) == held_after(menu, used, token)
+        held_after(menu, tray.card, share, token) == held_after(menu, tray.card, used, token)
       }
     }
   }
@@ -73,8 +73,8 @@ proof fn share_is_payable(menu: Menu, tray: Tray, part: [DealId], used: [DealId]
     earlier = most.filter(each => part.has(each))
     share_is_payable(menu, tray, part, most)
     if part.has(deal) {
-      never_in_debt(menu, earlier)
-      prove can_afford(menu, earlier, deal)
+      never_in_debt(menu, tray.card, earlier)
+      prove can_afford(menu, tray.card, earlier, deal)
     } else {
       prove every id in part { are_unrelated(menu, tray, id, deal) }
     }
@@ -147,7 +147,7 @@ pub proof fn allowed_together(
 
   prove deals_of(others + own) == deals_of(others) + deals_of(own)
 
-  payable_in_turn(menu, deals_of(others), deals_of(own))
+  payable_in_turn(menu, tray, deals_of(others), deals_of(own))
 }
 
 proof fn taker_of(menu: Menu, tray: Tray, bundles: [Bundle], kind: Int) {
@@ -157,16 +157,16 @@ proof fn taker_of(menu: Menu, tray: Tray, bundles: [Bundle], kind: Int) {
     or any bundle in bundles { can_take(menu, tray, bundle.deal, kind) }
 }
 
-proof fn payable_in_turn(menu: Menu, first: [DealId], second: [DealId]) {
-  require is_payable(menu, first), is_payable(menu, second)
+proof fn payable_in_turn(menu: Menu, tray: Tray, first: [DealId], second: [DealId]) {
+  require is_payable(menu, tray.card, first), is_payable(menu, tray.card, second)
 
-  claim is_payable(menu, first + second)
+  claim is_payable(menu, tray.card, first + second)
 
   decreases second.size
 
   if second.last() is some(deal) {
     most = second[..second.size - 1]
-    payable_in_turn(menu, first, most)
-    never_in_debt(menu, first)
+    payable_in_turn(menu, tray, first, most)
+    never_in_debt(menu, tray.card, first)
   }
 }

@@ -10,7 +10,7 @@ spec data Goal { deals: List<DealId>, ceiling: Int }
 
 spec fn is_plan(board: Board, deals: [DealId]) -> Bool {
   is_feasible(board, deals)
-    and is_payable(board.menu, deals)
+    and is_payable(board.menu, board.tray.card, deals)
     and every deal in deals { deal < board.menu.deals.size }
 }
 
@@ -28,49 +28,48 @@ spec fn Goal.needs(self, used: [DealId], deal: DealId) -> Bool {
   used.count_of(deal) < @deals.count_of(deal)
 }
 
-spec fn Frame.leads_to(self, menu: Menu, goal: Goal) -> Bool {
-  leads_to(menu, @node.path(), goal.deals)
+spec fn Frame.leads_to(self, board: Board, goal: Goal) -> Bool {
+  leads_to(board.menu, board.tray.card, @node.path(), goal.deals)
 }
 
 // Each deal that the goal needs is untried or a move, and any move that leads to it is open.
-spec fn Frame.keeps(self, menu: Menu, goal: Goal) -> Bool {
+spec fn Frame.keeps(self, board: Board, goal: Goal) -> Bool {
   opaque
   every deal in goal.deals {
     if goal.needs(@node.path(), deal) { @untried.count_of(deal) + moves_for(@moves, deal) == 1 }
   }
     and every move in @moves {
-      move.is_open or not leads_to(menu, @node.path() + [move.deal], goal.deals)
+      move.is_open
+        or not leads_to(board.menu, board.tray.card, @node.path() + [move.deal], goal.deals)
     }
 }
 
 // The frame at `lead` is the deepest node that has been entered on the way to the goal.
 spec fn is_lead(
-  menu: Menu,
+  board: Board,
   stack: [Frame],
   arrivals: Map<Uses, Arrival>,
   goal: Goal,
   lead: Int,
 ) -> Bool {
   0 <= lead < stack.size
-    and stack[lead].leads_to(menu, goal)
-    and stack[lead].keeps(menu, goal)
-    and every at in lead + 1..stack.size { not stack[at].leads_to(menu, goal) }
+    and stack[lead].leads_to(board, goal)
+    and stack[lead].keeps(board, goal)
+    and every at in lead + 1..stack.size { not stack[at].leads_to(board, goal) }
     and every _, arrival in arrivals {
       arrival.path.size <= stack[lead].node.path().size
-        or not leads_to(menu, arrival.path, goal.deals)
+        or not leads_to(board.menu, board.tray.card, arrival.path, goal.deals)
     }
 }
 
-spec fn pursues(menu: Menu, stack: [Frame], arrivals: Map<Uses, Arrival>, goal: Goal) -> Bool {
-  any lead in 0..stack.size { is_lead(menu, stack, arrivals, goal, lead) }
+spec fn pursues(board: Board, stack: [Frame], arrivals: Map<Uses, Arrival>, goal: Goal) -> Bool {
+  any lead in 0..stack.size { is_lead(board, stack, arrivals, goal, lead) }
 }
 
 spec fn is_thorough(board: Board, stack: [Frame], arrivals: Map<Uses, Arrival>, best: Int) -> Bool {
   opaque
   every goal: Goal {
-    if goal.is_unbeaten(board) and best <= goal.ceiling {
-      pursues(board.menu, stack, arrivals, goal)
-    }
+    if goal.is_unbeaten(board) and best <= goal.ceiling { pursues(board, stack, arrivals, goal) }
   }
 }
 
@@ -92,9 +91,9 @@ proof fn root_is_thorough(board: Board, stack: [Frame], arrivals: Map<Uses, Arri
   claim is_thorough(board, stack, arrivals, 0)
 
   prove every goal: Goal {
-    if goal.is_unbeaten(board) { pursues(board.menu, stack, arrivals, goal) }
+    if goal.is_unbeaten(board) { pursues(board, stack, arrivals, goal) }
   } by {
-    first_step(board.menu, goal.deals)
+    first_step(board.menu, board.tray.card, goal.deals)
     prove every deal in goal.deals { stack[0].untried.count_of(deal) == 1 } by {
       listed_once(stack[0].untried, deal)
     }
@@ -175,13 +174,13 @@ spec fn are_added(board: Board, frame: Frame, moves: [Move], deal: DealId) -> Bo
     and every move in moves {
       frame.moves.has(move)
         or move.is_open
-        or not can_afford(board.menu, frame.node.path(), move.deal)
+        or not can_afford(board.menu, board.tray.card, frame.node.path(), move.deal)
     }
 }
 
 proof fn move_is_added(board: Board, frame: Frame, moves: [Move], move: Move) {
   require is_permutation(moves, frame.moves + [move]),
-    move.is_open == can_afford(board.menu, frame.node.path(), move.deal)
+    move.is_open == can_afford(board.menu, board.tray.card, frame.node.path(), move.deal)
 
   claim are_added(board, frame, moves, move.deal)
 }
@@ -215,20 +214,20 @@ proof fn trying_is_thorough(
 
   claim is_thorough(board, after, arrivals, best)
 
-  menu = board.menu
   prove every goal: Goal {
     every lead in 0..before.size {
-      if goal.is_unbeaten(board) and is_lead(menu, before, arrivals, goal, lead) {
-        is_lead(menu, after, arrivals, goal, lead)
+      if goal.is_unbeaten(board) and is_lead(board, before, arrivals, goal, lead) {
+        is_lead(board, after, arrivals, goal, lead)
       }
     }
   } by {
     if lead == before.size - 1 {
       prove every move in now.moves {
-        move.is_open or not leads_to(menu, now.node.path() + [move.deal], goal.deals)
+        move.is_open
+          or not leads_to(board.menu, board.tray.card, now.node.path() + [move.deal], goal.deals)
       } by {
-        if leads_to(menu, now.node.path() + [move.deal], goal.deals) {
-          step_back(menu, now.node.path(), move.deal, goal.deals)
+        if leads_to(board.menu, board.tray.card, now.node.path() + [move.deal], goal.deals) {
+          step_back(board.menu, board.tray.card, now.node.path(), move.deal, goal.deals)
         }
       }
     }
@@ -252,13 +251,12 @@ proof fn leaving_is_thorough(
 
   claim is_thorough(board, stack[..stack.size - 1], arrivals, best)
 
-  menu = board.menu
   prove every goal: Goal {
     every lead in 0..stack.size {
       if goal.is_unbeaten(board)
           and best <= goal.ceiling
-          and is_lead(menu, stack, arrivals, goal, lead) {
-        is_lead(menu, stack[..stack.size - 1], arrivals, goal, lead)
+          and is_lead(board, stack, arrivals, goal, lead) {
+        is_lead(board, stack[..stack.size - 1], arrivals, goal, lead)
       }
     }
   } by {
@@ -273,22 +271,24 @@ proof fn lead_has_open_move(board: Board, frame: Frame, goal: Goal, best: Int) {
   require frame.is_sound(board), frame.is_counted_in(best), frame.untried.is_empty()
   require goal.is_unbeaten(board),
     best <= goal.ceiling,
-    frame.leads_to(board.menu, goal),
-    frame.keeps(board.menu, goal)
+    frame.leads_to(board, goal),
+    frame.keeps(board, goal)
 
   claim frame.moves.any(move => move.is_open)
 
   used = frame.node.path()
-  next_step(board.menu, used, goal.deals)
+  next_step(board.menu, board.tray.card, used, goal.deals)
   if is_permutation(used, goal.deals) {
     is_cheapest(board, frame.node.assignment)
     ceiling_carries_over(board, used, goal.deals, frame.node.assignment.saving, goal.ceiling)
   }
 
   prove every deal in goal.deals {
-    if leads_to(board.menu, used + [deal], goal.deals) { frame.moves.any(move => move.is_open) }
+    if leads_to(board.menu, board.tray.card, used + [deal], goal.deals) {
+      frame.moves.any(move => move.is_open)
+    }
   } by {
-    step_back(board.menu, used, deal, goal.deals)
+    step_back(board.menu, board.tray.card, used, deal, goal.deals)
     prove moves_for(frame.moves, deal) == 1
     prove frame.moves.any(move => move.deal == deal)
   }
@@ -296,13 +296,14 @@ proof fn lead_has_open_move(board: Board, frame: Frame, goal: Goal, best: Int) {
 
 proof fn lead_is_hopeful(board: Board, frame: Frame, goal: Goal, best: Int) {
   require frame.untried.is_empty(), goal.is_unbeaten(board), best <= goal.ceiling
-  require frame.leads_to(board.menu, goal), frame.keeps(board.menu, goal)
+  require frame.leads_to(board, goal), frame.keeps(board, goal)
 
   claim not frame.saves_at_most(board, best)
 
   used = frame.node.path()
   prove every rest: Plan {
-    if is_permutation(used + rest.deals, goal.deals) and is_payable(board.menu, used + rest.deals) {
+    if is_permutation(used + rest.deals, goal.deals)
+        and is_payable(board.menu, board.tray.card, used + rest.deals) {
       not frame.saves_at_most(board, best)
     }
   } by {
@@ -326,20 +327,20 @@ proof fn child_is_as_measured(board: Board, frame: Frame, at: Int, child: Node) 
 
   require child.is_sound(board), child.path() == frame.node.path() + [move.deal]
 
-  claim is_payable(board.menu, child.path())
+  claim is_payable(board.menu, board.tray.card, child.path())
   claim child.assignment.saving <= frame.node.assignment.saving + move.gain
 
   saving_is_reached(board, child.assignment)
 }
 
 // The frame still keeps each goal that one more use of the deal doesn't lead to.
-spec fn keeps_others(menu: Menu, was: Frame, now: Frame, deal: DealId) -> Bool {
+spec fn keeps_others(board: Board, was: Frame, now: Frame, deal: DealId) -> Bool {
   opaque
   every goal: Goal {
-    if was.leads_to(menu, goal)
-        and was.keeps(menu, goal)
-        and not leads_to(menu, was.node.path() + [deal], goal.deals) {
-      now.keeps(menu, goal)
+    if was.leads_to(board, goal)
+        and was.keeps(board, goal)
+        and not leads_to(board.menu, board.tray.card, was.node.path() + [deal], goal.deals) {
+      now.keeps(board, goal)
     }
   }
 }
@@ -353,19 +354,18 @@ proof fn move_is_closed(board: Board, was: Frame, now: Frame, at: Int) {
   require now.moves == was.moves.with_item_at(at, Move { ..move, is_open: false })
     or (now.moves == was.moves.without(at) and may_go_first(board.menu, move.deal))
 
-  claim keeps_others(board.menu, was, now, move.deal) and now.is_sound(board)
+  claim keeps_others(board, was, now, move.deal) and now.is_sound(board)
 
-  menu = board.menu
   used = was.node.path()
   prove every goal: Goal {
-    if was.leads_to(menu, goal)
-        and was.keeps(menu, goal)
-        and not leads_to(menu, used + [move.deal], goal.deals) {
-      now.keeps(menu, goal)
+    if was.leads_to(board, goal)
+        and was.keeps(board, goal)
+        and not leads_to(board.menu, board.tray.card, used + [move.deal], goal.deals) {
+      now.keeps(board, goal)
     }
   } by {
-    if may_go_first(menu, move.deal) and goal.needs(used, move.deal) {
-      going_first(menu, used, move.deal, goal.deals)
+    if may_go_first(board.menu, move.deal) and goal.needs(used, move.deal) {
+      going_first(board.menu, board.tray.card, used, move.deal, goal.deals)
     }
   }
 }
@@ -384,20 +384,21 @@ proof fn revisiting_is_thorough(
   spec was = before[before.size - 1]
   spec path = was.node.path() + [deal]
 
-  require keeps_others(board.menu, was, after[before.size - 1], deal)
-  require uses.are_those_of(path), arrivals.has(uses), arrivals[uses].is_sound(board.menu, uses)
+  require keeps_others(board, was, after[before.size - 1], deal)
+  require uses.are_those_of(path), arrivals.has(uses), arrivals[uses].is_sound(board, uses)
 
   claim is_thorough(board, after, arrivals, best)
 
-  menu = board.menu
   earlier = arrivals[uses].path
   prove every goal: Goal {
     every lead in 0..before.size {
-      if is_lead(menu, before, arrivals, goal, lead) { is_lead(menu, after, arrivals, goal, lead) }
+      if is_lead(board, before, arrivals, goal, lead) {
+        is_lead(board, after, arrivals, goal, lead)
+      }
     }
   } by {
-    if lead == before.size - 1 and leads_to(menu, path, goal.deals) {
-      same_lead(menu, path, earlier, goal.deals)
+    if lead == before.size - 1 and leads_to(board.menu, board.tray.card, path, goal.deals) {
+      same_lead(board.menu, board.tray.card, path, earlier, goal.deals)
     }
   }
 }
@@ -417,7 +418,7 @@ proof fn entering_is_thorough(
   spec was = before[before.size - 1]
   spec path = was.node.path() + [deal]
 
-  require keeps_others(board.menu, was, closed[before.size - 1], deal), was.untried.is_empty()
+  require keeps_others(board, was, closed[before.size - 1], deal), was.untried.is_empty()
   require child.node.path() == path,
     child.moves.is_empty(),
     child.untried == was.moves.map(move => move.deal)
@@ -427,18 +428,17 @@ proof fn entering_is_thorough(
 
   claim is_thorough(board, closed + [child], arrivals, best)
 
-  menu = board.menu
   after = closed + [child]
   prove every goal: Goal {
     every lead in 0..before.size {
-      if is_lead(menu, before, earlier, goal, lead) { pursues(menu, after, arrivals, goal) }
+      if is_lead(board, before, earlier, goal, lead) { pursues(board, after, arrivals, goal) }
     }
   } by {
-    if leads_to(menu, path, goal.deals) {
-      step_back(menu, was.node.path(), deal, goal.deals)
+    if leads_to(board.menu, board.tray.card, path, goal.deals) {
+      step_back(board.menu, board.tray.card, was.node.path(), deal, goal.deals)
       prove lead == before.size - 1
       prove every each in goal.deals { child.untried.count_of(each) == moves_for(was.moves, each) }
-      prove child.keeps(menu, goal)
+      prove child.keeps(board, goal)
     }
   }
 }
@@ -454,7 +454,7 @@ proof fn all_are_beaten(board: Board, arrivals: Map<Uses, Arrival>, best: Int, d
   prove every at, deal in deals {
     if earns_nothing(board.menu, deal) { saves_at_most(board, deals.without(at), best) }
   } by {
-    payable_without(board.menu, deals, at)
+    payable_without(board.menu, board.tray.card, deals, at)
     fewer_are_feasible(board, deals.without(at), deals)
     all_are_beaten(board, arrivals, best, deals.without(at))
   }

@@ -25,7 +25,7 @@ proof fn taking_pieces(menu: Menu, before: [Size], after: [Size], picks: [Pick])
 }
 
 // The rules for a receipt's lines are those for the bundles that they came from.
-proof fn lines_and_bundles(menu: Menu, lines: [Line], bundles: [Bundle]) {
+proof fn lines_and_bundles(menu: Menu, card: Card, lines: [Line], bundles: [Bundle]) {
   require lines.map(line => line.bundle) == bundles
 
   claim every kind in 0..menu.pieces.size {
@@ -33,14 +33,14 @@ proof fn lines_and_bundles(menu: Menu, lines: [Line], bundles: [Bundle]) {
   }
 
   claim keeps_limits(menu, lines) == is_within_limits(menu, deals_of(bundles))
-  claim earns_before_spending(menu, lines) == is_payable(menu, deals_of(bundles))
+  claim holds_before_spending(menu, card, lines) == is_payable(menu, card, deals_of(bundles))
 
   used = deals_of(bundles)
 
   prove every token in 0..menu.tokens.size {
     every at in 0..lines.size {
-      is_paid_for(menu, lines, token, at)
-        == (sequence.spends(menu, used[at], token) <= held_after(menu, used[..at], token))
+      is_paid_for(menu, card, lines, token, at)
+        == (sequence.spends(menu, used[at], token) <= held_after(menu, card, used[..at], token))
     }
   } by {
     tokens_held(menu, lines, used, token, at)
@@ -51,7 +51,7 @@ proof fn tokens_held(menu: Menu, lines: [Line], used: [DealId], token: Token, at
   require token < menu.tokens.size, 0 <= at <= lines.size, used.size == lines.size
   require every i, line in lines { used[i] == line.bundle.deal }
 
-  claim held_after(menu, used[..at], token)
+  claim net_earned(menu, used[..at], token)
     == lines[..at].sum(line => earned(menu, line, token))
       - lines[..at].sum(line => spent(menu, line, token))
 
