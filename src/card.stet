@@ -1,6 +1,6 @@
 // The tokens that a customer brings in and carries away.
 import unicode
-import ./menu { Menu, Token, max_count }
+import ./menu { Count, Menu, Token, max_count }
 import ./syntax { problem }
 
 // A count for each kept token, which may be 0. A customer with no card has no counts at all, so
@@ -15,6 +15,16 @@ pub spec fn Card.count(self, token: Int) -> Int {
   claim result >= 0
 
   @counts.get(token) else 0
+}
+
+// How many of these tokens the card could hold, counting all kinds alike.
+pub fn Card.kept_among(self, tokens: Map<Token, Count>) -> Int {
+  var kept = 0
+  for token, count in tokens {
+    if @counts.has(token) { kept += count }
+  }
+
+  kept
 }
 
 // How many of each of the menu's tokens a tray starts with.

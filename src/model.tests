@@ -27,23 +27,29 @@ type Counter { left: List<Int>, uses: List<Int>, tokens: List<Int> }
 
 pub fn Bakery.ordinary_total(self) -> Int { @tray.sum(kind => @prices[kind]) }
 
-// Tries every deal, with every choice of pieces, in every order.
-pub fn Bakery.cheapest_total(self) -> Int {
+// What the customer pays, and how many tokens are on the card afterwards.
+pub data Outcome { total: Int, on_card: Int }
+
+pub fn Bakery.cheapest_total(self) -> Int { @best_outcome().total }
+
+// Tries every deal, with every choice of pieces, in every order. Of the cheapest, it takes one that
+// leaves the most on the card.
+pub fn Bakery.best_outcome(self) -> Outcome {
   left = List.filled_by(@prices.size, kind => Int(@tray.count(piece => piece == kind)))
   uses = List.filled(@rules.size, 0)
-  var known = Map<Counter, Int>()
-  @cheapest_from(Counter { left, uses, tokens: @first_tokens() }, edit known)
+  var known = Map<Counter, Outcome>()
+  @best_from(Counter { left, uses, tokens: @first_tokens() }, edit known)
 }
 
 pub fn Bakery.first_tokens(self) -> List<Int> {
   List.filled_by(@token_count, token => @card.get(token) else 0)
 }
 
-fn Bakery.cheapest_from(self, counter: Counter, edit known: Map<Counter, Int>) -> Int {
-  if known.get(counter) is some(total) { return total }
+fn Bakery.best_from(self, counter: Counter, edit known: Map<Counter, Outcome>) -> Outcome {
+  if known.get(counter) is some(outcome) { return outcome }
 
-  var best = 0
-  for kind, count in counter.left { best += count * @prices[kind] }
+  var best = Outcome { total: 0, on_card: @card.keys().sum(token => counter.tokens[token]) }
+  for kind, count in counter.left { best.total += count * @prices[kind] }
 
   for number, rule in @rules {
     var uses = copy counter.uses
@@ -58,8 +64,9 @@ fn Bakery.cheapest_from(self, counter: Counter, edit known: Map<Counter, Int>) -
     for token in 0..@token_count { tokens[token] += rule.earns[token] }
 
     for (left, itemized) in @fillings(rule, counter.left) {
-      rest = @cheapest_from(Counter { left, uses, tokens }, edit known)
-      best = min(best, (rule.set_price else itemized) + rest)
+      rest = @best_from(Counter { left, uses, tokens }, edit known)
+      total = (rule.set_price else itemized) + rest.total
+      if (total, -rest.on_card) < (best.total, -best.on_card) { best = Outcome { ..rest, total } }
     }
   }
 

@@ -8,7 +8,8 @@ import ./sequence { Plan }
 // explored, but its deal may still be used further down.
 pub data Move {
   deal: DealId,
-  gain: Int,  // centavos saved, which no later use of the deal can exceed
+  gain: Int,       // centavos saved, which no later use of the deal can exceed
+  card_gain: Int,  // kept tokens that it earns, less those that it spends
   pieces: Int,
   most_uses: Int,
   is_open: Bool,
@@ -127,6 +128,18 @@ pub fn most_to_gain(moves: [Move], deals: [Deal], loose_pieces: Int, held: [Int]
   }
 
   gain
+}
+
+// The same ceiling, on what the card gains.
+pub fn most_for_card(moves: [Move], deals: [Deal], loose_pieces: Int, held: [Int]) -> Int {
+  if moves.all(move => move.card_gain <= 0) { return 0 }
+
+  var for_card = List<Move>()
+  for move in moves {
+    insert_by_pay(edit for_card, Move { ..move, gain: move.card_gain })
+  }
+
+  most_to_gain(for_card, deals, loose_pieces, held)
 }
 
 // The tokens that there would be if every move were made as often as it can be, and spent none.

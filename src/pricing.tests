@@ -24,6 +24,8 @@ fn quote_for(bakery: model.Bakery, step_limit: Int = 100_000) -> Quote {
   quote_with_card(bakery.menu_text(), bakery.tray_text(), bakery.card_text(), step_limit)
 }
 
+fn on_card(receipt: Receipt) -> Int { receipt.card.counts.values().sum() }
+
 fn cheapest(menu_text: Str, tray_text: Str) -> Int {
   found = quote_of(menu_text, tray_text)
   expect found.is_finished
@@ -121,17 +123,25 @@ fn saved_by(bakery: model.Bakery, receipt: Receipt, deals: [Int]) -> Int {
 test "parts add up their steps, and each is sure of an equal share" (seed: u64) {
   set_time_limit(120s)
   var rng = random.new(seed)
-  bakery = model.random_market(edit rng)
+  check_shares(model.random_market(edit rng), edit rng)
+}
+
+test "with a card, parts still add up their steps, and their tokens too" (seed: u64) {
+  set_time_limit(120s)
+  var rng = random.new(seed)
+  market = model.random_market(edit rng)
+  check_shares(model.with_random_card(edit rng, market), edit rng)
+}
+
+fn check_shares(bakery: model.Bakery, edit rng: random.Rng) {
   menu = language.read_menu(bakery.menu_text())
-  tray = read_tray(menu, bakery.tray_text())
+  tray = read_tray(menu, bakery.tray_text()).with_card(read_card(menu, bakery.card_text()))
   parts = bakery.parts()
+  brought = bakery.card.values().sum()
 
   // A part that isn't finished by itself needs more than any limit that's tried below.
   most = 3000
-  alone = parts.map(part => {
-    own = bakery.with_only(part)
-    quote_of(own.menu_text(), own.tray_text(), most + 1)
-  })
+  alone = parts.map(part => quote_for(bakery.with_only(part), most + 1))
 
   needed = alone.sum(each => each.steps)
   shares = alone.map(each => each.steps * parts.size)
@@ -139,6 +149,10 @@ test "parts add up their steps, and each is sure of an equal share" (seed: u64) 
     if not (0 <= limit <= most) { continue }
     found = quote(menu, tray, limit)
     expect found.steps == min(needed, limit) and found.is_finished == (needed <= limit)
+    if found.is_finished {
+      expect on_card(found.receipt) - brought == alone.sum(each => on_card(each.receipt) - brought)
+    }
+
     for at, part in parts {
       if shares[at] <= limit or found.is_finished {
         best = alone[at].receipt
@@ -305,8 +319,69 @@ test "with a card, a finished search finds the model's best receipt" (seed: u64)
   for limits in [model.Limits {}, model.Limits { kinds: 2, tokens: 2 }, model.long_menus] {
     bakery = model.with_random_card(edit rng, model.random_bakery(edit rng, limits))
     found = quote_for(bakery, step_limit: Int.max_value())
-    expect found.is_finished and found.receipt.total == bakery.cheapest_total()
+    expect found.is_finished
+    expect model.Outcome { total: found.receipt.total, on_card: on_card(found.receipt) }
+      == bakery.best_outcome()
   }
+}
+
+test "with a card, a step more never costs more, and no deal is used for nothing" (seed: u64) {
+  var rng = random.new(seed)
+  bakery = model.with_random_card(edit rng, model.random_market(edit rng))
+  menu = language.read_menu(bakery.menu_text())
+  tray = read_tray(menu, bakery.tray_text()).with_card(read_card(menu, bakery.card_text()))
+  var last_total = bakery.ordinary_total()
+  for step_limit in 0..30 {
+    receipt = quote(menu, tray, step_limit).receipt
+    expect receipt.total <= last_total
+    has_gained =
+      receipt.total < bakery.ordinary_total() or on_card(receipt) > bakery.card.values().sum()
+    expect receipt.lines.is_empty() != has_gained
+    last_total = receipt.total
+  }
+}
+
+const kept_rolls =
+  "piece roll: 10\npiece cake: 100\ntoken red: kept\ntoken blue: kept\ntoken combo\n"
+
+test "a card is emptied to save a centavo, and no centavo is paid for a token" {
+  menu = kept_rolls + """
+    deal Cash in
+      spend 1000000 red
+      take cake
+      price 99.99
+    deal Ticket
+      take roll
+      price 10.01
+      earn 1000000 blue
+    """
+
+  found = quote_with_card(menu, "roll, cake", "1000000 red")
+  expect found.is_finished and found.receipt.total == 10_999 and on_card(found.receipt) == 0
+}
+
+test "deals that only break even together are used if the card gains by it" {
+  menu = kept_rolls + """
+    deal Ticket
+      take roll
+      price 60
+      earn combo
+    deal Trade
+      spend combo
+      spend 2 red
+      take cake: 50% off
+    """
+
+  expect quote_with_card("{menu}\nearn 2 blue", "roll, cake", "2 red").receipt.lines.is_empty()
+  found = quote_with_card("{menu}\nearn 3 blue", "roll, cake", "2 red")
+  expect found.receipt.total == 11_000 and on_card(found.receipt) == 3
+}
+
+test "a search isn't finished until it's sure of the tokens too" {
+  menu = kept_rolls + "deal Stamp\ntake roll\nearn red"
+  found = quote_with_card(menu, "5 roll", "", step_limit: 4)
+  expect not found.is_finished and on_card(found.receipt) == 4
+  expect quote_with_card(menu, "5 roll", "", step_limit: 5).is_finished
 }
 
 test "without a card, it makes no difference which tokens are kept" (seed: u64) {

@@ -9,8 +9,8 @@ import ./assignment { Assignment, is_cheapest, rest_takes_loose_pieces, saving_i
 import ./board { Board }
 import ./menu { Deal, DealId, Menu, Token, pieces_in }
 import ./moves {
-  Move, add_tokens, are_ranked, earned, gain_of, insert_by_pay, is_possible, most_to_gain,
-  pieces_of, spent,
+  Move, add_tokens, are_ranked, earned, gain_of, insert_by_pay, is_possible, most_for_card,
+  most_to_gain, pieces_of, spent,
 }
 import ./sequence {
   Plan, can_afford, earns, earns_nothing, first_step, going_first, held_after, is_payable,
@@ -26,7 +26,22 @@ import ./valuation {
   gains_add_up, includes, may_fit, saves_at_most,
 }
 
-type Node { uses: Uses, last_deal: DealId?, tokens: List<Int>, assignment: Assignment }
+type Node {
+  uses: Uses,
+  last_deal: DealId?,
+  tokens: List<Int>,
+  card_gain: Int = 0,  // kept tokens earned, less those spent
+  assignment: Assignment,
+}
+
+// Today's total comes first, and the card only settles a tie.
+data Score { saving: Int, card_gain: Int }
+
+fn Score.beats(self, other: Score) -> Bool {
+  @saving > other.saving or (@saving == other.saving and @card_gain > other.card_gain)
+}
+
+fn Node.score(self) -> Score { Score { saving: @assignment.saving, card_gain: @card_gain } }
 
 // A node's deals are all tried, a step each, before any of the moves that they give is explored.
 // The moves are kept with the best paying first.
@@ -40,6 +55,7 @@ fn Node.arrival(self) -> Arrival { Arrival { last_deal: @last_deal, path: proof_
 pub type Search {
   deals: List<Deal>,
   can_go_first: List<Bool>,
+  card_gains: List<Int>,  // for one use of each deal
   board: Board,
   stack: List<Frame>,
   arrivals: Map<Uses, Arrival>,  // for the uses of each node that has been entered
@@ -85,6 +101,9 @@ pub fn Search.new(menu: Menu, tray: Tray) -> Search {
   var search = Search {
     deals,
     can_go_first: which_can_go_first(menu),
+    card_gains: deals.map(
+      deal => tray.card.kept_among(deal.earns) - tray.card.kept_among(deal.spends)
+    ),
     board,
     stack,
     arrivals,
@@ -153,7 +172,7 @@ pub fn Search.step(edit self) {
       proof no_gain_no_need(@board, node, move)
     }
 
-    if move.is_open and child.assignment.saving > @best.assignment.saving { @best = child }
+    if move.is_open and child.score().beats(@best.score()) { @best = child }
   }
 
   _ = @stack[top].untried.pop()
@@ -187,7 +206,7 @@ fn Search.after(self, node: Node, deal: DealId) -> Node? {
   add_tokens(edit tokens, @deals[deal].spends, -1)
   add_tokens(edit tokens, @deals[deal].earns, 1)
   proof tokens_of_deal(@board.menu, deal, @deals[deal])
-  Node { uses, last_deal: deal, tokens, assignment }
+  Node { uses, last_deal: deal, tokens, card_gain: node.card_gain + @card_gains[deal], assignment }
 }
 
 fn can_pay(tokens: [Int], deal: Deal) -> Bool {
@@ -220,6 +239,7 @@ fn Search.move_to(self, child: Node, parent: Node, deal: DealId) -> Move {
   Move {
     deal,
     gain: child.assignment.saving - parent.assignment.saving,
+    card_gain: @card_gains[deal],
     pieces: @deals[deal].slots.sum(slot => slot.count),
     most_uses,
     is_open: can_pay(parent.tokens, @deals[deal]),
@@ -249,9 +269,12 @@ fn Search.may_beat_best(self, frame: Frame) -> Bool {
   claim result or frame.saves_at_most(@board, @best_saving())
 
   node = frame.node
-  gain = most_to_gain(frame.moves, @deals, node.assignment.loose_pieces(), node.tokens)
+  loose_pieces = node.assignment.loose_pieces()
+  gain = most_to_gain(frame.moves, @deals, loose_pieces, node.tokens)
   proof ceiling_holds(@board, frame, gain, @best_saving())
-  node.assignment.saving + gain > @best.assignment.saving
+  saving = node.assignment.saving + gain
+  if saving != @best.assignment.saving { return saving > @best.assignment.saving }
+  node.card_gain + most_for_card(frame.moves, @deals, loose_pieces, node.tokens) > @best.card_gain
 }
 
 fn Search.explore(edit self, top: Size, at: Size) {
