@@ -3,17 +3,20 @@
 import ./model { Bakery, Rule }
 
 // What a receipt that passed the audit says.
-pub data Audit { total: Int, deals_used: Int, verdict: Text }
+pub data Audit { total: Int, on_card: Int, deals_used: Int, verdict: Text }
 
 // A line of the receipt that has an amount, and the indented lines below it.
 type Block { label: Text, centavos: Int, details: List<Text> = [] }
 
-pub fn audit(bakery: Bakery, printed: Str) -> Audit {
-  [.., summary, verdict] = printed.split_text("\n\n").list() else panic("a receipt has a total")
-  blocks = blocks_in(printed.trim_suffix("{summary}\n\n{verdict}").trim_suffix("\n\n"))
+pub fn audit(bakery: Bakery, printed: Str, has_card: Bool = false) -> Audit {
+  var paragraphs = printed.split_text("\n\n").list()
+  verdict = paragraphs.pop() else panic("a receipt has a last line")
+  cards = if has_card { paragraphs.pop() } else { none }
+  summary = paragraphs.pop() else panic("a receipt has a total")
+  blocks = blocks_in(paragraphs.join("\n\n"))
 
   var pieces = List<Int>(), uses = List.filled(bakery.rules.size, 0)
-  var held = List.filled(bakery.token_count, 0)
+  var held = bakery.first_tokens()
   for block in blocks {
     if block.label.strip_prefix("d")?.to_int() is some(number) {
       rule = bakery.rules[number]
@@ -44,7 +47,20 @@ pub fn audit(bakery: Bakery, printed: Str) -> Audit {
 
   expected.push(Block { label: "TOTAL", centavos: total })
   expect blocks_in(summary) == expected
-  Audit { total, deals_used: uses.sum(), verdict }
+
+  if has_card {
+    before = card_list(bakery, bakery.first_tokens())
+    expect cards == "Card before: {before}\nCard after: {card_list(bakery, held)}"
+  }
+
+  on_card = bakery.card.keys().sum(token => held[token])
+  Audit { total, on_card, deals_used: uses.sum(), verdict }
+}
+
+fn card_list(bakery: Bakery, held: [Int]) -> Text {
+  listed = bakery.card.keys().sorted().filter(token => held[token] > 0)
+  if listed.is_empty() { return "nothing" }
+  listed.map(token => "{held[token]} t{token}").join(", ")
 }
 
 // Checks that a deal is given on its terms, and returns the pieces that it lists.

@@ -1,10 +1,12 @@
-// charola MENU [TRAY] [--steps N]
+// charola MENU [TRAY] [--card TOKENS] [--steps N]
 //
 // This is the only module that reads or prints anything.
 import cli
 import io
 import system
+import ./card { Card, no_card, read_card }
 import ./language
+import ./menu { Menu }
 import ./pricing
 import ./printing
 import ./syntax { Mistake }
@@ -14,12 +16,15 @@ import ./tray { read_tray }
 data Options {
   menu: cli.File,  // the bakery's pieces and deals
   tray: cli.FileOrDash?,  // pieces, as in "3 concha, bolillo" (standard input if it's left out)
+  card: Text?,  // what the customer brought, as in "3 stamp, member" ("" for a new card)
   steps: StepLimit = 1_000_000,  // stop searching after N steps
 }
 
 type StepLimit = Int where it >= 0, "can't be negative"
 
-Options is cli.Cli { menu as "MENU", tray as "TRAY", steps as "--steps N" }
+Options is cli.Cli {
+  menu as "MENU", tray as "TRAY", card as "--card TOKENS", steps as "--steps N"
+}
 
 // The ways that a run can fail. Each one holds the message for the user.
 type Failure = mistake(Text) | read_failed(Text) | write_failed(Text)
@@ -33,26 +38,38 @@ fn read_text(path: Path?, source: Str) -> Text {
   bytes.into_text() else fail Failure.mistake("{source} isn't UTF-8 text")
 }
 
+fn card_in(options: Options, menu: Menu) -> Card? {
+  read_card(menu, try options.card) catch e { fail Failure.mistake("the card: {e.message}") }
+}
+
 fn run(options: Options) {
-  // What's printed is the quote for the menu and the tray that were read, and nothing else.
+  // What's printed is the quote for the menu, the card and the tray that were read, and nothing
+  // else.
   claim if succeeds {
     last language.read_menu returned menu
       and last read_tray(used_menu, _) returned tray
       and identical(used_menu, menu)
+      and card_in(options, menu) returns card
       and io.printed()
-        == printing.receipt_text(menu, pricing.quote(menu, tray, options.steps)).bytes
+        == printing.receipt_text(
+          menu,
+          pricing.quote(menu, tray.with_card(card else no_card), options.steps),
+          card,
+        ).bytes
   }
 
   menu_source = options.menu.text()
   menu_text = read_text(options.menu.path(), menu_source)
   menu = language.read_menu(menu_text) catch e { fail mistake_in(menu_source, e) }
+  card = card_in(options, menu)
 
   tray_file = options.tray?.file()
   tray_source = tray_file?.text() else "standard input"
   tray_text = read_text(tray_file?.path(), tray_source)
   tray = read_tray(menu, tray_text) catch e { fail mistake_in(tray_source, e) }
 
-  text = printing.receipt_text(menu, pricing.quote(menu, tray, options.steps))
+  quote = pricing.quote(menu, tray.with_card(card else no_card), options.steps)
+  text = printing.receipt_text(menu, quote, card)
   io.with_stdout(add => add(text)) catch e {
     fail Failure.write_failed("the receipt is incomplete: {e.text()}")
   }

@@ -1,5 +1,6 @@
 // Lays out a receipt for the customer.
 import unicode
+import ./card { Card }
 import ./menu { Count, Deal, DealId, Kind, Menu, Slot, Token }
 import ./money
 import ./pricing { Quote }
@@ -17,7 +18,8 @@ type Row =
   | saving(Int)
   | total(Int)
 
-pub fn receipt_text(menu: Menu, quote: Quote) -> Text {
+// `brought` is none for a customer with no card.
+pub fn receipt_text(menu: Menu, quote: Quote, brought: Card? = none) -> Text {
   // The customer is only promised the cheapest receipt if the search finished.
   claim if quote.is_finished {
     result.ends_with(": no receipt is cheaper.\n")
@@ -26,7 +28,8 @@ pub fn receipt_text(menu: Menu, quote: Quote) -> Text {
   }
 
   cells = rows_of(menu, quote.receipt).map(row => cells_of(menu, row))
-  "{unicode.format_table(cells, [:left, :right])}\n{verdict(quote)}\n"
+  cards = if brought is some(card) { card_lines(menu, card, quote.receipt.card) } else { "" }
+  "{unicode.format_table(cells, [:left, :right])}\n{cards}{verdict(quote)}\n"
 }
 
 fn rows_of(menu: Menu, receipt: Receipt) -> List<Row> {
@@ -159,6 +162,20 @@ fn cells_of(menu: Menu, row: Row) -> List<Text> {
 fn discount_note(deal: Deal, slot: Slot) -> Text {
   if deal.price > 0 or slot.percent_off == 0 { return "" }
   if slot.percent_off == 100 { ", free" } else { ", {slot.percent_off}% off" }
+}
+
+fn card_lines(menu: Menu, before: Card, after: Card) -> Text {
+  "Card before: {card_list(menu, before)}\nCard after: {card_list(menu, after)}\n\n"
+}
+
+// Counts have no commas, so that the list can be given to `--card` next time.
+fn card_list(menu: Menu, card: Card) -> Text {
+  var entries = List<Text>()
+  for token, each in menu.tokens {
+    if card.counts.get(token) is some(count) and count > 0 { entries.push("{count} {each.name}") }
+  }
+
+  if entries.is_empty() { "nothing" } else { entries.join(", ") }
 }
 
 fn verdict(quote: Quote) -> Text {
