@@ -15,8 +15,11 @@ pub data Move {
   is_open: Bool,
 }
 
-// Compares what two moves gain for each piece that they take.
-fn pays_better(a: Move, b: Move) -> Bool { i128(a.gain) * b.pieces > i128(b.gain) * a.pieces }
+// Compares what two moves gain for each piece that they take, first in centavos and then in tokens.
+fn pays_better(a: Move, b: Move) -> Bool {
+  lead = i128(a.gain) * b.pieces - i128(b.gain) * a.pieces
+  lead > 0 or (lead == 0 and i128(a.card_gain) * b.pieces > i128(b.card_gain) * a.pieces)
+}
 
 // The best paying come first.
 pub spec fn are_ranked(moves: [Move]) -> Bool {

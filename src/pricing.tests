@@ -392,3 +392,11 @@ test "without a card, it makes no difference which tokens are kept" (seed: u64) 
   expect quote_of(kept.menu_text(), kept.tray_text(), step_limit)
     == quote_of(plain.menu_text(), plain.tray_text(), step_limit)
 }
+
+test "a party order with a card finishes quickly, whichever deal earns the most" {
+  single = "deal Single\ntake roll\nearn red\n"
+  pair = "deal Pair\ntake 2 roll\nearn 3 red\n"
+  menu = kept_rolls + each(single + pair, pair + single)
+  found = quote_with_card(menu, "1000 roll", "", step_limit: 2000)
+  expect found.is_finished and on_card(found.receipt) == 1500
+}
