@@ -1,6 +1,7 @@
 // The tokens that a customer brings in and carries away.
 import unicode
-import ./menu { Count, Menu, Token, max_count }
+import ./menu { Count, DealId, Menu, Token, max_count }
+import ./sequence { card_gain_of, tokens_of_deal }
 import ./syntax { problem }
 
 // A count for each kept token, which may be 0. A customer with no card has no counts at all, so
@@ -17,14 +18,41 @@ pub spec fn Card.count(self, token: Int) -> Int {
   @counts.get(token) else 0
 }
 
-// How many of these tokens the card could hold, counting all kinds alike.
-pub fn Card.kept_among(self, tokens: Map<Token, Count>) -> Int {
+// The kept tokens that one use of a deal earns, less those that it spends, counting all kinds
+// alike.
+pub fn Card.gain_from(self, menu: Menu, id: DealId) -> Int {
+  claim result == card_gain_of(menu, self, id)
+
+  deal = menu.deals[id]
+  token_count: ProofOnly<Size> = proof_only(menu.tokens.size)
+  proof tokens_of_deal(menu, id, deal)
+  @kept_among(deal.earns, token_count) - @kept_among(deal.spends, token_count)
+}
+
+fn Card.kept_among(self, tokens: Map<Token, Count>, token_count: ProofOnly<Size>) -> Int {
+  proved require every token, _ in tokens { token < token_count }
+
+  claim result == range_list(0, token_count).sum(token => @kept_in(tokens, token))
+
   var kept = 0
   for token, count in tokens {
+    invariant kept == range_list(0, token_count)
+      .sum(each => if _rest.has(each) { 0 } else { @kept_in(tokens, each) })
+
+    proof sum_differs_at(
+      range_list(0, token_count),
+      token,
+      each => if _rest.has(each) or each == token { 0 } else { @kept_in(tokens, each) },
+      each => if _rest.has(each) and each != token { 0 } else { @kept_in(tokens, each) },
+    )
     if @counts.has(token) { kept += count }
   }
 
   kept
+}
+
+spec fn Card.kept_in(self, tokens: Map<Token, Count>, token: Int) -> Int {
+  if @keeps(token) { tokens.get(token) else 0 } else { 0 }
 }
 
 // How many of each of the menu's tokens a tray starts with.

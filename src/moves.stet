@@ -67,6 +67,10 @@ pub spec fn gain_of(plan: [DealId], moves: [Move]) -> Int {
   moves.sum(move => plan.count_of(move.deal) * move.gain)
 }
 
+pub spec fn card_gain_by(plan: [DealId], moves: [Move]) -> Int {
+  moves.sum(move => plan.count_of(move.deal) * move.card_gain)
+}
+
 pub spec fn spent(deals: [Deal], move: Move, token: Int) -> Int {
   deals.get(move.deal)?.spends.get(token) else 0
 }
@@ -135,15 +139,42 @@ pub fn most_to_gain(moves: [Move], deals: [Deal], loose_pieces: Int, held: [Int]
 
 // The same ceiling, on what the card gains.
 pub fn most_for_card(moves: [Move], deals: [Deal], loose_pieces: Int, held: [Int]) -> Int {
-  if moves.all(move => move.card_gain <= 0) { return 0 }
+  proved require are_ranked(moves) and loose_pieces >= 0 and every count in held { count >= 0 }
+
+  claim every plan: Plan {
+    if is_possible(plan.deals, moves, deals, loose_pieces, held) {
+      card_gain_by(plan.deals, moves) <= result
+    }
+  }
+
+  if moves.all(move => move.card_gain <= 0) {
+    prove every plan: Plan { card_gain_by(plan.deals, moves) <= 0 } by {
+      card_gains_nothing(plan.deals, moves)
+    }
+
+    return 0
+  }
 
   var for_card = List<Move>()
-  for move in moves {
-    insert_by_pay(edit for_card, Move { ..move, gain: move.card_gain })
+  for at, move in moves {
+    invariant are_ranked(for_card) and is_permutation(for_card, moves[..at].map(paid_in_tokens))
+
+    insert_by_pay(edit for_card, paid_in_tokens(move))
+  }
+
+  prove every plan: Plan {
+    if is_possible(plan.deals, moves, deals, loose_pieces, held) {
+      is_possible(plan.deals, for_card, deals, loose_pieces, held)
+        and gain_of(plan.deals, for_card) == card_gain_by(plan.deals, moves)
+    }
+  } by {
+    possible_in_tokens(plan.deals, moves, for_card, deals, loose_pieces, held)
   }
 
   most_to_gain(for_card, deals, loose_pieces, held)
 }
+
+fn paid_in_tokens(move: Move) -> Move { Move { ..move, gain: move.card_gain } }
 
 // The tokens that there would be if every move were made as often as it can be, and spent none.
 fn most_tokens(moves: [Move], deals: [Deal], held: [Int]) -> List<Int> {

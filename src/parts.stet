@@ -4,7 +4,7 @@ part proofs/parts, proofs/shares
 import graph
 import ./excerpt { are_ascending }
 import ./menu { DealId, Menu, Slot }
-import ./sequence { can_afford, earns, held_after, is_payable, never_in_debt, spends }
+import ./sequence { can_afford, earns, held_after, is_payable, net_earned, never_in_debt, spends }
 import ./till {
   Bundle, Pick, are_filled, are_on_tray, bundle_saving, deals_of, is_allowed, is_filled,
   pieces_taken, saving_of,

@@ -9,14 +9,14 @@ import ./assignment { Assignment, is_cheapest, rest_takes_loose_pieces, saving_i
 import ./board { Board }
 import ./menu { Deal, DealId, Menu, Token, pieces_in }
 import ./moves {
-  Move, add_tokens, are_ranked, earned, gain_of, insert_by_pay, is_possible, most_for_card,
-  most_to_gain, pieces_of, spent,
+  Move, add_tokens, are_ranked, card_gain_by, earned, gain_of, insert_by_pay, is_possible,
+  most_for_card, most_to_gain, pieces_of, spent,
 }
 import ./sequence {
-  Plan, can_afford, earns, earns_nothing, first_step, going_first, held_after, is_payable,
-  is_within_limits, leads_to, may_go_first, net_earned, never_in_debt, next_step,
-  payable_after_reordering, payable_without, same_lead, spends, spends_nothing, step_back,
-  tokens_of_deal,
+  Plan, can_afford, card_gain, card_gain_of, earns, earns_nothing, first_step, going_first,
+  held_after, is_payable, is_within_limits, leads_to, may_go_first, net_earned, never_in_debt,
+  next_step, payable_after_reordering, payable_without, same_lead, spends, spends_nothing,
+  step_back, tokens_of_deal,
 }
 import ./till { Bundle, deals_of, is_allowed, saving_of }
 import ./tray { Tray }
@@ -36,6 +36,8 @@ type Node {
 
 // Today's total comes first, and the card only settles a tie.
 data Score { saving: Int, card_gain: Int }
+
+const no_score = Score { saving: 0, card_gain: 0 }
 
 fn Score.beats(self, other: Score) -> Bool {
   @saving > other.saving or (@saving == other.saving and @card_gain > other.card_gain)
@@ -62,17 +64,20 @@ pub type Search {
   best: Node,
 }
   claim identical(@deals, @board.menu.deals)
+  claim @card_gains.size == @deals.size and every deal, gain in @card_gains {
+    gain == card_gain_of(@board.menu, @board.tray.card, deal)
+  }
   claim every frame in @stack { frame.is_sound(@board) }
   claim every uses, arrival in @arrivals { arrival.is_sound(@board, uses) }
   claim @best.is_sound(@board) and is_payable(@board.menu, @board.tray.card, @best.path())
-  claim @best.assignment.saving > 0 or (@best.assignment.saving == 0 and @best.path().is_empty())
+  claim @best.score().beats(no_score) or (@best.score() == no_score and @best.path().is_empty())
 
   // Nothing that could beat the best plan has been skipped.
   claim @can_go_first.size == @deals.size and every deal, can in @can_go_first {
     if can { may_go_first(@board.menu, deal) }
   }
-  claim every frame in @stack { frame.is_counted_in(@best.assignment.saving) }
-  claim is_thorough(@board, @stack, @arrivals, @best.assignment.saving)
+  claim every frame in @stack { frame.is_counted_in(@best.score()) }
+  claim is_thorough(@board, @stack, @arrivals, @best.score())
 
 pub spec fn Search.is_for(self, menu: Menu, tray: Tray) -> Bool {
   identical(@board.menu, menu) and identical(@board.tray, tray)
@@ -81,8 +86,11 @@ pub spec fn Search.is_for(self, menu: Menu, tray: Tray) -> Bool {
 // What the cheapest plan so far saves.
 pub spec fn Search.best_saving(self) -> Int { @best.assignment.saving }
 
+// What that plan adds to the card.
+pub spec fn Search.best_card_gain(self) -> Int { @best.card_gain }
+
 pub fn Search.new(menu: Menu, tray: Tray) -> Search {
-  claim result.is_for(menu, tray) and result.best_saving() == 0
+  claim result.is_for(menu, tray) and result.best_saving() == 0 and result.best_card_gain() == 0
 
   deals = menu.deals
   board = Board.new(menu, tray)
@@ -101,9 +109,7 @@ pub fn Search.new(menu: Menu, tray: Tray) -> Search {
   var search = Search {
     deals,
     can_go_first: which_can_go_first(menu),
-    card_gains: deals.map(
-      deal => tray.card.kept_among(deal.earns) - tray.card.kept_among(deal.spends)
-    ),
+    card_gains: List.filled_by(deals.size, deal => tray.card.gain_from(menu, deal)),
     board,
     stack,
     arrivals,
@@ -139,17 +145,22 @@ fn which_can_go_first(menu: Menu) -> List<Bool> {
 
 pub fn Search.is_finished(self) -> Bool { @stack.is_empty() }
 
-// A finished search has found the greatest saving that the till would allow.
+// A finished search has found the greatest saving that the till would allow, and no plan that
+// saves as much adds more to the card.
 pub proof fn nothing_saves_more(search: Search, menu: Menu, tray: Tray, bundles: [Bundle]) {
   require search.is_finished(), search.is_for(menu, tray), is_allowed(menu, tray, bundles)
 
   claim saving_of(menu, bundles) <= search.best_saving()
+  claim if saving_of(menu, bundles) == search.best_saving() {
+    card_gain(menu, tray.card, deals_of(bundles)) <= search.best_card_gain()
+  }
 
+  best = search.best.score()
   bundles_fit(search.board, bundles)
-  all_are_beaten(search.board, search.arrivals, search.best_saving(), deals_of(bundles))
+  all_are_beaten(search.board, search.arrivals, best, deals_of(bundles))
 
   // That ceiling on the bundles' deals holds whichever pieces they take.
-  bundles_keep_to_ceiling(search.board, bundles, search.best_saving())
+  bundles_keep_to_ceiling(search.board, bundles, best.ceiling_for(search.board, deals_of(bundles)))
 }
 
 pub fn Search.step(edit self) {
@@ -182,8 +193,8 @@ pub fn Search.step(edit self) {
     @stack,
     @arrivals,
     deal,
-    before.best_saving(),
-    @best.assignment.saving,
+    before.best.score(),
+    @best.score(),
   )
   @find_next_step()
 }
@@ -256,7 +267,7 @@ fn Search.find_next_step(edit self) {
     match @stack[top].moves.find_where(move => move.is_open) {
       some(at) if @may_beat_best(@stack[top]) => @explore(top, at)
       else => {
-        proof leaving_is_thorough(@board, @stack, @arrivals, @best_saving())
+        proof leaving_is_thorough(@board, @stack, @arrivals, @best.score())
         _ = @stack.pop()
       }
     }
@@ -266,15 +277,18 @@ fn Search.find_next_step(edit self) {
 fn Search.may_beat_best(self, frame: Frame) -> Bool {
   proved require frame.is_sound(@board)
 
-  claim result or frame.saves_at_most(@board, @best_saving())
+  claim result or frame.is_beaten_by(@board, @best.score())
 
   node = frame.node
   loose_pieces = node.assignment.loose_pieces()
   gain = most_to_gain(frame.moves, @deals, loose_pieces, node.tokens)
-  proof ceiling_holds(@board, frame, gain, @best_saving())
   saving = node.assignment.saving + gain
+  proof ceiling_holds(@board, frame, gain, @best.score())
   if saving != @best.assignment.saving { return saving > @best.assignment.saving }
-  node.card_gain + most_for_card(frame.moves, @deals, loose_pieces, node.tokens) > @best.card_gain
+
+  for_card = most_for_card(frame.moves, @deals, loose_pieces, node.tokens)
+  proof card_ceiling_holds(@board, frame, for_card, @best.score())
+  node.card_gain + for_card > @best.card_gain
 }
 
 fn Search.explore(edit self, top: Size, at: Size) {
@@ -297,7 +311,13 @@ fn Search.explore(edit self, top: Size, at: Size) {
   spec closed = @stack
   if @arrivals.has(child.uses) {
     proof revisiting_is_thorough(
-      @board, before.stack, closed, @arrivals, deal, child.uses, @best.assignment.saving,
+      @board,
+      before.stack,
+      closed,
+      @arrivals,
+      deal,
+      child.uses,
+      @best.score(),
     )
   } else {
     @arrivals[child.uses] = child.arrival()
@@ -310,16 +330,22 @@ fn Search.explore(edit self, top: Size, at: Size) {
       before.arrivals,
       @arrivals,
       deal,
-      @best.assignment.saving,
+      @best.score(),
     )
   }
+}
+
+// No deal is used unless the customer saves money, or else pays the same and gains tokens.
+pub spec fn is_worthwhile(bundles: [Bundle], saving: Int, gain: Int) -> Bool {
+  saving > 0 or (saving == 0 and (gain > 0 or (gain == 0 and bundles.is_empty())))
 }
 
 // The cheapest plan so far, in an order in which its tokens can be paid.
 pub fn Search.best_bundles(self) -> List<Bundle> {
   claim is_allowed(@board.menu, @board.tray, result)
     and saving_of(@board.menu, result) == @best_saving()
-  claim @best_saving() > 0 or (@best_saving() == 0 and result.is_empty())
+  claim card_gain(@board.menu, @board.tray.card, deals_of(result)) == @best_card_gain()
+  claim is_worthwhile(result, @best_saving(), @best_card_gain())
 
   @best.assignment.bundles(@board, @best_order())
 }

@@ -24,6 +24,23 @@ pub spec fn held_after(menu: Menu, card: Card, used: [DealId], token: Int) -> In
   card.count(token) + net_earned(menu, used, token)
 }
 
+// The kept tokens that these uses earn, less those that they spend.
+pub spec fn card_gain(menu: Menu, card: Card, used: [DealId]) -> Int {
+  used.sum(deal => card_gain_of(menu, card, deal))
+}
+
+pub spec fn card_gain_of(menu: Menu, card: Card, deal: Int) -> Int {
+  opaque
+
+  claim if earns_nothing(menu, deal) { result <= 0 }
+
+  range_list(0, menu.tokens.size).sum(token => kept_by(menu, card, deal, token))
+}
+
+pub spec fn kept_by(menu: Menu, card: Card, deal: Int, token: Int) -> Int {
+  if card.keeps(token) { earns(menu, deal, token) - spends(menu, deal, token) } else { 0 }
+}
+
 pub spec fn can_afford(menu: Menu, card: Card, used: [DealId], deal: Int) -> Bool {
   every token in 0..menu.tokens.size {
     spends(menu, deal, token) <= held_after(menu, card, used, token)

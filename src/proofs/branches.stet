@@ -1,4 +1,4 @@
-// Terms and lemmas for the proof that no plan below a node saves more than the node's ceiling.
+// Terms and lemmas for the proof that no plan below a node does better than the node's ceilings.
 part of search
 
 // These uses keep the limits, and may fit the tray.
@@ -9,6 +9,7 @@ spec fn is_feasible(board: Board, used: [DealId]) -> Bool {
 spec fn Node.has_measured(self, board: Board, move: Move) -> Bool {
   opaque
   saves_at_most(board, @path() + [move.deal], @assignment.saving + move.gain)
+    and move.card_gain == card_gain_of(board.menu, board.tray.card, move.deal)
     and move.pieces == pieces_in(board.menu, move.deal)
     and every plan: Plan {
       if includes(plan.deals, @path()) and is_feasible(board, plan.deals) {
@@ -31,6 +32,29 @@ spec fn Frame.saves_at_most(self, board: Board, amount: Int) -> Bool {
   opaque
   every rest: Plan {
     if @may_go_on(board, rest.deals) { saves_at_most(board, @node.path() + rest.deals, amount) }
+  }
+}
+
+// The most that a plan can save without beating the score. If it adds more to the card, even the
+// same saving would beat it.
+spec fn Score.ceiling_at(self, gain: Int) -> Int {
+  if gain > @card_gain { @saving - 1 } else { @saving }
+}
+
+spec fn Score.ceiling_for(self, board: Board, used: [DealId]) -> Int {
+  @ceiling_at(card_gain(board.menu, board.tray.card, used))
+}
+
+spec fn Frame.is_beaten_by(self, board: Board, best: Score) -> Bool {
+  opaque
+  every rest: Plan {
+    if @may_go_on(board, rest.deals) {
+      saves_at_most(
+        board,
+        @node.path() + rest.deals,
+        best.ceiling_for(board, @node.path() + rest.deals),
+      )
+    }
   }
 }
 
@@ -146,7 +170,7 @@ proof fn rest_gains_at_most(board: Board, frame: Frame, rest: [DealId]) {
   sum_by_moves(moves, rest, move => move.gain, deal => gain_for(moves, deal))
 }
 
-proof fn ceiling_holds(board: Board, frame: Frame, gain: Int, best: Int) {
+proof fn ceiling_holds(board: Board, frame: Frame, gain: Int, best: Score) {
   spec node = frame.node
 
   require frame.is_sound(board)
@@ -162,14 +186,62 @@ proof fn ceiling_holds(board: Board, frame: Frame, gain: Int, best: Int) {
     }
   }
 
-  claim if node.assignment.saving + gain <= best { frame.saves_at_most(board, best) }
+  spec ceiling = node.assignment.saving + gain
+  claim frame.saves_at_most(board, ceiling)
+  claim if ceiling < best.saving { frame.is_beaten_by(board, best) }
 
-  if node.assignment.saving + gain <= best {
-    prove every rest: Plan {
-      if frame.may_go_on(board, rest.deals) { saves_at_most(board, node.path() + rest.deals, best) }
-    } by {
-      rest_gains_at_most(board, frame, rest.deals)
-      rest_is_possible(board, frame, rest.deals)
+  prove every rest: Plan {
+    if frame.may_go_on(board, rest.deals) {
+      saves_at_most(board, node.path() + rest.deals, ceiling)
     }
+  } by {
+    rest_gains_at_most(board, frame, rest.deals)
+    rest_is_possible(board, frame, rest.deals)
+  }
+
+  prove every rest: Plan {
+    if ceiling < best.saving and frame.may_go_on(board, rest.deals) {
+      saves_at_most(
+        board,
+        node.path() + rest.deals,
+        best.ceiling_for(board, node.path() + rest.deals),
+      )
+    }
+  } by {
+    whole = node.path() + rest.deals
+    ceiling_carries_over(board, whole, whole, ceiling, best.ceiling_for(board, whole))
+  }
+}
+
+proof fn card_ceiling_holds(board: Board, frame: Frame, gain: Int, best: Score) {
+  spec node = frame.node
+
+  require frame.is_sound(board), frame.saves_at_most(board, best.saving)
+  require every plan: Plan {
+    if is_possible(
+      plan.deals,
+      frame.moves,
+      board.menu.deals,
+      node.assignment.loose_count(),
+      node.tokens,
+    ) {
+      card_gain_by(plan.deals, frame.moves) <= gain
+    }
+  }
+
+  claim if node.card_gain + gain <= best.card_gain { frame.is_beaten_by(board, best) }
+
+  prove every rest: Plan {
+    if frame.may_go_on(board, rest.deals) {
+      card_gain(board.menu, board.tray.card, node.path() + rest.deals) <= node.card_gain + gain
+    }
+  } by {
+    rest_is_possible(board, frame, rest.deals)
+    sum_by_moves(
+      frame.moves,
+      rest.deals,
+      move => move.card_gain,
+      deal => card_gain_of(board.menu, board.tray.card, deal),
+    )
   }
 }

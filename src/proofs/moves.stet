@@ -96,3 +96,36 @@ proof fn rest_gains_nothing(plan: [DealId], moves: [Move], at: Int, gain: Int, p
 
   prove every later in moves[at..] { later.gain <= 0 } by { prove pays_at_least(moves[at], later) }
 }
+
+proof fn card_gains_nothing(plan: [DealId], moves: [Move]) {
+  require every move in moves { move.card_gain <= 0 }
+
+  claim card_gain_by(plan, moves) <= 0
+}
+
+proof fn possible_in_tokens(
+  plan: [DealId],
+  moves: [Move],
+  for_card: [Move],
+  deals: [Deal],
+  loose_pieces: Int,
+  held: [Int],
+) {
+  require is_permutation(for_card, moves.map(paid_in_tokens))
+  require is_possible(plan, moves, deals, loose_pieces, held)
+
+  claim is_possible(plan, for_card, deals, loose_pieces, held)
+  claim gain_of(plan, for_card) == card_gain_by(plan, moves)
+
+  paid = moves.map(paid_in_tokens)
+  permutation_sum(for_card, paid, move => plan.count_of(move.deal) * move.gain)
+  permutation_sum(for_card, paid, move => plan.count_of(move.deal) * move.pieces)
+  prove every token in 0..held.size {
+    for_card.sum(move => plan.count_of(move.deal) * earned(deals, move, token))
+      == moves.sum(move => plan.count_of(move.deal) * earned(deals, move, token))
+  } by {
+    permutation_sum(for_card, paid, move => plan.count_of(move.deal) * earned(deals, move, token))
+  }
+
+  prove every move in for_card { paid.has(move) }
+}

@@ -14,6 +14,7 @@ spec fn Node.is_sound(self, board: Board) -> Bool {
     and every token, held in @tokens {
       held == held_after(board.menu, board.tray.card, @path(), token)
     }
+    and @card_gain == card_gain(board.menu, board.tray.card, @path())
     and is_within_limits(board.menu, @path())
 }
 

@@ -157,8 +157,12 @@ proof fn taker_of(menu: Menu, tray: Tray, bundles: [Bundle], kind: Int) {
     or any bundle in bundles { can_take(menu, tray, bundle.deal, kind) }
 }
 
+// The second deals find the card as it was, since the first name none of their tokens.
 proof fn payable_in_turn(menu: Menu, tray: Tray, first: [DealId], second: [DealId]) {
   require is_payable(menu, tray.card, first), is_payable(menu, tray.card, second)
+  require every a in second {
+    every b in first { are_unrelated(menu, tray, a, b) }
+  }
 
   claim is_payable(menu, tray.card, first + second)
 
@@ -167,6 +171,13 @@ proof fn payable_in_turn(menu: Menu, tray: Tray, first: [DealId], second: [DealI
   if second.last() is some(deal) {
     most = second[..second.size - 1]
     payable_in_turn(menu, tray, first, most)
-    never_in_debt(menu, tray.card, first)
+    never_in_debt(menu, tray.card, first + most)
+    prove every token in 0..menu.tokens.size {
+      if spends(menu, deal, token) > 0 { net_earned(menu, first, token) == 0 }
+    } by {
+      prove every other in first { not names(menu, other, token) }
+    }
+
+    prove can_afford(menu, tray.card, first + most, deal)
   }
 }

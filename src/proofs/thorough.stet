@@ -1,9 +1,9 @@
-// The proof that the search skips nothing that could be cheaper.
+// The proof that the search skips nothing that could be cheaper, or as cheap with more tokens.
 //
-// Take a smallest plan that might save more than some ceiling, and call it a goal. While the best
-// saving is within that ceiling, some frame on the stack still leads to the goal, and has kept
-// every deal that the goal needs. So the stack can't be empty, and a finished search leaves no such
-// goal.
+// Take a smallest plan that might save more than some ceiling, and call it a goal. While saving
+// more than that would beat the best score, some frame on the stack still leads to the goal, and
+// has kept every deal that the goal needs. So the stack can't be empty, and a finished search
+// leaves no such goal.
 part of search
 
 spec data Goal { deals: List<DealId>, ceiling: Int }
@@ -22,6 +22,10 @@ spec fn Goal.is_unbeaten(self, board: Board) -> Bool {
     and every at, deal in @deals {
       if earns_nothing(board.menu, deal) { saves_at_most(board, @deals.without(at), @ceiling) }
     }
+}
+
+spec fn Goal.would_beat(self, board: Board, best: Score) -> Bool {
+  best.ceiling_for(board, @deals) <= @ceiling
 }
 
 spec fn Goal.needs(self, used: [DealId], deal: DealId) -> Bool {
@@ -66,17 +70,26 @@ spec fn pursues(board: Board, stack: [Frame], arrivals: Map<Uses, Arrival>, goal
   any lead in 0..stack.size { is_lead(board, stack, arrivals, goal, lead) }
 }
 
-spec fn is_thorough(board: Board, stack: [Frame], arrivals: Map<Uses, Arrival>, best: Int) -> Bool {
+spec fn is_thorough(
+  board: Board,
+  stack: [Frame],
+  arrivals: Map<Uses, Arrival>,
+  best: Score,
+) -> Bool {
   opaque
   every goal: Goal {
-    if goal.is_unbeaten(board) and best <= goal.ceiling { pursues(board, stack, arrivals, goal) }
+    if goal.is_unbeaten(board) and goal.would_beat(board, best) {
+      pursues(board, stack, arrivals, goal)
+    }
   }
 }
 
-// The best saving is at least the node's, and that of each of its open moves.
-spec fn Frame.is_counted_in(self, best: Int) -> Bool {
-  @node.assignment.saving <= best and every move in @moves {
-    if move.is_open { @node.assignment.saving + move.gain <= best }
+// The best score is at least the node's, and that of each of its open moves.
+spec fn Frame.is_counted_in(self, best: Score) -> Bool {
+  not @node.score().beats(best) and every move in @moves {
+    if move.is_open {
+      @node.assignment.saving + move.gain <= best.ceiling_at(@node.card_gain + move.card_gain)
+    }
   }
 }
 
@@ -88,7 +101,7 @@ proof fn root_is_thorough(board: Board, stack: [Frame], arrivals: Map<Uses, Arri
     every at, deal in stack[0].untried { deal == at }
   require every _, arrival in arrivals { arrival.path.is_empty() }
 
-  claim is_thorough(board, stack, arrivals, 0)
+  claim is_thorough(board, stack, arrivals, no_score)
 
   prove every goal: Goal {
     if goal.is_unbeaten(board) { pursues(board, stack, arrivals, goal) }
@@ -198,11 +211,11 @@ proof fn trying_is_thorough(
   after: [Frame],
   arrivals: Map<Uses, Arrival>,
   deal: DealId,
-  old_best: Int,
-  best: Int,
+  old_best: Score,
+  best: Score,
 ) {
   require is_thorough(board, before, arrivals, old_best),
-    old_best <= best,
+    not old_best.beats(best),
     has_same_nodes(before, after)
 
   spec was = before[before.size - 1]
@@ -240,21 +253,21 @@ proof fn leaving_is_thorough(
   board: Board,
   stack: [Frame],
   arrivals: Map<Uses, Arrival>,
-  best: Int,
+  best: Score,
 ) {
   require is_thorough(board, stack, arrivals, best), stack.size > 0
 
   spec top = stack[stack.size - 1]
 
   require top.is_sound(board), top.is_counted_in(best), top.untried.is_empty()
-  require top.moves.all(move => not move.is_open) or top.saves_at_most(board, best)
+  require top.moves.all(move => not move.is_open) or top.is_beaten_by(board, best)
 
   claim is_thorough(board, stack[..stack.size - 1], arrivals, best)
 
   prove every goal: Goal {
     every lead in 0..stack.size {
       if goal.is_unbeaten(board)
-          and best <= goal.ceiling
+          and goal.would_beat(board, best)
           and is_lead(board, stack, arrivals, goal, lead) {
         is_lead(board, stack[..stack.size - 1], arrivals, goal, lead)
       }
@@ -267,10 +280,10 @@ proof fn leaving_is_thorough(
   }
 }
 
-proof fn lead_has_open_move(board: Board, frame: Frame, goal: Goal, best: Int) {
+proof fn lead_has_open_move(board: Board, frame: Frame, goal: Goal, best: Score) {
   require frame.is_sound(board), frame.is_counted_in(best), frame.untried.is_empty()
   require goal.is_unbeaten(board),
-    best <= goal.ceiling,
+    goal.would_beat(board, best),
     frame.leads_to(board, goal),
     frame.keeps(board, goal)
 
@@ -294,17 +307,17 @@ proof fn lead_has_open_move(board: Board, frame: Frame, goal: Goal, best: Int) {
   }
 }
 
-proof fn lead_is_hopeful(board: Board, frame: Frame, goal: Goal, best: Int) {
-  require frame.untried.is_empty(), goal.is_unbeaten(board), best <= goal.ceiling
+proof fn lead_is_hopeful(board: Board, frame: Frame, goal: Goal, best: Score) {
+  require frame.untried.is_empty(), goal.is_unbeaten(board), goal.would_beat(board, best)
   require frame.leads_to(board, goal), frame.keeps(board, goal)
 
-  claim not frame.saves_at_most(board, best)
+  claim not frame.is_beaten_by(board, best)
 
   used = frame.node.path()
   prove every rest: Plan {
     if is_permutation(used + rest.deals, goal.deals)
         and is_payable(board.menu, board.tray.card, used + rest.deals) {
-      not frame.saves_at_most(board, best)
+      not frame.is_beaten_by(board, best)
     }
   } by {
     fewer_are_feasible(board, used + rest.deals, goal.deals)
@@ -312,8 +325,10 @@ proof fn lead_is_hopeful(board: Board, frame: Frame, goal: Goal, best: Int) {
       permutation_count_of(used + rest.deals, goal.deals, deal)
     }
 
-    if saves_at_most(board, used + rest.deals, best) {
-      ceiling_carries_over(board, used + rest.deals, goal.deals, best, goal.ceiling)
+    ceiling = best.ceiling_for(board, used + rest.deals)
+    prove ceiling == best.ceiling_for(board, goal.deals)
+    if saves_at_most(board, used + rest.deals, ceiling) {
+      ceiling_carries_over(board, used + rest.deals, goal.deals, ceiling, goal.ceiling)
     }
   }
 }
@@ -329,6 +344,7 @@ proof fn child_is_as_measured(board: Board, frame: Frame, at: Int, child: Node) 
 
   claim is_payable(board.menu, board.tray.card, child.path())
   claim child.assignment.saving <= frame.node.assignment.saving + move.gain
+  claim child.card_gain == frame.node.card_gain + move.card_gain
 
   saving_is_reached(board, child.assignment)
 }
@@ -377,7 +393,7 @@ proof fn revisiting_is_thorough(
   arrivals: Map<Uses, Arrival>,
   deal: DealId,
   uses: Uses,
-  best: Int,
+  best: Score,
 ) {
   require is_thorough(board, before, arrivals, best), has_same_nodes(before, after)
 
@@ -411,7 +427,7 @@ proof fn entering_is_thorough(
   earlier: Map<Uses, Arrival>,
   arrivals: Map<Uses, Arrival>,
   deal: DealId,
-  best: Int,
+  best: Score,
 ) {
   require is_thorough(board, before, earlier, best), has_same_nodes(before, closed)
 
@@ -445,20 +461,27 @@ proof fn entering_is_thorough(
 
 // Finishing.
 
-proof fn all_are_beaten(board: Board, arrivals: Map<Uses, Arrival>, best: Int, deals: [DealId]) {
+proof fn all_are_beaten(board: Board, arrivals: Map<Uses, Arrival>, best: Score, deals: [DealId]) {
   require is_thorough(board, [], arrivals, best), is_plan(board, deals)
 
-  claim saves_at_most(board, deals, best)
+  spec ceiling = best.ceiling_for(board, deals)
+  claim saves_at_most(board, deals, ceiling)
 
   decreases deals.size
+
   prove every at, deal in deals {
-    if earns_nothing(board.menu, deal) { saves_at_most(board, deals.without(at), best) }
+    if earns_nothing(board.menu, deal) { saves_at_most(board, deals.without(at), ceiling) }
   } by {
     payable_without(board.menu, board.tray.card, deals, at)
     fewer_are_feasible(board, deals.without(at), deals)
     all_are_beaten(board, arrivals, best, deals.without(at))
+
+    // Leaving it out takes nothing off the card.
+    fewer = deals.without(at)
+    sum_without(deals, at, each => card_gain_of(board.menu, board.tray.card, each))
+    ceiling_carries_over(board, fewer, fewer, best.ceiling_for(board, fewer), ceiling)
   }
 
   // If it weren't beaten, it would be a goal, and the empty stack would have a frame for it.
-  prove not Goal { deals, ceiling: best }.is_unbeaten(board)
+  prove not Goal { deals, ceiling }.is_unbeaten(board)
 }
