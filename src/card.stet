@@ -18,6 +18,11 @@ pub spec fn Card.count(self, token: Int) -> Int {
   @counts.get(token) else 0
 }
 
+// The tokens on the card, counting all kinds alike.
+pub spec fn Card.size(self, menu: Menu) -> Int {
+  range_list(0, menu.tokens.size).sum(token => @count(token))
+}
+
 // The kept tokens that one use of a deal earns, less those that it spends, counting all kinds
 // alike.
 pub fn Card.gain_from(self, menu: Menu, id: DealId) -> Int {

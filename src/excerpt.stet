@@ -5,9 +5,11 @@ part proofs/excerpt
 import ./card { Card }
 import ./menu { Deal, DealId, Menu, Token }
 import ./sequence {
-  Plan, can_afford, earns, held_after, is_payable, is_within_limits, never_in_debt, spends,
+  Plan, can_afford, card_gain_of, earns, held_after, is_payable, is_within_limits, kept_by,
+  never_in_debt, spends,
 }
-import ./till { Bundle, deals_of, is_allowed, saving_of }
+import ./sums { sum_by_keys }
+import ./till { Bundle, added_to_card, deals_of, is_allowed, saving_of }
 import ./tray { Tray }
 
 // The tray has all the same pieces, and its card has just the menu's tokens.
@@ -24,6 +26,7 @@ pub spec fn is_excerpt(own: Excerpt, menu: Menu, tray: Tray, ids: [DealId]) -> B
         and own.menu.deals[at].slots == menu.deals[id].slots
         and own.menu.deals[at].price == menu.deals[id].price
         and own.menu.deals[at].limit == menu.deals[id].limit
+        and card_gain_of(own.menu, own.tray.card, at) == card_gain_of(menu, tray.card, id)
     }
     and every plan: Plan {
       if every deal in plan.deals { deal < ids.size } {
@@ -53,6 +56,13 @@ pub fn excerpt_of(menu: Menu, tray: Tray, ids: [DealId]) -> Excerpt {
 
   card = Card { counts: renumbered(tray.card.counts, tokens) }
   own = Excerpt { menu: own_menu, tray: tray.with_card(card) }
+  prove has_same_tokens(own, menu, tray, ids, tokens)
+  prove every at, id in ids {
+    card_gain_of(own.menu, own.tray.card, at) == card_gain_of(menu, tray.card, id)
+  } by {
+    gains_alike(own, menu, tray, ids, tokens, at)
+  }
+
   prove every plan: Plan {
     if every deal in plan.deals { deal < ids.size } {
       is_payable(own.menu, own.tray.card, plan.deals)
@@ -66,6 +76,7 @@ pub fn excerpt_of(menu: Menu, tray: Tray, ids: [DealId]) -> Excerpt {
 }
 
 fn tokens_named(menu: Menu, ids: [DealId]) -> List<Token> {
+  claim every token in result { result.count_of(token) == 1 }
   claim every id in ids {
     id < menu.deals.size and every token in 0..menu.tokens.size {
       result.has(token) or (spends(menu, id, token) == 0 and earns(menu, id, token) == 0)
@@ -135,6 +146,7 @@ pub proof fn rung_up_alike(
 
   claim is_allowed(own.menu, own.tray, bundles) == is_allowed(menu, tray, whole)
   claim saving_of(own.menu, bundles) == saving_of(menu, whole)
+  claim added_to_card(own.menu, own.tray, bundles) == added_to_card(menu, tray, whole)
 
   plan = Plan { deals: deals_of(bundles) }
   prove deals_of(whole) == whole_ids(plan.deals, ids)

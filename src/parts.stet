@@ -4,10 +4,12 @@ part proofs/parts, proofs/shares
 import graph
 import ./excerpt { are_ascending }
 import ./menu { DealId, Menu, Slot }
-import ./sequence { can_afford, earns, held_after, is_payable, net_earned, never_in_debt, spends }
+import ./sequence {
+  can_afford, card_gain_of, earns, held_after, is_payable, net_earned, never_in_debt, spends,
+}
 import ./till {
-  Bundle, Pick, are_filled, are_on_tray, bundle_saving, deals_of, is_allowed, is_filled,
-  pieces_taken, saving_of,
+  Bundle, Pick, added_to_card, are_filled, are_on_tray, bundle_saving, deals_of, is_allowed,
+  is_filled, pieces_taken, saving_of,
 }
 import ./tray { Tray }
 

@@ -1,10 +1,11 @@
 // Prices a tray: the search proposes a plan, and the till charges for it.
+import ./card { no_card }
 import ./menu { Menu }
 import ./rota { Rota, no_part_starves, nothing_saves_more }
 import ./search { Search }
 import ./till {
-  Bundle, Receipt, carries_over, charges_each_piece_once, follows_menu, holds_before_spending,
-  is_allowed, keeps_limits, ordinary_price, saving_of,
+  Bundle, Receipt, added_to_card, carries_over, charges_each_piece_once, follows_menu,
+  holds_before_spending, is_allowed, keeps_limits, ordinary_price, saving_of,
 }
 import ./tray { Tray }
 
@@ -20,15 +21,28 @@ pub fn quote(menu: Menu, tray: Tray, step_limit: Int) -> Quote {
   claim result.receipt.total <= ordinary_price(menu, tray)
   claim result.receipt.ordinary_total == ordinary_price(menu, tray)
 
-  // The till accepts the search's plan, and no deal is used unless the customer saves by it.
+  // The till accepts the search's plan, and no deal is used unless the customer saves by it, or
+  // leaves with more tokens.
   claim till.ring_up never failed
-  claim result.receipt.total < result.receipt.ordinary_total or result.receipt.lines.is_empty()
+  claim result.receipt.total < result.receipt.ordinary_total
+    or result.receipt.lines.is_empty()
+    or (tray.card != no_card and result.receipt.card.size(menu) > tray.card.size(menu))
   claim if step_limit == 0 { result.receipt.lines.is_empty() }
 
   // If the search finished, the till would give no cheaper receipt for any other plan.
   claim if result.is_finished {
     every plan: List<Bundle> {
       if till.ring_up(menu, tray, plan) returns other { result.receipt.total <= other.total }
+    }
+  }
+
+  // Nor would it give one as cheap that leaves more tokens on the card.
+  claim if result.is_finished {
+    every plan: List<Bundle> {
+      if till.ring_up(menu, tray, plan) returns other {
+        other.total > result.receipt.total
+          or other.card.size(menu) <= result.receipt.card.size(menu)
+      }
     }
   }
 
@@ -48,7 +62,8 @@ pub fn quote(menu: Menu, tray: Tray, step_limit: Int) -> Quote {
 
   var search = Rota.new(menu, tray), steps = 0
   while not search.is_finished() and steps < step_limit {
-    invariant search.is_for(menu, tray) and (steps > 0 or search.best_saving() == 0)
+    invariant search.is_for(menu, tray)
+      and (steps > 0 or search.best_saving() == search.best_card_gain() == 0)
     invariant search_after(menu, tray, steps) is some(state) and identical(state, search)
     invariant search.steps_taken() == steps
 
@@ -62,7 +77,9 @@ pub fn quote(menu: Menu, tray: Tray, step_limit: Int) -> Quote {
 
   prove every plan: List<Bundle> {
     if search.is_finished() and is_allowed(menu, tray, plan) {
-      saving_of(menu, plan) <= search.best_saving()
+      saving_of(menu, plan) < search.best_saving()
+        or (saving_of(menu, plan) == search.best_saving()
+          and added_to_card(menu, tray, plan) <= search.best_card_gain())
     }
   } by {
     nothing_saves_more(search, menu, tray, plan)

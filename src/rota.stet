@@ -7,8 +7,8 @@ import ./menu { DealId, Menu }
 import ./parts {
   allowed_together, are_parts, parts_of, share_is_allowed, share_of, shares_add_up, stands_apart,
 }
-import ./search { Search }
-import ./till { Bundle, is_allowed, saving_of }
+import ./search { Search, is_worthwhile }
+import ./till { Bundle, added_to_card, is_allowed, saving_of }
 import ./tray { Tray }
 
 // The search is of `excerpt`, which has just these deals.
@@ -38,6 +38,9 @@ pub spec fn Rota.is_for(self, menu: Menu, tray: Tray) -> Bool {
 // What the cheapest plan so far saves.
 pub spec fn Rota.best_saving(self) -> Int { @parts.sum(part => part.search.best_saving()) }
 
+// What that plan adds to the card.
+pub spec fn Rota.best_card_gain(self) -> Int { @parts.sum(part => part.search.best_card_gain()) }
+
 pub spec fn Rota.steps_taken(self) -> Int { @parts.sum(part => part.steps.count) }
 
 // Each part has finished, or else has had an equal share of so many steps.
@@ -62,13 +65,17 @@ pub fn Rota.new(menu: Menu, tray: Tray) -> Rota {
   require tray.counts.size == menu.pieces.size
 
   claim result.is_for(menu, tray) and result.best_saving() == 0 and result.steps_taken() == 0
+  claim result.best_card_gain() == 0
 
   var parts = List<Part>(), waiting = Deque<Size>()
   split = parts_of(menu, tray)
   for at, deals in split {
     invariant parts.map(part => part.deals) == split[..at] and are_waiting(parts, waiting.items())
     invariant every part in parts {
-      part.is_for(menu, tray) and part.search.best_saving() == 0 and part.steps.count == 0
+      part.is_for(menu, tray)
+        and part.search.best_saving() == 0
+        and part.search.best_card_gain() == 0
+        and part.steps.count == 0
     }
 
     own = excerpt_of(menu, tray, deals)
@@ -82,19 +89,23 @@ pub fn Rota.new(menu: Menu, tray: Tray) -> Rota {
 
 pub fn Rota.is_finished(self) -> Bool { @waiting.is_empty() }
 
-// A finished search has found the greatest saving that the till would allow.
+// A finished search has found the greatest saving that the till would allow, and no plan that
+// saves as much adds more to the card.
 pub proof fn nothing_saves_more(rota: Rota, menu: Menu, tray: Tray, bundles: [Bundle]) {
   require rota.is_finished(), rota.is_for(menu, tray), is_allowed(menu, tray, bundles)
 
   claim saving_of(menu, bundles) <= rota.best_saving()
+  claim if saving_of(menu, bundles) == rota.best_saving() {
+    added_to_card(menu, tray, bundles) <= rota.best_card_gain()
+  }
 
   shares_add_up(menu, tray, rota.parts.map(part => part.deals), bundles)
-  prove every at, part in rota.parts {
-    saving_of(menu, share_of(bundles, part.deals)) <= part.search.best_saving()
-  } by {
+  prove every at, part in rota.parts { part.is_unbeaten_by(menu, tray, bundles) } by {
     prove rota.waiting.items().count_of(at) == 0
     no_share_saves_more(part, menu, tray, bundles)
   }
+
+  unbeaten_together(rota.parts, menu, tray, bundles)
 }
 
 pub fn Rota.step(edit self) {
@@ -114,15 +125,21 @@ pub fn Rota.step(edit self) {
 // Each part's cheapest plan so far, one after another.
 pub fn Rota.best_bundles(self) -> List<Bundle> {
   claim is_allowed(@menu, @tray, result) and saving_of(@menu, result) == @best_saving()
-  claim @best_saving() > 0 or (@best_saving() == 0 and result.is_empty())
+  claim added_to_card(@menu, @tray, result) == @best_card_gain()
+  claim is_worthwhile(result, @best_saving(), @best_card_gain())
 
   var bundles = List<Bundle>()
   for at, part in @parts {
-    // The plans so far keep the rules together, and their savings add up.
+    // The plans so far keep the rules together, and their savings and tokens add up.
     invariant is_allowed(@menu, @tray, bundles) and are_from(@parts[..at], bundles)
     invariant saving_of(@menu, bundles) == @parts[..at].sum(each => each.search.best_saving())
-    invariant saving_of(@menu, bundles) > 0
-      or (saving_of(@menu, bundles) == 0 and bundles.is_empty())
+    invariant added_to_card(@menu, @tray, bundles)
+      == @parts[..at].sum(each => each.search.best_card_gain())
+    invariant is_worthwhile(
+      bundles,
+      saving_of(@menu, bundles),
+      added_to_card(@menu, @tray, bundles),
+    )
 
     own = part.best_bundles(proof_only(@menu), proof_only(@tray))
     proof part_is_added(@menu, @tray, @parts, at, bundles, own)
@@ -136,7 +153,8 @@ fn Part.best_bundles(self, menu: ProofOnly<Menu>, tray: ProofOnly<Tray>) -> List
   proved require @is_for(menu, tray) and are_ascending(@deals)
 
   claim is_allowed(menu, tray, result) and saving_of(menu, result) == @search.best_saving()
-  claim @search.best_saving() > 0 or (@search.best_saving() == 0 and result.is_empty())
+  claim added_to_card(menu, tray, result) == @search.best_card_gain()
+  claim is_worthwhile(result, @search.best_saving(), @search.best_card_gain())
   claim every bundle in result { @deals.has(bundle.deal) }
 
   own = @search.best_bundles()

@@ -18,7 +18,7 @@ import ./sequence {
   next_step, payable_after_reordering, payable_without, same_lead, spends, spends_nothing,
   step_back, tokens_of_deal,
 }
-import ./till { Bundle, deals_of, is_allowed, saving_of }
+import ./till { Bundle, added_to_card, deals_of, is_allowed, saving_of }
 import ./tray { Tray }
 import ./uses { Uses, same_uses }
 import ./valuation {
@@ -152,7 +152,7 @@ pub proof fn nothing_saves_more(search: Search, menu: Menu, tray: Tray, bundles:
 
   claim saving_of(menu, bundles) <= search.best_saving()
   claim if saving_of(menu, bundles) == search.best_saving() {
-    card_gain(menu, tray.card, deals_of(bundles)) <= search.best_card_gain()
+    added_to_card(menu, tray, bundles) <= search.best_card_gain()
   }
 
   best = search.best.score()
@@ -344,7 +344,7 @@ pub spec fn is_worthwhile(bundles: [Bundle], saving: Int, gain: Int) -> Bool {
 pub fn Search.best_bundles(self) -> List<Bundle> {
   claim is_allowed(@board.menu, @board.tray, result)
     and saving_of(@board.menu, result) == @best_saving()
-  claim card_gain(@board.menu, @board.tray.card, deals_of(result)) == @best_card_gain()
+  claim added_to_card(@board.menu, @board.tray, result) == @best_card_gain()
   claim is_worthwhile(result, @best_saving(), @best_card_gain())
 
   @best.assignment.bundles(@board, @best_order())

@@ -5,7 +5,9 @@ part proofs/till
 import ./card { Card }
 import ./menu { Deal, DealId, Kind, Menu, Slot, Token }
 import ./moves { add_tokens }
-import ./sequence { held_after, is_payable, is_within_limits, net_earned }
+import ./sequence {
+  card_gain, card_gain_of, held_after, is_payable, is_within_limits, kept_by, net_earned,
+}
 import ./sums { sum_by_keys }
 import ./tray { Tray }
 
@@ -177,6 +179,11 @@ pub spec fn discount_in(menu: Menu, slot: Slot, kind: Int) -> Int {
   price_of(menu, kind) - price_of(menu, kind) * (100 - slot.percent_off) / 100
 }
 
+// Tokens added to the card, which may be negative too.
+pub spec fn added_to_card(menu: Menu, tray: Tray, bundles: [Bundle]) -> Int {
+  card_gain(menu, tray.card, deals_of(bundles))
+}
+
 // Charges for these bundles, in order, and then for whatever is left on the tray.
 pub fn ring_up(menu: Menu, tray: Tray, bundles: [Bundle]) -> Receipt {
   require tray.counts.size == menu.pieces.size
@@ -198,6 +205,7 @@ pub fn ring_up(menu: Menu, tray: Tray, bundles: [Bundle]) -> Receipt {
   claim succeeds == (is_allowed(menu, tray, bundles) and saving_of(menu, bundles) >= 0)
   claim if succeeds {
     result.total == ordinary_price(menu, tray) - saving_of(menu, bundles)
+      and result.card.size(menu) == tray.card.size(menu) + added_to_card(menu, tray, bundles)
   }
 
   var left = copy tray.counts, lines = List<Line>()
@@ -234,7 +242,9 @@ pub fn ring_up(menu: Menu, tray: Tray, bundles: [Bundle]) -> Receipt {
   total = lines.sum(line => line.charge) + alone.sum(each => each.charge)
   ordinary_total = charge_alone(menu, tray.counts).sum(each => each.charge)
   if total > ordinary_total { fail Refusal.dearer_than_ordinary }
-  Receipt { lines, alone, total, ordinary_total, card: tray.card.ending_with(held) }
+  card = tray.card.ending_with(held)
+  proof card_adds_up(menu, tray.card, card, deals_of(bundles))
+  Receipt { lines, alone, total, ordinary_total, card }
 }
 
 fn take_pieces(edit left: List<Size>, picks: [Pick]) {

@@ -16,7 +16,10 @@ spec fn has_same_tokens(
       every at, token in tokens {
         spends(own.menu, deal, at) == spends(menu, id, token)
           and earns(own.menu, deal, at) == earns(menu, id, token)
-      } and every token in 0..menu.tokens.size { tokens.has(token) or spends(menu, id, token) == 0 }
+      }
+        and every token in 0..menu.tokens.size {
+          tokens.has(token) or (spends(menu, id, token) == 0 and earns(menu, id, token) == 0)
+        }
     }
 }
 
@@ -50,6 +53,36 @@ proof fn payable_alike(
         == can_afford(menu, tray.card, whole, ids[deal])
     }
   }
+}
+
+proof fn gains_alike(
+  own: Excerpt,
+  menu: Menu,
+  tray: Tray,
+  ids: [DealId],
+  tokens: [Token],
+  deal: Int,
+) {
+  require has_same_tokens(own, menu, tray, ids, tokens), 0 <= deal < ids.size
+  require every token in tokens { tokens.count_of(token) == 1 }
+
+  spec id = ids.get(deal) else 0
+  claim card_gain_of(own.menu, own.tray.card, deal) == card_gain_of(menu, tray.card, id)
+
+  prove every at, token in tokens {
+    kept_by(own.menu, own.tray.card, deal, at) == kept_by(menu, tray.card, id, token)
+  }
+
+  prove card_gain_of(own.menu, own.tray.card, deal)
+    == tokens.sum(token => kept_by(menu, tray.card, id, token))
+  sum_by_keys(
+    tokens,
+    menu.tokens.size,
+    token => token,
+    _ => 1,
+    token => kept_by(menu, tray.card, id, token),
+    token => if tokens.any(each => each == token) { 1 } else { 0 },
+  )
 }
 
 proof fn limits_alike(own: Excerpt, menu: Menu, tray: Tray, ids: [DealId], used: [DealId]) {

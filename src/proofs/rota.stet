@@ -49,11 +49,36 @@ proof fn at_most_a_step_behind(parts: [Part], at: Int) {
   prove 0 <= parts.sum(part => part.steps.count) < parts.size * most
 }
 
+// This part's share of the bundles saves less than its best plan, or as much with no more tokens.
+spec fn Part.is_unbeaten_by(self, menu: Menu, tray: Tray, bundles: [Bundle]) -> Bool {
+  share = share_of(bundles, @deals)
+  saving_of(menu, share) < @search.best_saving()
+    or (saving_of(menu, share) == @search.best_saving()
+      and added_to_card(menu, tray, share) <= @search.best_card_gain())
+}
+
+// To save as much in all, the bundles have to save as much in every part.
+proof fn unbeaten_together(parts: [Part], menu: Menu, tray: Tray, bundles: [Bundle]) {
+  require every part in parts { part.is_unbeaten_by(menu, tray, bundles) }
+
+  spec saving = parts.sum(part => saving_of(menu, share_of(bundles, part.deals)))
+  spec best = parts.sum(part => part.search.best_saving())
+  claim saving <= best
+  claim if saving == best {
+    parts.sum(part => added_to_card(menu, tray, share_of(bundles, part.deals)))
+      <= parts.sum(part => part.search.best_card_gain())
+  }
+
+  if not parts.is_empty() {
+    unbeaten_together(parts[..parts.size - 1], menu, tray, bundles)
+  }
+}
+
 proof fn no_share_saves_more(part: Part, menu: Menu, tray: Tray, bundles: [Bundle]) {
   require part.is_for(menu, tray), part.search.is_finished(), is_allowed(menu, tray, bundles)
   require are_ascending(part.deals), stands_apart(menu, tray, part.deals)
 
-  claim saving_of(menu, share_of(bundles, part.deals)) <= part.search.best_saving()
+  claim part.is_unbeaten_by(menu, tray, bundles)
 
   share = share_of(bundles, part.deals)
   share_is_allowed(menu, tray, part.deals, bundles)
@@ -83,6 +108,8 @@ proof fn part_is_added(
   require is_allowed(menu, tray, own), every bundle in own { parts[at].deals.has(bundle.deal) }
 
   claim is_allowed(menu, tray, others + own) and are_from(parts[..at + 1], others + own)
+  claim added_to_card(menu, tray, others + own)
+    == added_to_card(menu, tray, others) + added_to_card(menu, tray, own)
 
   allowed_together(menu, tray, parts[at].deals, others, own)
 }

@@ -12,32 +12,39 @@ pub proof fn shares_add_up(menu: Menu, tray: Tray, parts: [List<DealId>], bundle
   require are_parts(menu, tray, parts), is_allowed(menu, tray, bundles)
 
   claim saving_of(menu, bundles) == parts.sum(part => saving_of(menu, share_of(bundles, part)))
+  claim added_to_card(menu, tray, bundles)
+    == parts.sum(part => added_to_card(menu, tray, share_of(bundles, part)))
 
   used_deals_are_in_reach(menu, tray, bundles)
+  sum_by_shares(parts, bundles, bundle => bundle_saving(menu, bundle))
+  sum_by_shares(parts, bundles, bundle => card_gain_of(menu, tray.card, bundle.deal))
+}
+
+proof fn sum_by_shares(parts: [List<DealId>], bundles: [Bundle], amount: fn(Bundle) -> Int) {
+  require every bundle in bundles { parts.count(part => part.has(bundle.deal)) == 1 }
+
+  claim bundles.sum(amount) == parts.sum(part => share_of(bundles, part).sum(amount))
+
   prove every bundle in bundles {
-    bundle_saving(menu, bundle) == parts.sum(part => saving_in(menu, bundle, part))
+    amount(bundle) == parts.sum(part => if part.has(bundle.deal) { amount(bundle) } else { 0 })
   } by {
-    saved_in_each_part(menu, bundle, parts)
+    counted_in_each_part(parts, bundle.deal, amount(bundle))
   }
 
   sum_by_rows_or_columns(
     bundles,
     parts,
-    (bundle, part) => saving_in(menu, bundle, part),
-    bundle => bundle_saving(menu, bundle),
-    part => saving_of(menu, share_of(bundles, part)),
+    (bundle, part) => if part.has(bundle.deal) { amount(bundle) } else { 0 },
+    amount,
+    part => share_of(bundles, part).sum(amount),
   )
 }
 
-spec fn saving_in(menu: Menu, bundle: Bundle, part: [DealId]) -> Int {
-  if part.has(bundle.deal) { bundle_saving(menu, bundle) } else { 0 }
-}
+proof fn counted_in_each_part(parts: [List<DealId>], deal: DealId, amount: Int) {
+  claim parts.sum(part => if part.has(deal) { amount } else { 0 })
+    == parts.count(part => part.has(deal)) * amount
 
-proof fn saved_in_each_part(menu: Menu, bundle: Bundle, parts: [List<DealId>]) {
-  claim parts.sum(part => saving_in(menu, bundle, part))
-    == parts.count(part => part.has(bundle.deal)) * bundle_saving(menu, bundle)
-
-  if not parts.is_empty() { saved_in_each_part(menu, bundle, parts[..parts.size - 1]) }
+  if not parts.is_empty() { counted_in_each_part(parts[..parts.size - 1], deal, amount) }
 }
 
 pub proof fn share_is_allowed(menu: Menu, tray: Tray, part: [DealId], bundles: [Bundle]) {

@@ -34,6 +34,11 @@ proof fn lines_and_bundles(menu: Menu, card: Card, lines: [Line], bundles: [Bund
 
   claim keeps_limits(menu, lines) == is_within_limits(menu, deals_of(bundles))
   claim holds_before_spending(menu, card, lines) == is_payable(menu, card, deals_of(bundles))
+  claim every token in 0..menu.tokens.size {
+    left_after(menu, card, lines, token) == held_after(menu, card, deals_of(bundles), token)
+  } by {
+    tokens_held(menu, lines, deals_of(bundles), token, lines.size)
+  }
 
   used = deals_of(bundles)
 
@@ -56,4 +61,28 @@ proof fn tokens_held(menu: Menu, lines: [Line], used: [DealId], token: Token, at
       - lines[..at].sum(line => spent(menu, line, token))
 
   if at > 0 { tokens_held(menu, lines, used, token, at - 1) }
+}
+
+// What a card gains can be added up token by token, or deal by deal.
+proof fn card_adds_up(menu: Menu, before: Card, after: Card, used: [DealId]) {
+  require every token in 0..menu.tokens.size {
+    after.count(token)
+      == if before.keeps(token) { held_after(menu, before, used, token) } else { 0 }
+  }
+
+  claim after.size(menu) == before.size(menu) + card_gain(menu, before, used)
+
+  prove every token in 0..menu.tokens.size {
+    after.count(token) - before.count(token) == used.sum(deal => kept_by(menu, before, deal, token))
+  } by {
+    cases before.keeps(token)
+  }
+
+  sum_by_rows_or_columns(
+    used,
+    range_list(0, menu.tokens.size),
+    (deal, token) => kept_by(menu, before, deal, token),
+    deal => card_gain_of(menu, before, deal),
+    token => after.count(token) - before.count(token),
+  )
 }
