@@ -147,13 +147,7 @@ pub fn most_for_card(moves: [Move], deals: [Deal], loose_pieces: Int, held: [Int
     }
   }
 
-  if moves.all(move => move.card_gain <= 0) {
-    prove every plan: Plan { card_gain_by(plan.deals, moves) <= 0 } by {
-      card_gains_nothing(plan.deals, moves)
-    }
-
-    return 0
-  }
+  if moves.all(move => move.card_gain <= 0) { return 0 }
 
   var for_card = List<Move>()
   for at, move in moves {

@@ -155,6 +155,7 @@ pub proof fn nothing_saves_more(search: Search, menu: Menu, tray: Tray, bundles:
     added_to_card(menu, tray, bundles) <= search.best_card_gain()
   }
 
+  // The bundles' deals are a plan, so they're beaten like any other.
   best = search.best.score()
   bundles_fit(search.board, bundles)
   all_are_beaten(search.board, search.arrivals, best, deals_of(bundles))

@@ -113,8 +113,6 @@ pub proof fn payable_after_reordering(
     prove every token in 0..menu.tokens.size {
       held_after(menu, card, a + most, token) == held_after(menu, card, b + most, token)
     }
-
-    payable_with_one_more(menu, card, b + most, deal)
   }
 }
 

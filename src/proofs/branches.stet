@@ -198,19 +198,6 @@ proof fn ceiling_holds(board: Board, frame: Frame, gain: Int, best: Score) {
     rest_gains_at_most(board, frame, rest.deals)
     rest_is_possible(board, frame, rest.deals)
   }
-
-  prove every rest: Plan {
-    if ceiling < best.saving and frame.may_go_on(board, rest.deals) {
-      saves_at_most(
-        board,
-        node.path() + rest.deals,
-        best.ceiling_for(board, node.path() + rest.deals),
-      )
-    }
-  } by {
-    whole = node.path() + rest.deals
-    ceiling_carries_over(board, whole, whole, ceiling, best.ceiling_for(board, whole))
-  }
 }
 
 proof fn card_ceiling_holds(board: Board, frame: Frame, gain: Int, best: Score) {

@@ -48,7 +48,6 @@ proof fn payable_alike(
     whole = whole_ids(most, ids)
     payable_alike(own, menu, tray, ids, tokens, most)
     if is_payable(menu, tray.card, whole) {
-      never_in_debt(menu, tray.card, whole)
       prove can_afford(own.menu, own.tray.card, most, deal)
         == can_afford(menu, tray.card, whole, ids[deal])
     }

@@ -75,7 +75,6 @@ proof fn last_pieces(
     extra = pieces - pieces_of(plan, moves[..at])
     rest = moves[at..]
     rest_pays_less(plan, rest, move)
-    prove gain_of(plan, moves) == gain_of(plan, moves[..at]) + gain_of(plan, rest)
     prove pieces_of(plan, rest) <= extra + left
   }
 }
@@ -97,12 +96,6 @@ proof fn rest_gains_nothing(plan: [DealId], moves: [Move], at: Int, gain: Int, p
   prove every later in moves[at..] { later.gain <= 0 } by { prove pays_at_least(moves[at], later) }
 }
 
-proof fn card_gains_nothing(plan: [DealId], moves: [Move]) {
-  require every move in moves { move.card_gain <= 0 }
-
-  claim card_gain_by(plan, moves) <= 0
-}
-
 proof fn possible_in_tokens(
   plan: [DealId],
   moves: [Move],
@@ -118,8 +111,6 @@ proof fn possible_in_tokens(
   claim gain_of(plan, for_card) == card_gain_by(plan, moves)
 
   paid = moves.map(paid_in_tokens)
-  permutation_sum(for_card, paid, move => plan.count_of(move.deal) * move.gain)
-  permutation_sum(for_card, paid, move => plan.count_of(move.deal) * move.pieces)
   prove every token in 0..held.size {
     for_card.sum(move => plan.count_of(move.deal) * earned(deals, move, token))
       == moves.sum(move => plan.count_of(move.deal) * earned(deals, move, token))

@@ -44,9 +44,6 @@ proof fn at_most_a_step_behind(parts: [Part], at: Int) {
     every part in parts { 0 <= part.steps.count <= parts[at].steps.count + 1 }
 
   claim parts.sum(part => part.steps.count) / parts.size <= parts[at].steps.count
-
-  most = parts[at].steps.count + 1
-  prove 0 <= parts.sum(part => part.steps.count) < parts.size * most
 }
 
 // This part's share of the bundles saves less than its best plan, or as much with no more tokens.

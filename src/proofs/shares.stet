@@ -25,12 +25,6 @@ proof fn sum_by_shares(parts: [List<DealId>], bundles: [Bundle], amount: fn(Bund
 
   claim bundles.sum(amount) == parts.sum(part => share_of(bundles, part).sum(amount))
 
-  prove every bundle in bundles {
-    amount(bundle) == parts.sum(part => if part.has(bundle.deal) { amount(bundle) } else { 0 })
-  } by {
-    counted_in_each_part(parts, bundle.deal, amount(bundle))
-  }
-
   sum_by_rows_or_columns(
     bundles,
     parts,
@@ -38,13 +32,6 @@ proof fn sum_by_shares(parts: [List<DealId>], bundles: [Bundle], amount: fn(Bund
     amount,
     part => share_of(bundles, part).sum(amount),
   )
-}
-
-proof fn counted_in_each_part(parts: [List<DealId>], deal: DealId, amount: Int) {
-  claim parts.sum(part => if part.has(deal) { amount } else { 0 })
-    == parts.count(part => part.has(deal)) * amount
-
-  if not parts.is_empty() { counted_in_each_part(parts[..parts.size - 1], deal, amount) }
 }
 
 pub proof fn share_is_allowed(menu: Menu, tray: Tray, part: [DealId], bundles: [Bundle]) {
@@ -82,8 +69,6 @@ proof fn share_is_payable(menu: Menu, tray: Tray, part: [DealId], used: [DealId]
     if part.has(deal) {
       never_in_debt(menu, tray.card, earlier)
       prove can_afford(menu, tray.card, earlier, deal)
-    } else {
-      prove every id in part { are_unrelated(menu, tray, id, deal) }
     }
   }
 }
@@ -181,10 +166,6 @@ proof fn payable_in_turn(menu: Menu, tray: Tray, first: [DealId], second: [DealI
     never_in_debt(menu, tray.card, first + most)
     prove every token in 0..menu.tokens.size {
       if spends(menu, deal, token) > 0 { net_earned(menu, first, token) == 0 }
-    } by {
-      prove every other in first { not names(menu, other, token) }
     }
-
-    prove can_afford(menu, tray.card, first + most, deal)
   }
 }

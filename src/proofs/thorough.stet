@@ -238,10 +238,6 @@ proof fn trying_is_thorough(
       prove every move in now.moves {
         move.is_open
           or not leads_to(board.menu, board.tray.card, now.node.path() + [move.deal], goal.deals)
-      } by {
-        if leads_to(board.menu, board.tray.card, now.node.path() + [move.deal], goal.deals) {
-          step_back(board.menu, board.tray.card, now.node.path(), move.deal, goal.deals)
-        }
       }
     }
   }
@@ -326,7 +322,6 @@ proof fn lead_is_hopeful(board: Board, frame: Frame, goal: Goal, best: Score) {
     }
 
     ceiling = best.ceiling_for(board, used + rest.deals)
-    prove ceiling == best.ceiling_for(board, goal.deals)
     if saves_at_most(board, used + rest.deals, ceiling) {
       ceiling_carries_over(board, used + rest.deals, goal.deals, ceiling, goal.ceiling)
     }
@@ -476,10 +471,8 @@ proof fn all_are_beaten(board: Board, arrivals: Map<Uses, Arrival>, best: Score,
     fewer_are_feasible(board, deals.without(at), deals)
     all_are_beaten(board, arrivals, best, deals.without(at))
 
-    // Leaving it out takes nothing off the card.
-    fewer = deals.without(at)
-    sum_without(deals, at, each => card_gain_of(board.menu, board.tray.card, each))
-    ceiling_carries_over(board, fewer, fewer, best.ceiling_for(board, fewer), ceiling)
+    // Leaving it out takes nothing off the card, so the shorter plan's ceiling is no higher.
+    prove best.ceiling_for(board, deals.without(at)) <= ceiling
   }
 
   // If it weren't beaten, it would be a goal, and the empty stack would have a frame for it.

@@ -36,8 +36,6 @@ proof fn lines_and_bundles(menu: Menu, card: Card, lines: [Line], bundles: [Bund
   claim holds_before_spending(menu, card, lines) == is_payable(menu, card, deals_of(bundles))
   claim every token in 0..menu.tokens.size {
     left_after(menu, card, lines, token) == held_after(menu, card, deals_of(bundles), token)
-  } by {
-    tokens_held(menu, lines, deals_of(bundles), token, lines.size)
   }
 
   used = deals_of(bundles)
@@ -71,12 +69,6 @@ proof fn card_adds_up(menu: Menu, before: Card, after: Card, used: [DealId]) {
   }
 
   claim after.size(menu) == before.size(menu) + card_gain(menu, before, used)
-
-  prove every token in 0..menu.tokens.size {
-    after.count(token) - before.count(token) == used.sum(deal => kept_by(menu, before, deal, token))
-  } by {
-    cases before.keeps(token)
-  }
 
   sum_by_rows_or_columns(
     used,
