@@ -28,6 +28,30 @@ diff expected out
 echo "bolillo, dona, 2 concha, oreja, 2 bolillo, dona, café, 2 concha" | "$PROGRAM" "$menu" > out
 diff expected out
 
+# Two visits with one card.
+echo "6 oreja, 10 bolillo" | "$PROGRAM" "$menu" --card "" > out
+grep -qx 'Card before: nothing' out
+card=$(sed -n 's/^Card after: //p' out)
+[ "$card" = "2 stamp" ]
+
+cat > expected <<'END'
+Drink at half price  $15.00
+  1 café, 50% off
+  (spends 1 stamp)
+
+At ordinary prices   $30.00
+You save             $15.00
+TOTAL                $15.00
+
+Card before: 2 stamp
+Card after: 1 stamp
+
+Search finished: no receipt is cheaper.
+END
+
+echo "café" | "$PROGRAM" "$menu" --card "$card" > out
+diff expected out
+
 # A receipt that can't be written exits with 3.
 if [ -w /dev/full ]; then
   code=0

@@ -31,6 +31,11 @@ check_receipt() {
   ' tray out
 }
 
+tray_of 40 > tray
+"$PROGRAM" "$menu" tray --card '9 stamp' > out
+check_receipt
+grep -q '^Search finished' out
+
 tray_of 200 > tray
 "$PROGRAM" "$menu" tray > out
 check_receipt
@@ -40,6 +45,19 @@ tray_of 1000000 > tray
 "$PROGRAM" "$menu" tray > out
 check_receipt
 grep -q '^Search not finished after 1,000,000 steps' out
+
+# The fullest card, on the same tray.
+"$PROGRAM" "$menu" tray --card '1000000 stamp, 1000000 gold star' > out
+check_receipt
+stamps=$(awk '/^  \(earns [0-9]+ stamp/ { n += $2 } /^  \(spends [0-9]+ stamp/ { n -= $2 }
+  END { print 1000000 + n }' out)
+grep -q "^Card after: $stamps stamp, " out
+
+# The most tokens that a tray can earn.
+printf 'piece roll: 1\ntoken stamp: kept\ndeal Each\ntake roll\nearn 1000000 stamp\n' > rich.menu
+echo '1000000 roll' | "$PROGRAM" rich.menu --card '1000000 stamp' > out
+grep -qx 'Card after: 1000001000000 stamp' out
+grep -q '^Search finished' out
 
 # The highest price on the fullest tray, with the deepest search that there can be.
 printf 'piece gold: 999999999.99\ndeal Each\ntake gold: 1%% off\n' > dear.menu
