@@ -39,6 +39,8 @@ fn read_text(path: Path?, source: Str) -> Text {
 }
 
 fn card_in(options: Options, menu: Menu) -> Card? {
+  claim if succeeds { (result is none) == (options.card is none) }
+
   read_card(menu, try options.card) catch e { fail Failure.mistake("the card: {e.message}") }
 }
 

@@ -9,7 +9,11 @@ pub data Entry { kind: Kind, count: Count }
 // `counts` has an item for each piece on the menu. The tray starts with the card's tokens.
 pub type Tray { pub readonly counts: List<Size>, pub readonly card: Card = no_card }
 
-pub fn Tray.with_card(self, take card: Card) -> Tray { Tray { counts: @counts, card } }
+pub fn Tray.with_card(self, take card: Card) -> Tray {
+  claim result.counts == @counts and identical(result.card, old card)
+
+  Tray { counts: @counts, card }
+}
 
 pub fn Tray.of(menu: Menu, entries: [Entry]) -> Tray {
   require entries.all(entry => entry.kind < menu.pieces.size)
