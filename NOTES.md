@@ -26,7 +26,7 @@
 - A tray starts with just the card's tokens. A token that isn't kept is worth nothing once the tray
   is rung up, and nor is a kept one if there's no card.
 - A card may have a spare comma, as a tray may. A line break in it is only a space, and a `#` is
-  part of a name.
+  part of a name. If `--card` is given twice, the last one counts, as with `--steps`.
 - `kept` is written in lower case, like the menu's other words.
 - A discount falls on whichever pieces make the tray cheapest. So in "three for two" on a group, the
   free one is the dearest of the three.
@@ -41,6 +41,8 @@
   same for the same menu, tray, card and step limit.
 - With a card, a search that's sure of the total but not yet of the count of tokens is unfinished,
   and its last line is the usual one. A higher limit may leave fewer tokens, if it saves money.
+- A card changes the order in which deals are tried, so a search that's cut short may give a dearer
+  receipt with a card than without one.
 - `--steps 0` gives the ordinary prices. If no deal is within reach, that search has finished.
 - An equal share of the step limit is rounded down, and steps that one part doesn't need go to the
   others. A part that's cut short may include a deal that costs extra for a token that's never

@@ -23,10 +23,11 @@ Build it with `stet build`, which writes `tmp/main`. Then:
 
     Search finished: no receipt is cheaper.
 
-The command line is `MENU [TRAY] [--steps N]`. The tray is a file, or else standard input, with
-commas or line breaks between its entries. The exit code is 0 for a receipt, whether or not the
-search finished, 1 for a mistake in the menu or the tray, 2 for a wrong command line or a file that
-can't be read, and 3 if the receipt couldn't be written. A closed pipe ends it quietly, with 141.
+The command line is `MENU [TRAY] [--card TOKENS] [--steps N]`. The tray is a file, or else standard
+input, with commas or line breaks between its entries. The exit code is 0 for a receipt, whether or
+not the search finished, 1 for a mistake in the menu, the tray or the card, 2 for a wrong command
+line or a file that can't be read, and 3 if the receipt couldn't be written. A closed pipe ends it
+quietly, with 141.
 
 A tray may have comments, as in `2 concha # vanilla`. One that has a comma needs a line to itself:
 `2 concha # vanilla, 3 dona` is a mistake, since the donas may or may not have been meant. In a
@@ -34,9 +35,9 @@ menu, any comment may have commas.
 
 A step tries one more use of one deal, and the limit is 1,000,000 unless `--steps` says otherwise.
 With the example menu, that many take about a second, and are enough for a mixed tray of 200 pieces.
-Menus with many overlapping deals need more steps, and each takes longer. Memory grows with the steps
-and with the kinds of piece: a million pieces of 100 kinds, each at 10% off, take about 3 GB.
-
+Menus with many overlapping deals need more steps, and each takes longer. Memory grows with the
+  steps and with the kinds of piece: a million pieces of 100 kinds, each at 10% off, take about 3
+  GB. 
 Deals that have nothing to do with each other are searched separately:
 - A deal is *out of reach* if one of its `take` lines asks for more than the tray has of that piece
   or group. It takes no steps, and links nothing.
@@ -48,6 +49,54 @@ Deals that have nothing to do with each other are searched separately:
 - The receipt lists each part's deals together, and then the pieces that are charged alone. The
   parts are in the menu's order of pieces, each by the first kind on the tray that its deals can
   take.
+
+## Cards
+
+`--card` gives the kept tokens that a customer brought, and blank text is a new card:
+
+    $ echo "6 oreja, 10 bolillo" | tmp/main examples/esperanza.menu --card ""
+    Half a dozen sweet rolls   $72.00
+      6 oreja
+      (earns 1 stamp)
+    Ten plain rolls            $30.00
+      10 bolillo
+      (earns 1 stamp)
+
+    At ordinary prices        $131.00
+    You save                   $29.00
+    TOTAL                     $102.00
+
+    Card before: nothing
+    Card after: 2 stamp
+
+    Search finished: no receipt is cheaper.
+
+No file is written, so on the next visit, give it what the last receipt listed:
+
+    $ echo "café" | tmp/main examples/esperanza.menu --card "2 stamp"
+    Drink at half price  $15.00
+      1 café, 50% off
+      (spends 1 stamp)
+
+    At ordinary prices   $30.00
+    You save             $15.00
+    TOTAL                $15.00
+
+    Card before: 2 stamp
+    Card after: 1 stamp
+
+    Search finished: no receipt is cheaper.
+
+- Commas separate a card's entries, as in `"3 stamp, gold star"`. Case and order are ignored,
+  repeats add up, and there are no comments. It may only name kept tokens, and up to 1,000,000 of
+  each. If a receipt says `Card after: nothing`, the next visit's card is `""`.
+- The tray starts with the card's tokens, and deals spend them like any others.
+- Today's total comes first, even if that empties the card. Among the cheapest receipts, a finished
+  search gives one that leaves the most kept tokens, counting all kinds alike. So a deal that only
+  earns a stamp is used where that costs nothing.
+- Being sure of the tokens too takes more steps. With the example menu and 9 stamps, a mixed tray of
+  40 pieces takes a few thousand.
+- Without `--card`, a kept token acts like any other.
 
 ## The menu language
 
@@ -80,7 +129,7 @@ Deals that have nothing to do with each other are searched separately:
 | `take COUNT NAME: free` or `: 25% off` | The same, with a discount on each of these pieces. |
 | `price PRICE` | A set price for all that the deal takes, in place of discounts. |
 | `earn COUNT TOKEN` | The deal yields tokens. |
-| `spend COUNT TOKEN` | The deal uses up tokens that earlier deals earned. To only ask for a token, spend it and earn it again. |
+| `spend COUNT TOKEN` | The deal uses up tokens from the card or from earlier deals. To only ask for a token, spend it and earn it again. |
 | `limit COUNT` | The most uses for one tray. Without it, a deal may be used again and again. |
 
 A count of 1 can be left out before a name. Names are defined before they're used, may have spaces,
@@ -89,7 +138,7 @@ to 1,000,000, so that no total can overflow. NOTES.md has the finer points.
 
 ## What's proved, and what isn't
 
-The proofs are about any menu once it's been read, and about runs that print a receipt.
+The proofs are about any menu and card once they've been read, and about runs that print a receipt.
 
 **Proved:**
 - **The tray.** It holds just the pieces that its entries name, each read by itself. Two texts with
@@ -101,22 +150,27 @@ The proofs are about any menu once it's been read, and about runs that print a r
   - has lines in whole centavos that add up to the total, which is never negative or above the sum
     of the ordinary prices;
   - gives each deal exactly its pieces and its price, keeps to its limit, and only spends tokens
-    that were earned above it;
-  - has no deal at all, unless its total is below the ordinary prices.
+    that are held at that line, from the card or from the deals above it;
+  - has no deal at all, unless its total is below the ordinary prices or the card ends with more
+    tokens than it began with.
+- **The card.** It holds just the tokens that the menu calls kept. Afterwards it has exactly what
+  was brought of each, plus what the receipt earns, less what it spends, whether or not the search
+  finished. Reading the counts that were brought, and writing the two lists, are only tested.
 - **A finished search has found the cheapest receipt.** No other choice of deals, pieces or order
-  that keeps those rules costs less. That's for the whole tray, and covers each of the search's
-  shortcuts, such as searching parts separately and leaving out deals that are out of reach.
+  that keeps those rules costs less, and none that costs the same leaves more tokens on the card.
+  That's for the whole tray, and covers each of the search's shortcuts, such as searching parts
+  separately and leaving out deals that are out of reach.
 - **The till never refuses the search's plan,** whether or not the search finished. It accepts just
   the plans that keep the rules.
 - **The step limit.** All the parts together take no more steps than that, and the search is only
-  called unfinished if they reached it. A higher limit never gives a dearer receipt, and a limit of
-  0 uses no deal.
+  called unfinished if they reached it. A higher limit never gives a dearer receipt, with a card or
+  without, and a limit of 0 uses no deal.
 - **The parts.** Each deal that's in reach is in just one part, and no two parts share a kind on the
   tray or a token. A part is only left unfinished if it has had an equal share of the limit.
 - **The figures for the printed receipt.** They list each piece once, their charges add up to the
   total, and the ordinary total and the saving are right. Writing them out is only tested.
 - **The last line** says that no receipt is cheaper if the search finished, and otherwise that a
-  cheaper one may exist. Nothing is printed but the receipt and that line.
+  cheaper one may exist. Nothing is printed but the receipt, any card's lines and that line.
 
 Nothing says how close an unfinished search comes to the cheapest receipt.
 
@@ -130,6 +184,10 @@ tokens. The till also still checks the search's plan.
   Those have up to 20 deals of four `take` lines, or up to 50 deals where five bakeries share a
   menu. Drawn menus and trays also have to read the same with comments and any kind of line break,
   and on drawn lines of a tray, no comment after an entry may hide another behind a comma.
+- **Reading and printing a card:** which token and count an entry names, that order and case don't
+  matter, the limit of 1,000,000, and the two printed lists. Drawn cards are checked against the
+  model as printed, and are brought back for another visit.
+- That without `--card`, it makes no difference which tokens are kept.
 - **The rest of the rules for parts:** that only linked deals share a part, that a part takes the
   same steps and gets the same price as on a tray of its own, and their order on the receipt. Drawn
   menus of up to five bakeries are compared with the model's parts, each priced by itself.
