@@ -1,11 +1,14 @@
 # Notes
 
 ## Open questions
-- Should `--card nothing` be an empty card? A receipt's list is meant to be given to `--card` next
-  time, and an empty one is printed as `nothing`. But the ticket makes it a mistake to name anything
-  but a kept token, so for now it's refused, and an empty card is `--card ""`.
-- A card can end with more than 1,000,000 of a token. It's printed in full, and is then refused on
-  the next visit, as the ticket says. Is that what should happen to such a customer?
+- One entry for all of a deal's uses can break rule 5. With one stamp on the card, a drink, six
+  rolls that earn a stamp, and another drink would begin `Drink at half price (2 times)`, which
+  spends two stamps where only one is held. The ticket doesn't name that rule, so it's kept, and on
+  just those receipts a deal that spends tokens may have several entries. Should the rule give way,
+  or should such a deal move below those that pay for it, where it can?
+- The same goes for a deal that spends a token and earns it again. With `1 member` on the card, two
+  member's flans are two entries, since one would say `(spends 2 member)`. Should an entry be allowed
+  to spend what its own earlier uses earn?
 
 ## What must always hold
 1. Every piece on my tray is charged exactly once, alone or within one deal.
@@ -21,12 +24,22 @@
    receipt, with a card or without.
 8. A comment after an entry on my tray never hides another entry behind a comma.
 9. My card afterwards has exactly what I brought, plus what the receipt earns, less what it spends.
+10. Printing uses together never changes what I pay, or what's on my card afterwards.
+11. My receipt lists every piece once, and its charges add up to my total.
 
 ## Other rules
 - A tray starts with just the card's tokens. A token that isn't kept is worth nothing once the tray
   is rung up, and nor is a kept one if there's no card.
 - A card may have a spare comma, as a tray may. A line break in it is only a space, and a `#` is
   part of a name. If `--card` is given twice, the last one counts, as with `--steps`.
+- `--card nothing` is an empty card, even if the menu has a token of that name. With a count or a
+  comma, as in `1 nothing` or `nothing,`, the word names a token.
+- A card that ends with more than 1,000,000 of a token is printed in full, and is refused on the
+  next visit.
+- A deal's uses are one entry, where its first use stands, unless some entry would then spend tokens
+  that aren't held at its line. On such a receipt, the oldest tokens are spent first, and a use
+  begins a new entry if its tokens don't all come from above its deal's last one. A deal that spends
+  nothing still has one entry. The others may have more than the fewest that are possible.
 - `kept` is written in lower case, like the menu's other words.
 - A discount falls on whichever pieces make the tray cheapest. So in "three for two" on a group, the
   free one is the dearest of the three.
