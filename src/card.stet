@@ -81,7 +81,7 @@ pub fn Card.ending_with(self, held: [Int]) -> Card {
   Card { counts }
 }
 
-// Reads entries between commas, as in "3 stamp, member".
+// Reads entries between commas, as in "3 stamp, member", or "nothing" for an empty card.
 pub fn read_card(menu: Menu, text: Str) -> Card {
   // The card has room for just the tokens that the menu calls kept.
   claim if succeeds {
@@ -94,7 +94,10 @@ pub fn read_card(menu: Menu, text: Str) -> Card {
     if each.is_kept { counts[token] = 0 }
   }
 
-  for entry in unicode.words(text).join(" ").split(',') {
+  list = unicode.words(text).join(" ")
+  if syntax.name_key(list) == "nothing" { return Card { counts } }
+
+  for entry in list.split(',') {
     if entry.is_blank() { continue }
     (count, name) = syntax.read_counted(entry.trim())
     token = tokens_by_name.get(syntax.name_key(name))

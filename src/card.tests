@@ -25,6 +25,19 @@ test "blank text is an empty card, with room for each kept token" {
   expect counts_in(each("", " ", "\t\n\u{a0}", ",")) == [0, none, 0, 0]
 }
 
+test "so is the word that a receipt prints for one, in any case" {
+  expect counts_in(each("nothing", " Nothing ", "\tNOTHING\u{a0}\n")) == [0, none, 0, 0]
+}
+
+test "with a count or a comma, that word names a token" {
+  text = each("1 nothing", "nothing,", "nothing, 2 stamp", "nothing, nothing")
+  expect mistake_in(text) == "'nothing' isn't a token on the menu"
+
+  menu = language.read_menu("token nothing: kept")
+  expect read_card(menu, "1 nothing").counts.get(0) == 1
+  expect read_card(menu, "nothing").counts.get(0) == 0
+}
+
 test "repeats add up, in any order" {
   text = each("3 stamp, café star, stamp", "stamp,3 stamp,,1 café star,")
   expect counts_in(text) == [1, none, 4, 0]

@@ -494,6 +494,30 @@ test "a deal that only earns a stamp is used, at the ordinary price" with scenar
   })
 }
 
+test "the card that a receipt calls nothing can be brought back" with scenarios {
+  receipt = """
+    Coffee stamp       $30.00
+      1 café
+      (earns 1 stamp)
+
+    TOTAL              $30.00
+
+    Card before: nothing
+    Card after: 1 stamp
+
+    Search finished: no receipt is cheaper.
+
+    """
+
+  with_tool(() => {
+    write_file("menu", shop_menu)
+    expect run_command("menu --card ' Nothing '", input: "café\n")
+      == CommandResult { stdout: receipt }
+    expect run_command("menu --card 'nothing, 2 stamp'", input: "café\n")
+      == refused(1, "the card: 'nothing' isn't a token on the menu")
+  })
+}
+
 test "without a card, a kept token acts like any other" with scenarios {
   receipt = """
     2 café  $60.00
@@ -582,7 +606,7 @@ test "a drawn card is right as printed, and can be brought back" (seed: u64) wit
     }
 
     after = run.stdout.lines().filter_map(line => line.strip_prefix("Card after: "))[0]
-    if 0 < receipt.on_card <= 1_000_000 {
+    if receipt.on_card <= 1_000_000 {
       expect run_command("drawn --card '{after}'", input: "").stdout
         .contains("Card before: {after}\n")
     }
