@@ -3,7 +3,10 @@
 import ./model { Bakery, Rule }
 
 // What a receipt that passed the audit says.
-pub data Audit { total: Int, on_card: Int, deals_used: Int, verdict: Text }
+pub data Audit { total: Int, on_card: Int, entries: List<Used>, verdict: Text }
+
+// An entry for the rule with this number.
+pub data Used { number: Int, times: Int }
 
 // A line of the receipt that has an amount, and the indented lines below it.
 type Block { label: Text, centavos: Int, details: List<Text> = [] }
@@ -16,16 +19,17 @@ pub fn audit(bakery: Bakery, printed: Str, has_card: Bool = false) -> Audit {
   blocks = blocks_in(paragraphs.join("\n\n"))
 
   var pieces = List<Int>(), uses = List.filled(bakery.rules.size, 0)
-  var held = bakery.first_tokens()
+  var held = bakery.first_tokens(), entries = List<Used>()
   for block in blocks {
-    if block.label.strip_prefix("d")?.to_int() is some(number) {
+    if read_title(block.label) is some(Used { number, times }) {
       rule = bakery.rules[number]
-      pieces.append(audit_deal(bakery, rule, block))
-      uses[number] += 1
+      pieces.append(audit_deal(bakery, rule, times, block))
+      entries.push(Used { number, times })
+      uses[number] += times
       if rule.limit is some(limit) { expect uses[number] <= limit }
       for token in 0..bakery.token_count {
-        expect held[token] >= rule.spends[token]
-        held[token] += rule.earns[token] - rule.spends[token]
+        expect held[token] >= times * rule.spends[token]
+        held[token] += times * (rule.earns[token] - rule.spends[token])
       }
     } else {
       (count, kind) = read_pieces(block.label)
@@ -35,6 +39,10 @@ pub fn audit(bakery: Bakery, printed: Str, has_card: Bool = false) -> Audit {
   }
 
   expect pieces.sorted() == bakery.tray.sorted()
+
+  // A deal only has several entries if one for each deal would spend tokens that aren't held.
+  whole = together(entries)
+  expect entries == whole or runs_short(bakery, whole)
 
   total = blocks.sum(block => block.centavos)
   ordinary = bakery.ordinary_total()
@@ -54,7 +62,30 @@ pub fn audit(bakery: Bakery, printed: Str, has_card: Bool = false) -> Audit {
   }
 
   on_card = bakery.card.keys().sum(token => held[token])
-  Audit { total, on_card, deals_used: uses.sum(), verdict }
+  Audit { total, on_card, entries, verdict }
+}
+
+// One entry for each rule, in the order of their first uses.
+pub fn together(entries: [Used]) -> List<Used> {
+  var numbers = List<Int>()
+  for entry in entries { numbers.push_unique(entry.number) }
+  numbers.map(number => Used {
+    number,
+    times: entries.filter(entry => entry.number == number).sum(entry => entry.times),
+  })
+}
+
+fn runs_short(bakery: Bakery, entries: [Used]) -> Bool {
+  for token, brought in bakery.first_tokens() {
+    var held = brought
+    for entry in entries {
+      held -= entry.times * bakery.rules[entry.number].spends[token]
+      if held < 0 { return true }
+      held += entry.times * bakery.rules[entry.number].earns[token]
+    }
+  }
+
+  false
 }
 
 fn card_list(bakery: Bakery, held: [Int]) -> Text {
@@ -64,24 +95,35 @@ fn card_list(bakery: Bakery, held: [Int]) -> Text {
 }
 
 // Checks that a deal is given on its terms, and returns the pieces that it lists.
-fn audit_deal(bakery: Bakery, rule: Rule, block: Block) -> List<Int> {
+fn audit_deal(bakery: Bakery, rule: Rule, times: Int, block: Block) -> List<Int> {
   var pieces = List<Int>(), notes = List<Text>(), token_lines = List<Text>()
+  var rows = List<(Int, Int)>()
   for detail in block.details {
     if detail.starts_with("(") {
       token_lines.push(detail)
     } else {
       (counted, note) = detail.cut_text(", ")
       (count, kind) = read_pieces(counted)
+      rows.push((count, kind))
       pieces.grow_by(count, kind)
       notes.grow_by(count, note else "")
     }
   }
 
-  expect pieces.size == rule.takes.sum(line => line.count)
-  var at = 0, itemized = 0
+  expect pieces.size == times * rule.takes.sum(line => line.count)
+  var at = 0, itemized = 0, expected_rows = List<(Int, Int)>()
   for line in rule.takes {
     percent_off = if rule.set_price == 0 { 100 } else { line.percent_off }
-    for _ in 0..line.count {
+
+    // Each `take` line has one row for each of its kinds, in the menu's order.
+    taken = pieces[at..at + times * line.count]
+    for kind in 0..bakery.prices.size {
+      if taken.has(kind) {
+        expected_rows.push((taken.count(piece => piece == kind), kind))
+      }
+    }
+
+    for _ in taken {
       expect line.kinds.has(pieces[at]) and notes[at] == note_for(percent_off)
       price = bakery.prices[pieces[at]]
       itemized += price - (price * percent_off).ceil_div(100)
@@ -89,8 +131,10 @@ fn audit_deal(bakery: Bakery, rule: Rule, block: Block) -> List<Int> {
     }
   }
 
-  expect block.centavos == (rule.set_price else itemized)
-  expect token_lines == lines_for("spends", rule.spends) + lines_for("earns", rule.earns)
+  expect rows == expected_rows
+  expect block.centavos == (rule.set_price.map(price => times * price) else itemized)
+  expect token_lines
+    == lines_for("spends", times, rule.spends) + lines_for("earns", times, rule.earns)
   pieces
 }
 
@@ -100,10 +144,10 @@ table note_for(percent_off: Int) -> Text {
   else => "{percent_off}% off"
 }
 
-fn lines_for(verb: Str, counts: [Int]) -> List<Text> {
+fn lines_for(verb: Str, times: Int, counts: [Int]) -> List<Text> {
   var lines = List<Text>()
   for token, count in counts {
-    if count > 0 { lines.push("({verb} {count} t{token})") }
+    if count > 0 { lines.push("({verb} {times * count} t{token})") }
   }
 
   lines
@@ -124,6 +168,15 @@ fn blocks_in(text: Str) -> List<Block> {
   }
 
   blocks
+}
+
+// Reads "d4" or "d4 (3 times)", and gives none for pieces that are charged alone.
+fn read_title(label: Str) -> Used? {
+  (number, rest) = (try label.strip_prefix("d")).cut_text(" (")
+  note = rest else return Used { number: number_in(number), times: 1 }
+  times = number_in(note.strip_suffix(" times)") else panic("expected a count of uses"))
+  expect times > 1
+  Used { number: number_in(number), times }
 }
 
 // Reads "3 p0" as a count and a kind.

@@ -346,19 +346,16 @@ const shop_menu = """
 
 test "a new card collects stamps, and no token that isn't kept" with scenarios {
   receipt = """
-    Coffee stamp        $30.00
-      1 café
-      (earns 1 stamp)
-    Coffee stamp        $30.00
-      1 café
-      (earns 1 stamp)
-    Ten rolls           $30.00
+    Coffee stamp (2 times)  $60.00
+      2 café
+      (earns 2 stamp)
+    Ten rolls               $30.00
       10 bolillo
       (earns 1 combo)
 
-    At ordinary prices  $95.00
-    You save             $5.00
-    TOTAL               $90.00
+    At ordinary prices      $95.00
+    You save                 $5.00
+    TOTAL                   $90.00
 
     Card before: nothing
     Card after: 2 stamp
@@ -610,6 +607,161 @@ test "a drawn card is right as printed, and can be brought back" (seed: u64) wit
       expect run_command("drawn --card '{after}'", input: "").stdout
         .contains("Card before: {after}\n")
     }
+  })
+}
+
+test "a deal's uses are one entry, whose counts have no commas" with scenarios {
+  menu = """
+    piece bolillo: 3.50
+    deal Ten rolls
+      take 10 bolillo
+      price 30.00
+    """
+
+  receipt = """
+    Ten rolls (1200 times)  $36,000.00
+      12000 bolillo
+    3 bolillo                   $10.50
+
+    At ordinary prices      $42,010.50
+    You save                 $6,000.00
+    TOTAL                   $36,010.50
+
+    Search finished: no receipt is cheaper.
+
+    """
+
+  with_tool(() => {
+    write_file("menu", menu)
+    expect run_command("menu", input: "12003 bolillo\n") == CommandResult { stdout: receipt }
+  })
+}
+
+test "an entry lists pieces by take line, and then in the menu's order" with scenarios {
+  menu = """
+    piece concha: 14.00
+    piece oreja: 16.00
+    piece dona: 13.50
+    piece café: 30.00
+    piece flan: 38.00
+    group sweet: dona, oreja, concha
+    deal Coffee with two pieces
+      take café
+      take 2 sweet
+      price 50.00
+    deal Flan of the day
+      take flan: 50% off
+      limit 1
+    """
+
+  receipt = """
+    Coffee with two pieces (3 times)  $150.00
+      3 café
+      2 concha
+      3 oreja
+      1 dona
+    Flan of the day                    $19.00
+      1 flan, 50% off
+    1 flan                             $38.00
+
+    At ordinary prices                $255.50
+    You save                           $48.50
+    TOTAL                             $207.00
+
+    Search finished: no receipt is cheaper.
+
+    """
+
+  with_tool(() => {
+    write_file("menu", menu)
+    expect run_command("menu", input: "dona, 2 flan, 3 café, 3 oreja, 2 concha\n")
+      == CommandResult { stdout: receipt }
+  })
+}
+
+test "each use is rounded as it would be alone, and each take line keeps its note" with scenarios {
+  menu = """
+    piece dona: 13.55
+    deal Donas 3x2
+      take 2 dona: 10% off
+      take dona: free
+    """
+
+  receipt = """
+    Donas 3x2 (3 times)   $73.14
+      6 dona, 10% off
+      3 dona, free
+    1 dona                $13.55
+
+    At ordinary prices   $135.50
+    You save              $48.81
+    TOTAL                 $86.69
+
+    Search finished: no receipt is cheaper.
+
+    """
+
+  with_tool(() => {
+    write_file("menu", menu)
+    expect run_command("menu", input: "10 dona\n") == CommandResult { stdout: receipt }
+  })
+}
+
+test "an entry adds up the tokens that are spent, and those that are earned" with scenarios {
+  receipt = """
+    Coffee stamp (11 times)      $330.00
+      11 café
+      (earns 11 stamp)
+    Sixth coffee free (2 times)    $0.00
+      2 café, free
+      (spends 10 stamp)
+
+    At ordinary prices           $390.00
+    You save                      $60.00
+    TOTAL                        $330.00
+
+    Card before: nothing
+    Card after: 1 stamp
+
+    Search finished: no receipt is cheaper.
+
+    """
+
+  with_tool(() => {
+    write_file("menu", shop_menu)
+    expect run_command("menu --card ''", input: "13 café\n") == CommandResult { stdout: receipt }
+  })
+}
+
+test "two deals that share a title are two entries" with scenarios {
+  menu = """
+    piece concha: 14.00
+    piece oreja: 16.00
+    deal A pair
+      take 2 concha
+      price 25.00
+    deal A pair
+      take 2 oreja
+      price 29.00
+    """
+
+  receipt = """
+    A pair (2 times)    $50.00
+      4 concha
+    A pair              $29.00
+      2 oreja
+
+    At ordinary prices  $88.00
+    You save             $9.00
+    TOTAL               $79.00
+
+    Search finished: no receipt is cheaper.
+
+    """
+
+  with_tool(() => {
+    write_file("menu", menu)
+    expect run_command("menu", input: "2 oreja, 4 concha\n") == CommandResult { stdout: receipt }
   })
 }
 

@@ -1,17 +1,18 @@
 // Lays out a receipt for the customer.
 import unicode
-import ./card { Card }
-import ./menu { Count, Deal, DealId, Kind, Menu, Slot, Token }
+import ./card { Card, no_card }
+import ./entries { Entry, entries_of }
+import ./menu { Deal, DealId, Kind, Menu, Slot, Token }
 import ./money
 import ./pricing { Quote }
-import ./till { Alone, Line, Pick, Receipt, pieces_in_deals }
+import ./till { Alone, Pick, Receipt, pieces_in_deals }
 
 // What one printed line says. Amounts are in centavos.
 type Row =
-  | deal(id: DealId, charge: Int)
+  | deal(id: DealId, times: Size, charge: Int)
   | in_deal(id: DealId, pick: Pick, count: Size)
-  | spends(Token, Count)
-  | earns(Token, Count)
+  | spends(Token, Int)
+  | earns(Token, Int)
   | alone(Kind, Alone)
   | blank
   | ordinary_total(Int)
@@ -27,12 +28,12 @@ pub fn receipt_text(menu: Menu, quote: Quote, brought: Card? = none) -> Text {
     result.ends_with(": a cheaper receipt may exist.\n")
   }
 
-  cells = rows_of(menu, quote.receipt).map(row => cells_of(menu, row))
+  cells = rows_of(menu, brought else no_card, quote.receipt).map(row => cells_of(menu, row))
   cards = if brought is some(card) { card_lines(menu, card, quote.receipt.card) } else { "" }
   "{unicode.format_table(cells, [:left, :right])}\n{cards}{verdict(quote)}\n"
 }
 
-fn rows_of(menu: Menu, receipt: Receipt) -> List<Row> {
+fn rows_of(menu: Menu, brought: Card, receipt: Receipt) -> List<Row> {
   // The charges that are listed add up to the last row, which is the receipt's total.
   claim result.last() == :total(receipt.total) and charged(result) == receipt.total
 
@@ -53,14 +54,14 @@ fn rows_of(menu: Menu, receipt: Receipt) -> List<Row> {
     }
 
   var rows = List<Row>()
-  for at, line in receipt.lines {
-    invariant charged(rows) == receipt.lines[..at].sum(each => each.charge)
-      and not rows.any(is_summary)
+  deals = entries_of(menu, brought, receipt.lines)
+  for at, entry in deals {
+    invariant charged(rows) == deals[..at].sum(each => each.charge) and not rows.any(is_summary)
     invariant every kind in 0..receipt.alone.size {
-      listed(rows, kind) == pieces_in_deals(receipt.lines[..at], kind)
+      listed(rows, kind) == deals[..at].sum(each => each.picks.count(pick => pick.kind == kind))
     }
 
-    rows.append(deal_rows(menu, line))
+    rows.append(deal_rows(menu, entry))
   }
 
   for kind, alone in receipt.alone {
@@ -90,7 +91,7 @@ spec fn is_summary(row: Row) -> Bool { row is :ordinary_total(_) | :saving(_) | 
 
 spec fn charged(rows: [Row]) -> Int {
   rows.sum(row => match row {
-    :deal(_, charge) => charge
+    :deal(_, _, charge) => charge
     :alone(_, alone) => alone.charge
     else => 0
   })
@@ -104,17 +105,18 @@ spec fn listed(rows: [Row], kind: Int) -> Int {
   })
 }
 
-fn deal_rows(menu: Menu, line: Line) -> List<Row> {
-  claim charged(result) == line.charge and not result.any(is_summary)
+fn deal_rows(menu: Menu, entry: Entry) -> List<Row> {
+  claim charged(result) == entry.charge and not result.any(is_summary)
   claim every kind: Kind {
-    listed(result, kind) == line.bundle.picks.count(pick => pick.kind == kind)
+    listed(result, kind) == entry.picks.count(pick => pick.kind == kind)
   }
 
-  id = line.bundle.deal
-  var rows: List<Row> = [:deal(id, line.charge)]
-  runs = line.bundle.picks.chunks_by(pick => pick)
+  id = entry.deal
+  var rows: List<Row> = [:deal(id, entry.times, entry.charge)]
+  picks = entry.picks.sorted_by(pick => (pick.slot, pick.kind))
+  runs = picks.chunks_by(pick => pick)
   for at, run in runs {
-    invariant charged(rows) == line.charge and not rows.any(is_summary)
+    invariant charged(rows) == entry.charge and not rows.any(is_summary)
     invariant every kind: Kind {
       listed(rows, kind) == runs[..at].sum(each => each.count(pick => pick.kind == kind))
     }
@@ -124,26 +126,27 @@ fn deal_rows(menu: Menu, line: Line) -> List<Row> {
   }
 
   prove every kind: Kind {
-    listed(rows, kind) == line.bundle.picks.count(pick => pick.kind == kind)
+    listed(rows, kind) == entry.picks.count(pick => pick.kind == kind)
   } by {
-    sum_by_pieces(line.bundle.picks, runs, pick => if pick.kind == kind { 1 } else { 0 })
+    sum_by_pieces(picks, runs, pick => if pick.kind == kind { 1 } else { 0 })
   }
 
-  rows + token_rows(menu.deals[id])
+  rows + token_rows(menu.deals[id], entry.times)
 }
 
-fn token_rows(deal: Deal) -> List<Row> {
+fn token_rows(deal: Deal, times: Size) -> List<Row> {
   claim every row in result { row is :spends(_, _) | :earns(_, _) }
 
   var rows = List<Row>()
-  for token, count in deal.spends { rows.push(:spends(token, count)) }
-  for token, count in deal.earns { rows.push(:earns(token, count)) }
+  for token, count in deal.spends { rows.push(:spends(token, times * count)) }
+  for token, count in deal.earns { rows.push(:earns(token, times * count)) }
   rows
 }
 
 fn cells_of(menu: Menu, row: Row) -> List<Text> {
   match row {
-    :deal(id, charge) => [menu.deals[id].name, money.show(charge)]
+    :deal(id, 1, charge) => [menu.deals[id].name, money.show(charge)]
+    :deal(id, times, charge) => ["{menu.deals[id].name} ({times} times)", money.show(charge)]
     :in_deal(id, pick, count) => {
       note = discount_note(menu.deals[id], menu.deals[id].slots[pick.slot])
       ["  {count} {menu.pieces[pick.kind].name}{note}"]

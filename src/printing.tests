@@ -1,5 +1,6 @@
 import random
-import ./audit { audit }
+import ./audit { Used, audit, together }
+import ./card { read_card }
 import ./language
 import ./model { Bakery }
 import ./pricing
@@ -15,4 +16,22 @@ test "a printed receipt passes the audit, however large the tray or the prices" 
   var bakery = model.random_bakery(edit rng, model.Limits { ..model.long_menus, pieces: 80 })
   if rng.below(4) == 0 { bakery.prices[0] = 99_999_999_999 - rng.below(1000) }
   _ = audit(bakery, printed(bakery, step_limit: rng.below(200)))
+}
+
+test "entries keep the till's uses, total and card, in the order of first uses" (seed: u64) {
+  var rng = random.new(seed)
+  limits = model.Limits { pieces: 60, token_lot: 1 + rng.below(3) }
+  for _ in 0..5 {
+    bakery = model.with_random_card(edit rng, model.random_bakery(edit rng, limits))
+    menu = language.read_menu(bakery.menu_text())
+    brought = read_card(menu, bakery.card_text())
+    tray = read_tray(menu, bakery.tray_text()).with_card(brought)
+    quote = pricing.quote(menu, tray, rng.below(300))
+
+    seen = audit(bakery, receipt_text(menu, quote, brought), has_card: true)
+    uses = quote.receipt.lines.map(line => Used { number: line.bundle.deal, times: 1 })
+    expect together(seen.entries) == together(uses)
+    expect seen.total == quote.receipt.total
+    expect seen.on_card == quote.receipt.card.counts.values().sum()
+  }
 }
