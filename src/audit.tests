@@ -43,6 +43,9 @@ pub fn audit(bakery: Bakery, printed: Str, has_card: Bool = false) -> Audit {
   // A deal only has several entries if one for each deal would spend tokens that aren't held.
   whole = together(entries)
   expect entries == whole or runs_short(bakery, whole)
+  for number, rule in bakery.rules {
+    if rule.spends.sum() == 0 { expect entries.count(entry => entry.number == number) <= 1 }
+  }
 
   total = blocks.sum(block => block.centavos)
   ordinary = bakery.ordinary_total()

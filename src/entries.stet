@@ -1,6 +1,6 @@
 // Gathers the uses of each deal into the entries of a printed receipt.
 import ./card { Card }
-import ./menu { DealId, Menu }
+import ./menu { DealId, Menu, Token }
 import ./moves { add_tokens }
 import ./till { Line, Pick }
 
@@ -18,12 +18,15 @@ pub fn entries_of(menu: Menu, card: Card, lines: [Line]) -> List<Entry> {
   })
 
   whole = one_for_each_deal(uses)
-  if can_pay(menu, card, whole) { whole } else { uses }
+  if can_pay(menu, card, whole) { return whole }
+
+  // Joining uses moves what they earn up the receipt, which lets a second pass join more.
+  join_as_tokens_allow(menu, card, join_as_tokens_allow(menu, card, uses))
 }
 
 fn one_for_each_deal(uses: [Entry]) -> List<Entry> {
   var sheet = Sheet {}
-  for each in uses { sheet.add(each) }
+  for each in uses { _ = sheet.add(each, highest: 0) }
   sheet.entries
 }
 
@@ -40,16 +43,62 @@ fn can_pay(menu: Menu, card: Card, entries: [Entry]) -> Bool {
   true
 }
 
+// Spends the oldest tokens first. Uses join their deal's last entry if the tokens that they spend
+// all come from above it, so those that spend none always do.
+fn join_as_tokens_allow(menu: Menu, card: Card, uses: [Entry]) -> List<Entry> {
+  var sheet = Sheet {}, purses = Map<Token, Purse>()
+  for each in uses {
+    deal = menu.deals[each.deal]
+    var highest: Size = 0
+    for token, count in deal.spends {
+      edit purse = purses.get_or_insert(token, Purse(card, token, sheet.entries.size))
+      purse.spend(menu, sheet.entries, token, each.times * count)
+      highest = max(highest, purse.at)
+    }
+
+    at = sheet.add(each, highest)
+    for token, count in deal.earns {
+      edit purse = purses.get_or_insert(token, Purse(card, token, at))
+      if at < purse.at { purse.count += each.times * count }
+    }
+  }
+
+  sheet.entries
+}
+
+// What's unspent of one token, from the card and the entries above `at`.
+type Purse { count: Int, at: Size }
+
+// A purse starts at the first entry that names its token, and so never goes through other parts.
+fn Purse.new(card: Card, token: Token, at: Size) -> Purse {
+  Purse { count: card.counts.get(token) else 0, at }
+}
+
+// Takes in what further entries earn, but only as far down as it has to.
+fn Purse.spend(edit self, menu: Menu, entries: [Entry], token: Token, amount: Int) {
+  while @count < amount {
+    entry = entries[@at]
+    @count += entry.times * (menu.deals[entry.deal].earns.get(token) else 0)
+    @at += 1
+  }
+
+  @count -= amount
+}
+
 // The entries so far, and where each deal's last one stands.
 type Sheet { entries: List<Entry> = [], last: Map<DealId, Size> = Map() }
 
-fn Sheet.add(edit self, more: Entry) {
-  if @last.get(more.deal) is some(at) {
+// Adds to the deal's last entry, unless that stands above `highest`, and otherwise begins a new
+// one. Returns where the entry stands.
+fn Sheet.add(edit self, more: Entry, highest: Size) -> Size {
+  if @last.get(more.deal) is some(at) and at >= highest {
     @entries[at].times += more.times
     @entries[at].charge += more.charge
     @entries[at].picks.extend(more.picks)
-  } else {
-    @last[more.deal] = @entries.size
-    @entries.push(more)
+    return at
   }
+
+  @last[more.deal] = @entries.size
+  @entries.push(more)
+  @entries.size - 1
 }

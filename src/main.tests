@@ -765,6 +765,36 @@ test "two deals that share a title are two entries" with scenarios {
   })
 }
 
+test "no entry spends tokens that are only earned below it" with scenarios {
+  receipt = """
+    Sixth coffee free              $0.00
+      1 café, free
+      (spends 5 stamp)
+    Coffee stamp (10 times)      $300.00
+      10 café
+      (earns 10 stamp)
+    Sixth coffee free (2 times)    $0.00
+      2 café, free
+      (spends 10 stamp)
+
+    At ordinary prices           $390.00
+    You save                      $90.00
+    TOTAL                        $300.00
+
+    Card before: 5 stamp
+    Card after: nothing
+
+    Search finished: no receipt is cheaper.
+
+    """
+
+  with_tool(() => {
+    write_file("menu", shop_menu)
+    expect run_command("menu --card '5 stamp'", input: "13 café\n")
+      == CommandResult { stdout: receipt }
+  })
+}
+
 test "a mistake exits with 1, says where it is, and prints no receipt" with scenarios {
   with_tool(() => {
     write_file("bad", "piece concha: 14\nconcha")
