@@ -28,6 +28,21 @@ diff expected out
 echo "bolillo, dona, 2 concha, oreja, 2 bolillo, dona, café, 2 concha" | "$PROGRAM" "$menu" > out
 diff expected out
 
+cat > expected <<'END'
+Ten plain rolls (50 times)  $1,500.00
+  500 bolillo
+  (earns 50 stamp)
+
+At ordinary prices          $1,750.00
+You save                      $250.00
+TOTAL                       $1,500.00
+
+Search finished: no receipt is cheaper.
+END
+
+echo "500 bolillo" | "$PROGRAM" "$menu" > out
+diff expected out
+
 # Two visits with one card.
 echo "6 oreja, 10 bolillo" | "$PROGRAM" "$menu" --card "" > out
 grep -qx 'Card before: nothing' out

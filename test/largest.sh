@@ -31,6 +31,18 @@ check_receipt() {
   ' tray out
 }
 
+# No entry in `out` may spend tokens that aren't held at its line. The card had this many of each.
+check_tokens() {
+  awk -v brought="$1" '
+    /^  \((spends|earns) / {
+      name = $0
+      sub(/^  [^ ]+ [0-9]+ /, "", name)
+      net[name] += $1 == "(earns" ? $2 : -$2
+      if (brought + net[name] < 0) { print "line " NR " spends too much"; exit 1 }
+    }
+  ' out
+}
+
 tray_of 40 > tray
 "$PROGRAM" "$menu" tray --card '9 stamp' > out
 check_receipt
@@ -39,16 +51,19 @@ grep -q '^Search finished' out
 tray_of 200 > tray
 "$PROGRAM" "$menu" tray > out
 check_receipt
+check_tokens 0
 grep -q '^Search finished' out
 
 tray_of 1000000 > tray
 "$PROGRAM" "$menu" tray > out
 check_receipt
+check_tokens 0
 grep -q '^Search not finished after 1,000,000 steps' out
 
 # The fullest card, on the same tray.
 "$PROGRAM" "$menu" tray --card '1000000 stamp, 1000000 gold star' > out
 check_receipt
+check_tokens 1000000
 stamps=$(awk '/^  \(earns [0-9]+ stamp/ { n += $2 } /^  \(spends [0-9]+ stamp/ { n -= $2 }
   END { print 1000000 + n }' out)
 grep -q "^Card after: $stamps stamp, " out
@@ -56,12 +71,14 @@ grep -q "^Card after: $stamps stamp, " out
 # The most tokens that a tray can earn.
 printf 'piece roll: 1\ntoken stamp: kept\ndeal Each\ntake roll\nearn 1000000 stamp\n' > rich.menu
 echo '1000000 roll' | "$PROGRAM" rich.menu --card '1000000 stamp' > out
+grep -qx '  (earns 1000000000000 stamp)' out
 grep -qx 'Card after: 1000001000000 stamp' out
 grep -q '^Search finished' out
 
 # The highest price on the fullest tray, with the deepest search that there can be.
 printf 'piece gold: 999999999.99\ndeal Each\ntake gold: 1%% off\n' > dear.menu
 echo '1000000 gold' | "$PROGRAM" dear.menu > out
+grep -q '^Each (1000000 times)  *\$989,999,999,990,000.00$' out
 grep -q '^TOTAL  *\$989,999,999,990,000.00$' out
 grep -q '^Search finished' out
 echo '1000000 gold' | "$PROGRAM" dear.menu --steps 999999 > out
@@ -77,3 +94,15 @@ awk 'BEGIN {
 "$PROGRAM" parts.menu tray > out
 grep -q '^TOTAL  *\$9,000,000.00$' out
 grep -q '^Search finished' out
+
+# The same, where each part borrows its one token again and again, so that no uses can be together.
+awk 'BEGIN {
+  for (i = 0; i < 1000; i++) {
+    printf "piece p%d: 10\ntoken t%d\ndeal Join\ntake p%d\nearn t%d\nlimit 1\n", i, i, i, i
+    printf "deal Member\nspend t%d\ntake p%d: 10%% off\nearn t%d\n", i, i, i
+  }
+}' > members.menu
+"$PROGRAM" members.menu tray --steps 3000000 > out
+check_tokens 0
+[ "$(grep -c '^Member' out)" = 999000 ]
+grep -q '^TOTAL  *\$9,001,000.00$' out
