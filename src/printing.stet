@@ -1,7 +1,7 @@
 // Lays out a receipt for the customer.
 import unicode
 import ./card { Card, no_card }
-import ./entries { Entry, entries_of }
+import ./entries { Entry, entries_of, sum_of }
 import ./menu { Deal, DealId, Kind, Menu, Slot, Token }
 import ./money
 import ./pricing { Quote }
@@ -55,10 +55,15 @@ fn rows_of(menu: Menu, brought: Card, receipt: Receipt) -> List<Row> {
 
   var rows = List<Row>()
   deals = entries_of(menu, brought, receipt.lines)
+  prove sum_of(menu, deals, :charges) == receipt.lines.sum(line => line.charge)
+  prove every kind: Kind {
+    sum_of(menu, deals, :pieces(kind)) == pieces_in_deals(receipt.lines, kind)
+  }
+
   for at, entry in deals {
-    invariant charged(rows) == deals[..at].sum(each => each.charge) and not rows.any(is_summary)
+    invariant charged(rows) == sum_of(menu, deals[..at], :charges) and not rows.any(is_summary)
     invariant every kind in 0..receipt.alone.size {
-      listed(rows, kind) == deals[..at].sum(each => each.picks.count(pick => pick.kind == kind))
+      listed(rows, kind) == sum_of(menu, deals[..at], :pieces(kind))
     }
 
     rows.append(deal_rows(menu, entry))
@@ -111,12 +116,22 @@ fn deal_rows(menu: Menu, entry: Entry) -> List<Row> {
     listed(result, kind) == entry.picks.count(pick => pick.kind == kind)
   }
 
-  id = entry.deal
-  var rows: List<Row> = [:deal(id, entry.times, entry.charge)]
   picks = entry.picks.sorted_by(pick => (pick.slot, pick.kind))
+  title: List<Row> = [:deal(entry.deal, entry.times, entry.charge)]
+  title + piece_rows(entry.deal, picks) + token_rows(menu.deals[entry.deal], entry.times)
+}
+
+// Like pieces share a row if they're next to each other.
+fn piece_rows(id: DealId, picks: [Pick]) -> List<Row> {
+  claim every row in result { row is :in_deal(_, _, _) }
+  claim every kind: Kind {
+    listed(result, kind) == picks.count(pick => pick.kind == kind)
+  }
+
+  var rows = List<Row>()
   runs = picks.chunks_by(pick => pick)
   for at, run in runs {
-    invariant charged(rows) == entry.charge and not rows.any(is_summary)
+    invariant every row in rows { row is :in_deal(_, _, _) }
     invariant every kind: Kind {
       listed(rows, kind) == runs[..at].sum(each => each.count(pick => pick.kind == kind))
     }
@@ -125,13 +140,11 @@ fn deal_rows(menu: Menu, entry: Entry) -> List<Row> {
     rows.push(:in_deal(id, run[0], run.size))
   }
 
-  prove every kind: Kind {
-    listed(rows, kind) == entry.picks.count(pick => pick.kind == kind)
-  } by {
+  prove every kind: Kind { listed(rows, kind) == picks.count(pick => pick.kind == kind) } by {
     sum_by_pieces(picks, runs, pick => if pick.kind == kind { 1 } else { 0 })
   }
 
-  rows + token_rows(menu.deals[id], entry.times)
+  rows
 }
 
 fn token_rows(deal: Deal, times: Size) -> List<Row> {
