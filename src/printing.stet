@@ -5,7 +5,7 @@ import ./entries { Entry, entries_of, sum_of }
 import ./menu { Deal, DealId, Kind, Menu, Slot, Token }
 import ./money
 import ./pricing { Quote }
-import ./till { Alone, Pick, Receipt, pieces_in_deals }
+import ./till { Alone, Pick, Receipt, holds_before_spending, pieces_in_deals }
 
 // What one printed line says. Amounts are in centavos.
 type Row =
@@ -21,6 +21,8 @@ type Row =
 
 // `brought` is none for a customer with no card.
 pub fn receipt_text(menu: Menu, quote: Quote, brought: Card? = none) -> Text {
+  proved require holds_before_spending(menu, brought else no_card, quote.receipt.lines)
+
   // The customer is only promised the cheapest receipt if the search finished.
   claim if quote.is_finished {
     result.ends_with(": no receipt is cheaper.\n")
@@ -34,6 +36,8 @@ pub fn receipt_text(menu: Menu, quote: Quote, brought: Card? = none) -> Text {
 }
 
 fn rows_of(menu: Menu, brought: Card, receipt: Receipt) -> List<Row> {
+  proved require holds_before_spending(menu, brought, receipt.lines)
+
   // The charges that are listed add up to the last row, which is the receipt's total.
   claim result.last() == :total(receipt.total) and charged(result) == receipt.total
 

@@ -103,7 +103,7 @@ pub spec fn holds_before_spending(menu: Menu, card: Card, lines: [Line]) -> Bool
   }
 }
 
-spec fn is_paid_for(menu: Menu, card: Card, lines: [Line], token: Token, at: Int) -> Bool {
+pub spec fn is_paid_for(menu: Menu, card: Card, lines: [Line], token: Token, at: Int) -> Bool {
   0 <= at < lines.size
     and lines[..at + 1].sum(line => spent(menu, line, token))
       <= card.count(token) + lines[..at].sum(line => earned(menu, line, token))
@@ -125,11 +125,11 @@ spec fn left_after(menu: Menu, card: Card, lines: [Line], token: Token) -> Int {
     - lines.sum(line => spent(menu, line, token))
 }
 
-spec fn spent(menu: Menu, line: Line, token: Token) -> Int {
+pub spec fn spent(menu: Menu, line: Line, token: Token) -> Int {
   menu.deals.get(line.bundle.deal)?.spends.get(token) else 0
 }
 
-spec fn earned(menu: Menu, line: Line, token: Token) -> Int {
+pub spec fn earned(menu: Menu, line: Line, token: Token) -> Int {
   menu.deals.get(line.bundle.deal)?.earns.get(token) else 0
 }
 

@@ -1,0 +1,164 @@
+// Why no entry spends a token that isn't held. Uses only stand at or below the purse of each token
+// that they spend, and a purse never holds more than any entry from there down can spare.
+part of entries
+
+spec fn left_after(menu: Menu, card: Card, entries: [Entry], token: Token) -> Int {
+  card.count(token) + sum_of(menu, entries, :earned(token)) - sum_of(menu, entries, :spent(token))
+}
+
+// The purse has paid for all the entries, and for `ahead` more. A token that has no purse hasn't
+// been earned or spent.
+spec fn is_purse(
+  menu: Menu,
+  card: Card,
+  entries: [Entry],
+  token: Token,
+  purse: Purse?,
+  ahead: Int,
+) -> Bool {
+  spent = sum_of(menu, entries, :spent(token))
+  found = purse else return ahead == spent == sum_of(menu, entries, :earned(token)) == 0
+  found.at <= entries.size
+    and 0 <= found.count
+    and found.count
+      == card.count(token) + sum_of(menu, entries[..found.at], :earned(token)) - spent - ahead
+}
+
+spec fn has_earned(
+  menu: Menu,
+  card: Card,
+  more: Entry,
+  at: Size,
+  token: Token,
+  before: Purse?,
+  after: Purse?,
+) -> Bool {
+  earned = more.amount(menu, :earned(token))
+  now = after else return before is none and earned == 0
+  was = before else return now.at == at and now.count == card.count(token)
+  now.at == was.at and now.count == was.count + if at < was.at { earned } else { 0 }
+}
+
+// `more` has joined the entry at `at`, or is a new one at the end.
+spec fn is_added(menu: Menu, before: [Entry], after: [Entry], more: Entry, at: Size) -> Bool {
+  at <= before.size
+    and after.size == max(before.size, at + 1)
+    and every k in 0..before.size { k == at or after[k] == before[k] }
+    and every figure: Figure {
+      after[at].amount(menu, figure)
+        == more.amount(menu, figure)
+          + if at < before.size { before[at].amount(menu, figure) } else { 0 }
+    }
+}
+
+proof fn first_entries(
+  menu: Menu,
+  before: [Entry],
+  after: [Entry],
+  more: Entry,
+  at: Size,
+  figure: Figure,
+  size: Int,
+) {
+  require is_added(menu, before, after, more, at), 0 <= size <= after.size
+
+  claim sum_of(menu, after[..size], figure)
+    == sum_of(menu, before[..min(size, before.size)], figure)
+      + if at < size { more.amount(menu, figure) } else { 0 }
+
+  if size > 0 {
+    first_entries(menu, before, after, more, at, figure, size - 1)
+  }
+}
+
+proof fn tokens_only_grow(menu: Menu, entries: [Entry], token: Token, fewer: Int, size: Int) {
+  require 0 <= fewer <= size <= entries.size
+
+  claim 0
+    <= sum_of(menu, entries[..fewer], :earned(token))
+    <= sum_of(menu, entries[..size], :earned(token))
+  claim 0
+    <= sum_of(menu, entries[..fewer], :spent(token))
+    <= sum_of(menu, entries[..size], :spent(token))
+}
+
+proof fn still_paid_for(
+  menu: Menu,
+  card: Card,
+  before: [Entry],
+  after: [Entry],
+  more: Entry,
+  at: Size,
+  token: Token,
+  purse: Purse?,
+) {
+  require is_added(menu, before, after, more, at)
+  require every k in 0..before.size { is_paid_for(menu, card, before, token, k) }
+  require is_purse(menu, card, before, token, purse, more.amount(menu, :spent(token)))
+  require spends(menu, more.deal, token) == 0 or (purse is some(found) and found.at <= at)
+
+  claim every k in 0..after.size { is_paid_for(menu, card, after, token, k) } by {
+    first_entries(menu, before, after, more, at, :earned(token), k)
+    first_entries(menu, before, after, more, at, :spent(token), k + 1)
+    tokens_only_grow(menu, before, token, min(k + 1, before.size), before.size)
+    if purse is some(found) { tokens_only_grow(menu, before, token, min(found.at, k), k) }
+    prove k == before.size or is_paid_for(menu, card, before, token, k)
+  }
+}
+
+proof fn still_a_purse(
+  menu: Menu,
+  card: Card,
+  before: [Entry],
+  after: [Entry],
+  more: Entry,
+  at: Size,
+  token: Token,
+  was: Purse?,
+  now: Purse?,
+) {
+  require is_added(menu, before, after, more, at)
+  require is_purse(menu, card, before, token, was, more.amount(menu, :spent(token)))
+  require has_earned(menu, card, more, at, token, was, now)
+
+  claim is_purse(menu, card, after, token, now, 0)
+
+  first_entries(menu, before, after, more, at, :earned(token), after.size)
+  first_entries(menu, before, after, more, at, :spent(token), after.size)
+  if now is some(found) {
+    first_entries(menu, before, after, more, at, :earned(token), found.at)
+    tokens_only_grow(menu, before, token, found.at, before.size)
+  }
+}
+
+// The till's rule for lines is the same rule for entries of one use each.
+proof fn paid_as_lines(
+  menu: Menu,
+  card: Card,
+  lines: [Line],
+  uses: [Entry],
+  token: Token,
+  at: Int,
+) {
+  require holds_before_spending(menu, card, lines), token < menu.tokens.size
+  require 0 <= at < lines.size == uses.size
+  require every k, line in lines { uses[k].deal == line.bundle.deal and uses[k].times == 1 }
+
+  claim is_paid_for(menu, card, uses, token, at)
+
+  tokens_as_lines(menu, lines, uses, token, at)
+  tokens_as_lines(menu, lines, uses, token, at + 1)
+  prove till.is_paid_for(menu, card, lines, token, at)
+}
+
+proof fn tokens_as_lines(menu: Menu, lines: [Line], uses: [Entry], token: Token, size: Int) {
+  require token < menu.tokens.size, 0 <= size <= lines.size == uses.size
+  require every k, line in lines { uses[k].deal == line.bundle.deal and uses[k].times == 1 }
+
+  claim sum_of(menu, uses[..size], :spent(token))
+    == lines[..size].sum(line => till.spent(menu, line, token))
+  claim sum_of(menu, uses[..size], :earned(token))
+    == lines[..size].sum(line => till.earned(menu, line, token))
+
+  if size > 0 { tokens_as_lines(menu, lines, uses, token, size - 1) }
+}
