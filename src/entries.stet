@@ -101,13 +101,7 @@ fn one_for_each_deal(menu: Menu, uses: [Entry]) -> List<Entry> {
   claim every figure: Figure { sum_of(menu, result, figure) == sum_of(menu, uses, figure) }
 
   var sheet = Sheet {}
-  for done, each in uses {
-    invariant every figure: Figure {
-      sum_of(menu, sheet.entries, figure) == sum_of(menu, uses[..done], figure)
-    }
-
-    _ = sheet.add(proof_only(menu), each, highest: 0)
-  }
+  for each in uses { _ = sheet.add(proof_only(menu), each, highest: 0) }
 
   sheet.entries
 }
@@ -154,6 +148,7 @@ fn join_as_tokens_allow(menu: Menu, card: Card, uses: [Entry]) -> List<Entry> {
       sum_of(menu, sheet.entries, figure) == sum_of(menu, uses[..done], figure)
     }
 
+    // The sheet is always a receipt that could be printed, and the purses say what it can spare.
     invariant are_paid_for(menu, card, sheet.entries)
     invariant every token in 0..menu.tokens.size {
       is_purse(menu, card, sheet.entries, token, purses.of(token), 0)
@@ -264,7 +259,6 @@ fn Purse.after_spending(
     prove at < entries.size
     entry = entries[at]
     deal = menu.deals[entry.deal]
-    proof tokens_of_deal(menu, entry.deal, deal)
     count += entry.times * (deal.earns.get(token) else 0)
     at += 1
   }

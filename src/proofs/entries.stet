@@ -102,7 +102,6 @@ proof fn still_paid_for(
     first_entries(menu, before, after, more, at, :spent(token), k + 1)
     tokens_only_grow(menu, before, token, min(k + 1, before.size), before.size)
     if purse is some(found) { tokens_only_grow(menu, before, token, min(found.at, k), k) }
-    prove k == before.size or is_paid_for(menu, card, before, token, k)
   }
 }
 
@@ -147,7 +146,6 @@ proof fn paid_as_lines(
   claim is_paid_for(menu, card, uses, token, at)
 
   tokens_as_lines(menu, lines, uses, token, at)
-  tokens_as_lines(menu, lines, uses, token, at + 1)
   prove till.is_paid_for(menu, card, lines, token, at)
 }
 
