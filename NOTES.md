@@ -7,8 +7,8 @@
   just those receipts a deal that spends tokens may have several entries. Should the rule give way,
   or should such a deal move below those that pay for it, where it can?
 - The same goes for a deal that spends a token and earns it again. With `1 member` on the card, two
-  member's flans are two entries, since one would say `(spends 2 member)`. Should an entry be allowed
-  to spend what its own earlier uses earn?
+  member's flans are two entries, since one would say `(spends 2 member)`. Should an entry be
+  allowed to spend what its own earlier uses earn?
 
 ## What must always hold
 1. Every piece on my tray is charged exactly once, alone or within one deal.
@@ -37,9 +37,9 @@
 - A card that ends with more than 1,000,000 of a token is printed in full, and is refused on the
   next visit.
 - A deal's uses are one entry, where its first use stands, unless some entry would then spend tokens
-  that aren't held at its line. On such a receipt, the oldest tokens are spent first, and a use
-  begins a new entry if its tokens don't all come from above its deal's last one. A deal that spends
-  nothing still has one entry. The others may have more than the fewest that are possible.
+  that aren't held at its line. On such a receipt, a deal that spends nothing still has one entry.
+  Any other's uses are joined where their tokens, taken oldest first, all come from above the entry.
+  That may give more entries than the fewest that are possible.
 - `kept` is written in lower case, like the menu's other words.
 - A discount falls on whichever pieces make the tray cheapest. So in "three for two" on a group, the
   free one is the dearest of the three.

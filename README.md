@@ -23,6 +23,23 @@ Build it with `stet build`, which writes `tmp/main`. Then:
 
     Search finished: no receipt is cheaper.
 
+A deal that's used several times is one entry, where its first use stands, with its charges, pieces
+and tokens added up:
+
+    $ echo "500 bolillo" | tmp/main examples/esperanza.menu
+    Ten plain rolls (50 times)  $1,500.00
+      500 bolillo
+      (earns 50 stamp)
+
+    At ordinary prices          $1,750.00
+    You save                      $250.00
+    TOTAL                       $1,500.00
+
+    Search finished: no receipt is cheaper.
+
+But no entry spends tokens that aren't held at its line. If one entry for each deal would do that, a
+deal that spends tokens may appear again further down, below the entries that earn them.
+
 The command line is `MENU [TRAY] [--card TOKENS] [--steps N]`. The tray is a file, or else standard
 input, with commas or line breaks between its entries. The exit code is 0 for a receipt, whether or
 not the search finished, 1 for a mistake in the menu, the tray or the card, 2 for a wrong command
@@ -167,6 +184,10 @@ The proofs are about any menu and card once they've been read, and about runs th
   without, and a limit of 0 uses no deal.
 - **The parts.** Each deal that's in reach is in just one part, and no two parts share a kind on the
   tray or a token. A part is only left unfinished if it has had an equal share of the limit.
+- **A receipt's entries.** Each deal's entries add up to just its uses, their charges and their
+  pieces. So they charge the same total, and earn and spend the same tokens. No entry spends a token
+  that isn't held at its line, from the card or from the entries above it. Which uses share an
+  entry, and where it stands, is only tested.
 - **The figures for the printed receipt.** They list each piece once, their charges add up to the
   total, and the ordinary total and the saving are right. Writing them out is only tested.
 - **The last line** says that no receipt is cheaper if the search finished, and otherwise that a
@@ -185,15 +206,17 @@ tokens. The till also still checks the search's plan.
   menu. Drawn menus and trays also have to read the same with comments and any kind of line break,
   and on drawn lines of a tray, no comment after an entry may hide another behind a comma.
 - **Reading and printing a card:** which token and count an entry names, that order and case don't
-  matter, the limit of 1,000,000, and the two printed lists. Drawn cards are checked against the
-  model as printed, and are brought back for another visit.
+  matter, the word `nothing`, the limit of 1,000,000, and the two printed lists. Drawn cards are
+  checked against the model as printed, and are brought back for another visit.
 - That without `--card`, it makes no difference which tokens are kept.
 - **The rest of the rules for parts:** that only linked deals share a part, that a part takes the
   same steps and gets the same price as on a tray of its own, and their order on the receipt. Drawn
   menus of up to five bakeries are compared with the model's parts, each priced by itself.
+- **Putting uses together:** that each deal has one entry, where its first use stands, whenever the
+  tokens allow that, and that a deal which spends none always has one.
 - **Writing the receipt out:** that each amount, count and name appears as it should, the total
-  included, which deal each row is under, and the notes on discounts and tokens. On drawn menus, a
-  separate reader checks every printed line against the model.
+  included, which deal each row is under, the order of the rows, and the notes on discounts and
+  tokens. On drawn menus, a separate reader checks every printed line against the model.
 - **That a run gets as far as a receipt.** It isn't proved that each step ends, or that no overflow
   or other internal check stops the program. The drawn menus try that, and so do the largest tray,
   prices and counts.
