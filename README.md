@@ -158,11 +158,9 @@ to 1,000,000, so that no total can overflow. NOTES.md has the finer points.
 The proofs are about any menu and card once they've been read, and about runs that print a receipt.
 
 **Proved:**
-- **The tray.** It holds just the pieces that its entries name, each read by itself. Two texts with
-  the same entries in any order, and no comment that's a mistake, are both refused, or else make the
-  same tray. Pricing sees nothing else of them, so their order can't change even an unfinished
-  search.
-- **Every receipt:**
+- **The tray** holds just the pieces that were read from its entries. The same entries in another
+  order make the same tray, so order can't change the price, even if the search is cut short.
+- **Every receipt,** before a deal's uses are put together:
   - charges each piece exactly once, alone or within one deal;
   - has lines in whole centavos that add up to the total, which is never negative or above the sum
     of the ordinary prices;
@@ -172,31 +170,34 @@ The proofs are about any menu and card once they've been read, and about runs th
     tokens than it began with.
 - **The card.** It holds just the tokens that the menu calls kept. Afterwards it has exactly what
   was brought of each, plus what the receipt earns, less what it spends, whether or not the search
-  finished. Reading the counts that were brought, and writing the two lists, are only tested.
+  finished.
 - **A finished search has found the cheapest receipt.** No other choice of deals, pieces or order
   that keeps those rules costs less, and none that costs the same leaves more tokens on the card.
   That's for the whole tray, and covers each of the search's shortcuts, such as searching parts
   separately and leaving out deals that are out of reach.
-- **The till never refuses the search's plan,** whether or not the search finished. It accepts just
-  the plans that keep the rules.
+- **The deals that the search chooses always pass the final check,** called the till, whether or not
+  the search finished. The till accepts just the choices that keep those rules.
 - **The step limit.** All the parts together take no more steps than that, and the search is only
-  called unfinished if they reached it. A higher limit never gives a dearer receipt, with a card or
-  without, and a limit of 0 uses no deal.
+  called unfinished if they reached it. For the same tray and card, a higher limit never gives a
+  dearer receipt. A limit of 0 uses no deal.
 - **The parts.** Each deal that's in reach is in just one part, and no two parts share a kind on the
   tray or a token. A part is only left unfinished if it has had an equal share of the limit.
-- **A receipt's entries.** Each deal's entries add up to just its uses, their charges and their
-  pieces. So they charge the same total, and earn and spend the same tokens. No entry spends a token
-  that isn't held at its line, from the card or from the entries above it. Which uses share an
-  entry, and where it stands, is only tested.
-- **The figures for the printed receipt.** They list each piece once, their charges add up to the
-  total, and the ordinary total and the saving are right. Writing them out is only tested.
+- **Putting uses together** changes no total and no card. Between them, a deal's entries have all of
+  its uses, charges and pieces, and no others. No entry spends a token that isn't held at its line,
+  from the card or from the entries above it.
+- **The figures that are sent for printing** list each piece once, and their charges add up to the
+  total. The ordinary total and the saving are right.
 - **The last line** says that no receipt is cheaper if the search finished, and otherwise that a
-  cheaper one may exist. Nothing is printed but the receipt, any card's lines and that line.
+  cheaper one may exist.
 
-Nothing says how close an unfinished search comes to the cheapest receipt.
+The rest of the printed text is only tested. That includes the card's two lines, and the counts in
+`(2 times)`, `(spends 2 stamp)` and `(earns 2 stamp)`.
+
+Nothing says how close an unfinished search comes to the cheapest receipt. It may even cost more
+with a card than without one.
 
 **Checked on every run:** that each deal takes a piece, and only names the menu's own pieces and
-tokens. The till also still checks the search's plan.
+tokens. The till also still checks the deals that the search chose.
 
 **Only tested:**
 - **Reading text:** that the whole of each file is read, where lines, comments and a tray's entries
@@ -213,10 +214,12 @@ tokens. The till also still checks the search's plan.
   same steps and gets the same price as on a tray of its own, and their order on the receipt. Drawn
   menus of up to five bakeries are compared with the model's parts, each priced by itself.
 - **Putting uses together:** that each deal has one entry, where its first use stands, whenever the
-  tokens allow that, and that a deal which spends none always has one.
+  tokens allow that for every deal, and that a deal which spends none always has one. Where a deal
+  has several entries, that each has the right pieces and charge for its own uses.
 - **Writing the receipt out:** that each amount, count and name appears as it should, the total
-  included, which deal each row is under, the order of the rows, and the notes on discounts and
-  tokens. On drawn menus, a separate reader checks every printed line against the model.
+  included, which deal each row is under, the order of the rows, the notes on discounts and tokens,
+  and that nothing else is printed. On drawn menus, a separate reader checks every printed line
+  against the model.
 - **That a run gets as far as a receipt.** It isn't proved that each step ends, or that no overflow
   or other internal check stops the program. The drawn menus try that, and so do the largest tray,
   prices and counts.
