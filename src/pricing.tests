@@ -400,3 +400,20 @@ test "a party order with a card finishes quickly, whichever deal earns the most"
   found = quote_with_card(menu, "1000 roll", "", step_limit: 2000)
   expect found.is_finished and on_card(found.receipt) == 1500
 }
+
+const example_menu: Str = embed "../examples/esperanza.menu"
+
+test "a member's price on every piece is found as quickly as a sale's" {
+  var menu = "{example_menu}token member: kept\n"
+  for piece in language.read_menu(example_menu).pieces {
+    menu.add("deal Member\nspend member\ntake {piece.name}: 10% off\nearn member\n")
+  }
+
+  tray = """
+    3 concha, 2 cuernito, 2 dona, 2 garibaldi, 2 polvorón, 4 mantecada, 2 pan de muerto
+    2 bolillo, 3 telera, 2 atole
+    """
+
+  found = quote_with_card(menu, tray, "member", step_limit: 10_000)
+  expect found.is_finished and found.receipt.total == 25_130
+}
