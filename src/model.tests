@@ -246,6 +246,20 @@ pub fn with_random_card(edit rng: random.Rng, take bakery: Bakery) -> Bakery {
   bakery
 }
 
+// Puts one more token on the card, which most deals ask for and give back.
+pub fn with_random_members(edit rng: random.Rng, take bakery: Bakery) -> Bakery {
+  held = 1 + rng.below(3)
+  for edit rule in bakery.rules {
+    asked = rng.below(held + 1)
+    rule.spends.push(asked)
+    rule.earns.push(asked)
+  }
+
+  bakery.card[bakery.token_count] = held
+  bakery.token_count += 1
+  bakery
+}
+
 // Several bakeries on one menu, and a few deals that may link them or be out of reach.
 pub fn random_market(edit rng: random.Rng) -> Bakery {
   var market = random_bakery(edit rng)

@@ -417,3 +417,15 @@ test "a member's price on every piece is found as quickly as a sale's" {
   found = quote_with_card(menu, tray, "member", step_limit: 10_000)
   expect found.is_finished and found.receipt.total == 25_130
 }
+
+test "asking for a token that's on the card takes no more steps" (seed: u64) {
+  set_time_limit(120s)
+  var rng = random.new(seed)
+  for drawn in [model.random_bakery(edit rng, model.long_menus), model.random_market(edit rng)] {
+    for_all = model.with_random_card(edit rng, drawn)
+    sale = quote_for(for_all, step_limit: 2000)
+    members = quote_for(model.with_random_members(edit rng, for_all), step_limit: 2000)
+    expect members.steps == sale.steps and members.is_finished == sale.is_finished
+    if sale.is_finished { expect members.receipt.total == sale.receipt.total }
+  }
+}
