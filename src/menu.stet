@@ -47,6 +47,13 @@ fn Deal.only_names(self, kind_count: Size, token_count: Size) -> Bool {
     and @earns.all((token, _) => token < token_count)
 }
 
+// How many more of a token there are after one use. It's 0 if the deal only asks for the token.
+pub fn Deal.net_earning(self, token: Token) -> Int {
+  Int(@earns.get(token) else 0) - (@spends.get(token) else 0)
+}
+
+pub fn Deal.adds_a_token(self) -> Bool { @earns.any((token, _) => @net_earning(token) > 0) }
+
 // What a piece costs in this slot. A fraction of a centavo goes to the customer.
 pub fn Slot.charge_for(self, piece: Piece) -> Price {
   claim 0 <= piece.price * (100 - @percent_off) - result * 100 < 100

@@ -14,12 +14,16 @@ import ./tray { Tray }
 // The search is of `excerpt`, which has just these deals.
 type Part {
   deals: List<DealId>,
-  search: Search,
+  search: PartSearch,
   excerpt: ProofOnly<Excerpt>,
   steps: ProofOnly<Steps> = proof_only(Steps { count: 0 }),
 }
 
 spec data Steps { count: Int }
+
+// An excerpt doesn't ask for a token that's always held. If only such tokens linked its deals, it
+// has parts of its own, and they share its turns.
+type PartSearch = whole(Search) | split(Rota)
 
 pub type Rota {
   parts: List<Part>,
@@ -79,7 +83,7 @@ pub fn Rota.new(menu: Menu, tray: Tray) -> Rota {
     }
 
     own = excerpt_of(menu, tray, deals)
-    search = Search.new(own.menu, own.tray)
+    search = PartSearch.new(own.menu, own.tray)
     if not search.is_finished() { waiting.push_back(parts.size) }
     parts.push(Part { deals, search, excerpt: proof_only(own) })
   }
@@ -112,7 +116,7 @@ pub fn Rota.step(edit self) {
   require not @is_finished()
 
   claim @is_for(old @menu, old @tray) and @best_saving() >= (old self).best_saving()
-  claim @steps_taken() == (old self).steps_taken() + 1
+  claim @steps_taken() == (old self).steps_taken() + 1 and Search.step.calls.size == 1
 
   spec before = self
   at = @waiting.pop_front() else panic("an unfinished search has a part waiting")
@@ -162,4 +166,46 @@ fn Part.best_bundles(self, menu: ProofOnly<Menu>, tray: ProofOnly<Tray>) -> List
   bundles = in_whole_menu(own, @deals)
   proof rung_up_alike(@excerpt, menu, @deals, tray, before, bundles)
   bundles
+}
+
+fn PartSearch.new(menu: Menu, tray: Tray) -> PartSearch {
+  require tray.counts.size == menu.pieces.size
+
+  claim result.is_for(menu, tray) and result.best_saving() == 0 and result.best_card_gain() == 0
+
+  if parts_of(menu, tray).size > 1 {
+    :split(Rota.new(menu, tray))
+  } else {
+    :whole(Search.new(menu, tray))
+  }
+}
+
+fn PartSearch.is_finished(self) -> Bool {
+  match self {
+    :whole(search) => search.is_finished()
+    :split(rota) => rota.is_finished()
+  }
+}
+
+fn PartSearch.step(edit self) {
+  require not @is_finished()
+
+  claim @is_for((old self).menu(), (old self).tray()) and @best_saving() >= (old self).best_saving()
+  claim Search.step.calls.size == 1
+
+  match edit self {
+    :whole(search) => search.step()
+    :split(rota) => rota.step()
+  }
+}
+
+fn PartSearch.best_bundles(self) -> List<Bundle> {
+  claim is_allowed(@menu(), @tray(), result) and saving_of(@menu(), result) == @best_saving()
+  claim added_to_card(@menu(), @tray(), result) == @best_card_gain()
+  claim is_worthwhile(result, @best_saving(), @best_card_gain())
+
+  match self {
+    :whole(search) => search.best_bundles()
+    :split(rota) => rota.best_bundles()
+  }
 }

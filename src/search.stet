@@ -13,10 +13,10 @@ import ./moves {
   most_for_card, most_to_gain, pieces_of, spent,
 }
 import ./sequence {
-  Plan, can_afford, card_gain, card_gain_of, earns, earns_nothing, first_step, going_first,
-  held_after, is_payable, is_within_limits, leads_to, may_go_first, net_earned, never_in_debt,
-  next_step, payable_after_reordering, payable_without, same_lead, spends, spends_nothing,
-  step_back, tokens_of_deal,
+  Plan, adds_no_token, can_afford, card_gain, card_gain_of, earns, first_step, gives_back,
+  going_first, held_after, is_payable, is_within_limits, leads_to, may_go_first, net_earned,
+  never_in_debt, next_step, payable_after_reordering, payable_without, same_lead, spends,
+  spends_nothing, step_back, tokens_of_deal,
 }
 import ./till { Bundle, added_to_card, deals_of, is_allowed, saving_of }
 import ./tray { Tray }
@@ -79,8 +79,12 @@ pub type Search {
   claim every frame in @stack { frame.is_counted_in(@best.score()) }
   claim is_thorough(@board, @stack, @arrivals, @best.score())
 
+pub spec fn Search.menu(self) -> Menu { @board.menu }
+
+pub spec fn Search.tray(self) -> Tray { @board.tray }
+
 pub spec fn Search.is_for(self, menu: Menu, tray: Tray) -> Bool {
-  identical(@board.menu, menu) and identical(@board.tray, tray)
+  identical(@menu(), menu) and identical(@tray(), tray)
 }
 
 // What the cheapest plan so far saves.
@@ -121,8 +125,8 @@ pub fn Search.new(menu: Menu, tray: Tray) -> Search {
 }
 
 // A deal can go first if using it as soon as it's affordable never leaves another deal short of a
-// token. That's so if its tokens only come from deals that spend none, since those can all be used
-// ahead of the rest.
+// token. That's so if the tokens that it uses up only come from deals that spend none, since those
+// can all be used ahead of the rest.
 fn which_can_go_first(menu: Menu) -> List<Bool> {
   claim result.size == menu.deals.size
   claim every deal, can in result {
@@ -140,7 +144,9 @@ fn which_can_go_first(menu: Menu) -> List<Bool> {
     if not deal.spends.is_empty() { traded.extend(deal.earns.keys()) }
   }
 
-  menu.deals.map(deal => not deal.spends.any((token, _) => traded.has(token)))
+  menu.deals.map(deal => {
+    not deal.spends.any((token, _) => deal.net_earning(token) < 0 and traded.has(token))
+  })
 }
 
 pub fn Search.is_finished(self) -> Bool { @stack.is_empty() }
@@ -175,7 +181,7 @@ pub fn Search.step(edit self) {
   deal = @stack[top].untried.last() else panic("the top frame has a deal to try")
   if @after(@stack[top].node, deal) is some(child) {
     move = @move_to(child, @stack[top].node, deal)
-    if move.gain > 0 or not @deals[deal].earns.is_empty() {
+    if move.gain > 0 or @deals[deal].adds_a_token() {
       insert_by_pay(edit @stack[top].moves, move)
       prove are_added(@board, before.stack[top], @stack[top].moves, deal) by {
         move_is_added(@board, before.stack[top], @stack[top].moves, move)

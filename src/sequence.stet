@@ -32,7 +32,7 @@ pub spec fn card_gain(menu: Menu, card: Card, used: [DealId]) -> Int {
 pub spec fn card_gain_of(menu: Menu, card: Card, deal: Int) -> Int {
   opaque
 
-  claim if earns_nothing(menu, deal) { result <= 0 }
+  claim if adds_no_token(menu, deal) { result <= 0 }
 
   range_list(0, menu.tokens.size).sum(token => kept_by(menu, card, deal, token))
 }
@@ -73,15 +73,20 @@ pub spec fn spends_nothing(menu: Menu, deal: Int) -> Bool {
   every token in 0..menu.tokens.size { spends(menu, deal, token) == 0 }
 }
 
-pub spec fn earns_nothing(menu: Menu, deal: Int) -> Bool {
-  every token in 0..menu.tokens.size { earns(menu, deal, token) == 0 }
+pub spec fn gives_back(menu: Menu, deal: Int, token: Int) -> Bool {
+  spends(menu, deal, token) <= earns(menu, deal, token)
 }
 
-// The tokens that this deal spends only come from deals that spend none.
+// At most, the deal gives back what it spends.
+pub spec fn adds_no_token(menu: Menu, deal: Int) -> Bool {
+  every token in 0..menu.tokens.size { earns(menu, deal, token) <= spends(menu, deal, token) }
+}
+
+// The tokens that this deal uses up only come from deals that spend none.
 pub spec fn may_go_first(menu: Menu, deal: Int) -> Bool {
   opaque
   every token in 0..menu.tokens.size {
-    spends(menu, deal, token) == 0 or every other in 0..menu.deals.size {
+    gives_back(menu, deal, token) or every other in 0..menu.deals.size {
       earns(menu, other, token) == 0 or spends_nothing(menu, other)
     }
   }

@@ -93,11 +93,11 @@ proof fn payable_by_token(menu: Menu, card: Card, used: [DealId], rest: [DealId]
   }
 }
 
-// A deal can be left out, if what it earns is there from the start.
+// A deal can be left out, if what it adds is there from the start.
 proof fn pays_without(menu: Menu, token: Int, held: Int, more: Int, deals: [DealId], at: Int) {
   require pays(menu, token, held, deals),
     0 <= at < deals.size,
-    more >= held + earns(menu, deals[at], token)
+    more >= held + max(earns(menu, deals[at], token) - spends(menu, deals[at], token), 0)
 
   claim pays(menu, token, more, deals.without(at))
 
@@ -118,7 +118,7 @@ proof fn pays_with_more(menu: Menu, token: Int, held: Int, more: Int, deals: [De
 }
 
 pub proof fn payable_without(menu: Menu, card: Card, goal: [DealId], at: Int) {
-  require is_payable(menu, card, goal), 0 <= at < goal.size, earns_nothing(menu, goal[at])
+  require is_payable(menu, card, goal), 0 <= at < goal.size, adds_no_token(menu, goal[at])
 
   claim is_payable(menu, card, goal.without(at))
 
@@ -243,7 +243,7 @@ proof fn moved_to_front(menu: Menu, card: Card, used: [DealId], rest: [DealId], 
     pays(menu, token, held_after(menu, card, used + [deal] + free, token), spenders)
   } by {
     held = held_after(menu, card, used + [deal] + free, token)
-    if spends(menu, deal, token) == 0 {
+    if gives_back(menu, deal, token) {
       pays_without(
         menu,
         token,

@@ -5,6 +5,38 @@ spec fn Part.is_for(self, menu: Menu, tray: Tray) -> Bool {
   is_excerpt(@excerpt, menu, tray, @deals) and @search.is_for(@excerpt.menu, @excerpt.tray)
 }
 
+spec fn PartSearch.menu(self) -> Menu {
+  match self {
+    :whole(search) => search.menu()
+    :split(rota) => rota.menu
+  }
+}
+
+spec fn PartSearch.tray(self) -> Tray {
+  match self {
+    :whole(search) => search.tray()
+    :split(rota) => rota.tray
+  }
+}
+
+spec fn PartSearch.is_for(self, menu: Menu, tray: Tray) -> Bool {
+  identical(@menu(), menu) and identical(@tray(), tray)
+}
+
+spec fn PartSearch.best_saving(self) -> Int {
+  match self {
+    :whole(search) => search.best_saving()
+    :split(rota) => rota.best_saving()
+  }
+}
+
+spec fn PartSearch.best_card_gain(self) -> Int {
+  match self {
+    :whole(search) => search.best_card_gain()
+    :split(rota) => rota.best_card_gain()
+  }
+}
+
 // Each unfinished part is waiting once, and nothing else is.
 spec fn are_waiting(parts: [Part], waiting: [Size]) -> Bool {
   every at in waiting { at < parts.size } and every at, part in parts {
@@ -81,7 +113,10 @@ proof fn no_share_saves_more(part: Part, menu: Menu, tray: Tray, bundles: [Bundl
   share_is_allowed(menu, tray, part.deals, bundles)
   own = share.map(bundle => in_excerpt(bundle, part.deals))
   rung_up_alike(part.excerpt, menu, part.deals, tray, own, share)
-  search.nothing_saves_more(part.search, part.excerpt.menu, part.excerpt.tray, own)
+  match part.search {
+    :whole(one) => search.nothing_saves_more(one, part.excerpt.menu, part.excerpt.tray, own)
+    :split(rota) => nothing_saves_more(rota, part.excerpt.menu, part.excerpt.tray, own)
+  }
 }
 
 spec fn in_excerpt(bundle: Bundle, ids: [DealId]) -> Bundle {

@@ -14,13 +14,13 @@ spec fn is_plan(board: Board, deals: [DealId]) -> Bool {
     and every deal in deals { deal < board.menu.deals.size }
 }
 
-// It may save more than its ceiling, but not if it drops a use that earns no token.
+// It may save more than its ceiling, but not if it drops a use that adds no token.
 spec fn Goal.is_unbeaten(self, board: Board) -> Bool {
   opaque
   is_plan(board, @deals)
     and not saves_at_most(board, @deals, @ceiling)
     and every at, deal in @deals {
-      if earns_nothing(board.menu, deal) { saves_at_most(board, @deals.without(at), @ceiling) }
+      if adds_no_token(board.menu, deal) { saves_at_most(board, @deals.without(at), @ceiling) }
     }
 }
 
@@ -153,7 +153,7 @@ proof fn fewer_are_feasible(board: Board, used: [DealId], more: [DealId]) {
 
 proof fn no_gain_no_need(board: Board, node: Node, move: Move) {
   require node.is_sound(board), node.has_measured(board, move)
-  require move.gain <= 0, earns_nothing(board.menu, move.deal)
+  require move.gain <= 0, adds_no_token(board.menu, move.deal)
 
   claim is_needless(board, node.path(), move.deal)
 
@@ -465,7 +465,7 @@ proof fn all_are_beaten(board: Board, arrivals: Map<Uses, Arrival>, best: Score,
   decreases deals.size
 
   prove every at, deal in deals {
-    if earns_nothing(board.menu, deal) { saves_at_most(board, deals.without(at), ceiling) }
+    if adds_no_token(board.menu, deal) { saves_at_most(board, deals.without(at), ceiling) }
   } by {
     payable_without(board.menu, board.tray.card, deals, at)
     fewer_are_feasible(board, deals.without(at), deals)
