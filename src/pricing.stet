@@ -103,6 +103,16 @@ pub proof fn more_steps_never_cost_more(menu: Menu, tray: Tray, fewer: Int, more
   }
 }
 
+pub proof fn a_card_never_costs_more(menu: Menu, tray: Tray, step_limit: Int) {
+  require tray.counts.size == menu.pieces.size, step_limit >= 0
+
+  claim if quote(menu, tray, step_limit) returns regular {
+    if quote(menu, tray.with_card(no_card), step_limit) returns stranger {
+      regular.receipt.total <= stranger.receipt.total
+    }
+  }
+}
+
 // This is none if the search finished earlier.
 spec fn search_after(menu: Menu, tray: Tray, steps: Int) -> Rota? {
   if steps <= 0 { started(menu, tray) } else { stepped(try search_after(menu, tray, steps - 1)) }

@@ -429,3 +429,16 @@ test "asking for a token that's on the card takes no more steps" (seed: u64) {
     if sale.is_finished { expect members.receipt.total == sale.receipt.total }
   }
 }
+
+test "a card never raises the price, at any step limit" (seed: u64) {
+  set_time_limit(120s)
+  var rng = random.new(seed)
+  bakery = model.with_random_card(edit rng, model.random_market(edit rng))
+  menu = language.read_menu(bakery.menu_text())
+  tray = read_tray(menu, bakery.tray_text())
+  with_card = tray.with_card(read_card(menu, bakery.card_text()))
+  for step_limit in 0..120 by 7 {
+    expect quote(menu, with_card, step_limit).receipt.total
+      <= quote(menu, tray, step_limit).receipt.total
+  }
+}
