@@ -20,12 +20,13 @@
    spent that I don't hold at that line, from my card or from a deal above it.
 6. If the receipt says that the search finished, there's no cheaper way to ring up my whole tray
    with my card, and none as cheap leaves more tokens on the card.
-7. The whole tray never takes more steps than its limit, and a higher limit never gives me a dearer
-   receipt, with a card or without.
+7. The whole tray never takes more steps than its limit, or twice that with a card, and a higher
+   limit never gives me a dearer receipt, with a card or without.
 8. A comment after an entry on my tray never hides another entry behind a comma.
 9. My card afterwards has exactly what I brought, plus what the receipt earns, less what it spends.
 10. Printing uses together never changes what I pay, or what's on my card afterwards.
 11. My receipt lists every piece once, and its charges add up to my total.
+12. With a card, I never pay more than I would without one, at the same step limit.
 
 ## Other rules
 - A tray starts with just the card's tokens. A token that isn't kept is worth nothing once the tray
@@ -54,8 +55,7 @@
   same for the same menu, tray, card and step limit.
 - With a card, a search that's sure of the total but not yet of the count of tokens is unfinished,
   and its last line is the usual one. A higher limit may leave fewer tokens, if it saves money.
-- A card changes the order in which deals are tried, so a search that's cut short may give a dearer
-  receipt with a card than without one.
+- If a part costs the same with the card and without, the plan that was found with it is used.
 - `--steps 0` gives the ordinary prices. If no deal is within reach, that search has finished.
 - An equal share of the step limit is rounded down, and steps that one part doesn't need go to the
   others. A part that's cut short may include a deal that costs extra for a token that's never

@@ -115,6 +115,9 @@ No file is written, so on the next visit, give it what the last receipt listed:
   earns a stamp is used where that costs nothing.
 - Being sure of the tokens too takes more steps. With the example menu and 9 stamps, a mixed tray of
   40 pieces takes a few thousand.
+- A card never raises the price. If the search is cut short, the tray is searched again without the
+  card, and each part gets the cheaper of its two plans. So a run with a card may take twice the
+  limit's steps. Its last line still gives the limit.
 - Without `--card`, a kept token acts like any other.
 
 ## The menu language
@@ -179,9 +182,10 @@ The proofs are about any menu and card once they've been read, and about runs th
   separately and leaving out deals that are out of reach.
 - **The deals that the search chooses always pass the final check,** called the till, whether or not
   the search finished. The till accepts just the choices that keep those rules.
-- **The step limit.** All the parts together take no more steps than that, and the search is only
-  called unfinished if they reached it. For the same tray and card, a higher limit never gives a
-  dearer receipt. A limit of 0 uses no deal.
+- **The step limit.** All the parts together take no more steps than that, or twice as many with a
+  card, and the search is only called unfinished if they reached it. For the same tray and card, a
+  higher limit never gives a dearer receipt. A limit of 0 uses no deal.
+- **A card never raises the price** of a tray, at the same step limit.
 - **The parts.** Each deal that's in reach is in just one part, and no two parts share a kind on the
   tray or a token. A part is only left unfinished if it has had an equal share of the limit.
 - **Putting uses together** changes no total and no card. Between them, a deal's entries have all of
@@ -195,11 +199,11 @@ The proofs are about any menu and card once they've been read, and about runs th
 The rest of the printed text is only tested. That includes the card's two lines, and the counts in
 `(2 times)`, `(spends 2 stamp)` and `(earns 2 stamp)`.
 
-Nothing says how close an unfinished search comes to the cheapest receipt. It may even cost more
-with a card than without one.
+Nothing says how close an unfinished search comes to the cheapest receipt.
 
 **Checked on every run:** that each deal takes a piece, and only names the menu's own pieces and
-tokens. The till also still checks the deals that the search chose.
+tokens, and that a tray has the same parts with a card as without. The till also still checks
+the deals that the search chose.
 
 **Only tested:**
 - **Reading text:** that the whole of each file is read, where lines, comments and a tray's entries

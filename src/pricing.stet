@@ -1,7 +1,11 @@
 // Prices a tray: the search proposes a plan, and the till charges for it.
+part proofs/pricing
+
 import ./card { no_card }
-import ./menu { Menu }
-import ./rota { Rota, no_part_starves, nothing_saves_more }
+import ./menu { DealId, Menu }
+import ./parts { are_parts }
+import ./proposal { Proposal, allowed_with_any_card, are_for_parts, cheaper_by_part, joined }
+import ./rota { Rota, are_no_less, no_part_starves, nothing_saves_more }
 import ./search { Search }
 import ./till {
   Bundle, Receipt, added_to_card, carries_over, charges_each_piece_once, follows_menu,
@@ -9,6 +13,7 @@ import ./till {
 }
 import ./tray { Tray }
 
+// `steps` leaves out those of a second search, without the card.
 pub data Quote { receipt: Receipt, steps: Int, is_finished: Bool }
 
 pub fn quote(menu: Menu, tray: Tray, step_limit: Int) -> Quote {
@@ -46,19 +51,109 @@ pub fn quote(menu: Menu, tray: Tray, step_limit: Int) -> Quote {
     }
   }
 
-  // The search keeps to its limit, and only gives up once it has reached it.
-  claim Search.step.calls.size == result.steps
+  // The search keeps to its limit, and only gives up once it has reached it. With a card, a second
+  // search may then take as many steps again.
   claim 0 <= result.steps <= step_limit
   claim result.is_finished or result.steps == step_limit
+  claim if result.is_finished or tray.card == no_card {
+    Search.step.calls.size == result.steps
+  } else {
+    Search.step.calls.size <= 2 * step_limit
+  }
 
-  // The price is that of the best plan after just so many steps, as `more_steps_never_cost_more`
-  // needs.
+  // No part is left unfinished with less than an equal share of the limit, or with a dearer plan
+  // than its own search found.
   claim search_after(menu, tray, result.steps) is some(state)
+    and state.has_shared(step_limit)
     and result.is_finished == state.is_finished()
-    and result.receipt.total == ordinary_price(menu, tray) - state.best_saving()
+    and result.receipt.total <= ordinary_price(menu, tray) - state.best_saving()
 
-  // No part is left unfinished with less than an equal share of the limit.
-  claim search_after(menu, tray, result.steps) is some(state) and state.has_shared(step_limit)
+  // The lemmas below compare two quotes by these.
+  claim any plan: List<Bundle> {
+    is_allowed(menu, tray, plan)
+      and result.receipt.total == ordinary_price(menu, tray) - saving_of(menu, plan)
+  }
+
+  claim best_findings(menu, tray, step_limit) returns _
+    and result.receipt.total
+      == ordinary_price(menu, tray) - best_findings(menu, tray, step_limit).saving()
+
+  found = best_findings(menu, tray, step_limit)
+  prove search_after(menu, tray, found.steps) is some(state)
+      and found.saving() >= state.best_saving() by {
+    if search_after(menu, tray, found.steps) is some(state) {
+      savings_add_up(found.savings(), state.savings())
+    }
+  }
+
+  whole = joined(proof_only(menu), proof_only(tray), proof_only(found.parts), found.proposals)
+  receipt = till.ring_up(menu, tray, whole.bundles) catch refusal {
+    panic("the till refused the search's plan: {refusal.name}")
+  }
+
+  Quote { receipt, steps: found.steps, is_finished: found.is_finished }
+}
+
+// A plan for each part of a tray, and how the search for them ended.
+data Findings {
+  parts: List<List<DealId>>,
+  proposals: List<Proposal>,
+  steps: Int,
+  is_finished: Bool,
+}
+
+// A card changes the order in which deals are tried, so a search that's cut short may miss what
+// it would find with no card. It's then made again without the card.
+fn best_findings(menu: Menu, tray: Tray, step_limit: Int) -> Findings {
+  require tray.counts.size == menu.pieces.size, step_limit >= 0
+
+  claim result.are_sound(menu, tray, step_limit)
+  claim if result.is_finished or tray.card == no_card {
+    Search.step.calls.size == result.steps
+  } else {
+    Search.step.calls.size <= 2 * step_limit
+  }
+
+  claim findings(menu, tray, step_limit) returns _
+  claim result.is_finished
+    or tray.card == no_card
+    or findings(menu, tray.with_card(no_card), step_limit) returns _
+  claim if findings(menu, tray, step_limit) returns first {
+    result.is_finished == first.is_finished
+      and if first.is_finished or tray.card == no_card {
+        result.savings() == first.savings()
+      } else {
+        if findings(menu, tray.with_card(no_card), step_limit) returns second {
+          are_greater_of(result.savings(), first.savings(), second.savings())
+        }
+      }
+  }
+
+  own = findings(menu, tray, step_limit)
+  if own.is_finished or tray.card == no_card { return own }
+
+  other = findings(menu, tray.with_card(no_card), step_limit)
+  if other.parts != own.parts { panic("a card doesn't change a tray's parts") }
+  proposals = cheaper_by_part(
+    proof_only(menu),
+    proof_only(tray),
+    proof_only(own.parts),
+    own.proposals,
+    other.proposals,
+  )
+
+  Findings { ..own, proposals }
+}
+
+// Only the plans are returned, so that two searches are never in memory at once.
+fn findings(menu: Menu, tray: Tray, step_limit: Int) -> Findings {
+  require tray.counts.size == menu.pieces.size, step_limit >= 0
+
+  claim result.are_sound(menu, tray, step_limit) and Search.step.calls.size == result.steps
+
+  // The plans are the best after just so many steps, as `more_steps_save_more` needs.
+  claim search_after(menu, tray, result.steps) is some(state)
+    and result.savings() == state.savings()
 
   var search = Rota.new(menu, tray), steps = 0
   while not search.is_finished() and steps < step_limit {
@@ -69,10 +164,6 @@ pub fn quote(menu: Menu, tray: Tray, step_limit: Int) -> Quote {
 
     search.step()
     steps += 1
-  }
-
-  receipt = till.ring_up(menu, tray, search.best_bundles()) catch refusal {
-    panic("the till refused the search's plan: {refusal.name}")
   }
 
   prove every plan: List<Bundle> {
@@ -86,7 +177,12 @@ pub fn quote(menu: Menu, tray: Tray, step_limit: Int) -> Quote {
   }
 
   proof no_part_starves(search)
-  Quote { receipt, steps, is_finished: search.is_finished() }
+  Findings {
+    parts: search.split(),
+    proposals: search.proposals(),
+    steps,
+    is_finished: search.is_finished(),
+  }
 }
 
 pub proof fn more_steps_never_cost_more(menu: Menu, tray: Tray, fewer: Int, more: Int) {
@@ -95,9 +191,11 @@ pub proof fn more_steps_never_cost_more(menu: Menu, tray: Tray, fewer: Int, more
   claim if quote(menu, tray, fewer) returns first {
     if quote(menu, tray, more) returns second { second.receipt.total <= first.receipt.total }
   } by {
-    if quote(menu, tray, fewer) returns first {
-      if quote(menu, tray, more) returns second {
-        search_improves(menu, tray, min(first.steps, second.steps), max(first.steps, second.steps))
+    if best_findings(menu, tray, fewer) returns first {
+      if best_findings(menu, tray, more) returns second {
+        more_steps_save_more(menu, tray, fewer, more)
+        more_steps_save_more(menu, tray.with_card(no_card), fewer, more)
+        savings_add_up(second.savings(), first.savings())
       }
     }
   }
@@ -110,33 +208,21 @@ pub proof fn a_card_never_costs_more(menu: Menu, tray: Tray, step_limit: Int) {
     if quote(menu, tray.with_card(no_card), step_limit) returns stranger {
       regular.receipt.total <= stranger.receipt.total
     }
+  } by {
+    if best_findings(menu, tray, step_limit) returns regular {
+      if best_findings(menu, tray.with_card(no_card), step_limit) returns stranger {
+        // A search that finished has beaten the stranger's plan, like any other.
+        prove every plan: List<Bundle> {
+          if is_allowed(menu, tray.with_card(no_card), plan) { is_allowed(menu, tray, plan) }
+        } by {
+          allowed_with_any_card(menu, tray, plan)
+        }
+
+        maps_go_by_entries()
+        prove tray.card != no_card or identical(tray, tray.with_card(no_card))
+        prove regular.is_finished or are_no_less(regular.savings(), stranger.savings())
+        savings_add_up(regular.savings(), stranger.savings())
+      }
+    }
   }
-}
-
-// This is none if the search finished earlier.
-spec fn search_after(menu: Menu, tray: Tray, steps: Int) -> Rota? {
-  if steps <= 0 { started(menu, tray) } else { stepped(try search_after(menu, tray, steps - 1)) }
-}
-
-fn started(menu: Menu, tray: Tray) -> Rota? { Rota.new(menu, tray) }
-
-fn stepped(search: Rota) -> Rota? {
-  if search.is_finished() { return none }
-  var next = copy search
-  next.step()
-  next
-}
-
-proof fn search_improves(menu: Menu, tray: Tray, fewer: Int, more: Int) {
-  require tray.counts.size == menu.pieces.size, 0 <= fewer <= more
-
-  claim if fewer < more and search_after(menu, tray, more) is some(later) {
-    search_after(menu, tray, fewer) is some(earlier)
-      and not earlier.is_finished()
-      and earlier.best_saving() <= later.best_saving()
-  }
-
-  decreases more - fewer
-
-  if fewer < more { search_improves(menu, tray, fewer, more - 1) }
 }

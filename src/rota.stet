@@ -4,10 +4,9 @@ part proofs/rota
 
 import ./excerpt { Excerpt, are_ascending, excerpt_of, in_whole_menu, is_excerpt, rung_up_alike }
 import ./menu { DealId, Menu }
-import ./parts {
-  allowed_together, are_parts, parts_of, share_is_allowed, share_of, shares_add_up, stands_apart,
-}
-import ./search { Search, is_worthwhile }
+import ./parts { are_parts, parts_of, share_is_allowed, share_of, shares_add_up, stands_apart }
+import ./proposal { Proposal, are_for_parts, joined }
+import ./search { Search }
 import ./till { Bundle, added_to_card, is_allowed, saving_of }
 import ./tray { Tray }
 
@@ -42,8 +41,15 @@ pub spec fn Rota.is_for(self, menu: Menu, tray: Tray) -> Bool {
 // What the cheapest plan so far saves.
 pub spec fn Rota.best_saving(self) -> Int { @parts.sum(part => part.search.best_saving()) }
 
+// The same, for each part.
+pub spec fn Rota.savings(self) -> [Int] { @parts.map(part => part.search.best_saving()) }
+
 // What that plan adds to the card.
 pub spec fn Rota.best_card_gain(self) -> Int { @parts.sum(part => part.search.best_card_gain()) }
+
+pub spec fn are_no_less(savings: [Int], others: [Int]) -> Bool {
+  savings.size == others.size and every at, saving in savings { saving >= others[at] }
+}
 
 pub spec fn Rota.steps_taken(self) -> Int { @parts.sum(part => part.steps.count) }
 
@@ -116,6 +122,7 @@ pub fn Rota.step(edit self) {
   require not @is_finished()
 
   claim @is_for(old @menu, old @tray) and @best_saving() >= (old self).best_saving()
+  claim are_no_less(@savings(), (old self).savings())
   claim @steps_taken() == (old self).steps_taken() + 1 and Search.step.calls.size == 1
 
   spec before = self
@@ -126,46 +133,49 @@ pub fn Rota.step(edit self) {
   proof turn_is_taken(before.parts, before.waiting.items(), @parts, @waiting.items())
 }
 
-// Each part's cheapest plan so far, one after another.
-pub fn Rota.best_bundles(self) -> List<Bundle> {
-  claim is_allowed(@menu, @tray, result) and saving_of(@menu, result) == @best_saving()
-  claim added_to_card(@menu, @tray, result) == @best_card_gain()
-  claim is_worthwhile(result, @best_saving(), @best_card_gain())
+// The deals of each part.
+pub fn Rota.split(self) -> List<List<DealId>> {
+  claim are_parts(@menu, @tray, result)
 
-  var bundles = List<Bundle>()
-  for at, part in @parts {
-    // The plans so far keep the rules together, and their savings and tokens add up.
-    invariant is_allowed(@menu, @tray, bundles) and are_from(@parts[..at], bundles)
-    invariant saving_of(@menu, bundles) == @parts[..at].sum(each => each.search.best_saving())
-    invariant added_to_card(@menu, @tray, bundles)
-      == @parts[..at].sum(each => each.search.best_card_gain())
-    invariant is_worthwhile(
-      bundles,
-      saving_of(@menu, bundles),
-      added_to_card(@menu, @tray, bundles),
-    )
-
-    own = part.best_bundles(proof_only(@menu), proof_only(@tray))
-    proof part_is_added(@menu, @tray, @parts, at, bundles, own)
-    bundles.append(own)
-  }
-
-  bundles
+  @parts.map(part => part.deals)
 }
 
-fn Part.best_bundles(self, menu: ProofOnly<Menu>, tray: ProofOnly<Tray>) -> List<Bundle> {
+// Each part's cheapest plan so far.
+pub fn Rota.proposals(self) -> List<Proposal> {
+  claim are_for_parts(@menu, @tray, @parts.map(part => part.deals), result)
+  claim result.map(each => each.saving) == @savings()
+  claim result.sum(each => each.saving) == @best_saving()
+  claim result.sum(each => added_to_card(@menu, @tray, each.bundles)) == @best_card_gain()
+
+  var proposals = List<Proposal>()
+  for at, part in @parts {
+    invariant proposals.size == at and every done, own in proposals {
+      own.is_for_part(@menu, @tray, @parts[done].deals)
+        and own.saving == @parts[done].search.best_saving()
+    }
+
+    invariant proposals.sum(each => each.saving)
+      == @parts[..at].sum(each => each.search.best_saving())
+    invariant proposals.sum(each => added_to_card(@menu, @tray, each.bundles))
+      == @parts[..at].sum(each => each.search.best_card_gain())
+
+    proposals.push(part.proposal(proof_only(@menu), proof_only(@tray)))
+  }
+
+  proposals
+}
+
+fn Part.proposal(self, menu: ProofOnly<Menu>, tray: ProofOnly<Tray>) -> Proposal {
   proved require @is_for(menu, tray) and are_ascending(@deals)
 
-  claim is_allowed(menu, tray, result) and saving_of(menu, result) == @search.best_saving()
-  claim added_to_card(menu, tray, result) == @search.best_card_gain()
-  claim is_worthwhile(result, @search.best_saving(), @search.best_card_gain())
-  claim every bundle in result { @deals.has(bundle.deal) }
+  claim result.is_for_part(menu, tray, @deals) and result.saving == @search.best_saving()
+  claim added_to_card(menu, tray, result.bundles) == @search.best_card_gain()
 
-  own = @search.best_bundles()
+  Proposal { bundles: own, saving } = @search.proposal()
   spec before = own
   bundles = in_whole_menu(own, @deals)
   proof rung_up_alike(@excerpt, menu, @deals, tray, before, bundles)
-  bundles
+  Proposal { bundles, saving }
 }
 
 fn PartSearch.new(menu: Menu, tray: Tray) -> PartSearch {
@@ -199,13 +209,19 @@ fn PartSearch.step(edit self) {
   }
 }
 
-fn PartSearch.best_bundles(self) -> List<Bundle> {
-  claim is_allowed(@menu(), @tray(), result) and saving_of(@menu(), result) == @best_saving()
-  claim added_to_card(@menu(), @tray(), result) == @best_card_gain()
-  claim is_worthwhile(result, @best_saving(), @best_card_gain())
+fn PartSearch.proposal(self) -> Proposal {
+  claim result.is_sound(@menu(), @tray()) and result.saving == @best_saving()
+  claim added_to_card(@menu(), @tray(), result.bundles) == @best_card_gain()
 
   match self {
-    :whole(search) => search.best_bundles()
-    :split(rota) => rota.best_bundles()
+    :whole(search) => search.proposal()
+    :split(rota) => {
+      joined(
+        proof_only(rota.menu),
+        proof_only(rota.tray),
+        proof_only(rota.split()),
+        rota.proposals(),
+      )
+    }
   }
 }

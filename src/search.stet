@@ -12,6 +12,7 @@ import ./moves {
   Move, add_tokens, are_ranked, card_gain_by, earned, gain_of, insert_by_pay, is_possible,
   most_for_card, most_to_gain, pieces_of, spent,
 }
+import ./proposal { Proposal }
 import ./sequence {
   Plan, adds_no_token, can_afford, card_gain, card_gain_of, earns, first_step, gives_back,
   going_first, held_after, is_payable, is_within_limits, leads_to, may_go_first, net_earned,
@@ -342,19 +343,15 @@ fn Search.explore(edit self, top: Size, at: Size) {
   }
 }
 
-// No deal is used unless the customer saves money, or else pays the same and gains tokens.
-pub spec fn is_worthwhile(bundles: [Bundle], saving: Int, gain: Int) -> Bool {
-  saving > 0 or (saving == 0 and (gain > 0 or (gain == 0 and bundles.is_empty())))
-}
+// The cheapest plan so far.
+pub fn Search.proposal(self) -> Proposal {
+  claim result.is_sound(@menu(), @tray()) and result.saving == @best_saving()
+  claim added_to_card(@menu(), @tray(), result.bundles) == @best_card_gain()
 
-// The cheapest plan so far, in an order in which its tokens can be paid.
-pub fn Search.best_bundles(self) -> List<Bundle> {
-  claim is_allowed(@board.menu, @board.tray, result)
-    and saving_of(@board.menu, result) == @best_saving()
-  claim added_to_card(@board.menu, @board.tray, result) == @best_card_gain()
-  claim is_worthwhile(result, @best_saving(), @best_card_gain())
-
-  @best.assignment.bundles(@board, @best_order())
+  Proposal {
+    bundles: @best.assignment.bundles(@board, @best_order()),
+    saving: @best.assignment.saving,
+  }
 }
 
 fn Search.best_order(self) -> List<DealId> {

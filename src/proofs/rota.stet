@@ -122,26 +122,3 @@ proof fn no_share_saves_more(part: Part, menu: Menu, tray: Tray, bundles: [Bundl
 spec fn in_excerpt(bundle: Bundle, ids: [DealId]) -> Bundle {
   if ids.find(bundle.deal) is some(at) { Bundle { ..bundle, deal: at } } else { bundle }
 }
-
-spec fn are_from(parts: [Part], bundles: [Bundle]) -> Bool {
-  every bundle in bundles { parts.count(part => part.deals.has(bundle.deal)) > 0 }
-}
-
-proof fn part_is_added(
-  menu: Menu,
-  tray: Tray,
-  parts: [Part],
-  at: Int,
-  others: [Bundle],
-  own: [Bundle],
-) {
-  require are_parts(menu, tray, parts.map(part => part.deals)), 0 <= at < parts.size
-  require is_allowed(menu, tray, others), are_from(parts[..at], others)
-  require is_allowed(menu, tray, own), every bundle in own { parts[at].deals.has(bundle.deal) }
-
-  claim is_allowed(menu, tray, others + own) and are_from(parts[..at + 1], others + own)
-  claim added_to_card(menu, tray, others + own)
-    == added_to_card(menu, tray, others) + added_to_card(menu, tray, own)
-
-  allowed_together(menu, tray, parts[at].deals, others, own)
-}
