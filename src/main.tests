@@ -583,6 +583,14 @@ test "a mistake in the card exits with 1, and prints no receipt" with scenarios 
   })
 }
 
+test "a second card is refused" with scenarios {
+  with_tool(() => {
+    write_file("menu", shop_menu)
+    run = run_command("menu --card '5 stamp' --card member", input: "café\n")
+    expect run.exit_code == 2 and run.stdout == "" and run.stderr.contains("--card")
+  })
+}
+
 test "a drawn card is right as printed, and can be brought back" (seed: u64) with scenarios {
   var rng = random.new(seed)
   var bakery = model.with_random_card(edit rng, model.random_bakery(edit rng))
