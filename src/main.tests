@@ -591,6 +591,28 @@ test "a second card is refused" with scenarios {
   })
 }
 
+test "a drawn command line has at most one card, and its last step limit counts" (seed: u64)
+    with scenarios {
+  var rng = random.new(seed)
+  cards = List.filled_by(rng.below(4), _ => ["", "nothing", "2 stamp", "1 member"][rng.below(4)])
+  var words = cards.map(card => "--card{[" ", "="][rng.below(2)]}'{card}'")
+  words.extend(["menu", "--steps 0", "--steps 100"])
+  rng.shuffle(edit words)
+  has_steps = words.last_where(word => word.starts_with("--steps")) == "--steps 100"
+
+  with_tool(() => {
+    write_file("menu", shop_menu)
+    run = run_command(words.join(" "), input: "café\n")
+    if cards.size > 1 {
+      expect run.exit_code == 2 and run.stdout == "" and run.stderr.contains("--card")
+    } else {
+      expect run.stdout.lines().filter_map(line => line.strip_prefix("Card before: "))
+        == cards.map(card => if card.is_empty() { "nothing" } else { card })
+      expect run.stdout.contains("Search finished") == has_steps
+    }
+  })
+}
+
 test "a drawn card is right as printed, and can be brought back" (seed: u64) with scenarios {
   var rng = random.new(seed)
   var bakery = model.with_random_card(edit rng, model.random_bakery(edit rng))
