@@ -32,7 +32,8 @@
 - A tray starts with just the card's tokens. A token that isn't kept is worth nothing once the tray
   is rung up, and nor is a kept one if there's no card.
 - A card may have a spare comma, as a tray may. A line break in it is only a space, and a `#` is
-  part of a name. If `--card` is given twice, the last one counts, as with `--steps`.
+  part of a name. A second `--card` is refused, even if it's blank or the same as the first.
+- If `--steps` is given twice, the last one counts, but both have to be valid.
 - `--card nothing` is an empty card, even if the menu has a token of that name. With a count or a
   comma, as in `1 nothing` or `nothing,`, the word names a token.
 - A card that ends with more than 1,000,000 of a token is printed in full, and is refused on the

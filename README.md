@@ -109,6 +109,7 @@ No file is written, so on the next visit, give it what the last receipt listed:
 - Commas separate a card's entries, as in `"3 stamp, gold star"`. Case and order are ignored,
   repeats add up, and there are no comments. It may only name kept tokens, and up to 1,000,000 of
   each. The word `nothing` by itself is an empty card, as on a receipt.
+- A second `--card` makes a wrong command line.
 - The tray starts with the card's tokens, and deals spend them like any others.
 - Today's total comes first, even if that empties the card. Among the cheapest receipts, a finished
   search gives one that leaves the most kept tokens, counting all kinds alike. So a deal that only

@@ -14,10 +14,10 @@ import ./tray { read_tray }
 
 // Prices a tray of bread by a bakery's deals, and prints the cheapest receipt that it finds.
 data Options {
-  menu: cli.File,  // the bakery's pieces and deals
-  tray: cli.FileOrDash?,  // pieces, as in "3 concha, bolillo" (standard input if it's left out)
-  card: Text?,  // what the customer brought, as in "3 stamp, member" ("" for a new card)
-  steps: StepLimit = 1_000_000,  // stop searching after N steps
+  menu: cli.File,          // the bakery's pieces and deals
+  tray: cli.FileOrDash?,   // pieces, as in "3 concha, bolillo" (standard input if it's left out)
+  card: Text?,             // what the customer brought, as in "3 stamp, member" ("" for a new card)
+  steps: List<StepLimit>,  // stop searching after N steps (1000000 by default)
 }
 
 type StepLimit = Int where it >= 0, "can't be negative"
@@ -25,6 +25,8 @@ type StepLimit = Int where it >= 0, "can't be negative"
 Options is cli.Cli {
   menu as "MENU", tray as "TRAY", card as "--card TOKENS", steps as "--steps N"
 }
+
+fn Options.step_limit(self) -> StepLimit { @steps.last() else 1_000_000 }
 
 // The ways that a run can fail. Each one holds the message for the user.
 type Failure = mistake(Text) | read_failed(Text) | write_failed(Text)
@@ -55,7 +57,7 @@ fn run(options: Options) {
       and io.printed()
         == printing.receipt_text(
           menu,
-          pricing.quote(menu, tray.with_card(card else no_card), options.steps),
+          pricing.quote(menu, tray.with_card(card else no_card), options.step_limit()),
           card,
         ).bytes
   }
@@ -70,7 +72,7 @@ fn run(options: Options) {
   tray_text = read_text(tray_file?.path(), tray_source)
   tray = read_tray(menu, tray_text) catch e { fail mistake_in(tray_source, e) }
 
-  quote = pricing.quote(menu, tray.with_card(card else no_card), options.steps)
+  quote = pricing.quote(menu, tray.with_card(card else no_card), options.step_limit())
   text = printing.receipt_text(menu, quote, card)
   io.with_stdout(add => add(text)) catch e {
     fail Failure.write_failed("the receipt is incomplete: {e.text()}")
@@ -82,7 +84,8 @@ fn report_error(exit_code: u8, message: Str) -> u8 {
 }
 
 fn main() -> u8 {
-  options = cli.read<Options>("charola") catch e { return cli.report(e) }
+  // Otherwise a second card would replace the first. Only an option that's a List may be repeated.
+  options = cli.read<Options>("charola", reject_repeats: true) catch e { return cli.report(e) }
   run(options) catch failure {
     return match failure {
       :mistake(message) => report_error(1, message)
