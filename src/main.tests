@@ -104,6 +104,40 @@ test "a comment after an entry is refused if it has a comma" with scenarios {
   })
 }
 
+test "a comment on a group's line is refused if it has a comma" with scenarios {
+  menu = """
+    # Rolls, by the ten
+    piece bolillo: 3.50 # white, crusty
+    piece telera: 4.00
+    group plain roll: bolillo # white, telera
+
+    deal Ten plain rolls
+      take 10 plain roll # any mix, any day
+      price 30.00
+    """
+
+  receipt = """
+    Ten plain rolls     $30.00
+      10 telera
+
+    At ordinary prices  $40.00
+    You save            $10.00
+    TOTAL               $30.00
+
+    Search finished: no receipt is cheaper.
+
+    """
+
+  message = "a comment with a comma needs a line to itself, since it could hide a member"
+  with_tool(() => {
+    write_file("menu", menu)
+    expect run_command("menu", input: "10 telera\n") == refused(1, "menu, line 4: {message}")
+    write_file("menu", menu.replace("bolillo # white, telera", "bolillo, telera # both white"))
+    expect run_command("menu --steps 0 --steps 100", input: "10 telera\n")
+      == CommandResult { stdout: receipt }
+  })
+}
+
 test "other comments are ignored, with commas in a menu or on a line of their own" with scenarios {
   tray = "  # order 12, for Friday\n2 concha, 3 dona # no sugar\npan #2, café\n"
   receipt = """
