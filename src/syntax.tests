@@ -74,6 +74,22 @@ test "a menu has the same pieces and terms, however it's laid out" (seed: u64) {
   expect language.read_menu(laid_out(edit rng, plain, comments)) == language.read_menu(plain)
 }
 
+test "a comment before any comma of a menu is refused, or changes nothing" (seed: u64) {
+  var rng = random.new(seed)
+  plain = model.random_bakery(edit rng, model.long_menus).menu_text()
+  menu = language.read_menu(plain)
+  for at, byte in plain.bytes {
+    if byte != ',' { continue }
+    before = "{plain[..at]} {one_of(edit rng, comments)} "
+    commented = language.read_menu(before + plain[at..]) catch mistake {
+      expect mistake.line == before.lines().size
+      continue
+    }
+
+    expect commented == menu
+  }
+}
+
 test "a comment ends at a line break, and at no other space or control character" {
   menu = language.read_menu("piece concha: 14\npiece dona: 13")
   for code in 0..=0xffff {
