@@ -22,7 +22,8 @@
    with my card, and none as cheap leaves more tokens on the card.
 7. The whole tray never takes more steps than its limit, or twice that with a card, and a higher
    limit never gives me a dearer receipt, with a card or without.
-8. A comment after an entry on my tray never hides another entry behind a comma.
+8. A comment after an entry on my tray, or after a member of a group, never hides another behind a
+   comma.
 9. My card afterwards has exactly what I brought, plus what the receipt earns, less what it spends.
 10. Printing uses together never changes what I pay, or what's on my card afterwards.
 11. My receipt lists every piece once, and its charges add up to my total.

@@ -47,8 +47,8 @@ line or a file that can't be read, and 3 if the receipt couldn't be written. A c
 quietly, with 141.
 
 A tray may have comments, as in `2 concha # vanilla`. One that has a comma needs a line to itself:
-`2 concha # vanilla, 3 dona` is a mistake, since the donas may or may not have been meant. In a
-menu, any comment may have commas.
+`2 concha # vanilla, 3 dona` is a mistake, since the donas may or may not have been meant. The same
+goes for a `group` line. Any other comment in a menu may have commas.
 
 A step tries one more use of one deal, and the limit is 1,000,000 unless `--steps` says otherwise.
 With the example menu, that many take about a second, and are enough for a mixed tray of 200 pieces.
@@ -212,7 +212,7 @@ the deals that the search chose.
   written as text, and their prices are compared with a model that tries every deal in every order.
   Those have up to 20 deals of four `take` lines, or up to 50 deals where five bakeries share a
   menu. Drawn menus and trays also have to read the same with comments and any kind of line break,
-  and on drawn lines of a tray, no comment after an entry may hide another behind a comma.
+  and on drawn lines of a tray or a group, no comment may hide what follows a comma.
 - **Reading and printing a card:** which token and count an entry names, that order and case don't
   matter, the word `nothing`, the limit of 1,000,000, and the two printed lists. Drawn cards are
   checked against the model as printed, and are brought back for another visit.

@@ -20,9 +20,7 @@ type Reader {
 pub fn read_menu(text: Str) -> Menu {
   var reader = Reader {}
   for line in syntax.lines_in(text) {
-    reader.read_line(line.content, line.number) catch e {
-      fail Mistake { line: line.number, message: e.message }
-    }
+    reader.read_line(line) catch e { fail Mistake { line: line.number, message: e.message } }
   }
 
   var deals = List<Deal>()
@@ -33,14 +31,14 @@ pub fn read_menu(text: Str) -> Menu {
   Menu { pieces: reader.pieces, tokens: reader.tokens, deals }
 }
 
-fn Reader.read_line(edit self, line: Str, number: Int) {
-  (keyword, after) = line.cut(' ')
+fn Reader.read_line(edit self, line: syntax.Line) {
+  (keyword, after) = line.content.cut(' ')
   rest = after else ""
   match keyword {
     "piece" => @add_piece(rest)
-    "group" => @add_group(rest)
+    "group" => @add_group(rest, line.comment)
     "token" => @add_token(rest)
-    "deal" => @begin_deal(rest, number)
+    "deal" => @begin_deal(rest, line.number)
     "take" => @add_slot(rest)
     "price" => @set_price(rest)
     "limit" => @set_limit(rest)
@@ -57,7 +55,11 @@ fn Reader.add_piece(edit self, text: Str) {
   @pieces.push(Piece { name, price: read_price(after.trim()) })
 }
 
-fn Reader.add_group(edit self, text: Str) {
+fn Reader.add_group(edit self, text: Str, comment: Str) {
+  if comment.has(',') {
+    fail problem("a comment with a comma needs a line to itself, since it could hide a member")
+  }
+
   (name, some(members)) = text.cut(':') else fail problem("expected 'group NAME: PIECE, PIECE'")
   var kinds = List<Kind>()
   for member in members.split(',') { kinds.append(@kinds_named(member.trim())) }

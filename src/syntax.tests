@@ -1,5 +1,5 @@
-// Comments, blank lines and the kind of line break never change what a menu or a tray says. A tray
-// is refused if a comment could be hiding an entry.
+// Comments, blank lines and the kind of line break never change what a menu or a tray says. Either
+// is refused if a comment could be hiding an entry or a member of a group.
 import random
 import ./language
 import ./model
@@ -13,9 +13,9 @@ const comments: List<Text> = ["#", "# note", "# p0, p0", "#\tlimit 1", "# a # b"
 
 fn one_of(edit rng: random.Rng, choices: [Text]) -> Text { choices[rng.below(choices.size)] }
 
-// The same lines, with drawn endings, and with comments and blank lines among them. `remarks` are
-// the comments that may share a line.
-fn laid_out(edit rng: random.Rng, plain: Str, remarks: [Text]) -> Text {
+// The same lines, with drawn endings, and with comments and blank lines among them. A comment
+// with a comma doesn't share a line with a list.
+fn laid_out(edit rng: random.Rng, plain: Str, is_list: fn(Str) -> Bool) -> Text {
   var text = ""
   for line in plain.split('\n') {
     if rng.below(4) == 0 {
@@ -24,6 +24,7 @@ fn laid_out(edit rng: random.Rng, plain: Str, remarks: [Text]) -> Text {
 
     if rng.below(4) == 0 { text.add(one_of(edit rng, endings)) }
     text.add(line)
+    remarks = comments.filter(comment => not (is_list(line) and comment.has(',')))
     if rng.below(3) == 0 { text.add(" {one_of(edit rng, remarks)}") }
     text.add(one_of(edit rng, endings))
   }
@@ -34,7 +35,7 @@ fn laid_out(edit rng: random.Rng, plain: Str, remarks: [Text]) -> Text {
 test "a tray holds just the pieces that were entered, however it's laid out" (seed: u64) {
   var rng = random.new(seed)
   bakery = model.random_bakery(edit rng)
-  text = laid_out(edit rng, bakery.tray_text(), comments.filter(comment => not comment.has(',')))
+  text = laid_out(edit rng, bakery.tray_text(), _ => true)
   tray = read_tray(language.read_menu(bakery.menu_text()), text)
   for kind, count in tray.counts { expect count == bakery.tray.count(piece => piece == kind) }
 }
@@ -71,7 +72,8 @@ test "a comment with a comma is refused after anything but white space" {
 test "a menu has the same pieces and terms, however it's laid out" (seed: u64) {
   var rng = random.new(seed)
   plain = model.random_bakery(edit rng).menu_text()
-  expect language.read_menu(laid_out(edit rng, plain, comments)) == language.read_menu(plain)
+  text = laid_out(edit rng, plain, line => line.starts_with("group "))
+  expect language.read_menu(text) == language.read_menu(plain)
 }
 
 test "a comment before any comma of a menu is refused, or changes nothing" (seed: u64) {
