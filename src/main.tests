@@ -286,6 +286,54 @@ test "parts are listed by their first kinds, and share one step limit" with scen
   })
 }
 
+test "nothing extra is charged for a token that no deal spends, even in a short search"
+    with scenarios {
+  menu = """
+    piece concha: 17.00
+    piece dona: 12.50
+    group bread: concha, dona
+    token raffle
+    token club
+    deal Club conchas
+      spend club
+      take 3 concha
+      price 21.00
+    deal Raffle bag
+      take 3 bread
+      price 44.00
+      earn raffle
+    deal Join the club
+      take bread
+      price 19.00
+      earn club
+      limit 1
+    """
+
+  receipt = """
+    Join the club        $19.00
+      1 dona
+      (earns 1 club)
+    Club conchas         $21.00
+      3 concha
+      (spends 1 club)
+    7 dona               $87.50
+
+    At ordinary prices  $151.00
+    You save             $23.50
+    TOTAL               $127.50
+
+
+    """
+
+  with_tool(() => {
+    write_file("menu", menu)
+    expect run_command("menu", input: "3 concha, 8 dona\n").stdout
+      == "{receipt}Search finished: no receipt is cheaper.\n"
+    expect run_command("menu --steps 14", input: "3 concha, 8 dona\n").stdout
+      == "{receipt}Search not finished after 14 steps: a cheaper receipt may exist.\n"
+  })
+}
+
 test "a deal that's in reach links the deals whose pieces it could take" with scenarios {
   menu = """
     piece concha: 14.00
