@@ -20,10 +20,13 @@ pub fn audit(bakery: Bakery, printed: Str, has_card: Bool = false) -> Audit {
 
   var pieces = List<Int>(), uses = List.filled(bakery.rules.size, 0)
   var held = bakery.first_tokens(), entries = List<Used>()
+  var extra = List.filled(bakery.rules.size, 0)
   for block in blocks {
     if read_title(block.label) is some(Used { number, times }) {
       rule = bakery.rules[number]
-      pieces.append(audit_deal(bakery, rule, times, block))
+      taken = audit_deal(bakery, rule, times, block)
+      extra[number] += block.centavos - taken.sum(kind => bakery.prices[kind])
+      pieces.append(taken)
       entries.push(Used { number, times })
       uses[number] += times
       if rule.limit is some(limit) { expect uses[number] <= limit }
@@ -39,6 +42,12 @@ pub fn audit(bakery: Bakery, printed: Str, has_card: Bool = false) -> Audit {
   }
 
   expect pieces.sorted() == bakery.tray.sorted()
+
+  // A deal only costs more than its pieces if another one spends a token that it earns.
+  for number, rule in bakery.rules {
+    others = entries.filter(entry => entry.number != number)
+    expect extra[number] <= 0 or others.any(other => feeds(rule, bakery.rules[other.number]))
+  }
 
   // A deal only has several entries if one for each deal would spend tokens that aren't held.
   whole = together(entries)
@@ -76,6 +85,14 @@ pub fn together(entries: [Used]) -> List<Used> {
     number,
     times: entries.filter(entry => entry.number == number).sum(entry => entry.times),
   })
+}
+
+fn feeds(rule: Rule, other: Rule) -> Bool {
+  for token, count in rule.earns {
+    if count > 0 and other.spends[token] > 0 { return true }
+  }
+
+  false
 }
 
 fn runs_short(bakery: Bakery, entries: [Used]) -> Bool {

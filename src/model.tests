@@ -246,6 +246,28 @@ pub fn with_random_card(edit rng: random.Rng, take bakery: Bakery) -> Bakery {
   bakery
 }
 
+// Bags of any pieces at a set price, which is a saving on the dear kind and a loss on the others.
+// Their tokens may unlock a reward, which then takes that kind from them.
+pub fn random_bag_shop(edit rng: random.Rng) -> Bakery {
+  limits = Limits {}
+  prices: List<Int> = [1700, 1000 + rng.below(600), 1000 + rng.below(600)]
+  tray = List.filled_by(4 + rng.below(12), _ => Int(rng.below(prices.size)))
+  var rules = List<Rule>()
+  for at in 0..3 + rng.below(4) {
+    is_reward = at % 3 == 0
+    count = 1 + rng.below(3)
+    rules.push(Rule {
+      takes: [Take { count, kinds: if is_reward { [0] } else { [0, 1, 2] }, percent_off: 0 }],
+      set_price: count * if is_reward { rng.below(1000) } else { 1400 + rng.below(500) },
+      limit: if rng.below(3) == 0 { 1 } else { none },
+      spends: random_tokens(edit rng, limits, if is_reward { 6 } else { 1 }),
+      earns: random_tokens(edit rng, limits, if is_reward { 1 } else { 5 }),
+    })
+  }
+
+  Bakery { prices, token_count: limits.tokens, rules, tray }
+}
+
 // Puts one more token on the card, which most deals ask for and give back.
 pub fn with_random_members(edit rng: random.Rng, take bakery: Bakery) -> Bakery {
   held = 1 + rng.below(3)

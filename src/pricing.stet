@@ -9,7 +9,8 @@ import ./rota { Rota, are_no_less, no_part_starves, nothing_saves_more }
 import ./search { Search }
 import ./till {
   Bundle, Receipt, added_to_card, carries_over, charges_each_piece_once, follows_menu,
-  holds_before_spending, is_allowed, keeps_limits, ordinary_price, saving_of,
+  has_no_needless_charge, holds_before_spending, is_allowed, keeps_limits, ordinary_price,
+  saving_of,
 }
 import ./tray { Tray }
 
@@ -24,6 +25,7 @@ pub fn quote(menu: Menu, tray: Tray, step_limit: Int) -> Quote {
   claim holds_before_spending(menu, tray.card, result.receipt.lines)
   claim carries_over(menu, tray.card, result.receipt)
   claim result.receipt.total <= ordinary_price(menu, tray)
+  claim has_no_needless_charge(menu, result.receipt.lines)
   claim result.receipt.ordinary_total == ordinary_price(menu, tray)
 
   // The till accepts the search's plan, and no deal is used unless the customer saves by it, or

@@ -35,3 +35,23 @@ test "entries keep the till's uses, total and card, in the order of first uses" 
     expect seen.on_card == quote.receipt.card.counts.values().sum()
   }
 }
+
+test "wherever a search stops, no deal is a needless charge, and a step more never costs more" (
+  seed: u64,
+) {
+  set_time_limit(120s)
+  var rng = random.new(seed)
+  var bakery = model.random_bag_shop(edit rng)
+  if rng.below(2) == 0 { bakery = model.with_random_card(edit rng, bakery) }
+  menu = language.read_menu(bakery.menu_text())
+  brought = read_card(menu, bakery.card_text())
+  tray = read_tray(menu, bakery.tray_text()).with_card(brought)
+  var last_total = bakery.ordinary_total()
+  for step_limit in 0..80 {
+    quote = pricing.quote(menu, tray, step_limit)
+    seen = audit(bakery, receipt_text(menu, quote, brought), has_card: true)
+    expect seen.total <= last_total
+    last_total = seen.total
+    if quote.is_finished { break }
+  }
+}

@@ -77,6 +77,13 @@ pub spec fn gives_back(menu: Menu, deal: Int, token: Int) -> Bool {
   spends(menu, deal, token) <= earns(menu, deal, token)
 }
 
+// The other deal spends a token that this one earns.
+pub spec fn feeds(menu: Menu, deal: Int, other: Int) -> Bool {
+  deal != other and any token in 0..menu.tokens.size {
+    earns(menu, deal, token) > 0 and spends(menu, other, token) > 0
+  }
+}
+
 // At most, the deal gives back what it spends.
 pub spec fn adds_no_token(menu: Menu, deal: Int) -> Bool {
   every token in 0..menu.tokens.size { earns(menu, deal, token) <= spends(menu, deal, token) }

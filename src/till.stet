@@ -6,7 +6,7 @@ import ./card { Card }
 import ./menu { Deal, DealId, Kind, Menu, Slot, Token }
 import ./moves { add_tokens }
 import ./sequence {
-  card_gain, card_gain_of, held_after, is_payable, is_within_limits, kept_by, net_earned,
+  card_gain, card_gain_of, feeds, held_after, is_payable, is_within_limits, kept_by, net_earned,
 }
 import ./sums { sum_by_keys }
 import ./tray { Tray }
@@ -94,6 +94,23 @@ pub spec fn keeps_limits(menu: Menu, lines: [Line]) -> Bool {
   every id, deal in menu.deals {
     if deal.limit is some(limit) { lines.count(line => line.bundle.deal == id) <= limit }
   }
+}
+
+// No deal costs more than its pieces, over all its uses, unless another spends a token that it
+// earns.
+pub spec fn has_no_needless_charge(menu: Menu, lines: [Line]) -> Bool {
+  every line in lines {
+    extra_for(menu, lines, line.bundle.deal) <= 0
+      or any other in lines { feeds(menu, line.bundle.deal, other.bundle.deal) }
+  }
+}
+
+pub spec fn extra_for(menu: Menu, lines: [Line], deal: Int) -> Int {
+  lines.sum(line => if line.bundle.deal == deal { extra_on(menu, line) } else { 0 })
+}
+
+spec fn extra_on(menu: Menu, line: Line) -> Int {
+  line.charge - line.bundle.picks.sum(pick => price_of(menu, pick.kind))
 }
 
 // What a line and those above it spend was all on the card, or earned by the lines above it.
