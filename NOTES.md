@@ -28,6 +28,8 @@
 10. Printing uses together never changes what I pay, or what's on my card afterwards.
 11. My receipt lists every piece once, and its charges add up to my total.
 12. With a card, I never pay more than I would without one, at the same step limit.
+13. A deal never costs me more than its pieces, over all its uses, unless another deal on my receipt
+    spends a token that it earns.
 
 ## Other rules
 - A tray starts with just the card's tokens. A token that isn't kept is worth nothing once the tray
@@ -60,8 +62,8 @@
 - If a part costs the same with the card and without, the plan that was found with it is used.
 - `--steps 0` gives the ordinary prices. If no deal is within reach, that search has finished.
 - An equal share of the step limit is rounded down, and steps that one part doesn't need go to the
-  others. A part that's cut short may include a deal that costs extra for a token that's never
-  spent.
+  others. A part that's cut short may use a deal that costs extra more often than it has to, if
+  another deal spends any of its tokens.
 - A deal with no set price, no discount and no token to earn is refused, as a likely mistake.
 - Pieces, groups and tokens can't share a name. A name begins with a letter and has no comma or
   colon. Accents count, so `cafe` isn't `café`. A deal's title is free text, and may be repeated.

@@ -172,6 +172,8 @@ The proofs are about any menu and card once they've been read, and about runs th
     of the ordinary prices;
   - gives each deal exactly its pieces and its price, keeps to its limit, and only spends tokens
     that are held at that line, from the card or from the deals above it;
+  - has no deal whose uses together cost more than their pieces, unless another deal on it spends a
+    token that this one earns, whether or not the search finished;
   - has no deal at all, unless its total is below the ordinary prices or the card ends with more
     tokens than it began with.
 - **The card.** It holds just the tokens that the menu calls kept. Afterwards it has exactly what

@@ -11,8 +11,9 @@ import ./sequence { Plan }
 import ./sums { sum_by_keys }
 import ./till {
   Bundle, Pick, are_filled, are_on_tray, bundle_saving, deals_of, is_filled, pieces_taken,
-  saving_of,
+  saving_by, saving_of,
 }
+import ./uses { Uses }
 import ./valuation {
   Valuation, has_room_for_at_most, includes, may_fit, more_places, places_by_deal, places_for,
   saves_at_least, saves_at_most,
@@ -126,6 +127,41 @@ pub fn Assignment.loose_pieces(self) -> Int {
 }
 
 pub spec fn Assignment.loose_count(self) -> Int { @loose.sum() }
+
+// What each deal saves, over all its uses.
+pub spec fn Assignment.savings(self, board: Board) -> [Int] {
+  range_list(0, board.offers.size).map(deal => {
+    discount_by(board, @placements, deal) - set_prices_by(board, @deals_used, deal)
+  })
+}
+
+pub fn Assignment.savings_by_deal(self, board: Board, uses: Uses) -> List<Int> {
+  proved require @is_sound(board) and uses.are_those_of(@deals_used)
+
+  claim result == @savings(board)
+
+  var savings = List.filled(board.offers.size, 0)
+  for at, tally in uses.tallies {
+    invariant savings.size == board.offers.size and every deal, saving in savings {
+      is_done = uses.tallies[..at].any(done => done.deal == deal)
+      saving == if is_done { -set_prices_by(board, @deals_used, deal) } else { 0 }
+    }
+
+    prove tally.times == uses.times(tally.deal) == @deals_used.count_of(tally.deal)
+    savings[tally.deal] = -tally.times * board.offers[tally.deal].price
+  }
+
+  for at, placement in @placements {
+    invariant savings.size == board.offers.size and every deal, saving in savings {
+      saving
+        == discount_by(board, @placements[..at], deal) - set_prices_by(board, @deals_used, deal)
+    }
+
+    savings[board.openings[placement.opening].deal] += placement.count * placement.source.discount
+  }
+
+  savings
+}
 
 // No more than this many further uses of the deal can fit. It may be fewer.
 pub fn Assignment.room_for(self, board: Board, deal: DealId) -> Int {
@@ -378,6 +414,7 @@ pub fn Assignment.bundles(self, board: Board, deals_used: [DealId]) -> List<Bund
 
   claim deals_of(result) == deals_used and are_filled(board.menu, result)
   claim are_on_tray(board.tray, result) and saving_of(board.menu, result) == @saving
+  claim every deal, saving in @savings(board) { saving_by(board.menu, result, deal) == saving }
 
   var stock = @pieces_by_opening(board), bundles = List<Bundle>()
   for at, deal in deals_used {
@@ -396,6 +433,11 @@ pub fn Assignment.bundles(self, board: Board, deals_used: [DealId]) -> List<Bund
     invariant saving_of(board.menu, bundles) + stock_discount(board, stock)
       == total_discount(@placements) - board.set_prices(deals_used[..at])
 
+    invariant every each in 0..board.offers.size {
+      saving_by(board.menu, bundles, each) + stock_discount_by(board, stock, each)
+        == discount_by(board, @placements, each) - set_prices_by(board, deals_used[..at], each)
+    }
+
     bundles.push(take_bundle(edit stock, board, deal))
   }
 
@@ -407,6 +449,10 @@ fn Assignment.pieces_by_opening(self, board: Board) -> Stock {
   proved require @holds_tray(board)
 
   claim is_accepted(board, result) and stock_discount(board, result) == total_discount(@placements)
+  claim every deal in 0..board.offers.size {
+    stock_discount_by(board, result, deal) == discount_by(board, @placements, deal)
+  }
+
   claim every opening, kinds in result { kinds.size == placed_in(@placements, opening) }
   claim every kind, count in board.tray.counts { in_stock(result, kind) <= count }
 
@@ -415,6 +461,10 @@ fn Assignment.pieces_by_opening(self, board: Board) -> Stock {
   for at, placement in @placements {
     invariant is_accepted(board, stock)
       and stock_discount(board, stock) == total_discount(@placements[..at])
+    invariant every deal in 0..board.offers.size {
+      stock_discount_by(board, stock, deal) == discount_by(board, @placements[..at], deal)
+    }
+
     invariant every opening, kinds in stock { kinds.size == placed_in(@placements[..at], opening) }
     invariant every kind in 0..board.tray.counts.size {
       in_stock(stock, kind) == placed_of_kind(board, @placements[..at], kind)
@@ -440,6 +490,10 @@ fn Assignment.pieces_by_opening(self, board: Board) -> Stock {
 
   // Sorted, so that like pieces share a line of the receipt, and the menu's first come off first.
   for opening in 0..stock.size {
+    invariant every deal in 0..board.offers.size {
+      stock_discount_by(board, stock, deal) == discount_by(board, @placements, deal)
+    }
+
     spec before = stock
     stock[opening].sort_by_int(kind => -kind)
     proof stock_changed(board, before, stock, opening)
@@ -465,6 +519,7 @@ fn take_bundle(edit stock: Stock, board: Board, deal: DealId) -> Bundle {
 
   claim bundle_saving(board.menu, result) + stock_discount(board, stock)
     == stock_discount(board, old stock) - board.offers[deal].price
+  claim is_taken_for(board, deal, old stock, stock)
 
   offer = board.offers[deal]
   proof offer_is_deal(board, deal)

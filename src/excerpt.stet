@@ -5,13 +5,14 @@ part proofs/excerpt
 import ./card { Card }
 import ./menu { Deal, DealId, Menu, Token }
 import ./sequence {
-  Plan, can_afford, card_gain_of, earns, held_after, is_payable, is_within_limits, kept_by,
+  Plan, can_afford, card_gain_of, earns, feeds, held_after, is_payable, is_within_limits, kept_by,
   never_in_debt, spends,
 }
 import ./sums { sum_by_keys }
-import ./till { Bundle, added_to_card, deals_of, is_allowed, saving_of }
+import ./till { Bundle, added_to_card, bundle_saving, deals_of, is_allowed, saving_by, saving_of }
 import ./tray { Tray }
-import ./waiver { waived, waived_gains_alike, waived_payable_alike }
+import ./trimming { is_trim }
+import ./waiver { waived, waived_feeds_less, waived_gains_alike, waived_payable_alike }
 
 // The tray has all the same pieces, and its card has just the menu's tokens.
 pub data Excerpt { menu: Menu, tray: Tray }
@@ -28,6 +29,9 @@ pub spec fn is_excerpt(own: Excerpt, menu: Menu, tray: Tray, ids: [DealId]) -> B
         and own.menu.deals[at].price == menu.deals[id].price
         and own.menu.deals[at].limit == menu.deals[id].limit
         and card_gain_of(own.menu, own.tray.card, at) == card_gain_of(menu, tray.card, id)
+        and every to, other in ids {
+          if id != other and feeds(own.menu, at, to) { feeds(menu, id, other) }
+        }
     }
     and every plan: Plan {
       if every deal in plan.deals { deal < ids.size } {
@@ -62,6 +66,7 @@ pub fn excerpt_of(menu: Menu, tray: Tray, ids: [DealId]) -> Excerpt {
     waived_payable_alike(own, exact.menu, card, plan.deals)
   }
 
+  proof waived_feeds_less(own, exact.menu, card)
   Excerpt { menu: own, tray: exact.tray }
 }
 
@@ -171,9 +176,11 @@ pub proof fn rung_up_alike(
 
   claim is_allowed(own.menu, own.tray, bundles) == is_allowed(menu, tray, whole)
   claim saving_of(own.menu, bundles) == saving_of(menu, whole)
+  claim if is_trim(own.menu, bundles) { is_trim(menu, whole) }
   claim added_to_card(own.menu, own.tray, bundles) == added_to_card(menu, tray, whole)
 
   plan = Plan { deals: deals_of(bundles) }
   prove deals_of(whole) == whole_ids(plan.deals, ids)
   limits_alike(own, menu, tray, ids, plan.deals)
+  if is_trim(own.menu, bundles) { trim_alike(own, menu, ids, tray, bundles, whole) }
 }

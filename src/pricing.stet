@@ -13,6 +13,7 @@ import ./till {
   saving_of,
 }
 import ./tray { Tray }
+import ./trimming { trim_as_charged }
 
 // `steps` leaves out those of a second search, without the card.
 pub data Quote { receipt: Receipt, steps: Int, is_finished: Bool }
@@ -93,6 +94,7 @@ pub fn quote(menu: Menu, tray: Tray, step_limit: Int) -> Quote {
     panic("the till refused the search's plan: {refusal.name}")
   }
 
+  proof trim_as_charged(menu, receipt, whole.bundles)
   Quote { receipt, steps: found.steps, is_finished: found.is_finished }
 }
 

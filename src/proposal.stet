@@ -5,15 +5,17 @@ import ./parts { allowed_together, are_parts }
 import ./sequence { can_afford, is_payable }
 import ./till { Bundle, added_to_card, deals_of, is_allowed, saving_of }
 import ./tray { Tray }
+import ./trimming { is_trim, trim_together }
 
 // A plan, in an order in which its tokens can be paid, and the centavos that it saves.
 pub data Proposal { bundles: List<Bundle> = [], saving: Int = 0 }
 
-// The plan keeps the rules. It uses no deal unless the customer saves money, or else pays the same
-// and gains tokens.
+// The plan keeps the rules, and has no needless deal. It has none at all unless the customer saves
+// money, or else pays the same and gains tokens.
 pub spec fn Proposal.is_sound(self, menu: Menu, tray: Tray) -> Bool {
   gain = added_to_card(menu, tray, @bundles)
   is_allowed(menu, tray, @bundles)
+    and is_trim(menu, @bundles)
     and saving_of(menu, @bundles) == @saving
     and (@saving > 0 or (@saving == 0 and (gain > 0 or (gain == 0 and @bundles.is_empty()))))
 }
@@ -108,10 +110,13 @@ proof fn part_is_added(
   require are_parts(menu, tray, parts), 0 <= at < parts.size
   require is_allowed(menu, tray, others), are_from(parts[..at], others)
   require is_allowed(menu, tray, own), every bundle in own { parts[at].has(bundle.deal) }
+  require is_trim(menu, others), is_trim(menu, own)
 
+  claim is_trim(menu, others + own)
   claim is_allowed(menu, tray, others + own) and are_from(parts[..at + 1], others + own)
   claim added_to_card(menu, tray, others + own)
     == added_to_card(menu, tray, others) + added_to_card(menu, tray, own)
 
   allowed_together(menu, tray, parts[at], others, own)
+  trim_together(menu, others, own)
 }

@@ -21,6 +21,9 @@ import ./sequence {
 }
 import ./till { Bundle, added_to_card, deals_of, is_allowed, saving_of }
 import ./tray { Tray }
+import ./trimming {
+  are_needless, is_trim, needless_deals, refund_for, trimming_is_sound, without_deals,
+}
 import ./uses { Uses, same_uses }
 import ./valuation {
   bundles_fit, bundles_keep_to_ceiling, ceiling_carries_over, fewer_uses_fit, gain_never_grows,
@@ -50,6 +53,9 @@ fn Node.score(self) -> Score { Score { saving: @assignment.saving, card_gain: @c
 // The moves are kept with the best paying first.
 type Frame { node: Node, untried: List<DealId>, moves: List<Move> = [] }
 
+// A node's plan without its needless deals, and what that saves.
+type Trimmed { node: Node, dropped: List<DealId> = [], saving: Int = 0 }
+
 // How the search first came to some uses.
 type Arrival { last_deal: DealId?, path: ProofOnly<List<DealId>> }
 
@@ -63,6 +69,7 @@ pub type Search {
   stack: List<Frame>,
   arrivals: Map<Uses, Arrival>,  // for the uses of each node that has been entered
   best: Node,
+  trimmed: Trimmed,  // the cheapest that any best so far was trimmed to, so it never gets dearer
 }
   claim identical(@deals, @board.menu.deals)
   claim @card_gains.size == @deals.size and every deal, gain in @card_gains {
@@ -72,6 +79,10 @@ pub type Search {
   claim every uses, arrival in @arrivals { arrival.is_sound(@board, uses) }
   claim @best.is_sound(@board) and is_payable(@board.menu, @board.tray.card, @best.path())
   claim @best.score().beats(no_score) or (@best.score() == no_score and @best.path().is_empty())
+
+  // The best plan is only proposed as it stands if it has no needless deal.
+  claim @trimmed.is_sound(@board)
+  claim @is_trimmed_cheaper() or @best.can_drop(@board, [])
 
   // Nothing that could beat the best plan has been skipped.
   claim @can_go_first.size == @deals.size and every deal, can in @can_go_first {
@@ -89,10 +100,18 @@ pub spec fn Search.is_for(self, menu: Menu, tray: Tray) -> Bool {
 }
 
 // What the cheapest plan so far saves.
-pub spec fn Search.best_saving(self) -> Int { @best.assignment.saving }
+pub spec fn Search.best_saving(self) -> Int { max(@best.assignment.saving, @trimmed.saving) }
 
 // What that plan adds to the card.
-pub spec fn Search.best_card_gain(self) -> Int { @best.card_gain }
+pub spec fn Search.best_card_gain(self) -> Int {
+  if @is_trimmed_cheaper() {
+    gain_without(@board, @trimmed.node.path(), @trimmed.dropped)
+  } else {
+    @best.card_gain
+  }
+}
+
+fn Search.is_trimmed_cheaper(self) -> Bool { @trimmed.saving > @best.assignment.saving }
 
 pub fn Search.new(menu: Menu, tray: Tray) -> Search {
   claim result.is_for(menu, tray) and result.best_saving() == 0 and result.best_card_gain() == 0
@@ -119,6 +138,7 @@ pub fn Search.new(menu: Menu, tray: Tray) -> Search {
     stack,
     arrivals,
     best: root,
+    trimmed: Trimmed { node: root },
   }
 
   search.find_next_step()
@@ -191,7 +211,10 @@ pub fn Search.step(edit self) {
       proof no_gain_no_need(@board, node, move)
     }
 
-    if move.is_open and child.score().beats(@best.score()) { @best = child }
+    if move.is_open and child.score().beats(@best.score()) {
+      @trimmed.improve_by(@board, @deals, child)
+      @best = child
+    }
   }
 
   _ = @stack[top].untried.pop()
@@ -205,6 +228,20 @@ pub fn Search.step(edit self) {
     @best.score(),
   )
   @find_next_step()
+}
+
+// Takes the node's plan without its needless deals, if it has any, and that's the cheapest so far.
+fn Trimmed.improve_by(edit self, board: Board, deals: [Deal], node: Node) {
+  proved require @is_sound(board) and identical(deals, board.menu.deals[..])
+  proved require node.is_sound(board) and is_payable(board.menu, board.tray.card, node.path())
+
+  claim @is_sound(board) and @saving >= old @saving
+  claim @saving > node.assignment.saving or node.can_drop(board, [])
+
+  savings = node.assignment.savings_by_deal(board, node.uses)
+  dropped = needless_deals(proof_only(board.menu), deals, node.uses, savings)
+  saving = node.assignment.saving - dropped.sum(deal => savings[deal])
+  if not dropped.is_empty() and saving > @saving { self = Trimmed { node, dropped, saving } }
 }
 
 // This doesn't ask whether the deal is affordable, since its gain is wanted either way.
@@ -268,6 +305,7 @@ fn Search.move_to(self, child: Node, parent: Node, deal: DealId) -> Move {
 // Goes down and up the tree until the top frame has a deal to try, or the search is finished.
 fn Search.find_next_step(edit self) {
   claim identical(@board, old @board) and identical(@best, old @best)
+  claim identical(@trimmed, old @trimmed)
 
   while not @stack.is_empty() {
     top = @stack.size - 1
@@ -304,6 +342,7 @@ fn Search.explore(edit self, top: Size, at: Size) {
   proved require at < @stack[top].moves.size and @stack[top].moves[at].is_open
 
   claim identical(@board, old @board) and identical(@best, old @best)
+  claim identical(@trimmed, old @trimmed)
 
   deal = @stack[top].moves[at].deal
   untried = @stack[top].moves.map(move => move.deal)
@@ -348,20 +387,49 @@ pub fn Search.proposal(self) -> Proposal {
   claim result.is_sound(@menu(), @tray()) and result.saving == @best_saving()
   claim added_to_card(@menu(), @tray(), result.bundles) == @best_card_gain()
 
-  Proposal {
-    bundles: @best.assignment.bundles(@board, @best_order()),
-    saving: @best.assignment.saving,
+  if @is_trimmed_cheaper() {
+    Proposal { bundles: @bundles_for(@trimmed.node, @trimmed.dropped), saving: @trimmed.saving }
+  } else {
+    prove gain_without(@board, @best.path(), []) == @best.card_gain
+    Proposal { bundles: @bundles_for(@best, []), saving: @best.assignment.saving }
   }
 }
 
-fn Search.best_order(self) -> List<DealId> {
-  claim is_permutation(result, @best.path()) and is_payable(@board.menu, @board.tray.card, result)
+fn Search.bundles_for(self, node: Node, dropped: [DealId]) -> List<Bundle> {
+  proved require node.is_sound(@board) and is_payable(@menu(), @tray().card, node.path())
+  proved require node.can_drop(@board, dropped)
 
-  var deals_used = List<DealId>(), uses = copy @best.uses, last_deal = @best.last_deal
-  spec var path = @best.path()
+  claim is_allowed(@menu(), @tray(), result) and is_trim(@menu(), result)
+  claim saving_of(@menu(), result) == node.saving_without(@board, dropped)
+  claim added_to_card(@menu(), @tray(), result) == gain_without(@board, node.path(), dropped)
+  claim result.size <= node.path().size
+
+  var bundles = node.assignment.bundles(@board, @order_of(node))
+  spec all = bundles
+  proof trimming_is_sound(
+    @menu(),
+    @tray(),
+    all,
+    node.uses,
+    node.assignment.savings(@board),
+    dropped,
+  )
+  proof gain_of_rest(@board, all, node.path(), dropped)
+  bundles.retain(bundle => not dropped.has(bundle.deal))
+  bundles
+}
+
+// An order in which the node's uses can be paid.
+fn Search.order_of(self, node: Node) -> List<DealId> {
+  proved require node.is_sound(@board) and is_payable(@menu(), @tray().card, node.path())
+
+  claim is_permutation(result, node.path()) and is_payable(@board.menu, @board.tray.card, result)
+
+  var deals_used = List<DealId>(), uses = copy node.uses, last_deal = node.last_deal
+  spec var path = node.path()
   while last_deal is some(deal) {
     invariant uses.are_those_of(path) and last_deal == path.last()
-    invariant is_permutation(path + deals_used.reversed(), @best.path())
+    invariant is_permutation(path + deals_used.reversed(), node.path())
     invariant is_payable(@board.menu, @board.tray.card, path + deals_used.reversed())
 
     spec earlier = path[..path.size - 1]

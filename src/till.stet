@@ -183,6 +183,11 @@ pub spec fn saving_of(menu: Menu, bundles: [Bundle]) -> Int {
   bundles.sum(bundle => bundle_saving(menu, bundle))
 }
 
+// The same, for one deal over all its uses.
+pub spec fn saving_by(menu: Menu, bundles: [Bundle], deal: Int) -> Int {
+  bundles.sum(bundle => if bundle.deal == deal { bundle_saving(menu, bundle) } else { 0 })
+}
+
 pub spec fn bundle_saving(menu: Menu, bundle: Bundle) -> Int {
   deal = menu.deals.get(bundle.deal) else return 0
   bundle.picks.sum(pick => discount_on(menu, deal, pick)) - deal.price

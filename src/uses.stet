@@ -2,10 +2,10 @@
 // it only lists the deals that are used, however long the menu is.
 import ./menu { DealId }
 
-type Tally { deal: DealId, times: Size }
+pub data Tally { deal: DealId, times: Size }
 
 // The tallies are sorted by deal and never 0, so the same uses in any order are equal.
-pub type Uses { tallies: List<Tally> = [] }
+pub type Uses { pub readonly tallies: List<Tally> = [] }
   claim every at, tally in @tallies {
     tally.times > 0 and every earlier in 0..at { @tallies[earlier].deal < tally.deal }
   }
@@ -23,6 +23,12 @@ pub fn Uses.new() -> Uses {
 
 pub fn Uses.times(self, deal: DealId) -> Size {
   @tallies.first_where(tally => tally.deal == deal)?.times else 0
+}
+
+pub fn Uses.deals(self) -> List<DealId> {
+  claim every deal: DealId { result.has(deal) == (@times(deal) > 0) }
+
+  @tallies.map(tally => tally.deal)
 }
 
 pub fn Uses.add(edit self, deal: DealId) {

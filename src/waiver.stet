@@ -3,8 +3,8 @@
 import ./card { Card }
 import ./menu { Count, Deal, DealId, Menu, Token }
 import ./sequence {
-  can_afford, card_gain_of, earns, gives_back, held_after, is_payable, kept_by, net_earned, spends,
-  tokens_of_deal,
+  can_afford, card_gain_of, earns, feeds, gives_back, held_after, is_payable, kept_by, net_earned,
+  spends, tokens_of_deal,
 }
 
 // `own` is the menu, except that its deals may not ask for what's always held.
@@ -107,6 +107,14 @@ pub proof fn waived_gains_alike(own: Menu, menu: Menu, card: Card, deal: Int) {
 
   prove every token in 0..menu.tokens.size {
     kept_by(own, card, deal, token) == kept_by(menu, card, deal, token)
+  }
+}
+
+pub proof fn waived_feeds_less(own: Menu, menu: Menu, card: Card) {
+  require is_waived(own, menu, card)
+
+  claim every deal in 0..menu.deals.size {
+    every other in 0..menu.deals.size { not feeds(own, deal, other) or feeds(menu, deal, other) }
   }
 }
 

@@ -13,6 +13,20 @@ spec fn total_discount(placements: [Placement]) -> Int {
   placements.sum(each => each.count * each.source.discount)
 }
 
+spec fn discount_by(board: Board, placements: [Placement], deal: Int) -> Int {
+  placements.sum(each => {
+    if board.openings.get(each.opening)?.deal == deal {
+      each.count * each.source.discount
+    } else {
+      0
+    }
+  })
+}
+
+spec fn set_prices_by(board: Board, used: [DealId], deal: Int) -> Int {
+  used.count(each => each == deal) * (board.offers.get(deal)?.price else 0)
+}
+
 spec fn are_allowed(board: Board, placements: [Placement]) -> Bool {
   every each in placements { board.may_draw(each.opening, each.source) }
 }

@@ -21,6 +21,28 @@ spec fn stock_discount(board: Board, stock: [List<Kind>]) -> Int {
   range_list(0, stock.size).sum(at => opening_discount(board, at, stock.get(at) else []))
 }
 
+// The same, for one deal's openings.
+spec fn stock_discount_by(board: Board, stock: [List<Kind>], deal: Int) -> Int {
+  range_list(0, stock.size).sum(at => share_of_stock(board, stock, deal, at))
+}
+
+spec fn share_of_stock(board: Board, stock: [List<Kind>], deal: Int, at: Int) -> Int {
+  if board.openings.get(at)?.deal == deal {
+    opening_discount(board, at, stock.get(at) else [])
+  } else {
+    0
+  }
+}
+
+// Whatever discount the stock has lost was this deal's.
+spec fn is_taken_for(board: Board, deal: Int, before: [List<Kind>], after: [List<Kind>]) -> Bool {
+  taken = stock_discount(board, before) - stock_discount(board, after)
+  every each in 0..board.offers.size {
+    stock_discount_by(board, after, each)
+      == stock_discount_by(board, before, each) - if each == deal { taken } else { 0 }
+  }
+}
+
 spec fn placed_of_kind(board: Board, placements: [Placement], kind: Int) -> Int {
   placements.sum(each => if board.kind_of(each.source) == kind { each.count } else { 0 })
 }
@@ -29,6 +51,7 @@ proof fn empty_stock(board: Board, stock: [List<Kind>]) {
   require every kinds in stock { kinds.is_empty() }
 
   claim stock_discount(board, stock) == 0
+  claim every deal in 0..board.offers.size { stock_discount_by(board, stock, deal) == 0 }
   claim every kind in 0..board.tray.counts.size { in_stock(stock, kind) == 0 }
 }
 
@@ -41,6 +64,22 @@ proof fn stock_changed(board: Board, before: [List<Kind>], after: [List<Kind>], 
   claim every kind in 0..board.tray.counts.size {
     in_stock(after, kind) - after[opening].count(each => each == kind)
       == in_stock(before, kind) - before[opening].count(each => each == kind)
+  }
+
+  claim if board.openings.get(opening) is some(changed) {
+    is_taken_for(board, changed.deal, before, after)
+  }
+
+  prove every deal in 0..board.offers.size {
+    stock_discount_by(board, after, deal) - share_of_stock(board, after, deal, opening)
+      == stock_discount_by(board, before, deal) - share_of_stock(board, before, deal, opening)
+  } by {
+    sum_differs_at(
+      range_list(0, before.size),
+      opening,
+      at => share_of_stock(board, before, deal, at),
+      at => share_of_stock(board, after, deal, at),
+    )
   }
 
   sum_differs_at(
@@ -92,6 +131,7 @@ spec fn are_taken(
 ) -> Bool {
   offer = board.offers.get(deal) else return false
   is_accepted(board, stock)
+    and is_taken_for(board, deal, first, stock)
     and every pick in picks {
       pick.slot < offer.slot_count and board.accepts(offer.first_opening + pick.slot, pick.kind)
     }

@@ -93,3 +93,25 @@ proof fn limits_alike(own: Excerpt, menu: Menu, tray: Tray, ids: [DealId], used:
 
   prove every deal, id in ids { used.count_of(deal) == whole_ids(used, ids).count_of(id) }
 }
+
+proof fn trim_alike(
+  own: Excerpt,
+  menu: Menu,
+  ids: [DealId],
+  tray: Tray,
+  bundles: [Bundle],
+  whole: [Bundle],
+) {
+  require is_excerpt(own, menu, tray, ids), are_ascending(ids), are_renumbered(bundles, whole, ids)
+  require is_trim(own.menu, bundles)
+
+  claim is_trim(menu, whole)
+
+  prove every at, bundle in bundles {
+    bundle_saving(own.menu, bundle) == bundle_saving(menu, whole[at])
+  }
+
+  prove every at, bundle in bundles {
+    saving_by(own.menu, bundles, bundle.deal) == saving_by(menu, whole, whole[at].deal)
+  }
+}

@@ -35,3 +35,37 @@ spec fn Arrival.is_sound(self, board: Board, uses: Uses) -> Bool {
     and @last_deal == @path.last()
     and is_payable(board.menu, board.tray.card, @path)
 }
+
+spec fn Node.can_drop(self, board: Board, dropped: [DealId]) -> Bool {
+  are_needless(board.menu, @uses, @assignment.savings(board), dropped)
+}
+
+spec fn Node.saving_without(self, board: Board, dropped: [DealId]) -> Int {
+  @assignment.saving + refund_for(@assignment.savings(board), dropped)
+}
+
+spec fn Trimmed.is_sound(self, board: Board) -> Bool {
+  opaque
+  @node.is_sound(board)
+    and is_payable(board.menu, board.tray.card, @node.path())
+    and @node.can_drop(board, @dropped)
+    and @saving == @node.saving_without(board, @dropped)
+}
+
+// What these uses add to the card, if some deals are left off.
+spec fn gain_without(board: Board, used: [DealId], dropped: [DealId]) -> Int {
+  used.sum(deal => if dropped.has(deal) {
+    0
+  } else {
+    card_gain_of(board.menu, board.tray.card, deal)
+  })
+}
+
+proof fn gain_of_rest(board: Board, bundles: [Bundle], used: [DealId], dropped: [DealId]) {
+  require is_permutation(deals_of(bundles), used)
+
+  claim added_to_card(board.menu, board.tray, without_deals(bundles, dropped))
+    == gain_without(board, used, dropped)
+
+  prove gain_without(board, deals_of(bundles), dropped) == gain_without(board, used, dropped)
+}

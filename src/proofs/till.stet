@@ -78,3 +78,12 @@ proof fn card_adds_up(menu: Menu, before: Card, after: Card, used: [DealId]) {
     token => after.count(token) - before.count(token),
   )
 }
+
+pub proof fn extra_is_lost_saving(menu: Menu, receipt: Receipt, deal: DealId) {
+  require follows_menu(menu, receipt)
+
+  claim extra_for(menu, receipt.lines, deal)
+    == -saving_by(menu, receipt.lines.map(line => line.bundle), deal)
+
+  prove every line in receipt.lines { extra_on(menu, line) == -bundle_saving(menu, line.bundle) }
+}
