@@ -907,6 +907,187 @@ test "no entry spends tokens that are only earned below it" with scenarios {
   })
 }
 
+const example_menu: Str = embed "../examples/esperanza.menu"
+
+test "a deal moves down, below the entry that pays for it" with scenarios {
+  receipt = """
+    Half a dozen sweet rolls        $72.00
+      6 oreja
+      (earns 1 stamp)
+    Drink at half price (2 times)   $30.00
+      2 café, 50% off
+      (spends 2 stamp)
+
+    At ordinary prices             $156.00
+    You save                        $54.00
+    TOTAL                          $102.00
+
+    Card before: 1 stamp
+    Card after: nothing
+
+    Search finished: no receipt is cheaper.
+
+    """
+
+  with_tool(() => {
+    write_file("menu", example_menu)
+    expect run_command("menu --card '1 stamp'", input: "6 oreja, 2 café\n")
+      == CommandResult { stdout: receipt }
+  })
+}
+
+test "an entry may spend what its own earlier uses earn" with scenarios {
+  menu = """
+    piece flan: 38.00
+    token member: kept
+    deal Member's flan
+      spend member
+      take flan: 10% off
+      earn member
+    """
+
+  receipt = """
+    Member's flan (500 times)  $17,100.00
+      500 flan, 10% off
+      (spends 500 member)
+      (earns 500 member)
+
+    At ordinary prices         $19,000.00
+    You save                    $1,900.00
+    TOTAL                      $17,100.00
+
+    Card before: 1 member
+    Card after: 1 member
+
+    Search finished: no receipt is cheaper.
+
+    """
+
+  with_tool(() => {
+    write_file("menu", menu)
+    expect run_command("menu --card '1 member'", input: "500 flan\n")
+      == CommandResult { stdout: receipt }
+  })
+}
+
+test "deals that pay for each other are listed in an order that can be paid" with scenarios {
+  menu = """
+    piece café: 10
+    piece dona: 10
+    token stamp: kept
+    token star: kept
+    deal Free coffee
+      spend stamp
+      take café: free
+      earn star
+    deal Star dona
+      spend 2 star
+      take dona: 20% off
+      earn stamp
+      earn star
+    deal Dona stamp
+      take dona: 10% off
+      earn stamp
+    """
+
+  receipt = """
+    Dona stamp (3 times)    $27.00
+      3 dona, 10% off
+      (earns 3 stamp)
+    Free coffee (4 times)    $0.00
+      4 café, free
+      (spends 4 stamp)
+      (earns 4 star)
+    Star dona (3 times)     $24.00
+      3 dona, 20% off
+      (spends 6 star)
+      (earns 3 stamp)
+      (earns 3 star)
+
+    At ordinary prices     $100.00
+    You save                $49.00
+    TOTAL                   $51.00
+
+    Card before: 1 stamp
+    Card after: 3 stamp, 1 star
+
+    Search finished: no receipt is cheaper.
+
+    """
+
+  with_tool(() => {
+    write_file("menu", menu)
+    expect run_command("menu --card '1 stamp'", input: "4 café, 6 dona\n")
+      == CommandResult { stdout: receipt }
+  })
+}
+
+test "only a part whose deals must take turns has several entries for them" with scenarios {
+  menu = """
+    piece café: 30.00
+    piece concha: 14.00
+    piece atole: 26.00
+    token stamp: kept
+    token sun: kept
+    token moon
+    deal Coffee stamp
+      take café
+      earn stamp
+    deal Sixth coffee free
+      spend 5 stamp
+      take café: free
+    deal Morning concha
+      spend sun
+      take concha: 50% off
+      earn moon
+    deal Evening atole
+      spend moon
+      take atole: 50% off
+      earn sun
+    """
+
+  receipt = """
+    Coffee stamp (5 times)       $150.00
+      5 café
+      (earns 5 stamp)
+    Sixth coffee free (2 times)    $0.00
+      2 café, free
+      (spends 10 stamp)
+    Morning concha                 $7.00
+      1 concha, 50% off
+      (spends 1 sun)
+      (earns 1 moon)
+    Evening atole                 $13.00
+      1 atole, 50% off
+      (spends 1 moon)
+      (earns 1 sun)
+    Morning concha                 $7.00
+      1 concha, 50% off
+      (spends 1 sun)
+      (earns 1 moon)
+    Evening atole                 $13.00
+      1 atole, 50% off
+      (spends 1 moon)
+      (earns 1 sun)
+
+    At ordinary prices           $290.00
+    You save                     $100.00
+    TOTAL                        $190.00
+
+    Card before: 5 stamp, 1 sun
+    Card after: 1 sun
+
+    Search finished: no receipt is cheaper.
+
+    """
+
+  with_tool(() => {
+    write_file("menu", menu)
+    expect run_command("menu --card '5 stamp, 1 sun'", input: "7 café, 2 concha, 2 atole\n")
+      == CommandResult { stdout: receipt }
+  })
+}
+
 test "a mistake exits with 1, says where it is, and prints no receipt" with scenarios {
   with_tool(() => {
     write_file("bad", "piece concha: 14\nconcha")
