@@ -30,10 +30,7 @@ pub fn audit(bakery: Bakery, printed: Str, has_card: Bool = false) -> Audit {
       entries.push(Used { number, times })
       uses[number] += times
       if rule.limit is some(limit) { expect uses[number] <= limit }
-      for token in 0..bakery.token_count {
-        expect held[token] >= times * rule.spends[token]
-        held[token] += times * (rule.earns[token] - rule.spends[token])
-      }
+      held = after_paying(rule, times, held) else panic("a token is spent before it's held")
     } else {
       (count, kind) = read_pieces(block.label)
       expect block.centavos == count * bakery.prices[kind] and block.details.is_empty()
@@ -49,9 +46,15 @@ pub fn audit(bakery: Bakery, printed: Str, has_card: Bool = false) -> Audit {
     expect extra[number] <= 0 or others.any(other => feeds(rule, bakery.rules[other.number]))
   }
 
-  // A deal only has several entries if one for each deal would spend tokens that aren't held.
-  whole = together(entries)
-  expect entries == whole or runs_short(bakery, whole)
+  // A deal only has several entries if its part can't be listed with one for each deal.
+  parts = bakery.parts()
+  expect entries == parts.flat_map(part => entries_in(part, entries))
+  for part in parts {
+    own = entries_in(part, entries)
+    if whole_entries(bakery, own) is some(whole) { expect own == whole }
+  }
+
+  for at in 1..entries.size { expect entries[at - 1].number != entries[at].number }
   for number, rule in bakery.rules {
     if rule.spends.sum() == 0 { expect entries.count(entry => entry.number == number) <= 1 }
   }
@@ -95,17 +98,38 @@ fn feeds(rule: Rule, other: Rule) -> Bool {
   false
 }
 
-fn runs_short(bakery: Bakery, entries: [Used]) -> Bool {
-  for token, brought in bakery.first_tokens() {
-    var held = brought
-    for entry in entries {
-      held -= entry.times * bakery.rules[entry.number].spends[token]
-      if held < 0 { return true }
-      held += entry.times * bakery.rules[entry.number].earns[token]
+pub fn entries_in(part: [Int], entries: [Used]) -> List<Used> {
+  entries.filter(entry => part.has(entry.number))
+}
+
+// One entry for each of a part's rules. The next is the one with the earliest first use, among those
+// that can be paid. This is none if some are left, and none of them can be.
+pub fn whole_entries(bakery: Bakery, uses: [Used]) -> List<Used>? {
+  var left = together(uses), listed = List<Used>(), held = bakery.first_tokens()
+  while not left.is_empty() {
+    at = try left.find_where(entry => {
+      after_paying(bakery.rules[entry.number], entry.times, held) is not none
+    })
+
+    next = left.remove(at)
+    held = try after_paying(bakery.rules[next.number], next.times, held)
+    listed.push(next)
+  }
+
+  listed
+}
+
+// Pays for one use at a time, and gives none if a token is missing.
+fn after_paying(rule: Rule, times: Int, before: [Int]) -> List<Int>? {
+  var held = copy before
+  for _ in 0..times {
+    for token in 0..held.size {
+      if held[token] < rule.spends[token] { return none }
+      held[token] += rule.earns[token] - rule.spends[token]
     }
   }
 
-  false
+  held
 }
 
 fn card_list(bakery: Bakery, held: [Int]) -> Text {

@@ -65,12 +65,16 @@ pub spec fn is_paid_for(menu: Menu, card: Card, entries: [Entry], token: Token, 
       <= card.count(token) + sum_of(menu, entries[..at], :earned(token))
 }
 
+pub spec fn has_no_deal_twice_running(entries: [Entry]) -> Bool {
+  every at in 1..entries.size { entries[at - 1].deal != entries[at].deal }
+}
+
 // Each deal has one entry, where its first use stands, unless that would move a use above the
 // tokens that pay for it. `card` is what the customer brought.
 pub fn entries_of(menu: Menu, card: Card, lines: [Line]) -> List<Entry> {
   proved require holds_before_spending(menu, card, lines)
 
-  claim are_paid_for(menu, card, result)
+  claim are_paid_for(menu, card, result) and has_no_deal_twice_running(result)
 
   // Nothing is added or lost, or moved from one deal to another.
   claim every figure: Figure {

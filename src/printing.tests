@@ -1,5 +1,5 @@
 import random
-import ./audit { Used, audit, together }
+import ./audit { Used, audit, entries_in, together, whole_entries }
 import ./card { read_card }
 import ./language
 import ./model { Bakery }
@@ -18,19 +18,30 @@ test "a printed receipt passes the audit, however large the tray or the prices" 
   _ = audit(bakery, printed(bakery, step_limit: rng.below(200)))
 }
 
-test "entries keep the till's uses, total and card, in the order of first uses" (seed: u64) {
+test "entries keep the till's uses, total and card, in the order that they can be paid" (
+  seed: u64,
+) {
+  set_time_limit(120s)
   var rng = random.new(seed)
   limits = model.Limits { pieces: 60, token_lot: 1 + rng.below(3) }
   for _ in 0..5 {
-    bakery = model.with_random_card(edit rng, model.random_bakery(edit rng, limits))
+    shops = model.random_bakery(edit rng, limits).beside(model.random_bakery(edit rng, limits))
+    bakery = model.with_random_card(edit rng, shops)
     menu = language.read_menu(bakery.menu_text())
     brought = read_card(menu, bakery.card_text())
     tray = read_tray(menu, bakery.tray_text()).with_card(brought)
-    quote = pricing.quote(menu, tray, rng.below(300))
+    quote = pricing.quote(menu, tray, rng.below(600))
 
     seen = audit(bakery, receipt_text(menu, quote, brought), has_card: true)
     uses = quote.receipt.lines.map(line => Used { number: line.bundle.deal, times: 1 })
-    expect together(seen.entries) == together(uses)
+    for part in bakery.parts() {
+      printed_entries = entries_in(part, seen.entries)
+      match whole_entries(bakery, entries_in(part, uses)) {
+        some(whole) => expect printed_entries == whole
+        none => expect together(printed_entries) == together(entries_in(part, uses))
+      }
+    }
+
     expect seen.total == quote.receipt.total
     expect seen.on_card == quote.receipt.card.counts.values().sum()
   }
