@@ -1,14 +1,7 @@
 # Notes
 
 ## Open questions
-- One entry for all of a deal's uses can break rule 5. With one stamp on the card, a drink, six
-  rolls that earn a stamp, and another drink would begin `Drink at half price (2 times)`, which
-  spends two stamps where only one is held. The ticket doesn't name that rule, so it's kept, and on
-  just those receipts a deal that spends tokens may have several entries. Should the rule give way,
-  or should such a deal move below those that pay for it, where it can?
-- The same goes for a deal that spends a token and earns it again. With `1 member` on the card, two
-  member's flans are two entries, since one would say `(spends 2 member)`. Should an entry be
-  allowed to spend what its own earlier uses earn?
+None.
 
 ## What must always hold
 1. Every piece on my tray is charged exactly once, alone or within one deal.
@@ -16,8 +9,8 @@
 3. I never pay more than the ordinary prices add up to, even if the search was cut short, and with a
    card too.
 4. The order in which my pieces are entered never changes my price.
-5. A deal is only given on the owner's terms: the right pieces, the right price, and no token
-   spent that I don't hold at that line, from my card or from a deal above it.
+5. A deal is only given on the owner's terms: the right pieces and the right price. Reading down my
+   receipt, use by use, no token is spent before I hold it.
 6. If the receipt says that the search finished, there's no cheaper way to ring up my whole tray
    with my card, and none as cheap leaves more tokens on the card.
 7. The whole tray never takes more steps than its limit, or twice that with a card, and a higher
@@ -41,10 +34,11 @@
   comma, as in `1 nothing` or `nothing,`, the word names a token.
 - A card that ends with more than 1,000,000 of a token is printed in full, and is refused on the
   next visit.
-- A deal's uses are one entry, where its first use stands, unless some entry would then spend tokens
-  that aren't held at its line. On such a receipt, a deal that spends nothing still has one entry.
-  Any other's uses are joined where their tokens, taken oldest first, all come from above the entry.
-  That may give more entries than the fewest that are possible.
+- In a part whose deals can't each be listed as one entry, no deal moves down. A deal's uses are
+  joined where their tokens, taken oldest first, all come from above the entry, and then wherever
+  they're neighbours. That may give more entries than the fewest that are possible.
+- If a part's deals are only linked by a token that's always held, their first uses are in the order
+  that their parts would have without it.
 - `kept` is written in lower case, like the menu's other words.
 - A discount falls on whichever pieces make the tray cheapest. So in "three for two" on a group, the
   free one is the dearest of the three.

@@ -23,8 +23,7 @@ Build it with `stet build`, which writes `tmp/main`. Then:
 
     Search finished: no receipt is cheaper.
 
-A deal that's used several times is one entry, where its first use stands, with its charges, pieces
-and tokens added up:
+A deal that's used several times is one entry, with its charges, pieces and tokens added up:
 
     $ echo "500 bolillo" | tmp/main examples/esperanza.menu
     Ten plain rolls (50 times)  $1,500.00
@@ -37,8 +36,12 @@ and tokens added up:
 
     Search finished: no receipt is cheaper.
 
-But no entry spends tokens that aren't held at its line. If one entry for each deal would do that, a
-deal that spends tokens may appear again further down, below the entries that earn them.
+An entry can be paid if its uses can, one after another, from the card and the entries above it. So
+it may spend what its own earlier uses earn, and its token lines still show the full sums. Within
+each part (see below), the next entry is the deal with the earliest first use, among those whose
+whole entry can be paid. If some deals are left and none can be paid, that part alone may have
+several entries for a deal. A deal that spends nothing still has one, and two entries for the same
+deal are never next to each other.
 
 The command line is `MENU [TRAY] [--card TOKENS] [--steps N]`. The tray is a file, or else standard
 input, with commas or line breaks between its entries. The exit code is 0 for a receipt, whether or
@@ -192,8 +195,8 @@ The proofs are about any menu and card once they've been read, and about runs th
 - **The parts.** Each deal that's in reach is in just one part, and no two parts share a kind on the
   tray or a token. A part is only left unfinished if it has had an equal share of the limit.
 - **Putting uses together** changes no total and no card. Between them, a deal's entries have all of
-  its uses, charges and pieces, and no others. No entry spends a token that isn't held at its line,
-  from the card or from the entries above it.
+  its uses, charges and pieces, and no others. Reading down the entries, use by use, no token is
+  spent before it's held. Two entries for the same deal are never next to each other.
 - **The figures that are sent for printing** list each piece once, and their charges add up to the
   total. The ordinary total and the saving are right.
 - **The last line** says that no receipt is cheaper if the search finished, and otherwise that a
@@ -222,9 +225,9 @@ the deals that the search chose.
 - **The rest of the rules for parts:** that only linked deals share a part, that a part takes the
   same steps and gets the same price as on a tray of its own, and their order on the receipt. Drawn
   menus of up to five bakeries are compared with the model's parts, each priced by itself.
-- **Putting uses together:** that each deal has one entry, where its first use stands, whenever the
-  tokens allow that for every deal, and that a deal which spends none always has one. Where a deal
-  has several entries, that each has the right pieces and charge for its own uses.
+- **Putting uses together:** the order of the entries, that a deal only has several in a part where
+  that order gets stuck, and that a deal which spends no token always has one. Where a deal has
+  several entries, that each has the right pieces and charge for its own uses.
 - **Writing the receipt out:** that each amount, count and name appears as it should, the total
   included, which deal each row is under, the order of the rows, the notes on discounts and tokens,
   and that nothing else is printed. On drawn menus, a separate reader checks every printed line
@@ -232,5 +235,6 @@ the deals that the search chose.
 - **That a run gets as far as a receipt.** It isn't proved that each step ends, or that no overflow
   or other internal check stops the program. The drawn menus try that, and so do the largest tray,
   prices and counts.
-- That the search finishes when it's given enough steps, and how many that takes.
+- That the search finishes when it's given enough steps, and how many that takes. Drawn menus have
+  to take the same number when their deals ask for a token that's on the card.
 - The command line, its messages and its exit codes.

@@ -102,8 +102,8 @@ pub fn entries_in(part: [Int], entries: [Used]) -> List<Used> {
   entries.filter(entry => part.has(entry.number))
 }
 
-// One entry for each of a part's rules. The next is the one with the earliest first use, among those
-// that can be paid. This is none if some are left, and none of them can be.
+// One entry for each of a part's rules. The next is the one with the earliest first use, among
+// those that can be paid. This is none if some are left, and none of them can be.
 pub fn whole_entries(bakery: Bakery, uses: [Used]) -> List<Used>? {
   var left = together(uses), listed = List<Used>(), held = bakery.first_tokens()
   while not left.is_empty() {

@@ -1,5 +1,5 @@
 // Gathers the uses of each deal into the entries of a printed receipt.
-part proofs/entries
+part proofs/entries, proofs/ledger
 
 import ./card { Card }
 import ./menu { DealId, Kind, Menu, Token }
@@ -52,26 +52,31 @@ spec fn sum_of_lines(menu: Menu, lines: [Line], figure: Figure) -> Int {
   })
 }
 
-// What an entry and those above it spend was all on the card, or earned by the entries above it.
+// Reading down the entries, use by use, no token is spent before it's held.
 pub spec fn are_paid_for(menu: Menu, card: Card, entries: [Entry]) -> Bool {
   every token in 0..menu.tokens.size {
-    every at in 0..entries.size { is_paid_for(menu, card, entries, token, at) }
+    every at, entry in entries {
+      entry.can_be_paid(menu, token, left_after(menu, card, entries[..at], token))
+    }
   }
 }
 
-pub spec fn is_paid_for(menu: Menu, card: Card, entries: [Entry], token: Token, at: Int) -> Bool {
-  0 <= at < entries.size
-    and sum_of(menu, entries[..at + 1], :spent(token))
-      <= card.count(token) + sum_of(menu, entries[..at], :earned(token))
+spec fn Entry.can_be_paid(self, menu: Menu, token: Token, held: Int) -> Bool {
+  spent = spends(menu, @deal, token)
+  every done in 0..@times { spent <= held + done * (earns(menu, @deal, token) - spent) }
+}
+
+spec fn left_after(menu: Menu, card: Card, entries: [Entry], token: Token) -> Int {
+  card.count(token) + sum_of(menu, entries, :earned(token)) - sum_of(menu, entries, :spent(token))
 }
 
 pub spec fn has_no_deal_twice_running(entries: [Entry]) -> Bool {
   every at in 1..entries.size { entries[at - 1].deal != entries[at].deal }
 }
 
-// Each deal has one entry, where its first use stands, unless that would move a use above the
-// tokens that pay for it. `card` is what the customer brought.
-pub fn entries_of(menu: Menu, card: Card, lines: [Line]) -> List<Entry> {
+// Each deal has one entry, except in a part where those can't be paid. `card` is what the customer
+// brought, and `parts` has the deals of each part.
+pub fn entries_of(menu: Menu, card: Card, parts: [List<DealId>], lines: [Line]) -> List<Entry> {
   proved require holds_before_spending(menu, card, lines)
 
   claim are_paid_for(menu, card, result) and has_no_deal_twice_running(result)
@@ -88,17 +93,47 @@ pub fn entries_of(menu: Menu, card: Card, lines: [Line]) -> List<Entry> {
     picks: line.bundle.picks,
   })
 
-  whole = one_for_each_deal(menu, uses)
-  if can_pay(menu, card, whole) { return whole }
-
   prove every token in 0..menu.tokens.size {
-    every at in 0..uses.size { is_paid_for(menu, card, uses, token, at) }
+    every at in 0..uses.size { is_paid_ahead(menu, card, uses, token, at) }
   } by {
     paid_as_lines(menu, card, lines, uses, token, at)
   }
 
   // Joining uses moves what they earn up the receipt, which lets a second pass join more.
-  join_as_tokens_allow(menu, card, join_as_tokens_allow(menu, card, uses))
+  joined = join_as_tokens_allow(menu, card, join_as_tokens_allow(menu, card, uses))
+
+  part_of = part_numbers(menu, parts)
+  var ledger = Ledger.new(menu, card), from: Size = 0
+  while from < joined.size {
+    invariant ledger.is_for(menu, card) and from <= joined.size
+    invariant every figure: Figure {
+      sum_of(menu, ledger.entries, figure) == sum_of(menu, joined[..from], figure)
+    }
+
+    rest = joined[from..]
+    size = rest.find_where(each => part_of[each.deal] != part_of[rest[0].deal]) else rest.size
+    own = rest[..size]
+    proof stretch_is_payable(menu, card, joined, from, own, ledger.held)
+    prove joined[..from + size] == joined[..from] + own
+    match in_payable_order(menu, ledger.held, one_for_each_deal(menu, own)) {
+      some(whole) => ledger.add_all(menu, whole)
+      none => ledger.add_all(menu, own)
+    }
+
+    from += size
+  }
+
+  ledger.entries
+}
+
+// A deal that's out of reach is in no part.
+fn part_numbers(menu: Menu, parts: [List<DealId>]) -> List<Size?> {
+  var numbers: List<Size?> = List.filled(menu.deals.size, none)
+  for number, deals in parts {
+    for deal in deals { numbers[deal] = number }
+  }
+
+  numbers
 }
 
 fn one_for_each_deal(menu: Menu, uses: [Entry]) -> List<Entry> {
@@ -110,40 +145,149 @@ fn one_for_each_deal(menu: Menu, uses: [Entry]) -> List<Entry> {
   sheet.entries
 }
 
-// An entry has to hold all that it spends before it gets what it earns.
-fn can_pay(menu: Menu, card: Card, entries: [Entry]) -> Bool {
-  claim result == are_paid_for(menu, card, entries)
+// Lists next the first entry that can be paid. Returns none if some are left, and none of them can.
+fn in_payable_order(menu: Menu, start: [Int], take waiting: List<Entry>) -> List<Entry>? {
+  proved require are_counts(menu, start)
 
-  var held = card.first_tokens(menu)
-  for at, entry in entries {
-    invariant held.size == menu.tokens.size
-      and every token, count in held { count == left_after(menu, card, entries[..at], token) >= 0 }
+  claim if result is some(listed) {
+    are_payable_from(menu, start, listed) and every figure: Figure {
+      sum_of(menu, listed, figure) == sum_of(menu, old waiting, figure)
+    }
+  }
 
-    invariant every token in 0..menu.tokens.size {
-      every before in 0..at { is_paid_for(menu, card, entries, token, before) }
+  var held = copy start, listed = List<Entry>()
+  while not waiting.is_empty() {
+    invariant are_payable_from(menu, start, listed)
+    invariant are_counts(menu, held) and is_left_from(menu, start, listed, held)
+    invariant every figure: Figure {
+      sum_of(menu, listed, figure) + sum_of(menu, waiting, figure)
+        == sum_of(menu, old waiting, figure)
     }
 
-    deal = menu.deals[entry.deal]
-    proof tokens_of_deal(menu, entry.deal, deal)
-    prove every token, count in held {
-      is_paid_for(menu, card, entries, token, at)
-        == (entry.times * (deal.spends.get(token) else 0) <= count)
+    next = waiting.remove(try first_payable(menu, held, waiting))
+    spec before = held
+    pay(edit held, menu, next)
+    proof one_more_payable(menu, start, listed, next, before, held)
+    listed.push(next)
+  }
+
+  listed
+}
+
+fn first_payable(menu: Menu, held: [Int], entries: [Entry]) -> Size? {
+  proved require are_counts(menu, held)
+
+  claim if result is some(at) { at < entries.size and entries[at].is_payable(menu, held) }
+
+  entries.find_where(entry => can_pay(menu, held, entry))
+}
+
+// Each use changes the count by as much, so the shortest of a token is the first use or the last.
+fn can_pay(menu: Menu, held: [Int], entry: Entry) -> Bool {
+  proved require are_counts(menu, held)
+
+  claim if result { entry.is_payable(menu, held) }
+
+  deal = menu.deals[entry.deal]
+  proof tokens_of_deal(menu, entry.deal, deal)
+  for token, count in deal.spends {
+    invariant every each, have in held {
+      _rest.has(each) or not deal.spends.has(each) or entry.can_be_paid(menu, each, have)
     }
 
-    if deal.spends.any((token, count) => entry.times * count > held[token]) { return false }
-    add_tokens(edit held, deal.spends, -entry.times)
-    add_tokens(edit held, deal.earns, entry.times)
+    before_last = held[token] + (entry.times - 1) * deal.net_earning(token)
+    if min(held[token], before_last) < count { return false }
+    proof first_and_last_use(menu, entry, token, held[token])
   }
 
   true
 }
 
+fn pay(edit held: List<Int>, menu: Menu, entry: Entry) {
+  proved require are_counts(menu, held) and entry.is_payable(menu, held)
+
+  claim are_counts(menu, held) and is_left_from(menu, old held, [entry], held)
+
+  deal = menu.deals[entry.deal]
+  proof tokens_of_deal(menu, entry.deal, deal)
+  prove every token, count in held { count + entry.adds(menu, token) >= 0 } by {
+    never_overdrawn(menu, entry, token, count)
+  }
+
+  add_tokens(edit held, deal.spends, -entry.times)
+  add_tokens(edit held, deal.earns, entry.times)
+}
+
+// The receipt's entries so far, and the tokens that are held below them.
+type Ledger { entries: List<Entry>, held: List<Int>, menu: ProofOnly<Menu>, card: ProofOnly<Card> }
+  claim are_paid_for(@menu, @card, @entries) and has_no_deal_twice_running(@entries)
+  claim are_counts(@menu, @held)
+    and every token, count in @held { count == left_after(@menu, @card, @entries, token) }
+
+fn Ledger.new(menu: Menu, card: Card) -> Ledger {
+  claim result.is_for(menu, card) and result.entries.is_empty()
+
+  held = card.first_tokens(menu)
+  Ledger { entries: [], held, menu: proof_only(menu), card: proof_only(card) }
+}
+
+fn Ledger.add_all(edit self, menu: Menu, more: [Entry]) {
+  proved require identical(@menu, menu) and are_payable_from(menu, @held, more)
+
+  claim @is_for(menu, old @card) and every figure: Figure {
+    sum_of(menu, @entries, figure)
+      == sum_of(menu, old @entries, figure) + sum_of(menu, more, figure)
+  }
+
+  for at, entry in more {
+    invariant @is_for(menu, old @card) and every figure: Figure {
+      sum_of(menu, @entries, figure)
+        == sum_of(menu, old @entries, figure) + sum_of(menu, more[..at], figure)
+    }
+
+    prove is_left_from(menu, old @held, more[..at], @held)
+    @add(menu, entry)
+  }
+}
+
+// The entry joins the one above it, if that's for the same deal.
+fn Ledger.add(edit self, menu: Menu, entry: Entry) {
+  proved require identical(@menu, menu) and entry.is_payable(menu, @held)
+
+  claim @is_for(menu, old @card) and every figure: Figure {
+    sum_of(menu, @entries, figure)
+      == sum_of(menu, old @entries, figure) + entry.amount(menu, figure)
+  }
+
+  pay(edit @held, menu, entry)
+  if @entries.last()?.deal == entry.deal {
+    @entries[@entries.size - 1].join(proof_only(menu), entry)
+    proof joining_is_paid_for(menu, @card, old @entries, @entries, entry)
+  } else {
+    proof pushing_is_paid_for(menu, @card, @entries, entry)
+    @entries.push(entry)
+  }
+}
+
+fn Entry.join(edit self, menu: ProofOnly<Menu>, more: Entry) {
+  proved require @deal == more.deal
+
+  claim @deal == more.deal and @times == old @times + more.times
+  claim every figure: Figure {
+    @amount(menu, figure) == (old self).amount(menu, figure) + more.amount(menu, figure)
+  }
+
+  @times += more.times
+  @charge += more.charge
+  @picks.extend(more.picks)
+}
+
 // Spends the oldest tokens first. Uses join their deal's last entry if the tokens that they spend
 // all come from above it, so those that spend none always do.
 fn join_as_tokens_allow(menu: Menu, card: Card, uses: [Entry]) -> List<Entry> {
-  proved require are_paid_for(menu, card, uses)
+  proved require are_paid_ahead(menu, card, uses)
 
-  claim are_paid_for(menu, card, result)
+  claim are_paid_ahead(menu, card, result)
   claim every figure: Figure { sum_of(menu, result, figure) == sum_of(menu, uses, figure) }
 
   var sheet = Sheet {}, purses = Purses {}
@@ -153,7 +297,7 @@ fn join_as_tokens_allow(menu: Menu, card: Card, uses: [Entry]) -> List<Entry> {
     }
 
     // The sheet is always a receipt that could be printed, and the purses say what it can spare.
-    invariant are_paid_for(menu, card, sheet.entries)
+    invariant are_paid_ahead(menu, card, sheet.entries)
     invariant every token in 0..menu.tokens.size {
       is_purse(menu, card, sheet.entries, token, purses.of(token), 0)
     }
@@ -161,7 +305,7 @@ fn join_as_tokens_allow(menu: Menu, card: Card, uses: [Entry]) -> List<Entry> {
     prove every token in 0..menu.tokens.size {
       each.amount(menu, :spent(token)) <= left_after(menu, card, sheet.entries, token)
     } by {
-      prove is_paid_for(menu, card, uses, token, done)
+      prove is_paid_ahead(menu, card, uses, token, done)
     }
 
     spec before = sheet.entries
@@ -171,9 +315,9 @@ fn join_as_tokens_allow(menu: Menu, card: Card, uses: [Entry]) -> List<Entry> {
     purses.earn(menu, card, each, at)
     prove every token in 0..menu.tokens.size {
       is_purse(menu, card, sheet.entries, token, purses.of(token), 0)
-        and every k in 0..sheet.entries.size { is_paid_for(menu, card, sheet.entries, token, k) }
+        and every k in 0..sheet.entries.size { is_paid_ahead(menu, card, sheet.entries, token, k) }
     } by {
-      still_paid_for(menu, card, before, sheet.entries, each, at, token, spent.of(token))
+      still_paid_ahead(menu, card, before, sheet.entries, each, at, token, spent.of(token))
       still_a_purse(
         menu,
         card,
@@ -306,9 +450,7 @@ fn Sheet.add(edit self, menu: ProofOnly<Menu>, more: Entry, highest: Size) -> Si
   }
 
   if @last.get(more.deal) is some(at) and at >= highest {
-    @entries[at].times += more.times
-    @entries[at].charge += more.charge
-    @entries[at].picks.extend(more.picks)
+    @entries[at].join(menu, more)
     return at
   }
 

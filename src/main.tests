@@ -879,15 +879,12 @@ test "two deals that share a title are two entries" with scenarios {
 
 test "no entry spends tokens that are only earned below it" with scenarios {
   receipt = """
-    Sixth coffee free              $0.00
-      1 café, free
-      (spends 5 stamp)
     Coffee stamp (10 times)      $300.00
       10 café
       (earns 10 stamp)
-    Sixth coffee free (2 times)    $0.00
-      2 café, free
-      (spends 10 stamp)
+    Sixth coffee free (3 times)    $0.00
+      3 café, free
+      (spends 15 stamp)
 
     At ordinary prices           $390.00
     You save                      $90.00

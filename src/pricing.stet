@@ -15,8 +15,9 @@ import ./till {
 import ./tray { Tray }
 import ./trimming { trim_as_charged }
 
-// `steps` leaves out those of a second search, without the card.
-pub data Quote { receipt: Receipt, steps: Int, is_finished: Bool }
+// `parts` has the deals of each part. `steps` leaves out those of a second search, without the
+// card.
+pub data Quote { receipt: Receipt, parts: List<List<DealId>>, steps: Int, is_finished: Bool }
 
 pub fn quote(menu: Menu, tray: Tray, step_limit: Int) -> Quote {
   require tray.counts.size == menu.pieces.size, step_limit >= 0
@@ -95,7 +96,7 @@ pub fn quote(menu: Menu, tray: Tray, step_limit: Int) -> Quote {
   }
 
   proof trim_as_charged(menu, receipt, whole.bundles)
-  Quote { receipt, steps: found.steps, is_finished: found.is_finished }
+  Quote { receipt, parts: found.parts, steps: found.steps, is_finished: found.is_finished }
 }
 
 // A plan for each part of a tray, and how the search for them ended.

@@ -30,12 +30,13 @@ pub fn receipt_text(menu: Menu, quote: Quote, brought: Card? = none) -> Text {
     result.ends_with(": a cheaper receipt may exist.\n")
   }
 
-  cells = rows_of(menu, brought else no_card, quote.receipt).map(row => cells_of(menu, row))
+  rows = rows_of(menu, brought else no_card, quote.parts, quote.receipt)
+  cells = rows.map(row => cells_of(menu, row))
   cards = if brought is some(card) { card_lines(menu, card, quote.receipt.card) } else { "" }
   "{unicode.format_table(cells, [:left, :right])}\n{cards}{verdict(quote)}\n"
 }
 
-fn rows_of(menu: Menu, brought: Card, receipt: Receipt) -> List<Row> {
+fn rows_of(menu: Menu, brought: Card, parts: [List<DealId>], receipt: Receipt) -> List<Row> {
   proved require holds_before_spending(menu, brought, receipt.lines)
 
   // The charges that are listed add up to the last row, which is the receipt's total.
@@ -58,7 +59,7 @@ fn rows_of(menu: Menu, brought: Card, receipt: Receipt) -> List<Row> {
     }
 
   var rows = List<Row>()
-  deals = entries_of(menu, brought, receipt.lines)
+  deals = entries_of(menu, brought, parts, receipt.lines)
   prove sum_of(menu, deals, :charges) == receipt.lines.sum(line => line.charge)
   prove every kind: Kind {
     sum_of(menu, deals, :pieces(kind)) == pieces_in_deals(receipt.lines, kind)

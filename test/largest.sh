@@ -31,14 +31,25 @@ check_receipt() {
   ' tray out
 }
 
-# No entry in `out` may spend tokens that aren't held at its line. The card had this many of each.
+# No use of a deal in `out` may spend a token before it's held. The card had this many of each.
 check_tokens() {
   awk -v brought="$1" '
     /^  \((spends|earns) / {
       name = $0
       sub(/^  [^ ]+ [0-9]+ /, "", name)
-      net[name] += $1 == "(earns" ? $2 : -$2
-      if (brought + net[name] < 0) { print "line " NR " spends too much"; exit 1 }
+      if ($1 == "(earns") earned[name] = $2; else spent[name] = $2
+    }
+    /^ / { next }
+    {
+      for (use = 0; use < times; use++) {
+        for (name in spent) {
+          net[name] -= spent[name] / times
+          if (brought + net[name] < 0) { print "the entry above line " NR " spends too much"; exit 1 }
+        }
+        for (name in earned) net[name] += earned[name] / times
+      }
+      split("", spent); split("", earned)
+      times = match($0, /\([0-9]+ times\)/) ? substr($0, RSTART + 1) + 0 : 1
     }
   ' out
 }
@@ -95,7 +106,7 @@ awk 'BEGIN {
 grep -q '^TOTAL  *\$9,000,000.00$' out
 grep -q '^Search finished' out
 
-# The same, where each part borrows its one token again and again, so that no uses can be together.
+# The same, where each part borrows its one token again and again.
 awk 'BEGIN {
   for (i = 0; i < 1000; i++) {
     printf "piece p%d: 10\ntoken t%d\ndeal Join\ntake p%d\nearn t%d\nlimit 1\n", i, i, i, i
@@ -104,5 +115,27 @@ awk 'BEGIN {
 }' > members.menu
 "$PROGRAM" members.menu tray --steps 3000000 > out
 check_tokens 0
-[ "$(grep -c '^Member' out)" = 999000 ]
+[ "$(grep -c '^Member' out)" = 1000 ]
+[ "$(grep -c '^Member (999 times)' out)" = 1000 ]
 grep -q '^TOTAL  *\$9,001,000.00$' out
+
+# The same, where the one token that all the deals ask for is on the card.
+awk 'BEGIN {
+  print "token member: kept"
+  for (i = 0; i < 1000; i++) {
+    printf "piece p%d: 10\ndeal Member\nspend member\ntake p%d: 10%% off\nearn member\n", i, i
+  }
+}' > club.menu
+"$PROGRAM" club.menu tray --card member > out
+check_tokens 1
+[ "$(grep -c '^Member (1000 times)' out)" = 1000 ]
+grep -q '^Search finished' out
+
+# Two deals that have to take turns, so that no uses can be together.
+printf 'piece roll: 10\ntoken sun: kept\ntoken moon: kept\n' > turns.menu
+printf 'deal Day\nspend sun\ntake roll: free\nearn moon\n' >> turns.menu
+printf 'deal Night\nspend moon\ntake roll: free\nearn sun\n' >> turns.menu
+echo '1000000 roll' | "$PROGRAM" turns.menu --card sun --steps 3000000 > out
+check_tokens 1
+[ "$(grep -c '^Night' out)" = 500000 ]
+grep -q '^TOTAL  *\$0.00$' out

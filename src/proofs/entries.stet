@@ -1,9 +1,19 @@
-// Why no entry spends a token that isn't held. Uses only stand at or below the purse of each token
-// that they spend, and a purse never holds more than any entry from there down can spare.
+// Why `join_as_tokens_allow` spends no token that isn't held. Uses only stand at or below the purse
+// of each token that they spend, and a purse never holds more than any entry from there down can
+// spare.
 part of entries
 
-spec fn left_after(menu: Menu, card: Card, entries: [Entry], token: Token) -> Int {
-  card.count(token) + sum_of(menu, entries, :earned(token)) - sum_of(menu, entries, :spent(token))
+// What an entry and those above it spend was all on the card, or earned by the entries above it.
+spec fn are_paid_ahead(menu: Menu, card: Card, entries: [Entry]) -> Bool {
+  every token in 0..menu.tokens.size {
+    every at in 0..entries.size { is_paid_ahead(menu, card, entries, token, at) }
+  }
+}
+
+spec fn is_paid_ahead(menu: Menu, card: Card, entries: [Entry], token: Token, at: Int) -> Bool {
+  0 <= at < entries.size
+    and sum_of(menu, entries[..at + 1], :spent(token))
+      <= card.count(token) + sum_of(menu, entries[..at], :earned(token))
 }
 
 // The purse has paid for all the entries, and for `ahead` more. A token that has no purse hasn't
@@ -82,7 +92,7 @@ proof fn tokens_only_grow(menu: Menu, entries: [Entry], token: Token, fewer: Int
     <= sum_of(menu, entries[..size], :spent(token))
 }
 
-proof fn still_paid_for(
+proof fn still_paid_ahead(
   menu: Menu,
   card: Card,
   before: [Entry],
@@ -93,11 +103,11 @@ proof fn still_paid_for(
   purse: Purse?,
 ) {
   require is_added(menu, before, after, more, at)
-  require every k in 0..before.size { is_paid_for(menu, card, before, token, k) }
+  require every k in 0..before.size { is_paid_ahead(menu, card, before, token, k) }
   require is_purse(menu, card, before, token, purse, more.amount(menu, :spent(token)))
   require spends(menu, more.deal, token) == 0 or (purse is some(found) and found.at <= at)
 
-  claim every k in 0..after.size { is_paid_for(menu, card, after, token, k) } by {
+  claim every k in 0..after.size { is_paid_ahead(menu, card, after, token, k) } by {
     first_entries(menu, before, after, more, at, :earned(token), k)
     first_entries(menu, before, after, more, at, :spent(token), k + 1)
     tokens_only_grow(menu, before, token, min(k + 1, before.size), before.size)
@@ -143,7 +153,7 @@ proof fn paid_as_lines(
   require 0 <= at < lines.size == uses.size
   require every k, line in lines { uses[k].deal == line.bundle.deal and uses[k].times == 1 }
 
-  claim is_paid_for(menu, card, uses, token, at)
+  claim is_paid_ahead(menu, card, uses, token, at)
 
   tokens_as_lines(menu, lines, uses, token, at)
   prove till.is_paid_for(menu, card, lines, token, at)
