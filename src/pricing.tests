@@ -430,6 +430,27 @@ test "asking for a token that's on the card takes no more steps" (seed: u64) {
   }
 }
 
+test "nor does asking for a token on the card that other deals earn and use up" (seed: u64) {
+  set_time_limit(120s)
+  var rng = random.new(seed)
+  for _ in 0..3 {
+    for_all = model.with_random_card(edit rng, model.random_bakery(edit rng))
+    var members = copy for_all
+    for edit rule in members.rules {
+      if rule.spends.sum() > 0 { continue }
+      for token, held in for_all.card {
+        rule.spends[token] = rng.below(min(held, 2) + 1)
+        rule.earns[token] += rule.spends[token]
+      }
+    }
+
+    found = quote_for(members)
+    expect found.steps == quote_for(for_all).steps
+    expect model.Outcome { total: found.receipt.total, on_card: on_card(found.receipt) }
+      == members.best_outcome()
+  }
+}
+
 test "a card never raises the price, at any step limit" (seed: u64) {
   set_time_limit(120s)
   var rng = random.new(seed)
