@@ -37,8 +37,8 @@ None.
 - In a part whose deals can't each be listed as one entry, no deal moves down. A deal's uses are
   joined where their tokens, taken oldest first, all come from above the entry, and then wherever
   they're neighbours. That may give more entries than the fewest that are possible.
-- If a part's deals are only linked by a token that's always held, their first uses are in the order
-  that their parts would have without it.
+- Deals that ask for a token on the card are first used in the order that they would be if they
+  didn't ask. But if another deal can use that token up, they come first in their part.
 - `kept` is written in lower case, like the menu's other words.
 - A discount falls on whichever pieces make the tray cheapest. So in "three for two" on a group, the
   free one is the dearest of the three.

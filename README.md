@@ -66,8 +66,9 @@ Deals that have nothing to do with each other are searched separately:
 - The parts take turns, a step each, so their steps add up. One limit covers them all, and the
   search has finished once every part has. If the limit runs out, a part that needs no more than an
   equal share of it still gets its best price.
-- Asking for a token that's on the card takes no extra steps, as long as no deal in reach uses that
-  token up. It still links the deals into one part, but they're searched as if they didn't ask.
+- Asking for a token that's on the card takes no extra steps. It still links the deals into one
+  part, but they're searched as if they didn't ask. The exception is a deal that also spends
+  something else, and asks for a token that another deal can use up.
 - The receipt lists each part's deals together, and then the pieces that are charged alone. The
   parts are in the menu's order of pieces, each by the first kind on the tray that its deals can
   take.

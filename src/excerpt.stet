@@ -12,7 +12,6 @@ import ./sums { sum_by_keys }
 import ./till { Bundle, added_to_card, bundle_saving, deals_of, is_allowed, saving_by, saving_of }
 import ./tray { Tray }
 import ./trimming { is_trim }
-import ./waiver { waived, waived_feeds_less, waived_gains_alike, waived_payable_alike }
 
 // The tray has all the same pieces, and its card has just the menu's tokens.
 pub data Excerpt { menu: Menu, tray: Tray }
@@ -45,32 +44,7 @@ pub spec fn whole_ids(used: [DealId], ids: [DealId]) -> [DealId] {
   used.map(deal => ids.get(deal) else 0)
 }
 
-// Its deals don't ask for tokens that the customer is sure to hold.
 pub fn excerpt_of(menu: Menu, tray: Tray, ids: [DealId]) -> Excerpt {
-  claim is_excerpt(result, menu, tray, ids)
-
-  exact = exact_excerpt_of(menu, tray, ids)
-  card = exact.tray.card
-  own = waived(exact.menu, card)
-  prove every at in 0..ids.size {
-    card_gain_of(own, card, at) == card_gain_of(exact.menu, card, at)
-  } by {
-    waived_gains_alike(own, exact.menu, card, at)
-  }
-
-  prove every plan: Plan {
-    if every deal in plan.deals { deal < ids.size } {
-      is_payable(own, card, plan.deals) == is_payable(exact.menu, card, plan.deals)
-    }
-  } by {
-    waived_payable_alike(own, exact.menu, card, plan.deals)
-  }
-
-  proof waived_feeds_less(own, exact.menu, card)
-  Excerpt { menu: own, tray: exact.tray }
-}
-
-fn exact_excerpt_of(menu: Menu, tray: Tray, ids: [DealId]) -> Excerpt {
   claim is_excerpt(result, menu, tray, ids)
 
   tokens = tokens_named(menu, ids)

@@ -9,6 +9,7 @@ import ./proposal { Proposal, are_for_parts, joined }
 import ./search { Search }
 import ./till { Bundle, added_to_card, is_allowed, saving_of }
 import ./tray { Tray }
+import ./waiver { allowed_when_waived, in_real_order, is_waived, waiver_for }
 
 // The search is of `excerpt`, which has just these deals.
 type Part {
@@ -20,9 +21,12 @@ type Part {
 
 spec data Steps { count: Int }
 
-// An excerpt doesn't ask for a token that's always held. If only such tokens linked its deals, it
-// has parts of its own, and they share its turns.
-type PartSearch = whole(Search) | split(Rota)
+type PartSearch = plain(Search) | waived(WaivedSearch)
+
+// The search of a part whose deals ask for tokens on the card. Without those tokens it may have
+// parts of its own, and they share its turns.
+type WaivedSearch { rota: Rota, goes_first: List<Bool>, menu: ProofOnly<Menu> }
+  claim is_waived(@rota.menu, @goes_first, @menu, @rota.tray.card)
 
 pub type Rota {
   parts: List<Part>,
@@ -183,17 +187,15 @@ fn PartSearch.new(menu: Menu, tray: Tray) -> PartSearch {
 
   claim result.is_for(menu, tray) and result.best_saving() == 0 and result.best_card_gain() == 0
 
-  if parts_of(menu, tray).size > 1 {
-    :split(Rota.new(menu, tray))
-  } else {
-    :whole(Search.new(menu, tray))
-  }
+  waiver = waiver_for(menu, tray.card) else return :plain(Search.new(menu, tray))
+  rota = Rota.new(waiver.menu, tray)
+  :waived(WaivedSearch { rota, goes_first: waiver.goes_first, menu: proof_only(menu) })
 }
 
 fn PartSearch.is_finished(self) -> Bool {
   match self {
-    :whole(search) => search.is_finished()
-    :split(rota) => rota.is_finished()
+    :plain(search) => search.is_finished()
+    :waived(search) => search.rota.is_finished()
   }
 }
 
@@ -204,8 +206,8 @@ fn PartSearch.step(edit self) {
   claim Search.step.calls.size == 1
 
   match edit self {
-    :whole(search) => search.step()
-    :split(rota) => rota.step()
+    :plain(search) => search.step()
+    :waived(search) => search.rota.step()
   }
 }
 
@@ -214,14 +216,21 @@ fn PartSearch.proposal(self) -> Proposal {
   claim added_to_card(@menu(), @tray(), result.bundles) == @best_card_gain()
 
   match self {
-    :whole(search) => search.proposal()
-    :split(rota) => {
-      joined(
-        proof_only(rota.menu),
-        proof_only(rota.tray),
-        proof_only(rota.split()),
-        rota.proposals(),
-      )
-    }
+    :plain(search) => search.proposal()
+    :waived(search) => search.proposal()
   }
+}
+
+fn WaivedSearch.proposal(self) -> Proposal {
+  claim result.is_sound(@menu, @rota.tray) and result.saving == @rota.best_saving()
+  claim added_to_card(@menu, @rota.tray, result.bundles) == @rota.best_card_gain()
+
+  own = joined(
+    proof_only(@rota.menu),
+    proof_only(@rota.tray),
+    proof_only(@rota.split()),
+    @rota.proposals(),
+  )
+
+  in_real_order(proof_only(@rota.menu), @goes_first, proof_only(@menu), proof_only(@rota.tray), own)
 }

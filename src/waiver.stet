@@ -1,59 +1,73 @@
-// Takes out of a menu the conditions that a card always meets, so that the search needn't mind
-// them.
+// Takes out of a menu the tokens that its deals only ask for, where the card is sure to supply
+// them. The search then needn't mind those tokens, and they don't tie unrelated deals together.
+part proofs/waiver
+
 import ./card { Card }
 import ./menu { Count, Deal, DealId, Menu, Token }
+import ./proposal { Proposal }
 import ./sequence {
-  can_afford, card_gain_of, earns, feeds, gives_back, held_after, is_payable, kept_by, net_earned,
-  spends, tokens_of_deal,
+  can_afford, card_gain_of, earns, feeds, gives_back, held_after, is_payable, is_within_limits,
+  kept_by, net_earned, spends, tokens_of_deal,
 }
+import ./till {
+  Bundle, added_to_card, are_filled, are_on_tray, bundle_saving, deals_of, is_allowed, is_filled,
+  pieces_taken, saving_by, saving_of,
+}
+import ./tray { Tray }
+import ./trimming { is_trim }
 
-// `own` is the menu, except that its deals may not ask for what's always held.
-pub spec fn is_waived(own: Menu, menu: Menu, card: Card) -> Bool {
+// If another deal can use up a token that a deal asks for, that deal has to go first.
+pub data Waiver { menu: Menu, goes_first: List<Bool> }
+
+// `own` has the menu's deals, except that they may not ask for what the card supplies.
+pub spec fn is_waived(own: Menu, goes_first: [Bool], menu: Menu, card: Card) -> Bool {
   identical(own.pieces, menu.pieces)
     and own.tokens.size == menu.tokens.size
-    and own.deals.size == menu.deals.size
+    and own.deals.size == menu.deals.size == goes_first.size
     and every id, deal in menu.deals {
       own.deals[id].slots == deal.slots
         and own.deals[id].price == deal.price
         and own.deals[id].limit == deal.limit
-        and every token in 0..menu.tokens.size { trades_alike(own, menu, card, id, token) }
+        and every token in 0..menu.tokens.size {
+          trades_alike(own, goes_first[id], menu, card, id, token)
+        }
     }
 }
 
-spec fn trades_alike(own: Menu, menu: Menu, card: Card, deal: Int, token: Int) -> Bool {
-  spent = spends(menu, deal, token)
-  earns(own, deal, token) - spends(own, deal, token) == earns(menu, deal, token) - spent
-    and (spends(own, deal, token) == spent
-      or (spends(own, deal, token) == 0 and spent <= card.count(token) and lasts(menu, token)))
-}
-
-// No deal uses the token up.
-spec fn lasts(menu: Menu, token: Int) -> Bool {
-  opaque
-  every deal in 0..menu.deals.size { gives_back(menu, deal, token) }
-}
-
-pub fn waived(menu: Menu, card: Card) -> Menu {
-  claim is_waived(result, menu, card)
+// Returns none if there's nothing to take out.
+pub fn waiver_for(menu: Menu, card: Card) -> Waiver? {
+  claim if result is some(waiver) { is_waived(waiver.menu, waiver.goes_first, menu, card) }
 
   used_up = tokens_used_up(menu)
-  var deals = List<Deal>()
+  var deals = List<Deal>(), goes_first = List<Bool>()
   for id, deal in menu.deals {
-    invariant deals.size == id
-      and every done, own in deals { has_terms_of(own, menu.deals[done], card, used_up) }
+    invariant deals.size == id == goes_first.size and every done, own in deals {
+      has_terms_of(own, goes_first[done], menu.deals[done], card, used_up)
+    }
 
-    deals.push(waived_deal(deal, card, used_up))
+    // A deal that spends anything else may have to wait, so it can't go first.
+    is_first = deal.spends.all((token, _) => is_only_shown(deal, card, token))
+      and deal.spends.any((token, _) => used_up.has(token))
+    deals.push(waived_deal(deal, is_first, card, used_up))
+    goes_first.push(is_first)
   }
 
+  if deals == menu.deals { return none }
   own = Menu { ..menu, deals }
   prove every id, deal in menu.deals {
-    every token in 0..menu.tokens.size { trades_alike(own, menu, card, id, token) }
+    every token in 0..menu.tokens.size { trades_alike(own, goes_first[id], menu, card, id, token) }
   } by {
     tokens_of_deal(menu, id, deal)
     tokens_of_deal(own, id, own.deals[id])
   }
 
-  own
+  Waiver { menu: own, goes_first }
+}
+
+// The card has what the deal spends of this token, and the deal gives it back.
+fn is_only_shown(deal: Deal, card: Card, token: Token) -> Bool {
+  deal.net_earning(token) >= 0
+    and (deal.spends.get(token) else 0) <= (card.counts.get(token) else 0)
 }
 
 fn tokens_used_up(menu: Menu) -> Set<Token> {
@@ -72,67 +86,56 @@ fn tokens_used_up(menu: Menu) -> Set<Token> {
   used_up
 }
 
-fn waived_deal(deal: Deal, card: Card, used_up: Set<Token>) -> Deal {
-  claim has_terms_of(result, deal, card, used_up)
+fn waived_deal(deal: Deal, is_first: Bool, card: Card, used_up: Set<Token>) -> Deal {
+  proved require not is_first or every token, _ in deal.spends { is_only_shown(deal, card, token) }
+
+  claim has_terms_of(result, is_first, deal, card, used_up)
 
   var own = copy deal
-  for token, count in deal.spends {
-    invariant has_terms_of(own, deal, card, used_up)
+  for token, _ in deal.spends {
+    invariant has_terms_of(own, is_first, deal, card, used_up)
 
-    added = deal.net_earning(token)
-    if added < 0 or used_up.has(token) or count > (card.counts.get(token) else 0) { continue }
+    if not is_only_shown(deal, card, token) or (used_up.has(token) and not is_first) { continue }
     _ = own.spends.swap_remove(token)
+    added = deal.net_earning(token)
     if added > 0 { own.earns[token] = Count(added) } else { _ = own.earns.swap_remove(token) }
   }
 
   own
 }
 
-spec fn has_terms_of(own: Deal, deal: Deal, card: Card, used_up: Set<Token>) -> Bool {
-  own.slots == deal.slots
-    and own.price == deal.price
-    and own.limit == deal.limit
-    and every token: Token {
-      spent = deal.spends.get(token) else 0
-      own.net_earning(token) == deal.net_earning(token)
-        and ((own.spends.get(token) else 0) == spent
-          or (not own.spends.has(token) and spent <= card.count(token) and not used_up.has(token)))
-    }
+// Turns a plan for the waived menu into one for the real menu.
+pub fn in_real_order(
+  own: ProofOnly<Menu>,
+  goes_first: [Bool],
+  menu: ProofOnly<Menu>,
+  tray: ProofOnly<Tray>,
+  proposal: Proposal,
+) -> Proposal {
+  proved require is_waived(own, goes_first, menu, tray.card) and proposal.is_sound(own, tray)
+
+  claim result.is_sound(menu, tray) and result.saving == proposal.saving
+  claim added_to_card(menu, tray, result.bundles) == added_to_card(own, tray, proposal.bundles)
+
+  first = proposal.bundles.filter(bundle => goes_first[bundle.deal])
+  rest = proposal.bundles.filter(bundle => not goes_first[bundle.deal])
+  proof allowed_in_real_order(own, goes_first, menu, tray, proposal.bundles, first, rest)
+  Proposal { bundles: first + rest, saving: proposal.saving }
 }
 
-pub proof fn waived_gains_alike(own: Menu, menu: Menu, card: Card, deal: Int) {
-  require is_waived(own, menu, card), 0 <= deal < menu.deals.size
+// Any plan for the real menu is one for the waived menu too, so searching that one misses nothing.
+pub proof fn allowed_when_waived(
+  own: Menu,
+  goes_first: [Bool],
+  menu: Menu,
+  tray: Tray,
+  bundles: [Bundle],
+) {
+  require is_waived(own, goes_first, menu, tray.card), is_allowed(menu, tray, bundles)
 
-  claim card_gain_of(own, card, deal) == card_gain_of(menu, card, deal)
+  claim is_allowed(own, tray, bundles) and saving_of(own, bundles) == saving_of(menu, bundles)
+  claim added_to_card(own, tray, bundles) == added_to_card(menu, tray, bundles)
 
-  prove every token in 0..menu.tokens.size {
-    kept_by(own, card, deal, token) == kept_by(menu, card, deal, token)
-  }
-}
-
-pub proof fn waived_feeds_less(own: Menu, menu: Menu, card: Card) {
-  require is_waived(own, menu, card)
-
-  claim every deal in 0..menu.deals.size {
-    every other in 0..menu.deals.size { not feeds(own, deal, other) or feeds(menu, deal, other) }
-  }
-}
-
-pub proof fn waived_payable_alike(own: Menu, menu: Menu, card: Card, used: [DealId]) {
-  require is_waived(own, menu, card), every deal in used { deal < menu.deals.size }
-
-  claim every token in 0..menu.tokens.size {
-    net_earned(own, used, token) == net_earned(menu, used, token)
-      and (not lasts(menu, token) or net_earned(menu, used, token) >= 0)
-  }
-
-  claim is_payable(own, card, used) == is_payable(menu, card, used)
-
-  decreases used.size
-
-  if used.last() is some(deal) {
-    most = used[..used.size - 1]
-    waived_payable_alike(own, menu, card, most)
-    prove can_afford(own, card, most, deal) == can_afford(menu, card, most, deal)
-  }
+  priced_alike(own, goes_first, menu, tray, bundles)
+  payable_when_waived(own, goes_first, menu, tray.card, deals_of(bundles))
 }

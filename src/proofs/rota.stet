@@ -7,15 +7,15 @@ spec fn Part.is_for(self, menu: Menu, tray: Tray) -> Bool {
 
 spec fn PartSearch.menu(self) -> Menu {
   match self {
-    :whole(search) => search.menu()
-    :split(rota) => rota.menu
+    :plain(search) => search.menu()
+    :waived(search) => search.menu
   }
 }
 
 spec fn PartSearch.tray(self) -> Tray {
   match self {
-    :whole(search) => search.tray()
-    :split(rota) => rota.tray
+    :plain(search) => search.tray()
+    :waived(search) => search.rota.tray
   }
 }
 
@@ -25,15 +25,15 @@ spec fn PartSearch.is_for(self, menu: Menu, tray: Tray) -> Bool {
 
 spec fn PartSearch.best_saving(self) -> Int {
   match self {
-    :whole(search) => search.best_saving()
-    :split(rota) => rota.best_saving()
+    :plain(search) => search.best_saving()
+    :waived(search) => search.rota.best_saving()
   }
 }
 
 spec fn PartSearch.best_card_gain(self) -> Int {
   match self {
-    :whole(search) => search.best_card_gain()
-    :split(rota) => rota.best_card_gain()
+    :plain(search) => search.best_card_gain()
+    :waived(search) => search.rota.best_card_gain()
   }
 }
 
@@ -114,8 +114,12 @@ proof fn no_share_saves_more(part: Part, menu: Menu, tray: Tray, bundles: [Bundl
   own = share.map(bundle => in_excerpt(bundle, part.deals))
   rung_up_alike(part.excerpt, menu, part.deals, tray, own, share)
   match part.search {
-    :whole(one) => search.nothing_saves_more(one, part.excerpt.menu, part.excerpt.tray, own)
-    :split(rota) => nothing_saves_more(rota, part.excerpt.menu, part.excerpt.tray, own)
+    :plain(one) => search.nothing_saves_more(one, part.excerpt.menu, part.excerpt.tray, own)
+    :waived(waived) => {
+      rota = waived.rota
+      allowed_when_waived(rota.menu, waived.goes_first, waived.menu, rota.tray, own)
+      nothing_saves_more(rota, rota.menu, rota.tray, own)
+    }
   }
 }
 
