@@ -60,7 +60,6 @@ pub fn Assignment.with_use(self, board: Board, deal: DealId) -> Assignment? {
   claim if result is none { not may_fit(board, @deals_used + [deal]) }
 
   offer = board.offers[deal]
-  spec places = places_for(board, @deals_used + [deal])
   var next = copy self
   next.saving -= offer.price
   for opening in offer.first_opening..offer.first_opening + offer.slot_count {
@@ -68,10 +67,6 @@ pub fn Assignment.with_use(self, board: Board, deal: DealId) -> Assignment? {
       placed_in(next.placements, at)
         == placed_in(@placements, at)
           + if offer.first_opening <= at < opening { each.count } else { 0 }
-    }
-
-    prove every at, each in board.openings {
-      places[at] == placed_in(@placements, at) + if each.deal == deal { each.count } else { 0 }
     }
 
     if not next.fill(board, opening, proof_only(@deals_used + [deal])) { return none }
@@ -151,12 +146,7 @@ pub fn Assignment.savings_by_deal(self, board: Board, uses: Uses) -> List<Int> {
     savings[tally.deal] = -tally.times * board.offers[tally.deal].price
   }
 
-  for at, placement in @placements {
-    invariant savings.size == board.offers.size and every deal, saving in savings {
-      saving
-        == discount_by(board, @placements[..at], deal) - set_prices_by(board, @deals_used, deal)
-    }
-
+  for placement in @placements {
     savings[board.openings[placement.opening].deal] += placement.count * placement.source.discount
   }
 
@@ -522,7 +512,6 @@ fn take_bundle(edit stock: Stock, board: Board, deal: DealId) -> Bundle {
   claim is_taken_for(board, deal, old stock, stock)
 
   offer = board.offers[deal]
-  proof offer_is_deal(board, deal)
   var picks = List<Pick>()
   for slot in 0..offer.slot_count {
     invariant every at in 0..offer.slot_count {

@@ -114,7 +114,6 @@ pub fn entries_of(menu: Menu, card: Card, parts: [List<DealId>], lines: [Line]) 
     size = rest.find_where(each => part_of[each.deal] != part_of[rest[0].deal]) else rest.size
     own = rest[..size]
     proof stretch_is_payable(menu, card, joined, from, own, ledger.held)
-    prove joined[..from + size] == joined[..from] + own
     match in_payable_order(menu, ledger.held, one_for_each_deal(menu, own)) {
       some(whole) => ledger.add_all(menu, whole)
       none => ledger.add_all(menu, own)
@@ -157,8 +156,6 @@ fn in_payable_order(menu: Menu, start: [Int], take waiting: List<Entry>) -> List
 
   var held = copy start, listed = List<Entry>()
   while not waiting.is_empty() {
-    invariant are_payable_from(menu, start, listed)
-    invariant are_counts(menu, held) and is_left_from(menu, start, listed, held)
     invariant every figure: Figure {
       sum_of(menu, listed, figure) + sum_of(menu, waiting, figure)
         == sum_of(menu, old waiting, figure)
@@ -189,7 +186,6 @@ fn can_pay(menu: Menu, held: [Int], entry: Entry) -> Bool {
   claim if result { entry.is_payable(menu, held) }
 
   deal = menu.deals[entry.deal]
-  proof tokens_of_deal(menu, entry.deal, deal)
   for token, count in deal.spends {
     invariant every each, have in held {
       _rest.has(each) or not deal.spends.has(each) or entry.can_be_paid(menu, each, have)
@@ -210,9 +206,6 @@ fn pay(edit held: List<Int>, menu: Menu, entry: Entry) {
 
   deal = menu.deals[entry.deal]
   proof tokens_of_deal(menu, entry.deal, deal)
-  prove every token, count in held { count + entry.adds(menu, token) >= 0 } by {
-    never_overdrawn(menu, entry, token, count)
-  }
 
   add_tokens(edit held, deal.spends, -entry.times)
   add_tokens(edit held, deal.earns, entry.times)

@@ -84,11 +84,7 @@ pub fn quote(menu: Menu, tray: Tray, step_limit: Int) -> Quote {
 
   found = best_findings(menu, tray, step_limit)
   prove search_after(menu, tray, found.steps) is some(state)
-      and found.saving() >= state.best_saving() by {
-    if search_after(menu, tray, found.steps) is some(state) {
-      savings_add_up(found.savings(), state.savings())
-    }
-  }
+    and found.saving() >= state.best_saving()
 
   whole = joined(proof_only(menu), proof_only(tray), proof_only(found.parts), found.proposals)
   receipt = till.ring_up(menu, tray, whole.bundles) catch refusal {

@@ -184,7 +184,6 @@ pub proof fn nothing_saves_more(search: Search, menu: Menu, tray: Tray, bundles:
 
   // The bundles' deals are a plan, so they're beaten like any other.
   best = search.best.score()
-  bundles_fit(search.board, bundles)
   all_are_beaten(search.board, search.arrivals, best, deals_of(bundles))
 
   // That ceiling on the bundles' deals holds whichever pieces they take.

@@ -77,11 +77,7 @@ fn first_needless(menu: ProofOnly<Menu>, deals: [Deal], kept: [DealId], savings:
     }
   }
 
-  for at, deal in kept {
-    invariant every done in kept[..at] {
-      done < savings.size and (savings[done] >= 0 or kept.any(other => feeds(menu, done, other)))
-    }
-
+  for deal in kept {
     if savings[deal] < 0 and not feeds_any(menu, deals, deal, kept) { return deal }
   }
 
@@ -93,12 +89,8 @@ fn feeds_any(menu: ProofOnly<Menu>, deals: [Deal], deal: DealId, others: [DealId
 
   claim result == others.any(other => feeds(menu, deal, other))
 
-  for at, other in others {
-    invariant not others[..at].any(done => feeds(menu, deal, done))
-
+  for other in others {
     spent = deals[other].spends
-    proof tokens_of_deal(menu, deal, deals[deal])
-    proof tokens_of_deal(menu, other, deals[other])
     if other != deal and spent.any((token, _) => deals[deal].earns.has(token)) { return true }
   }
 
@@ -125,9 +117,6 @@ pub proof fn trimming_is_sound(
   used = deals_of(bundles)
   prove every bundle in rest { is_kept(uses, dropped, bundle.deal) }
   prove deals_of(rest) == used.filter(deal => not dropped.has(deal))
-  prove every deal in used {
-    dropped.has(deal) or every gone in dropped { not feeds(menu, gone, deal) }
-  }
 
   rest_is_payable(menu, tray, used, dropped)
   refund_adds_up(menu, bundles, dropped)
@@ -142,9 +131,6 @@ pub proof fn trim_together(menu: Menu, a: [Bundle], b: [Bundle]) {
   prove every bundle in a + b {
     saving_by(menu, a + b, bundle.deal) >= 0
       or any other in a + b { feeds(menu, bundle.deal, other.deal) }
-  } by {
-    trim_for_any_deal(menu, a, bundle.deal)
-    trim_for_any_deal(menu, b, bundle.deal)
   }
 }
 

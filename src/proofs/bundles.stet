@@ -70,18 +70,6 @@ proof fn stock_changed(board: Board, before: [List<Kind>], after: [List<Kind>], 
     is_taken_for(board, changed.deal, before, after)
   }
 
-  prove every deal in 0..board.offers.size {
-    stock_discount_by(board, after, deal) - share_of_stock(board, after, deal, opening)
-      == stock_discount_by(board, before, deal) - share_of_stock(board, before, deal, opening)
-  } by {
-    sum_differs_at(
-      range_list(0, before.size),
-      opening,
-      at => share_of_stock(board, before, deal, at),
-      at => share_of_stock(board, after, deal, at),
-    )
-  }
-
   sum_differs_at(
     range_list(0, before.size),
     opening,

@@ -108,10 +108,6 @@ proof fn trim_alike(
   claim is_trim(menu, whole)
 
   prove every at, bundle in bundles {
-    bundle_saving(own.menu, bundle) == bundle_saving(menu, whole[at])
-  }
-
-  prove every at, bundle in bundles {
     saving_by(own.menu, bundles, bundle.deal) == saving_by(menu, whole, whole[at].deal)
   }
 }

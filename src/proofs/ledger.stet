@@ -46,16 +46,6 @@ proof fn first_and_last_use(menu: Menu, entry: Entry, token: Token, held: Int) {
   claim entry.can_be_paid(menu, token, held)
 }
 
-proof fn never_overdrawn(menu: Menu, entry: Entry, token: Token, held: Int) {
-  require held >= 0, entry.can_be_paid(menu, token, held)
-
-  claim held + entry.adds(menu, token) >= 0
-
-  spent = spends(menu, entry.deal, token)
-  prove entry.times == 0
-    or spent <= held + (entry.times - 1) * (earns(menu, entry.deal, token) - spent)
-}
-
 proof fn one_more_payable(
   menu: Menu,
   start: [Int],

@@ -81,12 +81,3 @@ proof fn rest_is_trim(
     if is_kept(uses, dropped, deal) { rest.any(bundle => bundle.deal == deal) }
   }
 }
-
-proof fn trim_for_any_deal(menu: Menu, bundles: [Bundle], deal: DealId) {
-  require is_trim(menu, bundles)
-
-  claim saving_by(menu, bundles, deal) >= 0
-    or any other in bundles { feeds(menu, deal, other.deal) }
-
-  prove saving_by(menu, bundles, deal) == 0 or bundles.any(bundle => bundle.deal == deal)
-}

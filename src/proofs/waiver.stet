@@ -54,7 +54,6 @@ proof fn priced_alike(own: Menu, goes_first: [Bool], menu: Menu, tray: Tray, bun
   claim added_to_card(own, tray, bundles) == added_to_card(menu, tray, bundles)
   claim if is_trim(own, bundles) { is_trim(menu, bundles) }
 
-  prove every bundle in bundles { is_filled(own, bundle) == is_filled(menu, bundle) }
   prove every bundle in bundles { bundle_saving(own, bundle) == bundle_saving(menu, bundle) }
   prove every bundle in bundles {
     card_gain_of(own, tray.card, bundle.deal) == card_gain_of(menu, tray.card, bundle.deal)
@@ -95,8 +94,6 @@ proof fn payable_when_waived(
   if used.last() is some(deal) {
     most = used[..used.size - 1]
     payable_when_waived(own, goes_first, menu, card, most)
-    prove can_afford(menu, card, most, deal)
-    prove can_afford(own, card, most, deal)
   }
 }
 
@@ -158,7 +155,6 @@ proof fn rest_is_payable(
       tokens_add_up(own, goes_first, menu, card, most)
       prove can_afford(own, card, most, deal)
       prove can_afford(menu, card, earlier, deal)
-      prove ahead + rest_of(goes_first, used) == earlier + [deal]
     }
   }
 }
@@ -204,8 +200,6 @@ proof fn reordered_alike(menu: Menu, tray: Tray, a: [Bundle], b: [Bundle]) {
   claim is_trim(menu, b) and saving_of(menu, b) == saving_of(menu, a)
   claim added_to_card(menu, tray, b) == added_to_card(menu, tray, a)
 
-  prove is_permutation(deals_of(a), deals_of(b))
-  prove every kind in 0..tray.counts.size { pieces_taken(a, kind) == pieces_taken(b, kind) }
   prove every bundle in b {
     saving_by(menu, a, bundle.deal) == saving_by(menu, b, bundle.deal)
   }
