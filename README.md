@@ -209,8 +209,8 @@ The rest of the printed text is only tested. That includes the card's two lines,
 Nothing says how close an unfinished search comes to the cheapest receipt.
 
 **Checked on every run:** that each deal takes a piece, and only names the menu's own pieces and
-tokens, and that a tray has the same parts with a card as without. The till also still checks
-the deals that the search chose.
+tokens. The till also still checks the deals that the search chose. A second search, without the
+card, is checked to have the same parts as the first.
 
 **Only tested:**
 - **Reading text:** that the whole of each file is read, where lines, comments and a tray's entries

@@ -179,7 +179,7 @@ fn first_payable(menu: Menu, held: [Int], entries: [Entry]) -> Size? {
   entries.find_where(entry => can_pay(menu, held, entry))
 }
 
-// Each use changes the count by as much, so the shortest of a token is the first use or the last.
+// Each use changes the count by as much, so if any use is short, the first or the last one is.
 fn can_pay(menu: Menu, held: [Int], entry: Entry) -> Bool {
   proved require are_counts(menu, held)
 

@@ -65,8 +65,8 @@ pub fn quote(menu: Menu, tray: Tray, step_limit: Int) -> Quote {
     Search.step.calls.size <= 2 * step_limit
   }
 
-  // No part is left unfinished with less than an equal share of the limit, or with a dearer plan
-  // than its own search found.
+  // No part is left unfinished with less than an equal share of the limit, and a second search can
+  // only lower the total.
   claim search_after(menu, tray, result.steps) is some(state)
     and state.has_shared(step_limit)
     and result.is_finished == state.is_finished()
