@@ -183,6 +183,7 @@ pub proof fn nothing_saves_more(search: Search, menu: Menu, tray: Tray, bundles:
   }
 
   // The bundles' deals are a plan, so they're beaten like any other.
+  bundles_fit(search.board, bundles)
   best = search.best.score()
   all_are_beaten(search.board, search.arrivals, best, deals_of(bundles))
 
