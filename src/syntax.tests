@@ -76,19 +76,14 @@ test "a menu has the same pieces and terms, however it's laid out" (seed: u64) {
   expect language.read_menu(text) == language.read_menu(plain)
 }
 
-test "a comment before any comma of a menu is refused, or changes nothing" (seed: u64) {
+test "a comment before any comma of a menu is refused, at its line" (seed: u64) {
   var rng = random.new(seed)
   plain = model.random_bakery(edit rng, model.long_menus).menu_text()
-  menu = language.read_menu(plain)
   for at, byte in plain.bytes {
     if byte != ',' { continue }
     before = "{plain[..at]} {one_of(edit rng, comments)} "
-    commented = language.read_menu(before + plain[at..]) catch mistake {
-      expect mistake.line == before.lines().size
-      continue
-    }
-
-    expect commented == menu
+    expect language.read_menu(before + plain[at..]) fails Mistake { line, .. }
+      and line == before.lines().size
   }
 }
 
