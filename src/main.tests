@@ -62,6 +62,39 @@ test "a tray is priced from standard input or a file" with scenarios {
   })
 }
 
+test "in three for two on a group, the dearest piece is free" with scenarios {
+  menu = """
+    piece concha: $14
+    piece oreja: 16.5
+    piece bolillo: $3.50
+    group sweet: concha, oreja
+    group bread: sweet, bolillo
+    deal Three for two
+      take 2 bread
+      take bread: free
+    """
+
+  receipt = """
+    Three for two       $17.50
+      1 concha
+      1 bolillo
+      1 oreja, free
+
+    At ordinary prices  $34.00
+    You save            $16.50
+    TOTAL               $17.50
+
+    Search finished: no receipt is cheaper.
+
+    """
+
+  with_tool(() => {
+    write_file("menu", menu)
+    write_file("tray", "# order 12\r\nOREJA\r\nConcha, bolillo,\r\n")
+    expect run_command("menu tray") == CommandResult { stdout: receipt }
+  })
+}
+
 test "an empty tray costs nothing" with scenarios {
   with_tool(() => {
     expect run_command("menu", input: "")
@@ -111,5 +144,12 @@ test "a missing file or a wrong command line exits with 2" with scenarios {
     expect run_command("menu gone") == refused(2, "\"gone\": no such file or folder")
     expect run_command("").exit_code == 2
     expect run_command("menu --steps -1").exit_code == 2
+  })
+}
+
+test "a step limit that isn't a number is refused, even if another follows it" with scenarios {
+  with_tool(() => {
+    run = run_command("menu --steps many --steps 100", input: "concha\n")
+    expect run.exit_code == 2 and run.stdout == "" and run.stderr.contains("steps")
   })
 }

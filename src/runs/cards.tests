@@ -189,6 +189,39 @@ test "a search that's cut short has a card to match" with scenarios {
   })
 }
 
+test "a search of one step gives one use, and the card gets its stamp" with scenarios {
+  menu = """
+    piece dona: 13.55
+    token stamp: kept
+    deal Dona of the day
+      take dona: 10% off
+      earn stamp
+    """
+
+  receipt = """
+    Dona of the day     $12.19
+      1 dona, 10% off
+      (earns 1 stamp)
+    2 dona              $27.10
+
+    At ordinary prices  $40.65
+    You save             $1.36
+    TOTAL               $39.29
+
+    Card before: nothing
+    Card after: 1 stamp
+
+    Search not finished after 1 step: a cheaper receipt may exist.
+
+    """
+
+  with_tool(() => {
+    write_file("menu", menu)
+    expect run_command("menu --card nothing --steps 1", input: "3 dona\n")
+      == CommandResult { stdout: receipt }
+  })
+}
+
 // How a card is printed.
 
 test "a card is listed in the menu's order and spelling, and doesn't widen the columns"
@@ -223,6 +256,33 @@ test "a card is listed even if the menu keeps no token" with scenarios {
   receipt = "TOTAL  $0.00\n\n{cards}\n\nSearch finished: no receipt is cheaper.\n"
   with_tool(() => {
     expect run_command("menu --card ''", input: "") == CommandResult { stdout: receipt }
+  })
+}
+
+test "a card that can keep no token is listed, and no deal is used to earn one" with scenarios {
+  menu = """
+    piece concha: 14.00
+    token combo
+    deal Combo concha
+      take concha
+      earn combo
+    """
+
+  receipt = """
+    2 concha  $28.00
+
+    TOTAL     $28.00
+
+    Card before: nothing
+    Card after: nothing
+
+    Search finished: no receipt is cheaper.
+
+    """
+
+  with_tool(() => {
+    write_file("menu", menu)
+    expect run_command("menu --card ''", input: "2 concha\n") == CommandResult { stdout: receipt }
   })
 }
 

@@ -91,3 +91,11 @@ test "a comment on a group's line is refused if it has a comma" with scenarios {
       == CommandResult { stdout: receipt }
   })
 }
+
+test "a mistake above a comment with a comma is the one that's reported" with scenarios {
+  with_tool(() => {
+    write_file("menu", "piece concha: 14.00\n")
+    expect run_command("menu", input: "concha\n2 flan\nconcha # vanilla, 3 concha\n")
+      == refused(1, "standard input, line 2: 'flan' isn't a piece on the menu")
+  })
+}

@@ -252,6 +252,48 @@ test "an entry may spend what its own earlier uses earn" with scenarios {
   })
 }
 
+test "a deal that only asks for a token is listed above the one that uses it up" with scenarios {
+  menu = """
+    piece flan: 38.00
+    piece concha: 14.00
+    token stamp: kept
+    deal Free flan
+      spend stamp
+      take flan: free
+    deal Show your stamp
+      spend stamp
+      take concha: 10% off
+      earn stamp
+    """
+
+  receipt = """
+    Show your stamp (3 times)   $37.80
+      3 concha, 10% off
+      (spends 3 stamp)
+      (earns 3 stamp)
+    Free flan                    $0.00
+      1 flan, free
+      (spends 1 stamp)
+    1 flan                      $38.00
+
+    At ordinary prices         $118.00
+    You save                    $42.20
+    TOTAL                       $75.80
+
+    Card before: 1 stamp
+    Card after: nothing
+
+    Search finished: no receipt is cheaper.
+
+    """
+
+  with_tool(() => {
+    write_file("menu", menu)
+    expect run_command("menu --card stamp", input: "2 flan, 3 concha\n")
+      == CommandResult { stdout: receipt }
+  })
+}
+
 test "deals that pay for each other are listed in an order that can be paid" with scenarios {
   menu = """
     piece café: 10
@@ -366,6 +408,58 @@ test "only a part whose deals must take turns has several entries for them" with
   with_tool(() => {
     write_file("menu", menu)
     expect run_command("menu --card '5 stamp, 1 sun'", input: "7 café, 2 concha, 2 atole\n")
+      == CommandResult { stdout: receipt }
+  })
+}
+
+test "deals that must take turns still join the uses that they can" with scenarios {
+  menu = """
+    piece concha: 14.00
+    piece atole: 26.00
+    token sun: kept
+    token moon
+    deal Morning concha
+      spend sun
+      take concha: 50% off
+      earn moon
+    deal Evening atole
+      spend 2 moon
+      take atole: 50% off
+      earn 2 sun
+    """
+
+  receipt = """
+    Morning concha (2 times)   $14.00
+      2 concha, 50% off
+      (spends 2 sun)
+      (earns 2 moon)
+    Evening atole              $13.00
+      1 atole, 50% off
+      (spends 2 moon)
+      (earns 2 sun)
+    Morning concha (2 times)   $14.00
+      2 concha, 50% off
+      (spends 2 sun)
+      (earns 2 moon)
+    Evening atole              $13.00
+      1 atole, 50% off
+      (spends 2 moon)
+      (earns 2 sun)
+
+    At ordinary prices        $108.00
+    You save                   $54.00
+    TOTAL                      $54.00
+
+    Card before: 2 sun
+    Card after: 2 sun
+
+    Search finished: no receipt is cheaper.
+
+    """
+
+  with_tool(() => {
+    write_file("menu", menu)
+    expect run_command("menu --card '2 sun'", input: "4 concha, 2 atole\n")
       == CommandResult { stdout: receipt }
   })
 }

@@ -60,8 +60,9 @@ test "nothing extra is charged for a token that no deal spends, even in a short 
     write_file("menu", menu)
     expect run_command("menu", input: "3 concha, 8 dona\n").stdout
       == "{receipt}Search finished: no receipt is cheaper.\n"
-    expect run_command("menu --steps 14", input: "3 concha, 8 dona\n").stdout
-      == "{receipt}Search not finished after 14 steps: a cheaper receipt may exist.\n"
+    expect run_command("menu --steps 14", input: "3 concha, 8 dona\n") == CommandResult {
+      stdout: "{receipt}Search not finished after 14 steps: a cheaper receipt may exist.\n",
+    }
   })
 }
 
