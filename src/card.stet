@@ -1,7 +1,8 @@
 // The tokens that a customer brings in and carries away.
 import unicode
 import ./menu { Count, DealId, Menu, Token, max_count }
-import ./sequence { card_gain_of, tokens_of_deal }
+import ./sequence { card_gain_of }
+import ./spending { tokens_of_deal }
 import ./syntax { problem }
 
 // A count for each kept token, which may be 0. A customer with no card has no counts at all, so

@@ -3,8 +3,7 @@ part proofs/entries, proofs/ledger
 
 import ./card { Card }
 import ./menu { DealId, Kind, Menu, Token }
-import ./moves { add_tokens }
-import ./sequence { earns, spends, tokens_of_deal }
+import ./spending { add_tokens, earns, spends, tokens_of_deal }
 import ./till { Line, Pick, holds_before_spending }
 
 // One or more uses of a deal, with their charges and their pieces added up.

@@ -1,8 +1,9 @@
 // What the search could do next, and a ceiling on what that could save.
 part proofs/moves
 
-import ./menu { Count, Deal, DealId, Token }
+import ./menu { Deal, DealId }
 import ./sequence { Plan }
+import ./spending { add_tokens }
 
 // One more use of a deal. A move that isn't open can't be made from this node, or has been
 // explored, but its deal may still be used further down.
@@ -184,21 +185,6 @@ fn most_tokens(moves: [Move], deals: [Deal], held: [Int]) -> List<Int> {
   }
 
   supply
-}
-
-pub fn add_tokens(edit tokens: List<Int>, counts: Map<Token, Count>, times: Int) {
-  claim tokens.size == old tokens.size and every token, held in tokens {
-    held == (old tokens)[token] + times * (counts.get(token) else 0)
-  }
-
-  for token, count in counts {
-    invariant tokens.size == old tokens.size and every each, held in tokens {
-      held
-        == (old tokens)[each] + if _rest.has(each) { 0 } else { times * (counts.get(each) else 0) }
-    }
-
-    tokens[token] += times * count
-  }
 }
 
 fn most_affordable(move: Move, deal: Deal, supply: [Int]) -> Int {

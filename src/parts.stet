@@ -4,8 +4,9 @@ part proofs/parts, proofs/shares
 import graph
 import ./excerpt { are_ascending }
 import ./menu { DealId, Menu, Slot }
-import ./sequence {
-  can_afford, card_gain_of, earns, held_after, is_payable, net_earned, never_in_debt, spends,
+import ./sequence { card_gain_of }
+import ./spending {
+  earns, held_after, is_payable, is_payable_next, net_earned, never_in_debt, spends,
 }
 import ./till {
   Bundle, Pick, added_to_card, are_filled, are_on_tray, bundle_saving, deals_of, is_allowed,

@@ -2,7 +2,6 @@
 import ./card { no_card }
 import ./menu { DealId, Menu }
 import ./parts { allowed_together, are_parts }
-import ./sequence { can_afford, is_payable }
 import ./till { Bundle, added_to_card, deals_of, is_allowed, saving_of }
 import ./tray { Tray }
 import ./trimming { is_trim, trim_together }

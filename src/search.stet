@@ -9,15 +9,18 @@ import ./assignment { Assignment, is_cheapest, rest_takes_loose_pieces, saving_i
 import ./board { Board }
 import ./menu { Deal, DealId, Menu, Token, pieces_in }
 import ./moves {
-  Move, add_tokens, are_ranked, card_gain_by, earned, gain_of, insert_by_pay, is_possible,
-  most_for_card, most_to_gain, pieces_of, spent,
+  Move, are_ranked, card_gain_by, earned, gain_of, insert_by_pay, is_possible, most_for_card,
+  most_to_gain, pieces_of, spent,
 }
 import ./proposal { Proposal }
 import ./sequence {
-  Plan, adds_no_token, can_afford, card_gain, card_gain_of, earns, first_step, gives_back,
-  going_first, held_after, is_payable, is_within_limits, leads_to, may_go_first, net_earned,
-  never_in_debt, next_step, payable_after_reordering, payable_without, same_lead, spends,
-  spends_nothing, step_back, tokens_of_deal,
+  Plan, adds_no_token, card_gain, card_gain_of, first_step, going_first, is_within_limits, leads_to,
+  may_go_first, next_step, payable_after_reordering, payable_without, same_lead, spends_nothing,
+  step_back,
+}
+import ./spending {
+  add_tokens, earns, held_after, is_payable, is_payable_next, net_earned, never_in_debt, spends,
+  tokens_of_deal,
 }
 import ./till { Bundle, added_to_card, deals_of, is_allowed, saving_of }
 import ./tray { Tray }
@@ -282,7 +285,7 @@ fn Search.move_to(self, child: Node, parent: Node, deal: DealId) -> Move {
     and result.gain == child.assignment.saving - parent.assignment.saving
   claim result.pieces > 0 and result.most_uses >= 0
   claim result.deal == deal
-    and result.is_open == can_afford(@board.menu, @board.tray.card, parent.path(), deal)
+    and result.is_open == is_payable_next(@board.menu, @board.tray.card, parent.path(), deal)
 
   var most_uses = parent.assignment.room_for(@board, deal)
   if @deals[deal].limit is some(limit) {

@@ -2,26 +2,10 @@
 part proofs/reordering
 
 import ./card { Card }
-import ./menu { Deal, DealId, Menu }
-
-pub spec fn spends(menu: Menu, deal: Int, token: Int) -> Int {
-  claim result >= 0
-
-  if 0 <= token < menu.tokens.size { menu.deals.get(deal)?.spends.get(token) else 0 } else { 0 }
-}
-
-pub spec fn earns(menu: Menu, deal: Int, token: Int) -> Int {
-  claim result >= 0
-
-  if 0 <= token < menu.tokens.size { menu.deals.get(deal)?.earns.get(token) else 0 } else { 0 }
-}
-
-pub spec fn net_earned(menu: Menu, used: [DealId], token: Int) -> Int {
-  used.sum(deal => earns(menu, deal, token) - spends(menu, deal, token))
-}
-
-pub spec fn held_after(menu: Menu, card: Card, used: [DealId], token: Int) -> Int {
-  card.count(token) + net_earned(menu, used, token)
+import ./menu { DealId, Menu }
+import ./spending {
+  earns, held_after, is_payable, is_payable_next, net_earned, never_in_debt, payable_with_one_more,
+  spends,
 }
 
 // The kept tokens that these uses earn, less those that they spend.
@@ -39,17 +23,6 @@ pub spec fn card_gain_of(menu: Menu, card: Card, deal: Int) -> Int {
 
 pub spec fn kept_by(menu: Menu, card: Card, deal: Int, token: Int) -> Int {
   if card.keeps(token) { earns(menu, deal, token) - spends(menu, deal, token) } else { 0 }
-}
-
-pub spec fn can_afford(menu: Menu, card: Card, used: [DealId], deal: Int) -> Bool {
-  every token in 0..menu.tokens.size {
-    spends(menu, deal, token) <= held_after(menu, card, used, token)
-  }
-}
-
-pub spec fn is_payable(menu: Menu, card: Card, used: [DealId]) -> Bool {
-  opaque
-  every at in 0..used.size { can_afford(menu, card, used[..at], used[at]) }
 }
 
 pub spec fn is_within_limits(menu: Menu, used: [DealId]) -> Bool {
@@ -99,11 +72,6 @@ pub spec fn may_go_first(menu: Menu, deal: Int) -> Bool {
   }
 }
 
-pub proof fn payable_with_one_more(menu: Menu, card: Card, used: [DealId], deal: DealId) {
-  claim is_payable(menu, card, used + [deal])
-    == (is_payable(menu, card, used) and can_afford(menu, card, used, deal))
-}
-
 // What's affordable next doesn't depend on the order of the deals so far.
 pub proof fn payable_after_reordering(
   menu: Menu,
@@ -126,19 +94,4 @@ pub proof fn payable_after_reordering(
       held_after(menu, card, a + most, token) == held_after(menu, card, b + most, token)
     }
   }
-}
-
-pub proof fn tokens_of_deal(menu: Menu, id: DealId, deal: Deal) {
-  require id < menu.deals.size, identical(menu.deals[id], deal)
-
-  claim every token in 0..menu.tokens.size {
-    spends(menu, id, token) == (deal.spends.get(token) else 0)
-      and earns(menu, id, token) == (deal.earns.get(token) else 0)
-  }
-}
-
-pub proof fn never_in_debt(menu: Menu, card: Card, used: [DealId]) {
-  require is_payable(menu, card, used)
-
-  claim every token in 0..menu.tokens.size { held_after(menu, card, used, token) >= 0 }
 }

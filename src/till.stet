@@ -4,10 +4,8 @@ part proofs/till
 
 import ./card { Card }
 import ./menu { Deal, DealId, Kind, Menu, Slot, Token }
-import ./moves { add_tokens }
-import ./sequence {
-  card_gain, card_gain_of, feeds, held_after, is_payable, is_within_limits, kept_by, net_earned,
-}
+import ./sequence { card_gain, card_gain_of, feeds, is_within_limits, kept_by }
+import ./spending { add_tokens, held_after, is_payable, net_earned, spends }
 import ./sums { sum_by_keys }
 import ./tray { Tray }
 

@@ -3,10 +3,8 @@
 part proofs/trimming
 
 import ./menu { Deal, DealId, Menu }
-import ./sequence {
-  can_afford, earns, feeds, held_after, is_payable, is_within_limits, never_in_debt, spends,
-  tokens_of_deal,
-}
+import ./sequence { feeds }
+import ./spending { earns, held_after, is_payable, is_payable_next, never_in_debt }
 import ./till {
   Bundle, Receipt, extra_for, extra_is_lost_saving, follows_menu, has_no_needless_charge,
   bundle_saving, deals_of, is_allowed, pieces_taken, saving_by, saving_of,

@@ -5,10 +5,8 @@ part proofs/waiver
 import ./card { Card }
 import ./menu { Count, Deal, DealId, Menu, Token }
 import ./proposal { Proposal }
-import ./sequence {
-  can_afford, card_gain_of, earns, feeds, gives_back, held_after, is_payable, is_within_limits,
-  kept_by, net_earned, spends, tokens_of_deal,
-}
+import ./sequence { card_gain_of, feeds, gives_back, is_within_limits, kept_by }
+import ./spending { earns, is_payable, is_payable_next, net_earned, spends, tokens_of_deal }
 import ./till {
   Bundle, added_to_card, are_filled, are_on_tray, bundle_saving, deals_of, is_allowed, is_filled,
   pieces_taken, saving_by, saving_of,

@@ -48,8 +48,8 @@ proof fn payable_alike(
     whole = whole_ids(most, ids)
     payable_alike(own, menu, tray, ids, tokens, most)
     if is_payable(menu, tray.card, whole) {
-      prove can_afford(own.menu, own.tray.card, most, deal)
-        == can_afford(menu, tray.card, whole, ids[deal])
+      prove is_payable_next(own.menu, own.tray.card, most, deal)
+        == is_payable_next(menu, tray.card, whole, ids[deal])
     }
   }
 }

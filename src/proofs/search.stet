@@ -25,7 +25,7 @@ spec fn Frame.is_sound(self, board: Board) -> Bool {
     and every move in @moves { @node.has_measured(board, move) }
     and every move in @moves {
       if move.is_open {
-        can_afford(board.menu, board.tray.card, @node.path(), move.deal)
+        is_payable_next(board.menu, board.tray.card, @node.path(), move.deal)
       }
     }
 }

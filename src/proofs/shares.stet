@@ -68,7 +68,7 @@ proof fn share_is_payable(menu: Menu, tray: Tray, part: [DealId], used: [DealId]
     share_is_payable(menu, tray, part, most)
     if part.has(deal) {
       never_in_debt(menu, tray.card, earlier)
-      prove can_afford(menu, tray.card, earlier, deal)
+      prove is_payable_next(menu, tray.card, earlier, deal)
     }
   }
 }

@@ -187,13 +187,13 @@ spec fn are_added(board: Board, frame: Frame, moves: [Move], deal: DealId) -> Bo
     and every move in moves {
       frame.moves.has(move)
         or move.is_open
-        or not can_afford(board.menu, board.tray.card, frame.node.path(), move.deal)
+        or not is_payable_next(board.menu, board.tray.card, frame.node.path(), move.deal)
     }
 }
 
 proof fn move_is_added(board: Board, frame: Frame, moves: [Move], move: Move) {
   require is_permutation(moves, frame.moves + [move]),
-    move.is_open == can_afford(board.menu, board.tray.card, frame.node.path(), move.deal)
+    move.is_open == is_payable_next(board.menu, board.tray.card, frame.node.path(), move.deal)
 
   claim are_added(board, frame, moves, move.deal)
 }

@@ -43,7 +43,7 @@ proof fn lines_and_bundles(menu: Menu, card: Card, lines: [Line], bundles: [Bund
   prove every token in 0..menu.tokens.size {
     every at in 0..lines.size {
       is_paid_for(menu, card, lines, token, at)
-        == (sequence.spends(menu, used[at], token) <= held_after(menu, card, used[..at], token))
+        == (spends(menu, used[at], token) <= held_after(menu, card, used[..at], token))
     }
   } by {
     tokens_held(menu, lines, used, token, at)

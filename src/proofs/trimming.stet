@@ -38,7 +38,7 @@ proof fn rest_is_payable(menu: Menu, tray: Tray, used: [DealId], dropped: [DealI
     rest_is_payable(menu, tray, most, dropped)
     if not dropped.has(deal) {
       never_in_debt(menu, tray.card, earlier)
-      prove can_afford(menu, tray.card, earlier, deal)
+      prove is_payable_next(menu, tray.card, earlier, deal)
     }
   }
 }

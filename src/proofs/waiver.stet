@@ -123,7 +123,7 @@ proof fn tokens_add_up(own: Menu, goes_first: [Bool], menu: Menu, card: Card, us
     most = used[..used.size - 1]
     tokens_add_up(own, goes_first, menu, card, most)
     if goes_first[deal] {
-      prove can_afford(menu, card, first_of(goes_first, most), deal)
+      prove is_payable_next(menu, card, first_of(goes_first, most), deal)
     }
   }
 }
@@ -153,8 +153,8 @@ proof fn rest_is_payable(
     rest_is_payable(own, goes_first, menu, card, ahead, most)
     if not goes_first[deal] {
       tokens_add_up(own, goes_first, menu, card, most)
-      prove can_afford(own, card, most, deal)
-      prove can_afford(menu, card, earlier, deal)
+      prove is_payable_next(own, card, most, deal)
+      prove is_payable_next(menu, card, earlier, deal)
     }
   }
 }
