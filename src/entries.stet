@@ -3,8 +3,8 @@ part proofs/entries, proofs/ledger
 
 import ./card { Card }
 import ./menu { DealId, Kind, Menu, Token }
-import ./spending { add_tokens, earns, spends, tokens_of_deal }
-import ./till { Line, Pick, holds_before_spending }
+import ./spending { can_pay, earns, is_payable, net_earned, pay, spends, tokens_of_deal }
+import ./till { Line, Pick, deals_on }
 
 // One or more uses of a deal, with their charges and their pieces added up.
 pub data Entry { deal: DealId, times: Size, charge: Int, picks: List<Pick> }
@@ -76,7 +76,7 @@ pub spec fn has_no_deal_twice_running(entries: [Entry]) -> Bool {
 // Each deal has one entry, except in a part where those can't be paid. `card` is what the customer
 // brought, and `parts` has the deals of each part.
 pub fn entries_of(menu: Menu, card: Card, parts: [List<DealId>], lines: [Line]) -> List<Entry> {
-  proved require holds_before_spending(menu, card, lines)
+  proved require is_payable(menu, card, deals_on(lines))
 
   claim are_paid_for(menu, card, result) and has_no_deal_twice_running(result)
 
@@ -162,7 +162,7 @@ fn in_payable_order(menu: Menu, start: [Int], take waiting: List<Entry>) -> List
 
     next = waiting.remove(try first_payable(menu, held, waiting))
     spec before = held
-    pay(edit held, menu, next)
+    pay_for(edit held, menu, next)
     proof one_more_payable(menu, start, listed, next, before, held)
     listed.push(next)
   }
@@ -175,39 +175,23 @@ fn first_payable(menu: Menu, held: [Int], entries: [Entry]) -> Size? {
 
   claim if result is some(at) { at < entries.size and entries[at].is_payable(menu, held) }
 
-  entries.find_where(entry => can_pay(menu, held, entry))
-}
-
-// Each use changes the count by as much, so if any use is short, the first or the last one is.
-fn can_pay(menu: Menu, held: [Int], entry: Entry) -> Bool {
-  proved require are_counts(menu, held)
-
-  claim if result { entry.is_payable(menu, held) }
-
-  deal = menu.deals[entry.deal]
-  for token, count in deal.spends {
-    invariant every each, have in held {
-      _rest.has(each) or not deal.spends.has(each) or entry.can_be_paid(menu, each, have)
-    }
-
-    before_last = held[token] + (entry.times - 1) * deal.net_earning(token)
-    if min(held[token], before_last) < count { return false }
-    proof first_and_last_use(menu, entry, token, held[token])
+  at = try entries.find_where(entry => can_pay(held, menu.deals[entry.deal], entry.times))
+  prove every token, count in held { entries[at].can_be_paid(menu, token, count) } by {
+    tokens_of_deal(menu, entries[at].deal, menu.deals[entries[at].deal])
+    first_and_last_use(menu, entries[at], token, count)
   }
 
-  true
+  at
 }
 
-fn pay(edit held: List<Int>, menu: Menu, entry: Entry) {
+fn pay_for(edit held: List<Int>, menu: Menu, entry: Entry) {
   proved require are_counts(menu, held) and entry.is_payable(menu, held)
 
   claim are_counts(menu, held) and is_left_from(menu, old held, [entry], held)
 
   deal = menu.deals[entry.deal]
   proof tokens_of_deal(menu, entry.deal, deal)
-
-  add_tokens(edit held, deal.spends, -entry.times)
-  add_tokens(edit held, deal.earns, entry.times)
+  pay(edit held, deal, entry.times)
 }
 
 // The receipt's entries so far, and the tokens that are held below them.
@@ -251,7 +235,7 @@ fn Ledger.add(edit self, menu: Menu, entry: Entry) {
       == sum_of(menu, old @entries, figure) + entry.amount(menu, figure)
   }
 
-  pay(edit @held, menu, entry)
+  pay_for(edit @held, menu, entry)
   if @entries.last()?.deal == entry.deal {
     @entries[@entries.size - 1].join(proof_only(menu), entry)
     proof joining_is_paid_for(menu, @card, old @entries, @entries, entry)

@@ -7,7 +7,7 @@ import ./menu { Deal, DealId, Menu, Token }
 import ./sequence { Plan, card_gain_of, feeds, is_within_limits, kept_by }
 import ./spending { earns, held_after, is_payable, is_payable_next, spends }
 import ./sums { sum_by_keys }
-import ./till { Bundle, added_to_card, bundle_saving, deals_of, is_allowed, saving_by, saving_of }
+import ./till { Bundle, added_to_card, deals_of, is_allowed, saving_by, saving_of }
 import ./tray { Tray }
 import ./trimming { is_trim }
 

@@ -7,10 +7,10 @@ import ./parts { are_parts }
 import ./proposal { Proposal, allowed_with_any_card, are_for_parts, cheaper_by_part, joined }
 import ./rota { Rota, are_no_less, no_part_starves, nothing_saves_more }
 import ./search { Search }
+import ./spending { is_payable }
 import ./till {
-  Bundle, Receipt, added_to_card, carries_over, charges_each_piece_once, follows_menu,
-  has_no_needless_charge, holds_before_spending, is_allowed, keeps_limits, ordinary_price,
-  saving_of,
+  Bundle, Receipt, added_to_card, carries_over, charges_each_piece_once, deals_on, follows_menu,
+  has_no_needless_charge, is_allowed, keeps_limits, ordinary_price, saving_of,
 }
 import ./tray { Tray }
 import ./trimming { trim_as_charged }
@@ -24,7 +24,7 @@ pub fn quote(menu: Menu, tray: Tray, step_limit: Int) -> Quote {
 
   claim charges_each_piece_once(tray, result.receipt) and follows_menu(menu, result.receipt)
   claim keeps_limits(menu, result.receipt.lines)
-  claim holds_before_spending(menu, tray.card, result.receipt.lines)
+  claim is_payable(menu, tray.card, deals_on(result.receipt.lines))
   claim carries_over(menu, tray.card, result.receipt)
   claim result.receipt.total <= ordinary_price(menu, tray)
   claim has_no_needless_charge(menu, result.receipt.lines)

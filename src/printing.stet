@@ -5,7 +5,8 @@ import ./entries { Entry, entries_of, sum_of }
 import ./menu { Deal, DealId, Kind, Menu, Slot, Token }
 import ./money
 import ./pricing { Quote }
-import ./till { Alone, Pick, Receipt, holds_before_spending, pieces_in_deals }
+import ./spending { is_payable }
+import ./till { Alone, Pick, Receipt, deals_on, pieces_in_deals }
 
 // What one printed line says. Amounts are in centavos.
 type Row =
@@ -21,7 +22,7 @@ type Row =
 
 // `brought` is none for a customer with no card.
 pub fn receipt_text(menu: Menu, quote: Quote, brought: Card? = none) -> Text {
-  proved require holds_before_spending(menu, brought else no_card, quote.receipt.lines)
+  proved require is_payable(menu, brought else no_card, deals_on(quote.receipt.lines))
 
   // The customer is only promised the cheapest receipt if the search finished.
   claim if quote.is_finished {
@@ -37,7 +38,7 @@ pub fn receipt_text(menu: Menu, quote: Quote, brought: Card? = none) -> Text {
 }
 
 fn rows_of(menu: Menu, brought: Card, parts: [List<DealId>], receipt: Receipt) -> List<Row> {
-  proved require holds_before_spending(menu, brought, receipt.lines)
+  proved require is_payable(menu, brought, deals_on(receipt.lines))
 
   // The charges that are listed add up to the last row, which is the receipt's total.
   claim result.last() == :total(receipt.total) and charged(result) == receipt.total

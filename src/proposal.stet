@@ -2,7 +2,7 @@
 import ./card { no_card }
 import ./menu { DealId, Menu }
 import ./parts { allowed_together, are_parts }
-import ./till { Bundle, added_to_card, deals_of, is_allowed, saving_of }
+import ./till { Bundle, added_to_card, is_allowed, saving_of }
 import ./tray { Tray }
 import ./trimming { is_trim, trim_together }
 

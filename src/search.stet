@@ -19,7 +19,7 @@ import ./sequence {
   step_back,
 }
 import ./spending {
-  add_tokens, earns, held_after, is_payable, is_payable_next, net_earned, never_in_debt, spends,
+  can_pay, earns, held_after, is_payable, is_payable_next, net_earned, never_in_debt, pay, spends,
   tokens_of_deal,
 }
 import ./till { Bundle, added_to_card, deals_of, is_allowed, saving_of }
@@ -262,18 +262,9 @@ fn Search.after(self, node: Node, deal: DealId) -> Node? {
   assignment = try node.assignment.with_use(@board, deal)
   var uses = copy node.uses, tokens = copy node.tokens
   uses.add(deal)
-  add_tokens(edit tokens, @deals[deal].spends, -1)
-  add_tokens(edit tokens, @deals[deal].earns, 1)
+  pay(edit tokens, @deals[deal])
   proof tokens_of_deal(@board.menu, deal, @deals[deal])
   Node { uses, last_deal: deal, tokens, card_gain: node.card_gain + @card_gains[deal], assignment }
-}
-
-fn can_pay(tokens: [Int], deal: Deal) -> Bool {
-  proved require every held in tokens { held >= 0 }
-
-  claim result == every token, held in tokens { (deal.spends.get(token) else 0) <= held }
-
-  deal.spends.all((token, count) => tokens[token] >= count)
 }
 
 fn Search.move_to(self, child: Node, parent: Node, deal: DealId) -> Move {

@@ -1,4 +1,5 @@
-// The rule that no token is spent before it's held. Claims call whatever keeps it "payable".
+// The rule that no token is spent before it's held. Claims call whatever keeps it "payable", and
+// code keeps it with `can_pay` and `pay`.
 import ./card { Card }
 import ./menu { Count, Deal, DealId, Menu, Token }
 
@@ -33,6 +34,31 @@ pub spec fn is_payable_next(menu: Menu, card: Card, used: [DealId], deal: Int) -
   every token in 0..menu.tokens.size {
     spends(menu, deal, token) <= held_after(menu, card, used, token)
   }
+}
+
+// Whether the deal can be used so many times in a row. Each use changes a count by as much, so if
+// any use is short of a token, the first or the last one is.
+pub fn can_pay(held: [Int], deal: Deal, times: Size = 1) -> Bool {
+  proved require every count in held { count >= 0 }
+
+  claim result == every token, count in held {
+    spent = deal.spends.get(token) else 0
+    spent <= count and (spent == 0 or spent <= count + (times - 1) * deal.net_earning(token))
+  }
+
+  deal.spends.all((token, spent) => {
+    spent <= held[token]
+      and (times == 1 or spent <= held[token] + (times - 1) * deal.net_earning(token))
+  })
+}
+
+// Spends and earns the tokens for so many uses. A count goes below 0 if they can't be paid.
+pub fn pay(edit held: List<Int>, deal: Deal, times: Size = 1) {
+  claim held.size == old held.size
+    and every token, count in held { count == (old held)[token] + times * deal.net_earning(token) }
+
+  add_tokens(edit held, deal.spends, -times)
+  add_tokens(edit held, deal.earns, times)
 }
 
 pub fn add_tokens(edit tokens: List<Int>, counts: Map<Token, Count>, times: Int) {

@@ -3,9 +3,9 @@
 part proofs/till
 
 import ./card { Card }
-import ./menu { Deal, DealId, Kind, Menu, Slot, Token }
+import ./menu { Deal, DealId, Kind, Menu, Slot }
 import ./sequence { card_gain, card_gain_of, feeds, is_within_limits, kept_by }
-import ./spending { add_tokens, held_after, is_payable, net_earned, spends }
+import ./spending { can_pay, held_after, is_payable, is_payable_next, pay, tokens_of_deal }
 import ./sums { sum_by_keys }
 import ./tray { Tray }
 
@@ -54,6 +54,8 @@ pub spec fn charges_each_piece_once(tray: Tray, receipt: Receipt) -> Bool {
       every pick in line.bundle.picks { pick.kind < tray.counts.size }
     }
 }
+
+pub spec fn deals_on(lines: [Line]) -> [DealId] { lines.map(line => line.bundle.deal) }
 
 pub spec fn pieces_in_deals(lines: [Line], kind: Int) -> Int {
   lines.sum(line => line.bundle.picks.count(pick => pick.kind == kind))
@@ -111,41 +113,14 @@ spec fn extra_on(menu: Menu, line: Line) -> Int {
   line.charge - line.bundle.picks.sum(pick => price_of(menu, pick.kind))
 }
 
-// What a line and those above it spend was all on the card, or earned by the lines above it.
-pub spec fn holds_before_spending(menu: Menu, card: Card, lines: [Line]) -> Bool {
-  every token in 0..menu.tokens.size {
-    every at in 0..lines.size { is_paid_for(menu, card, lines, token, at) }
-  }
-}
-
-pub spec fn is_paid_for(menu: Menu, card: Card, lines: [Line], token: Token, at: Int) -> Bool {
-  0 <= at < lines.size
-    and lines[..at + 1].sum(line => spent(menu, line, token))
-      <= card.count(token) + lines[..at].sum(line => earned(menu, line, token))
-}
-
 // Of each token that it keeps, the card has what was brought, plus what the lines earn, less what
 // they spend. It has no other token.
 pub spec fn carries_over(menu: Menu, brought: Card, receipt: Receipt) -> Bool {
   every token in 0..menu.tokens.size {
     receipt.card.keeps(token) == brought.keeps(token)
       and (not brought.keeps(token)
-        or receipt.card.count(token) == left_after(menu, brought, receipt.lines, token))
+        or receipt.card.count(token) == held_after(menu, brought, deals_on(receipt.lines), token))
   }
-}
-
-spec fn left_after(menu: Menu, card: Card, lines: [Line], token: Token) -> Int {
-  card.count(token)
-    + lines.sum(line => earned(menu, line, token))
-    - lines.sum(line => spent(menu, line, token))
-}
-
-pub spec fn spent(menu: Menu, line: Line, token: Token) -> Int {
-  menu.deals.get(line.bundle.deal)?.spends.get(token) else 0
-}
-
-pub spec fn earned(menu: Menu, line: Line, token: Token) -> Int {
-  menu.deals.get(line.bundle.deal)?.earns.get(token) else 0
 }
 
 // A way to ring up the tray, whatever it costs.
@@ -213,7 +188,7 @@ pub fn ring_up(menu: Menu, tray: Tray, bundles: [Bundle]) -> Receipt {
   }
 
   claim if succeeds {
-    keeps_limits(menu, result.lines) and holds_before_spending(menu, tray.card, result.lines)
+    keeps_limits(menu, result.lines) and is_payable(menu, tray.card, deals_on(result.lines))
   }
 
   claim if succeeds { carries_over(menu, tray.card, result) }
@@ -254,7 +229,7 @@ pub fn ring_up(menu: Menu, tray: Tray, bundles: [Bundle]) -> Receipt {
     lines.push(line_for(menu, bundle))
   }
 
-  proof lines_and_bundles(menu, tray.card, lines, bundles)
+  proof lines_and_bundles(menu, lines, bundles)
   check_limits(menu, lines)
   held = check_tokens(menu, tray.card, lines)
 
@@ -332,30 +307,22 @@ fn check_limits(menu: Menu, lines: [Line]) {
 
 // Returns how many of each token are left.
 fn check_tokens(menu: Menu, card: Card, lines: [Line]) -> List<Int> {
-  claim succeeds == holds_before_spending(menu, card, lines)
+  spec used = deals_on(lines)
+  claim succeeds == is_payable(menu, card, used)
   claim if succeeds {
     result.size == menu.tokens.size
-      and every token, count in result { count == left_after(menu, card, lines, token) }
+      and every token, count in result { count == held_after(menu, card, used, token) }
   }
 
   var held = card.first_tokens(menu)
   for at, line in lines {
-    invariant every token, count in held {
-      count == left_after(menu, card, lines[..at], token) >= 0
-    }
-
-    invariant every token in 0..menu.tokens.size {
-      every before in 0..at { is_paid_for(menu, card, lines, token, before) }
-    }
+    invariant every token, count in held { count == held_after(menu, card, used[..at], token) >= 0 }
+    invariant every done in 0..at { is_payable_next(menu, card, used[..done], used[done]) }
 
     deal = menu.deals[line.bundle.deal]
-    prove every token, count in held {
-      is_paid_for(menu, card, lines, token, at) == ((deal.spends.get(token) else 0) <= count)
-    }
-
-    if deal.spends.any((token, count) => count > held[token]) { fail Refusal.token_not_earned }
-    add_tokens(edit held, deal.spends, -1)
-    add_tokens(edit held, deal.earns, 1)
+    proof tokens_of_deal(menu, line.bundle.deal, deal)
+    if not can_pay(held, deal) { fail Refusal.token_not_earned }
+    pay(edit held, deal)
   }
 
   held

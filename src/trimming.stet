@@ -6,8 +6,8 @@ import ./menu { Deal, DealId, Menu }
 import ./sequence { feeds }
 import ./spending { earns, held_after, is_payable, is_payable_next, never_in_debt }
 import ./till {
-  Bundle, Receipt, extra_for, extra_is_lost_saving, follows_menu, has_no_needless_charge,
-  bundle_saving, deals_of, is_allowed, pieces_taken, saving_by, saving_of,
+  Bundle, Receipt, deals_of, extra_for, extra_is_lost_saving, follows_menu, has_no_needless_charge,
+  is_allowed, saving_by, saving_of,
 }
 import ./tray { Tray }
 import ./uses { Uses }

@@ -8,8 +8,8 @@ import ./proposal { Proposal }
 import ./sequence { card_gain_of, feeds, gives_back, is_within_limits, kept_by }
 import ./spending { earns, is_payable, is_payable_next, net_earned, spends, tokens_of_deal }
 import ./till {
-  Bundle, added_to_card, are_filled, are_on_tray, bundle_saving, deals_of, is_allowed, is_filled,
-  pieces_taken, saving_by, saving_of,
+  Bundle, added_to_card, are_filled, are_on_tray, bundle_saving, deals_of, is_allowed, saving_by,
+  saving_of,
 }
 import ./tray { Tray }
 import ./trimming { is_trim }

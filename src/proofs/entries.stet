@@ -149,24 +149,20 @@ proof fn paid_as_lines(
   token: Token,
   at: Int,
 ) {
-  require holds_before_spending(menu, card, lines), token < menu.tokens.size
+  require is_payable(menu, card, deals_on(lines)), token < menu.tokens.size
   require 0 <= at < lines.size == uses.size
   require every k, line in lines { uses[k].deal == line.bundle.deal and uses[k].times == 1 }
 
   claim is_paid_ahead(menu, card, uses, token, at)
 
   tokens_as_lines(menu, lines, uses, token, at)
-  prove till.is_paid_for(menu, card, lines, token, at)
 }
 
 proof fn tokens_as_lines(menu: Menu, lines: [Line], uses: [Entry], token: Token, size: Int) {
   require token < menu.tokens.size, 0 <= size <= lines.size == uses.size
   require every k, line in lines { uses[k].deal == line.bundle.deal and uses[k].times == 1 }
 
-  claim sum_of(menu, uses[..size], :spent(token))
-    == lines[..size].sum(line => till.spent(menu, line, token))
-  claim sum_of(menu, uses[..size], :earned(token))
-    == lines[..size].sum(line => till.earned(menu, line, token))
+  claim added_by(menu, uses[..size], token) == net_earned(menu, deals_on(lines)[..size], token)
 
   if size > 0 { tokens_as_lines(menu, lines, uses, token, size - 1) }
 }

@@ -41,7 +41,7 @@ proof fn first_and_last_use(menu: Menu, entry: Entry, token: Token, held: Int) {
   spec spent = spends(menu, entry.deal, token)
 
   require spent <= held
-  require spent <= held + (entry.times - 1) * (earns(menu, entry.deal, token) - spent)
+  require spent == 0 or spent <= held + (entry.times - 1) * (earns(menu, entry.deal, token) - spent)
 
   claim entry.can_be_paid(menu, token, held)
 }

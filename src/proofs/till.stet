@@ -25,7 +25,7 @@ proof fn taking_pieces(menu: Menu, before: [Size], after: [Size], picks: [Pick])
 }
 
 // The rules for a receipt's lines are those for the bundles that they came from.
-proof fn lines_and_bundles(menu: Menu, card: Card, lines: [Line], bundles: [Bundle]) {
+proof fn lines_and_bundles(menu: Menu, lines: [Line], bundles: [Bundle]) {
   require lines.map(line => line.bundle) == bundles
 
   claim every kind in 0..menu.pieces.size {
@@ -33,32 +33,7 @@ proof fn lines_and_bundles(menu: Menu, card: Card, lines: [Line], bundles: [Bund
   }
 
   claim keeps_limits(menu, lines) == is_within_limits(menu, deals_of(bundles))
-  claim holds_before_spending(menu, card, lines) == is_payable(menu, card, deals_of(bundles))
-  claim every token in 0..menu.tokens.size {
-    left_after(menu, card, lines, token) == held_after(menu, card, deals_of(bundles), token)
-  }
-
-  used = deals_of(bundles)
-
-  prove every token in 0..menu.tokens.size {
-    every at in 0..lines.size {
-      is_paid_for(menu, card, lines, token, at)
-        == (spends(menu, used[at], token) <= held_after(menu, card, used[..at], token))
-    }
-  } by {
-    tokens_held(menu, lines, used, token, at)
-  }
-}
-
-proof fn tokens_held(menu: Menu, lines: [Line], used: [DealId], token: Token, at: Int) {
-  require token < menu.tokens.size, 0 <= at <= lines.size, used.size == lines.size
-  require every i, line in lines { used[i] == line.bundle.deal }
-
-  claim net_earned(menu, used[..at], token)
-    == lines[..at].sum(line => earned(menu, line, token))
-      - lines[..at].sum(line => spent(menu, line, token))
-
-  if at > 0 { tokens_held(menu, lines, used, token, at - 1) }
+  claim deals_on(lines) == deals_of(bundles)
 }
 
 // What a card gains can be added up token by token, or deal by deal.
