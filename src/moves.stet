@@ -1,9 +1,9 @@
 // What the search could do next, and a ceiling on what that could save.
 part proofs/moves
 
-import ./menu { Deal, DealId }
+import ./menu { Deal, DealId, Menu }
 import ./sequence { Plan }
-import ./spending { add_tokens }
+import ./spending { add_tokens, earns, spends }
 
 // One more use of a deal. A move that isn't open can't be made from this node, or has been
 // explored, but its deal may still be used further down.
@@ -48,14 +48,14 @@ pub fn insert_by_pay(edit moves: List<Move>, move: Move) {
 pub spec fn is_possible(
   plan: [DealId],
   moves: [Move],
-  deals: [Deal],
+  menu: Menu,
   loose_pieces: Int,
   held: [Int],
 ) -> Bool {
   pieces_of(plan, moves) <= loose_pieces and every move in moves {
     plan.count_of(move.deal) <= move.most_uses and every token, count in held {
-      plan.count_of(move.deal) * spent(deals, move, token)
-        <= count + moves.sum(other => plan.count_of(other.deal) * earned(deals, other, token))
+      plan.count_of(move.deal) * spends(menu, move.deal, token)
+        <= count + moves.sum(other => plan.count_of(other.deal) * earns(menu, other.deal, token))
     }
   }
 }
@@ -72,38 +72,37 @@ pub spec fn card_gain_by(plan: [DealId], moves: [Move]) -> Int {
   moves.sum(move => plan.count_of(move.deal) * move.card_gain)
 }
 
-pub spec fn spent(deals: [Deal], move: Move, token: Int) -> Int {
-  deals.get(move.deal)?.spends.get(token) else 0
-}
-
-pub spec fn earned(deals: [Deal], move: Move, token: Int) -> Int {
-  deals.get(move.deal)?.earns.get(token) else 0
-}
-
 // No plan that's made of these moves gains more than this. It fills the loose pieces with the best
 // paying moves, as if any piece suited any deal and the last use could be a part of one.
-pub fn most_to_gain(moves: [Move], deals: [Deal], loose_pieces: Int, held: [Int]) -> Int {
+pub fn most_to_gain(
+  moves: [Move],
+  menu: ProofOnly<Menu>,
+  deals: [Deal],
+  loose_pieces: Int,
+  held: [Int],
+) -> Int {
+  proved require identical(deals, menu.deals[..]) and held.size == menu.tokens.size
   proved require are_ranked(moves) and loose_pieces >= 0 and every count in held { count >= 0 }
 
   claim every plan: Plan {
-    if is_possible(plan.deals, moves, deals, loose_pieces, held) {
+    if is_possible(plan.deals, moves, menu, loose_pieces, held) {
       gain_of(plan.deals, moves) <= result
     }
   }
 
-  supply = most_tokens(moves, deals, held)
+  supply = most_tokens(moves, menu, deals, held)
   var gain = 0, pieces_left = loose_pieces
   for at, move in moves {
     invariant pieces_left >= 0
     invariant every plan: Plan {
-      if is_possible(plan.deals, moves, deals, loose_pieces, held) {
+      if is_possible(plan.deals, moves, menu, loose_pieces, held) {
         is_outdone(plan.deals, moves, at, gain, loose_pieces - pieces_left)
       }
     }
 
     if move.gain <= 0 {
       prove every plan: Plan {
-        if is_possible(plan.deals, moves, deals, loose_pieces, held) {
+        if is_possible(plan.deals, moves, menu, loose_pieces, held) {
           gain_of(plan.deals, moves) <= gain
         }
       } by {
@@ -118,11 +117,11 @@ pub fn most_to_gain(moves: [Move], deals: [Deal], loose_pieces: Int, held: [Int]
     more = move.gain.mul_div(pieces, move.pieces, :down) else panic("a tray's price fits an Int")
     prove more >= 0 and more * move.pieces <= move.gain * pieces < (more + 1) * move.pieces
     prove every plan: Plan {
-      if is_possible(plan.deals, moves, deals, loose_pieces, held) {
+      if is_possible(plan.deals, moves, menu, loose_pieces, held) {
         is_outdone(plan.deals, moves, at + 1, gain + more, loose_pieces - pieces_left + pieces)
       }
     } by {
-      tokens_suffice(plan.deals, moves, deals, loose_pieces, held, move)
+      tokens_suffice(plan.deals, moves, menu, loose_pieces, held, move)
       if pieces == uses * move.pieces {
         prove more == uses * move.gain
         whole_uses(plan.deals, moves, at, gain, loose_pieces - pieces_left, uses)
@@ -139,11 +138,18 @@ pub fn most_to_gain(moves: [Move], deals: [Deal], loose_pieces: Int, held: [Int]
 }
 
 // The same ceiling, on what the card gains.
-pub fn most_for_card(moves: [Move], deals: [Deal], loose_pieces: Int, held: [Int]) -> Int {
+pub fn most_for_card(
+  moves: [Move],
+  menu: ProofOnly<Menu>,
+  deals: [Deal],
+  loose_pieces: Int,
+  held: [Int],
+) -> Int {
+  proved require identical(deals, menu.deals[..]) and held.size == menu.tokens.size
   proved require are_ranked(moves) and loose_pieces >= 0 and every count in held { count >= 0 }
 
   claim every plan: Plan {
-    if is_possible(plan.deals, moves, deals, loose_pieces, held) {
+    if is_possible(plan.deals, moves, menu, loose_pieces, held) {
       card_gain_by(plan.deals, moves) <= result
     }
   }
@@ -158,25 +164,26 @@ pub fn most_for_card(moves: [Move], deals: [Deal], loose_pieces: Int, held: [Int
   }
 
   prove every plan: Plan {
-    if is_possible(plan.deals, moves, deals, loose_pieces, held) {
-      is_possible(plan.deals, for_card, deals, loose_pieces, held)
+    if is_possible(plan.deals, moves, menu, loose_pieces, held) {
+      is_possible(plan.deals, for_card, menu, loose_pieces, held)
         and gain_of(plan.deals, for_card) == card_gain_by(plan.deals, moves)
     }
   } by {
-    possible_in_tokens(plan.deals, moves, for_card, deals, loose_pieces, held)
+    possible_in_tokens(plan.deals, moves, for_card, menu, loose_pieces, held)
   }
 
-  most_to_gain(for_card, deals, loose_pieces, held)
+  most_to_gain(for_card, menu, deals, loose_pieces, held)
 }
 
 fn paid_in_tokens(move: Move) -> Move { Move { ..move, gain: move.card_gain } }
 
 // The tokens that there would be if every move were made as often as it can be, and spent none.
-fn most_tokens(moves: [Move], deals: [Deal], held: [Int]) -> List<Int> {
+fn most_tokens(moves: [Move], menu: ProofOnly<Menu>, deals: [Deal], held: [Int]) -> List<Int> {
+  proved require identical(deals, menu.deals[..]) and held.size == menu.tokens.size
   proved require are_ranked(moves)
 
   claim result.size == held.size and every token, count in result {
-    count == held[token] + most_earned(moves, deals, token) >= held[token]
+    count == held[token] + most_earned(moves, menu, token) >= held[token]
   }
 
   var supply = copy held

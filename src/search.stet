@@ -9,8 +9,8 @@ import ./assignment { Assignment, is_cheapest, rest_takes_loose_pieces, saving_i
 import ./board { Board }
 import ./menu { Deal, DealId, Menu, Token, pieces_in }
 import ./moves {
-  Move, are_ranked, card_gain_by, earned, gain_of, insert_by_pay, is_possible, most_for_card,
-  most_to_gain, pieces_of, spent,
+  Move, are_ranked, card_gain_by, gain_of, insert_by_pay, is_possible, most_for_card, most_to_gain,
+  pieces_of,
 }
 import ./proposal { Proposal }
 import ./sequence {
@@ -321,12 +321,12 @@ fn Search.may_beat_best(self, frame: Frame) -> Bool {
 
   node = frame.node
   loose_pieces = node.assignment.loose_pieces()
-  gain = most_to_gain(frame.moves, @deals, loose_pieces, node.tokens)
+  gain = most_to_gain(frame.moves, @board.menu, @deals, loose_pieces, node.tokens)
   saving = node.assignment.saving + gain
   proof ceiling_holds(@board, frame, gain, @best.score())
   if saving != @best.assignment.saving { return saving > @best.assignment.saving }
 
-  for_card = most_for_card(frame.moves, @deals, loose_pieces, node.tokens)
+  for_card = most_for_card(frame.moves, @board.menu, @deals, loose_pieces, node.tokens)
   proof card_ceiling_holds(@board, frame, for_card, @best.score())
   node.card_gain + for_card > @best.card_gain
 }

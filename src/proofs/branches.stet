@@ -110,7 +110,7 @@ proof fn rest_is_possible(board: Board, frame: Frame, rest: [DealId]) {
   require frame.is_sound(board), frame.may_go_on(board, rest)
 
   spec node = frame.node
-  claim is_possible(rest, frame.moves, board.menu.deals, node.assignment.loose_count(), node.tokens)
+  claim is_possible(rest, frame.moves, board.menu, node.assignment.loose_count(), node.tokens)
 
   menu = board.menu
   moves = frame.moves
@@ -124,14 +124,14 @@ proof fn rest_is_possible(board: Board, frame: Frame, rest: [DealId]) {
   never_in_debt(menu, board.tray.card, whole.deals)
   prove every move in moves {
     every token, count in node.tokens {
-      rest.count_of(move.deal) * spent(menu.deals, move, token)
-        <= count + moves.sum(other => rest.count_of(other.deal) * earned(menu.deals, other, token))
+      rest.count_of(move.deal) * spends(menu, move.deal, token)
+        <= count + moves.sum(other => rest.count_of(other.deal) * earns(menu, other.deal, token))
     }
   } by {
     sum_by_moves(
       moves,
       rest,
-      other => earned(menu.deals, other, token),
+      other => earns(menu, other.deal, token),
       deal => earns(menu, deal, token),
     )
     spending_of_one(menu, rest, move.deal, token)
@@ -178,7 +178,7 @@ proof fn ceiling_holds(board: Board, frame: Frame, gain: Int, best: Score) {
     if is_possible(
       plan.deals,
       frame.moves,
-      board.menu.deals,
+      board.menu,
       node.assignment.loose_count(),
       node.tokens,
     ) {
@@ -208,7 +208,7 @@ proof fn card_ceiling_holds(board: Board, frame: Frame, gain: Int, best: Score) 
     if is_possible(
       plan.deals,
       frame.moves,
-      board.menu.deals,
+      board.menu,
       node.assignment.loose_count(),
       node.tokens,
     ) {

@@ -1,27 +1,28 @@
 // Terms and lemmas for the proof of the ceiling on a branch's gain.
 part of moves
 
-spec fn most_earned(moves: [Move], deals: [Deal], token: Int) -> Int {
-  moves.sum(move => move.most_uses * earned(deals, move, token))
+spec fn most_earned(moves: [Move], menu: Menu, token: Int) -> Int {
+  moves.sum(move => move.most_uses * earns(menu, move.deal, token))
 }
 
 proof fn tokens_suffice(
   plan: [DealId],
   moves: [Move],
-  deals: [Deal],
+  menu: Menu,
   loose_pieces: Int,
   held: [Int],
   move: Move,
 ) {
-  require is_possible(plan, moves, deals, loose_pieces, held), moves.has(move)
+  require is_possible(plan, moves, menu, loose_pieces, held), moves.has(move)
 
   claim every token, count in held {
-    plan.count_of(move.deal) * spent(deals, move, token) <= count + most_earned(moves, deals, token)
+    plan.count_of(move.deal) * spends(menu, move.deal, token)
+      <= count + most_earned(moves, menu, token)
   } by {
     sum_le(
       moves,
-      other => plan.count_of(other.deal) * earned(deals, other, token),
-      other => other.most_uses * earned(deals, other, token),
+      other => plan.count_of(other.deal) * earns(menu, other.deal, token),
+      other => other.most_uses * earns(menu, other.deal, token),
     )
   }
 }
@@ -100,22 +101,26 @@ proof fn possible_in_tokens(
   plan: [DealId],
   moves: [Move],
   for_card: [Move],
-  deals: [Deal],
+  menu: Menu,
   loose_pieces: Int,
   held: [Int],
 ) {
   require is_permutation(for_card, moves.map(paid_in_tokens))
-  require is_possible(plan, moves, deals, loose_pieces, held)
+  require is_possible(plan, moves, menu, loose_pieces, held)
 
-  claim is_possible(plan, for_card, deals, loose_pieces, held)
+  claim is_possible(plan, for_card, menu, loose_pieces, held)
   claim gain_of(plan, for_card) == card_gain_by(plan, moves)
 
   paid = moves.map(paid_in_tokens)
   prove every token in 0..held.size {
-    for_card.sum(move => plan.count_of(move.deal) * earned(deals, move, token))
-      == moves.sum(move => plan.count_of(move.deal) * earned(deals, move, token))
+    for_card.sum(move => plan.count_of(move.deal) * earns(menu, move.deal, token))
+      == moves.sum(move => plan.count_of(move.deal) * earns(menu, move.deal, token))
   } by {
-    permutation_sum(for_card, paid, move => plan.count_of(move.deal) * earned(deals, move, token))
+    permutation_sum(
+      for_card,
+      paid,
+      move => plan.count_of(move.deal) * earns(menu, move.deal, token),
+    )
   }
 
   prove every move in for_card { paid.has(move) }
