@@ -3,7 +3,9 @@ part proofs/entries, proofs/ledger
 
 import ./card { Card }
 import ./menu { DealId, Kind, Menu, Token }
-import ./spending { can_pay, earns, is_payable, net_earned, pay, spends, tokens_of_deal }
+import ./spending {
+  can_pay, earns, held_at_first, is_payable, net_earned, pay, spends, tokens_of_deal,
+}
 import ./till { Line, Pick, deals_on }
 
 // One or more uses of a deal, with their charges and their pieces added up.
@@ -51,22 +53,24 @@ spec fn sum_of_lines(menu: Menu, lines: [Line], figure: Figure) -> Int {
   })
 }
 
-// Reading down the entries, use by use, no token is spent before it's held.
-pub spec fn are_paid_for(menu: Menu, card: Card, entries: [Entry]) -> Bool {
+// Reading down the entries, use by use, no token is spent before it's held. `start` has the count
+// of each token above them.
+pub spec fn are_payable(menu: Menu, start: [Int], entries: [Entry]) -> Bool {
   every token in 0..menu.tokens.size {
     every at, entry in entries {
-      entry.can_be_paid(menu, token, left_after(menu, card, entries[..at], token))
+      entry.is_payable_in(menu, token, held_below(menu, start, entries[..at], token))
     }
   }
 }
 
-spec fn Entry.can_be_paid(self, menu: Menu, token: Token, held: Int) -> Bool {
+// The same, for one entry and one token.
+spec fn Entry.is_payable_in(self, menu: Menu, token: Token, held: Int) -> Bool {
   spent = spends(menu, @deal, token)
   every done in 0..@times { spent <= held + done * (earns(menu, @deal, token) - spent) }
 }
 
-spec fn left_after(menu: Menu, card: Card, entries: [Entry], token: Token) -> Int {
-  card.count(token) + sum_of(menu, entries, :earned(token)) - sum_of(menu, entries, :spent(token))
+spec fn held_below(menu: Menu, start: [Int], entries: [Entry], token: Token) -> Int {
+  (start.get(token) else 0) + added_by(menu, entries, token)
 }
 
 pub spec fn has_no_deal_twice_running(entries: [Entry]) -> Bool {
@@ -78,13 +82,14 @@ pub spec fn has_no_deal_twice_running(entries: [Entry]) -> Bool {
 pub fn entries_of(menu: Menu, card: Card, parts: [List<DealId>], lines: [Line]) -> List<Entry> {
   proved require is_payable(menu, card, deals_on(lines))
 
-  claim are_paid_for(menu, card, result) and has_no_deal_twice_running(result)
+  claim are_payable(menu, held_at_first(menu, card), result) and has_no_deal_twice_running(result)
 
   // Nothing is added or lost, or moved from one deal to another.
   claim every figure: Figure {
     sum_of(menu, result, figure) == sum_of_lines(menu, lines, figure)
   }
 
+  start = card.first_tokens(menu)
   uses = lines.map(line => Entry {
     deal: line.bundle.deal,
     times: 1,
@@ -93,18 +98,18 @@ pub fn entries_of(menu: Menu, card: Card, parts: [List<DealId>], lines: [Line]) 
   })
 
   prove every token in 0..menu.tokens.size {
-    every at in 0..uses.size { is_paid_ahead(menu, card, uses, token, at) }
+    every at in 0..uses.size { is_payable_in_advance(menu, start, uses, token, at) }
   } by {
-    paid_as_lines(menu, card, lines, uses, token, at)
+    payable_as_lines(menu, card, start, lines, uses, token, at)
   }
 
   // Joining uses moves what they earn up the receipt, which lets a second pass join more.
-  joined = join_as_tokens_allow(menu, card, join_as_tokens_allow(menu, card, uses))
+  joined = join_as_tokens_allow(menu, start, join_as_tokens_allow(menu, start, uses))
 
   part_of = part_numbers(menu, parts)
-  var ledger = Ledger.new(menu, card), from: Size = 0
+  var ledger = Ledger.new(menu, start), from: Size = 0
   while from < joined.size {
-    invariant ledger.is_for(menu, card) and from <= joined.size
+    invariant ledger.is_for(menu, start) and from <= joined.size
     invariant every figure: Figure {
       sum_of(menu, ledger.entries, figure) == sum_of(menu, joined[..from], figure)
     }
@@ -112,7 +117,7 @@ pub fn entries_of(menu: Menu, card: Card, parts: [List<DealId>], lines: [Line]) 
     rest = joined[from..]
     size = rest.find_where(each => part_of[each.deal] != part_of[rest[0].deal]) else rest.size
     own = rest[..size]
-    proof stretch_is_payable(menu, card, joined, from, own, ledger.held)
+    proof stretch_is_payable(menu, start, joined, from, own, ledger.held)
     match in_payable_order(menu, ledger.held, one_for_each_deal(menu, own)) {
       some(whole) => ledger.add_all(menu, whole)
       none => ledger.add_all(menu, own)
@@ -148,7 +153,7 @@ fn in_payable_order(menu: Menu, start: [Int], take waiting: List<Entry>) -> List
   proved require are_counts(menu, start)
 
   claim if result is some(listed) {
-    are_payable_from(menu, start, listed) and every figure: Figure {
+    are_payable(menu, start, listed) and every figure: Figure {
       sum_of(menu, listed, figure) == sum_of(menu, old waiting, figure)
     }
   }
@@ -176,7 +181,7 @@ fn first_payable(menu: Menu, held: [Int], entries: [Entry]) -> Size? {
   claim if result is some(at) { at < entries.size and entries[at].is_payable(menu, held) }
 
   at = try entries.find_where(entry => can_pay(held, menu.deals[entry.deal], entry.times))
-  prove every token, count in held { entries[at].can_be_paid(menu, token, count) } by {
+  prove every token, count in held { entries[at].is_payable_in(menu, token, count) } by {
     tokens_of_deal(menu, entries[at].deal, menu.deals[entries[at].deal])
     first_and_last_use(menu, entries[at], token, count)
   }
@@ -195,28 +200,34 @@ fn pay_for(edit held: List<Int>, menu: Menu, entry: Entry) {
 }
 
 // The receipt's entries so far, and the tokens that are held below them.
-type Ledger { entries: List<Entry>, held: List<Int>, menu: ProofOnly<Menu>, card: ProofOnly<Card> }
-  claim are_paid_for(@menu, @card, @entries) and has_no_deal_twice_running(@entries)
+type Ledger {
+  entries: List<Entry>,
+  held: List<Int>,
+  menu: ProofOnly<Menu>,
+  start: ProofOnly<List<Int>>,
+}
+  claim are_payable(@menu, @start, @entries) and has_no_deal_twice_running(@entries)
   claim are_counts(@menu, @held)
-    and every token, count in @held { count == left_after(@menu, @card, @entries, token) }
+    and every token, count in @held { count == held_below(@menu, @start, @entries, token) }
 
-fn Ledger.new(menu: Menu, card: Card) -> Ledger {
-  claim result.is_for(menu, card) and result.entries.is_empty()
+fn Ledger.new(menu: Menu, start: [Int]) -> Ledger {
+  proved require are_counts(menu, start)
 
-  held = card.first_tokens(menu)
-  Ledger { entries: [], held, menu: proof_only(menu), card: proof_only(card) }
+  claim result.is_for(menu, start) and result.entries.is_empty()
+
+  Ledger { entries: [], held: start, menu: proof_only(menu), start: proof_only(start) }
 }
 
 fn Ledger.add_all(edit self, menu: Menu, more: [Entry]) {
-  proved require identical(@menu, menu) and are_payable_from(menu, @held, more)
+  proved require identical(@menu, menu) and are_payable(menu, @held, more)
 
-  claim @is_for(menu, old @card) and every figure: Figure {
+  claim @is_for(menu, old @start) and every figure: Figure {
     sum_of(menu, @entries, figure)
       == sum_of(menu, old @entries, figure) + sum_of(menu, more, figure)
   }
 
   for at, entry in more {
-    invariant @is_for(menu, old @card) and every figure: Figure {
+    invariant @is_for(menu, old @start) and every figure: Figure {
       sum_of(menu, @entries, figure)
         == sum_of(menu, old @entries, figure) + sum_of(menu, more[..at], figure)
     }
@@ -230,7 +241,7 @@ fn Ledger.add_all(edit self, menu: Menu, more: [Entry]) {
 fn Ledger.add(edit self, menu: Menu, entry: Entry) {
   proved require identical(@menu, menu) and entry.is_payable(menu, @held)
 
-  claim @is_for(menu, old @card) and every figure: Figure {
+  claim @is_for(menu, old @start) and every figure: Figure {
     sum_of(menu, @entries, figure)
       == sum_of(menu, old @entries, figure) + entry.amount(menu, figure)
   }
@@ -238,9 +249,9 @@ fn Ledger.add(edit self, menu: Menu, entry: Entry) {
   pay_for(edit @held, menu, entry)
   if @entries.last()?.deal == entry.deal {
     @entries[@entries.size - 1].join(proof_only(menu), entry)
-    proof joining_is_paid_for(menu, @card, old @entries, @entries, entry)
+    proof joining_is_payable(menu, @start, old @entries, @entries, entry)
   } else {
-    proof pushing_is_paid_for(menu, @card, @entries, entry)
+    proof pushing_is_payable(menu, @start, @entries, entry)
     @entries.push(entry)
   }
 }
@@ -260,10 +271,10 @@ fn Entry.join(edit self, menu: ProofOnly<Menu>, more: Entry) {
 
 // Spends the oldest tokens first. Uses join their deal's last entry if the tokens that they spend
 // all come from above it, so those that spend none always do.
-fn join_as_tokens_allow(menu: Menu, card: Card, uses: [Entry]) -> List<Entry> {
-  proved require are_paid_ahead(menu, card, uses)
+fn join_as_tokens_allow(menu: Menu, start: [Int], uses: [Entry]) -> List<Entry> {
+  proved require are_payable_in_advance(menu, start, uses)
 
-  claim are_paid_ahead(menu, card, result)
+  claim are_payable_in_advance(menu, start, result)
   claim every figure: Figure { sum_of(menu, result, figure) == sum_of(menu, uses, figure) }
 
   var sheet = Sheet {}, purses = Purses {}
@@ -273,30 +284,32 @@ fn join_as_tokens_allow(menu: Menu, card: Card, uses: [Entry]) -> List<Entry> {
     }
 
     // The sheet is always a receipt that could be printed, and the purses say what it can spare.
-    invariant are_paid_ahead(menu, card, sheet.entries)
+    invariant are_payable_in_advance(menu, start, sheet.entries)
     invariant every token in 0..menu.tokens.size {
-      is_purse(menu, card, sheet.entries, token, purses.of(token), 0)
+      is_purse(menu, start, sheet.entries, token, purses.of(token), 0)
     }
 
     prove every token in 0..menu.tokens.size {
-      each.amount(menu, :spent(token)) <= left_after(menu, card, sheet.entries, token)
+      each.amount(menu, :spent(token)) <= held_below(menu, start, sheet.entries, token)
     } by {
-      prove is_paid_ahead(menu, card, uses, token, done)
+      prove is_payable_in_advance(menu, start, uses, token, done)
     }
 
     spec before = sheet.entries
-    highest = purses.spend(menu, card, sheet.entries, each)
+    highest = purses.spend(menu, start, sheet.entries, each)
     spec spent = purses
     at = sheet.add(proof_only(menu), each, highest)
-    purses.earn(menu, card, each, at)
+    purses.earn(menu, start, each, at)
     prove every token in 0..menu.tokens.size {
-      is_purse(menu, card, sheet.entries, token, purses.of(token), 0)
-        and every k in 0..sheet.entries.size { is_paid_ahead(menu, card, sheet.entries, token, k) }
+      is_purse(menu, start, sheet.entries, token, purses.of(token), 0)
+        and every k in 0..sheet.entries.size {
+          is_payable_in_advance(menu, start, sheet.entries, token, k)
+        }
     } by {
-      still_paid_ahead(menu, card, before, sheet.entries, each, at, token, spent.of(token))
+      still_payable_in_advance(menu, start, before, sheet.entries, each, at, token, spent.of(token))
       still_a_purse(
         menu,
-        card,
+        start,
         before,
         sheet.entries,
         each,
@@ -315,24 +328,22 @@ fn join_as_tokens_allow(menu: Menu, card: Card, uses: [Entry]) -> List<Entry> {
 type Purse { count: Int, at: Size }
 
 // A purse starts at the first entry that names its token, and so never goes through other parts.
-fn Purse.new(card: Card, token: Token, at: Size) -> Purse {
-  Purse { count: card.counts.get(token) else 0, at }
-}
+fn Purse.new(start: [Int], token: Token, at: Size) -> Purse { Purse { count: start[token], at } }
 
 type Purses { by_token: Map<Token, Purse> = Map() }
 
 spec fn Purses.of(self, token: Int) -> Purse? { @by_token.get(token) }
 
 // Pays for more uses, and returns the highest place where they may stand.
-fn Purses.spend(edit self, menu: Menu, card: Card, entries: [Entry], more: Entry) -> Size {
+fn Purses.spend(edit self, menu: Menu, start: [Int], entries: [Entry], more: Entry) -> Size {
   proved require every token in 0..menu.tokens.size {
-    is_purse(menu, card, entries, token, @of(token), 0)
-      and more.amount(menu, :spent(token)) <= left_after(menu, card, entries, token)
+    is_purse(menu, start, entries, token, @of(token), 0)
+      and more.amount(menu, :spent(token)) <= held_below(menu, start, entries, token)
   }
 
   claim result <= entries.size
   claim every token in 0..menu.tokens.size {
-    is_purse(menu, card, entries, token, @of(token), more.amount(menu, :spent(token)))
+    is_purse(menu, start, entries, token, @of(token), more.amount(menu, :spent(token)))
       and (spends(menu, more.deal, token) == 0
         or (@of(token) is some(purse) and purse.at <= result))
   }
@@ -344,16 +355,16 @@ fn Purses.spend(edit self, menu: Menu, card: Card, entries: [Entry], more: Entry
     invariant highest <= entries.size
     invariant every each in 0..menu.tokens.size {
       if _rest.has(each) or not deal.spends.has(each) {
-        is_purse(menu, card, entries, each, @of(each), 0)
+        is_purse(menu, start, entries, each, @of(each), 0)
       } else {
-        is_purse(menu, card, entries, each, @of(each), more.amount(menu, :spent(each)))
+        is_purse(menu, start, entries, each, @of(each), more.amount(menu, :spent(each)))
           and @of(each) is some(purse)
           and purse.at <= highest
       }
     }
 
-    purse = @by_token.get(token) else Purse(card, token, entries.size)
-    after = purse.after_spending(menu, proof_only(card), entries, token, more.times * count)
+    purse = @by_token.get(token) else Purse(start, token, entries.size)
+    after = purse.after_spending(menu, proof_only(start), entries, token, more.times * count)
     highest = max(highest, after.at)
     @by_token[token] = after
   }
@@ -365,19 +376,19 @@ fn Purses.spend(edit self, menu: Menu, card: Card, entries: [Entry], more: Entry
 fn Purse.after_spending(
   self,
   menu: Menu,
-  card: ProofOnly<Card>,
+  start: ProofOnly<List<Int>>,
   entries: [Entry],
   token: Token,
   amount: Int,
 ) -> Purse {
-  proved require token < menu.tokens.size and is_purse(menu, card, entries, token, self, 0)
-  proved require amount <= left_after(menu, card, entries, token)
+  proved require token < menu.tokens.size and is_purse(menu, start, entries, token, self, 0)
+  proved require amount <= held_below(menu, start, entries, token)
 
-  claim is_purse(menu, card, entries, token, result, amount)
+  claim is_purse(menu, start, entries, token, result, amount)
 
   var count = @count, at = @at
   while count < amount {
-    invariant is_purse(menu, card, entries, token, Purse { count, at }, 0)
+    invariant is_purse(menu, start, entries, token, Purse { count, at }, 0)
 
     // The tokens are always found, since the till has checked the uses in this order.
     prove at < entries.size
@@ -391,9 +402,9 @@ fn Purse.after_spending(
 }
 
 // Counts what more uses earn, if they've joined an entry that a purse has already taken in.
-fn Purses.earn(edit self, menu: Menu, card: Card, more: Entry, at: Size) {
+fn Purses.earn(edit self, menu: Menu, start: [Int], more: Entry, at: Size) {
   claim every token in 0..menu.tokens.size {
-    has_earned(menu, card, more, at, token, (old self).of(token), @of(token))
+    has_earned(menu, start, more, at, token, (old self).of(token), @of(token))
   }
 
   deal = menu.deals[more.deal]
@@ -403,11 +414,11 @@ fn Purses.earn(edit self, menu: Menu, card: Card, more: Entry, at: Size) {
       if _rest.has(each) or not deal.earns.has(each) {
         @of(each) == (old self).of(each)
       } else {
-        has_earned(menu, card, more, at, each, (old self).of(each), @of(each))
+        has_earned(menu, start, more, at, each, (old self).of(each), @of(each))
       }
     }
 
-    edit purse = @by_token.get_or_insert(token, Purse(card, token, at))
+    edit purse = @by_token.get_or_insert(token, Purse(start, token, at))
     if at < purse.at { purse.count += more.times * count }
   }
 }

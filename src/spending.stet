@@ -19,6 +19,10 @@ pub spec fn net_earned(menu: Menu, used: [DealId], token: Int) -> Int {
   used.sum(deal => earns(menu, deal, token) - spends(menu, deal, token))
 }
 
+pub spec fn held_at_first(menu: Menu, card: Card) -> [Int] {
+  range_list(0, menu.tokens.size).map(token => card.count(token))
+}
+
 pub spec fn held_after(menu: Menu, card: Card, used: [DealId], token: Int) -> Int {
   card.count(token) + net_earned(menu, used, token)
 }

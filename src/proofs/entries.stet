@@ -3,24 +3,31 @@
 // spare.
 part of entries
 
-// What an entry and those above it spend was all on the card, or earned by the entries above it.
-spec fn are_paid_ahead(menu: Menu, card: Card, entries: [Entry]) -> Bool {
+// This is stricter than `are_payable`. All that an entry spends is held before its first use, so it
+// can't count on what its own uses earn.
+spec fn are_payable_in_advance(menu: Menu, start: [Int], entries: [Entry]) -> Bool {
   every token in 0..menu.tokens.size {
-    every at in 0..entries.size { is_paid_ahead(menu, card, entries, token, at) }
+    every at in 0..entries.size { is_payable_in_advance(menu, start, entries, token, at) }
   }
 }
 
-spec fn is_paid_ahead(menu: Menu, card: Card, entries: [Entry], token: Token, at: Int) -> Bool {
+spec fn is_payable_in_advance(
+  menu: Menu,
+  start: [Int],
+  entries: [Entry],
+  token: Token,
+  at: Int,
+) -> Bool {
   0 <= at < entries.size
     and sum_of(menu, entries[..at + 1], :spent(token))
-      <= card.count(token) + sum_of(menu, entries[..at], :earned(token))
+      <= (start.get(token) else 0) + sum_of(menu, entries[..at], :earned(token))
 }
 
 // The purse has paid for all the entries, and for `ahead` more. A token that has no purse hasn't
 // been earned or spent.
 spec fn is_purse(
   menu: Menu,
-  card: Card,
+  start: [Int],
   entries: [Entry],
   token: Token,
   purse: Purse?,
@@ -31,12 +38,15 @@ spec fn is_purse(
   found.at <= entries.size
     and 0 <= found.count
     and found.count
-      == card.count(token) + sum_of(menu, entries[..found.at], :earned(token)) - spent - ahead
+      == (start.get(token) else 0)
+        + sum_of(menu, entries[..found.at], :earned(token))
+        - spent
+        - ahead
 }
 
 spec fn has_earned(
   menu: Menu,
-  card: Card,
+  start: [Int],
   more: Entry,
   at: Size,
   token: Token,
@@ -45,7 +55,7 @@ spec fn has_earned(
 ) -> Bool {
   earned = more.amount(menu, :earned(token))
   now = after else return before is none and earned == 0
-  was = before else return now.at == at and now.count == card.count(token)
+  was = before else return now.at == at and now.count == (start.get(token) else 0)
   now.at == was.at and now.count == was.count + if at < was.at { earned } else { 0 }
 }
 
@@ -92,9 +102,9 @@ proof fn tokens_only_grow(menu: Menu, entries: [Entry], token: Token, fewer: Int
     <= sum_of(menu, entries[..size], :spent(token))
 }
 
-proof fn still_paid_ahead(
+proof fn still_payable_in_advance(
   menu: Menu,
-  card: Card,
+  start: [Int],
   before: [Entry],
   after: [Entry],
   more: Entry,
@@ -103,11 +113,11 @@ proof fn still_paid_ahead(
   purse: Purse?,
 ) {
   require is_added(menu, before, after, more, at)
-  require every k in 0..before.size { is_paid_ahead(menu, card, before, token, k) }
-  require is_purse(menu, card, before, token, purse, more.amount(menu, :spent(token)))
+  require every k in 0..before.size { is_payable_in_advance(menu, start, before, token, k) }
+  require is_purse(menu, start, before, token, purse, more.amount(menu, :spent(token)))
   require spends(menu, more.deal, token) == 0 or (purse is some(found) and found.at <= at)
 
-  claim every k in 0..after.size { is_paid_ahead(menu, card, after, token, k) } by {
+  claim every k in 0..after.size { is_payable_in_advance(menu, start, after, token, k) } by {
     first_entries(menu, before, after, more, at, :earned(token), k)
     first_entries(menu, before, after, more, at, :spent(token), k + 1)
     tokens_only_grow(menu, before, token, min(k + 1, before.size), before.size)
@@ -117,7 +127,7 @@ proof fn still_paid_ahead(
 
 proof fn still_a_purse(
   menu: Menu,
-  card: Card,
+  start: [Int],
   before: [Entry],
   after: [Entry],
   more: Entry,
@@ -127,10 +137,10 @@ proof fn still_a_purse(
   now: Purse?,
 ) {
   require is_added(menu, before, after, more, at)
-  require is_purse(menu, card, before, token, was, more.amount(menu, :spent(token)))
-  require has_earned(menu, card, more, at, token, was, now)
+  require is_purse(menu, start, before, token, was, more.amount(menu, :spent(token)))
+  require has_earned(menu, start, more, at, token, was, now)
 
-  claim is_purse(menu, card, after, token, now, 0)
+  claim is_purse(menu, start, after, token, now, 0)
 
   first_entries(menu, before, after, more, at, :earned(token), after.size)
   first_entries(menu, before, after, more, at, :spent(token), after.size)
@@ -141,19 +151,21 @@ proof fn still_a_purse(
 }
 
 // The till's rule for lines is the same rule for entries of one use each.
-proof fn paid_as_lines(
+proof fn payable_as_lines(
   menu: Menu,
   card: Card,
+  start: [Int],
   lines: [Line],
   uses: [Entry],
   token: Token,
   at: Int,
 ) {
   require is_payable(menu, card, deals_on(lines)), token < menu.tokens.size
+  require start == held_at_first(menu, card)
   require 0 <= at < lines.size == uses.size
   require every k, line in lines { uses[k].deal == line.bundle.deal and uses[k].times == 1 }
 
-  claim is_paid_ahead(menu, card, uses, token, at)
+  claim is_payable_in_advance(menu, start, uses, token, at)
 
   tokens_as_lines(menu, lines, uses, token, at)
 }
