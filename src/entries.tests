@@ -1,6 +1,6 @@
 import ./card { read_card }
 import ./language
-import ./till { Bundle }
+import ./till { Bundle, Pick }
 
 // Each deal's title is one letter.
 const menu_text = """

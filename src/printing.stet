@@ -1,7 +1,8 @@
 // Lays out a receipt for the customer.
 import unicode
 import ./card { Card, no_card }
-import ./entries { Entry, entries_of, sum_of }
+import ./entries { entries_of }
+import ./entry { Entry, sum_of }
 import ./menu { Deal, DealId, Kind, Menu, Slot, Token }
 import ./money
 import ./pricing { Quote }

@@ -1,173 +1,132 @@
-// Why `join_as_tokens_allow` spends no token that isn't held. Uses only stand at or below the purse
-// of each token that they spend, and a purse never holds more than any entry from there down can
-// spare.
+// Terms and lemmas for the proof that entries can be paid use by use, in the order that they're
+// listed.
 part of entries
 
-// This is stricter than `are_payable`. All that an entry spends is held before its first use, so it
-// can't count on what its own uses earn.
-spec fn are_payable_in_advance(menu: Menu, start: [Int], entries: [Entry]) -> Bool {
+spec fn Ledger.is_for(self, menu: Menu, start: [Int]) -> Bool {
+  identical(@menu, menu) and identical(@start, start)
+}
+
+spec fn is_left_from(menu: Menu, start: [Int], entries: [Entry], held: [Int]) -> Bool {
   every token in 0..menu.tokens.size {
-    every at in 0..entries.size { is_payable_in_advance(menu, start, entries, token, at) }
+    (held.get(token) else 0) == held_below(menu, start, entries, token)
   }
 }
 
-spec fn is_payable_in_advance(
-  menu: Menu,
-  start: [Int],
-  entries: [Entry],
-  token: Token,
-  at: Int,
-) -> Bool {
-  0 <= at < entries.size
-    and sum_of(menu, entries[..at + 1], :spent(token))
-      <= (start.get(token) else 0) + sum_of(menu, entries[..at], :earned(token))
+proof fn first_and_last_use(menu: Menu, entry: Entry, token: Token, held: Int) {
+  spec spent = spends(menu, entry.deal, token)
+
+  require spent <= held
+  require spent == 0 or spent <= held + (entry.times - 1) * (earns(menu, entry.deal, token) - spent)
+
+  claim entry.is_payable_in(menu, token, held)
 }
 
-// The purse has paid for all the entries, and for `ahead` more. A token that has no purse hasn't
-// been earned or spent.
-spec fn is_purse(
+proof fn one_more_payable(
   menu: Menu,
   start: [Int],
-  entries: [Entry],
-  token: Token,
-  purse: Purse?,
-  ahead: Int,
-) -> Bool {
-  spent = sum_of(menu, entries, :spent(token))
-  found = purse else return ahead == spent == sum_of(menu, entries, :earned(token)) == 0
-  found.at <= entries.size
-    and 0 <= found.count
-    and found.count
-      == (start.get(token) else 0)
-        + sum_of(menu, entries[..found.at], :earned(token))
-        - spent
-        - ahead
+  listed: [Entry],
+  next: Entry,
+  before: [Int],
+  after: [Int],
+) {
+  require are_payable(menu, start, listed), is_left_from(menu, start, listed, before)
+  require next.is_payable(menu, before), is_left_from(menu, before, [next], after)
+
+  claim are_payable(menu, start, listed + [next])
+  claim is_left_from(menu, start, listed + [next], after)
 }
 
-spec fn has_earned(
+proof fn pushing_is_payable(menu: Menu, start: [Int], entries: [Entry], more: Entry) {
+  require are_payable(menu, start, entries)
+  require every token in 0..menu.tokens.size {
+    more.is_payable_in(menu, token, held_below(menu, start, entries, token))
+  }
+
+  claim are_payable(menu, start, entries + [more])
+}
+
+// The last entry has gained `more`.
+proof fn joining_is_payable(
   menu: Menu,
   start: [Int],
+  before: [Entry],
+  after: [Entry],
   more: Entry,
-  at: Size,
-  token: Token,
-  before: Purse?,
-  after: Purse?,
-) -> Bool {
-  earned = more.amount(menu, :earned(token))
-  now = after else return before is none and earned == 0
-  was = before else return now.at == at and now.count == (start.get(token) else 0)
-  now.at == was.at and now.count == was.count + if at < was.at { earned } else { 0 }
+) {
+  require are_payable(menu, start, before), before.size == after.size > 0
+
+  spec last = before.size - 1
+
+  require before[..last] == after[..last], before[last].deal == after[last].deal == more.deal
+  require after[last].times == before[last].times + more.times
+  require every token in 0..menu.tokens.size {
+    more.is_payable_in(menu, token, held_below(menu, start, before, token))
+  }
+
+  claim are_payable(menu, start, after)
+
+  prove every token in 0..menu.tokens.size {
+    after[last].is_payable_in(menu, token, held_below(menu, start, before[..last], token))
+  } by {
+    held = held_below(menu, start, before[..last], token)
+    payable_in_turn(menu, before[last], more, after[last], token, held)
+  }
 }
 
-// `more` has joined the entry at `at`, or is a new one at the end.
-spec fn is_added(menu: Menu, before: [Entry], after: [Entry], more: Entry, at: Size) -> Bool {
-  at <= before.size
-    and after.size == max(before.size, at + 1)
-    and every k in 0..before.size { k == at or after[k] == before[k] }
-    and every figure: Figure {
-      after[at].amount(menu, figure)
-        == more.amount(menu, figure)
-          + if at < before.size { before[at].amount(menu, figure) } else { 0 }
+proof fn payable_in_turn(menu: Menu, a: Entry, b: Entry, both: Entry, token: Token, held: Int) {
+  require a.deal == b.deal == both.deal, both.times == a.times + b.times
+  require a.is_payable_in(menu, token, held),
+    b.is_payable_in(menu, token, held + added_by(menu, [a], token))
+
+  claim both.is_payable_in(menu, token, held)
+
+  spent = spends(menu, a.deal, token)
+  net = earns(menu, a.deal, token) - spent
+  prove every done in a.times..both.times { spent <= held + done * net } by {
+    prove spent <= held + added_by(menu, [a], token) + (done - a.times) * net
+  }
+}
+
+// Some entries in a row can be paid from what's held above them.
+proof fn stretch_is_payable(
+  menu: Menu,
+  start: [Int],
+  entries: [Entry],
+  from: Size,
+  own: [Entry],
+  held: [Int],
+) {
+  require from + own.size <= entries.size, own == entries[from..from + own.size]
+  require are_payable(menu, start, entries), is_left_from(menu, start, entries[..from], held)
+
+  claim are_payable(menu, held, own)
+
+  prove every token in 0..menu.tokens.size {
+    every at, entry in own {
+      entry.is_payable_in(menu, token, held_below(menu, held, own[..at], token))
     }
-}
-
-proof fn first_entries(
-  menu: Menu,
-  before: [Entry],
-  after: [Entry],
-  more: Entry,
-  at: Size,
-  figure: Figure,
-  size: Int,
-) {
-  require is_added(menu, before, after, more, at), 0 <= size <= after.size
-
-  claim sum_of(menu, after[..size], figure)
-    == sum_of(menu, before[..min(size, before.size)], figure)
-      + if at < size { more.amount(menu, figure) } else { 0 }
-
-  if size > 0 {
-    first_entries(menu, before, after, more, at, figure, size - 1)
-  }
-}
-
-proof fn tokens_only_grow(menu: Menu, entries: [Entry], token: Token, fewer: Int, size: Int) {
-  require 0 <= fewer <= size <= entries.size
-
-  claim 0
-    <= sum_of(menu, entries[..fewer], :earned(token))
-    <= sum_of(menu, entries[..size], :earned(token))
-  claim 0
-    <= sum_of(menu, entries[..fewer], :spent(token))
-    <= sum_of(menu, entries[..size], :spent(token))
-}
-
-proof fn still_payable_in_advance(
-  menu: Menu,
-  start: [Int],
-  before: [Entry],
-  after: [Entry],
-  more: Entry,
-  at: Size,
-  token: Token,
-  purse: Purse?,
-) {
-  require is_added(menu, before, after, more, at)
-  require every k in 0..before.size { is_payable_in_advance(menu, start, before, token, k) }
-  require is_purse(menu, start, before, token, purse, more.amount(menu, :spent(token)))
-  require spends(menu, more.deal, token) == 0 or (purse is some(found) and found.at <= at)
-
-  claim every k in 0..after.size { is_payable_in_advance(menu, start, after, token, k) } by {
-    first_entries(menu, before, after, more, at, :earned(token), k)
-    first_entries(menu, before, after, more, at, :spent(token), k + 1)
-    tokens_only_grow(menu, before, token, min(k + 1, before.size), before.size)
-    if purse is some(found) { tokens_only_grow(menu, before, token, min(found.at, k), k) }
-  }
-}
-
-proof fn still_a_purse(
-  menu: Menu,
-  start: [Int],
-  before: [Entry],
-  after: [Entry],
-  more: Entry,
-  at: Size,
-  token: Token,
-  was: Purse?,
-  now: Purse?,
-) {
-  require is_added(menu, before, after, more, at)
-  require is_purse(menu, start, before, token, was, more.amount(menu, :spent(token)))
-  require has_earned(menu, start, more, at, token, was, now)
-
-  claim is_purse(menu, start, after, token, now, 0)
-
-  first_entries(menu, before, after, more, at, :earned(token), after.size)
-  first_entries(menu, before, after, more, at, :spent(token), after.size)
-  if now is some(found) {
-    first_entries(menu, before, after, more, at, :earned(token), found.at)
-    tokens_only_grow(menu, before, token, found.at, before.size)
+  } by {
+    prove entries[..from + at] == entries[..from] + own[..at]
+    prove entry == entries[from + at]
   }
 }
 
 // The till's rule for lines is the same rule for entries of one use each.
-proof fn payable_as_lines(
-  menu: Menu,
-  card: Card,
-  start: [Int],
-  lines: [Line],
-  uses: [Entry],
-  token: Token,
-  at: Int,
-) {
-  require is_payable(menu, card, deals_on(lines)), token < menu.tokens.size
-  require start == held_at_first(menu, card)
-  require 0 <= at < lines.size == uses.size
+proof fn payable_as_lines(menu: Menu, card: Card, lines: [Line], uses: [Entry]) {
+  require is_payable(menu, card, deals_on(lines)), lines.size == uses.size
   require every k, line in lines { uses[k].deal == line.bundle.deal and uses[k].times == 1 }
 
-  claim is_payable_in_advance(menu, start, uses, token, at)
+  spec start = held_at_first(menu, card)
+  claim are_payable(menu, start, uses)
 
-  tokens_as_lines(menu, lines, uses, token, at)
+  prove every token in 0..menu.tokens.size {
+    every at, entry in uses {
+      entry.is_payable_in(menu, token, held_below(menu, start, uses[..at], token))
+    }
+  } by {
+    tokens_as_lines(menu, lines, uses, token, at)
+    prove is_payable_next(menu, card, deals_on(lines)[..at], deals_on(lines)[at])
+  }
 }
 
 proof fn tokens_as_lines(menu: Menu, lines: [Line], uses: [Entry], token: Token, size: Int) {
