@@ -71,8 +71,8 @@ pub type Search {
   board: Board,
   stack: List<Frame>,
   arrivals: Map<Uses, Arrival>,  // for the uses of each node that has been entered
-  best: Node,
-  trimmed: Trimmed,  // the cheapest that any best so far was trimmed to, so it never gets dearer
+  to_beat: Score,                // the highest of any node so far, with none of its deals left off
+  best: Trimmed,                 // the plan that's proposed, which never gets dearer
 }
   claim identical(@deals, @board.menu.deals)
   claim @card_gains.size == @deals.size and every deal, gain in @card_gains {
@@ -80,19 +80,16 @@ pub type Search {
   }
   claim every frame in @stack { frame.is_sound(@board) }
   claim every uses, arrival in @arrivals { arrival.is_sound(@board, uses) }
-  claim @best.is_sound(@board) and is_payable(@board.menu, @board.tray.card, @best.path())
-  claim @best.score().beats(no_score) or (@best.score() == no_score and @best.path().is_empty())
+  claim @best.is_sound(@board) and @best.is_as_good_as(@to_beat)
+  claim @to_beat.beats(no_score)
+    or (@to_beat == no_score and @best.node.path().is_empty() and @best.saving == 0)
 
-  // The best plan is only proposed as it stands if it has no needless deal.
-  claim @trimmed.is_sound(@board)
-  claim @is_trimmed_cheaper() or @best.can_drop(@board, [])
-
-  // Nothing that could beat the best plan has been skipped.
+  // Nothing that could beat the score has been skipped, and so nothing that could beat `best`.
   claim @can_go_first.size == @deals.size and every deal, can in @can_go_first {
     if can { may_go_first(@board.menu, deal) }
   }
-  claim every frame in @stack { frame.is_counted_in(@best.score()) }
-  claim is_thorough(@board, @stack, @arrivals, @best.score())
+  claim every frame in @stack { frame.is_counted_in(@to_beat) }
+  claim is_thorough(@board, @stack, @arrivals, @to_beat)
 
 pub spec fn Search.menu(self) -> Menu { @board.menu }
 
@@ -102,19 +99,11 @@ pub spec fn Search.is_for(self, menu: Menu, tray: Tray) -> Bool {
   identical(@menu(), menu) and identical(@tray(), tray)
 }
 
-// What the cheapest plan so far saves.
-pub spec fn Search.best_saving(self) -> Int { max(@best.assignment.saving, @trimmed.saving) }
+pub spec fn Search.best_saving(self) -> Int { @best.saving }
 
-// What that plan adds to the card.
 pub spec fn Search.best_card_gain(self) -> Int {
-  if @is_trimmed_cheaper() {
-    gain_without(@board, @trimmed.node.path(), @trimmed.dropped)
-  } else {
-    @best.card_gain
-  }
+  gain_without(@board, @best.node.path(), @best.dropped)
 }
-
-fn Search.is_trimmed_cheaper(self) -> Bool { @trimmed.saving > @best.assignment.saving }
 
 pub fn Search.new(menu: Menu, tray: Tray) -> Search {
   claim result.is_for(menu, tray) and result.best_saving() == 0 and result.best_card_gain() == 0
@@ -140,8 +129,8 @@ pub fn Search.new(menu: Menu, tray: Tray) -> Search {
     board,
     stack,
     arrivals,
-    best: root,
-    trimmed: Trimmed { node: root },
+    to_beat: no_score,
+    best: Trimmed { node: root },
   }
 
   search.find_next_step()
@@ -187,7 +176,7 @@ pub proof fn nothing_saves_more(search: Search, menu: Menu, tray: Tray, bundles:
 
   // The bundles' deals are a plan, so they're beaten like any other.
   bundles_fit(search.board, bundles)
-  best = search.best.score()
+  best = search.to_beat
   all_are_beaten(search.board, search.arrivals, best, deals_of(bundles))
 
   // That ceiling on the bundles' deals holds whichever pieces they take.
@@ -214,37 +203,31 @@ pub fn Search.step(edit self) {
       proof no_gain_no_need(@board, node, move)
     }
 
-    if move.is_open and child.score().beats(@best.score()) {
-      @trimmed.improve_by(@board, @deals, child)
-      @best = child
+    if move.is_open and child.score().beats(@to_beat) {
+      @to_beat = child.score()
+      @best.improve_by(@board, @deals, child)
     }
   }
 
   _ = @stack[top].untried.pop()
-  proof trying_is_thorough(
-    @board,
-    before.stack,
-    @stack,
-    @arrivals,
-    deal,
-    before.best.score(),
-    @best.score(),
-  )
+  proof trying_is_thorough(@board, before.stack, @stack, @arrivals, deal, before.to_beat, @to_beat)
   @find_next_step()
 }
 
-// Takes the node's plan without its needless deals, if it has any, and that's the cheapest so far.
-fn Trimmed.improve_by(edit self, board: Board, deals: [Deal], node: Node) {
+// Takes the node's plan, without its needless deals, if that's the cheapest so far. The node has
+// just set the score to beat, so it also wins a tie if it loses no deal.
+fn Trimmed.improve_by(edit self, board: Board, deals: [Deal], take node: Node) {
   proved require @is_sound(board) and identical(deals, board.menu.deals[..])
   proved require node.is_sound(board) and is_payable(board.menu, board.tray.card, node.path())
 
-  claim @is_sound(board) and @saving >= old @saving
-  claim @saving > node.assignment.saving or node.can_drop(board, [])
+  claim @is_sound(board) and @saving >= old @saving and @is_as_good_as((old node).score())
 
   savings = node.assignment.savings_by_deal(board, node.uses)
   dropped = needless_deals(proof_only(board.menu), deals, node.uses, savings)
   saving = node.assignment.saving - dropped.sum(deal => savings[deal])
-  if not dropped.is_empty() and saving > @saving { self = Trimmed { node, dropped, saving } }
+  if saving > @saving or (saving == @saving and dropped.is_empty()) {
+    self = Trimmed { node, dropped, saving }
+  }
 }
 
 // This doesn't ask whether the deal is affordable, since its gain is wanted either way.
@@ -299,36 +282,36 @@ fn Search.move_to(self, child: Node, parent: Node, deal: DealId) -> Move {
 // Goes down and up the tree until the top frame has a deal to try, or the search is finished.
 fn Search.find_next_step(edit self) {
   claim identical(@board, old @board) and identical(@best, old @best)
-  claim identical(@trimmed, old @trimmed)
+  claim @to_beat == old @to_beat
 
   while not @stack.is_empty() {
     top = @stack.size - 1
     if not @stack[top].untried.is_empty() { return }
     match @stack[top].moves.find_where(move => move.is_open) {
-      some(at) if @may_beat_best(@stack[top]) => @explore(top, at)
+      some(at) if @may_beat_score(@stack[top]) => @explore(top, at)
       else => {
-        proof leaving_is_thorough(@board, @stack, @arrivals, @best.score())
+        proof leaving_is_thorough(@board, @stack, @arrivals, @to_beat)
         _ = @stack.pop()
       }
     }
   }
 }
 
-fn Search.may_beat_best(self, frame: Frame) -> Bool {
+fn Search.may_beat_score(self, frame: Frame) -> Bool {
   proved require frame.is_sound(@board)
 
-  claim result or frame.is_beaten_by(@board, @best.score())
+  claim result or frame.is_beaten_by(@board, @to_beat)
 
   node = frame.node
   loose_pieces = node.assignment.loose_pieces()
   gain = most_to_gain(frame.moves, @board.menu, @deals, loose_pieces, node.tokens)
   saving = node.assignment.saving + gain
-  proof ceiling_holds(@board, frame, gain, @best.score())
-  if saving != @best.assignment.saving { return saving > @best.assignment.saving }
+  proof ceiling_holds(@board, frame, gain, @to_beat)
+  if saving != @to_beat.saving { return saving > @to_beat.saving }
 
   for_card = most_for_card(frame.moves, @board.menu, @deals, loose_pieces, node.tokens)
-  proof card_ceiling_holds(@board, frame, for_card, @best.score())
-  node.card_gain + for_card > @best.card_gain
+  proof card_ceiling_holds(@board, frame, for_card, @to_beat)
+  node.card_gain + for_card > @to_beat.card_gain
 }
 
 fn Search.explore(edit self, top: Size, at: Size) {
@@ -336,7 +319,7 @@ fn Search.explore(edit self, top: Size, at: Size) {
   proved require at < @stack[top].moves.size and @stack[top].moves[at].is_open
 
   claim identical(@board, old @board) and identical(@best, old @best)
-  claim identical(@trimmed, old @trimmed)
+  claim @to_beat == old @to_beat
 
   deal = @stack[top].moves[at].deal
   untried = @stack[top].moves.map(move => move.deal)
@@ -352,13 +335,7 @@ fn Search.explore(edit self, top: Size, at: Size) {
   spec closed = @stack
   if @arrivals.has(child.uses) {
     proof revisiting_is_thorough(
-      @board,
-      before.stack,
-      closed,
-      @arrivals,
-      deal,
-      child.uses,
-      @best.score(),
+      @board, before.stack, closed, @arrivals, deal, child.uses, @to_beat,
     )
   } else {
     @arrivals[child.uses] = child.arrival()
@@ -371,7 +348,7 @@ fn Search.explore(edit self, top: Size, at: Size) {
       before.arrivals,
       @arrivals,
       deal,
-      @best.score(),
+      @to_beat,
     )
   }
 }
@@ -381,12 +358,7 @@ pub fn Search.proposal(self) -> Proposal {
   claim result.is_sound(@menu(), @tray()) and result.saving == @best_saving()
   claim added_to_card(@menu(), @tray(), result.bundles) == @best_card_gain()
 
-  if @is_trimmed_cheaper() {
-    Proposal { bundles: @bundles_for(@trimmed.node, @trimmed.dropped), saving: @trimmed.saving }
-  } else {
-    prove gain_without(@board, @best.path(), []) == @best.card_gain
-    Proposal { bundles: @bundles_for(@best, []), saving: @best.assignment.saving }
-  }
+  Proposal { bundles: @bundles_for(@best.node, @best.dropped), saving: @best.saving }
 }
 
 fn Search.bundles_for(self, node: Node, dropped: [DealId]) -> List<Bundle> {

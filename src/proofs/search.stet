@@ -52,6 +52,12 @@ spec fn Trimmed.is_sound(self, board: Board) -> Bool {
     and @saving == @node.saving_without(board, @dropped)
 }
 
+// The plan saves more than the score, or else is a whole node that has it.
+spec fn Trimmed.is_as_good_as(self, score: Score) -> Bool {
+  @saving > score.saving
+    or (@saving == score.saving and @dropped.is_empty() and @node.card_gain == score.card_gain)
+}
+
 // What these uses add to the card, if some deals are left off.
 spec fn gain_without(board: Board, used: [DealId], dropped: [DealId]) -> Int {
   used.sum(deal => if dropped.has(deal) {
