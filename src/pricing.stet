@@ -15,9 +15,11 @@ import ./till {
 import ./tray { Tray }
 import ./trimming { trim_as_charged }
 
-// `parts` has the deals of each part. `steps` leaves out those of a second search, without the
-// card.
-pub data Quote { receipt: Receipt, parts: List<List<DealId>>, steps: Int, is_finished: Bool }
+// How a tray was searched. `parts` has the deals of each part. This leaves out any retry without
+// the card.
+pub data SearchReport { parts: List<List<DealId>>, steps: Int, is_finished: Bool }
+
+pub data Quote { receipt: Receipt, search: SearchReport }
 
 pub fn quote(menu: Menu, tray: Tray, step_limit: Int) -> Quote {
   require tray.counts.size == menu.pieces.size, step_limit >= 0
@@ -39,14 +41,14 @@ pub fn quote(menu: Menu, tray: Tray, step_limit: Int) -> Quote {
   claim if step_limit == 0 { result.receipt.lines.is_empty() }
 
   // If the search finished, the till would give no cheaper receipt for any other plan.
-  claim if result.is_finished {
+  claim if result.search.is_finished {
     every plan: List<Bundle> {
       if till.ring_up(menu, tray, plan) returns other { result.receipt.total <= other.total }
     }
   }
 
   // Nor would it give one as cheap that leaves more tokens on the card.
-  claim if result.is_finished {
+  claim if result.search.is_finished {
     every plan: List<Bundle> {
       if till.ring_up(menu, tray, plan) returns other {
         other.total > result.receipt.total
@@ -57,19 +59,19 @@ pub fn quote(menu: Menu, tray: Tray, step_limit: Int) -> Quote {
 
   // The search keeps to its limit, and only gives up once it has reached it. With a card, a second
   // search may then take as many steps again.
-  claim 0 <= result.steps <= step_limit
-  claim result.is_finished or result.steps == step_limit
-  claim if result.is_finished or tray.card == no_card {
-    Search.step.calls.size == result.steps
+  claim 0 <= result.search.steps <= step_limit
+  claim result.search.is_finished or result.search.steps == step_limit
+  claim if result.search.is_finished or tray.card == no_card {
+    Search.step.calls.size == result.search.steps
   } else {
     Search.step.calls.size <= 2 * step_limit
   }
 
   // No part is left unfinished with less than an equal share of the limit, and a second search can
   // only lower the total.
-  claim search_after(menu, tray, result.steps) is some(state)
+  claim search_after(menu, tray, result.search.steps) is some(state)
     and state.has_shared(step_limit)
-    and result.is_finished == state.is_finished()
+    and result.search.is_finished == state.is_finished()
     and result.receipt.total <= ordinary_price(menu, tray) - state.best_saving()
 
   // The lemmas below compare two quotes by these.
@@ -78,111 +80,106 @@ pub fn quote(menu: Menu, tray: Tray, step_limit: Int) -> Quote {
       and result.receipt.total == ordinary_price(menu, tray) - saving_of(menu, plan)
   }
 
-  claim best_findings(menu, tray, step_limit) returns _
+  claim search_with_retry(menu, tray, step_limit) returns _
     and result.receipt.total
-      == ordinary_price(menu, tray) - best_findings(menu, tray, step_limit).saving()
+      == ordinary_price(menu, tray) - search_with_retry(menu, tray, step_limit).saving()
 
-  found = best_findings(menu, tray, step_limit)
-  prove search_after(menu, tray, found.steps) is some(state)
+  found = search_with_retry(menu, tray, step_limit)
+  prove search_after(menu, tray, found.search.steps) is some(state)
     and found.saving() >= state.best_saving()
 
-  whole = joined(proof_only(menu), proof_only(tray), proof_only(found.parts), found.proposals)
+  whole =
+    joined(proof_only(menu), proof_only(tray), proof_only(found.search.parts), found.proposals)
   receipt = till.ring_up(menu, tray, whole.bundles) catch refusal {
     panic("the till refused the search's plan: {refusal.name}")
   }
 
   proof trim_as_charged(menu, receipt, whole.bundles)
-  Quote { receipt, parts: found.parts, steps: found.steps, is_finished: found.is_finished }
+  Quote { receipt, search: found.search }
 }
 
-// A plan for each part of a tray, and how the search for them ended.
-data Findings {
-  parts: List<List<DealId>>,
-  proposals: List<Proposal>,
-  steps: Int,
-  is_finished: Bool,
-}
+// What the search found, before the till has seen it: a plan for each part.
+data Findings { proposals: List<Proposal>, search: SearchReport }
 
 // A card changes the order in which deals are tried, so a search that's cut short may miss what
-// it would find with no card. It's then made again without the card.
-fn best_findings(menu: Menu, tray: Tray, step_limit: Int) -> Findings {
+// it would find with no card. It's then retried without the card, and each part gets the cheaper
+// of its two plans.
+fn search_with_retry(menu: Menu, tray: Tray, step_limit: Int) -> Findings {
   require tray.counts.size == menu.pieces.size, step_limit >= 0
 
   claim result.are_sound(menu, tray, step_limit)
-  claim if result.is_finished or tray.card == no_card {
-    Search.step.calls.size == result.steps
+  claim if result.search.is_finished or tray.card == no_card {
+    Search.step.calls.size == result.search.steps
   } else {
     Search.step.calls.size <= 2 * step_limit
   }
 
-  claim findings(menu, tray, step_limit) returns _
-  claim result.is_finished
+  claim search_once(menu, tray, step_limit) returns _
+  claim result.search.is_finished
     or tray.card == no_card
-    or findings(menu, tray.with_card(no_card), step_limit) returns _
-  claim if findings(menu, tray, step_limit) returns first {
-    result.is_finished == first.is_finished
-      and if first.is_finished or tray.card == no_card {
-        result.savings() == first.savings()
+    or search_once(menu, tray.with_card(no_card), step_limit) returns _
+  claim if search_once(menu, tray, step_limit) returns tried {
+    result.search.is_finished == tried.search.is_finished
+      and if tried.search.is_finished or tray.card == no_card {
+        result.savings() == tried.savings()
       } else {
-        if findings(menu, tray.with_card(no_card), step_limit) returns second {
-          are_greater_of(result.savings(), first.savings(), second.savings())
+        if search_once(menu, tray.with_card(no_card), step_limit) returns retried {
+          are_greater_of(result.savings(), tried.savings(), retried.savings())
         }
       }
   }
 
-  own = findings(menu, tray, step_limit)
-  if own.is_finished or tray.card == no_card { return own }
+  first = search_once(menu, tray, step_limit)
+  if first.search.is_finished or tray.card == no_card { return first }
 
-  other = findings(menu, tray.with_card(no_card), step_limit)
-  if other.parts != own.parts { panic("a card doesn't change a tray's parts") }
+  retry = search_once(menu, tray.with_card(no_card), step_limit)
+  if retry.search.parts != first.search.parts { panic("a card doesn't change a tray's parts") }
   proposals = cheaper_by_part(
     proof_only(menu),
     proof_only(tray),
-    proof_only(own.parts),
-    own.proposals,
-    other.proposals,
+    proof_only(first.search.parts),
+    first.proposals,
+    retry.proposals,
   )
 
-  Findings { ..own, proposals }
+  Findings { ..first, proposals }
 }
 
 // Only the plans are returned, so that two searches are never in memory at once.
-fn findings(menu: Menu, tray: Tray, step_limit: Int) -> Findings {
+fn search_once(menu: Menu, tray: Tray, step_limit: Int) -> Findings {
   require tray.counts.size == menu.pieces.size, step_limit >= 0
 
-  claim result.are_sound(menu, tray, step_limit) and Search.step.calls.size == result.steps
+  claim result.are_sound(menu, tray, step_limit) and Search.step.calls.size == result.search.steps
 
   // The plans are the best after just so many steps, as `more_steps_save_more` needs.
-  claim search_after(menu, tray, result.steps) is some(state)
+  claim search_after(menu, tray, result.search.steps) is some(state)
     and result.savings() == state.savings()
 
-  var search = Rota.new(menu, tray), steps = 0
-  while not search.is_finished() and steps < step_limit {
-    invariant search.is_for(menu, tray)
-      and (steps > 0 or search.best_saving() == search.best_card_gain() == 0)
-    invariant search_after(menu, tray, steps) is some(state) and identical(state, search)
-    invariant search.steps_taken() == steps
+  var rota = Rota.new(menu, tray), steps = 0
+  while not rota.is_finished() and steps < step_limit {
+    invariant rota.is_for(menu, tray)
+      and (steps > 0 or rota.best_saving() == rota.best_card_gain() == 0)
+    invariant search_after(menu, tray, steps) is some(state) and identical(state, rota)
+    invariant rota.steps_taken() == steps
 
-    search.step()
+    rota.step()
     steps += 1
   }
 
   prove every plan: List<Bundle> {
-    if search.is_finished() and is_allowed(menu, tray, plan) {
-      saving_of(menu, plan) < search.best_saving()
-        or (saving_of(menu, plan) == search.best_saving()
-          and added_to_card(menu, tray, plan) <= search.best_card_gain())
+    if rota.is_finished() and is_allowed(menu, tray, plan) {
+      saving_of(menu, plan) < rota.best_saving()
+        or (saving_of(menu, plan) == rota.best_saving()
+          and added_to_card(menu, tray, plan) <= rota.best_card_gain())
     }
   } by {
-    nothing_saves_more(search, menu, tray, plan)
+    nothing_saves_more(rota, menu, tray, plan)
   }
 
-  proof no_part_starves(search)
+  proof no_part_starves(rota)
   Findings {
-    parts: search.split(),
-    proposals: search.proposals(),
-    steps,
-    is_finished: search.is_finished(),
+    proposals: rota.proposals(),
+    search: SearchReport { parts: rota.split(), steps, is_finished: rota.is_finished() },
   }
 }
 
@@ -192,8 +189,8 @@ pub proof fn more_steps_never_cost_more(menu: Menu, tray: Tray, fewer: Int, more
   claim if quote(menu, tray, fewer) returns first {
     if quote(menu, tray, more) returns second { second.receipt.total <= first.receipt.total }
   } by {
-    if best_findings(menu, tray, fewer) returns first {
-      if best_findings(menu, tray, more) returns second {
+    if search_with_retry(menu, tray, fewer) returns first {
+      if search_with_retry(menu, tray, more) returns second {
         more_steps_save_more(menu, tray, fewer, more)
         more_steps_save_more(menu, tray.with_card(no_card), fewer, more)
         savings_add_up(second.savings(), first.savings())
@@ -210,8 +207,8 @@ pub proof fn a_card_never_costs_more(menu: Menu, tray: Tray, step_limit: Int) {
       regular.receipt.total <= stranger.receipt.total
     }
   } by {
-    if best_findings(menu, tray, step_limit) returns regular {
-      if best_findings(menu, tray.with_card(no_card), step_limit) returns stranger {
+    if search_with_retry(menu, tray, step_limit) returns regular {
+      if search_with_retry(menu, tray.with_card(no_card), step_limit) returns stranger {
         // A search that finished has beaten the stranger's plan, like any other.
         prove every plan: List<Bundle> {
           if is_allowed(menu, tray.with_card(no_card), plan) { is_allowed(menu, tray, plan) }
@@ -221,7 +218,7 @@ pub proof fn a_card_never_costs_more(menu: Menu, tray: Tray, step_limit: Int) {
 
         maps_go_by_entries()
         prove tray.card != no_card or identical(tray, tray.with_card(no_card))
-        prove regular.is_finished or are_no_less(regular.savings(), stranger.savings())
+        prove regular.search.is_finished or are_no_less(regular.savings(), stranger.savings())
         savings_add_up(regular.savings(), stranger.savings())
       }
     }

@@ -28,7 +28,7 @@ fn on_card(receipt: Receipt) -> Int { receipt.card.counts.values().sum() }
 
 fn cheapest(menu_text: Str, tray_text: Str) -> Int {
   found = quote_of(menu_text, tray_text)
-  expect found.is_finished
+  expect found.search.is_finished
   found.receipt.total
 }
 
@@ -57,16 +57,16 @@ test "a deal that saves nothing isn't used" {
 
 test "with no steps, the tray is charged at ordinary prices" {
   found = quote_of(bolillos, "9 bolillo", 0)
-  expect found.receipt.total == 3600 and not found.is_finished
+  expect found.receipt.total == 3600 and not found.search.is_finished
 }
 
 test "more steps never cost the customer more, and exactly enough of them finish" {
-  needed = quote_of(bolillos, "19 bolillo").steps
+  needed = quote_of(bolillos, "19 bolillo").search.steps
   var last_total = 7600
   for step_limit in 0..=needed {
     found = quote_of(bolillos, "19 bolillo", step_limit)
     expect found.receipt.total <= last_total
-    expect found.is_finished == (step_limit == needed)
+    expect found.search.is_finished == (step_limit == needed)
     last_total = found.receipt.total
   }
 
@@ -86,7 +86,7 @@ test "it also agrees with the model on fuller trays of fewer kinds" (seed: u64) 
   var rng = random.new(seed)
   bakery = model.random_bakery(edit rng, model.Limits { kinds: 3, pieces: 24 })
   found = quote_of(bakery.menu_text(), bakery.tray_text(), step_limit: Int.max_value())
-  expect found.is_finished and found.receipt.total == bakery.cheapest_total()
+  expect found.search.is_finished and found.receipt.total == bakery.cheapest_total()
 }
 
 test "it agrees on longer menus, whose deals have more lines and trade tokens in lots" (seed: u64) {
@@ -143,18 +143,19 @@ fn check_shares(bakery: model.Bakery, edit rng: random.Rng) {
   most = 3000
   alone = parts.map(part => quote_for(bakery.with_only(part), most + 1))
 
-  needed = alone.sum(each => each.steps)
-  shares = alone.map(each => each.steps * parts.size)
+  needed = alone.sum(each => each.search.steps)
+  shares = alone.map(each => each.search.steps * parts.size)
   for limit in shares + [needed - 1, needed, needed + 1, rng.below(100)] {
     if not (0 <= limit <= most) { continue }
     found = quote(menu, tray, limit)
-    expect found.steps == min(needed, limit) and found.is_finished == (needed <= limit)
-    if found.is_finished {
+    expect found.search.steps == min(needed, limit)
+      and found.search.is_finished == (needed <= limit)
+    if found.search.is_finished {
       expect on_card(found.receipt) - brought == alone.sum(each => on_card(each.receipt) - brought)
     }
 
     for at, part in parts {
-      if shares[at] <= limit or found.is_finished {
+      if shares[at] <= limit or found.search.is_finished {
         best = alone[at].receipt
         expect saved_by(bakery, found.receipt, part) == best.ordinary_total - best.total
       }
@@ -181,7 +182,7 @@ test "a search that may be cut short is honest, in any order of entry" (seed: u6
   found = quote_of(bakery.menu_text(), bakery.tray_text(), step_limit)
   expect found.receipt.ordinary_total == bakery.ordinary_total()
   expect bakery.cheapest_total() <= found.receipt.total <= bakery.ordinary_total()
-  if found.is_finished { expect found.receipt.total == bakery.cheapest_total() }
+  if found.search.is_finished { expect found.receipt.total == bakery.cheapest_total() }
 
   rng.shuffle(edit bakery.tray)
   expect quote_of(bakery.menu_text(), bakery.tray_text(), step_limit) == found
@@ -236,7 +237,7 @@ test "deals that only break even together aren't used" {
     """
 
   found = quote_of(menu, "3 roll, 2 cake")
-  expect found.is_finished and found.receipt.lines.is_empty()
+  expect found.search.is_finished and found.receipt.lines.is_empty()
 }
 
 test "deals can't unlock each other from nothing" {
@@ -277,7 +278,7 @@ test "the best deal waits, if it would use up the token that another one only bo
 
 test "a party order finishes quickly, since hopeless branches are skipped" {
   found = quote_of(bolillos, "3000 bolillo", 2000)
-  expect found.is_finished and found.receipt.total == 600 * 1400
+  expect found.search.is_finished and found.receipt.total == 600 * 1400
 }
 
 // The proofs say nothing of a run that overflows.
@@ -319,7 +320,7 @@ test "with a card, a finished search finds the model's best receipt" (seed: u64)
   for limits in [model.Limits {}, model.Limits { kinds: 2, tokens: 2 }, model.long_menus] {
     bakery = model.with_random_card(edit rng, model.random_bakery(edit rng, limits))
     found = quote_for(bakery, step_limit: Int.max_value())
-    expect found.is_finished
+    expect found.search.is_finished
     expect model.Outcome { total: found.receipt.total, on_card: on_card(found.receipt) }
       == bakery.best_outcome()
   }
@@ -357,7 +358,7 @@ test "a card is emptied to save a centavo, and no centavo is paid for a token" {
     """
 
   found = quote_with_card(menu, "roll, cake", "1000000 red")
-  expect found.is_finished and found.receipt.total == 10_999 and on_card(found.receipt) == 0
+  expect found.search.is_finished and found.receipt.total == 10_999 and on_card(found.receipt) == 0
 }
 
 test "deals that only break even together are used if the card gains by it" {
@@ -380,8 +381,8 @@ test "deals that only break even together are used if the card gains by it" {
 test "a search isn't finished until it's sure of the tokens too" {
   menu = kept_rolls + "deal Stamp\ntake roll\nearn red"
   found = quote_with_card(menu, "5 roll", "", step_limit: 4)
-  expect not found.is_finished and on_card(found.receipt) == 4
-  expect quote_with_card(menu, "5 roll", "", step_limit: 5).is_finished
+  expect not found.search.is_finished and on_card(found.receipt) == 4
+  expect quote_with_card(menu, "5 roll", "", step_limit: 5).search.is_finished
 }
 
 test "without a card, it makes no difference which tokens are kept" (seed: u64) {
@@ -398,7 +399,7 @@ test "a party order with a card finishes quickly, whichever deal earns the most"
   pair = "deal Pair\ntake 2 roll\nearn 3 red\n"
   menu = kept_rolls + each(single + pair, pair + single)
   found = quote_with_card(menu, "1000 roll", "", step_limit: 2000)
-  expect found.is_finished and on_card(found.receipt) == 1500
+  expect found.search.is_finished and on_card(found.receipt) == 1500
 }
 
 const example_menu: Str = embed "../examples/esperanza.menu"
@@ -415,7 +416,7 @@ test "a member's price on every piece is found as quickly as a sale's" {
     """
 
   found = quote_with_card(menu, tray, "member", step_limit: 10_000)
-  expect found.is_finished and found.receipt.total == 25_130
+  expect found.search.is_finished and found.receipt.total == 25_130
 }
 
 test "asking for a token that's on the card takes no more steps" (seed: u64) {
@@ -425,8 +426,9 @@ test "asking for a token that's on the card takes no more steps" (seed: u64) {
     for_all = model.with_random_card(edit rng, drawn)
     sale = quote_for(for_all, step_limit: 2000)
     members = quote_for(model.with_random_members(edit rng, for_all), step_limit: 2000)
-    expect members.steps == sale.steps and members.is_finished == sale.is_finished
-    if sale.is_finished { expect members.receipt.total == sale.receipt.total }
+    expect members.search.steps == sale.search.steps
+      and members.search.is_finished == sale.search.is_finished
+    if sale.search.is_finished { expect members.receipt.total == sale.receipt.total }
   }
 }
 
@@ -445,7 +447,7 @@ test "nor does asking for a token on the card that other deals earn and use up" 
     }
 
     found = quote_for(members)
-    expect found.steps == quote_for(for_all).steps
+    expect found.search.steps == quote_for(for_all).search.steps
     expect model.Outcome { total: found.receipt.total, on_card: on_card(found.receipt) }
       == members.best_outcome()
   }

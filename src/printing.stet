@@ -26,13 +26,13 @@ pub fn receipt_text(menu: Menu, quote: Quote, brought: Card? = none) -> Text {
   proved require is_payable(menu, brought else no_card, deals_on(quote.receipt.lines))
 
   // The customer is only promised the cheapest receipt if the search finished.
-  claim if quote.is_finished {
+  claim if quote.search.is_finished {
     result.ends_with(": no receipt is cheaper.\n")
   } else {
     result.ends_with(": a cheaper receipt may exist.\n")
   }
 
-  rows = rows_of(menu, brought else no_card, quote.parts, quote.receipt)
+  rows = rows_of(menu, brought else no_card, quote.search.parts, quote.receipt)
   cells = rows.map(row => cells_of(menu, row))
   cards = if brought is some(card) { card_lines(menu, card, quote.receipt.card) } else { "" }
   "{unicode.format_table(cells, [:left, :right])}\n{cards}{verdict(quote)}\n"
@@ -202,9 +202,9 @@ fn card_list(menu: Menu, card: Card) -> Text {
 }
 
 fn verdict(quote: Quote) -> Text {
-  claim result.starts_with("Search finished") == quote.is_finished
+  claim result.starts_with("Search finished") == quote.search.is_finished
 
-  if quote.is_finished { return "Search finished: no receipt is cheaper." }
-  steps = quote.steps.with_noun("step", "steps")
+  if quote.search.is_finished { return "Search finished: no receipt is cheaper." }
+  steps = quote.search.steps.with_noun("step", "steps")
   "Search not finished after {steps}: a cheaper receipt may exist."
 }

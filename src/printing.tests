@@ -63,6 +63,6 @@ test "wherever a search stops, no deal is a needless charge, and a step more nev
     seen = audit(bakery, receipt_text(menu, quote, brought), has_card: true)
     expect seen.total <= last_total
     last_total = seen.total
-    if quote.is_finished { break }
+    if quote.search.is_finished { break }
   }
 }

@@ -10,16 +10,16 @@ spec fn Findings.card_gain(self, menu: Menu, tray: Tray) -> Int {
 }
 
 spec fn Findings.are_sound(self, menu: Menu, tray: Tray, step_limit: Int) -> Bool {
-  are_parts(menu, tray, @parts)
-    and are_for_parts(menu, tray, @parts, @proposals)
-    and 0 <= @steps <= step_limit
-    and (@is_finished or @steps == step_limit)
+  are_parts(menu, tray, @search.parts)
+    and are_for_parts(menu, tray, @search.parts, @proposals)
+    and 0 <= @search.steps <= step_limit
+    and (@search.is_finished or @search.steps == step_limit)
     and (step_limit > 0 or every each in @proposals { each.bundles.is_empty() })
-    and search_after(menu, tray, @steps) is some(state)
+    and search_after(menu, tray, @search.steps) is some(state)
     and state.has_shared(step_limit)
-    and @is_finished == state.is_finished()
+    and @search.is_finished == state.is_finished()
     and are_no_less(@savings(), state.savings())
-    and (not @is_finished or @are_unbeaten(menu, tray))
+    and (not @search.is_finished or @are_unbeaten(menu, tray))
 }
 
 spec fn Findings.are_unbeaten(self, menu: Menu, tray: Tray) -> Bool {
@@ -43,15 +43,20 @@ proof fn savings_add_up(a: [Int], b: [Int]) {
 proof fn more_steps_save_more(menu: Menu, tray: Tray, fewer: Int, more: Int) {
   require tray.counts.size == menu.pieces.size, 0 <= fewer <= more
 
-  claim if findings(menu, tray, fewer) returns first {
-    if findings(menu, tray, more) returns second {
+  claim if search_once(menu, tray, fewer) returns first {
+    if search_once(menu, tray, more) returns second {
       are_no_less(second.savings(), first.savings())
-        and (second.is_finished or not first.is_finished)
+        and (second.search.is_finished or not first.search.is_finished)
     }
   } by {
-    if findings(menu, tray, fewer) returns first {
-      if findings(menu, tray, more) returns second {
-        search_improves(menu, tray, min(first.steps, second.steps), max(first.steps, second.steps))
+    if search_once(menu, tray, fewer) returns first {
+      if search_once(menu, tray, more) returns second {
+        search_improves(
+          menu,
+          tray,
+          min(first.search.steps, second.search.steps),
+          max(first.search.steps, second.search.steps),
+        )
       }
     }
   }
