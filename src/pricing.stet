@@ -4,8 +4,10 @@ part proofs/pricing
 import ./card { no_card }
 import ./menu { DealId, Menu }
 import ./parts { are_parts }
-import ./proposal { Proposal, allowed_with_any_card, are_for_parts, cheaper_by_part, joined }
-import ./rota { Rota, are_no_less, no_part_starves, nothing_saves_more }
+import ./proposal {
+  Proposal, allowed_with_any_card, are_for_parts, cheaper_by_part, does_no_better, joined,
+}
+import ./rota { Rota, are_no_less, no_part_starves, nothing_saves_more, savings_add_up }
 import ./search { Search }
 import ./spending { is_payable }
 import ./till {
@@ -168,9 +170,7 @@ fn search_once(menu: Menu, tray: Tray, step_limit: Int) -> Findings {
 
   prove every plan: List<Bundle> {
     if rota.is_finished() and is_allowed(menu, tray, plan) {
-      saving_of(menu, plan) < rota.best_saving()
-        or (saving_of(menu, plan) == rota.best_saving()
-          and added_to_card(menu, tray, plan) <= rota.best_card_gain())
+      does_no_better(menu, tray, plan, rota.best_saving(), rota.best_card_gain())
     }
   } by {
     nothing_saves_more(rota, menu, tray, plan)

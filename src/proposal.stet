@@ -33,6 +33,18 @@ pub spec fn are_for_parts(
     and every at, proposal in proposals { proposal.is_for_part(menu, tray, parts[at]) }
 }
 
+// The plan saves less than this, or as much with no more tokens for the card.
+pub spec fn does_no_better(
+  menu: Menu,
+  tray: Tray,
+  bundles: [Bundle],
+  saving: Int,
+  card_gain: Int,
+) -> Bool {
+  saving_of(menu, bundles) < saving
+    or (saving_of(menu, bundles) == saving and added_to_card(menu, tray, bundles) <= card_gain)
+}
+
 // The parts' plans, one after another.
 pub fn joined(
   menu: ProofOnly<Menu>,

@@ -5,7 +5,7 @@ part proofs/rota
 import ./excerpt { Excerpt, are_ascending, excerpt_of, in_whole_menu, is_excerpt, rung_up_alike }
 import ./menu { DealId, Menu }
 import ./parts { are_parts, parts_of, share_is_allowed, share_of, shares_add_up, stands_apart }
-import ./proposal { Proposal, are_for_parts, joined }
+import ./proposal { Proposal, are_for_parts, does_no_better, joined }
 import ./search { Search }
 import ./till { Bundle, added_to_card, is_allowed, saving_of }
 import ./tray { Tray }
@@ -53,6 +53,10 @@ pub spec fn Rota.best_card_gain(self) -> Int { @parts.sum(part => part.search.be
 
 pub spec fn are_no_less(savings: [Int], others: [Int]) -> Bool {
   savings.size == others.size and every at, saving in savings { saving >= others[at] }
+}
+
+pub proof fn savings_add_up(a: [Int], b: [Int]) {
+  claim if are_no_less(a, b) { a.sum() >= b.sum() }
 }
 
 pub spec fn Rota.steps_taken(self) -> Int { @parts.sum(part => part.steps.count) }
@@ -103,15 +107,11 @@ pub fn Rota.new(menu: Menu, tray: Tray) -> Rota {
 
 pub fn Rota.is_finished(self) -> Bool { @waiting.is_empty() }
 
-// A finished search has found the greatest saving that the till would allow, and no plan that
-// saves as much adds more to the card.
+// No plan that the till would allow does better than a finished search's.
 pub proof fn nothing_saves_more(rota: Rota, menu: Menu, tray: Tray, bundles: [Bundle]) {
   require rota.is_finished(), rota.is_for(menu, tray), is_allowed(menu, tray, bundles)
 
-  claim saving_of(menu, bundles) <= rota.best_saving()
-  claim if saving_of(menu, bundles) == rota.best_saving() {
-    added_to_card(menu, tray, bundles) <= rota.best_card_gain()
-  }
+  claim does_no_better(menu, tray, bundles, rota.best_saving(), rota.best_card_gain())
 
   shares_add_up(menu, tray, rota.parts.map(part => part.deals), bundles)
   prove every at, part in rota.parts { part.is_unbeaten_by(menu, tray, bundles) } by {
@@ -125,8 +125,7 @@ pub proof fn nothing_saves_more(rota: Rota, menu: Menu, tray: Tray, bundles: [Bu
 pub fn Rota.step(edit self) {
   require not @is_finished()
 
-  claim @is_for(old @menu, old @tray) and @best_saving() >= (old self).best_saving()
-  claim are_no_less(@savings(), (old self).savings())
+  claim @is_for(old @menu, old @tray) and are_no_less(@savings(), (old self).savings())
   claim @steps_taken() == (old self).steps_taken() + 1 and Search.step.calls.size == 1
 
   spec before = self
@@ -207,7 +206,11 @@ fn PartSearch.step(edit self) {
 
   match edit self {
     :plain(search) => search.step()
-    :waived(search) => search.rota.step()
+    :waived(search) => {
+      spec before = search.rota.savings()
+      search.rota.step()
+      proof savings_add_up(search.rota.savings(), before)
+    }
   }
 }
 

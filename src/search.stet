@@ -12,7 +12,7 @@ import ./moves {
   Move, are_ranked, card_gain_by, gain_of, insert_by_pay, is_possible, most_for_card, most_to_gain,
   pieces_of,
 }
-import ./proposal { Proposal }
+import ./proposal { Proposal, does_no_better }
 import ./sequence {
   Plan, adds_no_token, card_gain, card_gain_of, first_step, going_first, is_within_limits, leads_to,
   may_go_first, next_step, payable_after_reordering, payable_without, same_lead, spends_nothing,
@@ -164,15 +164,11 @@ fn which_can_go_first(menu: Menu) -> List<Bool> {
 
 pub fn Search.is_finished(self) -> Bool { @stack.is_empty() }
 
-// A finished search has found the greatest saving that the till would allow, and no plan that
-// saves as much adds more to the card.
+// No plan that the till would allow does better than a finished search's.
 pub proof fn nothing_saves_more(search: Search, menu: Menu, tray: Tray, bundles: [Bundle]) {
   require search.is_finished(), search.is_for(menu, tray), is_allowed(menu, tray, bundles)
 
-  claim saving_of(menu, bundles) <= search.best_saving()
-  claim if saving_of(menu, bundles) == search.best_saving() {
-    added_to_card(menu, tray, bundles) <= search.best_card_gain()
-  }
+  claim does_no_better(menu, tray, bundles, search.best_saving(), search.best_card_gain())
 
   // The bundles' deals are a plan, so they're beaten like any other.
   bundles_fit(search.board, bundles)

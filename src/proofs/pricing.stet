@@ -25,19 +25,13 @@ spec fn Findings.are_sound(self, menu: Menu, tray: Tray, step_limit: Int) -> Boo
 spec fn Findings.are_unbeaten(self, menu: Menu, tray: Tray) -> Bool {
   every plan: List<Bundle> {
     if is_allowed(menu, tray, plan) {
-      saving_of(menu, plan) < @saving()
-        or (saving_of(menu, plan) == @saving()
-          and added_to_card(menu, tray, plan) <= @card_gain(menu, tray))
+      does_no_better(menu, tray, plan, @saving(), @card_gain(menu, tray))
     }
   }
 }
 
 spec fn are_greater_of(savings: [Int], a: [Int], b: [Int]) -> Bool {
   savings.size == a.size == b.size and every at, saving in savings { saving == max(a[at], b[at]) }
-}
-
-proof fn savings_add_up(a: [Int], b: [Int]) {
-  claim if are_no_less(a, b) { a.sum() >= b.sum() }
 }
 
 proof fn more_steps_save_more(menu: Menu, tray: Tray, fewer: Int, more: Int) {

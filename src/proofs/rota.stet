@@ -78,12 +78,9 @@ proof fn at_most_a_step_behind(parts: [Part], at: Int) {
   claim parts.sum(part => part.steps.count) / parts.size <= parts[at].steps.count
 }
 
-// This part's share of the bundles saves less than its best plan, or as much with no more tokens.
 spec fn Part.is_unbeaten_by(self, menu: Menu, tray: Tray, bundles: [Bundle]) -> Bool {
   share = share_of(bundles, @deals)
-  saving_of(menu, share) < @search.best_saving()
-    or (saving_of(menu, share) == @search.best_saving()
-      and added_to_card(menu, tray, share) <= @search.best_card_gain())
+  does_no_better(menu, tray, share, @search.best_saving(), @search.best_card_gain())
 }
 
 // To save as much in all, the bundles have to save as much in every part.
