@@ -179,7 +179,7 @@ fn search_once(menu: Menu, tray: Tray, step_limit: Int) -> Findings {
   proof no_part_starves(rota)
   Findings {
     proposals: rota.proposals(),
-    search: SearchReport { parts: rota.split(), steps, is_finished: rota.is_finished() },
+    search: SearchReport { parts: rota.deals_by_part(), steps, is_finished: rota.is_finished() },
   }
 }
 

@@ -136,8 +136,7 @@ pub fn Rota.step(edit self) {
   proof turn_is_taken(before.parts, before.waiting.items(), @parts, @waiting.items())
 }
 
-// The deals of each part.
-pub fn Rota.split(self) -> List<List<DealId>> {
+pub fn Rota.deals_by_part(self) -> List<List<DealId>> {
   claim are_parts(@menu, @tray, result)
 
   @parts.map(part => part.deals)
@@ -231,7 +230,7 @@ fn WaivedSearch.proposal(self) -> Proposal {
   own = joined(
     proof_only(@rota.menu),
     proof_only(@rota.tray),
-    proof_only(@rota.split()),
+    proof_only(@rota.deals_by_part()),
     @rota.proposals(),
   )
 

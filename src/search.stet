@@ -14,9 +14,9 @@ import ./moves {
 }
 import ./proposal { Proposal, does_no_better }
 import ./sequence {
-  Plan, adds_no_token, card_gain, card_gain_of, first_step, going_first, is_within_limits, leads_to,
-  may_go_first, next_step, payable_after_reordering, payable_without, same_lead, spends_nothing,
-  step_back,
+  Plan, adds_no_token, card_gain, card_gain_of, first_step, is_within_limits, leads_to,
+  need_not_wait, next_step, payable_after_reordering, payable_without, same_lead, spends_nothing,
+  step_back, without_waiting,
 }
 import ./spending {
   can_pay, earns, held_after, is_payable, is_payable_next, net_earned, never_in_debt, pay, spends,
@@ -66,7 +66,7 @@ fn Node.arrival(self) -> Arrival { Arrival { last_deal: @last_deal, path: proof_
 
 pub type Search {
   deals: List<Deal>,
-  can_go_first: List<Bool>,
+  need_not_wait: List<Bool>,
   card_gains: List<Int>,  // for one use of each deal
   board: Board,
   stack: List<Frame>,
@@ -85,8 +85,8 @@ pub type Search {
     or (@to_beat == no_score and @best.node.path().is_empty() and @best.saving == 0)
 
   // Nothing that could beat the score has been skipped, and so nothing that could beat `best`.
-  claim @can_go_first.size == @deals.size and every deal, can in @can_go_first {
-    if can { may_go_first(@board.menu, deal) }
+  claim @need_not_wait.size == @deals.size and every deal, is_ready in @need_not_wait {
+    if is_ready { need_not_wait(@board.menu, deal) }
   }
   claim every frame in @stack { frame.is_counted_in(@to_beat) }
   claim is_thorough(@board, @stack, @arrivals, @to_beat)
@@ -124,7 +124,7 @@ pub fn Search.new(menu: Menu, tray: Tray) -> Search {
 
   var search = Search {
     deals,
-    can_go_first: which_can_go_first(menu),
+    need_not_wait: which_need_not_wait(menu),
     card_gains: List.filled_by(deals.size, deal => tray.card.gain_from(menu, deal)),
     board,
     stack,
@@ -137,13 +137,13 @@ pub fn Search.new(menu: Menu, tray: Tray) -> Search {
   search
 }
 
-// A deal can go first if using it as soon as it's affordable never leaves another deal short of a
+// A deal need not wait if using it as soon as it can be paid never leaves another deal short of a
 // token. That's so if the tokens that it uses up only come from deals that spend none, since those
 // can all be used ahead of the rest.
-fn which_can_go_first(menu: Menu) -> List<Bool> {
+fn which_need_not_wait(menu: Menu) -> List<Bool> {
   claim result.size == menu.deals.size
-  claim every deal, can in result {
-    if can { may_go_first(menu, deal) }
+  claim every deal, is_ready in result {
+    if is_ready { need_not_wait(menu, deal) }
   }
 
   var traded = Set<Token>()
@@ -323,9 +323,9 @@ fn Search.explore(edit self, top: Size, at: Size) {
   spec before = self
   proof child_is_as_measured(@board, @stack[top], at, child)
 
-  // If the deal can go first, the child covers every plan that uses it again.
+  // If the deal need not wait, the child covers every plan that uses it again.
   edit moves = @stack[top].moves
-  if @can_go_first[deal] { _ = moves.remove(at) } else { moves[at].is_open = false }
+  if @need_not_wait[deal] { _ = moves.remove(at) } else { moves[at].is_open = false }
 
   proof move_is_closed(@board, before.stack[top], @stack[top], at)
   spec closed = @stack

@@ -63,7 +63,7 @@ pub spec fn adds_no_token(menu: Menu, deal: Int) -> Bool {
 }
 
 // The tokens that this deal uses up only come from deals that spend none.
-pub spec fn may_go_first(menu: Menu, deal: Int) -> Bool {
+pub spec fn need_not_wait(menu: Menu, deal: Int) -> Bool {
   opaque
   every token in 0..menu.tokens.size {
     gives_back(menu, deal, token) or every other in 0..menu.deals.size {

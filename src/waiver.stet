@@ -14,7 +14,7 @@ import ./till {
 import ./tray { Tray }
 import ./trimming { is_trim }
 
-// If another deal can use up a token that a deal asks for, that deal has to go first.
+// If another deal can use up a token that a deal asks for, that deal has to go first in the plan.
 pub data Waiver { menu: Menu, goes_first: List<Bool> }
 
 // `own` has the menu's deals, except that they may not ask for what the card supplies.
@@ -43,7 +43,7 @@ pub fn waiver_for(menu: Menu, card: Card) -> Waiver? {
       has_terms_of(own, goes_first[done], menu.deals[done], card, used_up)
     }
 
-    // A deal that spends anything else may have to wait, so it can't go first.
+    // A deal that spends anything else may need what other deals earn, so it can't go first.
     is_first = deal.spends.all((token, _) => is_only_shown(deal, card, token))
       and deal.spends.any((token, _) => used_up.has(token))
     deals.push(waived_deal(deal, is_first, card, used_up))

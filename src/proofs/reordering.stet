@@ -180,11 +180,11 @@ proof fn pays_if_none_is_earned(menu: Menu, token: Int, held: Int, deals: [DealI
   }
 }
 
-// If the goal needs a deal that may go first, it can come next as soon as it's affordable.
-pub proof fn going_first(menu: Menu, card: Card, used: [DealId], deal: DealId, goal: [DealId]) {
+// If the goal needs a deal that need not wait, it can come next as soon as it can be paid.
+pub proof fn without_waiting(menu: Menu, card: Card, used: [DealId], deal: DealId, goal: [DealId]) {
   require leads_to(menu, card, used, goal),
     is_payable_next(menu, card, used, deal),
-    may_go_first(menu, deal)
+    need_not_wait(menu, deal)
   require used.count_of(deal) < goal.count_of(deal)
 
   claim leads_to(menu, card, used + [deal], goal)
@@ -211,7 +211,7 @@ pub proof fn going_first(menu: Menu, card: Card, used: [DealId], deal: DealId, g
 // The new order is that deal, then those that spend nothing, and then the others as they were.
 proof fn moved_to_front(menu: Menu, card: Card, used: [DealId], rest: [DealId], at: Int) {
   require is_payable(menu, card, used + rest), 0 <= at < rest.size
-  require is_payable_next(menu, card, used, rest[at]), may_go_first(menu, rest[at])
+  require is_payable_next(menu, card, used, rest[at]), need_not_wait(menu, rest[at])
 
   spec deal = rest[at]
   spec free = free_of(menu, rest.without(at))

@@ -363,7 +363,7 @@ proof fn move_is_closed(board: Board, was: Frame, now: Frame, at: Int) {
   spec move = was.moves[at]
 
   require now.moves == was.moves.with_item_at(at, Move { ..move, is_open: false })
-    or (now.moves == was.moves.without(at) and may_go_first(board.menu, move.deal))
+    or (now.moves == was.moves.without(at) and need_not_wait(board.menu, move.deal))
 
   claim keeps_others(board, was, now, move.deal) and now.is_sound(board)
 
@@ -375,8 +375,8 @@ proof fn move_is_closed(board: Board, was: Frame, now: Frame, at: Int) {
       now.keeps(board, goal)
     }
   } by {
-    if may_go_first(board.menu, move.deal) and goal.needs(used, move.deal) {
-      going_first(board.menu, board.tray.card, used, move.deal, goal.deals)
+    if need_not_wait(board.menu, move.deal) and goal.needs(used, move.deal) {
+      without_waiting(board.menu, board.tray.card, used, move.deal, goal.deals)
     }
   }
 }
