@@ -4,12 +4,12 @@ part proofs/rota
 
 import ./excerpt { Excerpt, are_ascending, excerpt_of, in_whole_menu, is_excerpt, rung_up_alike }
 import ./menu { DealId, Menu }
+import ./part_search { PartSearch }
 import ./parts { are_parts, parts_of, share_is_allowed, share_of, shares_add_up, stands_apart }
-import ./proposal { Proposal, are_for_parts, does_no_better, joined }
+import ./proposal { Proposal, are_for_parts, does_no_better }
 import ./search { Search }
 import ./till { Bundle, added_to_card, is_allowed, saving_of }
 import ./tray { Tray }
-import ./waiver { allowed_when_waived, in_real_order, is_waived, waiver_for }
 
 // The search is of `excerpt`, which has just these deals.
 type Part {
@@ -21,18 +21,11 @@ type Part {
 
 spec data Steps { count: Int }
 
-type PartSearch = plain(Search) | waived(WaivedSearch)
-
-// The search of a part whose deals ask for tokens on the card. Without those tokens it may have
-// parts of its own, and they share its turns.
-type WaivedSearch { rota: Rota, goes_first: List<Bool>, menu: ProofOnly<Menu> }
-  claim is_waived(@rota.menu, @goes_first, @menu, @rota.tray.card)
-
 pub type Rota {
   parts: List<Part>,
   waiting: Deque<Size>,  // the unfinished parts, in the order of their turns
-  menu: ProofOnly<Menu>,
-  tray: ProofOnly<Tray>,
+  pub readonly menu: ProofOnly<Menu>,
+  pub readonly tray: ProofOnly<Tray>,
 }
   claim are_parts(@menu, @tray, @parts.map(part => part.deals))
   claim every part in @parts { part.is_for(@menu, @tray) }
@@ -178,61 +171,4 @@ fn Part.proposal(self, menu: ProofOnly<Menu>, tray: ProofOnly<Tray>) -> Proposal
   bundles = in_whole_menu(own, @deals)
   proof rung_up_alike(@excerpt, menu, @deals, tray, before, bundles)
   Proposal { bundles, saving }
-}
-
-fn PartSearch.new(menu: Menu, tray: Tray) -> PartSearch {
-  require tray.counts.size == menu.pieces.size
-
-  claim result.is_for(menu, tray) and result.best_saving() == 0 and result.best_card_gain() == 0
-
-  waiver = waiver_for(menu, tray.card) else return :plain(Search.new(menu, tray))
-  rota = Rota.new(waiver.menu, tray)
-  :waived(WaivedSearch { rota, goes_first: waiver.goes_first, menu: proof_only(menu) })
-}
-
-fn PartSearch.is_finished(self) -> Bool {
-  match self {
-    :plain(search) => search.is_finished()
-    :waived(search) => search.rota.is_finished()
-  }
-}
-
-fn PartSearch.step(edit self) {
-  require not @is_finished()
-
-  claim @is_for((old self).menu(), (old self).tray()) and @best_saving() >= (old self).best_saving()
-  claim Search.step.calls.size == 1
-
-  match edit self {
-    :plain(search) => search.step()
-    :waived(search) => {
-      spec before = search.rota.savings()
-      search.rota.step()
-      proof savings_add_up(search.rota.savings(), before)
-    }
-  }
-}
-
-fn PartSearch.proposal(self) -> Proposal {
-  claim result.is_sound(@menu(), @tray()) and result.saving == @best_saving()
-  claim added_to_card(@menu(), @tray(), result.bundles) == @best_card_gain()
-
-  match self {
-    :plain(search) => search.proposal()
-    :waived(search) => search.proposal()
-  }
-}
-
-fn WaivedSearch.proposal(self) -> Proposal {
-  claim result.is_sound(@menu, @rota.tray) and result.saving == @rota.best_saving()
-  claim added_to_card(@menu, @rota.tray, result.bundles) == @rota.best_card_gain()
-
-  own = joined(
-    proof_only(@rota.menu),
-    proof_only(@rota.tray),
-    proof_only(@rota.deals_by_part()),
-    @rota.proposals(),
-  )
-
-  in_real_order(proof_only(@rota.menu), @goes_first, proof_only(@menu), proof_only(@rota.tray), own)
 }

@@ -5,38 +5,6 @@ spec fn Part.is_for(self, menu: Menu, tray: Tray) -> Bool {
   is_excerpt(@excerpt, menu, tray, @deals) and @search.is_for(@excerpt.menu, @excerpt.tray)
 }
 
-spec fn PartSearch.menu(self) -> Menu {
-  match self {
-    :plain(search) => search.menu()
-    :waived(search) => search.menu
-  }
-}
-
-spec fn PartSearch.tray(self) -> Tray {
-  match self {
-    :plain(search) => search.tray()
-    :waived(search) => search.rota.tray
-  }
-}
-
-spec fn PartSearch.is_for(self, menu: Menu, tray: Tray) -> Bool {
-  identical(@menu(), menu) and identical(@tray(), tray)
-}
-
-spec fn PartSearch.best_saving(self) -> Int {
-  match self {
-    :plain(search) => search.best_saving()
-    :waived(search) => search.rota.best_saving()
-  }
-}
-
-spec fn PartSearch.best_card_gain(self) -> Int {
-  match self {
-    :plain(search) => search.best_card_gain()
-    :waived(search) => search.rota.best_card_gain()
-  }
-}
-
 // Each unfinished part is waiting once, and nothing else is.
 spec fn are_waiting(parts: [Part], waiting: [Size]) -> Bool {
   every at in waiting { at < parts.size } and every at, part in parts {
@@ -110,14 +78,7 @@ proof fn no_share_saves_more(part: Part, menu: Menu, tray: Tray, bundles: [Bundl
   share_is_allowed(menu, tray, part.deals, bundles)
   own = share.map(bundle => in_excerpt(bundle, part.deals))
   rung_up_alike(part.excerpt, menu, part.deals, tray, own, share)
-  match part.search {
-    :plain(one) => search.nothing_saves_more(one, part.excerpt.menu, part.excerpt.tray, own)
-    :waived(waived) => {
-      rota = waived.rota
-      allowed_when_waived(rota.menu, waived.goes_first, waived.menu, rota.tray, own)
-      nothing_saves_more(rota, rota.menu, rota.tray, own)
-    }
-  }
+  part_search.nothing_saves_more(part.search, part.excerpt.menu, part.excerpt.tray, own)
 }
 
 spec fn in_excerpt(bundle: Bundle, ids: [DealId]) -> Bundle {
