@@ -31,12 +31,15 @@ pub fn read_menu(text: Str) -> Menu {
   Menu { pieces: reader.pieces, tokens: reader.tokens, deals }
 }
 
-fn Reader.read_line(edit self, line: syntax.Line) {
+fn Reader.read_line(edit self, line: syntax.SourceLine) {
   (keyword, after) = line.content.cut(' ')
   rest = after else ""
   match keyword {
     "piece" => @add_piece(rest)
-    "group" => @add_group(rest, line.comment)
+    "group" => {
+      line.check_comment("a member")
+      @add_group(rest)
+    }
     "token" => @add_token(rest)
     "deal" => @begin_deal(rest, line.number)
     "take" => @add_slot(rest)
@@ -55,11 +58,7 @@ fn Reader.add_piece(edit self, text: Str) {
   @pieces.push(Piece { name, price: read_price(after.trim()) })
 }
 
-fn Reader.add_group(edit self, text: Str, comment: Str) {
-  if comment.has(',') {
-    fail problem("a comment with a comma needs a line to itself, since it could hide a member")
-  }
-
+fn Reader.add_group(edit self, text: Str) {
   (name, some(members)) = text.cut(':') else fail problem("expected 'group NAME: PIECE, PIECE'")
   var kinds = List<Kind>()
   for member in members.split(',') { kinds.append(@kinds_named(member.trim())) }

@@ -10,7 +10,7 @@ pub data Mistake { line: Int, message: Text }
 pub fn problem(take message: Text) -> Problem { Problem { message } }
 
 // A line that says something, and the comment after that, if any. The first line is number 1.
-pub data Line { number: Int, content: Text, comment: Text }
+pub data SourceLine { number: Int, content: Text, comment: Text }
 
 // What ends a line besides LF. CR LF comes before CR, so that it counts as one break.
 const other_line_breaks: List<Text> = [
@@ -24,14 +24,16 @@ const other_line_breaks: List<Text> = [
 ]
 
 // `Str.lines` only knows LF and CR LF, so by itself it would let a comment run past the others.
-pub fn lines_in(text: Str) -> List<Line> {
+pub fn lines_in(text: Str) -> List<SourceLine> {
   var plain: Text = text
   for line_break in other_line_breaks { plain = plain.replace(line_break, "\n") }
 
-  var lines = List<Line>()
+  var lines = List<SourceLine>()
   for index, line in plain.lines() {
     (content, comment) = cut_at_comment(line)
-    if not content.is_empty() { lines.push(Line { number: index + 1, content, comment }) }
+    if not content.is_empty() {
+      lines.push(SourceLine { number: index + 1, content, comment })
+    }
   }
 
   lines
@@ -44,6 +46,13 @@ fn cut_at_comment(line: Str) -> (Text, Text) {
   is_all_comment = words.first() is some(first) and first.starts_with("#")
   at = if is_all_comment { 0 } else { words.find("#") else words.size }
   (words[..at].join(" "), words[at..].join(" "))
+}
+
+// On a line that has a list, what follows a comma may or may not have been meant as comment.
+pub fn SourceLine.check_comment(self, listed: Str) {
+  if @comment.has(',') {
+    fail problem("a comment with a comma needs a line to itself, since it could hide {listed}")
+  }
 }
 
 // Reads "3 concha", or "concha" for just one.

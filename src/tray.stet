@@ -41,9 +41,11 @@ pub proof fn order_of_entry_is_ignored(menu: Menu, a: [Entry], b: [Entry]) {
   }
 }
 
-// One entry as it was typed, such as "concha" or "3 bolillo". A comment that may hide entries is an
-// item too, so that it's refused in its turn. No other item has a comma.
+// One entry as it was typed, such as "concha" or "3 bolillo".
 type Item { text: Text, line: Int }
+
+// A tray's text is read as far as the first line whose comment is refused.
+type Listing { items: List<Item>, refused_comment: Mistake? = none }
 
 // Reads entries between commas or line breaks.
 pub fn read_tray(menu: Menu, text: Str) -> Tray {
@@ -55,10 +57,11 @@ pub fn read_tray(menu: Menu, text: Str) -> Tray {
   }
 
   claim if succeeds { result.card == no_card }
-  claim succeeds == is_acceptable(menu, typed_in(text))
+  claim succeeds
+    == (is_acceptable(menu, typed_in(text)) and listing_in(text).refused_comment is none)
 
   kinds = kinds_by_name(menu)
-  items = items_in(text)
+  Listing { items, refused_comment } = listing_in(text)
   var entries = List<Entry>(), size = 0
   for at, item in items {
     invariant size == items[..at].sum(item => pieces_named(menu, item.text)) <= max_count
@@ -82,19 +85,24 @@ pub fn read_tray(menu: Menu, text: Str) -> Tray {
     entries.push(entry)
   }
 
+  // This comes last, since any mistake above that line is reported first.
+  if refused_comment is some(mistake) { fail mistake }
   Tray.of(menu, entries)
 }
 
-fn items_in(text: Str) -> List<Item> {
+fn listing_in(text: Str) -> Listing {
   var items = List<Item>()
   for line in syntax.lines_in(text) {
-    if line.comment.has(',') { items.push(Item { text: line.comment, line: line.number }) }
+    line.check_comment("an entry") catch e {
+      return Listing { items, refused_comment: Mistake { line: line.number, message: e.message } }
+    }
+
     for item in line.content.split(',') {
       if not item.is_blank() { items.push(Item { text: item.trim(), line: line.number }) }
     }
   }
 
-  items
+  Listing { items }
 }
 
 fn kinds_by_name(menu: Menu) -> Map<Text, Kind> {
@@ -104,10 +112,6 @@ fn kinds_by_name(menu: Menu) -> Map<Text, Kind> {
 }
 
 fn read_entry(kinds: Map<Text, Kind>, text: Str) -> Entry {
-  if text.has(',') {
-    fail problem("a comment with a comma needs a line to itself, since it could hide an entry")
-  }
-
   (count, name) = syntax.read_counted(text)
   kind = kinds.get(syntax.name_key(name)) else fail problem("'{name}' isn't a piece on the menu")
   Entry { kind, count }
@@ -122,7 +126,7 @@ spec fn meaning(menu: Menu, typed: Str) -> Entry? {
   if typed.size <= Size.max_items() { entry_or_none(menu, typed) } else { none }
 }
 
-spec fn typed_in(text: Str) -> [Text] { items_in(text).map(item => item.text) }
+spec fn typed_in(text: Str) -> [Text] { listing_in(text).items.map(item => item.text) }
 
 spec fn pieces_named(menu: Menu, typed: Str) -> Int { meaning(menu, typed)?.count else 0 }
 
@@ -135,7 +139,7 @@ spec fn is_acceptable(menu: Menu, entries: [Text]) -> Bool {
     and entries.sum(typed => pieces_named(menu, typed)) <= max_count
 }
 
-// Two texts with the same entries are both refused, or else make the same tray.
+// Comments aside, two texts with the same entries are both refused, or else make the same tray.
 pub proof fn order_of_typing_is_ignored(menu: Menu, a: Str, b: Str) {
   require is_permutation(typed_in(a), typed_in(b))
 
