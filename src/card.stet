@@ -82,7 +82,7 @@ pub fn Card.ending_with(self, held: [Int]) -> Card {
   Card { counts }
 }
 
-// Reads entries between commas, as in "3 stamp, member", or "nothing" for an empty card.
+// Reads items between commas, as in "3 stamp, member", or "nothing" for an empty card.
 pub fn read_card(menu: Menu, text: Str) -> Card {
   // The card has room for just the tokens that the menu calls kept.
   claim if succeeds {
@@ -98,9 +98,9 @@ pub fn read_card(menu: Menu, text: Str) -> Card {
   list = unicode.words(text).join(" ")
   if syntax.name_key(list) == "nothing" { return Card { counts } }
 
-  for entry in list.split(',') {
-    if entry.is_blank() { continue }
-    (count, name) = syntax.read_counted(entry.trim())
+  for item in list.split(',') {
+    if item.is_blank() { continue }
+    (count, name) = syntax.read_counted(item.trim())
     token = tokens_by_name.get(syntax.name_key(name))
       else fail problem("'{name}' isn't a token on the menu")
     edit held = counts.get(token) else fail problem("'{name}' isn't a kept token")

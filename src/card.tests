@@ -47,7 +47,7 @@ test "case, spacing and the way that an accent is typed don't matter" {
   expect counts_in(" 2\tCAFE\u{301}  star ,\nStamp\n") == [2, none, 1, 0]
 }
 
-test "only commas separate entries, and there are no comments" {
+test "only commas separate items, and there are no comments" {
   expect counts_in("2 stamp #2") == [0, none, 0, 2]
   expect mistake_in("stamp # mine") == "'stamp # mine' isn't a token on the menu"
   expect mistake_in("# stamp") == "expected a count from 1 to 1,000,000, but found '#'"

@@ -193,12 +193,12 @@ fn card_lines(menu: Menu, before: Card, after: Card) -> Text {
 
 // Counts have no commas, so that the list can be given to `--card` next time.
 fn card_list(menu: Menu, card: Card) -> Text {
-  var entries = List<Text>()
+  var items = List<Text>()
   for token, each in menu.tokens {
-    if card.counts.get(token) is some(count) and count > 0 { entries.push("{count} {each.name}") }
+    if card.counts.get(token) is some(count) and count > 0 { items.push("{count} {each.name}") }
   }
 
-  if entries.is_empty() { "nothing" } else { entries.join(", ") }
+  if items.is_empty() { "nothing" } else { items.join(", ") }
 }
 
 fn verdict(quote: Quote) -> Text {

@@ -1,5 +1,5 @@
 // Comments, blank lines and the kind of line break never change what a menu or a tray says. Either
-// is refused if a comment could be hiding an entry or a member of a group.
+// is refused if a comment could be hiding an item or a member of a group.
 import random
 import ./language
 import ./model
@@ -40,9 +40,7 @@ test "a tray holds just the pieces that were entered, however it's laid out" (se
   for kind, count in tray.counts { expect count == bakery.tray.count(piece => piece == kind) }
 }
 
-test "an entry after a comma is charged or refused, unless its whole line is a comment" (
-  seed: u64,
-) {
+test "an item after a comma is charged or refused, unless its whole line is a comment" (seed: u64) {
   var rng = random.new(seed)
   menu = language.read_menu("piece pan: 5\npiece pan #2: 8\npiece dona: 13")
   fragments: List<Text> = ["pan", "pan", " #2", "#", " # ", " # ", ",", " ", "\t", "\u{a0}", "x"]

@@ -4,9 +4,10 @@ import ./card { Card, no_card }
 import ./menu { Count, Kind, Menu, max_count }
 import ./syntax { Mistake, problem }
 
-pub data Entry { kind: Kind, count: Count }
+// Some pieces of one kind, as in "3 bolillo".
+pub data Item { kind: Kind, count: Count }
 
-// `counts` has an item for each piece on the menu. The tray starts with the card's tokens.
+// `counts` has a count for each piece on the menu. The tray starts with the card's tokens.
 pub type Tray { pub readonly counts: List<Size>, pub readonly card: Card = no_card }
 
 pub fn Tray.with_card(self, take card: Card) -> Tray {
@@ -15,41 +16,41 @@ pub fn Tray.with_card(self, take card: Card) -> Tray {
   Tray { counts: @counts, card }
 }
 
-pub fn Tray.of(menu: Menu, entries: [Entry]) -> Tray {
-  require entries.all(entry => entry.kind < menu.pieces.size)
+pub fn Tray.of(menu: Menu, items: [Item]) -> Tray {
+  require items.all(item => item.kind < menu.pieces.size)
 
   // Every piece that was entered is on the tray, and nothing else is.
   claim result.counts.size == menu.pieces.size and result.card == no_card
-  claim every kind, count in result.counts { count == entered(entries, kind) }
+  claim every kind, count in result.counts { count == entered(items, kind) }
 
   var counts: List<Size> = List.filled(menu.pieces.size, 0)
-  for entry in entries { counts[entry.kind] += entry.count }
+  for item in items { counts[item.kind] += item.count }
 
   Tray { counts }
 }
 
-spec fn entered(entries: [Entry], kind: Int) -> Int {
-  entries.sum(entry => if entry.kind == kind { entry.count } else { 0 })
+spec fn entered(items: [Item], kind: Int) -> Int {
+  items.sum(item => if item.kind == kind { item.count } else { 0 })
 }
 
-pub proof fn order_of_entry_is_ignored(menu: Menu, a: [Entry], b: [Entry]) {
-  require a.all(entry => entry.kind < menu.pieces.size), is_permutation(a, b)
-  require b.all(entry => entry.kind < menu.pieces.size)
+pub proof fn order_of_entry_is_ignored(menu: Menu, a: [Item], b: [Item]) {
+  require a.all(item => item.kind < menu.pieces.size), is_permutation(a, b)
+  require b.all(item => item.kind < menu.pieces.size)
 
   claim if Tray.of(menu, a) returns first {
     if Tray.of(menu, b) returns second { first == second }
   }
 }
 
-// One entry as it was typed, such as "concha" or "3 bolillo".
-type Item { text: Text, line: Int }
+// One item as it was typed, such as "concha" or "3 bolillo".
+type Typed { text: Text, line: Int }
 
 // A tray's text is read as far as the first line whose comment is refused.
-type Listing { items: List<Item>, refused_comment: Mistake? = none }
+type Listing { typed_items: List<Typed>, refused_comment: Mistake? = none }
 
-// Reads entries between commas or line breaks.
+// Reads items between commas or line breaks.
 pub fn read_tray(menu: Menu, text: Str) -> Tray {
-  // Each entry is read by itself, and the tray holds just the pieces that they name.
+  // Each item is read by itself, and the tray holds just the pieces that they name.
   claim if succeeds {
     result.counts.size == menu.pieces.size and every kind, count in result.counts {
       count == typed_in(text).sum(typed => pieces_of_kind(menu, typed, kind))
@@ -61,48 +62,53 @@ pub fn read_tray(menu: Menu, text: Str) -> Tray {
     == (is_acceptable(menu, typed_in(text)) and listing_in(text).refused_comment is none)
 
   kinds = kinds_by_name(menu)
-  Listing { items, refused_comment } = listing_in(text)
-  var entries = List<Entry>(), size = 0
-  for at, item in items {
-    invariant size == items[..at].sum(item => pieces_named(menu, item.text)) <= max_count
-    invariant every before in items[..at] { meaning(menu, before.text) is not none }
+  Listing { typed_items, refused_comment } = listing_in(text)
+  var items = List<Item>(), size = 0
+  for at, typed in typed_items {
+    invariant size == typed_items[..at].sum(each => pieces_named(menu, each.text)) <= max_count
+    invariant every before in typed_items[..at] { meaning(menu, before.text) is not none }
     invariant every kind in 0..menu.pieces.size {
-      entered(entries, kind) == items[..at].sum(item => pieces_of_kind(menu, item.text, kind))
+      entered(items, kind) == typed_items[..at].sum(each => pieces_of_kind(menu, each.text, kind))
     }
 
-    entry = read_entry(kinds, item.text) catch e {
-      fail Mistake { line: item.line, message: e.message }
+    item = read_item(kinds, typed.text) catch e {
+      fail Mistake { line: typed.line, message: e.message }
     }
 
-    size += entry.count
+    size += item.count
     if size > max_count {
       fail Mistake {
-        line: item.line,
+        line: typed.line,
         message: "a tray holds at most {max_count.with_commas()} pieces",
       }
     }
 
-    entries.push(entry)
+    items.push(item)
   }
 
   // This comes last, since any mistake above that line is reported first.
   if refused_comment is some(mistake) { fail mistake }
-  Tray.of(menu, entries)
+  Tray.of(menu, items)
 }
 
 fn listing_in(text: Str) -> Listing {
-  var items = List<Item>()
+  var typed_items = List<Typed>()
   for line in syntax.lines_in(text) {
     line.check_comment("an entry") catch e {
-      return Listing { items, refused_comment: Mistake { line: line.number, message: e.message } }
+      return Listing {
+        typed_items,
+        refused_comment: Mistake { line: line.number, message: e.message },
+      }
     }
 
-    for item in line.content.split(',') {
-      if not item.is_blank() { items.push(Item { text: item.trim(), line: line.number }) }
+    for typed in line.content.split(',') {
+      if not typed.is_blank() {
+        typed_items.push(Typed { text: typed.trim(), line: line.number })
+      }
     }
   }
 
-  Listing { items }
+  Listing { typed_items }
 }
 
 fn kinds_by_name(menu: Menu) -> Map<Text, Kind> {
@@ -111,35 +117,35 @@ fn kinds_by_name(menu: Menu) -> Map<Text, Kind> {
   kinds
 }
 
-fn read_entry(kinds: Map<Text, Kind>, text: Str) -> Entry {
+fn read_item(kinds: Map<Text, Kind>, text: Str) -> Item {
   (count, name) = syntax.read_counted(text)
   kind = kinds.get(syntax.name_key(name)) else fail problem("'{name}' isn't a piece on the menu")
-  Entry { kind, count }
+  Item { kind, count }
 }
 
-fn entry_or_none(menu: Menu, typed: Str) -> Entry? {
-  read_entry(kinds_by_name(menu), typed) catch _ { return none }
+fn item_or_none(menu: Menu, typed: Str) -> Item? {
+  read_item(kinds_by_name(menu), typed) catch _ { return none }
 }
 
-// What an entry means on its own, or none if it's a mistake. Only a proof's text can be too long.
-spec fn meaning(menu: Menu, typed: Str) -> Entry? {
-  if typed.size <= Size.max_items() { entry_or_none(menu, typed) } else { none }
+// What an item means on its own, or none if it's a mistake. Only a proof's text can be too long.
+spec fn meaning(menu: Menu, typed: Str) -> Item? {
+  if typed.size <= Size.max_items() { item_or_none(menu, typed) } else { none }
 }
 
-spec fn typed_in(text: Str) -> [Text] { listing_in(text).items.map(item => item.text) }
+spec fn typed_in(text: Str) -> [Text] { listing_in(text).typed_items.map(typed => typed.text) }
 
 spec fn pieces_named(menu: Menu, typed: Str) -> Int { meaning(menu, typed)?.count else 0 }
 
 spec fn pieces_of_kind(menu: Menu, typed: Str, kind: Int) -> Int {
-  if meaning(menu, typed) is some(entry) and entry.kind == kind { entry.count } else { 0 }
+  if meaning(menu, typed) is some(item) and item.kind == kind { item.count } else { 0 }
 }
 
-spec fn is_acceptable(menu: Menu, entries: [Text]) -> Bool {
-  every typed in entries { meaning(menu, typed) is not none }
-    and entries.sum(typed => pieces_named(menu, typed)) <= max_count
+spec fn is_acceptable(menu: Menu, items: [Text]) -> Bool {
+  every typed in items { meaning(menu, typed) is not none }
+    and items.sum(typed => pieces_named(menu, typed)) <= max_count
 }
 
-// Comments aside, two texts with the same entries are both refused, or else make the same tray.
+// Comments aside, two texts with the same items are both refused, or else make the same tray.
 pub proof fn order_of_typing_is_ignored(menu: Menu, a: Str, b: Str) {
   require is_permutation(typed_in(a), typed_in(b))
 

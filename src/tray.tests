@@ -11,7 +11,7 @@ fn mistake_in(text: Str) -> Text {
   "no mistake"
 }
 
-test "entries of one kind add up" {
+test "items of one kind add up" {
   expect counts_in("concha\n2 bolillo, 3 concha,\n# to go\nbolillo") == [4, 0, 3]
 }
 

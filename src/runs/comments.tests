@@ -47,7 +47,7 @@ test "a comment doesn't hide the rest of a tray whose lines end in CR" with scen
   })
 }
 
-test "a comment after an entry is refused if it has a comma" with scenarios {
+test "a comment after an item is refused if it has a comma" with scenarios {
   message = "a comment with a comma needs a line to itself, since it could hide an entry"
   with_tool(() => {
     write_file("menu", commented_menu)
