@@ -40,10 +40,17 @@ fn read_text(path: Path?, source: Str) -> Text {
   bytes.into_text() else fail Failure.mistake("{source} isn't UTF-8 text")
 }
 
-fn card_in(options: Options, menu: Menu) -> Card? {
-  claim if succeeds { (result is none) == (options.card is none) }
+fn card_in(options: Options, menu: Menu) -> Card {
+  claim if succeeds {
+    if options.card is some(given) {
+      read_card(menu, given) returns card and identical(result, card)
+    } else {
+      identical(result, no_card)
+    }
+  }
 
-  read_card(menu, try options.card) catch e { fail Failure.mistake("the card: {e.message}") }
+  text = options.card else return no_card
+  read_card(menu, text) catch e { fail Failure.mistake("the card: {e.message}") }
 }
 
 fn run(options: Options) {
@@ -57,8 +64,9 @@ fn run(options: Options) {
       and io.printed()
         == printing.receipt_text(
           menu,
-          pricing.quote(menu, tray.with_card(card else no_card), options.step_limit()),
+          pricing.quote(menu, tray.with_card(card), options.step_limit()),
           card,
+          shows_card: options.card is not none,
         ).bytes
   }
 
@@ -72,8 +80,8 @@ fn run(options: Options) {
   tray_text = read_text(tray_file?.path(), tray_source)
   tray = read_tray(menu, tray_text) catch e { fail mistake_in(tray_source, e) }
 
-  quote = pricing.quote(menu, tray.with_card(card else no_card), options.step_limit())
-  text = printing.receipt_text(menu, quote, card)
+  quote = pricing.quote(menu, tray.with_card(card), options.step_limit())
+  text = printing.receipt_text(menu, quote, card, shows_card: options.card is not none)
   io.with_stdout(add => add(text)) catch e {
     fail Failure.write_failed("the receipt is incomplete: {e.text()}")
   }

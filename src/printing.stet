@@ -1,6 +1,6 @@
 // Lays out a receipt for the customer.
 import unicode
-import ./card { Card, no_card }
+import ./card { Card }
 import ./entries { entries_of }
 import ./entry { Entry, sum_of }
 import ./menu { Deal, DealId, Kind, Menu, Slot, Token }
@@ -21,9 +21,10 @@ type Row =
   | saving(Int)
   | total(Int)
 
-// `brought` is none for a customer with no card.
-pub fn receipt_text(menu: Menu, quote: Quote, brought: Card? = none) -> Text {
-  proved require is_payable(menu, brought else no_card, deals_on(quote.receipt.lines))
+// `shows_card` says whether the customer has a card, which `brought` can't tell. If the menu keeps
+// no token, a card equals `no_card`, and its two lines are still printed.
+pub fn receipt_text(menu: Menu, quote: Quote, brought: Card, shows_card: Bool) -> Text {
+  proved require is_payable(menu, brought, deals_on(quote.receipt.lines))
 
   // The customer is only promised the cheapest receipt if the search finished.
   claim if quote.search.is_finished {
@@ -32,9 +33,9 @@ pub fn receipt_text(menu: Menu, quote: Quote, brought: Card? = none) -> Text {
     result.ends_with(": a cheaper receipt may exist.\n")
   }
 
-  rows = rows_of(menu, brought else no_card, quote.search.parts, quote.receipt)
+  rows = rows_of(menu, brought, quote.search.parts, quote.receipt)
   cells = rows.map(row => cells_of(menu, row))
-  cards = if brought is some(card) { card_lines(menu, card, quote.receipt.card) } else { "" }
+  cards = if shows_card { card_lines(menu, brought, quote.receipt.card) } else { "" }
   "{unicode.format_table(cells, [:left, :right])}\n{cards}{verdict(quote)}\n"
 }
 

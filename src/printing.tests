@@ -1,6 +1,6 @@
 import random
 import ./audit { Used, audit, entries_in, together, whole_entries }
-import ./card { read_card }
+import ./card { no_card, read_card }
 import ./language
 import ./model { Bakery }
 import ./pricing
@@ -8,7 +8,12 @@ import ./tray { read_tray }
 
 fn printed(bakery: Bakery, step_limit: Int) -> Text {
   menu = language.read_menu(bakery.menu_text())
-  receipt_text(menu, pricing.quote(menu, read_tray(menu, bakery.tray_text()), step_limit))
+  receipt_text(
+    menu,
+    pricing.quote(menu, read_tray(menu, bakery.tray_text()), step_limit),
+    no_card,
+    shows_card: false,
+  )
 }
 
 test "a printed receipt passes the audit, however large the tray or the prices" (seed: u64) {
@@ -32,7 +37,7 @@ test "entries keep the till's uses, total and card, in the order that they can b
     tray = read_tray(menu, bakery.tray_text()).with_card(brought)
     quote = pricing.quote(menu, tray, rng.below(600))
 
-    seen = audit(bakery, receipt_text(menu, quote, brought), has_card: true)
+    seen = audit(bakery, receipt_text(menu, quote, brought, shows_card: true), has_card: true)
     uses = quote.receipt.lines.map(line => Used { number: line.bundle.deal, times: 1 })
     for part in bakery.parts() {
       printed_entries = entries_in(part, seen.entries)
@@ -60,7 +65,7 @@ test "wherever a search stops, no deal is a needless charge, and a step more nev
   var last_total = bakery.ordinary_total()
   for step_limit in 0..80 {
     quote = pricing.quote(menu, tray, step_limit)
-    seen = audit(bakery, receipt_text(menu, quote, brought), has_card: true)
+    seen = audit(bakery, receipt_text(menu, quote, brought, shows_card: true), has_card: true)
     expect seen.total <= last_total
     last_total = seen.total
     if quote.search.is_finished { break }
