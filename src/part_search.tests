@@ -1,17 +1,14 @@
 import random
-import ./card { read_card }
 import ./excerpt { excerpt_of }
-import ./language
 import ./model
+import ./orders { Order, order_with_card }
 import ./parts { parts_of }
-import ./tray { read_tray }
 
 test "the parts of a waived menu have nothing left to waive" (seed: u64) {
   var rng = random.new(seed)
   for drawn in [model.random_bakery(edit rng, model.long_menus), model.random_market(edit rng)] {
     bakery = model.with_random_members(edit rng, model.with_random_card(edit rng, drawn))
-    menu = language.read_menu(bakery.menu_text())
-    tray = read_tray(menu, bakery.tray_text()).with_card(read_card(menu, bakery.card_text()))
+    Order { menu, tray } = order_with_card(bakery)
     for part in parts_of(menu, tray) {
       own = excerpt_of(menu, tray, part)
       waiver = waiver_for(own.menu, own.tray.card) else continue

@@ -1,33 +1,13 @@
 import random
-import ./card { read_card }
 import ./language
 import ./model
+import ./orders { order_with_card, order_without_card, read_order }
 import ./syntax { Mistake }
-import ./tray { read_tray }
-
-fn quote_of(menu_text: Str, tray_text: Str, step_limit: Int = 100_000) -> Quote {
-  menu = language.read_menu(menu_text)
-  quote(menu, read_tray(menu, tray_text), step_limit)
-}
-
-fn quote_with_card(
-  menu_text: Str,
-  tray_text: Str,
-  card_text: Str,
-  step_limit: Int = 100_000,
-) -> Quote {
-  menu = language.read_menu(menu_text)
-  quote(menu, read_tray(menu, tray_text).with_card(read_card(menu, card_text)), step_limit)
-}
-
-fn quote_for(bakery: model.Bakery, step_limit: Int = 100_000) -> Quote {
-  quote_with_card(bakery.menu_text(), bakery.tray_text(), bakery.card_text(), step_limit)
-}
 
 fn on_card(receipt: Receipt) -> Int { receipt.card.counts.values().sum() }
 
 fn cheapest(menu_text: Str, tray_text: Str) -> Int {
-  found = quote_of(menu_text, tray_text)
+  found = read_order(menu_text, tray_text).quote()
   expect found.search.is_finished
   found.receipt.total
 }
@@ -51,26 +31,23 @@ test "the best-looking deal isn't always in the cheapest receipt" {
 
 test "a deal that saves nothing isn't used" {
   price = each("8", "8.01")
-  found = quote_of("piece bolillo: 4\ndeal Two\ntake 2 bolillo\nprice {price}", "2 bolillo")
+  found =
+    read_order("piece bolillo: 4\ndeal Two\ntake 2 bolillo\nprice {price}", "2 bolillo").quote()
   expect found.receipt.lines.is_empty() and found.receipt.total == 800
 }
 
 test "with no steps, the tray is charged at ordinary prices" {
-  found = quote_of(bolillos, "9 bolillo", 0)
+  found = read_order(bolillos, "9 bolillo").quote(step_limit: 0)
   expect found.receipt.total == 3600 and not found.search.is_finished
 }
 
 test "more steps never cost the customer more, and exactly enough of them finish" {
-  needed = quote_of(bolillos, "19 bolillo").search.steps
-  var last_total = 7600
-  for step_limit in 0..=needed {
-    found = quote_of(bolillos, "19 bolillo", step_limit)
-    expect found.receipt.total <= last_total
-    expect found.search.is_finished == (step_limit == needed)
-    last_total = found.receipt.total
-  }
+  order = read_order(bolillos, "19 bolillo")
+  needed = order.quote().search.steps
+  quotes = order.quotes_never_dearer(7600, end: needed + 1)
+  for step_limit, found in quotes { expect found.search.is_finished == (step_limit == needed) }
 
-  expect last_total == 5500
+  expect quotes[needed].receipt.total == 5500
 }
 
 test "a finished search finds the model's cheapest total" (seed: u64) {
@@ -85,7 +62,7 @@ test "it also agrees with the model on fuller trays of fewer kinds" (seed: u64) 
   set_time_limit(120s)
   var rng = random.new(seed)
   bakery = model.random_bakery(edit rng, model.Limits { kinds: 3, pieces: 24 })
-  found = quote_of(bakery.menu_text(), bakery.tray_text(), step_limit: Int.max_value())
+  found = order_without_card(bakery).quote(Int.max_value())
   expect found.search.is_finished and found.receipt.total == bakery.cheapest_total()
 }
 
@@ -134,20 +111,19 @@ test "with a card, parts still add up their steps, and their tokens too" (seed: 
 }
 
 fn check_shares(bakery: model.Bakery, edit rng: random.Rng) {
-  menu = language.read_menu(bakery.menu_text())
-  tray = read_tray(menu, bakery.tray_text()).with_card(read_card(menu, bakery.card_text()))
+  order = order_with_card(bakery)
   parts = bakery.parts()
   brought = bakery.card.values().sum()
 
   // A part that isn't finished by itself needs more than any limit that's tried below.
   most = 3000
-  alone = parts.map(part => quote_for(bakery.with_only(part), most + 1))
+  alone = parts.map(part => order_with_card(bakery.with_only(part)).quote(most + 1))
 
   needed = alone.sum(each => each.search.steps)
   shares = alone.map(each => each.search.steps * parts.size)
   for limit in shares + [needed - 1, needed, needed + 1, rng.below(100)] {
     if not (0 <= limit <= most) { continue }
-    found = quote(menu, tray, limit)
+    found = order.quote(limit)
     expect found.search.steps == min(needed, limit)
       and found.search.is_finished == (needed <= limit)
     if found.search.is_finished {
@@ -167,7 +143,7 @@ test "a receipt lists each part's deals together, in the menu's order of pieces"
   var rng = random.new(seed)
   bakery = model.random_market(edit rng)
   parts = bakery.parts()
-  found = quote_of(bakery.menu_text(), bakery.tray_text(), rng.below(500))
+  found = order_without_card(bakery).quote(rng.below(500))
   places = found.receipt.lines.map(line => {
     parts.find_where(part => part.has(line.bundle.deal)) else panic("a used deal is in a part")
   })
@@ -179,13 +155,13 @@ test "a search that may be cut short is honest, in any order of entry" (seed: u6
   var rng = random.new(seed)
   var bakery = model.random_bakery(edit rng)
   step_limit = rng.below(30)
-  found = quote_of(bakery.menu_text(), bakery.tray_text(), step_limit)
+  found = order_without_card(bakery).quote(step_limit)
   expect found.receipt.ordinary_total == bakery.ordinary_total()
   expect bakery.cheapest_total() <= found.receipt.total <= bakery.ordinary_total()
   if found.search.is_finished { expect found.receipt.total == bakery.cheapest_total() }
 
   rng.shuffle(edit bakery.tray)
-  expect quote_of(bakery.menu_text(), bakery.tray_text(), step_limit) == found
+  expect order_without_card(bakery).quote(step_limit) == found
 }
 
 test "on drawn menus too, a step more never costs more, and no deal is used for nothing" (
@@ -193,14 +169,8 @@ test "on drawn menus too, a step more never costs more, and no deal is used for 
 ) {
   var rng = random.new(seed)
   bakery = model.random_bakery(edit rng, model.long_menus)
-  menu = language.read_menu(bakery.menu_text())
-  tray = read_tray(menu, bakery.tray_text())
-  var last_total = bakery.ordinary_total()
-  for step_limit in 0..40 {
-    receipt = quote(menu, tray, step_limit).receipt
-    expect receipt.total <= last_total
-    expect receipt.lines.is_empty() == (receipt.total == bakery.ordinary_total())
-    last_total = receipt.total
+  for found in order_without_card(bakery).quotes_never_dearer(bakery.ordinary_total(), end: 40) {
+    expect found.receipt.lines.is_empty() == (found.receipt.total == bakery.ordinary_total())
   }
 }
 
@@ -236,7 +206,7 @@ test "deals that only break even together aren't used" {
       earn blue
     """
 
-  found = quote_of(menu, "3 roll, 2 cake")
+  found = read_order(menu, "3 roll, 2 cake").quote()
   expect found.search.is_finished and found.receipt.lines.is_empty()
 }
 
@@ -271,13 +241,13 @@ test "the best deal waits, if it would use up the token that another one only bo
       earn red
     """
 
-  found = quote_of(menu, "cake, 3 roll")
+  found = read_order(menu, "cake, 3 roll").quote()
   expect found.receipt.lines.map(line => line.bundle.deal) == [0, 2, 2, 1]
   expect found.receipt.total == 2000
 }
 
 test "a party order finishes quickly, since hopeless branches are skipped" {
-  found = quote_of(bolillos, "3000 bolillo", 2000)
+  found = read_order(bolillos, "3000 bolillo").quote(step_limit: 2000)
   expect found.search.is_finished and found.receipt.total == 600 * 1400
 }
 
@@ -310,7 +280,7 @@ test "a damaged menu is priced or refused, and never crashes" (seed: u64, byte: 
   var bytes = bakery.menu_text().into_bytes()
   at = rng.below(bytes.size)
   if byte is some(other) { bytes[at] = other } else { _ = bytes.remove(at) }
-  found = quote_of(bytes.utf8_lossy(), bakery.tray_text()) catch Mistake { .. } { return }
+  found = read_order(bytes.utf8_lossy(), bakery.tray_text()).quote() catch Mistake { .. } { return }
   expect 0 <= found.receipt.total <= found.receipt.ordinary_total
 }
 
@@ -319,7 +289,7 @@ test "with a card, a finished search finds the model's best receipt" (seed: u64)
   var rng = random.new(seed)
   for limits in [model.Limits {}, model.Limits { kinds: 2, tokens: 2 }, model.long_menus] {
     bakery = model.with_random_card(edit rng, model.random_bakery(edit rng, limits))
-    found = quote_for(bakery, step_limit: Int.max_value())
+    found = order_with_card(bakery).quote(step_limit: Int.max_value())
     expect found.search.is_finished
     expect model.Outcome { total: found.receipt.total, on_card: on_card(found.receipt) }
       == bakery.best_outcome()
@@ -329,16 +299,11 @@ test "with a card, a finished search finds the model's best receipt" (seed: u64)
 test "with a card, a step more never costs more, and no deal is used for nothing" (seed: u64) {
   var rng = random.new(seed)
   bakery = model.with_random_card(edit rng, model.random_market(edit rng))
-  menu = language.read_menu(bakery.menu_text())
-  tray = read_tray(menu, bakery.tray_text()).with_card(read_card(menu, bakery.card_text()))
-  var last_total = bakery.ordinary_total()
-  for step_limit in 0..30 {
-    receipt = quote(menu, tray, step_limit).receipt
-    expect receipt.total <= last_total
+  for found in order_with_card(bakery).quotes_never_dearer(bakery.ordinary_total(), end: 30) {
+    receipt = found.receipt
     has_gained =
       receipt.total < bakery.ordinary_total() or on_card(receipt) > bakery.card.values().sum()
     expect receipt.lines.is_empty() != has_gained
-    last_total = receipt.total
   }
 }
 
@@ -357,7 +322,7 @@ test "a card is emptied to save a centavo, and no centavo is paid for a token" {
       earn 1000000 blue
     """
 
-  found = quote_with_card(menu, "roll, cake", "1000000 red")
+  found = read_order(menu, "roll, cake", "1000000 red").quote()
   expect found.search.is_finished and found.receipt.total == 10_999 and on_card(found.receipt) == 0
 }
 
@@ -373,16 +338,16 @@ test "deals that only break even together are used if the card gains by it" {
       take cake: 50% off
     """
 
-  expect quote_with_card("{menu}\nearn 2 blue", "roll, cake", "2 red").receipt.lines.is_empty()
-  found = quote_with_card("{menu}\nearn 3 blue", "roll, cake", "2 red")
+  expect read_order("{menu}\nearn 2 blue", "roll, cake", "2 red").quote().receipt.lines.is_empty()
+  found = read_order("{menu}\nearn 3 blue", "roll, cake", "2 red").quote()
   expect found.receipt.total == 11_000 and on_card(found.receipt) == 3
 }
 
 test "a search isn't finished until it's sure of the tokens too" {
   menu = kept_rolls + "deal Stamp\ntake roll\nearn red"
-  found = quote_with_card(menu, "5 roll", "", step_limit: 4)
+  found = read_order(menu, "5 roll", "").quote(step_limit: 4)
   expect not found.search.is_finished and on_card(found.receipt) == 4
-  expect quote_with_card(menu, "5 roll", "", step_limit: 5).search.is_finished
+  expect read_order(menu, "5 roll", "").quote(step_limit: 5).search.is_finished
 }
 
 test "without a card, it makes no difference which tokens are kept" (seed: u64) {
@@ -390,15 +355,14 @@ test "without a card, it makes no difference which tokens are kept" (seed: u64) 
   plain = model.random_market(edit rng)
   kept = model.with_random_card(edit rng, plain)
   step_limit = rng.below(500)
-  expect quote_of(kept.menu_text(), kept.tray_text(), step_limit)
-    == quote_of(plain.menu_text(), plain.tray_text(), step_limit)
+  expect order_without_card(kept).quote(step_limit) == order_without_card(plain).quote(step_limit)
 }
 
 test "a party order with a card finishes quickly, whichever deal earns the most" {
   single = "deal Single\ntake roll\nearn red\n"
   pair = "deal Pair\ntake 2 roll\nearn 3 red\n"
   menu = kept_rolls + each(single + pair, pair + single)
-  found = quote_with_card(menu, "1000 roll", "", step_limit: 2000)
+  found = read_order(menu, "1000 roll", "").quote(step_limit: 2000)
   expect found.search.is_finished and on_card(found.receipt) == 1500
 }
 
@@ -415,7 +379,7 @@ test "a member's price on every piece is found as quickly as a sale's" {
     2 bolillo, 3 telera, 2 atole
     """
 
-  found = quote_with_card(menu, tray, "member", step_limit: 10_000)
+  found = read_order(menu, tray, "member").quote(step_limit: 10_000)
   expect found.search.is_finished and found.receipt.total == 25_130
 }
 
@@ -424,8 +388,8 @@ test "asking for a token that's on the card takes no more steps" (seed: u64) {
   var rng = random.new(seed)
   for drawn in [model.random_bakery(edit rng, model.long_menus), model.random_market(edit rng)] {
     for_all = model.with_random_card(edit rng, drawn)
-    sale = quote_for(for_all, step_limit: 2000)
-    members = quote_for(model.with_random_members(edit rng, for_all), step_limit: 2000)
+    sale = order_with_card(for_all).quote(step_limit: 2000)
+    members = order_with_card(model.with_random_members(edit rng, for_all)).quote(step_limit: 2000)
     expect members.search.steps == sale.search.steps
       and members.search.is_finished == sale.search.is_finished
     if sale.search.is_finished { expect members.receipt.total == sale.receipt.total }
@@ -446,8 +410,8 @@ test "nor does asking for a token on the card that other deals earn and use up" 
       }
     }
 
-    found = quote_for(members)
-    expect found.search.steps == quote_for(for_all).search.steps
+    found = order_with_card(members).quote()
+    expect found.search.steps == order_with_card(for_all).quote().search.steps
     expect model.Outcome { total: found.receipt.total, on_card: on_card(found.receipt) }
       == members.best_outcome()
   }
@@ -457,11 +421,9 @@ test "a card never raises the price, at any step limit" (seed: u64) {
   set_time_limit(120s)
   var rng = random.new(seed)
   bakery = model.with_random_card(edit rng, model.random_market(edit rng))
-  menu = language.read_menu(bakery.menu_text())
-  tray = read_tray(menu, bakery.tray_text())
-  with_card = tray.with_card(read_card(menu, bakery.card_text()))
+  regular = order_with_card(bakery)
+  stranger = order_without_card(bakery)
   for step_limit in 0..120 by 7 {
-    expect quote(menu, with_card, step_limit).receipt.total
-      <= quote(menu, tray, step_limit).receipt.total
+    expect regular.quote(step_limit).receipt.total <= stranger.quote(step_limit).receipt.total
   }
 }
