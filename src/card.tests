@@ -25,11 +25,11 @@ test "blank text is an empty card, with room for each kept token" {
   expect counts_in(each("", " ", "\t\n\u{a0}", ",")) == [0, none, 0, 0]
 }
 
-test "so is the word that a receipt prints for one, in any case" {
+test "the word nothing is an empty card, in any case" {
   expect counts_in(each("nothing", " Nothing ", "\tNOTHING\u{a0}\n")) == [0, none, 0, 0]
 }
 
-test "with a count or a comma, that word names a token" {
+test "with a count or a comma, the word nothing names a token" {
   text = each("1 nothing", "nothing,", "nothing, 2 stamp", "nothing, nothing")
   expect mistake_in(text) == "'nothing' isn't a token on the menu"
 
@@ -60,13 +60,13 @@ test "a card only names kept tokens" {
   expect mistake_in("2 stamp, combo") == "'combo' isn't a kept token"
 }
 
-test "a count is one that a tray would accept" {
+test "a card's counts have the same range as a tray's" {
   count = each("0", "-1", "+1", "1.5", "2x", "1000001", "99999999999999999999")
   expect mistake_in("{count} stamp") == "expected a count from 1 to 1,000,000, but found '{count}'"
   expect mistake_in("1,000 stamp") == "expected a name after '1'"
 }
 
-test "the limit is for each token, with its repeats" {
+test "a card's limit is for each token, with its repeats" {
   expect counts_in("999999 stamp, 1000000 café star, stamp") == [1_000_000, none, 1_000_000, 0]
   expect mistake_in("999999 stamp, 2 stamp") == "at most 1,000,000 of 'stamp' can be brought"
 }

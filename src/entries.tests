@@ -102,7 +102,7 @@ test "deals that take turns split no deal of another part" {
   expect gathered("stamp, member", "SES PQPQ") == "E1 S2 P1 Q1 P1 Q1"
 }
 
-test "in their own part, neighbours are joined, and so are uses that have their tokens" {
+test "in a part that's stuck, neighbours are joined, and so are uses that have their tokens" {
   expect gathered("member", "MMPQMMMPQ") == "M2 P1 Q1 M3 P1 Q1"
   expect gathered("member", "PEQSPEQS") == "P1 E2 Q1 S2 P1 Q1"
 }

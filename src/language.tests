@@ -122,7 +122,7 @@ test "a token may be kept" {
     == [("Gold star", true), ("combo", false), ("stamp", true)]
 }
 
-test "anything else after a token's colon is a mistake" {
+test "any word but kept after a token's colon is a mistake" {
   word = each("", "keep", "Kept", "kept forever", "kept: kept", "kept, kept")
   expect mistake_in("token stamp: {word}")
     == "1: expected 'kept' after the colon, but found '{word}'"

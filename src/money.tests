@@ -6,7 +6,7 @@ test "a price is pesos with up to two places" {
   expect read_price("999999999.99") == 99_999_999_999
 }
 
-test "anything else isn't a price" {
+test "text that isn't plain pesos isn't a price" {
   text = each("", "$", "-1", "+1", "1.", ".5", "1.005", "1.000", "1e3", "1,50", "$$1", "1 0")
   expect read_price(text) is none
 }

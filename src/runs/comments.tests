@@ -10,7 +10,7 @@ const commented_menu = """
   piece café: 30.00
   """
 
-test "other comments are ignored, with commas in a menu or on a line of their own" with scenarios {
+test "a comment may have commas on a piece's line, or on a line of its own" with scenarios {
   tray = "  # order 12, for Friday\n2 concha, 3 dona # no sugar\npan #2, café\n"
   receipt = """
     2 concha   $28.00
