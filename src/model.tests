@@ -99,7 +99,8 @@ fn Bakery.fillings(self, rule: Rule, start: [Int]) -> Set<(List<Int>, Int)> {
 }
 
 // Two bakeries under one roof, which share no piece and no token. So the cheapest total is the sum
-// of theirs, even where the whole is too large for `cheapest_total`.
+// of theirs, even where the whole is too large for `cheapest_total`. One card has the tokens of
+// both.
 pub fn Bakery.beside(self, other: Bakery) -> Bakery {
   first_kind = @prices.size
   before = List.filled(@token_count, 0)
@@ -115,12 +116,22 @@ pub fn Bakery.beside(self, other: Bakery) -> Bakery {
     earns: before + rule.earns,
   })
 
+  var card = copy @card
+  for token, count in other.card { card[@token_count + token] = count }
+
   Bakery {
     prices: @prices + other.prices,
     token_count: @token_count + other.token_count,
     rules: ours + theirs,
     tray: @tray + other.tray.map(kind => first_kind + kind),
+    card,
   }
+}
+
+test "two bakeries under one roof keep both cards" {
+  ours = Bakery { prices: [], token_count: 2, rules: [], tray: [], card: Map.of_pairs([(1, 3)]) }
+  theirs = Bakery { ..ours, card: Map.of_pairs([(0, 5)]) }
+  expect ours.beside(theirs).card_text() == "3 t1, 5 t2"
 }
 
 // The numbers of the rules in each part, with the parts in the receipt's order.
