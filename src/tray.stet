@@ -93,7 +93,8 @@ pub fn read_tray(menu: Menu, text: Str) -> Tray {
 
 fn listing_in(text: Str) -> Listing {
   var typed_items = List<Typed>()
-  for line in syntax.lines_in(text) {
+  lines = syntax.lines_in(text)
+  for line in take lines {
     line.check_comment("an entry") catch e {
       return Listing {
         typed_items,
