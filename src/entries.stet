@@ -47,7 +47,8 @@ pub fn entries_of(menu: Menu, card: Card, parts: [List<DealId>], lines: [Line]) 
     }
 
     rest = uses[from..]
-    size = rest.find_where(each => part_of[each.deal] != part_of[rest[0].deal]) else rest.size
+    part = part_of[rest[0].deal]
+    size = rest.find_where(each => part_of[each.deal] != part) else rest.size
     own = rest[..size]
     proof stretch_is_payable(menu, start, uses, from, own, ledger.held)
     listed = in_payable_order(menu, ledger.held, one_for_each_deal(proof_only(menu), own))

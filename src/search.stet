@@ -354,6 +354,7 @@ pub fn Search.proposal(self) -> Proposal {
   claim result.is_sound(@menu(), @tray()) and result.saving == @best_saving()
   claim added_to_card(@menu(), @tray(), result.bundles) == @best_card_gain()
 
+  prove @best.saving > 0 or @best_card_gain() == @best.node.card_gain
   Proposal { bundles: @bundles_for(@best.node, @best.dropped), saving: @best.saving }
 }
 

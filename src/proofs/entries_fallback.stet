@@ -112,7 +112,7 @@ proof fn still_payable_in_advance(
   token: Token,
   purse: Purse?,
 ) {
-  require is_added(menu, before, after, more, at)
+  require is_added(menu, before, after, more, at), are_counts(menu, start)
   require every k in 0..before.size { is_payable_in_advance(menu, start, before, token, k) }
   require is_purse(menu, start, before, token, purse, more.amount(menu, :spent(token)))
   require spends(menu, more.deal, token) == 0 or (purse is some(found) and found.at <= at)
@@ -136,7 +136,7 @@ proof fn still_a_purse(
   was: Purse?,
   now: Purse?,
 ) {
-  require is_added(menu, before, after, more, at)
+  require is_added(menu, before, after, more, at), are_counts(menu, start)
   require is_purse(menu, start, before, token, was, more.amount(menu, :spent(token)))
   require has_earned(menu, start, more, at, token, was, now)
 
