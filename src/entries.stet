@@ -142,9 +142,7 @@ fn pay_for(edit held: List<Int>, menu: Menu, entry: Entry) {
 
   claim are_counts(menu, held) and is_left_from(menu, old held, [entry], held)
 
-  deal = menu.deals[entry.deal]
-  proof tokens_of_deal(menu, entry.deal, deal)
-  pay(edit held, deal, entry.times)
+  pay(edit held, menu.deals[entry.deal], entry.times)
 }
 
 // The receipt's entries so far, and the tokens that are held below them.

@@ -17,9 +17,7 @@ pub fn fallback_entries(menu: Menu, start: [Int], uses: [Entry]) -> List<Entry> 
   proof single_uses_pay_in_advance(menu, start, uses)
 
   // Joining uses moves what they earn up the receipt, which lets a second pass join more.
-  joined = join_as_tokens_allow(menu, start, join_as_tokens_allow(menu, start, uses))
-  proof in_advance_is_payable(menu, start, joined)
-  joined
+  join_as_tokens_allow(menu, start, join_as_tokens_allow(menu, start, uses))
 }
 
 // Spends the oldest tokens first. Uses join their deal's last entry if the tokens that they spend

@@ -194,7 +194,6 @@ pub proof fn more_steps_never_cost_more(menu: Menu, tray: Tray, fewer: Int, more
         more_steps_save_more(menu, tray, fewer, more)
         more_steps_save_more(menu, tray.with_card(no_card), fewer, more)
         prove second.search.is_finished or are_no_less(second.savings(), first.savings())
-        savings_add_up(second.savings(), first.savings())
         prove second.search.is_finished or second.saving() >= first.saving()
       }
     }

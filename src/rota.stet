@@ -67,7 +67,6 @@ pub proof fn no_part_starves(rota: Rota) {
   prove every at, part in rota.parts {
     if not part.search.is_finished() { part.steps.count >= rota.steps_taken() / rota.parts.size }
   } by {
-    prove rota.waiting.items().has(at)
     at_most_a_step_behind(rota.parts, at)
   }
 }
@@ -143,17 +142,7 @@ pub fn Rota.proposals(self) -> List<Proposal> {
   claim result.sum(each => added_to_card(@menu, @tray, each.bundles)) == @best_card_gain()
 
   var proposals = List<Proposal>()
-  for at, part in @parts {
-    invariant proposals.size == at and every done, own in proposals {
-      own.is_for_part(@menu, @tray, @parts[done].deals)
-        and own.saving == @parts[done].search.best_saving()
-    }
-
-    invariant proposals.sum(each => each.saving)
-      == @parts[..at].sum(each => each.search.best_saving())
-    invariant proposals.sum(each => added_to_card(@menu, @tray, each.bundles))
-      == @parts[..at].sum(each => each.search.best_card_gain())
-
+  for part in @parts {
     proposals.push(part.proposal(proof_only(@menu), proof_only(@tray)))
   }
 

@@ -119,7 +119,6 @@ proof fn rest_is_possible(board: Board, frame: Frame, rest: [DealId]) {
 
   rest_takes_loose_pieces(board, node.assignment, rest)
   sum_by_moves(moves, rest, move => move.pieces, deal => pieces_in(menu, deal))
-  prove pieces_of(rest, moves) <= node.assignment.loose_count()
 
   never_in_debt(menu, board.tray.card, whole.deals)
   prove every move in moves {

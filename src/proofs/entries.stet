@@ -107,7 +107,6 @@ proof fn stretch_is_payable(
     }
   } by {
     prove entries[..from + at] == entries[..from] + own[..at]
-    prove entry == entries[from + at]
   }
 }
 

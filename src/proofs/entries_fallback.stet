@@ -158,29 +158,5 @@ proof fn single_uses_pay_in_advance(menu: Menu, start: [Int], uses: [Entry]) {
 
   prove every token in 0..menu.tokens.size {
     every at in 0..uses.size { is_payable_in_advance(menu, start, uses, token, at) }
-  } by {
-    prove uses[at].is_payable_in(menu, token, held_below(menu, start, uses[..at], token))
   }
-}
-
-// An entry that holds all it spends at its start can be paid use by use.
-proof fn in_advance_is_payable(menu: Menu, start: [Int], entries: [Entry]) {
-  require are_payable_in_advance(menu, start, entries)
-
-  claim are_payable(menu, start, entries)
-
-  prove every token in 0..menu.tokens.size {
-    every at, entry in entries {
-      entry.is_payable_in(menu, token, held_below(menu, start, entries[..at], token))
-    }
-  } by {
-    prove is_payable_in_advance(menu, start, entries, token, at)
-    holds_all_it_spends(menu, entry, token, held_below(menu, start, entries[..at], token))
-  }
-}
-
-proof fn holds_all_it_spends(menu: Menu, entry: Entry, token: Token, held: Int) {
-  require entry.amount(menu, :spent(token)) <= held
-
-  claim entry.is_payable_in(menu, token, held)
 }

@@ -122,6 +122,4 @@ proof fn possible_in_tokens(
       move => plan.count_of(move.deal) * earns(menu, move.deal, token),
     )
   }
-
-  prove every move in for_card { paid.has(move) }
 }

@@ -35,8 +35,6 @@ proof fn turn_is_taken(before: [Part], waited: [Size], after: [Part], waiting: [
 
   claim are_waiting(after, waiting) and are_in_turn(after, waiting)
   claim after.map(part => part.deals) == before.map(part => part.deals)
-
-  prove not waited[1..].has(at)
 }
 
 proof fn at_most_a_step_behind(parts: [Part], at: Int) {
