@@ -141,8 +141,8 @@ They're about the receipt's figures, and not the text that shows them.
 - The card ends with exactly what was brought of each kept token, plus what the receipt earns, less
   what it spends.
 - If the search finished, no receipt is cheaper, and none as cheap leaves more tokens on the card.
-- The order of the tray's items never changes the price. Neither a card nor a higher step limit ever
-  raises it.
+- The order of the tray's items never changes the price. A higher step limit never raises it, and
+  nor does a card at the same limit.
 - The search takes no more steps than its limit, or twice that with a card, and only gives up once
   it has reached the limit. The last line says truly whether it finished.
 
@@ -151,8 +151,8 @@ Nothing says how close an unfinished search comes to the cheapest receipt.
 **These jobs are only tested:**
 - Reading the text of a menu, a tray and a card is only tested, as are the command line, its
   messages and its exit codes.
-- Printing is only tested, apart from the last line. That covers every amount, count and name as it
-  appears, the order of the entries, and the card's two lines.
+- Printing is only tested, apart from the last line's verdict. The tests cover every amount, count
+  and name as it appears, the order of the entries, and the card's two lines.
 - It's only tested that a run gets as far as a receipt, with no overflow or failed internal check,
   and that the search finishes when it's given enough steps.
 
@@ -250,4 +250,4 @@ charges are shared among its entries. So is the rule that without `--card`, it m
 which tokens are kept.
 
 Every run also checks that each deal takes a piece and only names the menu's own pieces and tokens,
-and that a second search has the same parts as the first.
+and that a second search has the same parts as the first. The till still checks every plan.
