@@ -138,10 +138,9 @@ fn Purses.spend(edit self, menu: Menu, start: [Int], entries: [Entry], more: Ent
       }
     }
 
-    purse = @by_token.get(token) else Purse(start, token, entries.size)
-    after = purse.after_spending(menu, proof_only(start), entries, token, more.times * count)
-    earliest = max(earliest, after.at)
-    @by_token[token] = after
+    edit purse = @by_token.get_or_insert(token, Purse(start, token, entries.size))
+    purse = purse.after_spending(menu, proof_only(start), entries, token, more.times * count)
+    earliest = max(earliest, purse.at)
   }
 
   earliest
